@@ -1,0 +1,44 @@
+# Notes
+
+## Open questions
+The brief leaves these open. Each says what the app does until the owner decides otherwise.
+
+- **A withdrawal can leave a class more lopsided than its teacher can manage. Which promise gives way?** The limit does. Everyone keeps their place, the class is marked as out of balance, and it admits only dancers who narrow the gap. The same goes if the teacher lowers the limit.
+- **Is "either" a part of its own, for who gets in first?** Yes. Leads, follows and flexible dancers each have a line, so a flexible dancer can get in, to follow, while an earlier lead waits.
+- **When should a flexible dancer's part change?** Whenever that makes the class more even, and not only when the limit forces it.
+- **May a teacher take someone's place away?** Yes, one dancer at a time, since anyone can make an account. The dancer is told, and can sign up again at the back of the line.
+- **Who is a teacher?** Whoever an admin makes one.
+
+## Rules that always hold
+
+### Getting in
+1. A class never has more dancers in it than its size.
+2. Nobody is let in if that leaves the class over its imbalance limit, unless each newcomer narrows the gap.
+3. Among dancers who chose the same part, nobody is in while an earlier sign-up waits.
+4. A dancer who is in stays in, until they withdraw or the teacher removes them. Nobody goes back on the waiting list.
+5. A lead leads and a follow follows. Only a dancer who chose either can have their part changed.
+6. Nobody waits if there's a way to let them in, alone or with others who are waiting.
+7. The flexible dancers' parts make the class as even as it can be.
+8. Nobody is signed up twice for one class.
+9. Once a class has started or been canceled, nothing about it changes.
+
+### Who may see and do what
+10. A **visitor** can join and sign in, and sees no classes.
+11. A **dancer** sees every class and its numbers. Only they can sign themselves up or change what they chose.
+12. The names on a class's list are seen only by the dancers on that list, its teacher and admins.
+13. A dancer's updates are seen by nobody else.
+14. A **teacher** can also post classes. Only its teacher or an admin can edit or cancel a class, or remove a dancer from it.
+15. Only teachers and admins see email addresses, and invite or disable dancers. Only an **admin** gives out roles.
+
+## Other rules that you'd notice
+- When a place opens, it goes to the earliest sign-up who fits, whichever part they chose. If nobody fits alone, the earliest two who fit together get in.
+- As few flexible dancers change part as possible, and the latest to sign up changes first.
+- A waiting dancer who changes what they chose goes to the back of the new line.
+- A dancer who is in keeps their place when they change to either, or from either to the part that they're dancing. That's refused if an earlier sign-up for that part is waiting. For any other change they have to withdraw.
+- A class has 2 to 100 places, and its list, waiting dancers included, holds 200.
+- A class that allows no imbalance needs an even size, since its last place could never be filled.
+- A class can't be made smaller than the number who are in, or be moved into the past.
+- A teacher doesn't sign up for her own class.
+- A class's time is shown in its own time zone, which is named if it isn't the reader's.
+- A dancer gets an update when someone else's action lets them in, changes their part or removes them, and when the class is moved or canceled. All but a change of part are emailed too. Their latest 50 are kept.
+- Disabling an account leaves its sign-ups and classes as they are.
