@@ -1,0 +1,32 @@
+// A class, as it's saved. A form shows the message that follows each `where`.
+import time
+import ./limits { Limits }
+
+pub type Title = Text
+  where not it.is_blank() and it.char_count() <= 80, "Enter a title of up to 80 characters."
+
+pub type Venue = Text
+  where not it.is_blank() and it.char_count() <= 120, "Say where it is, in up to 120 characters."
+
+pub type About = Text where it.char_count() <= 1_000, "Keep this to 1,000 characters."
+
+// All that the teacher says about a class. `day` and `time` are by the clocks of `zone`, which is a
+// name such as Europe/Berlin.
+pub data Details {
+  title: Title,
+  venue: Venue,
+  about: About,
+  day: time.Date,
+  time: time.TimeOfDay,
+  zone: Text,
+  limits: Limits,
+}
+
+// `starts` is the moment that the details' day, time and zone come to.
+pub data Class { teacher_id: Text, details: Details, starts: Moment, is_canceled: Bool = false }
+
+pub type Status = open | started | canceled
+
+pub fn Class.status(self, now: Moment) -> Status {
+  if @is_canceled { :canceled } else if now >= @starts { :started } else { :open }
+}
