@@ -1,0 +1,19 @@
+// The parts of a partner dance.
+
+// The part that a dancer takes in a class.
+pub type Part = lead | follow
+
+// What a dancer signs up as. One who chose either is called flexible.
+pub type Choice = lead | follow | either
+
+pub table Part.other(self) -> Part {
+  :lead   => :follow
+  :follow => :lead
+}
+
+pub table Choice.allows(self, part: Part) -> Bool {
+  :either | _       => true
+  :lead   | :lead   => true
+  :follow | :follow => true
+  _       | _       => false
+}

@@ -1,0 +1,44 @@
+import ./fixtures { sketch, signups_from }
+
+fn settled(before: Str, size: Int, max_imbalance: Int) -> Text {
+  var signups = signups_from(before)
+  settle(edit signups, Limits { size, max_imbalance })
+  sketch(signups)
+}
+
+test "one part gets in until it's as far ahead as the teacher allows" {
+  expect settled("", 8, 2) == ""
+  expect settled("l l l l", 8, 2) == "L L l l"
+  expect settled("L L l l f", 8, 2) == "L L L l F"
+  expect settled("f f", 8, 1) == "F f"
+}
+
+test "a class that allows no imbalance grows by two" {
+  expect settled("e", 8, 0) == "e"
+  expect settled("l l", 8, 0) == "l l"
+  expect settled("l l f", 8, 0) == "L l F"
+  expect settled("e e", 8, 0) == "EL EF"
+  expect settled("e l", 8, 0) == "EF L"
+}
+
+test "a flexible dancer changes part to bring others in" {
+  expect settled("EL l", 8, 1) == "EF L"
+  expect settled("EL F l l l", 8, 0) == "EF F L L l"
+}
+
+test "the latest flexible dancer changes part, and only if that helps" {
+  expect settled("EL EF EL EF l", 8, 4) == "EL EF EL EF L"
+  expect settled("EL EF EL EF L l", 8, 4) == "EL EF EF EF L L"
+  expect settled("EL F e l", 8, 4) == "EL F EF L"
+}
+
+test "the last place goes to the earliest sign-up who fits" {
+  expect settled("L F L l e f", 4, 1) == "L F L l EF f"
+  expect settled("L F L l e f", 4, 2) == "L F L L e f"
+}
+
+test "a class that's over its limit keeps everyone, and admits only those who narrow the gap" {
+  expect settled("L L L L l", 8, 1) == "L L L L l"
+  expect settled("L L L L l f", 8, 1) == "L L L L l F"
+  expect settled("L L l f f", 8, 1) == "L L L F F"
+}
