@@ -1,16 +1,46 @@
 // Works out who is in, who is waiting, and which part each flexible dancer takes.
 import ../share/parts { Part }
 import ./limits { Limits }
-import ./signup { Signup, admitted, dancing, imbalance }
+import ./mix { Mix }
+import ./promises { grew_within, is_in_order, is_most_even, nobody_else_fits, only_admits }
+import ./signup { Signup, admitted, dancing, imbalance, sides_add_up, waiting, waiting_from }
 
 // Lets in everyone who fits, and then makes the class as even as it can be.
 pub fn settle(edit signups: List<Signup>, limits: Limits) {
-  while admit_one(edit signups, limits) or admit_two(edit signups, limits) {}
-  while switch_one(edit signups) {}
+  claim only_admits(old signups, signups)
+  claim if is_in_order(old signups) { is_in_order(signups) }
+  claim grew_within(old signups, signups, limits)
+  claim nobody_else_fits(signups, limits)
+  claim is_most_even(signups)
+
+  proof sides_add_up(signups)
+  admit_all(edit signups, limits)
+  even_out(edit signups)
+  proof sides_add_up(signups)
+}
+
+// ## Who gets in
+
+fn admit_all(edit signups: List<Signup>, limits: Limits) {
+  claim is_fair_growth(old signups, signups, limits)
+  claim nobody_else_fits(signups, limits)
+
+  while admit_one(edit signups, limits) or admit_two(edit signups, limits) {
+    invariant is_fair_growth(old signups, signups, limits)
+  }
+}
+
+spec fn is_fair_growth(before: [Signup], after: [Signup], limits: Limits) -> Bool {
+  (was, now) = (admitted(before), admitted(after))
+  only_admits(before, after)
+    and (is_in_order(after) or not is_in_order(before))
+    and (now == was or (now.total() > was.total() and was.may_grow_to(now, limits)))
 }
 
 // Lets in the earliest dancer who fits. Returns false if there's none.
 fn admit_one(edit signups: List<Signup>, limits: Limits) -> Bool {
+  claim result or nobody_fits_alone(signups, limits)
+
   mix = admitted(signups)
   at = signups.find_where(it => it.is_waiting() and mix.may_grow_to(mix.plus(it.choice), limits))
     else return false
@@ -18,15 +48,35 @@ fn admit_one(edit signups: List<Signup>, limits: Limits) -> Bool {
   true
 }
 
+spec fn nobody_fits_alone(signups: [Signup], limits: Limits) -> Bool {
+  mix = admitted(signups)
+  none_can_join(waiting(signups), mix, mix, limits)
+}
+
+// No dancer `outside` can be added to `group` to make a mix that the class may grow to.
+spec fn none_can_join(outside: Mix, group: Mix, mix: Mix, limits: Limits) -> Bool {
+  group.total() >= limits.size
+    or ((outside.leads == 0 or not mix.may_grow_to(group.plus(:lead), limits))
+      and (outside.follows == 0 or not mix.may_grow_to(group.plus(:follow), limits))
+      and (outside.flexible == 0 or not mix.may_grow_to(group.plus(:either), limits)))
+}
+
 // An even class that allows no imbalance can only grow by two. This lets in whoever has waited
 // longest, with the earliest dancer who fits beside them. Returns false if there's none.
 fn admit_two(edit signups: List<Signup>, limits: Limits) -> Bool {
+  // There's no need to try three or more.
+  claim if not result and nobody_fits_alone(signups, limits) { nobody_else_fits(signups, limits) }
+
   mix = admitted(signups)
   first = signups.find_where(it => it.is_waiting()) else return false
+  proof waiting_from(signups, first)
   with_first = mix.plus(signups[first].choice)
   skipped = signups[first + 1..].find_where(it => {
     it.is_waiting() and mix.may_grow_to(with_first.plus(it.choice), limits)
-  }) else return false
+  }) else {
+    prove none_can_join(waiting(signups[first + 1..]), with_first, mix, limits)
+    return false
+  }
 
   admit(edit signups, first)
   admit(edit signups, first + 1 + skipped)
@@ -41,6 +91,26 @@ fn admit(edit signups: List<Signup>, at: Int) {
   }
 
   signups[at] = Signup { ..signups[at], part }
+}
+
+// ## Who dances which part
+
+fn even_out(edit signups: List<Signup>) {
+  claim only_parts_differ(old signups, signups)
+  claim imbalance(signups) == admitted(signups).least_imbalance()
+
+  while switch_one(edit signups) {
+    invariant only_parts_differ(old signups, signups)
+  }
+
+  proof sides_add_up(signups)
+}
+
+spec fn only_parts_differ(before: [Signup], after: [Signup]) -> Bool {
+  only_admits(before, after)
+    and only_admits(after, before)
+    and admitted(after) == admitted(before)
+    and waiting(after) == waiting(before)
 }
 
 // Moves the latest flexible dancer on the larger side to the smaller. Returns false if there's

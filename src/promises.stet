@@ -1,0 +1,56 @@
+// What the app promises about a class's list. The claims and `State.rules` are written in these
+// words. The code that changes a list never calls them, so that one slip can't change both.
+import ./limits { Limits }
+import ./mix { Mix }
+import ./signup { Signup, admitted, headcount, imbalance, waiting }
+
+// Among dancers who chose the same part, nobody is in while an earlier sign-up waits.
+pub fn is_in_order(signups: [Signup]) -> Bool {
+  every later in 0..signups.size {
+    every earlier in 0..later {
+      signups[earlier].is_in()
+        or signups[later].is_waiting()
+        or signups[earlier].choice != signups[later].choice
+    }
+  }
+}
+
+// If anyone has been let in, the class is within its size. It's within its imbalance limit too, or
+// else each newcomer has narrowed the gap.
+pub fn grew_within(before: [Signup], after: [Signup], limits: Limits) -> Bool {
+  newcomers = headcount(after) - headcount(before)
+  newcomers <= 0
+    or (headcount(after) <= limits.size
+      and imbalance(after) <= max(limits.max_imbalance, imbalance(before) - newcomers))
+}
+
+// The same dancers are listed in the same order with the same choices, and all who were in still
+// are.
+pub spec fn only_admits(before: [Signup], after: [Signup]) -> Bool {
+  after.size == before.size and every at in 0..before.size {
+    after[at].dancer_id == before[at].dancer_id
+      and after[at].choice == before[at].choice
+      and (after[at].is_in() or before[at].is_waiting())
+  }
+}
+
+// No group of the dancers who are waiting could be let in, however large or small.
+pub spec fn nobody_else_fits(signups: [Signup], limits: Limits) -> Bool {
+  (inside, outside) = (admitted(signups), waiting(signups))
+  every larger: Mix {
+    if inside.leads <= larger.leads <= inside.leads + outside.leads
+        and inside.follows <= larger.follows <= inside.follows + outside.follows
+        and inside.flexible <= larger.flexible <= inside.flexible + outside.flexible
+        and larger.total() > inside.total() {
+      not inside.may_grow_to(larger, limits)
+    }
+  }
+}
+
+// No other way to share out the flexible dancers would be more even.
+pub spec fn is_most_even(signups: [Signup]) -> Bool {
+  Mix { leads, follows, flexible } = admitted(signups)
+  every leading in 0..=flexible {
+    imbalance(signups) <= ((leads + leading) - (follows + flexible - leading)).abs()
+  }
+}
