@@ -15,6 +15,36 @@ pub fn is_in_order(signups: [Signup]) -> Bool {
   }
 }
 
+pub fn has_no_repeats(signups: [Signup]) -> Bool {
+  every later in 0..signups.size {
+    every earlier in 0..later { signups[earlier].dancer_id != signups[later].dancer_id }
+  }
+}
+
+// Apart from one dancer, everyone is still listed with the choice that they made, and is in if they
+// were.
+pub fn keeps_others(before: [Signup], after: [Signup], dancer_id: Str) -> Bool {
+  before.all(was => {
+    was.dancer_id == dancer_id
+      or after.any(now => is_same_signup(was, now) and (now.is_in() or was.is_waiting()))
+  })
+}
+
+// Apart from one dancer, nobody is listed with a choice that they hadn't already made.
+pub fn adds_no_others(before: [Signup], after: [Signup], dancer_id: Str) -> Bool {
+  after.all(now => now.dancer_id == dancer_id or before.any(was => is_same_signup(was, now)))
+}
+
+fn is_same_signup(a: Signup, b: Signup) -> Bool {
+  a.dancer_id == b.dancer_id and a.choice == b.choice
+}
+
+pub fn sends_nobody_back(before: [Signup], after: [Signup]) -> Bool {
+  before.all(was => {
+    after.all(now => now.is_in() or was.is_waiting() or now.dancer_id != was.dancer_id)
+  })
+}
+
 // If anyone has been let in, the class is within its size. It's within its imbalance limit too, or
 // else each newcomer has narrowed the gap.
 pub fn grew_within(before: [Signup], after: [Signup], limits: Limits) -> Bool {
@@ -53,4 +83,8 @@ pub spec fn is_most_even(signups: [Signup]) -> Bool {
   every leading in 0..=flexible {
     imbalance(signups) <= ((leads + leading) - (follows + flexible - leading)).abs()
   }
+}
+
+pub spec fn is_settled(signups: [Signup], limits: Limits) -> Bool {
+  nobody_else_fits(signups, limits) and is_most_even(signups)
 }

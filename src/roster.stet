@@ -1,0 +1,70 @@
+// The three things that can happen to a class's list. Each ends by settling it.
+import ../share/parts { Choice }
+import ./admission
+import ./limits { Limits }
+import ./promises { is_in_order, is_settled, keeps_others, only_admits }
+import ./signup { Signup }
+
+pub fn position_of(signups: [Signup], dancer_id: Str) -> Size? {
+  signups.find_where(it => it.dancer_id == dancer_id)
+}
+
+pub fn sign_up(edit signups: List<Signup>, limits: Limits, dancer_id: Str, choice: Choice) {
+  claim only_admits(old signups + [Signup { dancer_id, choice }], signups)
+  claim if is_in_order(old signups) { is_in_order(signups) }
+  claim is_settled(signups, limits)
+
+  signups.push(Signup { dancer_id, choice })
+  admission.settle(edit signups, limits)
+}
+
+pub fn withdraw(edit signups: List<Signup>, limits: Limits, at: Size) {
+  require at < signups.size
+  claim only_admits((old signups)[..at] + (old signups)[at + 1..], signups)
+  claim if is_in_order(old signups) { is_in_order(signups) }
+  claim is_settled(signups, limits)
+
+  // However lopsided this leaves the class, it costs nobody else their place.
+  claim keeps_others(old signups, signups, (old signups)[at].dancer_id)
+
+  _ = signups.remove(at)
+  admission.settle(edit signups, limits)
+}
+
+// Why a dancer can't change what they chose and keep their place.
+pub type Obstacle = dancing_other_part | earlier_dancer_waits
+
+pub fn obstacle_to_change(signups: [Signup], at: Size, choice: Choice) -> Obstacle? {
+  part = try signups[at].part
+  if not choice.allows(part) { return :dancing_other_part }
+  if signups[..at].any(it => it.is_waiting() and it.choice == choice) {
+    return :earlier_dancer_waits
+  }
+
+  none
+}
+
+// A dancer who is in keeps their place. One who is waiting goes to the back of the new line.
+pub fn change_choice(edit signups: List<Signup>, limits: Limits, at: Size, choice: Choice) {
+  require at < signups.size and obstacle_to_change(signups, at, choice) is none
+  spec before = old signups
+  spec changed = Signup { ..before[at], choice }
+  claim if changed.is_in() {
+    only_admits(before.with_item_at(at, changed), signups)
+  } else {
+    only_admits(before[..at] + before[at + 1..] + [changed], signups)
+  }
+
+  claim if is_in_order(before) { is_in_order(signups) }
+  claim is_settled(signups, limits)
+
+  entry = Signup { ..signups[at], choice }
+  if entry.is_in() {
+    signups[at] = entry
+  } else {
+    _ = signups.remove(at)
+    signups.push(entry)
+  }
+
+  admission.settle(edit signups, limits)
+}
