@@ -1,6 +1,7 @@
 // A class, as it's saved. A form shows the message that follows each `where`.
 import time
 import ./limits { Limits }
+import ./signup { Signup }
 
 pub type Title = Text
   where not it.is_blank() and it.char_count() <= 80, "Enter a title of up to 80 characters."
@@ -23,7 +24,13 @@ pub data Details {
 }
 
 // `starts` is the moment that the details' day, time and zone come to.
-pub data Class { teacher_id: Text, details: Details, starts: Moment, is_canceled: Bool = false }
+pub data Class {
+  teacher_id: Text,
+  details: Details,
+  starts: Moment,
+  is_canceled: Bool = false,
+  signups: List<Signup> = [],
+}
 
 pub type Status = open | started | canceled
 

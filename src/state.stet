@@ -4,7 +4,9 @@ import server/members
 import server/saved_state
 import server/store
 import ./dance_class { Class }
+import ./promises
 import ./roles { Role }
+import ./signup { headcount }
 
 // A form shows the message that follows each `where`.
 pub type UserName = Text
@@ -61,5 +63,72 @@ pub State is saved_state.Stored {
     )
     kept_by_teachers = tx.keeps_rule("only a teacher posts a class, in her own name", by_teachers)
     proved require kept_by_teachers
+
+    (user_id, now, is_admin) = (copy tx.user_id, tx.now, tx.role >= Role.admin.rank())
+
+    by_its_teacher = all_edits(before, after, (was, class) => {
+      is_admin or was.teacher_id == user_id or Class { ..class, signups: was.signups } == was
+    })
+
+    tx.guard_rule("only its teacher or an admin edits or cancels a class", by_its_teacher)
+
+    only_while_open =
+      classes.all_old_rows(before.classes, was => not was.is_canceled and now < was.starts)
+    tx.guard_rule("nothing changes once a class has started or been canceled", only_while_open)
+
+    places_are_kept = all_edits(before, after, (was, class) => {
+      is_admin
+        or was.teacher_id == user_id
+        or promises.keeps_others(was.signups, class.signups, user_id)
+    })
+
+    tx.guard_rule("no dancer can cost another their place", places_are_kept)
+
+    stay_in = all_edits(
+      before,
+      after,
+      (was, class) => promises.sends_nobody_back(was.signups, class.signups),
+    )
+    tx.guard_rule("nobody goes back on the waiting list", stay_in)
+
+    own_choices = all_edits(
+      before,
+      after,
+      (was, class) => promises.adds_no_others(was.signups, class.signups, user_id),
+    )
+    tx.guard_rule("only a dancer says what they sign up as", own_choices)
+
+    in_balance = all_edits(
+      before,
+      after,
+      (was, class) => promises.grew_within(was.signups, class.signups, class.details.limits),
+    )
+    tx.guard_rule("nobody is let in past a class's limits", in_balance)
   }
+
+  fn invariants(before: State, after: State, edit checks: saved_state.Checks) {
+    fits =
+      all_edits(before, after, (_, class) => headcount(class.signups) <= class.details.limits.size)
+    checks.guard_rule("a class is never over its size", fits)
+
+    in_order = all_edits(before, after, (_, class) => promises.is_in_order(class.signups))
+    checks.guard_rule("an earlier sign-up for the same part gets in first", in_order)
+
+    once_each = all_edits(before, after, (_, class) => promises.has_no_repeats(class.signups))
+    checks.guard_rule("nobody is signed up twice for one class", once_each)
+  }
+}
+
+// Tests each class that has changed, as it was and as it is. One that's added counts as having been
+// empty, and one that's removed as having been emptied.
+fn all_edits(before: State, after: State, is_fair: pure fn(Class, Class) -> Bool) -> Bool {
+  after.classes.all_changes(
+    before.classes,
+    (_, old_class, new_class) => match (old_class, new_class) {
+      (some(was), some(class)) => is_fair(was, class)
+      (none, some(class)) => is_fair(Class { ..class, signups: [] }, class)
+      (some(was), none) => is_fair(was, Class { ..was, is_canceled: true, signups: [] })
+      (none, none) => true
+    },
+  )
 }

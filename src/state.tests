@@ -1,27 +1,103 @@
-// These tests break each rule in `State.rules` on purpose. The mutations never do, so nothing else
-// would notice if a rule were weakened or removed.
-import ./fixtures { sample_class }
+// These tests break each rule on purpose. The mutations never do, so nothing else would notice if a
+// rule were weakened or removed.
+import ./fixtures { sample_class, signups_from }
 
-// Returns whether the rules let `user_id` make this edit, starting from a State in which Tess
-// teaches one class.
-fn is_allowed(user_id: Str, role: Int = 0, make_edit: fn(edit State)) -> Bool {
+// Returns the rule that this edit breaks, or "". Tess is a teacher, and has one class with these
+// sign-ups.
+fn broken_by(user_id: Str, signups: Str, make_edit: fn(edit State)) -> Text {
+  broken_in(Class { ..sample_class(), signups: signups_from(signups) }, user_id, make_edit)
+}
+
+fn broken_in(class: Class, user_id: Str, make_edit: fn(edit State)) -> Text {
   var before = State {}
-  before.classes.insert("1", sample_class())
-  var after = copy before, tx = saved_state.fake_tx(user_id, Moment.epoch(), role)
+  before.classes.insert("1", class)
+  var after = copy before
+  var tx = saved_state.fake_tx(user_id, Moment.epoch(), role_of(user_id).rank())
   make_edit(edit after)
   saved_state.run_rules(before, after, edit tx)
-  tx.broken_rule is none  // It's an Error, whose text() is the rule's message, or else its name.
+  tx.broken_rule.map(rule => "{rule.text()}") else ""
+}
+
+table role_of(user_id: Str) -> Role {
+  "admin"         => :admin
+  "tess" or "uma" => :teacher
+  else            => :dancer
+}
+
+fn broken_by_list(user_id: Str, before: Str, after: Str) -> Text {
+  broken_by(user_id, before, db => {
+    db.classes.put("1", Class { ..sample_class(), signups: signups_from(after) })
+  })
+}
+
+fn cancel(edit db: State) {
+  _ = db.classes.update("1", class => { class.is_canceled = true })
 }
 
 test "only staff can set someone else's name" {
-  expect is_allowed("ann", current => current.names.put("ann", "Ann"))
-  expect not is_allowed("bo", current => current.names.put("ann", "Ann"))
-  expect is_allowed("bo", Role.teacher.rank(), current => current.names.put("ann", "Ann"))
+  expect broken_by(each("ann", "tess"), "", db => db.names.put("ann", "Ann")) == ""
+  expect broken_by("bo", "", db => db.names.put("ann", "Ann")).contains("someone else's name")
 }
 
 test "only a teacher posts a class, in her own name" {
-  teacher = Role.teacher.rank()
-  expect is_allowed("tess", teacher, current => current.classes.put("2", sample_class()))
-  expect not is_allowed("tess", current => current.classes.put("2", sample_class()))
-  expect not is_allowed("uma", teacher, current => current.classes.put("2", sample_class()))
+  expect broken_by("tess", "", db => db.classes.put("2", sample_class())) == ""
+  expect broken_by("uma", "", db => db.classes.put("2", sample_class())).contains("posts")
+  anns = Class { ..sample_class(), teacher_id: "ann" }
+  expect broken_by("ann", "", db => db.classes.put("2", anns)).contains("posts")
+}
+
+test "only its teacher or an admin edits or cancels a class" {
+  expect broken_by(each("tess", "admin"), "", cancel) == ""
+  expect broken_by(each("uma", "ann"), "", cancel).contains("edits or cancels")
+  expect broken_by("uma", "", db => db.classes.remove("1")).contains("edits or cancels")
+}
+
+test "nothing changes once a class has started or been canceled" {
+  closed = each(
+    Class { ..sample_class(), is_canceled: true },
+    Class { ..sample_class(), starts: Moment.epoch() },
+  )
+  expect broken_in(closed, "tess", db => db.classes.put("1", sample_class())).contains("started")
+}
+
+test "no dancer can cost another their place" {
+  expect broken_by_list(each("1", "tess", "admin"), "L F", "L") == ""
+  expect broken_by_list(each("0", "uma"), "L F", each("L", "L f")).contains("their place")
+}
+
+test "nobody goes back on the waiting list" {
+  expect broken_by_list(each("1", "tess", "admin"), "L F", "L f").contains("goes back")
+}
+
+test "only a dancer says what they sign up as" {
+  expect broken_by_list("1", each("L", "L F"), "L EF") == ""
+  expect broken_by_list("tess", each("L", "L F"), "L EF").contains("sign up as")
+}
+
+test "nobody is let in past a class's limits" {
+  expect broken_by_list("1", "L", "L L").contains("limits")
+  expect broken_by_list("6", "L F L F L F", "L F L F L F L").contains("limits")
+  expect broken_by_list("4", "L L L l", "L L L l F") == ""
+  expect broken_by_list("4", "L L L l", "L L L L F").contains("limits")
+}
+
+test "a class is never over its size" {
+  shrinking = broken_by("tess", "L F L", db => {
+    _ = db.classes.update("1", class => { class.details.limits.size = 2 })
+  })
+
+  expect shrinking.contains("over its size")
+}
+
+test "an earlier sign-up for the same part gets in first" {
+  expect broken_by_list("3", "L l l", "L L l F") == ""
+  expect broken_by_list("3", "L l l", "L l L F").contains("gets in first")
+}
+
+test "nobody is signed up twice for one class" {
+  doubling = broken_by("0", "L", db => {
+    _ = db.classes.update("1", class => { class.signups.append(signups_from("F")) })
+  })
+
+  expect doubling.contains("twice")
 }
