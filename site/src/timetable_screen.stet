@@ -1,14 +1,33 @@
 // The first screen, which lists the classes.
+import icons { Icon }
+import ../../src/account
+import ../../src/timetable { Summary }
+import ./class_facts { ClassFacts, DayTile }
 import ./layout { Shell }
-import ../../src/timetable
 
 view TimetableScreen() at "/" in Shell {
+  live me = await Server.account.me()
   live upcoming = await Server.timetable.upcoming()
 
   <title>"Classes"</title>
-  <h1>"Classes"</h1>
+  <header>
+    <h1>"Classes"</h1>
+    if @me.may_teach {
+      <a class="button primary" href="/new-class"><Icon name={icons.plus}/>"Post a class"</a>
+    }
+  </header>
   if @upcoming.is_empty() { <p class="empty">"No classes are coming up yet."</p> }
-  <ul class="list">
-    for summary in @upcoming { <li>{summary.details.title}</li> }
-  </ul>
+  <div class="stack">
+    for summary in @upcoming { <ClassCard summary={summary}/> }
+  </div>
+}
+
+view ClassCard(summary: Summary) {
+  <article class="card class-card">
+    <DayTile day={summary.details.day}/>
+    <div class="words">
+      <h2>{summary.details.title}</h2>
+      <ClassFacts summary={summary}/>
+    </div>
+  </article>
 }

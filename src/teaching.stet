@@ -1,0 +1,47 @@
+// What a teacher does with her classes.
+import calls
+import text_search
+import tzdata
+import zone
+import server/backend { Staff, Tx }
+import ./dance_class { Class, Details }
+import ./limits { Limits }
+import ./state { State }
+
+// Returns the new class's id.
+export mutation post(_: Staff, edit db: State, edit tx: Tx, details: Details) -> Text {
+  check_limits(details.limits)
+  starts = future_start(details, tx.now)
+  id = tx.new_id()
+  db.classes.insert(id, Class { teacher_id: tx.user_id, details, starts })
+  id
+}
+
+// The first few time zones whose names have these words.
+export query find_zones(_: Staff, words: Text) -> List<Text> {
+  wanted = words.trim().replace(" ", "_")
+  var found = tzdata.names().filter(name => text_search.contains(name, wanted))
+  found.truncate(20)
+  found
+}
+
+fn check_limits(limits: Limits) {
+  if limits.max_imbalance == 0 and limits.size % 2 == 1 {
+    fail calls.invalid("With no imbalance allowed, the number of places has to be even.")
+  }
+}
+
+fn future_start(details: Details, now: Moment) -> Moment {
+  clocks = tzdata.load(details.zone)
+    else fail calls.invalid("Choose a time zone from the list.", field: "zone")
+  starts = match clocks.to_moment(zone.LocalTime { date: details.day, time: details.time }) {
+    :unique(moment) | :ambiguous(moment, _) => moment
+    :skipped(..) => fail calls.invalid("The clocks skip that time on that day.", field: "time")
+  }
+
+  if starts <= now {
+    fail calls.invalid("That time has already passed.", field: "day")
+  }
+
+  starts
+}
