@@ -1,7 +1,33 @@
 // Who may see and do what. Queries and mutations ask these functions, and don't test the user
 // themselves.
+import calls
 import server/backend { User }
+import ./dance_class { Class }
 import ./roles { Role }
+import ./state { State }
 
 pub fn may_teach(user: User) -> Bool { user.role >= Role.teacher.rank() }
 pub fn is_admin(user: User) -> Bool { user.role >= Role.admin.rank() }
+
+pub fn teaches(user: User, class: Class) -> Bool { class.teacher_id == user.id }
+
+// Everyone who is signed in may see every class.
+pub fn class_to_see(db: State, _user: User, id: Str) -> Class {
+  db.classes.get(id) else fail calls.not_found("There's no such class.")
+}
+
+// A class in which the user may sign up, change their choice or withdraw.
+pub fn class_to_dance(db: State, user: User, id: Str, now: Moment) -> Class {
+  class = class_to_see(db, user, id)
+  if teaches(user, class) { fail calls.forbidden("You're teaching this class.") }
+  check_open(class, now)
+  class
+}
+
+fn check_open(class: Class, now: Moment) {
+  match class.status(now) {
+    :open => {}
+    :started => fail calls.invalid("This class has already started.")
+    :canceled => fail calls.invalid("This class has been canceled.")
+  }
+}

@@ -37,3 +37,8 @@ pub type Status = open | started | canceled
 pub fn Class.status(self, now: Moment) -> Status {
   if @is_canceled { :canceled } else if now >= @starts { :started } else { :open }
 }
+
+// When and where a class is, which is what a dancer plans their evening by.
+pub data Schedule { starts: Moment, venue: Text }
+
+pub fn Class.schedule(self) -> Schedule { Schedule { starts: @starts, venue: @details.venue } }

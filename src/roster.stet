@@ -9,6 +9,11 @@ pub fn position_of(signups: [Signup], dancer_id: Str) -> Size? {
   signups.find_where(it => it.dancer_id == dancer_id)
 }
 
+// Where a waiting dancer stands among those who made the same choice. The first is 1.
+pub fn place_in_line(signups: [Signup], at: Size) -> Int {
+  signups[..at].count(it => it.is_waiting() and it.choice == signups[at].choice) + 1
+}
+
 pub fn sign_up(edit signups: List<Signup>, limits: Limits, dancer_id: Str, choice: Choice) {
   claim only_admits(old signups + [Signup { dancer_id, choice }], signups)
   claim if is_in_order(old signups) { is_in_order(signups) }

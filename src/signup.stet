@@ -9,6 +9,11 @@ pub data Signup { dancer_id: Text, choice: Choice, part: Part? = none }
 pub fn Signup.is_in(self) -> Bool { @part is not none }
 pub fn Signup.is_waiting(self) -> Bool { @part is none }
 
+// A sign-up with nothing to say whose it is.
+pub data Standing { choice: Choice, part: Part? }
+
+pub fn Signup.standing(self) -> Standing { Standing { choice: @choice, part: @part } }
+
 pub fn dancing(signups: [Signup], part: Part) -> Int { signups.count(it => it.part == part) }
 
 pub fn headcount(signups: [Signup]) -> Int { dancing(signups, :lead) + dancing(signups, :follow) }

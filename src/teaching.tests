@@ -1,15 +1,13 @@
 import test_tabs { BrowserTab, css }
 import time
-import server/scenarios { TestClient }
+import server/scenarios
 import ./account { joined }
 import ./fixtures { lindy_hop, march }
 import ./main { play }
-import ./people { invited }
+import ./studio { teacher }
 import ./timetable
 
 with scenarios
-
-pub fn teacher(name: Str = "Tess") -> TestClient { invited(name, :teacher).0 }
 
 fn fill_in_tango(tab: BrowserTab) {
   tab.click("Post a class")
@@ -28,7 +26,8 @@ test "a teacher posts a class, and a dancer sees it" with test_tabs {
     tab.click("Post class")
 
     ann = joined("Ann")
-    expect ann.send(Server.timetable.upcoming())[0].starts == time.parse("2027-03-09T23:15:00Z")
+    expect ann.send(Server.timetable.upcoming())[0].schedule.starts
+      == time.parse("2027-03-09T23:15:00Z")
     expect ann.open_tab("/").texts(css(".facts li"))
       == ["Mar 9, 2027 at 6:15 PM (America/New_York time)", "Old Chapel", "With Tess"]
   })

@@ -1,26 +1,58 @@
 // The lists of classes on the first screen.
 import server/backend { Now, User }
+import ../share/parts { Part }
+import ./access
 import ./account
-import ./dance_class { Class, Details, Status }
+import ./dance_class { Class, Details, Schedule, Status }
+import ./mix { Mix }
+import ./signup { Signup, Standing }
 import ./state { State }
 
-// What everyone who is signed in may know about a class.
-pub data Summary { key id: Text, details: Details, starts: Moment, teacher: Text, status: Status }
+// The dancers who are in and taking one part, and how many of those chose either.
+pub data Side { dancers: Int, flexible: Int }
+
+pub data Numbers { leads: Side, follows: Side, waiting: Mix }
+
+// What everyone who is signed in may know about a class, and their own sign-up.
+pub data Summary {
+  key id: Text,
+  details: Details,
+  schedule: Schedule,
+  teacher: Text,
+  status: Status,
+  numbers: Numbers,
+  mine: Standing?,
+  is_teaching: Bool,
+}
 
 // A class stays on the timetable while it's being taught, so that its list is at hand.
 const time_in_class = 3h
 
-export query upcoming(_user: User, now: Now, db: State) -> List<Summary> {
+export query upcoming(user: User, now: Now, db: State) -> List<Summary> {
   soonest_first = db.classes.all_by(it => it.starts).from(now - time_in_class)
-  soonest_first.map(row => summarize(db, now, row.key(), row.value()))
+  soonest_first.map(row => summarize(db, user, now, row.key(), row.value()))
 }
 
-fn summarize(db: State, now: Moment, id: Str, class: Class) -> Summary {
+pub fn summarize(db: State, user: User, now: Moment, id: Str, class: Class) -> Summary {
   Summary {
     id,
     details: class.details,
-    starts: class.starts,
+    schedule: class.schedule(),
     teacher: account.name_of(db, class.teacher_id),
     status: class.status(now),
+    numbers: Numbers {
+      leads: side(class.signups, :lead),
+      follows: side(class.signups, :follow),
+      waiting: signup.waiting(class.signups),
+    },
+    mine: class.signups.first_where(it => it.dancer_id == user.id)?.standing(),
+    is_teaching: access.teaches(user, class),
+  }
+}
+
+fn side(signups: [Signup], part: Part) -> Side {
+  Side {
+    dancers: signup.dancing(signups, part),
+    flexible: signups.count(it => it.part == part and it.choice == :either),
   }
 }

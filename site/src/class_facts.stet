@@ -14,8 +14,8 @@ pub view DayTile(day: time.Date) {
 
 pub view ClassFacts(summary: Summary) {
   live details = summary.details
-  live is_elsewhere =
-    locale.utc_offset(summary.starts, @details.zone) != locale.utc_offset(summary.starts)
+  live is_elsewhere = locale.utc_offset(summary.schedule.starts, @details.zone)
+    != locale.utc_offset(summary.schedule.starts)
 
   <ul class="facts">
     <li>

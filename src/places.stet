@@ -1,0 +1,57 @@
+// What a dancer does about their own place in a class.
+import calls { Seen }
+import server/backend { Tx, User }
+import ../share/parts { Choice }
+import ./access
+import ./dance_class { Schedule }
+import ./roster
+import ./signup { Signup, Standing }
+import ./state { State }
+
+const longest_line = 50
+
+export mutation sign_up(
+  user: User,
+  edit db: State,
+  edit tx: Tx,
+  id: Text,
+  seen: Seen<Schedule>,
+  choice: Choice,
+) {
+  var class = access.class_to_dance(db, user, id, tx.now)
+  if roster.position_of(class.signups, user.id) is not none {
+    fail calls.invalid("You've already signed up for this class.")
+  }
+
+  seen.check_unchanged(
+    class.schedule(),
+    "This class has just been moved. Check its time and place.",
+  )
+  roster.sign_up(edit class.signups, class.details.limits, user.id, choice)
+  check_line(class.signups, choice)
+  db.classes.put(id, class)
+}
+
+// `seen` keeps someone who thinks that they're still waiting from giving up a place.
+export mutation withdraw(user: User, edit db: State, edit tx: Tx, id: Text, seen: Seen<Standing>) {
+  var class = access.class_to_dance(db, user, id, tx.now)
+  at = own_position(class.signups, user)
+  seen.check_unchanged(
+    class.signups[at].standing(),
+    "Your place has just changed. Take a look first.",
+  )
+  roster.withdraw(edit class.signups, class.details.limits, at)
+  db.classes.put(id, class)
+}
+
+fn own_position(signups: [Signup], user: User) -> Size {
+  roster.position_of(signups, user.id)
+    else fail calls.invalid("You aren't signed up for this class.")
+}
+
+// Each line has its own limit, so that a crowd of leads can't keep out the follows that they need.
+fn check_line(signups: [Signup], choice: Choice) {
+  if signups.count(it => it.is_waiting() and it.choice == choice) > longest_line {
+    fail calls.invalid("The waiting list for that part is full.")
+  }
+}

@@ -1,0 +1,50 @@
+// A class for a scene to play in, and the calls that people make about it.
+import calls { ExportCall, Seen }
+import server/scenarios { TestClient }
+import ../share/parts { Choice }
+import ./account { joined }
+import ./fixtures { lindy_hop }
+import ./people { invited }
+import ./places
+import ./signup { Standing }
+import ./teaching
+import ./timetable { Summary }
+
+pub fn teacher(name: Str = "Tess") -> TestClient { invited(name, :teacher).0 }
+
+// A class that Tess has posted.
+pub data Posted { tess: TestClient, id: Text }
+
+pub fn posted(size: Int = 6, max_imbalance: Int = 1) -> Posted {
+  tess = teacher()
+  id = tess.send(Server.teaching.post(lindy_hop(size, max_imbalance)))
+  Posted { tess, id }
+}
+
+pub fn Posted.seen_by(self, person: TestClient) -> Summary {
+  person.send(Server.timetable.upcoming()).first_where(it => it.id == @id) else panic("not listed")
+}
+
+pub fn Posted.standing(self, dancer: TestClient) -> Standing {
+  @seen_by(dancer).mine else panic("not signed up")
+}
+
+// Returns "lead", "follow" or "waiting" for each dancer.
+pub fn Posted.parts(self, dancers: [TestClient]) -> List<Text> {
+  dancers.map(dancer => Text(@standing(dancer).part?.name else "waiting"))
+}
+
+pub fn Posted.signing_up(self, choice: Choice) -> ExportCall<()> {
+  Server.places.sign_up(@id, Seen.of(@seen_by(@tess).schedule), choice)
+}
+
+pub fn Posted.withdrawing(self, dancer: TestClient) -> ExportCall<()> {
+  Server.places.withdraw(@id, Seen.of(@standing(dancer)))
+}
+
+// Has someone join the app and sign up.
+pub fn Posted.add(self, name: Str, choice: Choice) -> ignorable TestClient {
+  dancer = joined(name)
+  dancer.send(@signing_up(choice))
+  dancer
+}
