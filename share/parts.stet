@@ -17,3 +17,21 @@ pub table Choice.allows(self, part: Part) -> Bool {
   :follow | :follow => true
   _       | _       => false
 }
+
+pub table Part.verb(self) -> Str {
+  :lead   => "leading"
+  :follow => "following"
+}
+
+pub table Choice.label(self) -> Str {
+  :lead   => "Lead"
+  :follow => "Follow"
+  :either => "Either"
+}
+
+// What one dancer who made this choice is called.
+pub table Choice.noun(self) -> Str {
+  :lead   => "lead"
+  :follow => "follow"
+  :either => "flexible dancer"
+}

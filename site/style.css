@@ -6,6 +6,8 @@
   --font-size: 15px;
   --font-heading: "Iowan Old Style", "Palatino Linotype", Palatino, Georgia, serif;
   --radius: 10px;
+  --lead: light-dark(#d07a12, #f0a94a);
+  --follow: light-dark(#13797f, #4cc0c4);
 }
 
 .shell > main { max-width: 66rem }

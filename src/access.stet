@@ -2,14 +2,20 @@
 // themselves.
 import calls
 import server/backend { User }
+import ./account
 import ./dance_class { Class }
 import ./roles { Role }
+import ./roster
 import ./state { State }
 
 pub fn may_teach(user: User) -> Bool { user.role >= Role.teacher.rank() }
 pub fn is_admin(user: User) -> Bool { user.role >= Role.admin.rank() }
 
 pub fn teaches(user: User, class: Class) -> Bool { class.teacher_id == user.id }
+
+pub fn may_manage(user: User, class: Class) -> Bool {
+  is_admin(user) or (may_teach(user) and teaches(user, class))
+}
 
 // Everyone who is signed in may see every class.
 pub fn class_to_see(db: State, _user: User, id: Str) -> Class {
@@ -30,4 +36,20 @@ fn check_open(class: Class, now: Moment) {
     :started => fail calls.invalid("This class has already started.")
     :canceled => fail calls.invalid("This class has been canceled.")
   }
+}
+
+// The names on a class's list, in its order. They say where someone will be on a given evening, so
+// they're kept from anyone who has nothing to do with the class.
+pub fn names_on_list(db: State, user: User, class: Class) -> List<Text>? {
+  claim if result is not none {
+    user.role >= Role.admin.rank()
+      or class.teacher_id == user.id
+      or any entry in class.signups { entry.dancer_id == user.id }
+  }
+
+  if not may_manage(user, class) and roster.position_of(class.signups, user.id) is none {
+    return none
+  }
+
+  class.signups.map(it => account.name_of(db, it.dancer_id))
 }

@@ -48,3 +48,5 @@ pub fn Posted.add(self, name: Str, choice: Choice) -> ignorable TestClient {
   dancer.send(@signing_up(choice))
   dancer
 }
+
+pub fn Posted.path(self) -> Text { "/classes/{@id}" }

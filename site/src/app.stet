@@ -5,6 +5,7 @@ import site
 import ./layout { Plain }
 import ./account_screen
 import ./class_forms
+import ./class_screen
 import ./people_screen
 import ./reset_screens
 import ./sign_in { SignInForm }

@@ -18,8 +18,8 @@ view NewClassScreen() at "/new-class" in Shell {
     edits={edit @draft}
     key={1}
     on.submit={
-      _ = await Server.teaching.post(form)
-      router.push("/")
+      id = await Server.teaching.post(form)
+      router.push("/classes/{id}")
     }
   >
     <ClassFields details={edit @draft}/>

@@ -2,6 +2,7 @@
 import avatar { Avatar }
 import icons { Icon }
 import router
+import widgets/dialog
 import ./sign_in { SignInAgain }
 import ../../src/account
 
@@ -46,6 +47,7 @@ pub view Shell(children: view()) in Layout {
     </header>
     <main class="flow">children()</main>
   </div>
+  <dialog.ConfirmDialog/>
 }
 
 fn is_in(section: Str) -> Bool { (router.segments().first() else "") == section }

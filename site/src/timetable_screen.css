@@ -1,3 +1,8 @@
 .class-card { position: relative; display: flex; flex-wrap: wrap; align-items: center; gap: 1rem }
 .words { display: grid; flex: 1 1 12rem; gap: 0.3rem }
 h2 { font-size: 1.25rem }
+
+/* The title's link covers the whole card. */
+h2 a { color: inherit; text-decoration: none }
+h2 a::after { content: ""; position: absolute; inset: 0 }
+.class-card:hover { border-color: var(--primary) }

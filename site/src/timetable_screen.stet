@@ -26,7 +26,7 @@ view ClassCard(summary: Summary) {
   <article class="card class-card">
     <DayTile day={summary.details.day}/>
     <div class="words">
-      <h2>{summary.details.title}</h2>
+      <h2><a href="/classes/{summary.id}">{summary.details.title}</a></h2>
       <ClassFacts summary={summary}/>
     </div>
   </article>

@@ -1,0 +1,79 @@
+import test_tabs { BrowserTab, css }
+import server/scenarios { becomes_true, wait }
+import ./account { joined }
+import ./main { play }
+import ./studio { posted }
+
+with scenarios, test_tabs
+
+// The names of the leads, the follows and those who are waiting.
+pub fn lists(tab: BrowserTab) -> List<Text> {
+  [css(".leads .name"), css(".follows .name"), css("#waiting .name")].map(
+    it => tab.texts(it).join(", ")
+  )
+}
+
+test "a dancer signs up and sees who else is there, until they withdraw" {
+  play(() => {
+    class = posted()
+    for name in ["Ann", "Bo", "Cy", "Di"] { class.add(name, :lead) }
+    tab = joined("Ed").open_tab("/")
+    tab.click("Lindy Hop")
+    expect lists(tab) == ["A lead", "", "A lead, A lead, A lead"]
+
+    tab.click("Sign up as either")
+    expect tab.is_visible("You're in, following") and tab.is_visible("3 of 6 places taken")
+    expect lists(tab) == ["Ann, Bo", "You", "Cy, Di"]
+    expect tab.texts(css("#floor h3")) == ["2 leads", "1 follow"]
+    expect tab.texts(css("#floor .gap")) == ["No follow"]
+    expect tab.texts(css("#waiting .badge")) == ["1st lead in line", "2nd lead in line"]
+
+    tab.click("Withdraw")
+    tab.click("Stay")
+    expect tab.is_visible("You're in, following")
+    tab.click("Withdraw")
+    tab.click("Yes, withdraw")
+    expect lists(tab) == ["A lead, A lead", "", "A lead, A lead"]
+  })
+}
+
+test "each screen follows what the others do" {
+  play(() => {
+    class = posted(max_imbalance: 0)
+    tess = class.tess.open_tab(class.path())
+    expect tess.is_visible("Nobody is in yet.") and not tess.is_visible("Sign up as lead")
+    ann = class.add("Ann", :either).open_tab(class.path())
+    expect ann.is_visible("You're the 1st flexible dancer in line")
+    class.add("Bo", :lead)
+    expect becomes_true(15s, () => ann.is_visible("You're in, following"))
+    expect becomes_true(15s, () => lists(tess) == ["Bo", "Ann", ""])
+  })
+}
+
+test "a dancer is signed up once, whatever the network does" {
+  play(() => {
+    class = posted()
+    tab = joined("Ann").open_tab(class.path())
+    tab.set_network(each(:lost_request(1), :lost_reply(1), :repeat(5s)))
+    tab.click("Sign up as follow")
+    wait(45s)
+    expect lists(tab) == ["", "You", ""] and not tab.screen().contains("already")
+  })
+}
+
+test "a class that has started shows its list, and offers no changes" {
+  play(() => {
+    class = posted()
+    ann = class.add("Ann", :lead)
+    wait(120h)
+    tab = ann.open_tab(class.path())
+    expect tab.is_visible("This class has started, so its list is closed.")
+    expect lists(tab) == ["You", "", ""] and not tab.is_visible("Withdraw")
+  })
+}
+
+test "a wrong address is explained" {
+  play(() => {
+    expect joined("Ann").open_tab("/classes/waltz").is_visible("There's no such class.")
+  })
+}
