@@ -1,20 +1,32 @@
 // All that one class's screen shows.
 import server/backend { Now, User }
+import ../share/parts { Choice }
 import ./access
+import ./forecast { Outcome, Outlook }
 import ./roster
 import ./signup { Standing }
 import ./state { State }
 import ./timetable { Summary }
 
-// A dancer on the list. `name` is none if the user may not see it.
-pub data Entry { name: Text?, is_me: Bool, standing: Standing, place_in_line: Int }
+// A dancer on the list. `name` is none if the user may not see it, and `outlook` is none once
+// they're in.
+pub data Entry {
+  name: Text?,
+  is_me: Bool,
+  standing: Standing,
+  place_in_line: Int,
+  outlook: Outlook?,
+}
 
-// The entries are in the order that they signed up.
-pub data ClassPage { summary: Summary, entries: List<Entry> }
+// The entries are in the order that they signed up. `offers` has each choice that's open to the
+// user.
+pub data ClassPage { summary: Summary, entries: List<Entry>, offers: List<Outcome> }
 
 export query show(user: User, now: Now, db: State, id: Text) -> ClassPage {
   class = access.class_to_see(db, user, id)
   names = access.names_on_list(db, user, class)
+  limits = class.details.limits
+  outlooks = forecast.outlooks(class.signups, limits)
   var entries = List<Entry>()
   for at, entry in class.signups {
     entries.push(Entry {
@@ -22,8 +34,10 @@ export query show(user: User, now: Now, db: State, id: Text) -> ClassPage {
       is_me: entry.dancer_id == user.id,
       standing: entry.standing(),
       place_in_line: roster.place_in_line(class.signups, at),
+      outlook: outlooks.get(entry.dancer_id),
     })
   }
 
-  ClassPage { summary: timetable.summarize(db, user, now, id, class), entries }
+  offers = Choice.all.filter_map(choice => forecast.outcome(class.signups, limits, user.id, choice))
+  ClassPage { summary: timetable.summarize(db, user, now, id, class), entries, offers }
 }

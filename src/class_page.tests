@@ -37,6 +37,41 @@ test "a dancer signs up and sees who else is there, until they withdraw" {
   })
 }
 
+test "each button says what it would lead to" {
+  play(() => {
+    class = posted()
+    for name in ["Ann", "Bo", "Cy"] { class.add(name, :follow) }
+    expect joined("Di").open_tab(class.path()).texts(css(".offer > span")) == [
+      "You'd be in, leading, and bring 1 dancer off the waiting list.",
+      "You'd wait, as the 3rd follow in line.",
+      "You'd be in, leading, and bring 1 dancer off the waiting list.",
+    ]
+  })
+}
+
+test "waiting dancers see what would let them in, and it does" {
+  play(() => {
+    class = posted()
+    leads = ["Ann", "Bo", "Cy", "Di", "Ed"].map(name => class.add(name, :lead))
+    cy = leads[2].open_tab(class.path())
+    expect cy.texts(css(".standing p")) == ["You need 2 follows or flexible dancers to sign up."]
+    expect cy.texts(css("#waiting small")) == [
+      "Needs a follow or a flexible dancer to sign up",
+      "Needs 2 follows or flexible dancers to sign up",
+      "Needs others to withdraw first",
+      "Needs others to withdraw first",
+    ]
+
+    class.add("Flo", :follow)
+    class.add("Gus", :either)
+    expect becomes_true(15s, () => cy.is_visible("You're in, leading"))
+    class.add("Hal", :follow)
+    expect leads[3].open_tab(class.path()).texts(css(".standing p")) == [
+      "There isn't room for a new sign-up to let you in. You need a lead to give up their place.",
+    ]
+  })
+}
+
 test "each screen follows what the others do" {
   play(() => {
     class = posted(max_imbalance: 0)
@@ -44,6 +79,7 @@ test "each screen follows what the others do" {
     expect tess.is_visible("Nobody is in yet.") and not tess.is_visible("Sign up as lead")
     ann = class.add("Ann", :either).open_tab(class.path())
     expect ann.is_visible("You're the 1st flexible dancer in line")
+    expect ann.is_visible("You need anyone to sign up.")
     class.add("Bo", :lead)
     expect becomes_true(15s, () => ann.is_visible("You're in, following"))
     expect becomes_true(15s, () => lists(tess) == ["Bo", "Ann", ""])

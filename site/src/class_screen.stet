@@ -25,6 +25,6 @@ view ClassScreen(id: Text) at "/classes/{id}" in Shell {
   if @summary.status is :open and not @summary.is_teaching { <YourPlace page={@page}/> }
   <div class="lists">
     <Floor entries={@page.entries} size={@details.limits.size}/>
-    <WaitingList entries={@page.entries}/>
+    <WaitingList entries={@page.entries} is_open={@summary.status is :open}/>
   </div>
 }

@@ -43,7 +43,7 @@ view Side(part: Part, dancers: [Entry], rows: Int) {
   </div>
 }
 
-pub view WaitingList(entries: [Entry]) {
+pub view WaitingList(entries: [Entry], is_open: Bool) {
   live waiting = entries.filter(it => it.standing.part is none)
 
   <section class="card stack" id="waiting">
@@ -57,6 +57,9 @@ pub view WaitingList(entries: [Entry]) {
             <Dot choice={entry.standing.choice}/>
             <div>
               <span class="name">{wording.name_of(entry)}</span>
+              if is_open and entry.outlook is some(outlook) {
+                <small>"Needs {wording.awaited(outlook)}"</small>
+              }
             </div>
             <span class="badge">{wording.in_line(entry.place_in_line, entry.standing.choice)}</span>
           </li>

@@ -1,6 +1,8 @@
 // The sentences that the screens build from a class's numbers.
+import locale
 import ../../share/parts { Choice }
 import ../../src/class_page { Entry }
+import ../../src/forecast { Outcome, Outlook }
 
 pub fn counted(count: Int, noun: Str) -> Text { count.with_noun(noun, "{noun}s") }
 
@@ -9,6 +11,31 @@ pub fn name_of(entry: Entry) -> Text {
 }
 
 pub fn in_line(place: Int, choice: Choice) -> Text { "{ordinal(place)} {choice.noun()} in line" }
+
+// What a waiting dancer is waiting for, as in "a follow or a flexible dancer to sign up".
+pub fn awaited(outlook: Outlook) -> Text {
+  match outlook {
+    :sign_ups(count, choices) => "{dancers(count, choices)} to sign up"
+    :withdrawal(choices) => "{dancers(1, choices)} to give up their place"
+    :long_wait => "others to withdraw first"
+  }
+}
+
+fn dancers(count: Int, choices: [Choice]) -> Text {
+  is_any = choices.size == Choice.all.size
+  match (count, is_any) {
+    (1, true) => "anyone"
+    (1, false) => locale.list(choices.map(it => "a {it.noun()}"), :disjunction)
+    else => "{count} {locale.list(choices.map(it => "{it.noun()}s"), :disjunction)}"
+  }
+}
+
+pub fn what_if(outcome: Outcome) -> Text {
+  part =
+    outcome.part else return "You'd wait, as the {in_line(outcome.place_in_line, outcome.choice)}."
+  if outcome.brings_in == 0 { return "You'd be in, {part.verb()}." }
+  "You'd be in, {part.verb()}, and bring {counted(outcome.brings_in, "dancer")} off the waiting list."
+}
 
 fn ordinal(number: Int) -> Text {
   suffix = match (number % 10, number % 100) {

@@ -1,61 +1,79 @@
 // The part of a class's screen where a dancer signs up, and sees where they stand.
 import calls
 import widgets/dialog
-import ../../share/parts { Choice }
 import ../../src/class_page { ClassPage, Entry }
+import ../../src/forecast { Outcome }
 import ../../src/places
 import ../../src/timetable { Summary }
 import ./dots { Dot }
 import ./wording
 
 pub view YourPlace(page: ClassPage) {
-  <section class="card stack" id="your-place">
-    if page.entries.first_where(it => it.is_me) is some(entry) {
-      <Standing id={page.summary.id} entry={entry}/>
+  live own = page.entries.first_where(it => it.is_me)
+
+  <section class="card stack" class.admitted={@own?.standing.part is not none} id="your-place">
+    if @own is some(entry) {
+      <header class="row">
+        <Standing entry={entry}/>
+        <WithdrawButton id={page.summary.id} entry={entry}/>
+      </header>
     } else {
-      <h2>"How would you like to dance?"</h2>
-      <div class="columns">
-        for choice in Choice.all { <SignUpButton summary={page.summary} choice={choice}/> }
+      <h2>"Which part will you dance?"</h2>
+      <div class="offers">
+        for offer in page.offers { <SignUpButton summary={page.summary} offer={offer}/> }
       </div>
     }
   </section>
 }
 
-view SignUpButton(summary: Summary, choice: Choice) {
+view Standing(entry: Entry) {
+  <div class="standing" role="status">
+    if entry.standing.part is some(part) {
+      <h2>"You're in, {part.verb()}"</h2>
+      <p>
+        "Your place is safe, whoever else withdraws."
+        if entry.standing.choice is :either { " You chose either, so your part may still change." }
+      </p>
+    } else if entry.outlook is some(outlook) {
+      <h2>"You're the {wording.in_line(entry.place_in_line, entry.standing.choice)}"</h2>
+      <p>
+        if outlook is not :sign_ups(..) { "There isn't room for a new sign-up to let you in. " }
+        "You need " <strong>{wording.awaited(outlook)}</strong> "."
+      </p>
+    }
+  </div>
+}
+
+view SignUpButton(summary: Summary, offer: Outcome) {
   live decision = calls.deciding_on(summary.schedule)
 
-  <button
-    aria-label="Sign up as {choice.name}"
-    on.click={await Server.places.sign_up(summary.id, @decision.seen, choice)}
-  >
-    <Dot choice={choice}/>{choice.label()}
+  <OfferButton
+    label="Sign up as {offer.choice.name}"
+    offer={offer}
+    on.click={await Server.places.sign_up(summary.id, @decision.seen, offer.choice)}
+  />
+}
+
+view OfferButton(label: Str, offer: Outcome, ...button) {
+  <button class="plain offer" aria-label={label} aria-describedby="offer-{offer.choice.name}" ...>
+    <b><Dot choice={offer.choice}/>{label}</b>
+    <span
+      id="offer-{offer.choice.name}"
+      class={if offer.part is none { "muted" } else { "success" }}
+    >
+      {wording.what_if(offer)}
+    </span>
   </button>
 }
 
-view Standing(id: Text, entry: Entry) {
+view WithdrawButton(id: Text, entry: Entry) {
   live decision = calls.deciding_on(entry.standing)
 
-  <header class="row">
-    <hgroup role="status">
-      if entry.standing.part is some(part) {
-        <h2>"You're in, {part.verb()}"</h2>
-        <p>
-          "Your place is yours, whoever else withdraws."
-          if entry.standing.choice is :either {
-            " You chose either, so your part may still change."
-          }
-        </p>
-      } else {
-        <h2>"You're the {wording.in_line(entry.place_in_line, entry.standing.choice)}"</h2>
-      }
-    </hgroup>
-    <button
-      class="end"
-      on.click={if await confirm_withdrawal() { await Server.places.withdraw(id, @decision.seen) }}
-    >
-      "Withdraw"
-    </button>
-  </header>
+  <button
+    on.click={if await confirm_withdrawal() { await Server.places.withdraw(id, @decision.seen) }}
+  >
+    "Withdraw"
+  </button>
 }
 
 fn confirm_withdrawal() -> Bool {
