@@ -72,6 +72,20 @@ test "waiting dancers see what would let them in, and it does" {
   })
 }
 
+test "a lead who offers to dance either brings two others in" {
+  play(() => {
+    class = posted(max_imbalance: 0)
+    ann = class.add("Ann", :lead)
+    class.add("Bo", :follow)
+    for name in ["Cy", "Di", "Ed"] { class.add(name, :lead) }
+    tab = ann.open_tab(class.path())
+    expect tab.texts(css(".offer > span"))
+      == ["You'd be in, following, and bring 2 dancers off the waiting list."]
+    tab.click("Change to either")
+    expect lists(tab) == ["Cy, Di", "You, Bo", "Ed"]
+  })
+}
+
 test "each screen follows what the others do" {
   play(() => {
     class = posted(max_imbalance: 0)

@@ -44,6 +44,35 @@ export mutation withdraw(user: User, edit db: State, edit tx: Tx, id: Text, seen
   db.classes.put(id, class)
 }
 
+// `seen_is_in` is whether the dancer was told that they'd be in afterward. They may be giving up a
+// good place in line for that.
+export mutation change_choice(
+  user: User,
+  edit db: State,
+  edit tx: Tx,
+  id: Text,
+  seen_is_in: Seen<Bool>,
+  choice: Choice,
+) {
+  var class = access.class_to_dance(db, user, id, tx.now)
+  at = own_position(class.signups, user)
+  if class.signups[at].choice == choice { return }
+  if roster.obstacle_to_change(class.signups, at, choice) is some(obstacle) {
+    fail calls.invalid(explain(obstacle))
+  }
+
+  roster.change_choice(edit class.signups, class.details.limits, at, choice)
+  is_in = class.signups[own_position(class.signups, user)].is_in()
+  seen_is_in.check_unchanged(is_in, "The list has just changed. Take a look first.")
+  check_line(class.signups, choice)
+  db.classes.put(id, class)
+}
+
+table explain(obstacle: roster.Obstacle) -> Str {
+  :dancing_other_part   => "Your place is for the other part. Withdraw, and then sign up again."
+  :earlier_dancer_waits => "Someone who signed up before you is waiting for that part."
+}
+
 fn own_position(signups: [Signup], user: User) -> Size {
   roster.position_of(signups, user.id)
     else fail calls.invalid("You aren't signed up for this class.")

@@ -41,6 +41,7 @@ test "the list closes when the class starts" {
     wait(1m)
     started = "This class has already started."
     expect bo.send(class.signing_up(:follow)) fails e and e.message == started
+    expect ann.send(class.changing(:either)) fails e and e.message == started
     expect ann.send(class.withdrawing(ann)) fails e and e.message == started
   })
 }
@@ -53,6 +54,28 @@ test "someone who leaves the waiting list just as they get in doesn't lose the p
     class.add("Bo", :follow)
     expect ann.send(leaving) fails e and e.message.contains("has just changed")
     expect class.parts([ann]) == ["lead"]
+  })
+}
+
+test "a dancer can't use a change of choice to get past the line" {
+  play(() => {
+    class = posted()
+    (ann, bo, cy) = (class.add("Ann", :lead), class.add("Bo", :follow), joined("Cy"))
+    expect bo.send(class.changing(:lead)) fails e and e.message.contains("for the other part")
+    expect cy.send(class.changing(:lead)) fails e and e.message.contains("aren't signed up")
+    expect class.parts([ann, bo]) == ["lead", "follow"]
+  })
+}
+
+test "of two who change part for the last place, the second keeps their place in line" {
+  play(() => {
+    class = posted(size: 2)
+    leads = ["Ann", "Bo", "Cy", "Di"].map(name => class.add(name, :lead))
+    leads[3].send(class.changing(:follow))
+    expect leads[1].send(class.changing(:either)) fails e and e.message.contains("just changed")
+    leads[1].send(class.changing(:lead, expects_in: false))
+    leads[0].send(class.withdrawing(leads[0]))
+    expect class.parts(leads[1..]) == ["lead", "waiting", "follow"]
   })
 }
 

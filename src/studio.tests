@@ -42,6 +42,10 @@ pub fn Posted.withdrawing(self, dancer: TestClient) -> ExportCall<()> {
   Server.places.withdraw(@id, Seen.of(@standing(dancer)))
 }
 
+pub fn Posted.changing(self, choice: Choice, expects_in: Bool = true) -> ExportCall<()> {
+  Server.places.change_choice(@id, Seen.of(expects_in), choice)
+}
+
 // Has someone join the app and sign up.
 pub fn Posted.add(self, name: Str, choice: Choice) -> ignorable TestClient {
   dancer = joined(name)

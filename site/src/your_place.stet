@@ -17,6 +17,9 @@ pub view YourPlace(page: ClassPage) {
         <Standing entry={entry}/>
         <WithdrawButton id={page.summary.id} entry={entry}/>
       </header>
+      if not page.offers.is_empty() {
+        <Changes page={page} is_waiting={entry.standing.part is none}/>
+      }
     } else {
       <h2>"Which part will you dance?"</h2>
       <div class="offers">
@@ -51,6 +54,31 @@ view SignUpButton(summary: Summary, offer: Outcome) {
     label="Sign up as {offer.choice.name}"
     offer={offer}
     on.click={await Server.places.sign_up(summary.id, @decision.seen, offer.choice)}
+  />
+}
+
+// These start folded away, unless one of them would get someone in.
+view Changes(page: ClassPage, is_waiting: Bool) {
+  live would_help = page.offers.any(it => it.brings_in > 0 or (is_waiting and it.part is not none))
+
+  <details open={@would_help}>
+    <summary>"Change what you signed up as"</summary>
+    <p class="muted">
+      if is_waiting { "You'd give up your place in this line." } else { "You'd keep your place." }
+    </p>
+    <div class="offers">
+      for offer in page.offers { <ChangeButton id={page.summary.id} offer={offer}/> }
+    </div>
+  </details>
+}
+
+view ChangeButton(id: Text, offer: Outcome) {
+  live decision = calls.deciding_on(offer.part is not none)
+
+  <OfferButton
+    label="Change to {offer.choice.name}"
+    offer={offer}
+    on.click={await Server.places.change_choice(id, @decision.seen, offer.choice)}
   />
 }
 
