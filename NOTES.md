@@ -42,3 +42,4 @@ The brief leaves these open. Each says what the app does until the owner decides
 - A class's time is shown in its own time zone, which is named if it isn't the reader's.
 - A dancer gets an update when someone else's action lets them in, changes their part or removes them, and when the class is moved or canceled. All but a change of part are emailed too. Their latest 50 are kept.
 - Disabling an account leaves its sign-ups and classes as they are.
+- A class stays under "Coming up" for three hours after it starts. After that, each person's latest 50 are under "Your past classes".

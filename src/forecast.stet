@@ -5,6 +5,9 @@ import ./limits { Limits }
 import ./roster
 import ./signup { Signup }
 
+// No account has this id.
+const imaginary_id = ""
+
 // What a choice would lead to. `part` is none if the dancer would wait, and `brings_in` counts the
 // others who would come off the waiting list.
 pub data Outcome { key choice: Choice, part: Part?, place_in_line: Int, brings_in: Int }
@@ -28,6 +31,10 @@ pub fn outcome(signups: [Signup], limits: Limits, dancer_id: Str, choice: Choice
     place_in_line: roster.place_in_line(trial, at),
     brings_in: others_in(trial, dancer_id) - others_in(signups, dancer_id),
   }
+}
+
+pub fn room_for(signups: [Signup], limits: Limits) -> List<Choice> {
+  Choice.all.filter(choice => outcome(signups, limits, imaginary_id, choice)?.part is not none)
 }
 
 fn others_in(signups: [Signup], dancer_id: Str) -> Int {
@@ -73,7 +80,7 @@ fn try_sign_ups(take trial: List<Signup>, limits: Limits, choice: Choice) -> Map
   var needed = Map<Text, Int>()
   real = trial.size
   for count in 1..=limits.size {
-    roster.sign_up(edit trial, limits, "", choice)
+    roster.sign_up(edit trial, limits, imaginary_id, choice)
     if trial[trial.size - 1].is_waiting() { break }
     for entry in trial[..real] {
       if entry.is_in() { _ = needed.get_or_insert(entry.dancer_id, count) }

@@ -12,10 +12,15 @@ import ./signup { headcount }
 pub type UserName = Text
   where not it.is_blank() and it.char_count() <= 100, "Enter a name of up to 100 characters."
 
-pub data ClassIndexes { starts: store.Index<Moment> }
+// `person` has the teacher and each dancer who is listed, with the time that the class starts.
+pub data ClassIndexes { starts: store.Index<Moment>, person: store.Index<(Text, Moment)> }
 
 pub ClassIndexes is store.Indexes<Text, Class> {
-  fn add_keys(edit self, _id: Text, class: Class) { @starts.add(class.starts) }
+  fn add_keys(edit self, _id: Text, class: Class) {
+    @starts.add(class.starts)
+    @person.add((class.teacher_id, class.starts))
+    for entry in class.signups { @person.add((entry.dancer_id, class.starts)) }
+  }
 }
 
 pub type State {

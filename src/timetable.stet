@@ -1,17 +1,17 @@
 // The lists of classes on the first screen.
 import server/backend { Now, User }
-import ../share/parts { Part }
+import ../share/parts { Choice, Part }
 import ./access
 import ./account
 import ./dance_class { Class, Details, Schedule, Status }
-import ./mix { Mix }
+import ./forecast
 import ./signup { Signup, Standing }
 import ./state { State }
 
 // The dancers who are in and taking one part, and how many of those chose either.
 pub data Side { dancers: Int, flexible: Int }
 
-pub data Numbers { leads: Side, follows: Side, waiting: Mix }
+pub data Numbers { leads: Side, follows: Side, waiting: Int }
 
 // What everyone who is signed in may know about a class, and their own sign-up.
 pub data Summary {
@@ -21,6 +21,7 @@ pub data Summary {
   teacher: Text,
   status: Status,
   numbers: Numbers,
+  room_for: List<Choice>,  // the sign-ups that would get in at once
   mine: Standing?,
   is_teaching: Bool,
 }
@@ -28,9 +29,18 @@ pub data Summary {
 // A class stays on the timetable while it's being taught, so that its list is at hand.
 const time_in_class = 3h
 
+const past_classes_shown = 50
+
 export query upcoming(user: User, now: Now, db: State) -> List<Summary> {
   soonest_first = db.classes.all_by(it => it.starts).from(now - time_in_class)
   soonest_first.map(row => summarize(db, user, now, row.key(), row.value()))
+}
+
+// The latest classes that the user taught or signed up for.
+export query past(user: User, now: Now, db: State) -> List<Summary> {
+  own = db.classes.all_by(it => it.person).under(user.id)
+  latest = own.before((user.id, now - time_in_class)).reversed().limit(past_classes_shown)
+  latest.map(row => summarize(db, user, now, row.key(), row.value()))
 }
 
 pub fn summarize(db: State, user: User, now: Moment, id: Str, class: Class) -> Summary {
@@ -43,8 +53,9 @@ pub fn summarize(db: State, user: User, now: Moment, id: Str, class: Class) -> S
     numbers: Numbers {
       leads: side(class.signups, :lead),
       follows: side(class.signups, :follow),
-      waiting: signup.waiting(class.signups),
+      waiting: signup.waiting(class.signups).total(),
     },
+    room_for: forecast.room_for(class.signups, class.details.limits),
     mine: class.signups.first_where(it => it.dancer_id == user.id)?.standing(),
     is_teaching: access.teaches(user, class),
   }

@@ -1,7 +1,10 @@
-import test_tabs { open_tab }
-import server/scenarios { anonymous }
-import ./account { join_by_form }
+import test_tabs { css, open_tab }
+import server/scenarios { anonymous, wait }
+import ./account { join_by_form, joined }
+import ./fixtures { lindy_hop, march }
 import ./main { play }
+import ./studio { posted }
+import ./teaching
 
 with scenarios
 
@@ -11,5 +14,67 @@ test "a visitor sees no classes until they've joined" with test_tabs {
     tab = open_tab("/")
     join_by_form(tab, "ann")
     expect tab.is_visible("No classes are coming up yet.")
+  })
+}
+
+test "a card counts and draws who is in, and says who there's room for" with test_tabs {
+  play(() => {
+    class = posted(size: 8)
+    for name in ["Ann", "Bo", "Cy", "Di"] { class.add(name, :lead) }
+    class.add("Ed", :follow)
+    flo = class.add("Flo", :either)
+    tab = joined("Gus").open_tab("/")
+    expect tab.is_visible("3 leads, 2 follows, 1 waiting") and tab.is_visible("Follows wanted")
+    dots = [
+      css(".leads .lead"), css(".leads .either"), css(".leads .free"),
+      css(".follows .follow"), css(".follows .either"), css(".follows .free"),
+    ]
+    expect dots.map(it => tab.count(it)) == [3, 0, 1, 1, 1, 2]
+    expect flo.open_tab("/").is_visible("You're in, following")
+    expect class.add("Hal", :lead).open_tab("/").is_visible("You're waiting")
+  })
+}
+
+test "a card's badge follows a class as it fills" with test_tabs {
+  play(() => {
+    (class, onlooker) = (posted(size: 2, max_imbalance: 0), joined("Gus"))
+    expect onlooker.open_tab("/").texts(css(".badge")) == ["2 places left"]
+    class.add("Ann", :follow)
+    expect onlooker.open_tab("/").texts(css(".badge")) == ["Leads wanted"]
+    class.add("Bo", :lead)
+    expect onlooker.open_tab("/").texts(css(".badge")) == ["Full"]
+  })
+}
+
+test "classes are listed soonest first, and then move to the past of those who were in them"
+    with test_tabs {
+  play(() => {
+    class = posted()
+    _ = class.tess.send(Server.teaching.post(Details {
+      ..lindy_hop(),
+      title: "Tango",
+      day: march(2),
+    }))
+
+    _ = class.tess.send(Server.teaching.post(Details {
+      ..lindy_hop(),
+      title: "Salsa",
+      day: march(9),
+    }))
+
+    tab = class.add("Ann", :lead).open_tab("/")
+    expect tab.texts(css("article h2")) == ["Tango", "Lindy Hop", "Salsa"]
+    tab.click("Yours")
+    expect tab.texts(css("article h2")) == ["Lindy Hop"]
+
+    tab.hide()
+    wait(120h)
+    tab.show()
+    tab.click("Coming up")
+    expect tab.texts(css("article h2")) == ["Salsa"]
+    tab.click("Your past classes")
+    expect tab.texts(css("article h2")) == ["Lindy Hop"]
+    expect class.tess.send(Server.timetable.past()).map(it => it.details.title)
+      == ["Lindy Hop", "Tango"]
   })
 }

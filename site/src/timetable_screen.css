@@ -6,3 +6,7 @@ h2 { font-size: 1.25rem }
 h2 a { color: inherit; text-decoration: none }
 h2 a::after { content: ""; position: absolute; inset: 0 }
 .class-card:hover { border-color: var(--primary) }
+
+.balance { display: grid; flex: 0 0 16rem; gap: 0.45rem }
+.balance p { font-size: 0.85rem }
+@media (max-width: 40rem) { .balance { flex-basis: 100% } }

@@ -1,13 +1,28 @@
 // The first screen, which lists the classes.
 import icons { Icon }
+import widgets/tabs
 import ../../src/account
 import ../../src/timetable { Summary }
 import ./class_facts { ClassFacts, DayTile }
+import ./dots { ClassDots, Legend }
 import ./layout { Shell }
+import ./wording
 
-view TimetableScreen() at "/" in Shell {
+table Listing | label: Str          | when_empty: Str {
+  upcoming    | "Coming up"         | "No classes are coming up yet."
+  yours       | "Yours"             | "The classes that you sign up for or teach will be listed here."
+  past        | "Your past classes" | "You haven't had a class yet."
+}
+
+view TimetableScreen(edit show: Listing = :upcoming) at "/" in Shell {
   live me = await Server.account.me()
   live upcoming = await Server.timetable.upcoming()
+  live past = await Server.timetable.past()
+  live listed = match @show {
+    :upcoming => @upcoming
+    :yours => @upcoming.filter(it => it.is_teaching or it.mine is not none)
+    :past => @past
+  }
 
   <title>"Classes"</title>
   <header>
@@ -16,18 +31,58 @@ view TimetableScreen() at "/" in Shell {
       <a class="button primary" href="/new-class"><Icon name={icons.plus}/>"Post a class"</a>
     }
   </header>
-  if @upcoming.is_empty() { <p class="empty">"No classes are coming up yet."</p> }
-  <div class="stack">
-    for summary in @upcoming { <ClassCard summary={summary}/> }
-  </div>
+  <tabs.Tabs
+    id="listing"
+    aria-label="Which classes"
+    items={Listing.all}
+    selected={@show}
+    on.select={@show = value}
+  >
+    view label(listing) { {listing.label} }
+  </tabs.Tabs>
+  <tabs.Panel id="listing" class="stack">
+    for summary in @listed { <ClassCard summary={summary}/> }
+    if @listed.is_empty() { <p class="empty">{@show.when_empty}</p> } else { <Legend/> }
+  </tabs.Panel>
 }
 
 view ClassCard(summary: Summary) {
   <article class="card class-card">
     <DayTile day={summary.details.day}/>
     <div class="words">
-      <h2><a href="/classes/{summary.id}">{summary.details.title}</a></h2>
+      <div class="row">
+        <h2><a href="/classes/{summary.id}">{summary.details.title}</a></h2>
+        <Badge summary={summary}/>
+      </div>
       <ClassFacts summary={summary}/>
     </div>
+    <div class="balance">
+      <ClassDots numbers={summary.numbers} size={summary.details.limits.size}/>
+      <p class="muted">{wording.tally(summary.numbers)}</p>
+    </div>
   </article>
+}
+
+// Says the one thing about a class that matters most to this user.
+view Badge(summary: Summary) {
+  live free =
+    summary.details.limits.size - summary.numbers.leads.dancers - summary.numbers.follows.dancers
+
+  if summary.status is :canceled {
+    <span class="badge danger">"Canceled"</span>
+  } else if summary.status is :started {
+    <span class="badge">"Closed"</span>
+  } else if summary.mine?.part is some(part) {
+    <span class="badge success">"You're in, {part.verb()}"</span>
+  } else if summary.mine is not none {
+    <span class="badge warning">"You're waiting"</span>
+  } else if @free == 0 {
+    <span class="badge">"Full"</span>
+  } else {
+    match summary.room_for {
+      [:lead, :either] => <span class="badge primary">"Leads wanted"</span>
+      [:follow, :either] => <span class="badge primary">"Follows wanted"</span>
+      else => <span class="badge">"{wording.counted(@free, "place")} left"</span>
+    }
+  }
 }

@@ -3,6 +3,7 @@ import locale
 import ../../share/parts { Choice }
 import ../../src/class_page { Entry }
 import ../../src/forecast { Outcome, Outlook }
+import ../../src/timetable { Numbers }
 
 pub fn counted(count: Int, noun: Str) -> Text { count.with_noun(noun, "{noun}s") }
 
@@ -11,6 +12,11 @@ pub fn name_of(entry: Entry) -> Text {
 }
 
 pub fn in_line(place: Int, choice: Choice) -> Text { "{ordinal(place)} {choice.noun()} in line" }
+
+pub fn tally(numbers: Numbers) -> Text {
+  sides = "{counted(numbers.leads.dancers, "lead")}, {counted(numbers.follows.dancers, "follow")}"
+  if numbers.waiting == 0 { sides } else { "{sides}, {numbers.waiting} waiting" }
+}
 
 // What a waiting dancer is waiting for, as in "a follow or a flexible dancer to sign up".
 pub fn awaited(outlook: Outlook) -> Text {
