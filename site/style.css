@@ -10,10 +10,17 @@
   --follow: light-dark(#13797f, #4cc0c4);
 }
 
-.shell > main { max-width: 66rem }
 .brand { font: 600 1.15rem var(--font-heading) }
+.logo { width: 2rem; height: 1.25rem; fill: var(--lead) }
+.logo circle + circle { fill: var(--follow); opacity: 0.88 }
 h1 { font-size: 1.9rem }
-h1, h2 { overflow-wrap: anywhere }
+h1, h2 { font-family: var(--font-heading); overflow-wrap: anywhere }
+h2 { font-size: 1.25rem }
+
+/* These space their children with a gap. */
+:is(.card.stack, .class-card, .words, .standing) > * { margin-block: 0 }
+.card.stack { --gap: 0.8rem }
+
 .class-form { --column-width: 10rem; max-width: 42rem }
 
 .sign-in { width: 100%; max-width: 24rem; margin-inline: auto }

@@ -26,6 +26,7 @@ test "a dancer signs up and sees who else is there, until they withdraw" {
     expect lists(tab) == ["Ann, Bo", "You", "Cy, Di"]
     expect tab.texts(css("#floor h3")) == ["2 leads", "1 follow"]
     expect tab.texts(css("#floor .gap")) == ["No follow"]
+    expect tab.is_visible("One part can be up to 1 ahead of the other.")
     expect tab.texts(css("#waiting .badge")) == ["1st lead in line", "2nd lead in line"]
 
     tab.click("Withdraw")
@@ -34,6 +35,9 @@ test "a dancer signs up and sees who else is there, until they withdraw" {
     tab.click("Withdraw")
     tab.click("Yes, withdraw")
     expect lists(tab) == ["A lead, A lead", "", "A lead, A lead"]
+    expect tab.texts(css("#floor .alert")) == [
+      "This class is 1 follow short of the balance that its teacher asked for. Everyone keeps their place, but new leads wait.",
+    ]
   })
 }
 

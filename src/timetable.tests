@@ -62,15 +62,15 @@ test "classes are listed soonest first, and then move to the past of those who w
       day: march(9),
     }))
 
-    tab = class.add("Ann", :lead).open_tab("/")
+    ann = class.add("Ann", :lead)
+    var tab = ann.open_tab("/")
     expect tab.texts(css("article h2")) == ["Tango", "Lindy Hop", "Salsa"]
     tab.click("Yours")
     expect tab.texts(css("article h2")) == ["Lindy Hop"]
 
-    tab.hide()
+    tab.close()
     wait(120h)
-    tab.show()
-    tab.click("Coming up")
+    tab = ann.open_tab("/")
     expect tab.texts(css("article h2")) == ["Salsa"]
     tab.click("Your past classes")
     expect tab.texts(css("article h2")) == ["Lindy Hop"]

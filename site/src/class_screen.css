@@ -2,3 +2,4 @@
 .about { max-width: 46rem; white-space: pre-line; overflow-wrap: anywhere }
 .lists { display: grid; gap: 1.25rem; align-items: start }
 @media (min-width: 52rem) { .lists { grid-template-columns: 6fr 5fr } }
+header { gap: 1rem }

@@ -24,7 +24,7 @@ view ClassScreen(id: Text) at "/classes/{id}" in Shell {
   }
   if @summary.status is :open and not @summary.is_teaching { <YourPlace page={@page}/> }
   <div class="lists">
-    <Floor entries={@page.entries} size={@details.limits.size}/>
+    <Floor entries={@page.entries} limits={@details.limits}/>
     <WaitingList entries={@page.entries} is_open={@summary.status is :open}/>
   </div>
 }

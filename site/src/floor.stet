@@ -1,10 +1,11 @@
 // Who is in a class, drawn as two lines that face each other, and who is waiting.
 import ../../share/parts { Part }
 import ../../src/class_page { Entry }
+import ../../src/limits { Limits }
 import ./dots { Dot }
 import ./wording
 
-pub view Floor(entries: [Entry], size: Int) {
+pub view Floor(entries: [Entry], limits: Limits) {
   live leading = entries.filter(it => it.standing.part == some(:lead))
   live following = entries.filter(it => it.standing.part == some(:follow))
   live rows = max(@leading.size, @following.size)
@@ -12,7 +13,9 @@ pub view Floor(entries: [Entry], size: Int) {
   <section class="card stack" id="floor">
     <header class="row">
       <h2>"On the floor"</h2>
-      <span class="muted end">"{@leading.size + @following.size} of {size} places taken"</span>
+      <span class="muted end">
+        "{@leading.size + @following.size} of {limits.size} places taken"
+      </span>
     </header>
     if @rows == 0 {
       <p class="empty">"Nobody is in yet."</p>
@@ -22,7 +25,26 @@ pub view Floor(entries: [Entry], size: Int) {
         <Side part={:follow} dancers={@following} rows={@rows}/>
       </div>
     }
+    <BalanceNote extra_leads={@leading.size - @following.size} limit={limits.max_imbalance}/>
+    if entries.any(it => it.name is none) {
+      <small class="muted">"You'll see names once you've signed up."</small>
+    }
   </section>
+}
+
+view BalanceNote(extra_leads: Int, limit: Int) {
+  live excess = extra_leads.abs() - limit
+  live scarce: Part = if extra_leads > 0 { :follow } else { :lead }
+
+  if @excess > 0 {
+    <p class="alert warning">
+      "This class is {wording.counted(@excess, @scarce.name)} short of the balance that its teacher asked for. Everyone keeps their place, but new {@scarce.other().name}s wait."
+    </p>
+  } else if limit == 0 {
+    <small class="muted">"Dancers get in two at a time, so that everyone has a partner."</small>
+  } else {
+    <small class="muted">"One part can be up to {limit} ahead of the other."</small>
+  }
 }
 
 view Side(part: Part, dancers: [Entry], rows: Int) {
@@ -34,7 +56,7 @@ view Side(part: Part, dancers: [Entry], rows: Int) {
           <Dot choice={entry.standing.choice}/>
           <span class="name">{wording.name_of(entry)}</span>
           if entry.standing.choice is :either and (entry.name is not none) {
-            <small>"flexible"</small>
+            <small class="muted">"flexible"</small>
           }
         </li>
       }
@@ -51,17 +73,15 @@ pub view WaitingList(entries: [Entry], is_open: Bool) {
     if @waiting.is_empty() {
       <p class="empty">"Nobody is waiting."</p>
     } else {
-      <ol class="list">
+      <ol class="queue">
         for i, entry in @waiting key i {
           <li class.me={entry.is_me}>
             <Dot choice={entry.standing.choice}/>
-            <div>
-              <span class="name">{wording.name_of(entry)}</span>
-              if is_open and entry.outlook is some(outlook) {
-                <small>"Needs {wording.awaited(outlook)}"</small>
-              }
-            </div>
+            <span class="name">{wording.name_of(entry)}</span>
             <span class="badge">{wording.in_line(entry.place_in_line, entry.standing.choice)}</span>
+            if is_open and entry.outlook is some(outlook) {
+              <small class="muted">"Needs {wording.awaited(outlook)}"</small>
+            }
           </li>
         }
       </ol>

@@ -29,7 +29,7 @@ pub view Shell(children: view()) in Layout {
 
   <div class="shell">
     <header>
-      <a class="brand" href="/">"Leads & Follows"</a>
+      <a class="brand" href="/"><Logo/>"Leads & Follows"</a>
       <nav>
         <a href="/" aria-current={if is_in("") or is_in("classes") { "page" }}>
           <Icon name={icons.calendar_days}/>"Classes"
@@ -48,6 +48,14 @@ pub view Shell(children: view()) in Layout {
     <main class="flow">children()</main>
   </div>
   <dialog.ConfirmDialog/>
+}
+
+// A lead's dot and a follow's, in close hold.
+view Logo() {
+  <svg class="logo" viewBox="0 0 32 20" aria-hidden="true">
+    <circle cx="10" cy="10" r="9"/>
+    <circle cx="22" cy="10" r="9"/>
+  </svg>
 }
 
 fn is_in(section: Str) -> Bool { (router.segments().first() else "") == section }
