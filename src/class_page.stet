@@ -20,7 +20,12 @@ pub data Entry {
 
 // The entries are in the order that they signed up. `offers` has each choice that's open to the
 // user.
-pub data ClassPage { summary: Summary, entries: List<Entry>, offers: List<Outcome> }
+pub data ClassPage {
+  summary: Summary,
+  entries: List<Entry>,
+  offers: List<Outcome>,
+  may_manage: Bool,
+}
 
 export query show(user: User, now: Now, db: State, id: Text) -> ClassPage {
   class = access.class_to_see(db, user, id)
@@ -39,5 +44,10 @@ export query show(user: User, now: Now, db: State, id: Text) -> ClassPage {
   }
 
   offers = Choice.all.filter_map(choice => forecast.outcome(class.signups, limits, user.id, choice))
-  ClassPage { summary: timetable.summarize(db, user, now, id, class), entries, offers }
+  ClassPage {
+    summary: timetable.summarize(db, user, now, id, class),
+    entries,
+    offers,
+    may_manage: access.may_manage(user, class),
+  }
 }

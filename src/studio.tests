@@ -1,8 +1,9 @@
 // A class for a scene to play in, and the calls that people make about it.
-import calls { ExportCall, Seen }
+import calls { Edit, ExportCall, Seen }
 import server/scenarios { TestClient }
 import ../share/parts { Choice }
 import ./account { joined }
+import ./dance_class { Details }
 import ./fixtures { lindy_hop }
 import ./people { invited }
 import ./places
@@ -44,6 +45,14 @@ pub fn Posted.withdrawing(self, dancer: TestClient) -> ExportCall<()> {
 
 pub fn Posted.changing(self, choice: Choice, expects_in: Bool = true) -> ExportCall<()> {
   Server.places.change_choice(@id, Seen.of(expects_in), choice)
+}
+
+pub fn Posted.editing(self, details: Details) -> ExportCall<Details> {
+  Server.teaching.update(@id, Edit.of(@seen_by(@tess).details, details))
+}
+
+pub fn Posted.canceling(self) -> ExportCall<()> {
+  Server.teaching.cancel(@id, Seen.of(@seen_by(@tess).details))
 }
 
 // Has someone join the app and sign up.

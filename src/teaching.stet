@@ -1,11 +1,14 @@
 // What a teacher does with her classes.
-import calls
+import calls { Edit, Seen }
 import text_search
 import tzdata
 import zone
-import server/backend { Staff, Tx }
+import server/backend { Staff, Tx, User }
+import ./access
+import ./admission
 import ./dance_class { Class, Details }
 import ./limits { Limits }
+import ./signup { headcount }
 import ./state { State }
 
 // Returns the new class's id.
@@ -15,6 +18,35 @@ export mutation post(_: Staff, edit db: State, edit tx: Tx, details: Details) ->
   id = tx.new_id()
   db.classes.insert(id, Class { teacher_id: tx.user_id, details, starts })
   id
+}
+
+// Looser limits let waiting dancers in at once. Tighter ones cost nobody their place.
+export mutation update(
+  user: User,
+  edit db: State,
+  edit tx: Tx,
+  id: Text,
+  change: Edit<Details>,
+) -> Details {
+  var class = access.class_to_manage(db, user, id, tx.now)
+  details = change.over(class.details)
+  check_limits(details.limits)
+  taken = headcount(class.signups)
+  if details.limits.size < taken {
+    fail calls.invalid("{taken} dancers are already in, so it needs at least {taken} places.")
+  }
+
+  class.starts = future_start(details, tx.now)
+  class.details = details
+  admission.settle(edit class.signups, details.limits)
+  db.classes.put(id, class)
+  details
+}
+
+export mutation cancel(user: User, edit db: State, edit tx: Tx, id: Text, seen: Seen<Details>) {
+  class = access.class_to_manage(db, user, id, tx.now)
+  seen.check_unchanged(class.details)
+  db.classes.put(id, Class { ..class, is_canceled: true })
 }
 
 // The first few time zones whose names have these words.

@@ -1,10 +1,11 @@
 import test_tabs { BrowserTab, css }
 import time
-import server/scenarios
-import ./account { joined }
+import server/scenarios { wait }
+import ./account { joined, signed_in }
+import ./class_page { lists }
 import ./fixtures { lindy_hop, march }
 import ./main { play }
-import ./studio { teacher }
+import ./studio { posted, teacher }
 import ./timetable
 
 with scenarios
@@ -63,5 +64,83 @@ test "a dancer can't post a class" with test_tabs {
     ann = joined("Ann")
     expect not ann.open_tab("/").is_visible("Post a class")
     expect ann.send(Server.teaching.post(lindy_hop())) fails e and e.kind is :forbidden
+  })
+}
+
+test "more places let those who wait in, in order" with test_tabs {
+  play(() => {
+    class = posted(size: 2)
+    for name in ["Ann", "Bo", "Cy"] { class.add(name, :lead) }
+    for name in ["Di", "Ed", "Flo"] { class.add(name, :follow) }
+    tab = class.tess.open_tab(class.path())
+    tab.click("Edit")
+    tab.type("Places", "5")
+    tab.click("Save")
+    expect lists(tab) == ["Ann, Bo, Cy", "Di, Ed", "Flo"]
+  })
+}
+
+test "tighter limits cost nobody their place" {
+  play(() => {
+    class = posted(max_imbalance: 3)
+    leads = ["Ann", "Bo", "Cy"].map(name => class.add(name, :lead))
+    expect class.tess.send(class.editing(lindy_hop(size: 2))) fails e
+      and e.message == "3 dancers are already in, so it needs at least 3 places."
+    _ = class.tess.send(class.editing(lindy_hop(size: 3, max_imbalance: 1)))
+    expect class.parts(leads) == ["lead", "lead", "lead"]
+  })
+}
+
+test "a screen from before a class was moved can't sign up for it, edit it or cancel it" {
+  play(() => {
+    class = posted()
+    (signing_up, editing, canceling) =
+      (class.signing_up(:lead), class.editing(lindy_hop(size: 8)), class.canceling())
+    _ = signed_in("admin").send(class.editing(Details { ..lindy_hop(), day: march(6) }))
+    expect joined("Ann").send(signing_up) fails e and e.message.contains("just been moved")
+    expect class.tess.send(editing) fails e and e.code == "changed_elsewhere"
+    expect class.tess.send(canceling) fails e and e.code == "changed_elsewhere"
+  })
+}
+
+test "a canceled class says so, and takes no more sign-ups" with test_tabs {
+  play(() => {
+    class = posted()
+    tab = class.tess.open_tab(class.path())
+    tab.click("Cancel class")
+    tab.click("Yes, cancel it")
+    expect tab.is_visible("This class has been canceled.") and not tab.is_visible("Edit")
+    ann = joined("Ann")
+    expect ann.open_tab("/").is_visible("Canceled")
+    expect ann.send(class.signing_up(:lead)) fails e
+      and e.message == "This class has been canceled."
+  })
+}
+
+test "neither a dancer nor another teacher can edit or cancel a class" with test_tabs {
+  play(() => {
+    class = posted()
+    for other in [class.add("Ann", :lead), teacher("Uma")] {
+      expect not other.open_tab(class.path()).is_visible("Edit")
+      expect other.send(class.editing(lindy_hop(size: 8))) fails e and e.kind is :forbidden
+      expect other.send(class.canceling()) fails e and e.kind is :forbidden
+    }
+  })
+}
+
+test "a class that's over can't be changed, but can be repeated with an empty list" with test_tabs {
+  play(() => {
+    class = posted()
+    class.add("Ann", :lead)
+    (editing, canceling) =
+      (class.editing(Details { ..lindy_hop(), day: march(20) }), class.canceling())
+    wait(120h)
+    expect class.tess.send(editing) fails e and e.message.contains("already started")
+    expect class.tess.send(canceling) fails e and e.message.contains("already started")
+
+    tab = class.tess.open_tab(class.path())
+    tab.click("Repeat")
+    tab.click("Post class")
+    expect tab.is_visible("Mar 12, 2027 at 7:30 PM") and tab.is_visible("0 of 6 places taken")
   })
 }

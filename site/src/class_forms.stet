@@ -3,13 +3,25 @@ import editing { Draft }
 import locale
 import router
 import widgets/combobox
+import ../../src/class_page
 import ../../src/dance_class { Details }
 import ../../src/teaching
 import ./layout { Field, Shell }
 
-view NewClassScreen() at "/new-class" in Shell {
-  var draft =
-    Draft<Details>.blank().preset((edit new) => new.zone.set(locale.zone_name() else "UTC"))
+view NewClassScreen() at "/new-class" in Shell { <NewClassForm like={none}/> }
+
+view RepeatClassScreen(id: Text) at "/classes/{id}/repeat" in Shell {
+  live page = await Server.class_page.show(id)
+
+  <NewClassForm like={@page.summary.details}/>
+}
+
+// A class that's `like` another starts out as its copy, a week later.
+view NewClassForm(like: Details?) {
+  var draft = Draft<Details>.blank().preset((edit new) => match like {
+    some(earlier) => new.set(Details { ..earlier, day: earlier.day.plus_days(7) else earlier.day })
+    none => new.zone.set(locale.zone_name() else "UTC")
+  })
 
   <title>"Post a class"</title>
   <h1>"Post a class"</h1>
@@ -26,6 +38,29 @@ view NewClassScreen() at "/new-class" in Shell {
     <footer>
       <button class="primary">"Post class"</button>
       <button type="button" on.click={router.push("/")}>"Cancel"</button>
+    </footer>
+  </form>
+}
+
+view EditClassScreen(id: Text) at "/classes/{id}/edit" in Shell {
+  live page = await Server.class_page.show(id)
+  var draft = Draft.of(@page.summary.details)
+
+  <title>"Edit class"</title>
+  <h1>"Edit class"</h1>
+  <form
+    class="card class-form"
+    edits={edit @draft}
+    key={id}
+    on.submit={
+      await Server.teaching.update(id, form)
+      router.push("/classes/{id}")
+    }
+  >
+    <ClassFields details={edit @draft}/>
+    <footer>
+      <button class="primary">"Save"</button>
+      <button type="button" on.click={router.push("/classes/{id}")}>"Cancel"</button>
     </footer>
   </form>
 }

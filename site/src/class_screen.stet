@@ -1,5 +1,10 @@
 // One class: what it is, where the dancer stands, who is in and who is waiting.
+import calls
+import icons { Icon }
+import widgets/dialog
 import ../../src/class_page
+import ../../src/teaching
+import ../../src/timetable { Summary }
 import ./class_facts { ClassFacts, DayTile }
 import ./floor { Floor, WaitingList }
 import ./layout { Shell }
@@ -18,7 +23,9 @@ view ClassScreen(id: Text) at "/classes/{id}" in Shell {
       <ClassFacts summary={@summary}/>
     </div>
   </header>
+  if @page.may_manage { <TeacherTools summary={@summary}/> }
   if not @details.about.is_blank() { <p class="about">{@details.about}</p> }
+  if @summary.status is :canceled { <p class="alert danger">"This class has been canceled."</p> }
   if @summary.status is :started {
     <p class="alert">"This class has started, so its list is closed."</p>
   }
@@ -27,4 +34,35 @@ view ClassScreen(id: Text) at "/classes/{id}" in Shell {
     <Floor entries={@page.entries} limits={@details.limits}/>
     <WaitingList entries={@page.entries} is_open={@summary.status is :open}/>
   </div>
+}
+
+view TeacherTools(summary: Summary) {
+  live decision = calls.deciding_on(summary.details)
+
+  <div class="row">
+    if summary.status is :open {
+      <a class="button" href="/classes/{summary.id}/edit"><Icon name={icons.pencil}/>"Edit"</a>
+    }
+    <a class="button" href="/classes/{summary.id}/repeat"><Icon name={icons.repeat}/>"Repeat"</a>
+    if summary.status is :open {
+      <button
+        class="ghost"
+        on.click={
+          if await confirm_canceling() { await Server.teaching.cancel(summary.id, @decision.seen) }
+        }
+      >
+        "Cancel class"
+      </button>
+    }
+  </div>
+}
+
+fn confirm_canceling() -> Bool {
+  await dialog.confirm(
+    "Cancel this class?",
+    detail: "This can't be undone.",
+    accept: "Yes, cancel it",
+    decline: "Keep it",
+    is_destructive: true,
+  )
 }
