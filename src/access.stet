@@ -30,18 +30,21 @@ pub fn class_to_dance(db: State, user: User, id: Str, now: Moment) -> Class {
   class
 }
 
-// A class whose details and list the user may change, while it's open.
-pub fn class_to_manage(db: State, user: User, id: Str, now: Moment) -> Class {
+// A class whose register the user may read, even once it's over.
+pub fn class_to_review(db: State, user: User, id: Str) -> Class {
   class = class_to_see(db, user, id)
-  check_may_manage(user, class)
-  check_open(class, now)
-  class
-}
-
-fn check_may_manage(user: User, class: Class) {
   if not may_manage(user, class) {
     fail calls.forbidden("That's only for this class's teacher.")
   }
+
+  class
+}
+
+// A class that the user may edit, cancel or remove a dancer from.
+pub fn class_to_manage(db: State, user: User, id: Str, now: Moment) -> Class {
+  class = class_to_review(db, user, id)
+  check_open(class, now)
+  class
 }
 
 fn check_open(class: Class, now: Moment) {

@@ -6,6 +6,7 @@ import ./account_mail
 import ./class_page
 import ./people
 import ./places
+import ./register
 import ./reset
 import ./state { database }
 import ./teaching
@@ -24,6 +25,7 @@ pub fn add(edit router: backend.Router) {
   class_page.add_routes(edit router)
   people.add_routes(edit router)
   places.add_routes(edit router)
+  register.add_routes(edit router)
   reset.add_routes(edit router)
   teaching.add_routes(edit router)
   timetable.add_routes(edit router)

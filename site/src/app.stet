@@ -7,6 +7,7 @@ import ./account_screen
 import ./class_forms
 import ./class_screen
 import ./people_screen
+import ./register_screen
 import ./reset_screens
 import ./sign_in { SignInForm }
 import ./timetable_screen

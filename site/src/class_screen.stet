@@ -40,6 +40,9 @@ view TeacherTools(summary: Summary) {
   live decision = calls.deciding_on(summary.details)
 
   <div class="row">
+    <a class="button" href="/classes/{summary.id}/register">
+      <Icon name={icons.clipboard_list}/>"Class register"
+    </a>
     if summary.status is :open {
       <a class="button" href="/classes/{summary.id}/edit"><Icon name={icons.pencil}/>"Edit"</a>
     }

@@ -1,0 +1,53 @@
+// The teacher's own list of who has signed up for a class.
+import calls { Seen }
+import fields
+import server/backend { Now, Tx, User }
+import ./access
+import ./account
+import ./roster
+import ./signup { Standing }
+import ./state { database, State }
+
+// `number` is 1 for the earliest sign-up on the list.
+pub data Row { key dancer_id: Text, number: Int, name: Text, email: Text, standing: Standing }
+
+pub Row is fields.Fields
+
+pub data Register { title: Text, is_open: Bool, rows: List<Row> }
+
+export query show(user: User, now: Now, id: Text) -> Register {
+  db = database.state()
+  class = access.class_to_review(db, user, id)
+  var rows = List<Row>()
+  for at, entry in class.signups {
+    rows.push(Row {
+      dancer_id: entry.dancer_id,
+      number: at + 1,
+      name: account.name_of(db, entry.dancer_id),
+      email: database.members().get(entry.dancer_id)?.name else "",
+      standing: entry.standing(),
+    })
+  }
+
+  Register { title: class.details.title, is_open: class.status(now) is :open, rows }
+}
+
+// `seen_is_in` keeps a teacher who is clearing the waiting list from taking away a place.
+export mutation remove(
+  user: User,
+  edit db: State,
+  edit tx: Tx,
+  id: Text,
+  dancer_id: Text,
+  seen_is_in: Seen<Bool>,
+) {
+  var class = access.class_to_manage(db, user, id, tx.now)
+  at = roster.position_of(class.signups, dancer_id)
+    else fail calls.invalid("They're no longer signed up for this class.")
+  seen_is_in.check_unchanged(
+    class.signups[at].is_in(),
+    "Their place has just changed. Take a look first.",
+  )
+  roster.withdraw(edit class.signups, class.details.limits, at)
+  db.classes.put(id, class)
+}
