@@ -2,6 +2,7 @@
 // themselves.
 import calls
 import server/backend { User }
+import server/private_rows { Private }
 import ./account
 import ./dance_class { Class }
 import ./roles { Role }
@@ -69,4 +70,13 @@ pub fn names_on_list(db: State, user: User, class: Class) -> List<Text>? {
   }
 
   class.signups.map(it => account.name_of(db, it.dancer_id))
+}
+
+// Returns none if the row is someone else's.
+pub fn own<T>(user: User, stored: Private<T>) -> read T? {
+  from stored
+
+  claim if result is not none { stored.owner == user.id }
+
+  stored.read(private_rows.read_as(user.id))
 }

@@ -7,6 +7,7 @@ import ./dance_class { Schedule }
 import ./roster
 import ./signup { Signup, Standing }
 import ./state { State }
+import ./updates
 
 const longest_line = 50
 
@@ -29,7 +30,7 @@ export mutation sign_up(
   )
   roster.sign_up(edit class.signups, class.details.limits, user.id, choice)
   check_line(class.signups, choice)
-  db.classes.put(id, class)
+  updates.save_and_tell(edit db, edit tx, id, class)
 }
 
 // `seen` keeps someone who thinks that they're still waiting from giving up a place.
@@ -41,7 +42,7 @@ export mutation withdraw(user: User, edit db: State, edit tx: Tx, id: Text, seen
     "Your place has just changed. Take a look first.",
   )
   roster.withdraw(edit class.signups, class.details.limits, at)
-  db.classes.put(id, class)
+  updates.save_and_tell(edit db, edit tx, id, class)
 }
 
 // `seen_is_in` is whether the dancer was told that they'd be in afterward. They may be giving up a
@@ -65,7 +66,7 @@ export mutation change_choice(
   is_in = class.signups[own_position(class.signups, user)].is_in()
   seen_is_in.check_unchanged(is_in, "The list has just changed. Take a look first.")
   check_line(class.signups, choice)
-  db.classes.put(id, class)
+  updates.save_and_tell(edit db, edit tx, id, class)
 }
 
 table explain(obstacle: roster.Obstacle) -> Str {

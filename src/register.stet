@@ -7,6 +7,7 @@ import ./account
 import ./roster
 import ./signup { Standing }
 import ./state { database, State }
+import ./updates
 
 // `number` is 1 for the earliest sign-up on the list.
 pub data Row { key dancer_id: Text, number: Int, name: Text, email: Text, standing: Standing }
@@ -49,5 +50,5 @@ export mutation remove(
     "Their place has just changed. Take a look first.",
   )
   roster.withdraw(edit class.signups, class.details.limits, at)
-  db.classes.put(id, class)
+  updates.save_and_tell(edit db, edit tx, id, class)
 }

@@ -11,6 +11,7 @@ import ./reset
 import ./state { database }
 import ./teaching
 import ./timetable
+import ./updates
 
 // To keep one user from filling the server, add `calls_per_tenant` (`stet doc OVERLOAD`).
 pub fn config() -> http.Config {
@@ -29,6 +30,7 @@ pub fn add(edit router: backend.Router) {
   reset.add_routes(edit router)
   teaching.add_routes(edit router)
   timetable.add_routes(edit router)
+  updates.add_routes(edit router)
   backend.add_sign_out(edit router, database)
   router.background(() => account_mail.send_codes(database))
   router.background(() => account_mail.send_links(database))

@@ -1,8 +1,10 @@
 // What the server saves, and the rules that it follows. Rows are held in memory, and each change is
 // synced to a log on disk before the reply is sent.
 import server/members
+import server/private_rows { Private }
 import server/saved_state
 import server/store
+import ../share/news { News }
 import ./dance_class { Class }
 import ./promises
 import ./roles { Role }
@@ -23,10 +25,17 @@ pub ClassIndexes is store.Indexes<Text, Class> {
   }
 }
 
+// Something that a dancer has been told about a class, with its title at the time.
+pub data Update { class_id: Text, title: Text, news: News, at: Moment }
+
 pub type State {
   // By user id. Show these to others, and not email addresses.
   pub names: store.Table<Text, UserName> = store.Table(),
   pub classes: store.Table<Text, Class, store.InMemory, ClassIndexes> = store.Table(),
+
+  // The key is the dancer's id and then the update's, which sorts after earlier ones.
+  pub updates: store.Table<(Text, Text), Private<Update>> = store.Table(),
+  pub last_read: store.Table<Text, Text> = store.Table(),  // an update's id, by dancer
 }
 
 pub State is store.Tables
@@ -53,13 +62,17 @@ pub State is saved_state.Stored {
   // nothing is saved. state.tests breaks each of them on purpose.
   fn rules(before: State, after: State, edit tx: saved_state.Tx) {
     // A new table won't compile until it's listed here. Give it a rule, or write `name: _`.
-    State { names, classes } = after
+    State { names, classes, updates: _, last_read } = after
 
     only_own_name = names.all_changes(before.names, (member_id, _, _) => member_id == tx.user_id)
     tx.guard_rule(
       "only staff can set someone else's name",
       only_own_name or tx.role >= Role.teacher.rank(),
     )
+
+    only_own_mark =
+      last_read.all_changes(before.last_read, (dancer_id, _, _) => dancer_id == tx.user_id)
+    tx.guard_rule("only a dancer marks their updates as read", only_own_mark)
 
     by_teachers = classes.all_new_values(
       before.classes,

@@ -39,6 +39,11 @@ test "only staff can set someone else's name" {
   expect broken_by("bo", "", db => db.names.put("ann", "Ann")).contains("someone else's name")
 }
 
+test "only a dancer marks their updates as read" {
+  expect broken_by("ann", "", db => db.last_read.put("ann", "1")) == ""
+  expect broken_by("admin", "", db => db.last_read.put("ann", "1")).contains("as read")
+}
+
 test "only a teacher posts a class, in her own name" {
   expect broken_by("tess", "", db => db.classes.put("2", sample_class())) == ""
   expect broken_by("uma", "", db => db.classes.put("2", sample_class())).contains("posts")

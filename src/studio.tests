@@ -7,6 +7,7 @@ import ./dance_class { Details }
 import ./fixtures { lindy_hop }
 import ./people { invited }
 import ./places
+import ./register
 import ./signup { Standing }
 import ./teaching
 import ./timetable { Summary }
@@ -53,6 +54,11 @@ pub fn Posted.editing(self, details: Details) -> ExportCall<Details> {
 
 pub fn Posted.canceling(self) -> ExportCall<()> {
   Server.teaching.cancel(@id, Seen.of(@seen_by(@tess).details))
+}
+
+pub fn Posted.removing_first(self) -> ExportCall<()> {
+  first = copy @tess.send(Server.register.show(@id)).rows[0]
+  Server.register.remove(@id, first.dancer_id, Seen.of(first.standing.part is not none))
 }
 
 // Has someone join the app and sign up.

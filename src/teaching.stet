@@ -10,6 +10,7 @@ import ./dance_class { Class, Details }
 import ./limits { Limits }
 import ./signup { headcount }
 import ./state { State }
+import ./updates
 
 // Returns the new class's id.
 export mutation post(_: Staff, edit db: State, edit tx: Tx, details: Details) -> Text {
@@ -39,14 +40,14 @@ export mutation update(
   class.starts = future_start(details, tx.now)
   class.details = details
   admission.settle(edit class.signups, details.limits)
-  db.classes.put(id, class)
+  updates.save_and_tell(edit db, edit tx, id, class)
   details
 }
 
 export mutation cancel(user: User, edit db: State, edit tx: Tx, id: Text, seen: Seen<Details>) {
   class = access.class_to_manage(db, user, id, tx.now)
   seen.check_unchanged(class.details)
-  db.classes.put(id, Class { ..class, is_canceled: true })
+  updates.save_and_tell(edit db, edit tx, id, Class { ..class, is_canceled: true })
 }
 
 // The first few time zones whose names have these words.

@@ -11,6 +11,7 @@ import ./register_screen
 import ./reset_screens
 import ./sign_in { SignInForm }
 import ./timetable_screen
+import ./updates_screen
 
 // The page's settings, which an ordinary app leaves as they are.
 const config = site.Config {}

@@ -5,6 +5,7 @@ import router
 import widgets/dialog
 import ./sign_in { SignInAgain }
 import ../../src/account
+import ../../src/updates
 
 // Goes around every screen.
 view Layout(children: view()) {
@@ -24,6 +25,8 @@ pub view Plain(children: view()) in Layout { <main class="flow narrow">children(
 // Goes around the screens that need an account.
 pub view Shell(children: view()) in Layout {
   live me = await Server.account.me()
+  live listed = await Server.updates.list()
+  live unread = @listed.count(it => it.is_new)
 
   task live { await Server.follow_changes() }
 
@@ -33,6 +36,12 @@ pub view Shell(children: view()) in Layout {
       <nav>
         <a href="/" aria-current={if is_in("") or is_in("classes") { "page" }}>
           <Icon name={icons.calendar_days}/>"Classes"
+        </a>
+        <a href="/updates" aria-current={if is_in("updates") { "page" }}>
+          <Icon name={icons.bell}/>
+          <span>
+            "Updates " if @unread > 0 { <span class="badge primary">"{@unread}"</span> }
+          </span>
         </a>
         if @me.may_teach {
           <a href="/people" aria-current={if is_in("people") { "page" }}>

@@ -1,0 +1,78 @@
+// Tells dancers what others' actions have done to their sign-ups.
+import calls
+import server/backend { Tx, User }
+import server/private_rows { Private }
+import ../share/news { News }
+import ./access
+import ./dance_class { Class }
+import ./signup { Signup }
+import ./state { State, Update }
+
+const updates_kept = 50
+
+pub data ListedUpdate {
+  key id: Text,
+  class_id: Text,
+  title: Text,
+  news: News,
+  at: Moment,
+  is_new: Bool,
+}
+
+// The newest comes first.
+export query list(user: User, db: State) -> List<ListedUpdate> {
+  last_read = db.last_read.get(user.id) else ""
+  var listed = List<ListedUpdate>()
+  for row in db.updates.all().under(user.id).reversed() {
+    ((_, id), stored) = (row.key(), row.value())
+    Update { class_id, title, news, at } =
+      access.own(user, stored) else panic("an update is saved under its owner's id")
+    listed.push(ListedUpdate { is_new: id > last_read, id, class_id, title, news, at })
+  }
+
+  listed
+}
+
+// This takes the newest one that they were shown, so one that has come since stays new.
+export mutation mark_read(user: User, edit db: State, id: Text) {
+  if not db.updates.has((user.id, id)) { fail calls.not_found("That update is no longer kept.") }
+  if id > (db.last_read.get(user.id) else "") { db.last_read.put(user.id, id) }
+}
+
+// Saves a change to a class, and tells each dancer whom it affects, apart from whoever made it.
+pub fn save_and_tell(edit db: State, edit tx: Tx, class_id: Str, take class: Class) {
+  was = db.classes.get(class_id) else panic("only a saved class can change")
+  for entry in was.signups {
+    if entry.dancer_id == tx.user_id { continue }
+    for news in news_for(entry, was, class) {
+      tell(edit db, edit tx, entry.dancer_id, Update {
+        class_id,
+        title: class.details.title,
+        news,
+        at: tx.now,
+      })
+    }
+  }
+
+  db.classes.put(class_id, class)
+}
+
+fn news_for(entry: Signup, was: Class, class: Class) -> List<News> {
+  current = class.signups.first_where(it => it.dancer_id == entry.dancer_id) else return [:removed]
+  if class.is_canceled { return [:canceled] }
+
+  var news = List<News>()
+  if class.schedule() != was.schedule() { news.push(:moved) }
+  if current.part is some(part) and entry.part != part {
+    news.push(if entry.is_waiting() { :admitted(part) } else { :part_changed(part) })
+  }
+
+  news
+}
+
+fn tell(edit db: State, edit tx: Tx, dancer_id: Str, take update: Update) {
+  db.updates.insert((dancer_id, tx.new_id()), Private(dancer_id, update))
+  if db.updates.count_under(dancer_id) > updates_kept {
+    for oldest in db.updates.all().under(dancer_id).limit(1).keys() { db.updates.remove(oldest) }
+  }
+}
