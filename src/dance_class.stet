@@ -3,8 +3,12 @@ import time
 import ./limits { Limits }
 import ./signup { Signup }
 
+// A title goes in the subject of an email, where a control character would stop it being sent.
 pub type Title = Text
-  where not it.is_blank() and it.char_count() <= 80, "Enter a title of up to 80 characters."
+  where not it.is_blank()
+      and it.char_count() <= 80
+      and it.bytes.all(byte => byte >= ' ' and byte != 127),
+    "Enter a title of up to 80 characters, on one line."
 
 pub type Venue = Text
   where not it.is_blank() and it.char_count() <= 120, "Say where it is, in up to 120 characters."
@@ -42,3 +46,5 @@ pub fn Class.status(self, now: Moment) -> Status {
 pub data Schedule { starts: Moment, venue: Text }
 
 pub fn Class.schedule(self) -> Schedule { Schedule { starts: @starts, venue: @details.venue } }
+
+expect Title.of("Forró") is not none and Title.of("Tango\nBcc: all") is none

@@ -7,6 +7,7 @@ import ./access
 import ./dance_class { Class }
 import ./signup { Signup }
 import ./state { State, Update }
+import ./update_mail
 
 const updates_kept = 50
 
@@ -71,6 +72,7 @@ fn news_for(entry: Signup, was: Class, class: Class) -> List<News> {
 }
 
 fn tell(edit db: State, edit tx: Tx, dancer_id: Str, take update: Update) {
+  update_mail.queue(edit tx, dancer_id, update.class_id, update.news)
   db.updates.insert((dancer_id, tx.new_id()), Private(dancer_id, update))
   if db.updates.count_under(dancer_id) > updates_kept {
     for oldest in db.updates.all().under(dancer_id).limit(1).keys() { db.updates.remove(oldest) }

@@ -63,7 +63,7 @@ view TeacherTools(summary: Summary) {
 fn confirm_canceling() -> Bool {
   await dialog.confirm(
     "Cancel this class?",
-    detail: "This can't be undone.",
+    detail: "Everyone on its list will be emailed. This can't be undone.",
     accept: "Yes, cancel it",
     decline: "Keep it",
     is_destructive: true,

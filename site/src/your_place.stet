@@ -43,6 +43,7 @@ view Standing(entry: Entry) {
         if outlook is not :sign_ups(..) { "There isn't room for a new sign-up to let you in. " }
         "You need " <strong>{wording.awaited(outlook)}</strong> "."
       </p>
+      <small class="muted">"We'll email you if you get in."</small>
     }
   </div>
 }

@@ -1,0 +1,71 @@
+// Emails the updates that change a dancer's plans.
+import error
+import json { Json }
+import smtp
+import zone
+import server/jobs
+import server/mail
+import server/saved_state { Tx }
+import ../share/news { News }
+import ./dance_class { Class, Details }
+import ./mail_settings { Mailer }
+import ./state { database }
+
+data Letter { dancer_id: Text, class_id: Text, news: News }
+
+Letter is Json { is_saved = true }
+
+data Letters {}
+
+Letters is jobs.Queue {
+  name = "update_mail"
+  Value = Letter
+}
+
+// A part may change many times as a class fills, so that isn't mailed.
+pub fn queue(edit tx: Tx, dancer_id: Str, class_id: Str, news: News) {
+  if news is :part_changed(_) { return }
+  Letters {}.add(edit tx, class_id, Letter { dancer_id, class_id, news })
+}
+
+// Runs until the server stops. `account_mail.send_links` logs what's wrong with the settings.
+pub fn send_queued() {
+  (mailer, site_url) = (mail_settings.mailer(), mail_settings.site_url()) catch _ { return }
+  Letters {}.run_calls(database, :one_peer, job => send(mailer, site_url, job.value))
+}
+
+// If this fails, it's called again later.
+fn send(mailer: Mailer, site_url: Href, letter: Letter) {
+  class = database.state().classes.get(letter.class_id) else return
+  member = database.members().get(letter.dancer_id) else return
+  news = as_of_now(letter, class) else return
+  if member.disabled or Clock.now() >= class.starts { return }
+
+  address =
+    smtp.Address.parse_international(member.name) else fail jobs.give_up(error.other("bad address"))
+  message = smtp.Mail {
+    sender: smtp.Mailbox { name: "Leads and Follows", address: mailer.sender },
+    to: [smtp.Mailbox { name: "", address }],
+    subject: news.sentence(class.details.title),
+    text: describe(class.details, "{site_url}/classes/{letter.class_id}"),
+  }
+
+  with mail.Transport = mailer.relay { jobs.require_sent(mail.try_send("", message)) }
+}
+
+// A letter can be held up, and "You're in" mustn't reach someone who no longer is.
+fn as_of_now(letter: Letter, class: Class) -> News? {
+  entry = class.signups.first_where(it => it.dancer_id == letter.dancer_id)
+  match letter.news {
+    :removed => if entry is none { :removed } else { none }
+    :canceled => :canceled
+    _ if class.is_canceled or entry is none => none
+    :moved => :moved
+    :admitted(_) | :part_changed(_) => :admitted(try entry?.part)
+  }
+}
+
+fn describe(details: Details, link: Href) -> Text {
+  when = zone.format("%A, %B %-d at %-I:%M %p", details.day.at(details.time))
+  "{details.title}\n{when} ({details.zone} time)\n{details.venue}\n\n{link}\n"
+}

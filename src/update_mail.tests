@@ -1,0 +1,47 @@
+import server/scenarios { Checkpoint, checkpoint, kill, last_as_reply, start, wait }
+import ./account { address_of }
+import ./fixtures { sample_class, signups_from }
+import ./main { play }
+import ./studio { posted }
+
+fn mail_count(since: Checkpoint, name: Str) -> Int {
+  since.outgoing_calls("MAIL {address_of(name)}").size
+}
+
+test "a dancer is emailed when they get in or the class is off, but not for a change of part"
+    with scenarios {
+  play(() => {
+    class = posted(max_imbalance: 0)
+    class.add("Ann", :either)
+    since = checkpoint()
+    class.add("Bo", :follow)
+    for name in ["Cy", "Di"] { class.add(name, :lead) }
+    wait(1m)
+    expect mail_count(since, "Ann") == 1
+    expect last_as_reply(since.outgoing_calls("MAIL ann@example.com")).body.lines() == [
+      "Lindy Hop",
+      "Friday, March 5 at 7:30 PM (UTC time)",
+      "Corn Hall",
+      "",
+      "https://app.example{class.path()}",
+    ]
+
+    class.tess.send(class.canceling())
+    kill()
+    start([])
+    wait(1m)
+    expect mail_count(since, "Ann") == 2
+  })
+}
+
+test "a letter that was held up only says what's still so" {
+  class = Class { ..sample_class(), signups: signups_from("EF L L l") }
+  youre_in = Letter { dancer_id: "0", class_id: "1", news: :admitted(:lead) }
+  expect as_of_now(youre_in, class) == some(:admitted(:follow))
+  expect as_of_now(youre_in, Class { ..class, is_canceled: true }) is none
+  expect as_of_now(Letter { ..youre_in, dancer_id: each("3", "gone") }, class) is none
+  expect as_of_now(Letter { ..youre_in, news: :removed }, class) is none
+  expect as_of_now(Letter { ..youre_in, dancer_id: "gone", news: :removed }, class)
+    == some(:removed)
+  expect as_of_now(Letter { ..youre_in, dancer_id: "3", news: :moved }, class) == some(:moved)
+}
