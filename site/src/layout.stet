@@ -3,6 +3,7 @@ import avatar { Avatar }
 import icons { Icon }
 import router
 import widgets/dialog
+import widgets/toasts
 import ./sign_in { SignInAgain }
 import ../../src/account
 import ../../src/updates
@@ -57,6 +58,7 @@ pub view Shell(children: view()) in Layout {
     <main class="flow">children()</main>
   </div>
   <dialog.ConfirmDialog/>
+  <toasts.ToastList/>
 }
 
 // A lead's dot and a follow's, in close hold.
