@@ -23,6 +23,7 @@ h2 { font-size: 1.25rem }
 
 .class-form { --column-width: 10rem; max-width: 42rem }
 
+main:has(> .welcome) { max-width: 62rem }
 .sign-in { width: 100%; max-width: 24rem; margin-inline: auto }
 .signed-out { visibility: hidden }
 .sign-in-again { width: 26rem; border: 0; background: none; box-shadow: none }

@@ -1,6 +1,6 @@
-import test_tabs { BrowserTab, css }
+import test_tabs { BrowserTab, css, open_tab }
 import server/scenarios { becomes_true, wait }
-import ./account { joined }
+import ./account { join_by_form, joined }
 import ./main { play }
 import ./studio { posted }
 
@@ -129,5 +129,17 @@ test "a class that has started shows its list, and offers no changes" {
 test "a wrong address is explained" {
   play(() => {
     expect joined("Ann").open_tab("/classes/waltz").is_visible("There's no such class.")
+  })
+}
+
+test "a friend who is sent a class's link joins, and lands on that class" {
+  play(() => {
+    class = posted()
+    ann = class.add("Ann", :lead).open_tab(class.path())
+    ann.click("Copy link")
+    expect ann.is_visible("The link has been copied.")
+    friend = open_tab(class.path(), browser: "phone")
+    join_by_form(friend, "Bo")
+    expect friend.is_visible("Sign up as follow")
   })
 }

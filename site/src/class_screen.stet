@@ -1,7 +1,10 @@
 // One class: what it is, where the dancer stands, who is in and who is waiting.
+import browser
 import calls
 import icons { Icon }
+import router
 import widgets/dialog
+import widgets/toasts
 import ../../src/class_page
 import ../../src/teaching
 import ../../src/timetable { Summary }
@@ -22,6 +25,7 @@ view ClassScreen(id: Text) at "/classes/{id}" in Shell {
       <h1>{@details.title}</h1>
       <ClassFacts summary={@summary}/>
     </div>
+    <button class="ghost" on.click={await copy_link()}><Icon name={icons.link}/>"Copy link"</button>
   </header>
   if @page.may_manage { <TeacherTools summary={@summary}/> }
   if not @details.about.is_blank() { <p class="about">{@details.about}</p> }
@@ -34,6 +38,15 @@ view ClassScreen(id: Text) at "/classes/{id}" in Shell {
     <Floor entries={@page.entries} limits={@details.limits}/>
     <WaitingList entries={@page.entries} is_open={@summary.status is :open}/>
   </div>
+}
+
+// A dancer who is waiting can send this to a friend who dances the other part.
+fn copy_link() {
+  if await Clipboard.write("{window.origin}{router.shown_url()}") {
+    toasts.show("The link has been copied.", kind: :success)
+  } else {
+    toasts.show("That didn't work. Copy the link from the address bar.", kind: :warning)
+  }
 }
 
 view TeacherTools(summary: Summary) {

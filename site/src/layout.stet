@@ -62,7 +62,7 @@ pub view Shell(children: view()) in Layout {
 }
 
 // A lead's dot and a follow's, in close hold.
-view Logo() {
+pub view Logo() {
   <svg class="logo" viewBox="0 0 32 20" aria-hidden="true">
     <circle cx="10" cy="10" r="9"/>
     <circle cx="22" cy="10" r="9"/>
