@@ -18,12 +18,14 @@ h1, h2 { font-family: var(--font-heading); overflow-wrap: anywhere }
 h2 { font-size: 1.25rem }
 
 /* These space their children with a gap. */
-:is(.card.stack, .class-card, .words, .standing) > * { margin-block: 0 }
+:is(.card.stack, .class-card, form.card, .words, .standing) > * { margin-block: 0 }
 .card.stack { --gap: 0.8rem }
 
 .class-form { --column-width: 10rem; max-width: 42rem }
 
-main:has(> .welcome) { max-width: 62rem }
+.unread { padding-inline: 0.4rem; border-radius: 1rem; background: var(--primary); color: var(--primary-foreground) }
+.refusal { display: grid; justify-items: center; gap: 1rem; padding: 4rem 1rem; text-align: center }
+
 .sign-in { width: 100%; max-width: 24rem; margin-inline: auto }
 .signed-out { visibility: hidden }
 .sign-in-again { width: 26rem; border: 0; background: none; box-shadow: none }

@@ -138,6 +138,7 @@ test "a friend who is sent a class's link joins, and lands on that class" {
     ann = class.add("Ann", :lead).open_tab(class.path())
     ann.click("Copy link")
     expect ann.is_visible("The link has been copied.")
+    expect ann.copied() is some(link) and link.starts_with("http") and link.ends_with(class.path())
     friend = open_tab(class.path(), browser: "phone")
     join_by_form(friend, "Bo")
     expect friend.is_visible("Sign up as follow")

@@ -2,7 +2,7 @@
 // import that file here.
 import calls { CallError }
 import site
-import ./layout { Plain }
+import ./layout { Layout }
 import ./account_screen
 import ./class_forms
 import ./class_screen
@@ -18,12 +18,14 @@ const config = site.Config {}
 
 // This takes a screen's place if there's no such address, or if a query that the screen awaits is
 // refused.
-view ErrorPage(error: CallError) at else in Plain {
+view ErrorPage(error: CallError) at else in Layout {
   // If a session has just ended, the layout is already offering a sign-in.
   if error.kind is :signed_out and not Server.session_ended {
     <Welcome/>
   } else {
-    <h1>{error.message}</h1>
-    <a href="/">"Go to the classes"</a>
+    <div class="refusal">
+      <h1>{error.message}</h1>
+      <a class="button" href="/">"Go to the classes"</a>
+    </div>
   }
 }

@@ -25,7 +25,7 @@ view ClassScreen(id: Text) at "/classes/{id}" in Shell {
       <h1>{@details.title}</h1>
       <ClassFacts summary={@summary}/>
     </div>
-    <button class="ghost" on.click={await copy_link()}><Icon name={icons.link}/>"Copy link"</button>
+    <button on.click={await copy_link()}><Icon name={icons.link}/>"Copy link"</button>
   </header>
   if @page.may_manage { <TeacherTools summary={@summary}/> }
   if not @details.about.is_blank() { <p class="about">{@details.about}</p> }

@@ -9,7 +9,7 @@ import ../../src/account
 import ../../src/updates
 
 // Goes around every screen.
-view Layout(children: view()) {
+pub view Layout(children: view()) {
   <title>"Leads and Follows"</title>
   if Server.session_ended { <SignInAgain/> }
 
@@ -20,7 +20,7 @@ view Layout(children: view()) {
   if Server.session_ended { <title>"Sign in again"</title> }
 }
 
-// Goes around the screens that a visitor can reach.
+// Goes around the screens where a visitor gets a new password.
 pub view Plain(children: view()) in Layout { <main class="flow narrow">children()</main> }
 
 // Goes around the screens that need an account.
@@ -41,7 +41,7 @@ pub view Shell(children: view()) in Layout {
         <a href="/updates" aria-current={if is_in("updates") { "page" }}>
           <Icon name={icons.bell}/>
           <span>
-            "Updates " if @unread > 0 { <span class="badge primary">"{@unread}"</span> }
+            "Updates " if @unread > 0 { <span class="badge unread">"{@unread}"</span> }
           </span>
         </a>
         if @me.may_teach {
