@@ -7,6 +7,7 @@ The brief leaves these open. Each says what the app does until the owner decides
 - **Is "either" a part of its own, for who gets in first?** Yes. Leads, follows and flexible dancers each have a line, so a flexible dancer can get in, to follow, while an earlier lead waits.
 - **When should a flexible dancer's part change?** Whenever that makes the class more even, and not only when the limit forces it.
 - **May a teacher take someone's place away?** Yes, one dancer at a time, since anyone can make an account. The dancer is told, and can sign up again at the back of the line.
+- **Should dancers see each other's names?** Only within a class that they've signed up for. That keeps names from someone who is browsing, but anyone can sign up, look and withdraw.
 - **Who is a teacher?** Whoever an admin makes one.
 
 ## Rules that always hold
