@@ -1,9 +1,9 @@
 // The three things that can happen to a class's list. Each ends by settling it.
-import ../share/parts { Choice }
+import ../share/parts { Choice, Part }
 import ./admission
 import ./limits { Limits }
-import ./promises { is_in_order, is_settled, keeps_others, only_admits }
-import ./signup { Signup }
+import ./promises { grew_within, is_in_order, is_settled, keeps_others, only_admits }
+import ./signup { Signup, dancing }
 
 pub fn position_of(signups: [Signup], dancer_id: Str) -> Size? {
   signups.find_where(it => it.dancer_id == dancer_id)
@@ -16,6 +16,7 @@ pub fn place_in_line(signups: [Signup], at: Size) -> Int {
 
 pub fn sign_up(edit signups: List<Signup>, limits: Limits, dancer_id: Str, choice: Choice) {
   claim only_admits(old signups + [Signup { dancer_id, choice }], signups)
+  claim grew_within(old signups, signups, limits)
   claim if is_in_order(old signups) { is_in_order(signups) }
   claim is_settled(signups, limits)
 
@@ -25,7 +26,8 @@ pub fn sign_up(edit signups: List<Signup>, limits: Limits, dancer_id: Str, choic
 
 pub fn withdraw(edit signups: List<Signup>, limits: Limits, at: Size) {
   require at < signups.size
-  claim only_admits((old signups)[..at] + (old signups)[at + 1..], signups)
+  spec remaining = (old signups)[..at] + (old signups)[at + 1..]
+  claim only_admits(remaining, signups) and grew_within(remaining, signups, limits)
   claim if is_in_order(old signups) { is_in_order(signups) }
   claim is_settled(signups, limits)
 
@@ -60,6 +62,7 @@ pub fn change_choice(edit signups: List<Signup>, limits: Limits, at: Size, choic
     only_admits(before[..at] + before[at + 1..] + [changed], signups)
   }
 
+  claim grew_within(before, signups, limits)
   claim if is_in_order(before) { is_in_order(signups) }
   claim is_settled(signups, limits)
 
@@ -71,5 +74,6 @@ pub fn change_choice(edit signups: List<Signup>, limits: Limits, at: Size, choic
     signups.push(entry)
   }
 
+  prove every part: Part { dancing(signups, part) == dancing(before, part) }
   admission.settle(edit signups, limits)
 }

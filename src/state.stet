@@ -5,10 +5,9 @@ import server/private_rows { Private }
 import server/saved_state
 import server/store
 import ../share/news { News }
+import ./class_rules
 import ./dance_class { Class }
-import ./promises
 import ./roles { Role }
-import ./signup { headcount }
 
 // A form shows the message that follows each `where`.
 pub type UserName = Text
@@ -62,7 +61,7 @@ pub State is saved_state.Stored {
   // nothing is saved. state.tests breaks each of them on purpose.
   fn rules(before: State, after: State, edit tx: saved_state.Tx) {
     // A new table won't compile until it's listed here. Give it a rule, or write `name: _`.
-    State { names, classes, updates: _, last_read } = after
+    State { names, classes: _, updates: _, last_read } = after
 
     only_own_name = names.all_changes(before.names, (member_id, _, _) => member_id == tx.user_id)
     tx.guard_rule(
@@ -72,81 +71,69 @@ pub State is saved_state.Stored {
 
     only_own_mark =
       last_read.all_changes(before.last_read, (dancer_id, _, _) => dancer_id == tx.user_id)
-    tx.guard_rule("only a dancer marks their updates as read", only_own_mark)
+    kept_only_own_mark = tx.keeps_rule("only a dancer marks their updates as read", only_own_mark)
+    proved require kept_only_own_mark
 
-    by_teachers = classes.all_new_values(
-      before.classes,
-      class => class.teacher_id,
-      id => id == tx.user_id and tx.role >= Role.teacher.rank(),
+    kept_posting = tx.keeps_rule(
+      "only a teacher posts a class, in her own name",
+      class_rules.posted_by_teachers(before, after, tx),
     )
-    kept_by_teachers = tx.keeps_rule("only a teacher posts a class, in her own name", by_teachers)
-    proved require kept_by_teachers
+    proved require kept_posting
 
-    (user_id, now, is_admin) = (copy tx.user_id, tx.now, tx.role >= Role.admin.rank())
-
-    by_its_teacher = all_edits(before, after, (was, class) => {
-      is_admin or was.teacher_id == user_id or Class { ..class, signups: was.signups } == was
-    })
-
-    tx.guard_rule("only its teacher or an admin edits or cancels a class", by_its_teacher)
-
-    only_while_open =
-      classes.all_old_rows(before.classes, was => not was.is_canceled and now < was.starts)
-    tx.guard_rule("nothing changes once a class has started or been canceled", only_while_open)
-
-    places_are_kept = all_edits(before, after, (was, class) => {
-      is_admin
-        or was.teacher_id == user_id
-        or promises.keeps_others(was.signups, class.signups, user_id)
-    })
-
-    tx.guard_rule("no dancer can cost another their place", places_are_kept)
-
-    stay_in = all_edits(
-      before,
-      after,
-      (was, class) => promises.sends_nobody_back(was.signups, class.signups),
+    kept_editing = tx.keeps_rule(
+      "only its teacher or an admin edits or cancels a class",
+      class_rules.edited_by_teachers(before, after, tx),
     )
-    tx.guard_rule("nobody goes back on the waiting list", stay_in)
+    proved require kept_editing
 
-    own_choices = all_edits(
-      before,
-      after,
-      (was, class) => promises.adds_no_others(was.signups, class.signups, user_id),
+    kept_closed = tx.keeps_rule(
+      "nothing changes once a class has started or been canceled",
+      class_rules.only_while_open(before, after, tx),
     )
-    tx.guard_rule("only a dancer says what they sign up as", own_choices)
+    proved require kept_closed
 
-    in_balance = all_edits(
-      before,
-      after,
-      (was, class) => promises.grew_within(was.signups, class.signups, class.details.limits),
+    kept_places = tx.keeps_rule(
+      "no dancer can cost another their place",
+      class_rules.places_are_kept(before, after, tx),
     )
-    tx.guard_rule("nobody is let in past a class's limits", in_balance)
+    proved require kept_places
+
+    kept_in = tx.keeps_rule(
+      "nobody goes back on the waiting list",
+      class_rules.nobody_is_sent_back(before, after),
+    )
+    proved require kept_in
+
+    kept_choices = tx.keeps_rule(
+      "only a dancer says what they sign up as",
+      class_rules.choices_are_own(before, after, tx),
+    )
+    proved require kept_choices
+
+    kept_limits = tx.keeps_rule(
+      "nobody is let in past a class's limits",
+      class_rules.grow_within_limits(before, after),
+    )
+    proved require kept_limits
   }
 
   fn invariants(before: State, after: State, edit checks: saved_state.Checks) {
-    fits =
-      all_edits(before, after, (_, class) => headcount(class.signups) <= class.details.limits.size)
-    checks.guard_rule("a class is never over its size", fits)
+    kept_size = checks.keeps_rule(
+      "a class is never over its size",
+      class_rules.stay_within_size(before, after),
+    )
+    proved require kept_size
 
-    in_order = all_edits(before, after, (_, class) => promises.is_in_order(class.signups))
-    checks.guard_rule("an earlier sign-up for the same part gets in first", in_order)
+    kept_order = checks.keeps_rule(
+      "an earlier sign-up for the same part gets in first",
+      class_rules.stay_in_order(before, after),
+    )
+    proved require kept_order
 
-    once_each = all_edits(before, after, (_, class) => promises.has_no_repeats(class.signups))
-    checks.guard_rule("nobody is signed up twice for one class", once_each)
+    kept_once = checks.keeps_rule(
+      "nobody is signed up twice for one class",
+      class_rules.list_nobody_twice(before, after),
+    )
+    proved require kept_once
   }
-}
-
-// Tests each class that has changed, as it was and as it is. One that's added counts as having been
-// empty, and one that's removed as having been emptied.
-fn all_edits(before: State, after: State, is_fair: pure fn(Class, Class) -> Bool) -> Bool {
-  after.classes.all_changes(
-    before.classes,
-    (_, old_class, new_class) => match (old_class, new_class) {
-      (some(was), some(class)) => is_fair(was, class)
-      (none, some(class)) => is_fair(Class { ..class, signups: [] }, class)
-      (some(was), none) => is_fair(was, Class { ..was, is_canceled: true, signups: [] })
-      (none, none) => true
-    },
-  )
 }
