@@ -3,7 +3,7 @@ import calls { Edit, Seen }
 import text_search
 import tzdata
 import zone
-import server/backend { Staff, Tx, User }
+import server/backend { Now, Staff, Tx, User }
 import ./access
 import ./admission
 import ./dance_class { Class, Details }
@@ -19,6 +19,17 @@ export mutation post(_: Staff, edit db: State, edit tx: Tx, details: Details) ->
   id = tx.new_id()
   db.classes.insert(id, Class { teacher_id: tx.user_id, details, starts })
   id
+}
+
+// What the form for editing a class begins from.
+export query to_edit(user: User, now: Now, db: State, id: Text) -> Details {
+  access.class_to_manage(db, user, id, now).details
+}
+
+// What the form for a new class begins from: nothing, or the class to repeat, a week later.
+export query to_post(staff: Staff, db: State, repeated_id: Text?) -> Details? {
+  earlier = access.class_to_see(db, User.of_staff(staff), try repeated_id).details
+  Details { ..earlier, day: earlier.day.plus_days(7) else earlier.day }
 }
 
 // Looser limits let waiting dancers in at once. Tighter ones cost nobody their place.

@@ -63,6 +63,7 @@ test "a dancer can't post a class" with test_tabs {
   play(() => {
     ann = joined("Ann")
     expect not ann.open_tab("/").is_visible("Post a class")
+    expect ann.open_tab("/new-class").is_visible("You don't have permission to do that.")
     expect ann.send(Server.teaching.post(lindy_hop())) fails e and e.kind is :forbidden
   })
 }
@@ -122,6 +123,8 @@ test "neither a dancer nor another teacher can edit or cancel a class" with test
     class = posted()
     for other in [class.add("Ann", :lead), teacher("Uma")] {
       expect not other.open_tab(class.path()).is_visible("Edit")
+      expect other.open_tab("{class.path()}/edit")
+        .is_visible("That's only for this class's teacher.")
       expect other.send(class.editing(lindy_hop(size: 8))) fails e and e.kind is :forbidden
       expect other.send(class.canceling()) fails e and e.kind is :forbidden
     }

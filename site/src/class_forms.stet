@@ -3,23 +3,14 @@ import editing { Draft }
 import locale
 import router
 import widgets/combobox
-import ../../src/class_page
 import ../../src/dance_class { Details }
 import ../../src/teaching
 import ./layout { Field, Shell }
 
-view NewClassScreen() at "/new-class" in Shell { <NewClassForm like={none}/> }
-
-view RepeatClassScreen(id: Text) at "/classes/{id}/repeat" in Shell {
-  live page = await Server.class_page.show(id)
-
-  <NewClassForm like={@page.summary.details}/>
-}
-
-// A class that's `like` another starts out as its copy, a week later.
-view NewClassForm(like: Details?) {
-  var draft = Draft<Details>.blank().preset((edit new) => match like {
-    some(earlier) => new.set(Details { ..earlier, day: earlier.day.plus_days(7) else earlier.day })
+view NewClassScreen(repeat: Text? = none) at "/new-class" in Shell {
+  live suggested = await Server.teaching.to_post(repeat)
+  var draft = Draft<Details>.blank().preset((edit new) => match @suggested {
+    some(details) => new.set(details)
     none => new.zone.set(locale.zone_name() else "UTC")
   })
 
@@ -28,7 +19,7 @@ view NewClassForm(like: Details?) {
   <form
     class="card class-form"
     edits={edit @draft}
-    key={1}
+    key={repeat else ""}
     on.submit={
       id = await Server.teaching.post(form)
       router.push("/classes/{id}")
@@ -43,8 +34,8 @@ view NewClassForm(like: Details?) {
 }
 
 view EditClassScreen(id: Text) at "/classes/{id}/edit" in Shell {
-  live page = await Server.class_page.show(id)
-  var draft = Draft.of(@page.summary.details)
+  live saved = await Server.teaching.to_edit(id)
+  var draft = Draft.of(@saved)
 
   <title>"Edit class"</title>
   <h1>"Edit class"</h1>

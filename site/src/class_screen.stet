@@ -59,7 +59,7 @@ view TeacherTools(summary: Summary) {
     if summary.status is :open {
       <a class="button" href="/classes/{summary.id}/edit"><Icon name={icons.pencil}/>"Edit"</a>
     }
-    <a class="button" href="/classes/{summary.id}/repeat"><Icon name={icons.repeat}/>"Repeat"</a>
+    <a class="button" href="/new-class?repeat={summary.id}"><Icon name={icons.repeat}/>"Repeat"</a>
     if summary.status is :open {
       <button
         class="ghost"
