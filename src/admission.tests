@@ -42,3 +42,24 @@ test "a class that's over its limit keeps everyone, and admits only those who na
   expect settled("L L L L l f", 8, 1) == "L L L L l F"
   expect settled("L L l f f", 8, 1) == "L L L F F"
 }
+
+// The class is proved to end up as even as it can be. This compares the way there with every other
+// way to share out the flexible dancers as evenly.
+test "as few dancers change part as possible" (drawn: List<Signup>, limits: Limits) {
+  before = drawn.sorted_by(it => it.is_waiting())  // Nobody is in ahead of their turn.
+  var after = copy before, switches = 0
+  settle(edit after, limits)
+  for at, was in before {
+    if was.is_in() and was.part != after[at].part { switches += 1 }
+  }
+
+  Mix { leads, follows, flexible } = admitted(after)
+  led = before.count(it => it.choice == :either and it.part == some(:lead))
+  followed = before.count(it => it.choice == :either and it.part == some(:follow))
+  for leading in 0..=flexible {
+    following = flexible - leading
+    if (leads + leading - follows - following).abs() == imbalance(after) {
+      expect switches <= max(0, led - leading) + max(0, followed - following)
+    }
+  }
+}
