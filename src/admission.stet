@@ -13,6 +13,11 @@ pub fn settle(edit signups: List<Signup>, limits: Limits) {
   claim nobody_else_fits(signups, limits)
   claim is_most_even(signups)
 
+  // Nobody turns up to find that they've been given a part that they can't dance.
+  claim every entry in signups {
+    (entry.choice, entry.part) is not (:lead, some(:follow)) | (:follow, some(:lead))
+  }
+
   proof sides_add_up(signups)
   admit_all(edit signups, limits)
   even_out(edit signups)
