@@ -90,6 +90,16 @@ test "a lead who offers to dance either brings two others in" {
   })
 }
 
+test "each part's line is counted by itself" {
+  play(() => {
+    class = posted(size: 2)
+    for name in ["Ann", "Bo"] { class.add(name, :lead) }
+    for name in ["Cy", "Di", "Ed"] { class.add(name, :follow) }
+    expect class.add("Flo", :lead).open_tab(class.path()).texts(css("#waiting .badge"))
+      == ["1st lead in line", "1st follow in line", "2nd follow in line", "2nd lead in line"]
+  })
+}
+
 test "each screen follows what the others do" {
   play(() => {
     class = posted(max_imbalance: 0)
@@ -119,10 +129,12 @@ test "a class that has started shows its list, and offers no changes" {
   play(() => {
     class = posted()
     ann = class.add("Ann", :lead)
+    class.add("Bo", :lead)
     wait(120h)
     tab = ann.open_tab(class.path())
     expect tab.is_visible("This class has started, so its list is closed.")
-    expect lists(tab) == ["You", "", ""] and not tab.is_visible("Withdraw")
+    expect lists(tab) == ["You", "", "Bo"] and not tab.is_visible("Withdraw")
+    expect not tab.screen().contains("Needs")
   })
 }
 

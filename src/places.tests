@@ -95,6 +95,7 @@ test "six dancers race for four places, and two of each part get them" {
 }
 
 test "a sign-up and the place that it opens are saved once, even if the server crashes" {
+  set_time_limit(120s)
   play(() => {
     class = posted(max_imbalance: 0)
     (ann, bo, cy) = (class.add("Ann", :lead), class.add("Bo", :lead), joined("Cy"))

@@ -5,7 +5,8 @@ import ./account { joined, signed_in }
 import ./class_page { lists }
 import ./fixtures { lindy_hop, march }
 import ./main { play }
-import ./studio { posted, teacher }
+import ./people { invited }
+import ./studio { Posted, posted, teacher }
 import ./timetable
 
 with scenarios
@@ -128,6 +129,15 @@ test "neither a dancer nor another teacher can edit or cancel a class" with test
       expect other.send(class.editing(lindy_hop(size: 8))) fails e and e.kind is :forbidden
       expect other.send(class.canceling()) fails e and e.kind is :forbidden
     }
+  })
+}
+
+test "a teacher who is demoted can no longer manage her class" {
+  play(() => {
+    (tess, tess_id) = invited("Tess", :teacher)
+    class = Posted { tess, id: tess.send(Server.teaching.post(lindy_hop())) }
+    signed_in("admin").send(Server.people.set_role(tess_id, :dancer))
+    expect tess.send(class.canceling()) fails e and e.kind is :forbidden
   })
 }
 

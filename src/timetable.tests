@@ -67,7 +67,10 @@ test "classes are listed soonest first, and then move to the past of those who w
     expect tab.texts(css("article h2")) == ["Tango", "Lindy Hop", "Salsa"]
     tab.click("Yours")
     expect tab.texts(css("article h2")) == ["Lindy Hop"]
+    tess = class.tess.open_tab("/?show=yours")
+    expect tess.texts(css("article h2")) == ["Tango", "Lindy Hop", "Salsa"]
 
+    tess.close()
     tab.close()
     wait(120h)
     tab = ann.open_tab("/")
