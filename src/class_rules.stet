@@ -52,6 +52,12 @@ pub fn nobody_is_sent_back(before: State, after: State) -> Bool {
   })
 }
 
+pub fn nobody_jumps_the_line(before: State, after: State) -> Bool {
+  all_edits(before, after, (was, class) => {
+    promises.keeps_turns(was.signups, class.signups) or not has_no_repeats(was.signups)
+  })
+}
+
 pub fn grow_within_limits(before: State, after: State) -> Bool {
   all_edits(before, after, (was, class) => {
     promises.grew_within(was.signups, class.signups, class.details.limits)

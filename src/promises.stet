@@ -45,6 +45,20 @@ pub fn sends_nobody_back(before: [Signup], after: [Signup]) -> Bool {
   })
 }
 
+// Nobody has moved up past anyone else, and whoever has joined a line is behind all the rest.
+pub fn keeps_turns(before: [Signup], after: [Signup]) -> Bool {
+  turns = after.map(entry => turn_of(entry, before))
+  every at in 1..turns.size { turns[at - 1] <= turns[at] }
+}
+
+// Where a dancer stood on the earlier list. One who is new, or who was waiting in another line,
+// stood behind its end.
+fn turn_of(entry: Signup, before: [Signup]) -> Size {
+  before.find_where(was => {
+    was.dancer_id == entry.dancer_id and (was.is_in() or was.choice == entry.choice)
+  }) else before.size
+}
+
 // If anyone has been let in, the class is within its size. It's within its imbalance limit too, or
 // else each newcomer has narrowed the gap.
 pub fn grew_within(before: [Signup], after: [Signup], limits: Limits) -> Bool {
@@ -87,4 +101,19 @@ pub spec fn is_most_even(signups: [Signup]) -> Bool {
 
 pub spec fn is_settled(signups: [Signup], limits: Limits) -> Bool {
   nobody_else_fits(signups, limits) and is_most_even(signups)
+}
+
+// The brief's promise, from a waiting dancer's side. It follows from the rules on saved lists:
+// while they still wait, whoever is in for their part was already listed ahead of them.
+pub proof fn nobody_is_overtaken(before: [Signup], after: [Signup], waits: Int, other: Int) {
+  require keeps_turns(before, after) and is_in_order(after) and has_no_repeats(after)
+  require 0 <= waits < after.size and after[waits].is_waiting()
+  require 0 <= other < after.size and after[other].is_in()
+  require after[other].choice == after[waits].choice
+
+  claim every stood in 0..before.size {
+    if before[stood] == after[waits] {
+      any ahead in 0..stood { before[ahead].dancer_id == after[other].dancer_id }
+    }
+  }
 }

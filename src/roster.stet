@@ -2,7 +2,9 @@
 import ../share/parts { Choice, Part }
 import ./admission
 import ./limits { Limits }
-import ./promises { grew_within, is_in_order, is_settled, keeps_others, only_admits }
+import ./promises {
+  grew_within, has_no_repeats, is_in_order, is_settled, keeps_others, keeps_turns, only_admits,
+}
 import ./signup { Signup, dancing }
 
 pub fn position_of(signups: [Signup], dancer_id: Str) -> Size? {
@@ -29,6 +31,7 @@ pub fn withdraw(edit signups: List<Signup>, limits: Limits, at: Size) {
   spec remaining = (old signups)[..at] + (old signups)[at + 1..]
   claim only_admits(remaining, signups) and grew_within(remaining, signups, limits)
   claim if is_in_order(old signups) { is_in_order(signups) }
+  claim if has_no_repeats(old signups) { keeps_turns(old signups, signups) }
   claim is_settled(signups, limits)
 
   // However lopsided this leaves the class, it costs nobody else their place.
@@ -64,6 +67,8 @@ pub fn change_choice(edit signups: List<Signup>, limits: Limits, at: Size, choic
 
   claim grew_within(before, signups, limits)
   claim if is_in_order(before) { is_in_order(signups) }
+  claim if has_no_repeats(before) { has_no_repeats(signups) }
+  claim if has_no_repeats(before) and choice != before[at].choice { keeps_turns(before, signups) }
   claim is_settled(signups, limits)
 
   entry = Signup { ..signups[at], choice }

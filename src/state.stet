@@ -110,6 +110,12 @@ pub State is saved_state.Stored {
     )
     proved require kept_choices
 
+    kept_turns = tx.keeps_rule(
+      "a list keeps its order, and a newcomer goes to its end",
+      class_rules.nobody_jumps_the_line(before, after),
+    )
+    proved require kept_turns
+
     kept_limits = tx.keeps_rule(
       "nobody is let in past a class's limits",
       class_rules.grow_within_limits(before, after),

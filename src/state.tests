@@ -30,6 +30,14 @@ fn broken_by_list(user_id: Str, before: Str, after: Str) -> Text {
   })
 }
 
+// `after` is sketched in the dancers' old order, and `order` says how they're then rearranged.
+fn broken_by_order(user_id: Str, before: Str, after: Str, order: [Int]) -> Text {
+  signups = signups_from(after)
+  broken_by(user_id, before, db => {
+    db.classes.put("1", Class { ..sample_class(), signups: order.map(at => signups[at]) })
+  })
+}
+
 fn cancel(edit db: State) {
   _ = db.classes.update("1", class => { class.is_canceled = true })
 }
@@ -77,6 +85,28 @@ test "nobody goes back on the waiting list" {
 test "only a dancer says what they sign up as" {
   expect broken_by_list("1", each("L", "L F"), "L EF") == ""
   expect broken_by_list("tess", each("L", "L F"), "L EF").contains("sign up as")
+}
+
+test "nobody can swap two dancers who are waiting" {
+  (user_id, list) = (each("1", "2", "tess", "admin"), "L l l")
+  expect broken_by_order(user_id, list, list, [0, 1, 2]) == ""
+  expect broken_by_order(user_id, list, list, [0, 2, 1]).contains("keeps its order")
+}
+
+test "nobody gets in early by being moved up the list" {
+  expect broken_by_order("3", "L l l", "L l L F", [0, 2, 1, 3]).contains("keeps its order")
+}
+
+test "a newcomer goes to the end of the list" {
+  expect broken_by_order("2", "L l", "L l l", [0, 1, 2]) == ""
+  expect broken_by_order("2", "L l", "L l l", [0, 2, 1]).contains("goes to its end")
+}
+
+test "a dancer who changes their choice goes to the end of the list, unless they're in" {
+  (before, after) = ("L F L F L F l f", "L F L F L F f f")
+  expect broken_by_order("6", before, after, [0, 1, 2, 3, 4, 5, 7, 6]) == ""
+  expect broken_by_list("6", before, after).contains("goes to its end")
+  expect broken_by_list("0", before, "EL F L F L F l f") == ""
 }
 
 test "nobody is let in past a class's limits" {
