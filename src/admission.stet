@@ -2,7 +2,9 @@
 import ../share/parts { Part }
 import ./limits { Limits }
 import ./mix { Mix }
-import ./promises { grew_within, is_in_order, is_most_even, nobody_else_fits, only_admits }
+import ./promises {
+  could_get_in, grew_within, is_in_order, is_most_even, nobody_else_fits, only_admits,
+}
 import ./signup { Signup, admitted, dancing, imbalance, sides_add_up, waiting, waiting_from }
 
 // Lets in everyone who fits, and then makes the class as even as it can be.
@@ -22,13 +24,16 @@ pub fn settle(edit signups: List<Signup>, limits: Limits) {
   admit_all(edit signups, limits)
   even_out(edit signups)
   proof sides_add_up(signups)
+  prove every group: Mix { not could_get_in(group, signups, limits) } by {
+    stays_out(group, signups, limits)
+  }
 }
 
 // ## Who gets in
 
 fn admit_all(edit signups: List<Signup>, limits: Limits) {
   claim is_fair_growth(old signups, signups, limits)
-  claim nobody_else_fits(signups, limits)
+  claim cannot_grow(signups, limits)
 
   while admit_one(edit signups, limits) or admit_two(edit signups, limits) {
     invariant is_fair_growth(old signups, signups, limits)
@@ -40,6 +45,39 @@ spec fn is_fair_growth(before: [Signup], after: [Signup], limits: Limits) -> Boo
   only_admits(before, after)
     and (is_in_order(after) or not is_in_order(before))
     and (now == was or (now.total() > was.total() and was.may_grow_to(now, limits)))
+}
+
+// The class may not grow to any mix that those who are waiting could make.
+spec fn cannot_grow(signups: [Signup], limits: Limits) -> Bool {
+  (inside, outside) = (admitted(signups), waiting(signups))
+  every larger: Mix {
+    if inside.leads <= larger.leads <= inside.leads + outside.leads
+        and inside.follows <= larger.follows <= inside.follows + outside.follows
+        and inside.flexible <= larger.flexible <= inside.flexible + outside.flexible
+        and larger.total() > inside.total() {
+      not inside.may_grow_to(larger, limits)
+    }
+  }
+}
+
+// `may_grow_to` allows every group that the promises say could get in.
+proof fn stays_out(group: Mix, signups: [Signup], limits: Limits) {
+  spec inside = admitted(signups)
+
+  require cannot_grow(signups, limits) and imbalance(signups) == inside.least_imbalance()
+
+  claim not could_get_in(group, signups, limits)
+
+  sides_add_up(signups)
+  if could_get_in(group, signups, limits) {
+    larger = Mix {
+      leads: inside.leads + group.leads,
+      follows: inside.follows + group.follows,
+      flexible: inside.flexible + group.flexible,
+    }
+
+    prove inside.may_grow_to(larger, limits)
+  }
 }
 
 // Lets in the earliest dancer who fits. Returns false if there's none.
@@ -70,7 +108,7 @@ spec fn none_can_join(outside: Mix, group: Mix, mix: Mix, limits: Limits) -> Boo
 // longest, with the earliest dancer who fits beside them. Returns false if there's none.
 fn admit_two(edit signups: List<Signup>, limits: Limits) -> Bool {
   // There's no need to try three or more.
-  claim if not result and nobody_fits_alone(signups, limits) { nobody_else_fits(signups, limits) }
+  claim if not result and nobody_fits_alone(signups, limits) { cannot_grow(signups, limits) }
 
   mix = admitted(signups)
   first = signups.find_where(it => it.is_waiting()) else return false

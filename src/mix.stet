@@ -27,7 +27,7 @@ pub fn Mix.least_imbalance(self) -> Int {
 // Whether a class may grow from this mix to `next`. One that withdrawals have left over its limit
 // may stay over it, as long as each newcomer narrows the gap.
 pub fn Mix.may_grow_to(self, next: Mix, limits: Limits) -> Bool {
-  // The claim that nobody else fits calls this too, and would pass if this refused everyone.
+  // Nobody is refused who would leave the class within its limits.
   claim every leading in 0..=next.flexible {
     (leads, follows) = (next.leads + leading, next.follows + next.flexible - leading)
     result or leads + follows > limits.size or (leads - follows).abs() > limits.max_imbalance

@@ -80,15 +80,25 @@ pub spec fn only_admits(before: [Signup], after: [Signup]) -> Bool {
 
 // No group of the dancers who are waiting could be let in, however large or small.
 pub spec fn nobody_else_fits(signups: [Signup], limits: Limits) -> Bool {
+  every group: Mix { not could_get_in(group, signups, limits) }
+}
+
+// Such a group is waiting, there are places for them, and the flexible dancers could be shared out
+// so that the class is within its imbalance limit, or else each newcomer narrows the gap.
+pub fn could_get_in(group: Mix, signups: [Signup], limits: Limits) -> Bool {
   (inside, outside) = (admitted(signups), waiting(signups))
-  every larger: Mix {
-    if inside.leads <= larger.leads <= inside.leads + outside.leads
-        and inside.follows <= larger.follows <= inside.follows + outside.follows
-        and inside.flexible <= larger.flexible <= inside.flexible + outside.flexible
-        and larger.total() > inside.total() {
-      not inside.may_grow_to(larger, limits)
+  newcomers = group.leads + group.follows + group.flexible
+  flexible = inside.flexible + group.flexible
+  widest_gap = max(limits.max_imbalance, imbalance(signups) - newcomers)
+  group.leads <= outside.leads
+    and group.follows <= outside.follows
+    and group.flexible <= outside.flexible
+    and 0 < newcomers <= limits.size - headcount(signups)
+    and any leading in 0..=flexible {
+      leads = inside.leads + group.leads + leading
+      follows = inside.follows + group.follows + flexible - leading
+      (leads - follows).abs() <= widest_gap
     }
-  }
 }
 
 // No other way to share out the flexible dancers would be more even.
