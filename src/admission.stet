@@ -1,5 +1,6 @@
 // Works out who is in, who is waiting, and which part each flexible dancer takes.
 import ../share/parts { Part }
+import ./group_lemmas { in_numbers }
 import ./limits { Limits }
 import ./mix { Mix }
 import ./promises {
@@ -68,7 +69,7 @@ proof fn stays_out(group: Mix, signups: [Signup], limits: Limits) {
 
   claim not could_get_in(group, signups, limits)
 
-  sides_add_up(signups)
+  in_numbers(group, signups, limits)
   if could_get_in(group, signups, limits) {
     larger = Mix {
       leads: inside.leads + group.leads,

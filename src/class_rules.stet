@@ -76,6 +76,18 @@ pub fn list_nobody_twice(before: State, after: State) -> Bool {
   all_keep(before, after, class => has_no_repeats(class.signups))
 }
 
+pub fn leave_nobody_out(before: State, after: State) -> Bool {
+  all_keep(
+    before,
+    after,
+    class => promises.no_small_group_fits(class.signups, class.details.limits),
+  )
+}
+
+pub fn stay_most_even(before: State, after: State) -> Bool {
+  all_keep(before, after, class => promises.is_most_even(class.signups))
+}
+
 fn all_keep(before: State, after: State, is_right: pure fn(Class) -> Bool) -> Bool {
   all_edits(before, after, (was, class) => is_right(class) or not is_right(was))
 }

@@ -1,5 +1,6 @@
 // What the app promises about a class's list. The claims and `State.rules` are written in these
 // words. The code that changes a list never calls them, so that one slip can't change both.
+import ./group_lemmas { has_small_stand_in, two_are_enough }
 import ./limits { Limits }
 import ./mix { Mix }
 import ./signup { Signup, admitted, headcount, imbalance, waiting }
@@ -83,30 +84,62 @@ pub spec fn nobody_else_fits(signups: [Signup], limits: Limits) -> Bool {
   every group: Mix { not could_get_in(group, signups, limits) }
 }
 
+// `nobody_else_fits`, in a form that's quick enough to check at every change.
+pub fn no_small_group_fits(signups: [Signup], limits: Limits) -> Bool {
+  claim if is_most_even(signups) { result == nobody_else_fits(signups, limits) }
+
+  prove every group: Mix { has_small_stand_in(group, signups, limits) } by {
+    two_are_enough(group, signups, limits)
+  }
+
+  every leads in 0..=2 {
+    every follows in 0..=2 - leads {
+      every flexible in 0..=2 - leads - follows {
+        not could_get_in(Mix { leads, follows, flexible }, signups, limits)
+      }
+    }
+  }
+}
+
 // Such a group is waiting, there are places for them, and the flexible dancers could be shared out
 // so that the class is within its imbalance limit, or else each newcomer narrows the gap.
 pub fn could_get_in(group: Mix, signups: [Signup], limits: Limits) -> Bool {
   (inside, outside) = (admitted(signups), waiting(signups))
   newcomers = group.leads + group.follows + group.flexible
-  flexible = inside.flexible + group.flexible
-  widest_gap = max(limits.max_imbalance, imbalance(signups) - newcomers)
   group.leads <= outside.leads
     and group.follows <= outside.follows
     and group.flexible <= outside.flexible
     and 0 < newcomers <= limits.size - headcount(signups)
-    and any leading in 0..=flexible {
-      leads = inside.leads + group.leads + leading
-      follows = inside.follows + group.follows + flexible - leading
-      (leads - follows).abs() <= widest_gap
-    }
+    and narrowest_gap(
+      inside.leads + group.leads,
+      inside.follows + group.follows,
+      inside.flexible + group.flexible,
+    ) <= max(limits.max_imbalance, imbalance(signups) - newcomers)
 }
 
 // No other way to share out the flexible dancers would be more even.
-pub spec fn is_most_even(signups: [Signup]) -> Bool {
+pub fn is_most_even(signups: [Signup]) -> Bool {
   Mix { leads, follows, flexible } = admitted(signups)
-  every leading in 0..=flexible {
-    imbalance(signups) <= ((leads + leading) - (follows + flexible - leading)).abs()
+  imbalance(signups) == narrowest_gap(leads, follows, flexible)
+}
+
+// Tries every way to share out the flexible dancers.
+fn narrowest_gap(leads: Int, follows: Int, flexible: Int) -> Int {
+  require leads >= 0 and follows >= 0 and flexible >= 0
+  spec odd_one = (leads + follows + flexible) % 2
+  claim result == max((leads - follows).abs() - flexible, odd_one)
+
+  var least = (leads - (follows + flexible)).abs()
+  for leading in 1..=flexible {
+    invariant least == max(
+      max(leads - follows - flexible, follows + flexible - leads - 2 * (leading - 1)),
+      odd_one,
+    )
+
+    least = min(least, ((leads + leading) - (follows + flexible - leading)).abs())
   }
+
+  least
 }
 
 pub spec fn is_settled(signups: [Signup], limits: Limits) -> Bool {

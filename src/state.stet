@@ -141,5 +141,17 @@ pub State is saved_state.Stored {
       class_rules.list_nobody_twice(before, after),
     )
     proved require kept_once
+
+    kept_even = checks.keeps_rule(
+      "a class is as even as its flexible dancers can make it",
+      class_rules.stay_most_even(before, after),
+    )
+    proved require kept_even
+
+    kept_filled = checks.keeps_rule(
+      "nobody waits who could be let in",
+      class_rules.leave_nobody_out(before, after),
+    )
+    proved require kept_filled
   }
 }

@@ -1,6 +1,7 @@
 // These tests break each rule on purpose. The mutations never do, so nothing else would notice if a
 // rule were weakened or removed.
 import ./fixtures { sample_class, signups_from }
+import ./limits { Limits }
 
 // Returns the rule that this edit breaks, or "". Tess is a teacher, and has one class with these
 // sign-ups.
@@ -35,6 +36,14 @@ fn broken_by_order(user_id: Str, before: Str, after: Str, order: [Int]) -> Text 
   signups = signups_from(after)
   broken_by(user_id, before, db => {
     db.classes.put("1", Class { ..sample_class(), signups: order.map(at => signups[at]) })
+  })
+}
+
+fn broken_by_limits(signups: Str, before: Limits, after: Limits) -> Text {
+  var class = Class { ..sample_class(), signups: signups_from(signups) }
+  class.details.limits = before
+  broken_in(class, "tess", db => {
+    _ = db.classes.update("1", saved => { saved.details.limits = after })
   })
 }
 
@@ -135,4 +144,30 @@ test "nobody is signed up twice for one class" {
   })
 
   expect doubling.contains("twice")
+}
+
+test "a class is as even as its flexible dancers can make it" {
+  expect broken_by_list("2", "L EL F", "L EF") == ""
+  expect broken_by_list("2", "L EL F", "L EL").contains("as even as")
+}
+
+test "nobody waits who could be let in" {
+  (user_id, before, unsettled, settled) = each(
+    ("1", "L", "L f", "L F"),
+    ("2", "L l", "L l F", "L L F"),
+    ("1", "EL", "EL l", "EF L"),                 // by a change of part
+    ("4", "L L L L", "L L L L f", "L L L L F"),  // by narrowing the gap
+  )
+  expect broken_by_list(user_id, before, settled) == ""
+  expect broken_by_list(user_id, before, unsettled).contains("nobody waits")
+}
+
+test "looser limits can't be saved without the dancers that they let in" {
+  strict = Limits { size: 2, max_imbalance: 0 }
+  larger = Limits { size: 4, max_imbalance: 0 }
+  expect broken_by_limits("L F l l", strict, larger) == ""
+  expect broken_by_limits(each("L F l f", "L F e e", "EL EF l l"), strict, larger)
+    .contains("nobody waits")
+  expect broken_by_limits("L F l", larger, Limits { size: 4, max_imbalance: 1 })
+    .contains("nobody waits")
 }
