@@ -1,6 +1,7 @@
 // Sample data for the other tests.
 import time
 import ../share/parts { Choice, Part }
+import ./admission
 import ./dance_class { Class, Details }
 import ./limits { Limits }
 import ./signup { Signup }
@@ -54,4 +55,43 @@ fn word_for(entry: Signup) -> Text {
   (word, _, _) =
     sketch_words.first_where(it => it.1 == entry.choice and it.2 == entry.part) else never
   word
+}
+
+// Every sketch of up to `longest` dancers who are waiting.
+fn queues(longest: Int) -> List<Text> {
+  if longest == 0 { return [""] }
+  var found: List<Text> = [""]
+  for rest in queues(longest - 1) {
+    for word in ["l", "f", "e"] { found.push("{word} {rest}") }
+  }
+
+  found
+}
+
+// Calls `visit` with thousands of small lists, which haven't been settled. Among them are classes
+// that are empty, full and over their imbalance limit.
+pub fn each_small_list(visit: fn([Signup], Limits)) {
+  for leads in 0..=3 {
+    for follows in 0..=3 {
+      for flexible in 0..=2 {
+        inside = "L ".repeat(leads) + "F ".repeat(follows) + "EL ".repeat(flexible)
+        taken = leads + follows + flexible
+        for queue in queues(3) {
+          signups = signups_from(inside + queue)
+          for size in max(2, taken)..=taken + 3 {
+            for max_imbalance in 0..=2 { visit(signups, Limits { size, max_imbalance }) }
+          }
+        }
+      }
+    }
+  }
+}
+
+// The same lists, as they'd be saved.
+pub fn each_small_class(visit: fn([Signup], Limits)) {
+  each_small_list((unsettled, limits) => {
+    var signups: List<Signup> = unsettled
+    admission.settle(edit signups, limits)
+    visit(signups, limits)
+  })
 }

@@ -1,4 +1,4 @@
-import ./fixtures { signups_from }
+import ./fixtures { each_small_class, signups_from }
 
 fn outlook_of_last(sketched: Str, size: Int, max_imbalance: Int) -> Outlook {
   signups = signups_from(sketched)
@@ -61,7 +61,19 @@ test "a dancer gets in on just the sign-ups that they were told of, and no soone
   arrivals: List<Choice>,
 ) {
   limits = Limits { size: 4 + extra_places, max_imbalance: slack % 3 }
-  var signups = played(steps, limits)
+  check_sign_ups(played(steps, limits), limits, arrivals)
+}
+
+test "in every small class, any three sign-ups let in just those who were told so" {
+  arrivals = [
+    each(Choice.lead, :follow, :either),
+    each(:lead, :follow, :either),
+    each(:lead, :follow, :either),
+  ]
+  each_small_class((signups, limits) => check_sign_ups(signups, limits, arrivals))
+}
+
+fn check_sign_ups(take signups: List<Signup>, limits: Limits, arrivals: [Choice]) {
   told = outlooks(signups, limits)
   for at, choice in arrivals {
     roster.sign_up(edit signups, limits, "new {at}", choice)
@@ -72,6 +84,37 @@ test "a dancer gets in on just the sign-ups that they were told of, and no soone
         expect is_in or not so_far[..count].all(it => choices.has(it))
       } else {
         expect not is_in
+      }
+    }
+  }
+}
+
+test "a dancer gets in on just the withdrawals that they were told of, whoever withdraws" (
+  steps: List<Step>,
+  extra_places: Few,
+  slack: Few,
+) {
+  limits = Limits { size: 2 + extra_places, max_imbalance: slack % 3 }
+  check_withdrawals(played(steps, limits), limits)
+}
+
+test "in every small class, any withdrawal lets in just those who were told so" {
+  each_small_class(check_withdrawals)
+}
+
+// An outlook only tries the first dancer who made each choice. This tries everyone, in or waiting.
+fn check_withdrawals(signups: [Signup], limits: Limits) {
+  told = outlooks(signups, limits)
+  expect told.keys() == signups.filter(it => it.is_waiting()).map(it => copy it.dancer_id)
+  for at, leaver in signups {
+    var rest: List<Signup> = signups
+    roster.withdraw(edit rest, limits, at)
+    for entry in rest {
+      match told.get(entry.dancer_id) {
+        some(:withdrawal(choices)) =>
+          expect entry.is_in() == (leaver.is_in() and choices.has(leaver.choice))
+        some(:long_wait) => expect entry.is_waiting()
+        some(:sign_ups(..)) | none => {}
       }
     }
   }
