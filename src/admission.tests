@@ -1,4 +1,5 @@
-import ./fixtures { sketch, signups_from }
+import ./fixtures { each_small_list, sketch, signups_from }
+import ./model { Dancer }
 
 fn settled(before: Str, size: Int, max_imbalance: Int) -> Text {
   var signups = signups_from(before)
@@ -62,4 +63,34 @@ test "as few dancers change part as possible" (drawn: List<Signup>, limits: Limi
       expect switches <= max(0, led - leading) + max(0, followed - following)
     }
   }
+}
+
+// The claims say that nobody is left out, but not who gets a place that several could fill.
+test "each place goes to the dancer whom the model picks" (signups: List<Signup>, limits: Limits) {
+  check_against_model(signups, limits)
+}
+
+test "in every small class, each place goes to the dancer whom the model picks" {
+  each_small_list(check_against_model)
+}
+
+fn check_against_model(before: [Signup], limits: Limits) {
+  var expected =
+    before.map(it => Dancer { name: it.dancer_id, choice: it.choice, is_in: it.is_in() })
+  model.let_in(edit expected, limits)
+  var after: List<Signup> = before
+  settle(edit after, limits)
+  expect after.map(it => it.is_in()) == expected.map(it => it.is_in)
+}
+
+test "in every small class, nobody changes part while a later flexible dancer keeps that part" {
+  each_small_list((before, limits) => {
+    var after: List<Signup> = before
+    settle(edit after, limits)
+    for at, was in before {
+      if was.is_in() and after[at].part != was.part {
+        expect not after[at..].any(it => it.choice == :either and it.part == was.part)
+      }
+    }
+  })
 }
