@@ -1,0 +1,169 @@
+// Plays generated actions on the real server, and on the model. A server that refused a fair
+// request, or acted for the wrong dancer, would keep every rule in `State`, but fails here.
+import calls { Seen }
+import server/scenarios { TestClient, kill, start }
+import ../share/news { News }
+import ../share/parts { Choice, Part }
+import ./account { joined }
+import ./class_page
+import ./fixtures { lindy_hop }
+import ./limits { Limits }
+import ./main { play }
+import ./model { Dancer }
+import ./register { Row }
+import ./studio { Posted, posted }
+import ./updates
+
+type Person = ann | bo | cy | di | ed | flo
+type Couples = Int where 1 <= it <= 3
+type Slack = Int where 0 <= it <= 2
+
+type Action =
+  | press(Person, Choice)  // to sign up, or to change their choice
+  | withdraw(Person)
+  | remove(Person)
+  | set_limits(Couples, Slack)
+  | restart
+
+type Actions = List<Action> where it.size <= 16
+
+// `list` and `limits` are the model's.
+data Day { class: Posted, clients: List<TestClient>, list: List<Dancer> = [], limits: Limits }
+
+test "each button does what it says, and the server agrees with the model" (
+  couples: Couples,
+  slack: Slack,
+  first_choices: [Choice; 5],
+  later: Actions,
+) with scenarios {
+  set_time_limit(120s)
+  play(() => {
+    var day = Day {
+      class: posted(couples * 2, slack),
+      clients: Person.all.map(person => joined(person.name)),
+      limits: Limits { size: couples * 2, max_imbalance: slack },
+    }
+
+    for at, choice in first_choices { day.check(:press(Person.all[at], choice)) }
+    for action in later { day.check(action) }
+  })
+}
+
+fn Day.check(edit self, action: Action) {
+  (before, heard) = (@rows(), Person.all.map(person => @news_of(person)))
+  @act(action)
+
+  after = @rows()
+  expect after.map(row => Dancer {
+    name: row.name,
+    choice: row.standing.choice,
+    is_in: row.standing.part is not none,
+  }) == @list
+
+  for at, person in Person.all {
+    expect @news_of(person) == news_due(person, action, before, after) + heard[at]
+  }
+}
+
+fn Day.act(edit self, action: Action) {
+  match action {
+    :press(person, choice) => @press(person, choice)
+    :withdraw(person) => if @position_of(person) is some(at) {
+      client = @clients[Int(person)]
+      client.send(@class.withdrawing(client))
+      _ = @list.remove(at)
+    }
+    :remove(person) => if @position_of(person) is some(at) {
+      @class.tess.send(
+        Server.register.remove(@class.id, @rows()[at].dancer_id, Seen.of(@list[at].is_in))
+      )
+      _ = @list.remove(at)
+    }
+    :set_limits(couples, slack) => {
+      details = lindy_hop(couples * 2, slack)
+      if details.limits.size < @list.count(it => it.is_in) {
+        expect @class.tess.send(@class.editing(details)) fails e
+          and e.message.contains("already in")
+      } else {
+        @limits = @class.tess.send(@class.editing(details)).limits
+        expect @limits == details.limits
+      }
+    }
+    :restart => {
+      kill()
+      start([])
+    }
+  }
+
+  model.let_in(edit @list, @limits)
+}
+
+fn Day.press(edit self, person: Person, choice: Choice) {
+  (client, before) = (copy @clients[Int(person)], @rows())
+  offers = client.send(Server.class_page.show(@class.id)).offers
+  expect offers.map(it => it.choice) == Choice.all.filter(it => @may_choose(person, it, before))
+  offer = offers.first_where(it => it.choice == choice) else {
+    // The page has no such button, but anyone can send the call. It mustn't change anything.
+    if @class.standing(client).choice == choice {
+      client.send(@class.changing(choice))
+    } else {
+      expect client.send(@class.changing(choice)) fails e and e.kind is :invalid
+    }
+
+    return
+  }
+
+  if @position_of(person) is some(at) {
+    client.send(@class.changing(choice, expects_in: offer.part is not none))
+    @list[at].choice = choice
+    if not @list[at].is_in {
+      moved = @list.remove(at)
+      @list.push(moved)
+    }
+  } else {
+    client.send(@class.signing_up(choice))
+    @list.push(Dancer { name: person.name, choice })
+  }
+
+  after = @rows()
+  expect part_of(person, after) == offer.part
+  expect offer.brings_in == Person.all.count(
+    other => other != person
+      and part_of(other, before) is none
+      and part_of(other, after) is not none
+  )
+  if offer.part is none {
+    expect offer.place_in_line
+      == after.count(it => it.standing.part is none and it.standing.choice == choice)
+  }
+}
+
+fn Day.may_choose(self, person: Person, choice: Choice, rows: [Row]) -> Bool {
+  at = @position_of(person) else return true
+  if @list[at].choice == choice { return false }
+  part = part_of(person, rows) else return true
+  (choice == :either or choice.name == part.name)
+    and @list[..at].all(it => it.is_in or it.choice != choice)
+}
+
+fn news_due(person: Person, action: Action, before: [Row], after: [Row]) -> List<News> {
+  if action == :remove(person) and before.any(it => it.name == person.name) { return [:removed] }
+  if action is :press(presser, _) and presser == person { return [] }
+  match (part_of(person, before), part_of(person, after)) {
+    (none, some(part)) => [:admitted(part)]
+    (some(was), some(part)) if was != part => [:part_changed(part)]
+    else => []
+  }
+}
+
+fn Day.position_of(self, person: Person) -> Size? { @list.find_where(it => it.name == person.name) }
+
+fn Day.rows(self) -> List<Row> { @class.tess.send(Server.register.show(@class.id)).rows }
+
+fn Day.news_of(self, person: Person) -> List<News> {
+  @clients[Int(person)].send(Server.updates.list()).map(it => it.news)
+}
+
+fn part_of(person: Person, rows: [Row]) -> Part? {
+  rows.first_where(it => it.name == person.name)?.standing.part
+}
