@@ -53,6 +53,27 @@ test "each button says what it would lead to" {
   })
 }
 
+test "no button offers a place in a line that's full" {
+  play(() => {
+    class = posted(size: 2, max_imbalance: 0)
+    for number in 1..=50 { class.add("Lead{number}", :lead) }
+    class.add("Ann", :follow)
+    (bo, cy) = (class.add("Bo", :follow), joined("Cy"))
+    (dancer, button) = each((bo, "Change to lead"), (cy, "Sign up as lead"))
+    tab = dancer.open_tab(class.path())
+    if button == "Change to lead" { tab.click("Change what you signed up as") }
+    expect tab.texts(css("#offer-lead")) == ["You'd wait, as the 50th lead in line."]
+    expect not tab.is_disabled(button)
+
+    class.add("Di", :lead)
+    wait(15s)
+    expect tab.texts(css("#offer-lead")) == ["The waiting list for that part is full."]
+    expect tab.is_disabled(button)
+    expect bo.send(class.changing(:lead, expects_in: false)) fails e
+      and e.message.contains("is full")
+  })
+}
+
 test "waiting dancers see what would let them in, and it does" {
   play(() => {
     class = posted()

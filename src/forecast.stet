@@ -9,8 +9,14 @@ import ./signup { Signup }
 const imaginary_id = ""
 
 // What a choice would lead to. `part` is none if the dancer would wait, and `brings_in` counts the
-// others who would come off the waiting list.
-pub data Outcome { key choice: Choice, part: Part?, place_in_line: Int, brings_in: Int }
+// others who would come off the waiting list. If the line is full, the choice would be refused.
+pub data Outcome {
+  key choice: Choice,
+  part: Part?,
+  place_in_line: Int,
+  brings_in: Int,
+  is_line_full: Bool,
+}
 
 // What would happen if this dancer signed up with `choice`, or changed to it. It's none if they
 // have chosen that already, or can't change to it.
@@ -30,6 +36,7 @@ pub fn outcome(signups: [Signup], limits: Limits, dancer_id: Str, choice: Choice
     part: trial[at].part,
     place_in_line: roster.place_in_line(trial, at),
     brings_in: others_in(trial, dancer_id) - others_in(signups, dancer_id),
+    is_line_full: roster.is_line_too_long(trial, choice),
   }
 }
 

@@ -31,7 +31,8 @@ fn fits(group: [Int], list: [Dancer], limits: Limits) -> Bool {
   before = list.filter(it => it.is_in).map(it => it.choice)
   after = before + group.map(at => list[at].choice)
   after.size <= limits.size
-    and (best_gap(after) <= limits.max_imbalance or best_gap(after) == best_gap(before) - group.size)
+    and (best_gap(after) <= limits.max_imbalance
+      or best_gap(after) == best_gap(before) - group.size)
 }
 
 fn best_gap(choices: [Choice]) -> Int {

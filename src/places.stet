@@ -9,8 +9,6 @@ import ./signup { Signup, Standing }
 import ./state { State }
 import ./updates
 
-const longest_line = 50
-
 export mutation sign_up(
   user: User,
   edit db: State,
@@ -79,9 +77,8 @@ fn own_position(signups: [Signup], user: User) -> Size {
     else fail calls.invalid("You aren't signed up for this class.")
 }
 
-// Each line has its own limit, so that a crowd of leads can't keep out the follows that they need.
 fn check_line(signups: [Signup], choice: Choice) {
-  if signups.count(it => it.is_waiting() and it.choice == choice) > longest_line {
+  if roster.is_line_too_long(signups, choice) {
     fail calls.invalid("The waiting list for that part is full.")
   }
 }

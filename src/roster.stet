@@ -16,6 +16,13 @@ pub fn place_in_line(signups: [Signup], at: Size) -> Int {
   signups[..at].count(it => it.is_waiting() and it.choice == signups[at].choice) + 1
 }
 
+const longest_line = 50
+
+// Each line has its own limit, so that a crowd of leads can't keep out the follows that they need.
+pub fn is_line_too_long(signups: [Signup], choice: Choice) -> Bool {
+  signups.count(it => it.is_waiting() and it.choice == choice) > longest_line
+}
+
 pub fn sign_up(edit signups: List<Signup>, limits: Limits, dancer_id: Str, choice: Choice) {
   claim only_admits(old signups + [Signup { dancer_id, choice }], signups)
   claim grew_within(old signups, signups, limits)

@@ -37,6 +37,7 @@ fn dancers(count: Int, choices: [Choice]) -> Text {
 }
 
 pub fn what_if(outcome: Outcome) -> Text {
+  if outcome.is_line_full { return "The waiting list for that part is full." }
   part =
     outcome.part else return "You'd wait, as the {in_line(outcome.place_in_line, outcome.choice)}."
   if outcome.brings_in == 0 { return "You'd be in, {part.verb()}." }

@@ -11,7 +11,7 @@
   border: 1px solid var(--input); border-radius: var(--radius); background: var(--card);
   text-align: start; white-space: normal;
 }
-.offer:hover { border-color: var(--primary); box-shadow: 0 0 0 1px var(--primary) }
+.offer:enabled:hover { border-color: var(--primary); box-shadow: 0 0 0 1px var(--primary) }
 .offer b { display: flex; align-items: center; gap: 0.5rem; font-weight: 600 }
 details .offers { margin-top: 0.6rem }
 details { padding-bottom: 0; border: 0; border-top: 1px solid var(--border) }

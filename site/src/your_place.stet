@@ -84,7 +84,13 @@ view ChangeButton(id: Text, offer: Outcome) {
 }
 
 view OfferButton(label: Str, offer: Outcome, ...button) {
-  <button class="plain offer" aria-label={label} aria-describedby="offer-{offer.choice.name}" ...>
+  <button
+    class="plain offer"
+    aria-label={label}
+    aria-describedby="offer-{offer.choice.name}"
+    disabled={offer.is_line_full}
+    ...
+  >
     <b><Dot choice={offer.choice}/>{label}</b>
     <span
       id="offer-{offer.choice.name}"
