@@ -1,33 +1,52 @@
-import calls { Seen }
-import server/access_test { Customer }
+import calls { Edit, ExportCall, Seen }
+import time
+import server/access_test { Customer, Exception }
 import server/request_search
-import server/scenarios { TestClient, anonymous }
+import server/scenarios { TestClient, anonymous, wait }
 import server/two_worlds
-import ./account { joined, signed_in }
+import ../share/parts { Choice, Part }
+import ./account { address_of, joined, signed_in }
 import ./dance_class { Details }
-import ./fixtures { lindy_hop }
+import ./fixtures { lindy_hop, march }
 import ./main { play }
-import ./people { invited }
+import ./people { id_of, invited }
 import ./places
+import ./register
 import ./signup { Standing }
-import ./studio { Posted, posted, teacher }
+import ./studio { Posted, posted, posted_by, teacher }
 import ./teaching
+import ./timetable
+import ./updates
+
+// What the app is meant to share.
+const shared_routes: List<Exception> = [
+  :shared("/_calls/account/join"),
+  :shared("/_calls/reset/*"),
+  // Every dancer may see every class and sign up for it, which can move others on its list.
+  :shared_reply("/_calls/timetable/upcoming"),
+  :shared("/_calls/class_page/show"),
+  :shared("/_calls/places/*"),
+]
 
 // This fails if a user can see or change what's another's, or use what's only for staff. It finds
-// each export by itself. What the app is meant to share is listed here.
+// each export by itself.
 test "each route keeps users apart" with scenarios {
   set_time_limit(5m)
-  access_test.run(play, set_up_users, [
-    :shared("/_calls/account/join"),
-    :shared("/_calls/reset/*"),
-    // Every dancer may see every class and sign up for it, which can move others on its list.
-    :shared_reply("/_calls/timetable/upcoming"),
-    :shared("/_calls/class_page/show"),
-    :shared("/_calls/places/*"),
-  ])
+  access_test.run(play, set_up_users, shared_routes)
 }
 
-// The test above lets a `:shared` route send anything. This one plays a scene twice, changing only
+// Once a set-up has let hours pass, access_test finds no way to change a password, though a person
+// still can. So that route is left to the test above.
+test "each route keeps users' past classes apart" with scenarios {
+  set_time_limit(5m)
+  access_test.run(
+    play,
+    set_up_regulars,
+    shared_routes + [:untested("/_calls/account/change_password")],
+  )
+}
+
+// The tests above let a `:shared` route send anything. This one plays a scene twice, changing only
 // a secret, and fails if any route then sends an outsider something different.
 test "only teachers and admins can tell what a dancer's email address is" with scenarios {
   set_time_limit(5m)
@@ -43,43 +62,107 @@ test "only teachers and admins can tell what a dancer's email address is" with s
   })
 }
 
-// Signing up is left out, since it puts an outsider on the list, and is meant to show the names.
-test "someone who isn't on a class's list can't tell who is" with scenarios {
+test "someone who isn't on a class's list can't tell who is, even once it's over" with scenarios {
   set_time_limit(5m)
-  two_worlds.run(
-    play,
-    worlds => {
-      class = posted()
-      (ann, amy) = (joined("Ann"), joined("Amy"))
-      outsiders = [joined("Bo"), teacher("Uma"), anonymous()]
-      _ = worlds.secretly_either(
-        owner: class.tess,
-        outsiders: outsiders,
-        () => ann.post_call(class.signing_up(:lead)),
-        () => amy.post_call(class.signing_up(:lead)),
-      )
-      try_the_rest(class, outsiders)
-    },
-    except: ["POST /_calls/places/sign_up"],
-  )
+  is_over = each(false, true)
+
+  // Signing up for an open class puts an outsider on its list, and is meant to show the names.
+  meant_to_tell: List<Str> = if is_over { [] } else { ["POST /_calls/places/sign_up"] }
+  two_worlds.run(play, worlds => {
+    class = posted()
+    ((ann, ann_id), amy, bo, uma) = (invited("Ann"), joined("Amy"), joined("Bo"), teacher("Uma"))
+    outsiders = [bo, uma, anonymous()]
+
+    // The outsiders know both dancers from another class.
+    umas = posted_by(uma)
+    for dancer in [ann, amy, bo] { dancer.send(umas.signing_up(:either)) }
+    _ = worlds.secretly_either(
+      owner: class.tess,
+      outsiders: outsiders,
+      () => ann.post_call(class.signing_up(:lead)),
+      () => amy.post_call(class.signing_up(:lead)),
+    )
+
+    if is_over {
+      wait(120h)
+      expect bo.send(Server.timetable.past()).map(it => it.id) == [umas.id]
+    }
+
+    try_the_rest(class, outsiders)
+    for outsider in outsiders {
+      _ = outsider.post_call(Server.register.remove(class.id, ann_id, Seen.of(true)))
+    }
+  }, except: meant_to_tell)
+}
+
+// Tess moves the class and moves it back, which leaves no trace but Ann's updates.
+test "nobody else can tell what updates a dancer has, or has read" with scenarios {
+  set_time_limit(5m)
+  two_worlds.run(play, worlds => {
+    class = posted()
+    ann = class.add("Ann", :lead)
+    (admin, bo) = (signed_in("admin"), joined("Bo"))
+    _ = worlds.secretly(owner: ann, outsiders: [admin, bo, anonymous()], () => {
+      _ = class.tess.send(class.editing(Details { ..lindy_hop(), venue: "Town Hall" }))
+      _ = class.tess.send(class.editing(lindy_hop()))
+      ann.post_call(Server.updates.mark_read(ann.send(Server.updates.list())[0].id))
+    })
+
+    invite_and_withdraw(admin, "Cy")
+    try_the_rest(class, [admin, bo, anonymous()])
+  })
+}
+
+test "a visitor can't tell that a class has been posted" with scenarios {
+  set_time_limit(5m)
+  two_worlds.run(play, worlds => {
+    tess = teacher()
+    _ = worlds.secretly(
+      owner: tess,
+      outsiders: [anonymous()],
+      () => tess.post_call(Server.teaching.post(lindy_hop())),
+    )
+  })
 }
 
 // These are the calls whose arguments two_worlds can't make up.
 fn try_the_rest(class: Posted, outsiders: [TestClient]) {
+  later = Details { ..lindy_hop(), day: march(20) }
+  other = posted_by(class.tess, later)
   for outsider in outsiders {
-    _ = outsider.post_call(Server.teaching.post(lindy_hop()))
-    _ = outsider.post_call(class.editing(lindy_hop(size: 8)))
-    _ = outsider.post_call(class.changing(:either))
-    _ = outsider.post_call(Server.places.withdraw(class.id, Seen.of(Standing {
-      choice: :lead,
-      part: :lead,
-    })))
+    _ = outsider.post_call(Server.teaching.post(later))
+    _ = outsider.post_call(
+      Server.teaching.update(class.id, Edit.of(lindy_hop(), lindy_hop(size: 8)))
+    )
+
+    // Some of these work in the other class, so two_worlds can try them with other arguments too.
+    _ = outsider.post_call(other.signing_up(:lead))
+    for call in dancers_calls(class) + dancers_calls(other) { _ = outsider.post_call(call) }
+    _ = outsider.post_call(other.signing_up(:lead))
   }
+}
+
+// Every change of choice and every withdrawal that can be sent for a class.
+fn dancers_calls(class: Posted) -> List<ExportCall<()>> {
+  parts: [Part?] = [none, some(:lead), some(:follow)]
+  changes = Choice.all.flat_map(choice => [true, false].map(is_in => class.changing(choice, is_in)))
+  withdrawals = Choice.all.flat_map(
+    choice => parts.map(part => Server.places.withdraw(class.id, Seen.of(Standing {
+      choice,
+      part,
+    })))
+  )
+  changes + withdrawals
 }
 
 test "no request breaks a rule or gets a 500" (seed: request_search.Seed) with scenarios {
   set_time_limit(5m)
-  request_search.run(play, seed, set_up_users)
+  request_search.run(play, seed, set_up_search)
+}
+
+fn set_up_search(name: Str) -> Customer {
+  invite_and_withdraw(signed_in("admin"), "guest-{name}")
+  set_up_users(name)
 }
 
 // List what a lower role may use after `except`, so that a route that's added later is refused too.
@@ -97,7 +180,7 @@ fn set_up_users(name: Str) -> Customer {
     (invited("clerk-{name}", :teacher), invited("left-{name}", :teacher))
 
   details = Details { ..lindy_hop(size: 2, max_imbalance: 0), title: "Lindy Hop for {name}" }
-  class = Posted { tess: clerk, id: clerk.send(Server.teaching.post(details)) }
+  class = posted_by(clerk, details)
   admin.send(class.signing_up(:lead))
   clerk.send(class.removing_first())
   _ = clerk.send(class.editing(Details { ..details, about: "Bring water." }))
@@ -113,4 +196,27 @@ fn set_up_users(name: Str) -> Customer {
     refused: [(signed_out, "/_calls/account/me"), (clerk, only_for_admins)],
     leavers: [(leaver, admin.new_call(Server.people.set_disabled(leaver_id, true)))],
   }
+}
+
+fn invite_and_withdraw(admin: TestClient, name: Str) {
+  admin.send(Server.people.invite(name, address_of(name), :dancer))
+  id = id_of(admin, name)
+  admin.send(Server.people.set_role(id, :teacher))
+  admin.send(Server.people.withdraw(id))
+}
+
+// The same users, who have each been to a class that's now in the past.
+fn set_up_regulars(name: Str) -> Customer {
+  customer = set_up_users(name)
+  soon = Clock.now() + 1h
+  class = posted_by(customer.staff[1], Details {
+    ..lindy_hop(),
+    title: "Tango for {name}",
+    day: time.date(soon),
+    time: time.time_of_day(soon),
+  })
+
+  customer.people[0].send(class.signing_up(:lead))
+  wait(5h)
+  customer
 }

@@ -18,9 +18,11 @@ pub fn teacher(name: Str = "Tess") -> TestClient { invited(name, :teacher).0 }
 pub data Posted { tess: TestClient, id: Text }
 
 pub fn posted(size: Int = 6, max_imbalance: Int = 1) -> Posted {
-  tess = teacher()
-  id = tess.send(Server.teaching.post(lindy_hop(size, max_imbalance)))
-  Posted { tess, id }
+  posted_by(teacher(), lindy_hop(size, max_imbalance))
+}
+
+pub fn posted_by(tess: TestClient, details: Details = lindy_hop()) -> Posted {
+  Posted { tess, id: tess.send(Server.teaching.post(details)) }
 }
 
 pub fn Posted.seen_by(self, person: TestClient) -> Summary {
