@@ -59,11 +59,9 @@ fn check_open(class: Class, now: Moment) {
 // The names on a class's list, in its order. They say where someone will be on a given evening, so
 // they're kept from anyone who has nothing to do with the class.
 pub fn names_on_list(db: State, user: User, class: Class) -> List<Text>? {
-  claim if result is not none {
-    user.role >= Role.admin.rank()
-      or class.teacher_id == user.id
-      or any entry in class.signups { entry.dancer_id == user.id }
-  }
+  spec is_its_teacher = user.role >= Role.teacher.rank() and class.teacher_id == user.id
+  spec is_listed = any entry in class.signups { entry.dancer_id == user.id }
+  claim (result is not none) == (user.role >= Role.admin.rank() or is_its_teacher or is_listed)
 
   if not may_manage(user, class) and roster.position_of(class.signups, user.id) is none {
     return none

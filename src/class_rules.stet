@@ -39,7 +39,7 @@ pub fn choices_are_own(before: State, after: State, tx: Tx) -> Bool {
 }
 
 fn is_in_charge(tx: Tx, class: Class) -> Bool {
-  class.teacher_id == tx.user_id or tx.role >= Role.admin.rank()
+  tx.role >= Role.admin.rank() or (tx.role >= Role.teacher.rank() and class.teacher_id == tx.user_id)
 }
 
 // ## What nobody may do

@@ -53,6 +53,24 @@ test "a teacher can't give a role, or change another teacher or an admin" with s
   })
 }
 
+test "a teacher can't change a role, even by inviting someone again" with scenarios {
+  play(() => {
+    ((ann, _), _, admin) = (invited("ann", :teacher), invited("bo"), signed_in("admin"))
+    admin.send(Server.people.invite("cy", "cy@example.com", :teacher))
+    before = admin.send(Server.people.list())
+    for person in before {
+      for role in Role.all {
+        expect ann.send(Server.people.set_role(person.id, role)) fails e and e.kind is :forbidden
+      }
+
+      expect ann.send(Server.people.invite("Someone else", person.email, :dancer)) fails _
+      expect ann.send(Server.people.withdraw(person.id)) fails _
+    }
+
+    expect admin.send(Server.people.list()) == before
+  })
+}
+
 test "an admin can disable another, even the first, but not themselves" with scenarios {
   play(() => {
     ((ann, ann_id), first) = (invited("ann", :admin), signed_in("admin"))

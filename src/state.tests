@@ -74,6 +74,13 @@ test "only its teacher or an admin edits or cancels a class" {
   expect broken_by("uma", "", db => db.classes.remove("1")).contains("edits or cancels")
 }
 
+test "a teacher who has been demoted can't cancel her class, or empty it" {
+  anns = Class { ..sample_class(), teacher_id: "ann", signups: signups_from("L") }
+  expect broken_in(anns, "ann", cancel).contains("edits or cancels")
+  expect broken_in(anns, "ann", db => db.classes.put("1", Class { ..anns, signups: [] }))
+    .contains("their place")
+}
+
 test "nothing changes once a class has started or been canceled" {
   closed = each(
     Class { ..sample_class(), is_canceled: true },

@@ -6,6 +6,7 @@ import ./class_page { lists }
 import ./fixtures { lindy_hop, march }
 import ./main { play }
 import ./people { invited }
+import ./register
 import ./studio { Posted, posted, teacher }
 import ./timetable
 
@@ -132,12 +133,15 @@ test "neither a dancer nor another teacher can edit or cancel a class" with test
   })
 }
 
-test "a teacher who is demoted can no longer manage her class" {
+test "a teacher who is demoted can no longer manage her class, or see who is in it" {
   play(() => {
     (tess, tess_id) = invited("Tess", :teacher)
     class = Posted { tess, id: tess.send(Server.teaching.post(lindy_hop())) }
     signed_in("admin").send(Server.people.set_role(tess_id, :dancer))
     expect tess.send(class.canceling()) fails e and e.kind is :forbidden
+    class.add("Ann", :lead)
+    expect tess.send(Server.register.show(class.id)) fails e and e.kind is :forbidden
+    expect tess.send(Server.class_page.show(class.id)).entries[0].name is none
   })
 }
 
