@@ -7,6 +7,7 @@ import ./roster
 import ./signup { Standing }
 import ./state { State }
 import ./timetable { Summary }
+import ./dance_class { Class }
 
 // A dancer on the list. `name` is none if the user may not see it, and `outlook` is none once
 // they're in.
@@ -29,9 +30,16 @@ pub data ClassPage {
 
 export query show(user: User, now: Now, db: State, id: Text) -> ClassPage {
   class = access.class_to_see(db, user, id)
-  names = access.names_on_list(db, user, class)
-  limits = class.details.limits
-  outlooks = forecast.outlooks(class.signups, limits)
+  ClassPage {
+    summary: timetable.summarize(db, user, now, id, class),
+    entries: entries_for(user, class, access.names_on_list(db, user, class)),
+    offers: offers_for(user, class),
+    may_manage: access.may_manage(user, class),
+  }
+}
+
+fn entries_for(user: User, class: Class, names: List<Text>?) -> List<Entry> {
+  outlooks = forecast.outlooks(class.signups, class.details.limits)
   var entries = List<Entry>()
   for at, entry in class.signups {
     entries.push(Entry {
@@ -43,11 +51,10 @@ export query show(user: User, now: Now, db: State, id: Text) -> ClassPage {
     })
   }
 
-  offers = Choice.all.filter_map(choice => forecast.outcome(class.signups, limits, user.id, choice))
-  ClassPage {
-    summary: timetable.summarize(db, user, now, id, class),
-    entries,
-    offers,
-    may_manage: access.may_manage(user, class),
-  }
+  entries
+}
+
+fn offers_for(user: User, class: Class) -> List<Outcome> {
+  limits = class.details.limits
+  Choice.all.filter_map(choice => forecast.outcome(class.signups, limits, user.id, choice))
 }

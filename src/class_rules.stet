@@ -39,7 +39,8 @@ pub fn choices_are_own(before: State, after: State, tx: Tx) -> Bool {
 }
 
 fn is_in_charge(tx: Tx, class: Class) -> Bool {
-  tx.role >= Role.admin.rank() or (tx.role >= Role.teacher.rank() and class.teacher_id == tx.user_id)
+  tx.role >= Role.admin.rank()
+    or (tx.role >= Role.teacher.rank() and class.teacher_id == tx.user_id)
 }
 
 // ## What nobody may do
