@@ -3,10 +3,11 @@ import calls { Seen }
 import server/backend { Tx, User }
 import ../share/parts { Choice }
 import ./access
-import ./dance_class { Schedule }
+import ./dance_class { Class, Schedule }
+import ./promises { keeps_others, only_admits, removes_only }
 import ./roster
 import ./signup { Signup, Standing }
-import ./state { State }
+import ./state { State, list_of }
 import ./updates
 
 export mutation sign_up(
@@ -17,6 +18,20 @@ export mutation sign_up(
   seen: Seen<Schedule>,
   choice: Choice,
 ) {
+  spec before = list_of(old db, id)
+  claim if succeeds {
+    only_admits(before + [Signup { dancer_id: user.id, choice }], list_of(db, id))
+  }
+
+  // A server that refused everyone would keep every rule in `State`.
+  claim if (old db).classes.row(id) is some(was)
+      and is_open_to(user, was, (old tx).now)
+      and seen.value == was.schedule()
+      and before.all(it => it.dancer_id != user.id)
+      and before.count(it => it.is_waiting() and it.choice == choice) < 50 {
+    succeeds
+  }
+
   var class = access.class_to_dance(db, user, id, tx.now)
   if roster.position_of(class.signups, user.id) is not none {
     fail calls.invalid("You've already signed up for this class.")
@@ -33,6 +48,14 @@ export mutation sign_up(
 
 // `seen` keeps someone who thinks that they're still waiting from giving up a place.
 export mutation withdraw(user: User, edit db: State, edit tx: Tx, id: Text, seen: Seen<Standing>) {
+  spec before = list_of(old db, id)
+  claim if succeeds { removes_only(before, list_of(db, id), user.id) }
+  claim if (old db).classes.row(id) is some(was)
+      and is_open_to(user, was, (old tx).now)
+      and before.first_where(it => it.dancer_id == user.id)?.standing() == seen.value {
+    succeeds
+  }
+
   var class = access.class_to_dance(db, user, id, tx.now)
   at = own_position(class.signups, user)
   seen.check_unchanged(
@@ -53,6 +76,12 @@ export mutation change_choice(
   seen_is_in: Seen<Bool>,
   choice: Choice,
 ) {
+  // `State.rules` doesn't hold an admin to this, since they may remove dancers.
+  claim if succeeds { keeps_others(list_of(old db, id), list_of(db, id), user.id) }
+  claim if succeeds {
+    list_of(db, id).any(it => it.dancer_id == user.id and it.choice == choice)
+  }
+
   var class = access.class_to_dance(db, user, id, tx.now)
   at = own_position(class.signups, user)
   if class.signups[at].choice == choice { return }
@@ -81,4 +110,8 @@ fn check_line(signups: [Signup], choice: Choice) {
   if roster.is_line_too_long(signups, choice) {
     fail calls.invalid("The waiting list for that part is full.")
   }
+}
+
+spec fn is_open_to(user: User, class: Class, now: Moment) -> Bool {
+  not class.is_canceled and now < class.starts and class.teacher_id != user.id
 }

@@ -79,6 +79,12 @@ pub spec fn only_admits(before: [Signup], after: [Signup]) -> Bool {
   }
 }
 
+// This dancer's sign-up has gone, and the rest are as `only_admits` says.
+pub spec fn removes_only(before: [Signup], after: [Signup], dancer_id: Str) -> Bool {
+  before.find_where(it => it.dancer_id == dancer_id) is some(at)
+    and only_admits(before[..at] + before[at + 1..], after)
+}
+
 // No group of the dancers who are waiting could be let in, however large or small.
 pub spec fn nobody_else_fits(signups: [Signup], limits: Limits) -> Bool {
   every group: Mix { not could_get_in(group, signups, limits) }

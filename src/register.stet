@@ -4,9 +4,10 @@ import fields
 import server/backend { Now, Tx, User }
 import ./access
 import ./account
+import ./promises { removes_only }
 import ./roster
 import ./signup { Standing }
-import ./state { database, State }
+import ./state { database, State, list_of }
 import ./updates
 
 // `number` is 1 for the earliest sign-up on the list.
@@ -42,6 +43,10 @@ export mutation remove(
   dancer_id: Text,
   seen_is_in: Seen<Bool>,
 ) {
+  claim if succeeds {
+    removes_only(list_of(old db, id), list_of(db, id), dancer_id)
+  }
+
   var class = access.class_to_manage(db, user, id, tx.now)
   at = roster.position_of(class.signups, dancer_id)
     else fail calls.invalid("They're no longer signed up for this class.")

@@ -72,6 +72,8 @@ pub fn change_choice(edit signups: List<Signup>, limits: Limits, at: Size, choic
     only_admits(before[..at] + before[at + 1..] + [changed], signups)
   }
 
+  claim keeps_others(before, signups, changed.dancer_id)
+  claim signups.any(it => it.dancer_id == changed.dancer_id and it.choice == choice)
   claim grew_within(before, signups, limits)
   claim if is_in_order(before) { is_in_order(signups) }
   claim if has_no_repeats(before) { has_no_repeats(signups) }

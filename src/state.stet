@@ -8,6 +8,7 @@ import ../share/news { News }
 import ./class_rules
 import ./dance_class { Class }
 import ./roles { Role }
+import ./signup { Signup }
 
 // A form shows the message that follows each `where`.
 pub type UserName = Text
@@ -38,6 +39,12 @@ pub type State {
 }
 
 pub State is store.Tables
+
+// A saved class's list, for a mutation's claims.
+pub spec fn list_of(db: State, class_id: Str) -> [Signup] {
+  class = db.classes.row(class_id) else return []
+  class.signups
+}
 
 pub const database = saved_state.Database<State>.new()
 

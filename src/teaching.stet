@@ -8,8 +8,9 @@ import ./access
 import ./admission
 import ./dance_class { Class, Details }
 import ./limits { Limits }
+import ./promises { only_admits }
 import ./signup { headcount }
-import ./state { State }
+import ./state { State, list_of }
 import ./updates
 
 // Returns the new class's id.
@@ -40,6 +41,8 @@ export mutation update(
   id: Text,
   change: Edit<Details>,
 ) -> Details {
+  claim if succeeds { only_admits(list_of(old db, id), list_of(db, id)) }
+
   var class = access.class_to_manage(db, user, id, tx.now)
   details = change.over(class.details)
   check_limits(details.limits)

@@ -42,6 +42,9 @@ export mutation mark_read(user: User, edit db: State, id: Text) {
 
 // Saves a change to a class, and tells each dancer whom it affects, apart from whoever made it.
 pub fn save_and_tell(edit db: State, edit tx: Tx, class_id: Str, take class: Class) {
+  claim db.classes.row(class_id) is some(saved) and identical(saved, class)
+  claim db.classes.differs_only_at((old db).classes, class_id)
+
   was = db.classes.get(class_id) else panic("only a saved class can change")
   for entry in was.signups {
     if entry.dancer_id == tx.user_id { continue }
