@@ -94,6 +94,22 @@ test "six dancers race for four places, and two of each part get them" {
   })
 }
 
+test "a dancer leaves the line just as a partner arrives, and the place goes to one lead" {
+  play(() => {
+    class = posted(max_imbalance: 0)
+    dancers = [class.add("Ann", :lead), joined("Cy"), class.add("Bo", :lead)]
+    requests = [class.withdrawing(dancers[0]), class.signing_up(:follow)]
+    replies = simulate(only: [], () => tasks.map_index(2, i => dancers[i].post_call(requests[i])))
+    if replies[0].status() == 200 {
+      expect class.seen_by(dancers[0]).mine is none
+      expect class.parts(dancers[1..]) == ["follow", "lead"]
+    } else {
+      expect replies[0].contains("has just changed")
+      expect class.parts(dancers) == ["lead", "follow", "waiting"]
+    }
+  })
+}
+
 test "a sign-up and the place that it opens are saved once, even if the server crashes" {
   set_time_limit(120s)
   play(() => {

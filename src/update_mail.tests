@@ -1,6 +1,6 @@
 import server/scenarios { Checkpoint, checkpoint, kill, last_as_reply, start, wait }
 import ./account { address_of }
-import ./fixtures { sample_class, signups_from }
+import ./fixtures { lindy_hop, march, sample_class, signups_from }
 import ./main { play }
 import ./studio { posted }
 
@@ -31,6 +31,23 @@ test "a dancer is emailed when they get in or the class is off, but not for a ch
     start([])
     wait(1m)
     expect mail_count(since, "Ann") == 2
+  })
+}
+
+test "a dancer is emailed when the class is moved, and when they're removed" with scenarios {
+  play(() => {
+    class = posted()
+    class.add("Ann", :lead)
+    class.add("Bo", :follow)
+    since = checkpoint()
+    _ = class.tess.send(class.editing(Details { ..lindy_hop(), day: march(6) }))
+    wait(1m)
+    expect mail_count(since, "Ann") == 1 and mail_count(since, "Bo") == 1
+    expect last_as_reply(since.outgoing_calls("MAIL bo@example.com")).contains("Saturday, March 6")
+
+    class.tess.send(class.removing_first())
+    wait(1m)
+    expect mail_count(since, "Ann") == 2 and mail_count(since, "Bo") == 1
   })
 }
 
