@@ -1,10 +1,10 @@
 // Works out who is in, who is waiting, and which part each flexible dancer takes.
 import ../share/parts { Part }
-import ./group_lemmas { in_numbers }
 import ./limits { Limits }
 import ./mix { Mix }
 import ./promises {
-  could_get_in, grew_within, is_in_order, is_most_even, nobody_else_fits, only_admits,
+  could_get_in, grew_within, has_no_repeats, is_in_order, is_most_even, keeps_turns,
+  nobody_else_fits, only_admits,
 }
 import ./signup { Signup, admitted, dancing, imbalance, sides_add_up, waiting, waiting_from }
 
@@ -12,6 +12,7 @@ import ./signup { Signup, admitted, dancing, imbalance, sides_add_up, waiting, w
 pub fn settle(edit signups: List<Signup>, limits: Limits) {
   claim only_admits(old signups, signups)
   claim if is_in_order(old signups) { is_in_order(signups) }
+  claim if has_no_repeats(old signups) { keeps_turns(old signups, signups) }
   claim grew_within(old signups, signups, limits)
   claim nobody_else_fits(signups, limits)
   claim is_most_even(signups)
@@ -69,7 +70,6 @@ proof fn stays_out(group: Mix, signups: [Signup], limits: Limits) {
 
   claim not could_get_in(group, signups, limits)
 
-  in_numbers(group, signups, limits)
   if could_get_in(group, signups, limits) {
     larger = Mix {
       leads: inside.leads + group.leads,

@@ -1,6 +1,5 @@
 // What the app promises about a class's list. The claims and `State.rules` are written in these
 // words. The code that changes a list never calls them, so that one slip can't change both.
-import ./group_lemmas { has_small_stand_in, two_are_enough }
 import ./limits { Limits }
 import ./mix { Mix }
 import ./signup { Signup, admitted, headcount, imbalance, waiting }
@@ -94,10 +93,6 @@ pub spec fn nobody_else_fits(signups: [Signup], limits: Limits) -> Bool {
 pub fn no_small_group_fits(signups: [Signup], limits: Limits) -> Bool {
   claim if is_most_even(signups) { result == nobody_else_fits(signups, limits) }
 
-  prove every group: Mix { has_small_stand_in(group, signups, limits) } by {
-    two_are_enough(group, signups, limits)
-  }
-
   every leads in 0..=2 {
     every follows in 0..=2 - leads {
       every flexible in 0..=2 - leads - follows {
@@ -134,6 +129,9 @@ fn narrowest_gap(leads: Int, follows: Int, flexible: Int) -> Int {
   require leads >= 0 and follows >= 0 and flexible >= 0
   spec odd_one = (leads + follows + flexible) % 2
   claim result == max((leads - follows).abs() - flexible, odd_one)
+  claim every leading in 0..=flexible {
+    result <= ((leads + leading) - (follows + flexible - leading)).abs()
+  }
 
   var least = (leads - (follows + flexible)).abs()
   for leading in 1..=flexible {
@@ -165,4 +163,15 @@ pub proof fn nobody_is_overtaken(before: [Signup], after: [Signup], waits: Int, 
       any ahead in 0..stood { before[ahead].dancer_id == after[other].dancer_id }
     }
   }
+}
+
+// Letting dancers in changes nobody's turn, lists nobody twice and sends nobody back.
+pub proof fn admitting_is_harmless(before: [Signup], unsettled: [Signup], after: [Signup]) {
+  require only_admits(unsettled, after)
+
+  claim if keeps_turns(before, unsettled) { keeps_turns(before, after) }
+  claim if has_no_repeats(unsettled) { has_no_repeats(after) }
+  claim if sends_nobody_back(before, unsettled) { sends_nobody_back(before, after) }
+
+  prove every at in 0..after.size { turn_of(after[at], before) == turn_of(unsettled[at], before) }
 }

@@ -4,6 +4,7 @@ import ./admission
 import ./limits { Limits }
 import ./promises {
   grew_within, has_no_repeats, is_in_order, is_settled, keeps_others, keeps_turns, only_admits,
+  sends_nobody_back,
 }
 import ./signup { Signup, dancing }
 
@@ -20,17 +21,35 @@ const longest_line = 50
 
 // Each line has its own limit, so that a crowd of leads can't keep out the follows that they need.
 pub fn is_line_too_long(signups: [Signup], choice: Choice) -> Bool {
-  signups.count(it => it.is_waiting() and it.choice == choice) > longest_line
+  line_length(signups, choice) > longest_line
+}
+
+fn line_length(signups: [Signup], choice: Choice) -> Int {
+  signups.count(it => it.is_waiting() and it.choice == choice)
 }
 
 pub fn sign_up(edit signups: List<Signup>, limits: Limits, dancer_id: Str, choice: Choice) {
   claim only_admits(old signups + [Signup { dancer_id, choice }], signups)
   claim grew_within(old signups, signups, limits)
   claim if is_in_order(old signups) { is_in_order(signups) }
+  claim if has_no_repeats(signups) { keeps_turns(old signups, signups) }
   claim is_settled(signups, limits)
+  claim line_length(signups, choice) <= line_length(old signups, choice) + 1
 
   signups.push(Signup { dancer_id, choice })
+  spec unsettled = signups
   admission.settle(edit signups, limits)
+  proof admitting_shortens_lines(unsettled, signups, choice)
+}
+
+proof fn admitting_shortens_lines(before: [Signup], after: [Signup], choice: Choice) {
+  require only_admits(before, after)
+
+  claim line_length(after, choice) <= line_length(before, choice)
+
+  if after.size > 0 {
+    admitting_shortens_lines(before[..after.size - 1], after[..after.size - 1], choice)
+  }
 }
 
 pub fn withdraw(edit signups: List<Signup>, limits: Limits, at: Size) {
@@ -76,7 +95,10 @@ pub fn change_choice(edit signups: List<Signup>, limits: Limits, at: Size, choic
   claim signups.any(it => it.dancer_id == changed.dancer_id and it.choice == choice)
   claim grew_within(before, signups, limits)
   claim if is_in_order(before) { is_in_order(signups) }
-  claim if has_no_repeats(before) { has_no_repeats(signups) }
+  claim if has_no_repeats(before) {
+    has_no_repeats(signups) and sends_nobody_back(before, signups)
+  }
+
   claim if has_no_repeats(before) and choice != before[at].choice { keeps_turns(before, signups) }
   claim is_settled(signups, limits)
 
@@ -89,5 +111,12 @@ pub fn change_choice(edit signups: List<Signup>, limits: Limits, at: Size, choic
   }
 
   prove every part: Part { dancing(signups, part) == dancing(before, part) }
+  prove if has_no_repeats(before) and choice != before[at].choice { keeps_turns(before, signups) }
+  prove if has_no_repeats(before) {
+    has_no_repeats(signups) and sends_nobody_back(before, signups)
+  }
+
+  spec unsettled = signups
   admission.settle(edit signups, limits)
+  proof promises.admitting_is_harmless(before, unsettled, signups)
 }
