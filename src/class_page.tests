@@ -111,6 +111,23 @@ test "a lead who offers to dance either brings two others in" {
   })
 }
 
+test "a dancer who was told that they'd be first in another line isn't moved to fourth" {
+  play(() => {
+    class = posted(size: 2)
+    class.add("Ann", :lead)
+    class.add("Bo", :follow)
+    tab = class.add("Cy", :lead).open_tab(class.path())
+    tab.click("Change what you signed up as")
+    expect tab.texts(css("#offer-follow")) == ["You'd wait, as the 1st follow in line."]
+    tab.set_network(:late_request(5s))
+    tab.click("Change to follow")
+    for name in ["Di", "Ed", "Flo"] { class.add(name, :follow) }
+    wait(40s)
+    expect tab.texts(css(".standing h2")) == ["You're the 1st lead in line"]
+    expect tab.screen().contains("The list has just changed.")
+  })
+}
+
 test "each part's line is counted by itself" {
   play(() => {
     class = posted(size: 2)
