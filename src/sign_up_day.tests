@@ -5,13 +5,13 @@ import server/scenarios { TestClient, kill, start }
 import ../share/news { News }
 import ../share/parts { Choice, Part }
 import ./account { joined }
-import ./class_page
+import ./class_page { ClassPage }
 import ./fixtures { lindy_hop }
 import ./limits { Limits }
 import ./main { play }
 import ./model { Dancer }
 import ./register { Row }
-import ./studio { Posted, posted }
+import ./studio { Posted, posted, pressing }
 import ./updates
 
 type Person = ann | bo | cy | di | ed | flo
@@ -38,15 +38,36 @@ test "each button does what it says, and the server agrees with the model" (
 ) with scenarios {
   set_time_limit(120s)
   play(() => {
-    var day = Day {
-      class: posted(couples * 2, slack),
-      clients: Person.all.map(person => joined(person.name)),
-      limits: Limits { size: couples * 2, max_imbalance: slack },
-    }
-
+    var day = Day(couples, slack)
     for at, choice in first_choices { day.check(:press(Person.all[at], choice)) }
     for action in later { day.check(action) }
   })
+}
+
+// Everyone's page is drawn first, so each press puts the later ones further out of date.
+test "an old button for a change of choice makes the trade that it showed, or none" (
+  couples: Couples,
+  slack: Slack,
+  first_choices: [Choice; 6],
+  meanwhile: [Action; 2],
+  changes: [Choice; 6],
+) with scenarios {
+  set_time_limit(120s)
+  play(() => {
+    var day = Day(couples, slack)
+    for at, choice in first_choices { day.act(:press(Person.all[at], choice)) }
+    drawn = day.clients.map(client => day.class.page_for(client))
+    for action in meanwhile { day.act(action) }
+    for at, choice in changes { day.check_late_change(Person.all[at], drawn[at], choice) }
+  })
+}
+
+fn Day.new(couples: Couples, slack: Slack) -> Day {
+  Day {
+    class: posted(couples * 2, slack),
+    clients: Person.all.map(person => joined(person.name)),
+    limits: Limits { size: couples * 2, max_imbalance: slack },
+  }
 }
 
 fn Day.check(edit self, action: Action) {
@@ -100,7 +121,7 @@ fn Day.act(edit self, action: Action) {
 
 fn Day.press(edit self, person: Person, choice: Choice) {
   (client, before) = (copy @clients[Int(person)], @rows())
-  offers = client.send(Server.class_page.show(@class.id)).offers
+  offers = @class.page_for(client).offers
   expect offers.map(it => it.choice) == Choice.all.filter(it => @may_choose(person, it, before))
   offer = offers.first_where(it => it.choice == choice) else {
     // The page has no such button, but anyone can send the call. It mustn't change anything.
@@ -136,6 +157,28 @@ fn Day.press(edit self, person: Person, choice: Choice) {
     expect offer.place_in_line
       == after.count(it => it.standing.part is none and it.standing.choice == choice)
   }
+}
+
+fn Day.check_late_change(self, person: Person, drawn: ClassPage, choice: Choice) {
+  offer = drawn.offers.first_where(it => it.choice == choice) else return
+  (client, before) = (copy @clients[Int(person)], @rows())
+  is_still_true = trade_on(@class.page_for(client), choice) == trade_on(drawn, choice)
+  _ = client.post_call(pressing(drawn, offer))
+  if is_still_true {
+    expect @class.standing(client).choice == choice
+  } else {
+    expect @rows() == before
+  }
+}
+
+// The place in line that a dancer would give up, and the one that they'd get. None means in.
+fn trade_on(page: ClassPage, choice: Choice) -> (Int?, Int?)? {
+  own = try page.entries.first_where(it => it.is_me)
+  offer = try page.offers.first_where(it => it.choice == choice)
+  (
+    if own.standing.part is none { some(own.place_in_line) } else { none },
+    if offer.part is none { some(offer.place_in_line) } else { none },
+  )
 }
 
 fn Day.may_choose(self, person: Person, choice: Choice, rows: [Row]) -> Bool {

@@ -3,8 +3,10 @@ import calls { Edit, ExportCall, Seen }
 import server/scenarios { TestClient }
 import ../share/parts { Choice }
 import ./account { joined }
+import ./class_page { ClassPage }
 import ./dance_class { Details }
 import ./fixtures { lindy_hop }
+import ./forecast { Outcome }
 import ./people { invited }
 import ./places
 import ./register
@@ -29,6 +31,10 @@ pub fn Posted.seen_by(self, person: TestClient) -> Summary {
   person.send(Server.timetable.upcoming()).first_where(it => it.id == @id) else panic("not listed")
 }
 
+pub fn Posted.page_for(self, person: TestClient) -> ClassPage {
+  person.send(Server.class_page.show(@id))
+}
+
 pub fn Posted.standing(self, dancer: TestClient) -> Standing {
   @seen_by(dancer).mine else panic("not signed up")
 }
@@ -48,6 +54,11 @@ pub fn Posted.withdrawing(self, dancer: TestClient) -> ExportCall<()> {
 
 pub fn Posted.changing(self, choice: Choice, expects_in: Bool = true) -> ExportCall<()> {
   Server.places.change_choice(@id, Seen.of(expects_in), choice)
+}
+
+// What a "Change to" button sends, on a page that may be out of date by then.
+pub fn pressing(page: ClassPage, offer: Outcome) -> ExportCall<()> {
+  Server.places.change_choice(page.summary.id, Seen.of(offer.part is not none), offer.choice)
 }
 
 pub fn Posted.editing(self, details: Details) -> ExportCall<Details> {
