@@ -36,7 +36,7 @@ The brief leaves these open. Each says what the app does until the owner decides
 - As few flexible dancers change part as possible, and the latest to sign up changes first.
 - A waiting dancer who changes what they chose goes to the back of the new line.
 - A dancer who is in keeps their place when they change to either, or from either to the part that they're dancing. That's refused if an earlier sign-up for that part is waiting. For any other change they have to withdraw.
-- A button says what it would lead to as the list stood when it was drawn. If the list has changed since, a sign-up still goes ahead, and may have to wait. A change of choice is refused if the button was wrong about whether they'd be in.
+- A button says what it would lead to as the list stood when it was drawn. If the list has changed since, a sign-up still goes ahead, and may have to wait. A change of choice is refused if the screen was wrong about whether they're in or would be, or about their place in either line.
 - A class has 2 to 100 places, and up to 50 dancers can wait in each of its three lines. The button for a line that's full says so, and can't be pressed.
 - A class that allows no imbalance needs an even size, since its last place could never be filled.
 - A class can't be made smaller than the number who are in, or be moved into the past.

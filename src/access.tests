@@ -10,7 +10,7 @@ import ./dance_class { Details }
 import ./fixtures { lindy_hop, march }
 import ./main { play }
 import ./people { id_of, invited }
-import ./places
+import ./places { Trade }
 import ./register
 import ./signup { Standing }
 import ./studio { Posted, posted, posted_by, teacher }
@@ -142,10 +142,12 @@ fn try_the_rest(class: Posted, outsiders: [TestClient]) {
   }
 }
 
-// Every change of choice and every withdrawal that can be sent for a class.
+// Every change of choice and every withdrawal for a dancer who is in, or first in line.
 fn dancers_calls(class: Posted) -> List<ExportCall<()>> {
   parts: [Part?] = [none, some(:lead), some(:follow)]
-  changes = Choice.all.flat_map(choice => [true, false].map(is_in => class.changing(choice, is_in)))
+  in_line: [Int?] = [none, some(1)]
+  trades = in_line.flat_map(before => in_line.map(after => Trade { before, after }))
+  changes = Choice.all.flat_map(choice => trades.map(trade => class.changing(choice, trade)))
   withdrawals = Choice.all.flat_map(
     choice => parts.map(part => Server.places.withdraw(class.id, Seen.of(Standing {
       choice,

@@ -9,13 +9,13 @@ import ./state { State }
 import ./timetable { Summary }
 import ./dance_class { Class }
 
-// A dancer on the list. `name` is none if the user may not see it, and `outlook` is none once
+// A dancer on the list. `name` is none if the user may not see it, and the last two are none once
 // they're in.
 pub data Entry {
   name: Text?,
   is_me: Bool,
   standing: Standing,
-  place_in_line: Int,
+  place_in_line: Int?,
   outlook: Outlook?,
 }
 

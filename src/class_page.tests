@@ -2,6 +2,7 @@ import test_tabs { BrowserTab, css, open_tab }
 import server/scenarios { becomes_true, wait }
 import ./account { join_by_form, joined }
 import ./main { play }
+import ./places { Trade }
 import ./studio { posted }
 
 with scenarios, test_tabs
@@ -69,7 +70,7 @@ test "no button offers a place in a line that's full" {
     wait(15s)
     expect tab.texts(css("#offer-lead")) == ["The waiting list for that part is full."]
     expect tab.is_disabled(button)
-    expect bo.send(class.changing(:lead, expects_in: false)) fails e
+    expect bo.send(class.changing(:lead, Trade { before: 1, after: 51 })) fails e
       and e.message.contains("is full")
   })
 }

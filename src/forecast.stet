@@ -13,7 +13,7 @@ const imaginary_id = ""
 pub data Outcome {
   key choice: Choice,
   part: Part?,
-  place_in_line: Int,
+  place_in_line: Int?,
   brings_in: Int,
   is_line_full: Bool,
 }

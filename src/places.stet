@@ -66,14 +66,16 @@ export mutation withdraw(user: User, edit db: State, edit tx: Tx, id: Text, seen
   updates.save_and_tell(edit db, edit tx, id, class)
 }
 
-// `seen_is_in` is whether the dancer was told that they'd be in afterward. They may be giving up a
-// good place in line for that.
+// A dancer's place in line before a change of choice and after it. None means that they're in.
+pub data Trade { before: Int? = none, after: Int? = none }
+
+// A place in line can't be had back, so this only makes the trade that the dancer was shown.
 export mutation change_choice(
   user: User,
   edit db: State,
   edit tx: Tx,
   id: Text,
-  seen_is_in: Seen<Bool>,
+  seen: Seen<Trade>,
   choice: Choice,
 ) {
   // `State.rules` doesn't hold an admin to this, since they may remove dancers.
@@ -89,9 +91,10 @@ export mutation change_choice(
     fail calls.invalid(explain(obstacle))
   }
 
+  before = roster.place_in_line(class.signups, at)
   roster.change_choice(edit class.signups, class.details.limits, at, choice)
-  is_in = class.signups[own_position(class.signups, user)].is_in()
-  seen_is_in.check_unchanged(is_in, "The list has just changed. Take a look first.")
+  after = roster.place_in_line(class.signups, own_position(class.signups, user))
+  seen.check_unchanged(Trade { before, after }, "The list has just changed. Take a look first.")
   check_line(class.signups, choice)
   updates.save_and_tell(edit db, edit tx, id, class)
 }

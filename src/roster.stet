@@ -12,8 +12,10 @@ pub fn position_of(signups: [Signup], dancer_id: Str) -> Size? {
   signups.find_where(it => it.dancer_id == dancer_id)
 }
 
-// Where a waiting dancer stands among those who made the same choice. The first is 1.
-pub fn place_in_line(signups: [Signup], at: Size) -> Int {
+// Where a dancer stands among those who wait with the same choice, from 1. It's none once they're
+// in.
+pub fn place_in_line(signups: [Signup], at: Size) -> Int? {
+  if signups[at].is_in() { return none }
   signups[..at].count(it => it.is_waiting() and it.choice == signups[at].choice) + 1
 }
 

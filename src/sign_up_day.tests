@@ -121,9 +121,10 @@ fn Day.act(edit self, action: Action) {
 
 fn Day.press(edit self, person: Person, choice: Choice) {
   (client, before) = (copy @clients[Int(person)], @rows())
-  offers = @class.page_for(client).offers
-  expect offers.map(it => it.choice) == Choice.all.filter(it => @may_choose(person, it, before))
-  offer = offers.first_where(it => it.choice == choice) else {
+  page = @class.page_for(client)
+  expect page.offers.map(it => it.choice)
+    == Choice.all.filter(it => @may_choose(person, it, before))
+  offer = page.offers.first_where(it => it.choice == choice) else {
     // The page has no such button, but anyone can send the call. It mustn't change anything.
     if @class.standing(client).choice == choice {
       client.send(@class.changing(choice))
@@ -135,7 +136,7 @@ fn Day.press(edit self, person: Person, choice: Choice) {
   }
 
   if @position_of(person) is some(at) {
-    client.send(@class.changing(choice, expects_in: offer.part is not none))
+    client.send(pressing(page, offer))
     @list[at].choice = choice
     if not @list[at].is_in {
       moved = @list.remove(at)
@@ -156,6 +157,8 @@ fn Day.press(edit self, person: Person, choice: Choice) {
   if offer.part is none {
     expect offer.place_in_line
       == after.count(it => it.standing.part is none and it.standing.choice == choice)
+  } else {
+    expect offer.place_in_line is none
   }
 }
 
@@ -175,10 +178,7 @@ fn Day.check_late_change(self, person: Person, drawn: ClassPage, choice: Choice)
 fn trade_on(page: ClassPage, choice: Choice) -> (Int?, Int?)? {
   own = try page.entries.first_where(it => it.is_me)
   offer = try page.offers.first_where(it => it.choice == choice)
-  (
-    if own.standing.part is none { some(own.place_in_line) } else { none },
-    if offer.part is none { some(offer.place_in_line) } else { none },
-  )
+  (own.place_in_line, offer.place_in_line)
 }
 
 fn Day.may_choose(self, person: Person, choice: Choice, rows: [Row]) -> Bool {

@@ -8,7 +8,7 @@ import ./dance_class { Details }
 import ./fixtures { lindy_hop }
 import ./forecast { Outcome }
 import ./people { invited }
-import ./places
+import ./places { Trade }
 import ./register
 import ./signup { Standing }
 import ./teaching
@@ -52,13 +52,15 @@ pub fn Posted.withdrawing(self, dancer: TestClient) -> ExportCall<()> {
   Server.places.withdraw(@id, Seen.of(@standing(dancer)))
 }
 
-pub fn Posted.changing(self, choice: Choice, expects_in: Bool = true) -> ExportCall<()> {
-  Server.places.change_choice(@id, Seen.of(expects_in), choice)
+pub fn Posted.changing(self, choice: Choice, trade: Trade = Trade {}) -> ExportCall<()> {
+  Server.places.change_choice(@id, Seen.of(trade), choice)
 }
 
 // What a "Change to" button sends, on a page that may be out of date by then.
 pub fn pressing(page: ClassPage, offer: Outcome) -> ExportCall<()> {
-  Server.places.change_choice(page.summary.id, Seen.of(offer.part is not none), offer.choice)
+  own = page.entries.first_where(it => it.is_me) else panic("not signed up")
+  trade = Trade { before: own.place_in_line, after: offer.place_in_line }
+  Server.places.change_choice(page.summary.id, Seen.of(trade), offer.choice)
 }
 
 pub fn Posted.editing(self, details: Details) -> ExportCall<Details> {

@@ -3,6 +3,7 @@ import server/scenarios { TestClient }
 import ./dance_class { Details }
 import ./fixtures { lindy_hop }
 import ./main { play }
+import ./places { Trade }
 import ./studio { posted }
 
 with scenarios
@@ -41,7 +42,7 @@ test "nobody hears of their own action, or of one that leaves them as they were"
     (ann, bo, cy) = (class.add("Ann", :lead), class.add("Bo", :lead), class.add("Cy", :lead))
     _ = class.tess.send(class.editing(Details { ..lindy_hop(), about: "Bring water." }))
     class.tess.send(class.removing_first())
-    cy.send(class.changing(:either))
+    cy.send(class.changing(:either, Trade { before: 1 }))
     expect news_of(ann) == [:removed]
       and news_of(bo) == [:admitted(:lead)]
       and news_of(cy).is_empty()

@@ -11,7 +11,10 @@ pub fn name_of(entry: Entry) -> Text {
   if entry.is_me { "You" } else { entry.name else "A {entry.standing.choice.noun()}" }
 }
 
-pub fn in_line(place: Int, choice: Choice) -> Text { "{ordinal(place)} {choice.noun()} in line" }
+pub fn in_line(place_in_line: Int?, choice: Choice) -> Text {
+  place = place_in_line else panic("a dancer who waits has a place in line")
+  "{ordinal(place)} {choice.noun()} in line"
+}
 
 pub fn tally(numbers: Numbers) -> Text {
   sides = "{counted(numbers.leads.dancers, "lead")}, {counted(numbers.follows.dancers, "follow")}"

@@ -3,7 +3,7 @@ import calls
 import widgets/dialog
 import ../../src/class_page { ClassPage, Entry }
 import ../../src/forecast { Outcome }
-import ../../src/places
+import ../../src/places { Trade }
 import ../../src/timetable { Summary }
 import ./dots { Dot }
 import ./wording
@@ -18,7 +18,7 @@ pub view YourPlace(page: ClassPage) {
         <WithdrawButton id={page.summary.id} entry={entry}/>
       </header>
       if not page.offers.is_empty() {
-        <Changes page={page} is_waiting={entry.standing.part is none}/>
+        <Changes page={page} own={entry}/>
       }
     } else {
       <h2>"Which part will you dance?"</h2>
@@ -59,22 +59,25 @@ view SignUpButton(summary: Summary, offer: Outcome) {
 }
 
 // These start folded away, unless one of them would get someone in.
-view Changes(page: ClassPage, is_waiting: Bool) {
-  live would_help = page.offers.any(it => it.brings_in > 0 or (is_waiting and it.part is not none))
+view Changes(page: ClassPage, own: Entry) {
+  live is_waiting = own.standing.part is none
+  live would_help = page.offers.any(it => it.brings_in > 0 or (@is_waiting and it.part is not none))
 
   <details open={@would_help}>
     <summary>"Change what you signed up as"</summary>
     <p class="muted">
-      if is_waiting { "You'd give up your place in this line." } else { "You'd keep your place." }
+      if @is_waiting { "You'd give up your place in this line." } else { "You'd keep your place." }
     </p>
     <div class="offers">
-      for offer in page.offers { <ChangeButton id={page.summary.id} offer={offer}/> }
+      for offer in page.offers {
+        <ChangeButton id={page.summary.id} own={own} offer={offer}/>
+      }
     </div>
   </details>
 }
 
-view ChangeButton(id: Text, offer: Outcome) {
-  live decision = calls.deciding_on(offer.part is not none)
+view ChangeButton(id: Text, own: Entry, offer: Outcome) {
+  live decision = calls.deciding_on(Trade { before: own.place_in_line, after: offer.place_in_line })
 
   <OfferButton
     label="Change to {offer.choice.name}"
