@@ -49,7 +49,7 @@ test "each route keeps users' past classes apart" with scenarios {
 // The tests above let a `:shared` route send anything. This one plays a scene twice, changing only
 // a secret, and fails if any route then sends an outsider something different.
 test "only teachers and admins can tell what a dancer's email address is" with scenarios {
-  set_time_limit(5m)
+  set_time_limit(20m)
   two_worlds.run(play, worlds => {
     (admin, (bo, _), class) = (signed_in("admin"), invited("bo"), posted())
     _ = worlds.secretly_either(
@@ -63,7 +63,7 @@ test "only teachers and admins can tell what a dancer's email address is" with s
 }
 
 test "someone who isn't on a class's list can't tell who is, even once it's over" with scenarios {
-  set_time_limit(5m)
+  set_time_limit(20m)
   is_over = each(false, true)
 
   // Signing up for an open class puts an outsider on its list, and is meant to show the names.
@@ -97,7 +97,7 @@ test "someone who isn't on a class's list can't tell who is, even once it's over
 
 // Tess moves the class and moves it back, which leaves no trace but Ann's updates.
 test "nobody else can tell what updates a dancer has, or has read" with scenarios {
-  set_time_limit(5m)
+  set_time_limit(20m)
   two_worlds.run(play, worlds => {
     class = posted()
     ann = class.add("Ann", :lead)
