@@ -42,6 +42,20 @@ test "a dancer signs up and sees who else is there, until they withdraw" {
   })
 }
 
+test "a lead who would get in isn't told that new leads wait" {
+  play(() => {
+    class = posted(max_imbalance: 0)
+    class.add("Ann", :either)
+    bo = class.add("Bo", :follow)
+    bo.send(class.withdrawing(bo))
+    tab = joined("Cy").open_tab(class.path())
+    expect tab.texts(css("#offer-lead")) == ["You'd be in, leading."]
+    expect tab.texts(css("#floor .alert")) == [
+      "This class is 1 follow short of the balance that its teacher asked for. Everyone keeps their place.",
+    ]
+  })
+}
+
 test "each button says what it would lead to" {
   play(() => {
     class = posted()
