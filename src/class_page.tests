@@ -1,9 +1,13 @@
 import test_tabs { BrowserTab, css, open_tab }
 import server/scenarios { becomes_true, wait }
+import ../share/parts { Part }
 import ./account { join_by_form, joined }
+import ./dance_class { Status }
+import ./fixtures { lindy_hop }
 import ./main { play }
 import ./places { Trade }
 import ./studio { posted }
+import ./timetable { Numbers }
 
 with scenarios, test_tabs
 
@@ -53,6 +57,36 @@ test "a lead who would get in isn't told that new leads wait" {
     expect tab.texts(css("#floor .alert")) == [
       "This class is 1 follow short of the balance that its teacher asked for. Everyone keeps their place.",
     ]
+  })
+}
+
+// The teacher lowers her limit once these dancers are in, which leaves most of the classes over it.
+test "all that the floor tells a newcomer about signing up comes true" {
+  dancers: [Choice] = each(
+    [:lead],
+    [:either],
+    [:lead, :follow],
+    [:follow, :follow],
+    [:lead, :lead, :either],
+    [:follow, :either, :either],
+  )
+  status = each(Status.open, :started, :canceled)
+  play(() => {
+    class = posted(max_imbalance: 6)
+    for at, choice in dancers { class.add("Dancer{at}", choice) }
+    _ = class.tess.send(class.editing(lindy_hop(max_imbalance: 0)))
+    (cy, signing_up) = (joined("Cy"), [class.signing_up(:lead), class.signing_up(:follow)])
+    if status is :canceled { class.tess.send(class.canceling()) }
+    if status is :started { wait(120h) }
+    floor = copy cy.open_tab(class.path()).texts(css("#floor"))[0]
+
+    Numbers { leads, follows, .. } = class.page_for(cy).summary.numbers
+    larger: Part = if follows.dancers > leads.dancers { :follow } else { :lead }
+    _ = cy.post_call(signing_up[Int(larger)])
+    after = class.page_for(cy)
+    waits = after.summary.mine is some(Standing { part: none, .. })
+    expect floor.contains("new {larger.name}s wait") == (waits and leads.dancers != follows.dancers)
+    expect floor.contains("You'll see names") == (after.entries[0].name is not none)
   })
 }
 
