@@ -35,7 +35,7 @@ view ClassScreen(id: Text) at "/classes/{id}" in Shell {
   }
   if @summary.status is :open and not @summary.is_teaching { <YourPlace page={@page}/> }
   <div class="lists">
-    <Floor entries={@page.entries} limits={@details.limits}/>
+    <Floor entries={@page.entries} summary={@summary}/>
     <WaitingList entries={@page.entries} is_open={@summary.status is :open}/>
   </div>
 }

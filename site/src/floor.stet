@@ -1,11 +1,11 @@
 // Who is in a class, drawn as two lines that face each other, and who is waiting.
-import ../../share/parts { Part }
+import ../../share/parts { Choice, Part }
 import ../../src/class_page { Entry }
-import ../../src/limits { Limits }
+import ../../src/timetable { Summary }
 import ./dots { Dot }
 import ./wording
 
-pub view Floor(entries: [Entry], limits: Limits) {
+pub view Floor(entries: [Entry], summary: Summary) {
   live leading = entries.filter(it => it.standing.part == some(:lead))
   live following = entries.filter(it => it.standing.part == some(:follow))
   live rows = max(@leading.size, @following.size)
@@ -14,7 +14,7 @@ pub view Floor(entries: [Entry], limits: Limits) {
     <header class="row">
       <h2>"On the floor"</h2>
       <span class="muted end">
-        "{@leading.size + @following.size} of {limits.size} places taken"
+        "{@leading.size + @following.size} of {summary.details.limits.size} places taken"
       </span>
     </header>
     if @rows == 0 {
@@ -25,25 +25,32 @@ pub view Floor(entries: [Entry], limits: Limits) {
         <Side part={:follow} dancers={@following} rows={@rows}/>
       </div>
     }
-    <BalanceNote extra_leads={@leading.size - @following.size} limit={limits.max_imbalance}/>
-    if entries.any(it => it.name is none) {
+    <BalanceNote extra_leads={@leading.size - @following.size} summary={summary}/>
+    if summary.status is :open and entries.any(it => it.name is none) {
       <small class="muted">"You'll see names once you've signed up."</small>
     }
   </section>
 }
 
-view BalanceNote(extra_leads: Int, limit: Int) {
-  live excess = extra_leads.abs() - limit
+view BalanceNote(extra_leads: Int, summary: Summary) {
+  live limit = summary.details.limits.max_imbalance
+  live excess = extra_leads.abs() - @limit
   live scarce: Part = if extra_leads > 0 { :follow } else { :lead }
+  live plentiful: Choice = if extra_leads > 0 { :lead } else { :follow }
 
   if @excess > 0 {
     <p class="alert warning">
-      "This class is {wording.counted(@excess, @scarce.name)} short of the balance that its teacher asked for. Everyone keeps their place, but new {@scarce.other().name}s wait."
+      "This class is {wording.counted(@excess, @scarce.name)} short of the balance that its teacher asked for. Everyone keeps their place"
+      // One more can still get in if a flexible dancer would change part to make room.
+      if summary.status is :open and not summary.room_for.has(@plentiful) {
+        ", but new {@plentiful.name}s wait"
+      }
+      "."
     </p>
-  } else if limit == 0 {
+  } else if @limit == 0 {
     <small class="muted">"Dancers get in two at a time, so that everyone has a partner."</small>
   } else {
-    <small class="muted">"One part can be up to {limit} ahead of the other."</small>
+    <small class="muted">"One part can be up to {@limit} ahead of the other."</small>
   }
 }
 
