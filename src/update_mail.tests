@@ -1,4 +1,4 @@
-import server/scenarios { Checkpoint, checkpoint, kill, last_as_reply, start, wait }
+import server/scenarios { Checkpoint, checkpoint, kill, last_as_reply, set_peer, start, wait }
 import ./account { address_of }
 import ./fixtures { lindy_hop, march, sample_class, signups_from }
 import ./main { play }
@@ -48,6 +48,22 @@ test "a dancer is emailed when the class is moved, and when they're removed" wit
     class.tess.send(class.removing_first())
     wait(1m)
     expect mail_count(since, "Ann") == 2 and mail_count(since, "Bo") == 1
+  })
+}
+
+test "a dancer hears that Friday's class was moved to Tuesday, even if mail is down till Wednesday"
+    with scenarios {
+  play(() => {
+    class = posted()
+    class.add("Ann", :lead)
+    set_peer("smtp", :down)
+    _ = class.tess.send(class.editing(Details { ..lindy_hop(), day: march(2) }))
+    wait(48h)
+    since = checkpoint()
+    set_peer("smtp", :ok)
+    wait(30m)
+    expect mail_count(since, "Ann") == 1
+    expect last_as_reply(since.outgoing_calls("MAIL ann@example.com")).contains("Tuesday, March 2")
   })
 }
 
