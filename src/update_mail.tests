@@ -3,6 +3,7 @@ import ./account { address_of }
 import ./fixtures { lindy_hop, march, sample_class, signups_from }
 import ./main { play }
 import ./studio { posted }
+import ./timetable { Summary }
 
 fn mail_count(since: Checkpoint, name: Str) -> Int {
   since.outgoing_calls("MAIL {address_of(name)}").size
@@ -65,6 +66,51 @@ test "a dancer hears that Friday's class was moved to Tuesday, even if mail is d
     expect mail_count(since, "Ann") == 1
     expect last_as_reply(since.outgoing_calls("MAIL ann@example.com")).contains("Tuesday, March 2")
   })
+}
+
+type Weekday = Int where 2 <= it <= 5
+type Ending = goes_ahead | canceled | ann_removed
+
+// Ann is in and Bo waits, and both expect a class on Friday.
+test "after an outage, each dancer's mail says just what has become of their class" (
+  moves: [Weekday; 2],
+  ending: Ending,
+  is_long: Bool,
+) with scenarios {
+  play(() => {
+    class = posted()
+    (ann, bo) = (class.add("Ann", :lead), class.add("Bo", :lead))
+    set_peer("smtp", :down, optional: true)
+    for day in moves {
+      _ = class.tess.send(class.editing(Details { ..lindy_hop(), day: march(day) }))
+    }
+
+    if ending is :canceled { class.tess.send(class.canceling()) }
+    if ending is :ann_removed { class.tess.send(class.removing_first()) }
+    wait(if is_long { 60h } else { 1h })
+    since = checkpoint()
+    set_peer("smtp", :ok, optional: true)
+    wait(30m)
+
+    for (name, dancer) in [("Ann", ann), ("Bo", bo)] {
+      mails = since.outgoing_calls("MAIL {address_of(name)}")
+      due = news_due(class.page_for(dancer).summary, was_moved: moves != [5, 5])
+      expect Set.of(mails.map(it => it.header("subject")))
+        == Set.of(due.map(it => it.sentence("Lindy Hop")))
+      expect mails.all(it => it.contains("March {moves[1]} at"))
+    }
+  })
+}
+
+fn news_due(summary: Summary, was_moved: Bool) -> List<News> {
+  if summary.mine is none { return [:removed] }
+  if summary.status is :canceled { return [:canceled] }
+
+  var due = List<News>()
+  if was_moved { due.push(:moved) }
+  took_anns_place = summary.numbers.waiting == 0
+  if took_anns_place and summary.status is :open { due.push(:admitted(:lead)) }
+  due
 }
 
 test "a letter that was held up only says what's still so" {
