@@ -42,6 +42,7 @@ The brief leaves these open. Each says what the app does until the owner decides
 - A class can't be made smaller than the number who are in, or be moved into the past.
 - A teacher doesn't sign up for her own class.
 - A class's time is shown in its own time zone, which is named if it isn't the reader's.
-- A dancer gets an update when someone else's action lets them in, changes their part or removes them, and when the class is moved or canceled. All but a change of part are emailed too. Their latest 50 are kept. An email that's held up is dropped if it's no longer true, or the class has started.
+- A dancer gets an update when someone else's action lets them in, changes their part or removes them, and when the class is moved or canceled. All but a change of part are emailed too. Their latest 50 are kept.
+- An email that can't be sent is tried for three days. It's dropped if it's no longer true, and "You're in" is dropped too once the class has started.
 - Disabling an account leaves its sign-ups and classes as they are. So does demoting a teacher, after which only an admin can manage her classes.
 - A class stays under "Coming up" for three hours after it starts. After that, each person's latest 50 are under "Your past classes".

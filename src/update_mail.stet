@@ -38,8 +38,8 @@ pub fn send_queued() {
 fn send(mailer: Mailer, site_url: Href, letter: Letter) {
   class = database.state().classes.get(letter.class_id) else return
   member = database.members().get(letter.dancer_id) else return
-  news = as_of_now(letter, class) else return
-  if member.disabled or Clock.now() >= class.starts { return }
+  news = as_of_now(letter, class, Clock.now()) else return
+  if member.disabled { return }
 
   address =
     smtp.Address.parse_international(member.name) else fail jobs.give_up(error.other("bad address"))
@@ -53,14 +53,17 @@ fn send(mailer: Mailer, site_url: Href, letter: Letter) {
   with mail.Transport = mailer.relay { jobs.require_sent(mail.try_send("", message)) }
 }
 
-// A letter can be held up, and "You're in" mustn't reach someone who no longer is.
-fn as_of_now(letter: Letter, class: Class) -> News? {
+// A letter can be held up, and "You're in" mustn't reach someone who no longer is, or come too late
+// to use. The rest still go once a class has started, since the dancer may expect it on a later
+// day.
+fn as_of_now(letter: Letter, class: Class, now: Moment) -> News? {
   entry = class.signups.first_where(it => it.dancer_id == letter.dancer_id)
   match letter.news {
     :removed => if entry is none { :removed } else { none }
     :canceled => :canceled
     _ if class.is_canceled or entry is none => none
     :moved => :moved
+    _ if now >= class.starts => none
     :admitted(_) | :part_changed(_) => :admitted(try entry?.part)
   }
 }
