@@ -61,6 +61,12 @@ test "a class can't start at a time that the clocks skip" {
   })
 }
 
+test "a search for a time zone that's as long as a request can be is still answered" {
+  play(() => {
+    expect teacher().send(Server.teaching.find_zones("é".repeat(990_000))).is_empty()
+  })
+}
+
 test "a dancer can't post a class" with test_tabs {
   play(() => {
     ann = joined("Ann")
