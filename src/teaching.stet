@@ -66,8 +66,8 @@ export mutation cancel(user: User, edit db: State, edit tx: Tx, id: Text, seen: 
 
 // The first few time zones whose names have these words.
 export query find_zones(_: Staff, words: Text) -> List<Text> {
-  wanted = words.trim().replace(" ", "_")
-  var found = tzdata.names().filter(name => text_search.contains(name, wanted))
+  wanted = text_search.fold(words.trim().replace(" ", "_"))
+  var found = tzdata.names().filter(name => text_search.fold(name).contains(wanted))
   found.truncate(20)
   found
 }
