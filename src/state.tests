@@ -132,6 +132,19 @@ test "nobody is let in past a class's limits" {
   expect broken_by_list("4", "L L L l", "L L L L F").contains("limits")
 }
 
+test "a place that's given up can't go to someone who would put the class over its limit" {
+  (user_id, without_second) = (each("1", "tess", "admin"), [0, 2, 3, 4])
+  expect broken_by_order(user_id, "L F L l l", "L F L l l", without_second) == ""
+  expect broken_by_order(user_id, "L L F l l", "L L F L l", without_second) == ""
+  expect broken_by_order(user_id, "L F L l l", "L F L L l", without_second).contains("given up")
+}
+
+test "only a dancer who chose either can have their part changed" {
+  expect broken_by_list("0", "L F l l", "EF F L L") == ""
+  expect broken_by_list("0", "EL F", "L F") == ""
+  expect broken_by_list("0", each("L F", "EL F"), "F F").contains("their part changed")
+}
+
 test "a class is never over its size" {
   shrinking = broken_by("tess", "L F L", db => {
     _ = db.classes.update("1", class => { class.details.limits.size = 2 })
