@@ -65,6 +65,13 @@ pub fn grow_within_limits(before: State, after: State) -> Bool {
   })
 }
 
+pub fn refill_within_limits(before: State, after: State) -> Bool {
+  all_edits(before, after, (was, class) => {
+    promises.refilled_within(was.signups, class.signups, class.details.limits)
+      or not has_no_repeats(was.signups)
+  })
+}
+
 pub fn stay_within_size(before: State, after: State) -> Bool {
   all_keep(before, after, class => headcount(class.signups) <= class.details.limits.size)
 }

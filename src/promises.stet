@@ -68,6 +68,17 @@ pub fn grew_within(before: [Signup], after: [Signup], limits: Limits) -> Bool {
       and imbalance(after) <= max(limits.max_imbalance, imbalance(before) - newcomers))
 }
 
+// If anyone has left, the class has grown within its limits from those who stayed. Its headcount
+// alone wouldn't show that one dancer had taken another's place.
+pub fn refilled_within(before: [Signup], after: [Signup], limits: Limits) -> Bool {
+  before.all(was => is_listed(was, after))
+    or grew_within(before.filter(was => is_listed(was, after)), after, limits)
+}
+
+fn is_listed(entry: Signup, signups: [Signup]) -> Bool {
+  signups.any(it => it.dancer_id == entry.dancer_id)
+}
+
 // The same dancers are listed in the same order with the same choices, and all who were in still
 // are.
 pub spec fn only_admits(before: [Signup], after: [Signup]) -> Bool {
@@ -174,4 +185,42 @@ pub proof fn admitting_is_harmless(before: [Signup], unsettled: [Signup], after:
   claim if sends_nobody_back(before, unsettled) { sends_nobody_back(before, after) }
 
   prove every at in 0..after.size { turn_of(after[at], before) == turn_of(unsettled[at], before) }
+}
+
+// When one dancer leaves, those who are still listed are the rest.
+pub proof fn the_rest_stay(before: [Signup], at: Size, after: [Signup], limits: Limits) {
+  require at < before.size and has_no_repeats(before)
+
+  spec rest = before[..at] + before[at + 1..]
+
+  require only_admits(rest, after) and grew_within(rest, after, limits)
+
+  claim refilled_within(before, after, limits)
+
+  prove every i in 0..at { after[i].dancer_id == before[i].dancer_id }
+  prove every i in at + 1..before.size { after[i - 1].dancer_id == before[i].dancer_id }
+  prove every i in 0..before.size { is_listed(before[i], after) == (i != at) }
+  all_but_one_listed(before, at, after)
+}
+
+proof fn all_but_one_listed(before: [Signup], at: Size, after: [Signup]) {
+  require every i in 0..before.size { is_listed(before[i], after) == (i != at) }
+
+  spec listed = before.filter(was => is_listed(was, after))
+  claim if at < before.size { listed == before[..at] + before[at + 1..] } else { listed == before }
+
+  if before.size > 0 { all_but_one_listed(before[..before.size - 1], at, after) }
+}
+
+// When one dancer leaves, the rest keep their turns.
+pub proof fn leaving_keeps_turns(before: [Signup], at: Size, after: [Signup]) {
+  require at < before.size and has_no_repeats(before)
+  require only_admits(before[..at] + before[at + 1..], after)
+
+  claim keeps_turns(before, after)
+
+  prove every i in 0..at { is_same_signup(before[i], after[i]) }
+  prove every i in at..after.size { is_same_signup(before[i + 1], after[i]) }
+  prove every i in 0..at { turn_of(after[i], before) == i }
+  prove every i in at..after.size { turn_of(after[i], before) == i + 1 }
 }

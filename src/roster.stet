@@ -4,7 +4,7 @@ import ./admission
 import ./limits { Limits }
 import ./promises {
   grew_within, has_no_repeats, is_in_order, is_settled, keeps_others, keeps_turns, only_admits,
-  sends_nobody_back,
+  refilled_within, sends_nobody_back,
 }
 import ./signup { Signup, dancing }
 
@@ -58,6 +58,7 @@ pub fn withdraw(edit signups: List<Signup>, limits: Limits, at: Size) {
   require at < signups.size
   spec remaining = (old signups)[..at] + (old signups)[at + 1..]
   claim only_admits(remaining, signups) and grew_within(remaining, signups, limits)
+  claim if has_no_repeats(old signups) { refilled_within(old signups, signups, limits) }
   claim if is_in_order(old signups) { is_in_order(signups) }
   claim if has_no_repeats(old signups) { keeps_turns(old signups, signups) }
   claim is_settled(signups, limits)
@@ -67,6 +68,10 @@ pub fn withdraw(edit signups: List<Signup>, limits: Limits, at: Size) {
 
   _ = signups.remove(at)
   admission.settle(edit signups, limits)
+  proof if has_no_repeats(old signups) {
+    promises.the_rest_stay(old signups, at, signups, limits)
+    promises.leaving_keeps_turns(old signups, at, signups)
+  }
 }
 
 // Why a dancer can't change what they chose and keep their place.

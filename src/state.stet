@@ -128,6 +128,12 @@ pub State is saved_state.Stored {
       class_rules.grow_within_limits(before, after),
     )
     proved require kept_limits
+
+    kept_refills = tx.keeps_rule(
+      "a place that's given up only goes to someone who fits",
+      class_rules.refill_within_limits(before, after),
+    )
+    proved require kept_refills
   }
 
   fn invariants(before: State, after: State, edit checks: saved_state.Checks) {
