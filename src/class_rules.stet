@@ -53,6 +53,12 @@ pub fn nobody_is_sent_back(before: State, after: State) -> Bool {
   })
 }
 
+pub fn only_flexible_switch(before: State, after: State) -> Bool {
+  all_edits(before, after, (was, class) => {
+    promises.switches_only_flexible(was.signups, class.signups) or not has_no_repeats(was.signups)
+  })
+}
+
 pub fn nobody_jumps_the_line(before: State, after: State) -> Bool {
   all_edits(before, after, (was, class) => {
     promises.keeps_turns(was.signups, class.signups) or not has_no_repeats(was.signups)

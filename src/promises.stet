@@ -45,6 +45,18 @@ pub fn sends_nobody_back(before: [Signup], after: [Signup]) -> Bool {
   })
 }
 
+// Whoever was in and now has another part has chosen either.
+pub fn switches_only_flexible(before: [Signup], after: [Signup]) -> Bool {
+  before.all(was => {
+    after.all(now => {
+      now.dancer_id != was.dancer_id
+        or was.is_waiting()
+        or now.part == was.part
+        or now.choice == :either
+    })
+  })
+}
+
 // Nobody has moved up past anyone else, and whoever has joined a line is behind all the rest.
 pub fn keeps_turns(before: [Signup], after: [Signup]) -> Bool {
   turns = after.map(entry => turn_of(entry, before))
@@ -212,12 +224,14 @@ proof fn all_but_one_listed(before: [Signup], at: Size, after: [Signup]) {
   if before.size > 0 { all_but_one_listed(before[..before.size - 1], at, after) }
 }
 
-// When one dancer leaves, the rest keep their turns.
-pub proof fn leaving_keeps_turns(before: [Signup], at: Size, after: [Signup]) {
+// When one dancer leaves, the rest keep their turns and their places, and leads and follows
+// keep their parts.
+pub proof fn leaving_is_harmless(before: [Signup], at: Size, after: [Signup]) {
   require at < before.size and has_no_repeats(before)
   require only_admits(before[..at] + before[at + 1..], after)
 
-  claim keeps_turns(before, after)
+  claim keeps_turns(before, after) and sends_nobody_back(before, after)
+  claim switches_only_flexible(before, after)
 
   prove every i in 0..at { is_same_signup(before[i], after[i]) }
   prove every i in at..after.size { is_same_signup(before[i + 1], after[i]) }

@@ -4,7 +4,7 @@ import ./admission
 import ./limits { Limits }
 import ./promises {
   grew_within, has_no_repeats, is_in_order, is_settled, keeps_others, keeps_turns, only_admits,
-  refilled_within, sends_nobody_back,
+  refilled_within, sends_nobody_back, switches_only_flexible,
 }
 import ./signup { Signup, dancing }
 
@@ -61,6 +61,8 @@ pub fn withdraw(edit signups: List<Signup>, limits: Limits, at: Size) {
   claim if has_no_repeats(old signups) { refilled_within(old signups, signups, limits) }
   claim if is_in_order(old signups) { is_in_order(signups) }
   claim if has_no_repeats(old signups) { keeps_turns(old signups, signups) }
+  claim if has_no_repeats(old signups) { sends_nobody_back(old signups, signups) }
+  claim if has_no_repeats(old signups) { switches_only_flexible(old signups, signups) }
   claim is_settled(signups, limits)
 
   // However lopsided this leaves the class, it costs nobody else their place.
@@ -70,7 +72,7 @@ pub fn withdraw(edit signups: List<Signup>, limits: Limits, at: Size) {
   admission.settle(edit signups, limits)
   proof if has_no_repeats(old signups) {
     promises.the_rest_stay(old signups, at, signups, limits)
-    promises.leaving_keeps_turns(old signups, at, signups)
+    promises.leaving_is_harmless(old signups, at, signups)
   }
 }
 

@@ -111,6 +111,12 @@ pub State is saved_state.Stored {
     )
     proved require kept_in
 
+    kept_parts = tx.keeps_rule(
+      "only a dancer who chose either can have their part changed",
+      class_rules.only_flexible_switch(before, after),
+    )
+    proved require kept_parts
+
     kept_choices = tx.keeps_rule(
       "only a dancer says what they sign up as",
       class_rules.choices_are_own(before, after, tx),

@@ -160,7 +160,7 @@ test "an earlier sign-up for the same part gets in first" {
 
 test "nobody is signed up twice for one class" {
   doubling = broken_by("0", "L", db => {
-    _ = db.classes.update("1", class => { class.signups.append(signups_from("F")) })
+    _ = db.classes.update("1", class => { class.signups.append(signups_from("EF")) })
   })
 
   expect doubling.contains("twice")
