@@ -26,7 +26,8 @@ export query show(user: User, now: Now, id: Text) -> Register {
       dancer_id: entry.dancer_id,
       number: at + 1,
       name: account.name_of(db, entry.dancer_id),
-      email: database.members().get(entry.dancer_id)?.name else "",
+      email: database.members().get(entry.dancer_id)?.name
+        else panic("an account that has been used is never removed"),
       standing: entry.standing(),
     })
   }

@@ -36,8 +36,9 @@ pub fn send_queued() {
 
 // If this fails, it's called again later.
 fn send(mailer: Mailer, site_url: Href, letter: Letter) {
-  class = database.state().classes.get(letter.class_id) else return
-  member = database.members().get(letter.dancer_id) else return
+  class = database.state().classes.get(letter.class_id) else panic("a class is never removed")
+  member = database.members().get(letter.dancer_id)
+    else panic("an account that has been used is never removed")
   news = as_of_now(letter, class, Clock.now()) else return
   if member.disabled { return }
 
