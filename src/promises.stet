@@ -196,6 +196,7 @@ pub proof fn admitting_is_harmless(before: [Signup], unsettled: [Signup], after:
   claim if has_no_repeats(unsettled) { has_no_repeats(after) }
   claim if sends_nobody_back(before, unsettled) { sends_nobody_back(before, after) }
 
+  // A turn goes by a dancer's id and choice, and admitting changes neither.
   prove every at in 0..after.size { turn_of(after[at], before) == turn_of(unsettled[at], before) }
 }
 
@@ -209,9 +210,6 @@ pub proof fn the_rest_stay(before: [Signup], at: Size, after: [Signup], limits: 
 
   claim refilled_within(before, after, limits)
 
-  prove every i in 0..at { after[i].dancer_id == before[i].dancer_id }
-  prove every i in at + 1..before.size { after[i - 1].dancer_id == before[i].dancer_id }
-  prove every i in 0..before.size { is_listed(before[i], after) == (i != at) }
   all_but_one_listed(before, at, after)
 }
 
@@ -232,9 +230,4 @@ pub proof fn leaving_is_harmless(before: [Signup], at: Size, after: [Signup]) {
 
   claim keeps_turns(before, after) and sends_nobody_back(before, after)
   claim switches_only_flexible(before, after)
-
-  prove every i in 0..at { is_same_signup(before[i], after[i]) }
-  prove every i in at..after.size { is_same_signup(before[i + 1], after[i]) }
-  prove every i in 0..at { turn_of(after[i], before) == i }
-  prove every i in at..after.size { turn_of(after[i], before) == i + 1 }
 }
