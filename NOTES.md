@@ -9,6 +9,11 @@ The brief leaves these open. Each says what the app does until the owner decides
 - **May a teacher take someone's place away?** Yes, one dancer at a time, since anyone can make an account. The dancer is told, and can sign up again at the back of the line.
 - **Should dancers see each other's names?** Only within a class that they've signed up for. That keeps names from someone who is browsing, but anyone can sign up, look and withdraw.
 - **Who is a teacher?** Whoever an admin makes one.
+- **Should disabling an account take it off its classes' lists?** It doesn't. A disabled dancer can still be given a place, and bring in a partner who'd then have nobody. The register doesn't mark them, so each teacher has to be asked to remove them.
+- **Should a sign-up be refused if its button said "You'd be in", and they'd now wait?** No. It goes ahead and the page says that they're waiting, since a refusal would cost them their turn.
+- **Should a teacher be told when an admin moves or cancels her class?** She isn't. Only its dancers are.
+- **Should an unread update always be kept?** No, only the latest 50. Someone who keeps signing up and withdrawing can change a flexible dancer's part often enough to push out the rest. Their emails aren't affected.
+- **Should an invitation end when whoever sent it is demoted or disabled?** It doesn't, even if it's to be an admin. So after removing an admin, look under People for any others that they added.
 
 ## Rules that always hold
 
@@ -36,12 +41,12 @@ The brief leaves these open. Each says what the app does until the owner decides
 - As few flexible dancers change part as possible, and the latest to sign up changes first.
 - A waiting dancer who changes what they chose goes to the back of the new line.
 - A dancer who is in keeps their place when they change to either, or from either to the part that they're dancing. That's refused if an earlier sign-up for that part is waiting. For any other change they have to withdraw.
-- A button says what it would lead to as the list stood when it was drawn. If the list has changed since, a sign-up still goes ahead, and may have to wait. A change of choice is refused if the screen was wrong about whether they're in or would be, or about their place in either line.
+- A button says what it would lead to as the list stood when it was drawn. A change of choice is refused if the screen was wrong about whether they're in or would be, or about their place in either line.
 - A class has 2 to 100 places, and up to 50 dancers can wait in each of its three lines. The button for a line that's full says so, and can't be pressed.
 - A class that allows no imbalance needs an even size, since its last place could never be filled.
 - A class can't be made smaller than the number who are in, or be moved into the past.
 - A teacher doesn't sign up for her own class.
-- A class's time is shown in its own time zone, which is named if it isn't the reader's.
+- A class's time is shown in its own time zone, which is named if it isn't the reader's. A time that the clocks skip is refused, and one that they repeat means the first.
 - A dancer gets an update when someone else's action lets them in, changes their part or removes them, and when the class is moved or canceled. All but a change of part are emailed too. Their latest 50 are kept.
 - An email that can't be sent is tried for three days. It's dropped if it's no longer true, and "You're in" is dropped too once the class has started.
 - Disabling an account leaves its sign-ups and classes as they are. So does demoting a teacher, after which only an admin can manage her classes.
