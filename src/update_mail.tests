@@ -5,7 +5,7 @@ import ./main { play }
 import ./studio { posted }
 import ./timetable { Summary }
 
-fn mail_count(since: Checkpoint, name: Str) -> Int {
+pub fn mail_count(since: Checkpoint, name: Str) -> Int {
   since.outgoing_calls("MAIL {address_of(name)}").size
 }
 

@@ -8,7 +8,7 @@ import ./studio { posted }
 
 with scenarios
 
-fn news_of(dancer: TestClient) -> List<News> {
+pub fn news_of(dancer: TestClient) -> List<News> {
   dancer.send(Server.updates.list()).map(it => it.news)
 }
 
