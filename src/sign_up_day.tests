@@ -4,12 +4,13 @@ import calls { Seen }
 import server/scenarios { TestClient, kill, start }
 import ../share/news { News }
 import ../share/parts { Choice, Part }
-import ./account { joined }
+import ./account { joined, signed_in }
 import ./class_page { ClassPage }
 import ./fixtures { lindy_hop }
 import ./limits { Limits }
 import ./main { play }
 import ./model { Dancer }
+import ./people { id_of }
 import ./register { Row }
 import ./studio { Posted, posted, pressing }
 import ./updates
@@ -22,6 +23,7 @@ type Action =
   | press(Person, Choice)  // to sign up, or to change their choice
   | withdraw(Person)
   | remove(Person)
+  | disable(Person)  // and then enable them, so that they can go on
   | set_limits(Couples, Slack)
   | restart
 
@@ -99,6 +101,15 @@ fn Day.act(edit self, action: Action) {
         Server.register.remove(@class.id, @rows()[at].dancer_id, Seen.of(@list[at].is_in))
       )
       _ = @list.remove(at)
+    }
+    :disable(person) => {
+      admin = signed_in("admin")
+      for is_disabled in [true, false] {
+        admin.send(Server.people.set_disabled(id_of(admin, person.name), is_disabled))
+      }
+
+      @clients[Int(person)] = signed_in(person.name)
+      @list.retain(it => it.name != person.name)
     }
     :set_limits(couples, slack) => {
       details = lindy_hop(couples * 2, slack)
@@ -190,7 +201,8 @@ fn Day.may_choose(self, person: Person, choice: Choice, rows: [Row]) -> Bool {
 }
 
 fn news_due(person: Person, action: Action, before: [Row], after: [Row]) -> List<News> {
-  if action == :remove(person) and before.any(it => it.name == person.name) { return [:removed] }
+  is_taken_off = action == :remove(person) or action == :disable(person)
+  if is_taken_off and before.any(it => it.name == person.name) { return [:removed] }
   if action is :press(presser, _) and presser == person { return [] }
   match (part_of(person, before), part_of(person, after)) {
     (none, some(part)) => [:admitted(part)]
