@@ -34,7 +34,7 @@ The brief leaves these open. Each says what the app does until the owner decides
 12. The names on a class's list are seen only by the dancers on that list, its teacher and admins.
 13. A dancer's updates are seen by nobody else.
 14. A **teacher** can also post classes. Only its teacher or an admin can edit or cancel a class, or remove a dancer from it.
-15. Only teachers and admins see email addresses, and invite or disable dancers. Only an **admin** gives out roles.
+15. Only teachers and admins see email addresses, invite dancers and withdraw those invitations. Only an **admin** gives out roles, and disables or enables an account.
 
 ## Other rules that you'd notice
 - When a place opens, it goes to the earliest sign-up who fits, whichever part they chose. If nobody fits alone, the earliest two who fit together get in.

@@ -2,6 +2,7 @@
 // themselves.
 import calls
 import server/backend { User }
+import server/members { Member }
 import server/private_rows { Private }
 import ./account
 import ./dance_class { Class }
@@ -16,6 +17,11 @@ pub fn teaches(user: User, class: Class) -> Bool { class.teacher_id == user.id }
 
 pub fn may_manage(user: User, class: Class) -> Bool {
   is_admin(user) or (may_teach(user) and teaches(user, class))
+}
+
+// All that a teacher can do to an account is to withdraw a dancer's invitation.
+pub fn may_change_account(user: User, member: Member) -> Bool {
+  if is_admin(user) { member.id != user.id } else { member.invited and member.role < user.role }
 }
 
 // Everyone who is signed in may see every class.

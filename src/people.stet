@@ -1,13 +1,14 @@
-// What teachers and admins do to other people's accounts. Each can change those of a lower rank,
-// and admins can also demote or disable each other. Nobody can change their own, so an admin is
-// always left.
+// What teachers and admins do to other people's accounts. A teacher can invite a dancer, and
+// withdraw such an invitation. The rest is for admins, who can also demote or disable each other.
+// Nobody can change their own account, so an admin is always left.
 //
 // Nothing here sets a password or an address, since whoever can do that can sign in as anyone, and
 // read what's private to them. People choose their own passwords, by a link that's mailed to them.
 import fields
-import server/backend { After, Staff, Tx }
+import server/backend { After, Staff, Tx, User }
 import server/members
 import server/password_reset
+import ./access
 import ./account
 import ./account { UserName }
 import ./account_mail
@@ -47,8 +48,7 @@ export query list(staff: Staff) -> List<Person> {
     role: roles.with_rank(member.role),
     is_invited: member.invited,
     is_disabled: member.disabled,
-    may_change: member.role < staff.role
-      or (member.role == staff.role and staff.role >= Role.admin.rank() and member.id != staff.id),
+    may_change: access.may_change_account(User.of_staff(staff), member),
   })
 }
 
@@ -90,6 +90,7 @@ export mutation set_disabled(
   id: Text,
   is_disabled: Bool,
 ) {
+  roles.check_at_least(staff.role, :admin)
   if is_disabled {
     members.disable(edit tx, id, members.as_staff(staff), database)
   } else {

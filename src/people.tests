@@ -1,10 +1,11 @@
-import test_tabs { open_tab }
+import test_tabs { css, open_tab }
 import server/scenarios { TestClient, anonymous, checkpoint }
 import ./account { address_of, mailed_code, signed_in }
 import ./main { play }
 import ./people
 import ./reset
 import ./roles { Role }
+import ./studio { posted }
 
 // Returns someone whom the admin has invited, and their account's id.
 pub fn invited(name: Str, role: Role = :dancer) -> (TestClient, Text) {
@@ -77,5 +78,30 @@ test "an admin can disable another, even the first, but not themselves" with sce
     ann.send(Server.people.set_disabled(id_of(ann, "admin"), true))
     expect first.send(Server.people.list()) fails e and e.kind is :signed_out
     expect ann.send(Server.people.set_disabled(ann_id, true)) fails e and e.kind is :forbidden
+  })
+}
+
+test "a teacher can't disable or enable a dancer, but can still invite one or remove one"
+    with scenarios, test_tabs {
+  play(() => {
+    (class, admin, (_, bo_id)) = (posted(), signed_in("admin"), invited("Bo"))
+    ann = class.add("Ann", :lead)
+    admin.send(Server.people.set_disabled(bo_id, true))
+    for (id, is_disabled) in [(id_of(admin, "Ann"), true), (bo_id, false)] {
+      expect class.tess.send(Server.people.set_disabled(id, is_disabled)) fails e
+        and e.kind is :forbidden
+    }
+
+    class.tess.send(Server.people.invite("Cy", "cy@example.com", :dancer))
+    tab = class.tess.open_tab("/people")
+    expect not tab.is_visible("Change ann@example.com")
+    expect not tab.is_visible("Change bo@example.com")
+    tab.click("Change cy@example.com")
+    expect tab.texts(css("[role=menuitem]")) == ["Withdraw invitation"]
+    tab.click("Withdraw invitation")
+    expect tab.texts(css("tbody tr > :first-child")) == ["Admin", "Ann", "Bo", "Tess"]
+
+    class.tess.send(class.removing_first())
+    expect class.seen_by(ann).mine is none
   })
 }
