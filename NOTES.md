@@ -9,7 +9,6 @@ The brief leaves these open. Each says what the app does until the owner decides
 - **May a teacher take someone's place away?** Yes, one dancer at a time, since anyone can make an account. The dancer is told, and can sign up again at the back of the line.
 - **Should dancers see each other's names?** Only within a class that they've signed up for. That keeps names from someone who is browsing, but anyone can sign up, look and withdraw.
 - **Who is a teacher?** Whoever an admin makes one.
-- **Should disabling an account take it off its classes' lists?** It doesn't. A disabled dancer can still be given a place, and bring in a partner who'd then have nobody. The register doesn't mark them, so each teacher has to be asked to remove them.
 - **Should a sign-up be refused if its button said "You'd be in", and they'd now wait?** No. It goes ahead and the page says that they're waiting, since a refusal would cost them their turn.
 - **Should a teacher be told when an admin moves or cancels her class?** She isn't. Only its dancers are.
 - **Should an unread update always be kept?** No, only the latest 50. Someone who keeps signing up and withdrawing can change a flexible dancer's part often enough to push out the rest. Their emails aren't affected.
@@ -21,7 +20,7 @@ The brief leaves these open. Each says what the app does until the owner decides
 1. A class never has more dancers in it than its size.
 2. Nobody is let in if that leaves the class over its imbalance limit, unless each newcomer narrows the gap.
 3. Among dancers who chose the same part, nobody is in while an earlier sign-up waits. A list keeps its order, and a newcomer goes to its end.
-4. A dancer who is in stays in, until they withdraw or the teacher removes them. Nobody goes back on the waiting list.
+4. A dancer who is in stays in, until they withdraw, the teacher removes them or their account is disabled. Nobody goes back on the waiting list.
 5. A lead leads and a follow follows. Only a dancer who chose either can have their part changed.
 6. Nobody waits if there's a way to let them in, alone or with others who are waiting.
 7. The flexible dancers' parts make the class as even as it can be.
@@ -36,6 +35,9 @@ The brief leaves these open. Each says what the app does until the owner decides
 14. A **teacher** can also post classes. Only its teacher or an admin can edit or cancel a class, or remove a dancer from it.
 15. Only teachers and admins see email addresses, invite dancers and withdraw those invitations. Only an **admin** gives out roles, and disables or enables an account.
 
+### Leaving, and being told
+16. Once an account is disabled, it's on no open class's list, and nobody else has lost a place or a turn by it.
+
 ## Other rules that you'd notice
 - When a place opens, it goes to the earliest sign-up who fits, whichever part they chose. If nobody fits alone, the earliest two who fit together get in.
 - As few flexible dancers change part as possible, and the latest to sign up changes first.
@@ -49,5 +51,6 @@ The brief leaves these open. Each says what the app does until the owner decides
 - A class's time is shown in its own time zone, which is named if it isn't the reader's. A time that the clocks skip is refused, and one that they repeat means the first.
 - A dancer gets an update when someone else's action lets them in, changes their part or removes them, and when the class is moved or canceled. All but a change of part are emailed too. Their latest 50 are kept.
 - An email that can't be sent is tried for three days. It's dropped if it's no longer true, and "You're in" is dropped too once the class has started.
-- Disabling an account leaves its sign-ups and classes as they are. So does demoting a teacher, after which only an admin can manage her classes.
+- Disabling an account works as a removal does, in all of its open classes at once. The disabled dancer gets the updates, but no email. Enabling the account gives no place back. One that an earlier release disabled may still be listed.
+- Disabling or demoting a teacher leaves her own classes as they are, and only an admin can then manage them.
 - A class stays under "Coming up" for three hours after it starts. After that, each person's latest 50 are under "Your past classes".

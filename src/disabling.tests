@@ -1,6 +1,8 @@
 // What disabling an account does to the classes that it has signed up for.
 import calls { Seen }
-import server/scenarios { TestClient, wait }
+import tasks
+import test_tabs { css }
+import server/scenarios { TestClient, checkpoint, set_peer, wait }
 import ../share/parts { Choice }
 import ./account { joined, signed_in }
 import ./dance_class { Details, Status }
@@ -9,6 +11,7 @@ import ./main { play }
 import ./people { id_of }
 import ./register
 import ./studio { Posted, posted, posted_by, teacher }
+import ./update_mail { mail_count }
 import ./updates { news_of }
 
 with scenarios
@@ -32,6 +35,67 @@ test "a disabled dancer isn't given a place, and starts afresh once she's enable
     expect names_on(class) == ["Bo", "Cy"] and news_of(ann) == [:removed]
     ann.send(class.signing_up(:follow))
     expect class.page_for(ann).entries.map(it => it.place_in_line) == [none, none, some(1)]
+  })
+}
+
+test "a disabled dancer's place goes to the next in line or stays empty, unless class has started"
+    with test_tabs {
+  play(() => {
+    (first, admin) = (posted(size: 2, max_imbalance: 0), signed_in("admin"))
+    second = posted_by(first.tess, lindy_hop(size: 4, max_imbalance: 0))
+    third = posted_by(first.tess, Details { ..lindy_hop(max_imbalance: 0), day: march(2) })
+    ann = joined("Ann")
+    for class in [first, second, third] { ann.send(class.signing_up(:follow)) }
+    (cy, bo, di) = (first.add("Cy", :lead), first.add("Bo", :follow), second.add("Di", :lead))
+    third.add("Ed", :lead)
+    wait(48h)
+    since = checkpoint()
+    admin.send(Server.people.set_disabled(id_of(admin, "Ann"), true))
+    wait(1m)
+
+    expect first.parts([cy, bo]) == ["lead", "follow"] and news_of(bo) == [:admitted(:follow)]
+    expect second.parts([di]) == ["lead"]
+    expect di.open_tab(second.path()).texts(css("#floor .alert"))[0].contains("is 1 follow short")
+    expect names_on(third) == ["Ann", "Ed"]
+    expect ["Ann", "Bo", "Cy", "Di"].map(name => mail_count(since, name)) == [0, 1, 0, 0]
+  })
+}
+
+test "a disabled dancer gets no email, even if she's enabled before it could have gone" {
+  play(() => {
+    (class, admin) = (posted(), signed_in("admin"))
+    for name in ["Ann", "Bo"] { class.add(name, :lead) }
+    set_peer("smtp", :down)
+    for is_disabled in [true, false] {
+      admin.send(Server.people.set_disabled(id_of(admin, "Ann"), is_disabled))
+    }
+
+    since = checkpoint()
+    set_peer("smtp", :ok)
+    wait(30m)
+    expect mail_count(since, "Ann") == 0 and mail_count(since, "Bo") == 1
+  })
+}
+
+test "a disabled teacher's own class stays as it is" {
+  play(() => {
+    (class, admin) = (posted(), signed_in("admin"))
+    ann = class.add("Ann", :lead)
+    before = class.page_for(ann)
+    admin.send(Server.people.set_disabled(id_of(admin, "Tess"), true))
+    expect class.page_for(ann) == before and news_of(ann).is_empty()
+  })
+}
+
+test "a dancer who signs up just as she's disabled isn't left on the list" {
+  play(() => {
+    class = posted()
+    callers = [joined("Ann"), signed_in("admin"), joined("Bo")]
+    disabling = Server.people.set_disabled(id_of(class.tess, "Ann"), true)
+    requests = [class.signing_up(:lead), disabling, class.signing_up(:lead)]
+    replies = simulate(only: [], () => tasks.map_index(3, i => callers[i].post_call(requests[i])))
+    expect replies.map(it => it.status()) is [200 | 401, 200, 200]
+    expect names_on(class) == ["Bo"] and class.parts(callers[2..]) == ["lead"]
   })
 }
 

@@ -12,6 +12,7 @@ import ./access
 import ./account
 import ./account { UserName }
 import ./account_mail
+import ./register
 import ./roles
 import ./roles { Role }
 import ./state { database, State }
@@ -82,10 +83,11 @@ export mutation set_role(staff: Staff, edit _db: State, edit tx: Tx, id: Text, r
   members.set_role(edit tx, id, role.rank(), members.as_staff(staff), database)
 }
 
-// For someone who has left. They're signed out and can't sign in, and their rows stay.
+// For someone who has left. They're signed out and can't sign in, and they lose their sign-ups in
+// open classes for good. Their other rows stay.
 export mutation set_disabled(
   staff: Staff,
-  edit _db: State,
+  edit db: State,
   edit tx: Tx,
   id: Text,
   is_disabled: Bool,
@@ -93,6 +95,7 @@ export mutation set_disabled(
   roles.check_at_least(staff.role, :admin)
   if is_disabled {
     members.disable(edit tx, id, members.as_staff(staff), database)
+    register.remove_everywhere(edit db, edit tx, id)
   } else {
     members.enable(edit tx, id, members.as_staff(staff), database)
   }

@@ -58,3 +58,15 @@ export mutation remove(
   roster.withdraw(edit class.signups, class.details.limits, at)
   updates.save_and_tell(edit db, edit tx, id, class)
 }
+
+// Takes a dancer off the list of every open class, just as its teacher would.
+pub fn remove_everywhere(edit db: State, edit tx: Tx, dancer_id: Str) {
+  theirs = db.classes.all_by(it => it.person).under(dancer_id)
+  for id in theirs.from((dancer_id, tx.now)).keys() {
+    var class = db.classes.get(id) else panic("a class is never removed")
+    if class.status(tx.now) is not :open { continue }
+    at = roster.position_of(class.signups, dancer_id) else continue  // They teach this one.
+    roster.withdraw(edit class.signups, class.details.limits, at)
+    updates.save_and_tell(edit db, edit tx, id, class)
+  }
+}

@@ -22,9 +22,10 @@ Letters is jobs.Queue {
   Value = Letter
 }
 
-// A part may change many times as a class fills, so that isn't mailed.
+// A part may change many times as a class fills, so that isn't mailed. Nothing is queued for a
+// disabled account, or it could be sent once that's enabled.
 pub fn queue(edit tx: Tx, dancer_id: Str, class_id: Str, news: News) {
-  if news is :part_changed(_) { return }
+  if news is :part_changed(_) or tx.members.get(dancer_id)?.disabled == true { return }
   Letters {}.add(edit tx, class_id, Letter { dancer_id, class_id, news })
 }
 
