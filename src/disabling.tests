@@ -77,6 +77,28 @@ test "a disabled dancer gets no email, even if she's enabled before it could hav
   })
 }
 
+test "People says that a place isn't given back, and asks before it disables anyone"
+    with test_tabs {
+  play(() => {
+    class = posted()
+    (ann, tab) = (class.add("Ann", :lead), signed_in("admin").open_tab("/people"))
+    tab.click("Change ann@example.com")
+    tab.click("Disable")
+    expect tab.is_visible("Disable Ann's account?")
+    expect tab.screen().contains("Enabling the account gives no place back.")
+    tab.click("Cancel")
+    expect class.parts([ann]) == ["lead"]
+
+    tab.click("Change ann@example.com")
+    tab.click("Disable")
+    tab.click("Yes, disable")
+    expect tab.is_visible("Disabled") and names_on(class).is_empty()
+    tab.click("Change ann@example.com")
+    tab.click("Enable")
+    expect not tab.is_visible("Disabled") and names_on(class).is_empty()
+  })
+}
+
 test "a disabled teacher's own class stays as it is" {
   play(() => {
     (class, admin) = (posted(), signed_in("admin"))

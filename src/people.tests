@@ -39,6 +39,7 @@ test "an admin invites someone as a teacher, demotes them, and disables them"
     expect ann.send(Server.people.list()) fails e and e.kind is :forbidden
     office.click("Change ann@example.com")
     office.click("Disable")
+    office.click("Yes, disable")
     expect ann.send(Server.people.list()) fails e and e.kind is :signed_out
   })
 }

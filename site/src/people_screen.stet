@@ -88,13 +88,28 @@ view PersonMenu(person: Person, is_admin: Bool) {
         "Make {role.name}"
       </MenuItem>
     }
-    if is_admin {
-      <MenuItem on.click={await Server.people.set_disabled(person.id, not person.is_disabled)}>
-        if person.is_disabled { "Enable" } else { "Disable" }
+    if is_admin and person.is_disabled {
+      <MenuItem on.click={await Server.people.set_disabled(person.id, false)}>"Enable"</MenuItem>
+    } else if is_admin {
+      <MenuItem
+        on.click={
+          if await confirm_disabling(person) { await Server.people.set_disabled(person.id, true) }
+        }
+      >
+        "Disable"
       </MenuItem>
     }
     if person.is_invited {
       <MenuItem on.click={await Server.people.withdraw(person.id)}>"Withdraw invitation"</MenuItem>
     }
   </Menu>
+}
+
+fn confirm_disabling(person: Person) -> Bool {
+  await dialog.confirm(
+    "Disable {person.name}'s account?",
+    detail: "They'll be taken off the list of every open class. Enabling the account gives no place back.",
+    accept: "Yes, disable",
+    is_destructive: true,
+  )
 }
