@@ -1,4 +1,4 @@
-import server/scenarios { TestClient, anonymous, checkpoint }
+import server/scenarios { TestClient, anonymous, checkpoint, kill, start }
 import ./account { address_of, mailed_code, signed_in }
 import ./main { play }
 import ./people { id_of, invited }
@@ -44,4 +44,94 @@ test "an admin's invitations to teach or be an admin end for good when he's disa
     expect is_accepted(invite(admin, "Zed", :dancer))
     expect not signed_in("Zed").send(Server.account.me()).may_teach
   })
+}
+
+type Admin = max | mia
+type Guest = zed | yan
+type Change = invite(Role) | set_role(Role) | withdraw | accept
+
+// An admin who loses his access gets it back at once, so that he can go on.
+type Step = change(Admin, Guest, Change) | disable(Admin) | give_role(Admin, Role) | restart
+type Steps = List<Step> where it.size <= 12
+
+// `link` is none once they've accepted.
+data Account { role: Role, given_by: Admin, link: Text? }
+
+// `accounts` is the model, which has a place for each guest.
+data Office { owner: TestClient, accounts: List<Account?> }
+
+test "People and each link agree with a plain model of whose an invitation is" (
+  first_roles: [Role; 2],
+  steps: Steps,
+  leaver: Admin,
+) {
+  set_time_limit(120s)
+  play(() => {
+    for admin in Admin.all { _ = invited(admin.name, :admin) }
+    var office = Office { owner: signed_in("admin"), accounts: [none, none] }
+    for at, role in first_roles { office.check(:change(:max, Guest.all[at], :invite(role))) }
+    for step in steps { office.check(step) }
+    office.check(:disable(leaver))
+    for guest in Guest.all { office.check(:change(:max, guest, :accept)) }
+  })
+}
+
+fn Office.check(edit self, step: Step) {
+  match step {
+    :change(admin, guest, change) => @change(admin, guest, change)
+    :disable(admin) => {
+      id = id_of(@owner, admin.name)
+      for is_disabled in [true, false] { @owner.send(Server.people.set_disabled(id, is_disabled)) }
+      @expect_ended(admin)
+    }
+    :give_role(admin, role) => {
+      id = id_of(@owner, admin.name)
+      for given in [role, :admin] { @owner.send(Server.people.set_role(id, given)) }
+      if role is not :admin { @expect_ended(admin) }
+    }
+    :restart => {
+      kill()
+      start([])
+    }
+  }
+
+  everyone = @owner.send(Server.people.list())
+  for at, guest in Guest.all {
+    expect everyone.first_where(it => it.email == address_of(guest.name))?.role
+      == @accounts[at]?.role
+  }
+}
+
+fn Office.change(edit self, admin: Admin, guest: Guest, change: Change) {
+  client = signed_in(admin.name)
+  @accounts[Int(guest)] = match (change, copy @accounts[Int(guest)]) {
+    (:invite(role), none | some(Account { link: some(_), .. })) => Account {
+      role,
+      given_by: admin,
+      link: invite(client, guest.name, role),
+    }
+    (:set_role(role), some(account)) => {
+      client.send(Server.people.set_role(id_of(client, guest.name), role))
+      if role == account.role { account } else { Account { ..account, role, given_by: admin } }
+    }
+    (:withdraw, some(Account { link: some(_), .. })) => {
+      client.send(Server.people.withdraw(id_of(client, guest.name)))
+      none
+    }
+    (:accept, some(Account { role, given_by, link: some(code) })) => {
+      expect is_accepted(code)
+      Account { role, given_by, link: none }
+    }
+    (_, unchanged) => unchanged
+  }
+}
+
+fn Office.expect_ended(edit self, admin: Admin) {
+  for edit account in @accounts {
+    some(Account { role: :teacher | :admin, given_by, link: some(code) }) =
+      copy account else continue
+    if given_by != admin { continue }
+    expect not is_accepted(code)
+    account = none
+  }
 }
