@@ -12,7 +12,6 @@ The brief leaves these open. Each says what the app does until the owner decides
 - **Should a sign-up be refused if its button said "You'd be in", and they'd now wait?** No. It goes ahead and the page says that they're waiting, since a refusal would cost them their turn.
 - **Should a teacher be told when an admin moves or cancels her class?** She isn't. Only its dancers are.
 - **Should an unread update always be kept?** No, only the latest 50. Someone who keeps signing up and withdrawing can change a flexible dancer's part often enough to push out the rest. Their emails aren't affected.
-- **Should an invitation end when whoever sent it is demoted or disabled?** It doesn't, even if it's to be an admin. So after removing an admin, look under People for any others that they added.
 
 ## Rules that always hold
 
@@ -37,6 +36,7 @@ The brief leaves these open. Each says what the app does until the owner decides
 
 ### Leaving, and being told
 16. Once an account is disabled, it's on no open class's list, and nobody else has lost a place or a turn by it.
+17. Nobody becomes a teacher or an admin by accepting an invitation whose admin has since been disabled or demoted.
 
 ## Other rules that you'd notice
 - When a place opens, it goes to the earliest sign-up who fits, whichever part they chose. If nobody fits alone, the earliest two who fit together get in.
@@ -53,4 +53,5 @@ The brief leaves these open. Each says what the app does until the owner decides
 - An email that can't be sent is tried for three days. It's dropped if it's no longer true, and "You're in" is dropped too once the class has started.
 - Disabling an account works as a removal does, in all of its open classes at once. The disabled dancer gets the updates, but no email. Enabling the account gives no place back. One that an earlier release disabled may still be listed.
 - Disabling or demoting a teacher leaves her own classes as they are, and only an admin can then manage them.
+- An unaccepted invitation to be a teacher or an admin belongs to the admin who last sent it or changed its role. When that admin is disabled or demoted, it ends for good, as if it had been withdrawn. Invitations to be a dancer, those that an earlier release sent, and accepted accounts stay.
 - A class stays under "Coming up" for three hours after it starts. After that, each person's latest 50 are under "Your past classes".

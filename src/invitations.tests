@@ -1,3 +1,4 @@
+import tasks
 import server/scenarios { TestClient, anonymous, checkpoint, kill, start }
 import ./account { address_of, mailed_code, signed_in }
 import ./main { play }
@@ -15,9 +16,9 @@ fn invite(admin: TestClient, name: Str, role: Role) -> Text {
 }
 
 fn is_accepted(code: Str) -> Bool {
-  status = anonymous().post_call(Server.reset.set_password(code, "a-password")).status()
-  expect status is 200 | 403
-  status == 200
+  reply = anonymous().post_call(Server.reset.set_password(code, "a-password"))
+  expect reply.status() == 200 or reply.contains("This link has been used or has expired.")
+  reply.status() == 200
 }
 
 test "an admin's invitations to teach or be an admin end for good when he's disabled or demoted" {
@@ -43,6 +44,40 @@ test "an admin's invitations to teach or be an admin end for good when he's disa
     expect is_accepted(wes) and signed_in("Vic").send(Server.account.me()).is_admin
     expect is_accepted(invite(admin, "Zed", :dancer))
     expect not signed_in("Zed").send(Server.account.me()).may_teach
+  })
+}
+
+test "an invitation belongs to the admin who last sent it or changed its role" {
+  play(() => {
+    ((max, max_id), admin) = (invited("Max", :admin), signed_in("admin"))
+    for name in ["Resent", "Promoted", "Lowered", "Same", "Hidden"] {
+      _ = invite(max, name, :teacher)
+    }
+
+    _ = invite(admin, "Resent", :teacher)
+    for (name, role) in [("Promoted", Role.admin), ("Lowered", :dancer), ("Same", :teacher)] {
+      admin.send(Server.people.set_role(id_of(admin, name), role))
+    }
+
+    max.send(Server.people.set_disabled(id_of(max, "Hidden"), true))
+    admin.send(Server.people.set_disabled(max_id, true))
+    expect admin.send(Server.people.list()).map(it => it.name)
+      == ["Admin", "Max", "Resent", "Promoted", "Lowered"]
+  })
+}
+
+test "an admin who is being disabled leaves no invitation behind, whichever call comes first" {
+  play(() => {
+    ((max, max_id), admin) = (invited("Max", :admin), signed_in("admin"))
+    calls = [
+      (anonymous(), Server.reset.set_password(invite(max, "Zed", :admin), "a-password")),
+      (copy admin, Server.people.set_disabled(max_id, true)),
+      (copy max, Server.people.invite("Yan", address_of("Yan"), :admin)),
+    ]
+    replies = simulate(only: [], () => tasks.map_index(3, i => calls[i].0.post_call(calls[i].1)))
+    expect replies.map(it => it.status()) is [200 | 400, 200, 200 | 401]
+    others = admin.send(Server.people.list())[2..].map(it => copy it.name)
+    expect others.join(", ") == if replies[0].status() == 200 { "Zed" } else { "" }
   })
 }
 

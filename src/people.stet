@@ -68,19 +68,21 @@ Invitation is backend.Change {
     if @role is not :dancer { roles.check_at_least(staff.role, :admin) }
     member = password_reset.invite(edit tx, @email, members.as_staff(staff), database)
     members.set_role(edit tx, member.id, @role.rank(), members.as_staff(staff), database)
+    record_appointment(edit db, tx, member.id, @role)
     db.names.put(member.id, @name)
   }
 }
 
-// Removes someone who hasn't accepted, which ends their link and frees their address.
 export mutation withdraw(staff: Staff, edit db: State, edit tx: Tx, id: Text) {
-  members.withdraw_invitation(edit tx, id, members.as_staff(staff), database)
-  db.names.remove(id)
+  end_invitation(staff, edit db, edit tx, id)
 }
 
-export mutation set_role(staff: Staff, edit _db: State, edit tx: Tx, id: Text, role: Role) {
+export mutation set_role(staff: Staff, edit db: State, edit tx: Tx, id: Text, role: Role) {
   roles.check_at_least(staff.role, :admin)
+  is_change = tx.members.get(id)?.role != role.rank()
   members.set_role(edit tx, id, role.rank(), members.as_staff(staff), database)
+  if is_change { record_appointment(edit db, tx, id, role) }
+  if role is not :admin { end_invitations_from(staff, edit db, edit tx, id) }
 }
 
 // For someone who has left. They're signed out and can't sign in, and they lose their sign-ups in
@@ -95,8 +97,29 @@ export mutation set_disabled(
   roles.check_at_least(staff.role, :admin)
   if is_disabled {
     members.disable(edit tx, id, members.as_staff(staff), database)
+    end_invitations_from(staff, edit db, edit tx, id)
     register.remove_everywhere(edit db, edit tx, id)
   } else {
     members.enable(edit tx, id, members.as_staff(staff), database)
   }
+}
+
+fn record_appointment(edit db: State, tx: Tx, id: Str, role: Role) {
+  if role is :dancer { db.appointed_by.remove(id) } else { db.appointed_by.put(id, tx.user_id) }
+}
+
+// Otherwise an admin who has been removed could come back, under an address that they had invited.
+fn end_invitations_from(staff: Staff, edit db: State, edit tx: Tx, admin_id: Str) {
+  for (id, appointer_id) in db.appointed_by.all().to_list() {
+    if appointer_id == admin_id and tx.members.get(id)?.invited == true {
+      end_invitation(staff, edit db, edit tx, id)
+    }
+  }
+}
+
+// Removes someone who hasn't accepted, which ends their link and frees their address.
+fn end_invitation(staff: Staff, edit db: State, edit tx: Tx, id: Str) {
+  members.withdraw_invitation(edit tx, id, members.as_staff(staff), database)
+  db.names.remove(id)
+  db.appointed_by.remove(id)
 }

@@ -31,6 +31,9 @@ pub data Update { class_id: Text, title: Text, news: News, at: Moment }
 pub type State {
   // By user id. Show these to others, and not email addresses.
   pub names: store.Table<Text, UserName> = store.Table(),
+
+  // The id of the admin who last gave each teacher or admin their role, by user id.
+  pub appointed_by: store.Table<Text, Text> = store.Table(),
   pub classes: store.Table<Text, Class, store.InMemory, ClassIndexes> = store.Table(),
 
   // The key is the dancer's id and then the update's, which sorts after earlier ones.
@@ -68,13 +71,22 @@ pub State is saved_state.Stored {
   // nothing is saved. state.tests breaks each of them on purpose.
   fn rules(before: State, after: State, edit tx: saved_state.Tx) {
     // A new table won't compile until it's listed here. Give it a rule, or write `name: _`.
-    State { names, classes: _, updates: _, last_read } = after
+    State { names, appointed_by, classes: _, updates: _, last_read } = after
 
     only_own_name = names.all_changes(before.names, (member_id, _, _) => member_id == tx.user_id)
     tx.guard_rule(
       "only staff can set someone else's name",
       only_own_name or tx.role >= Role.teacher.rank(),
     )
+
+    only_own_appointments = appointed_by.all_new_values(
+      before.appointed_by,
+      admin_id => admin_id,
+      admin_id => admin_id == tx.user_id and tx.role >= Role.admin.rank(),
+    )
+    kept_appointing =
+      tx.keeps_rule("only an admin appoints someone, in their own name", only_own_appointments)
+    proved require kept_appointing
 
     only_own_mark =
       last_read.all_changes(before.last_read, (dancer_id, _, _) => dancer_id == tx.user_id)

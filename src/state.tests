@@ -56,6 +56,12 @@ test "only staff can set someone else's name" {
   expect broken_by("bo", "", db => db.names.put("ann", "Ann")).contains("someone else's name")
 }
 
+test "only an admin appoints someone, in their own name" {
+  expect broken_by("admin", "", db => db.appointed_by.put("zed", "admin")) == ""
+  expect broken_by(each("admin", "tess"), "", db => db.appointed_by.put("zed", "tess"))
+    .contains("appoints")
+}
+
 test "only a dancer marks their updates as read" {
   expect broken_by("ann", "", db => db.last_read.put("ann", "1")) == ""
   expect broken_by("admin", "", db => db.last_read.put("ann", "1")).contains("as read")
