@@ -1,9 +1,10 @@
 import server/scenarios { Checkpoint, checkpoint, kill, last_as_reply, set_peer, start, wait }
-import ./account { address_of }
+import ./account { address_of, signed_in }
 import ./fixtures { lindy_hop, march, sample_class, signups_from }
 import ./main { play }
-import ./studio { posted }
+import ./studio { posted, posted_by }
 import ./timetable { Summary }
+import ./updates { news_of }
 
 pub fn mail_count(since: Checkpoint, name: Str) -> Int {
   since.outgoing_calls("MAIL {address_of(name)}").size
@@ -49,6 +50,28 @@ test "a dancer is emailed when the class is moved, and when they're removed" wit
     class.tess.send(class.removing_first())
     wait(1m)
     expect mail_count(since, "Ann") == 2 and mail_count(since, "Bo") == 1
+  })
+}
+
+test "a teacher is told when an admin moves or cancels her class, but not when she does"
+    with scenarios {
+  play(() => {
+    (class, admin) = (posted(), signed_in("admin"))
+    since = checkpoint()
+    _ = admin.send(class.editing(Details { ..lindy_hop(), day: march(6) }))
+    wait(1m)
+    expect news_of(class.tess) == [:moved] and mail_count(since, "Tess") == 1
+    expect last_as_reply(since.outgoing_calls("MAIL tess@example.com")).contains("March 6")
+    admin.send(class.canceling())
+    wait(1m)
+    expect news_of(class.tess) == [:canceled, :moved] and mail_count(since, "Tess") == 2
+
+    other = posted_by(class.tess)
+    _ = class.tess.send(other.editing(Details { ..lindy_hop(), day: march(6) }))
+    wait(1m)
+    class.tess.send(other.canceling())
+    wait(1m)
+    expect news_of(class.tess) == [:canceled, :moved] and mail_count(since, "Tess") == 2
   })
 }
 
