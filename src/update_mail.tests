@@ -136,6 +136,42 @@ fn news_due(summary: Summary, was_moved: Bool) -> List<News> {
   due
 }
 
+type Revision = day(Weekday) | venue | about | size
+
+// Ann stays in whatever happens, so all that she hears is about the class itself.
+test "a teacher hears just what her dancers do of an admin's changes, even through an outage" (
+  revisions: [Revision; 2],
+  is_canceled: Bool,
+  is_long: Bool,
+) with scenarios {
+  set_time_limit(120s)
+  play(() => {
+    (class, admin) = (posted(), signed_in("admin"))
+    ann = class.add("Ann", :lead)
+    set_peer("smtp", :down, optional: true)
+    for revision in revisions {
+      _ = admin.send(class.editing(match revision {
+        :day(day) => Details { ..lindy_hop(), day: march(day) }
+        :venue => Details { ..lindy_hop(), venue: "Town Hall" }
+        :about => Details { ..lindy_hop(), about: "Bring water." }
+        :size => lindy_hop(size: 8)
+      }))
+    }
+
+    if is_canceled { admin.send(class.canceling()) }
+    wait(if is_long { 60h } else { 1h })
+    since = checkpoint()
+    set_peer("smtp", :ok, optional: true)
+    wait(30m)
+    expect news_of(class.tess) == news_of(ann)
+    expect subjects(since, "Tess") == subjects(since, "Ann")
+  })
+}
+
+fn subjects(since: Checkpoint, name: Str) -> List<Text> {
+  since.outgoing_calls("MAIL {address_of(name)}").map(it => it.header("subject")).sorted()
+}
+
 test "a letter that was held up only says what's still so" {
   class = Class { ..sample_class(), signups: signups_from("EF L L l") }
   now = class.starts - 1m
