@@ -1,4 +1,4 @@
-// What a dancer is told when someone else's action affects them.
+// What a dancer or a teacher is told when someone else's action affects them.
 import ./parts { Part }
 
 pub type News = admitted(Part) | part_changed(Part) | removed | moved | canceled

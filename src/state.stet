@@ -25,7 +25,7 @@ pub ClassIndexes is store.Indexes<Text, Class> {
   }
 }
 
-// Something that a dancer has been told about a class, with its title at the time.
+// Something that a dancer or a teacher has been told about a class, with its title at the time.
 pub data Update { class_id: Text, title: Text, news: News, at: Moment }
 
 pub type State {
@@ -36,9 +36,9 @@ pub type State {
   pub appointed_by: store.Table<Text, Text> = store.Table(),
   pub classes: store.Table<Text, Class, store.InMemory, ClassIndexes> = store.Table(),
 
-  // The key is the dancer's id and then the update's, which sorts after earlier ones.
+  // The key is the user's id and then the update's, which sorts after earlier ones.
   pub updates: store.Table<(Text, Text), Private<Update>> = store.Table(),
-  pub last_read: store.Table<Text, Text> = store.Table(),  // an update's id, by dancer
+  pub last_read: store.Table<Text, Text> = store.Table(),  // an update's id, by user
 }
 
 pub State is store.Tables

@@ -1,4 +1,4 @@
-// Emails the updates that change a dancer's plans.
+// Emails the updates that change someone's plans.
 import error
 import json { Json }
 import smtp
@@ -11,9 +11,12 @@ import ./dance_class { Class, Details }
 import ./mail_settings { Mailer }
 import ./state { database }
 
-data Letter { dancer_id: Text, class_id: Text, news: News }
+data Letter { user_id: Text, class_id: Text, news: News }
 
-Letter is Json { is_saved = true }
+Letter is Json {
+  is_saved = true
+  user_id as "dancer_id"
+}
 
 data Letters {}
 
@@ -24,9 +27,9 @@ Letters is jobs.Queue {
 
 // A part may change many times as a class fills, so that isn't mailed. Nothing is queued for a
 // disabled account, or it could be sent once that's enabled.
-pub fn queue(edit tx: Tx, dancer_id: Str, class_id: Str, news: News) {
-  if news is :part_changed(_) or tx.members.get(dancer_id)?.disabled == true { return }
-  Letters {}.add(edit tx, class_id, Letter { dancer_id, class_id, news })
+pub fn queue(edit tx: Tx, user_id: Str, class_id: Str, news: News) {
+  if news is :part_changed(_) or tx.members.get(user_id)?.disabled == true { return }
+  Letters {}.add(edit tx, class_id, Letter { user_id, class_id, news })
 }
 
 // Runs until the server stops. `account_mail.send_links` logs what's wrong with the settings.
@@ -38,7 +41,7 @@ pub fn send_queued() {
 // If this fails, it's called again later.
 fn send(mailer: Mailer, site_url: Href, letter: Letter) {
   class = database.state().classes.get(letter.class_id) else panic("a class is never removed")
-  member = database.members().get(letter.dancer_id)
+  member = database.members().get(letter.user_id)
     else panic("an account that has been used is never removed")
   news = as_of_now(letter, class, Clock.now()) else return
   if member.disabled { return }
@@ -56,14 +59,14 @@ fn send(mailer: Mailer, site_url: Href, letter: Letter) {
 }
 
 // A letter can be held up, and "You're in" mustn't reach someone who no longer is, or come too late
-// to use. The rest still go once a class has started, since the dancer may expect it on a later
-// day.
+// to use. The rest still go once a class has started, since they may expect it on a later day.
 fn as_of_now(letter: Letter, class: Class, now: Moment) -> News? {
-  entry = class.signups.first_where(it => it.dancer_id == letter.dancer_id)
+  entry = class.signups.first_where(it => it.dancer_id == letter.user_id)
   match letter.news {
     :removed => if entry is none { :removed } else { none }
     :canceled => :canceled
-    _ if class.is_canceled or entry is none => none
+    _ if class.is_canceled => none
+    _ if entry is none and letter.user_id != class.teacher_id => none
     :moved => :moved
     _ if now >= class.starts => none
     :admitted(_) | :part_changed(_) => :admitted(try entry?.part)

@@ -175,13 +175,13 @@ fn subjects(since: Checkpoint, name: Str) -> List<Text> {
 test "a letter that was held up only says what's still so" {
   class = Class { ..sample_class(), signups: signups_from("EF L L l") }
   now = class.starts - 1m
-  youre_in = Letter { dancer_id: "0", class_id: "1", news: :admitted(:lead) }
+  youre_in = Letter { user_id: "0", class_id: "1", news: :admitted(:lead) }
   expect as_of_now(youre_in, class, now) == some(:admitted(:follow))
   expect as_of_now(youre_in, class, class.starts) is none
   expect as_of_now(youre_in, Class { ..class, is_canceled: true }, now) is none
-  expect as_of_now(Letter { ..youre_in, dancer_id: each("3", "gone") }, class, now) is none
+  expect as_of_now(Letter { ..youre_in, user_id: each("3", "gone") }, class, now) is none
   expect as_of_now(Letter { ..youre_in, news: :removed }, class, now) is none
-  expect as_of_now(Letter { ..youre_in, dancer_id: "gone", news: :removed }, class, now)
+  expect as_of_now(Letter { ..youre_in, user_id: "gone", news: :removed }, class, now)
     == some(:removed)
-  expect as_of_now(Letter { ..youre_in, dancer_id: "3", news: :moved }, class, now) == some(:moved)
+  expect as_of_now(Letter { ..youre_in, user_id: "3", news: :moved }, class, now) == some(:moved)
 }

@@ -1,4 +1,4 @@
-// Tells dancers what others' actions have done to their sign-ups.
+// Tells dancers and teachers what others' actions have done to their sign-ups and classes.
 import calls
 import server/backend { Tx, User }
 import server/private_rows { Private }
@@ -40,33 +40,29 @@ export mutation mark_read(user: User, edit db: State, id: Text) {
   if id > (db.last_read.get(user.id) else "") { db.last_read.put(user.id, id) }
 }
 
-// Saves a change to a class, and tells each dancer whom it affects, apart from whoever made it.
+// Saves a change to a class, and tells everyone whom it affects, apart from whoever made it.
 pub fn save_and_tell(edit db: State, edit tx: Tx, class_id: Str, take class: Class) {
   claim db.classes.row(class_id) is some(saved) and identical(saved, class)
   claim db.classes.differs_only_at((old db).classes, class_id)
 
   was = db.classes.get(class_id) else panic("only a saved class can change")
+  title = class.details.title
+  tell(edit db, edit tx, was.teacher_id, class_id, title, news_for_all(was, class))
   for entry in was.signups {
-    if entry.dancer_id == tx.user_id { continue }
-    for news in news_for(entry, was, class) {
-      tell(edit db, edit tx, entry.dancer_id, Update {
-        class_id,
-        title: class.details.title,
-        news,
-        at: tx.now,
-      })
-    }
+    tell(edit db, edit tx, entry.dancer_id, class_id, title, news_for(entry, was, class))
   }
 
   db.classes.put(class_id, class)
 }
 
+fn news_for_all(was: Class, class: Class) -> List<News> {
+  if class.is_canceled { return [:canceled] }
+  if class.schedule() != was.schedule() { [:moved] } else { [] }
+}
+
 fn news_for(entry: Signup, was: Class, class: Class) -> List<News> {
   current = class.signups.first_where(it => it.dancer_id == entry.dancer_id) else return [:removed]
-  if class.is_canceled { return [:canceled] }
-
-  var news = List<News>()
-  if class.schedule() != was.schedule() { news.push(:moved) }
+  var news = news_for_all(was, class)
   if current.part is some(part) and entry.part != part {
     news.push(if entry.is_waiting() { :admitted(part) } else { :part_changed(part) })
   }
@@ -74,10 +70,17 @@ fn news_for(entry: Signup, was: Class, class: Class) -> List<News> {
   news
 }
 
-fn tell(edit db: State, edit tx: Tx, dancer_id: Str, take update: Update) {
-  update_mail.queue(edit tx, dancer_id, update.class_id, update.news)
-  db.updates.insert((dancer_id, tx.new_id()), Private(dancer_id, update))
-  if db.updates.count_under(dancer_id) > updates_kept {
-    for oldest in db.updates.all().under(dancer_id).limit(1).keys() { db.updates.remove(oldest) }
+fn tell(edit db: State, edit tx: Tx, user_id: Str, class_id: Str, title: Str, all_news: [News]) {
+  if user_id == tx.user_id { return }
+  for news in all_news {
+    update_mail.queue(edit tx, user_id, class_id, news)
+    keep(edit db, user_id, tx.new_id(), Update { class_id, title, news, at: tx.now })
+  }
+}
+
+fn keep(edit db: State, user_id: Str, id: Str, take update: Update) {
+  db.updates.insert((user_id, id), Private(user_id, update))
+  if db.updates.count_under(user_id) > updates_kept {
+    for oldest in db.updates.all().under(user_id).limit(1).keys() { db.updates.remove(oldest) }
   }
 }

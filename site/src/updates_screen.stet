@@ -1,4 +1,4 @@
-// What has happened to the user's sign-ups.
+// What has happened to the user's sign-ups and classes.
 import icons { Icon }
 import widgets/relative_time { RelativeTime }
 import ../../share/news { News }
