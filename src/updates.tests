@@ -1,7 +1,7 @@
 import test_tabs { css }
 import server/scenarios { TestClient }
 import ./dance_class { Details }
-import ./fixtures { lindy_hop }
+import ./fixtures { lindy_hop, march }
 import ./main { play }
 import ./places { Trade }
 import ./studio { posted }
@@ -63,5 +63,19 @@ test "an update that comes after the screen was drawn stays new, and only the la
     ann.send(marking)
     listed = ann.send(Server.updates.list())
     expect listed.size == 50 and listed.filter(it => it.is_new).map(it => it.news) == [:canceled]
+  })
+}
+
+test "sixty changes of part don't push out the news of a move" {
+  play(() => {
+    class = posted(size: 10, max_imbalance: 2)
+    (di, bo) = (class.add("Di", :either), class.add("Bo", :lead))
+    _ = class.tess.send(class.editing(Details { ..lindy_hop(10, 2), day: march(6) }))
+    for turn in 1..=60 {
+      bo.send(class.withdrawing(bo))
+      bo.send(class.signing_up(if turn % 2 == 1 { :follow } else { :lead }))
+    }
+
+    expect news_of(di) == [:part_changed(:follow), :moved]
   })
 }
