@@ -84,7 +84,9 @@ fn Day.check(edit self, action: Action) {
   }) == @list
 
   for at, person in Person.all {
-    expect @news_of(person) == news_due(person, action, before, after) + heard[at]
+    due = news_due(person, action, before, after)
+    kept = heard[at].filter(it => not (due is [:part_changed(_)] and it is :part_changed(_)))
+    expect @news_of(person) == due + kept
   }
 }
 

@@ -1,10 +1,11 @@
 import test_tabs { css }
 import server/scenarios { TestClient }
+import ./account { joined }
 import ./dance_class { Details }
 import ./fixtures { lindy_hop, march }
 import ./main { play }
 import ./places { Trade }
-import ./studio { posted }
+import ./studio { posted, posted_by }
 
 with scenarios
 
@@ -77,5 +78,69 @@ test "sixty changes of part don't push out the news of a move" {
     }
 
     expect news_of(di) == [:part_changed(:follow), :moved]
+  })
+}
+
+type Which = Int where 0 <= it <= 1
+
+// Bo swaps parts in one of two classes, or Tess moves it. Di draws her screen, or presses its
+// button.
+type Step = swap(Which) | move(Which) | draw | mark_read
+type Steps = List<Step> where it.size <= 12
+
+data Expected { class_id: Text, news: News, is_new: Bool = true, was_shown: Bool = false }
+
+fn expect_first(edit model: List<Expected>, class_id: Str, news: News) {
+  if news is :part_changed(_) {
+    model.retain(it => it.class_id != class_id or it.news is not :part_changed(_))
+  }
+
+  model.insert(0, Expected { class_id, news })
+  model.truncate(50)
+}
+
+test "a dancer's updates, and which of them are new, agree with a plain list" (
+  is_nearly_full: Bool,
+  before: Steps,
+  after: [Step; 3],
+) {
+  set_time_limit(120s)
+  play(() => {
+    (first, di, bo) = (posted(max_imbalance: 2), joined("Di"), joined("Bo"))
+    classes = [posted_by(first.tess, lindy_hop(max_imbalance: 2)), first]
+    for class in classes {
+      bo.send(class.signing_up(:lead))
+      di.send(class.signing_up(:either))
+    }
+
+    var model = List<Expected>(), newest_shown: Text? = none
+    filling = List.filled(if is_nearly_full { 48 } else { 0 }, Step.move(0))
+    for number, step in filling + before + [:swap(0), :draw] + after[..] + [:mark_read] {
+      match step {
+        :swap(which) => {
+          class = classes[which]
+          bo_led = class.standing(bo).choice is :lead
+          bo.send(class.withdrawing(bo))
+          bo.send(class.signing_up(if bo_led { :follow } else { :lead }))
+          expect_first(edit model, class.id, :part_changed(if bo_led { :lead } else { :follow }))
+        }
+        :move(which) => {
+          class = classes[which]
+          _ = class.tess.send(class.editing(Details { ..lindy_hop(6, 2), venue: "Room {number}" }))
+          expect_first(edit model, class.id, :moved)
+        }
+        :draw => {
+          newest_shown = di.send(Server.updates.list()).first()?.id
+          for edit update in model { update.was_shown = true }
+        }
+        :mark_read => if newest_shown is some(id) {
+          di.send(Server.updates.mark_read(id))
+          for edit update in model { update.is_new = not update.was_shown }
+        }
+      }
+
+      expect di.send(Server.updates.list()).map(it => (it.class_id, it.news, it.is_new))
+        == model.map(it => (it.class_id, it.news, it.is_new))
+    }
   })
 }
