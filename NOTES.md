@@ -10,7 +10,6 @@ The brief leaves these open. Each says what the app does until the owner decides
 - **Should dancers see each other's names?** Only within a class that they've signed up for. That keeps names from someone who is browsing, but anyone can sign up, look and withdraw.
 - **Who is a teacher?** Whoever an admin makes one.
 - **Should a sign-up be refused if its button said "You'd be in", and they'd now wait?** No. It goes ahead and the page says that they're waiting, since a refusal would cost them their turn.
-- **Should an unread update always be kept?** No, only the latest 50. Someone who keeps signing up and withdrawing can change a flexible dancer's part often enough to push out the rest. Their emails aren't affected.
 
 ## Rules that always hold
 
@@ -48,7 +47,8 @@ The brief leaves these open. Each says what the app does until the owner decides
 - A class can't be made smaller than the number who are in, or be moved into the past.
 - A teacher doesn't sign up for her own class.
 - A class's time is shown in its own time zone, which is named if it isn't the reader's. A time that the clocks skip is refused, and one that they repeat means the first.
-- A dancer gets an update when someone else's action lets them in, changes their part or removes them, and when the class is moved or canceled. All but a change of part are emailed too. Their latest 50 are kept.
+- A dancer gets an update when someone else's action lets them in, changes their part or removes them, and when the class is moved or canceled. All but a change of part are emailed too. Their latest 50 are kept, read or not.
+- A change of part replaces that dancer's earlier changes of part for the same class, read or not, and counts as new. It replaces no other kind of update, and stays new if the one that it replaced is then marked as read.
 - When someone else moves or cancels a class, its teacher gets an update and an email, on the same terms as its dancers. That goes for one who has been demoted too.
 - An email that can't be sent is tried for three days. It's dropped if it's no longer true, and "You're in" is dropped too once the class has started.
 - Disabling an account works as a removal does, in all of its open classes at once. The disabled dancer gets the updates, but no email. Enabling the account gives no place back. One that an earlier release disabled may still be listed.

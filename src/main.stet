@@ -18,8 +18,9 @@ import ./privacy  // so that it's proved
 import ./routes
 import ./state { database }
 
-// Only access.own can look inside a dancer's saved updates.
+// Only access.own can look inside a saved update, apart from the index of changes of part.
 claim never uses private_rows.read_as except [access.own]
+claim never uses private_rows.Private.read_for_index except [state.UpdateIndexes.add_keys]
 
 fn main() {
   system.private_file_modes()  // so that this machine's other users can't read what it saves

@@ -28,6 +28,17 @@ pub ClassIndexes is store.Indexes<Text, Class> {
 // Something that a dancer or a teacher has been told about a class, with its title at the time.
 pub data Update { class_id: Text, title: Text, news: News, at: Moment }
 
+// `part_changes` has each change of part, by its dancer and class. Any code can search an index, so
+// this holds nothing else from an update.
+pub data UpdateIndexes { part_changes: store.Index<(Text, Text)> }
+
+pub UpdateIndexes is store.Indexes<(Text, Text), Private<Update>> {
+  fn add_keys(edit self, key: (Text, Text), stored: Private<Update>) {
+    update = stored.read_for_index(@part_changes)
+    if update.news is :part_changed(_) { @part_changes.add((key.0, update.class_id)) }
+  }
+}
+
 pub type State {
   // By user id. Show these to others, and not email addresses.
   pub names: store.Table<Text, UserName> = store.Table(),
@@ -37,7 +48,7 @@ pub type State {
   pub classes: store.Table<Text, Class, store.InMemory, ClassIndexes> = store.Table(),
 
   // The key is the user's id and then the update's, which sorts after earlier ones.
-  pub updates: store.Table<(Text, Text), Private<Update>> = store.Table(),
+  pub updates: store.Table<(Text, Text), Private<Update>, store.InMemory, UpdateIndexes> = store.Table(),
   pub last_read: store.Table<Text, Text> = store.Table(),  // an update's id, by user
 }
 

@@ -34,10 +34,13 @@ export query list(user: User, db: State) -> List<ListedUpdate> {
   listed
 }
 
-// This takes the newest one that they were shown, so one that has come since stays new.
+// This takes the newest one that they were shown, so one that has come since stays new. It may
+// have been replaced by then, which only a later one can do.
 export mutation mark_read(user: User, edit db: State, id: Text) {
-  if not db.updates.has((user.id, id)) { fail calls.not_found("That update is no longer kept.") }
-  if id > (db.last_read.get(user.id) else "") { db.last_read.put(user.id, id) }
+  kept = db.updates.all().under(user.id).keys().map(key => key.1)
+  if kept.all(it => it < id) { fail calls.not_found("There's no such update.") }
+  newest_read = kept.last_where(it => it <= id) else return
+  if newest_read > (db.last_read.get(user.id) else "") { db.last_read.put(user.id, newest_read) }
 }
 
 // Saves a change to a class, and tells everyone whom it affects, apart from whoever made it.
@@ -78,7 +81,14 @@ fn tell(edit db: State, edit tx: Tx, user_id: Str, class_id: Str, title: Str, al
   }
 }
 
+// A part can change any number of times, so only the latest change is kept, or they would push out
+// other news.
 fn keep(edit db: State, user_id: Str, id: Str, take update: Update) {
+  if update.news is :part_changed(_) {
+    earlier = db.updates.all_with_key(it => it.part_changes, (user_id, update.class_id)).keys()
+    for key in earlier { db.updates.remove(key) }
+  }
+
   db.updates.insert((user_id, id), Private(user_id, update))
   if db.updates.count_under(user_id) > updates_kept {
     for oldest in db.updates.all().under(user_id).limit(1).keys() { db.updates.remove(oldest) }

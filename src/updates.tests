@@ -1,5 +1,5 @@
 import test_tabs { css }
-import server/scenarios { TestClient }
+import server/scenarios { TestClient, wait }
 import ./account { joined }
 import ./dance_class { Details }
 import ./fixtures { lindy_hop, march }
@@ -78,6 +78,25 @@ test "sixty changes of part don't push out the news of a move" {
     }
 
     expect news_of(di) == [:part_changed(:follow), :moved]
+  })
+}
+
+test "updates can be marked as read just as the newest is replaced, and its replacement stays new"
+    with test_tabs {
+  play(() => {
+    class = posted(max_imbalance: 2)
+    di = class.add("Di", :either)
+    _ = class.tess.send(class.editing(Details { ..lindy_hop(6, 2), day: march(6) }))
+    bo = class.add("Bo", :lead)
+    tab = di.open_tab("/updates")
+    tab.set_network(:late_request(5s))
+    tab.click("Mark all as read")
+    bo.send(class.withdrawing(bo))
+    bo.send(class.signing_up(:follow))
+    wait(40s)
+    expect tab.texts(css(".updates a"))
+      == ["You're now leading in Lindy Hop", "Lindy Hop has a new time or place"]
+    expect tab.texts(css(".updates .new a")) == ["You're now leading in Lindy Hop"]
   })
 }
 
