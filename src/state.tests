@@ -1,6 +1,6 @@
 // These tests break each rule on purpose. The mutations never do, so nothing else would notice if a
 // rule were weakened or removed.
-import ./fixtures { sample_class, signups_from }
+import ./fixtures { lindy_hop, sample_class, signups_from }
 import ./limits { Limits }
 
 // Returns the rule that this edit breaks, or "". Tess is a teacher, and has one class with these
@@ -196,4 +196,10 @@ test "looser limits can't be saved without the dancers that they let in" {
     .contains("nobody waits")
   expect broken_by_limits("L F l", larger, Limits { size: 4, max_imbalance: 1 })
     .contains("nobody waits")
+}
+
+test "a teacher can't take one dancer off and let another in, and tell neither" {
+  was = Class { ..sample_class(), details: lindy_hop(2, 0), signups: signups_from("F L f") }
+  class = Class { ..was, signups: signups_from("F L F")[1..] }
+  expect broken_in(was, "tess", db => db.classes.put("1", class)).contains("gets an update")
 }
