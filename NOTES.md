@@ -35,6 +35,7 @@ The brief leaves these open. Each says what the app does until the owner decides
 ### Leaving, and being told
 16. Once an account is disabled, it's on no open class's list, and nobody else has lost a place or a turn by it.
 17. Nobody becomes a teacher or an admin by accepting an invitation whose admin has since been disabled or demoted.
+18. Nobody's place changes by someone else's action without an update for them.
 
 ## Other rules that you'd notice
 - When a place opens, it goes to the earliest sign-up who fits, whichever part they chose. If nobody fits alone, the earliest two who fit together get in.
@@ -47,7 +48,7 @@ The brief leaves these open. Each says what the app does until the owner decides
 - A class can't be made smaller than the number who are in, or be moved into the past.
 - A teacher doesn't sign up for her own class.
 - A class's time is shown in its own time zone, which is named if it isn't the reader's. A time that the clocks skip is refused, and one that they repeat means the first.
-- A dancer gets an update when someone else's action lets them in, changes their part or removes them, and when the class is moved or canceled. All but a change of part are emailed too. Their latest 50 are kept, read or not.
+- A dancer gets an update when someone else's action lets them in, changes their part or removes them, and when the class is moved or canceled. All but a change of part are emailed too. Their latest 50 are kept, read or not, even if one action gives them more.
 - A change of part replaces that dancer's earlier changes of part for the same class, read or not, and counts as new. It replaces no other kind of update, and stays new if the one that it replaced is then marked as read.
 - When someone else moves or cancels a class, its teacher gets an update and an email, on the same terms as its dancers. That goes for one who has been demoted too.
 - An email that can't be sent is tried for three days. It's dropped if it's no longer true, and "You're in" is dropped too once the class has started.

@@ -6,13 +6,15 @@ import server/scenarios { TestClient, checkpoint, set_peer, wait }
 import ../share/parts { Choice }
 import ./account { joined, signed_in }
 import ./dance_class { Details, Status }
-import ./fixtures { lindy_hop, march }
+import ./fixtures { lindy_hop, march, sample_class }
 import ./main { play }
 import ./people { id_of }
 import ./register
 import ./studio { Posted, posted, posted_by, teacher }
 import ./update_mail { mail_count }
 import ./updates { news_of }
+import ./places
+import ./timetable
 
 with scenarios
 
@@ -106,6 +108,23 @@ test "a disabled teacher's own class stays as it is" {
     before = class.page_for(ann)
     admin.send(Server.people.set_disabled(id_of(admin, "Tess"), true))
     expect class.page_for(ann) == before and news_of(ann).is_empty()
+  })
+}
+
+test "a dancer in more classes than updates are kept is taken off them all" {
+  play(() => {
+    (tess, admin, ann, bo) = (teacher(), signed_in("admin"), joined("Ann"), joined("Bo"))
+    schedule = Seen.of(sample_class().schedule())
+    for _ in 0..51 {
+      class = posted_by(tess)
+      for dancer in [ann, bo] {
+        dancer.send(Server.places.sign_up(class.id, schedule, :lead))
+      }
+    }
+
+    admin.send(Server.people.set_disabled(id_of(admin, "Ann"), true))
+    expect bo.send(Server.timetable.upcoming()).count(it => it.mine?.part == some(:lead)) == 51
+    expect news_of(bo).size == 50
   })
 }
 

@@ -9,6 +9,7 @@ import ./class_rules
 import ./dance_class { Class }
 import ./roles { Role }
 import ./signup { Signup }
+import ./update_rules
 
 // A form shows the message that follows each `where`.
 pub type UserName = Text
@@ -48,7 +49,8 @@ pub type State {
   pub classes: store.Table<Text, Class, store.InMemory, ClassIndexes> = store.Table(),
 
   // The key is the user's id and then the update's, which sorts after earlier ones.
-  pub updates: store.Table<(Text, Text), Private<Update>, store.InMemory, UpdateIndexes> = store.Table(),
+  pub updates: store.Table<(Text, Text), Private<Update>, store.InMemory, UpdateIndexes> =
+    store.Table(),
   pub last_read: store.Table<Text, Text> = store.Table(),  // an update's id, by user
 }
 
@@ -163,6 +165,11 @@ pub State is saved_state.Stored {
       class_rules.refill_within_limits(before, after),
     )
     proved require kept_refills
+
+    tx.guard_rule(
+      "whoever is affected by someone else's action gets an update that says how",
+      update_rules.say_what_happened(before, after, tx),
+    )
   }
 
   fn invariants(before: State, after: State, edit checks: saved_state.Checks) {

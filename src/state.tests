@@ -2,19 +2,35 @@
 // rule were weakened or removed.
 import ./fixtures { lindy_hop, sample_class, signups_from }
 import ./limits { Limits }
+import ./updates
 
 // Returns the rule that this edit breaks, or "". Tess is a teacher, and has one class with these
 // sign-ups.
 fn broken_by(user_id: Str, signups: Str, make_edit: fn(edit State)) -> Text {
-  broken_in(Class { ..sample_class(), signups: signups_from(signups) }, user_id, make_edit)
+  broken_in(class_with(signups), user_id, make_edit)
 }
 
 fn broken_in(class: Class, user_id: Str, make_edit: fn(edit State)) -> Text {
+  broken_by_change(class, user_id, (db, _) => make_edit(edit db))
+}
+
+// Saves `class` in place of `was`, as a mutation should.
+fn broken_by_saving(user_id: Str, was: Class, class: Class) -> Text {
+  broken_by_change(was, user_id, (db, tx) => updates.save_and_tell(edit db, edit tx, "1", class))
+}
+
+fn class_with(signups: Str) -> Class { Class { ..sample_class(), signups: signups_from(signups) } }
+
+fn broken_by_change(
+  class: Class,
+  user_id: Str,
+  change: fn(edit State, edit saved_state.Tx),
+) -> Text {
   var before = State {}
   before.classes.insert("1", class)
   var after = copy before
   var tx = saved_state.fake_tx(user_id, Moment.epoch(), role_of(user_id).rank())
-  make_edit(edit after)
+  change(edit after, edit tx)
   saved_state.run_rules(before, after, edit tx)
   tx.broken_rule.map(rule => "{rule.text()}") else ""
 }
@@ -26,21 +42,18 @@ table role_of(user_id: Str) -> Role {
 }
 
 fn broken_by_list(user_id: Str, before: Str, after: Str) -> Text {
-  broken_by(user_id, before, db => {
-    db.classes.put("1", Class { ..sample_class(), signups: signups_from(after) })
-  })
+  broken_by_saving(user_id, class_with(before), class_with(after))
 }
 
 // `after` is sketched in the dancers' old order, and `order` says how they're then rearranged.
 fn broken_by_order(user_id: Str, before: Str, after: Str, order: [Int]) -> Text {
   signups = signups_from(after)
-  broken_by(user_id, before, db => {
-    db.classes.put("1", Class { ..sample_class(), signups: order.map(at => signups[at]) })
-  })
+  rearranged = Class { ..sample_class(), signups: order.map(at => signups[at]) }
+  broken_by_saving(user_id, class_with(before), rearranged)
 }
 
 fn broken_by_limits(signups: Str, before: Limits, after: Limits) -> Text {
-  var class = Class { ..sample_class(), signups: signups_from(signups) }
+  var class = class_with(signups)
   class.details.limits = before
   broken_in(class, "tess", db => {
     _ = db.classes.update("1", saved => { saved.details.limits = after })
@@ -75,7 +88,8 @@ test "only a teacher posts a class, in her own name" {
 }
 
 test "only its teacher or an admin edits or cancels a class" {
-  expect broken_by(each("tess", "admin"), "", cancel) == ""
+  canceled = Class { ..sample_class(), is_canceled: true }
+  expect broken_by_saving(each("tess", "admin"), sample_class(), canceled) == ""
   expect broken_by(each("uma", "ann"), "", cancel).contains("edits or cancels")
   expect broken_by("uma", "", db => db.classes.remove("1")).contains("edits or cancels")
 }
@@ -202,4 +216,34 @@ test "a teacher can't take one dancer off and let another in, and tell neither" 
   was = Class { ..sample_class(), details: lindy_hop(2, 0), signups: signups_from("F L f") }
   class = Class { ..was, signups: signups_from("F L F")[1..] }
   expect broken_in(was, "tess", db => db.classes.put("1", class)).contains("gets an update")
+  expect broken_by_saving("tess", was, class) == ""
+}
+
+test "no update can be left out, go to someone else, or have the wrong class or news" {
+  (was, class, updates_due) = each(
+    (class_with("L l"), Class { ..sample_class(), signups: signups_from("L L")[1..] }, 2),
+    (class_with("L EL F"), class_with("L EF"), 2),
+    (class_with("L l"), class_with("L"), 1),
+    (class_with("L l"), Class { ..class_with("L l"), starts: sample_class().starts + 24h }, 3),
+    (class_with("L l"), Class { ..class_with("L l"), is_canceled: true }, 3),
+  )
+  expect broken_by_saving("admin", was, class) == ""
+  slip = each("left out", "person", "class", "news")
+  for spoiled in 0..updates_due {
+    broken = broken_by_change(was, "admin", (db, tx) => {
+      updates.save_and_tell(edit db, edit tx, "1", class)
+      expect db.updates.size() == updates_due
+      (key, stored) = copy db.updates.all().to_list()[spoiled]
+      right = stored.read(private_rows.read_as(key.0)) else panic("it's theirs")
+      db.updates.remove(key)
+      match slip {
+        "person" => db.updates.put(("uma", key.1), Private("uma", copy right))
+        "class" => db.updates.put(key, Private(key.0, Update { ..right, class_id: "2" }))
+        "news" => db.updates.put(key, Private(key.0, Update { ..right, news: :admitted(:follow) }))
+        else => {}
+      }
+    })
+
+    expect broken.contains("gets an update")
+  }
 }
