@@ -94,6 +94,19 @@ export mutation set_disabled(
   id: Text,
   is_disabled: Bool,
 ) {
+  claim if succeeds and is_disabled {
+    every class_id: Text {
+      register.is_taken_off(
+        (old db).classes.row(class_id),
+        db.classes.row(class_id),
+        id,
+        (old tx).now,
+      )
+    }
+  }
+
+  claim if succeeds { staff.role >= Role.admin.rank() }
+
   roles.check_at_least(staff.role, :admin)
   if is_disabled {
     members.disable(edit tx, id, members.as_staff(staff), database)

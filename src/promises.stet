@@ -107,6 +107,26 @@ pub spec fn removes_only(before: [Signup], after: [Signup], dancer_id: Str) -> B
     and only_admits(before[..at] + before[at + 1..], after)
 }
 
+// This dancer is off the list, nobody else has lost a place or a turn, and whoever now fits is in.
+pub spec fn is_fair_removal(
+  before: [Signup],
+  after: [Signup],
+  limits: Limits,
+  dancer_id: Str,
+) -> Bool {
+  removes_only(before, after, dancer_id)
+    and grew_within(before, after, limits)
+    and is_settled(after, limits)
+    and (is_in_order(after) or not is_in_order(before))
+    and (not has_no_repeats(before)
+      or (after.all(it => it.dancer_id != dancer_id)
+        and has_no_repeats(after)
+        and keeps_turns(before, after)
+        and sends_nobody_back(before, after)
+        and switches_only_flexible(before, after)
+        and refilled_within(before, after, limits)))
+}
+
 // No group of the dancers who are waiting could be let in, however large or small.
 pub spec fn nobody_else_fits(signups: [Signup], limits: Limits) -> Bool {
   every group: Mix { not could_get_in(group, signups, limits) }
@@ -188,13 +208,15 @@ pub proof fn nobody_is_overtaken(before: [Signup], after: [Signup], waits: Int, 
   }
 }
 
-// Letting dancers in changes nobody's turn, lists nobody twice and sends nobody back.
+// Letting dancers in changes nobody's turn, lists nobody twice, sends nobody back and switches only
+// flexible dancers.
 pub proof fn admitting_is_harmless(before: [Signup], unsettled: [Signup], after: [Signup]) {
   require only_admits(unsettled, after)
 
   claim if keeps_turns(before, unsettled) { keeps_turns(before, after) }
   claim if has_no_repeats(unsettled) { has_no_repeats(after) }
   claim if sends_nobody_back(before, unsettled) { sends_nobody_back(before, after) }
+  claim if switches_only_flexible(before, unsettled) { switches_only_flexible(before, after) }
 
   // A turn goes by a dancer's id and choice, and admitting changes neither.
   prove every at in 0..after.size { turn_of(after[at], before) == turn_of(unsettled[at], before) }
@@ -223,11 +245,12 @@ proof fn all_but_one_listed(before: [Signup], at: Size, after: [Signup]) {
 }
 
 // When one dancer leaves, the rest keep their turns and their places, and leads and follows
-// keep their parts.
+// keep their parts. Only the rest are listed, once each.
 pub proof fn leaving_is_harmless(before: [Signup], at: Size, after: [Signup]) {
   require at < before.size and has_no_repeats(before)
   require only_admits(before[..at] + before[at + 1..], after)
 
   claim keeps_turns(before, after) and sends_nobody_back(before, after)
   claim switches_only_flexible(before, after)
+  claim has_no_repeats(after) and after.all(it => it.dancer_id != before[at].dancer_id)
 }

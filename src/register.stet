@@ -4,6 +4,7 @@ import fields
 import server/backend { Now, Tx, User }
 import ./access
 import ./account
+import ./dance_class { Class }
 import ./promises { removes_only }
 import ./roster
 import ./signup { Standing }
@@ -61,12 +62,46 @@ export mutation remove(
 
 // Takes a dancer off the list of every open class, just as its teacher would.
 pub fn remove_everywhere(edit db: State, edit tx: Tx, dancer_id: Str) {
-  theirs = db.classes.all_by(it => it.person).under(dancer_id)
-  for id in theirs.from((dancer_id, tx.now)).keys() {
-    var class = db.classes.get(id) else panic("a class is never removed")
-    if class.status(tx.now) is not :open { continue }
-    at = roster.position_of(class.signups, dancer_id) else continue  // They teach this one.
-    roster.withdraw(edit class.signups, class.details.limits, at)
-    updates.save_and_tell(edit db, edit tx, id, class)
+  spec before = (old db).classes
+  claim every id: Text {
+    is_taken_off(before.row(id), db.classes.row(id), dancer_id, (old tx).now)
+  }
+
+  ids = db.classes.keys_in(:all)
+  for done, id in ids {
+    invariant every other: Text {
+      if ids[..done].has(other) {
+        is_taken_off(before.row(other), db.classes.row(other), dancer_id, (old tx).now)
+      } else {
+        identical(db.classes.row(other), before.row(other))
+      }
+    }
+
+    remove_if_open(edit db, edit tx, id, dancer_id)
+  }
+}
+
+fn remove_if_open(edit db: State, edit tx: Tx, id: Str, dancer_id: Str) {
+  claim is_taken_off((old db).classes.row(id), db.classes.row(id), dancer_id, (old tx).now)
+  claim db.classes.differs_only_at((old db).classes, id)
+
+  var class = db.classes.get(id) else panic("a class is never removed")
+  if class.status(tx.now) is not :open { return }
+  at = roster.position_of(class.signups, dancer_id) else return
+  roster.withdraw(edit class.signups, class.details.limits, at)
+  updates.save_and_tell(edit db, edit tx, id, class)
+}
+
+// An open class has lost just this dancer, if it had them, and any other class is as it was.
+pub spec fn is_taken_off(before: Class?, after: Class?, dancer_id: Str, now: Moment) -> Bool {
+  if before is some(was)
+      and not was.is_canceled
+      and now < was.starts
+      and was.signups.any(it => it.dancer_id == dancer_id) {
+    after is some(class)
+      and identical(class, Class { ..was, signups: class.signups })
+      and promises.is_fair_removal(was.signups, class.signups, was.details.limits, dancer_id)
+  } else {
+    identical(after, before)
   }
 }

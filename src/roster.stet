@@ -63,6 +63,10 @@ pub fn withdraw(edit signups: List<Signup>, limits: Limits, at: Size) {
   claim if has_no_repeats(old signups) { keeps_turns(old signups, signups) }
   claim if has_no_repeats(old signups) { sends_nobody_back(old signups, signups) }
   claim if has_no_repeats(old signups) { switches_only_flexible(old signups, signups) }
+  claim if has_no_repeats(old signups) {
+    has_no_repeats(signups) and signups.all(it => it.dancer_id != (old signups)[at].dancer_id)
+  }
+
   claim is_settled(signups, limits)
 
   // However lopsided this leaves the class, it costs nobody else their place.
@@ -109,6 +113,7 @@ pub fn change_choice(edit signups: List<Signup>, limits: Limits, at: Size, choic
   }
 
   claim if has_no_repeats(before) and choice != before[at].choice { keeps_turns(before, signups) }
+  claim if has_no_repeats(before) { switches_only_flexible(before, signups) }
   claim is_settled(signups, limits)
 
   entry = Signup { ..signups[at], choice }
@@ -121,6 +126,7 @@ pub fn change_choice(edit signups: List<Signup>, limits: Limits, at: Size, choic
 
   prove every part: Part { dancing(signups, part) == dancing(before, part) }
   prove if has_no_repeats(before) and choice != before[at].choice { keeps_turns(before, signups) }
+  prove if has_no_repeats(before) { switches_only_flexible(before, signups) }
   prove if has_no_repeats(before) {
     has_no_repeats(signups) and sends_nobody_back(before, signups)
   }
