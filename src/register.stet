@@ -9,6 +9,7 @@ import ./promises { removes_only }
 import ./roster
 import ./signup { Standing }
 import ./state { database, State, list_of }
+import ./update_rules { reach_everyone, stay_told }
 import ./updates
 
 // `number` is 1 for the earliest sign-up on the list.
@@ -67,8 +68,11 @@ pub fn remove_everywhere(edit db: State, edit tx: Tx, dancer_id: Str) {
     is_taken_off(before.row(id), db.classes.row(id), dancer_id, (old tx).now)
   }
 
+  claim reach_everyone(old db, db, tx.user_id, tx.now)
+
   ids = db.classes.keys_in(:all)
   for done, id in ids {
+    invariant reach_everyone(old db, db, tx.user_id, tx.now)
     invariant every other: Text {
       if ids[..done].has(other) {
         is_taken_off(before.row(other), db.classes.row(other), dancer_id, (old tx).now)
@@ -84,6 +88,7 @@ pub fn remove_everywhere(edit db: State, edit tx: Tx, dancer_id: Str) {
 fn remove_if_open(edit db: State, edit tx: Tx, id: Str, dancer_id: Str) {
   claim is_taken_off((old db).classes.row(id), db.classes.row(id), dancer_id, (old tx).now)
   claim db.classes.differs_only_at((old db).classes, id)
+  claim reach_everyone(old db, db, tx.user_id, tx.now) and stay_told(old db, db, tx.now)
 
   var class = db.classes.get(id) else panic("a class is never removed")
   if class.status(tx.now) is not :open { return }

@@ -170,6 +170,11 @@ pub State is saved_state.Stored {
       "whoever is affected by someone else's action gets an update that says how",
       update_rules.say_what_happened(before, after, tx),
     )
+
+    // If this isn't proved of a new mutation, have it save its class with `updates.save_and_tell`.
+    if not tx.skips_proof {
+      proved require update_rules.reach_everyone(before, after, tx.user_id, tx.now)
+    }
   }
 
   fn invariants(before: State, after: State, edit checks: saved_state.Checks) {

@@ -16,7 +16,7 @@ const all_news: List<News> = [
 pub fn say_what_happened(before: State, after: State, tx: Tx) -> Bool {
   after.classes.all_changes(before.classes, (class_id, old_class, new_class) => {
     was = old_class else return true
-    class = new_class else Class { ..was, is_canceled: true }
+    class = or_canceled(new_class, was)
     people = was.signups.map(it => copy it.dancer_id) + [was.teacher_id]
     people.all(user_id => {
       due = all_news.filter(news => user_id != tx.user_id and is_due(news, user_id, was, class))
@@ -28,6 +28,42 @@ pub fn say_what_happened(before: State, after: State, tx: Tx) -> Bool {
   })
 }
 
+// The part of that rule which is proved: each of them has an update from the moment of the change.
+// A proof doesn't know that ids sort by age, so it can't tell which ones the limit of 50 keeps.
+pub spec fn reach_everyone(before: State, after: State, actor_id: Str, now: Moment) -> Bool {
+  every class_id: Text {
+    every user_id: Text {
+      if before.classes.row(class_id) is some(was)
+          and user_id != actor_id
+          and is_affected(user_id, was, or_canceled(after.classes.row(class_id), was)) {
+        has_update_at(after, user_id, now)
+      }
+    }
+  }
+}
+
+pub spec fn is_affected(user_id: Str, was: Class, class: Class) -> Bool {
+  any news: News { is_due(news, user_id, was, class) }
+}
+
+pub spec fn has_update_at(db: State, user_id: Text, now: Moment) -> Bool {
+  any id: Text {
+    any update: Update {
+      update.at == now and identical(db.updates.row((user_id, id)), some(Private(user_id, update)))
+    }
+  }
+}
+
+// Whoever has been told of a change stays told, whatever later updates replace or push out.
+pub spec fn stay_told(before: State, after: State, now: Moment) -> Bool {
+  every user_id: Text {
+    has_update_at(after, user_id, now) or not has_update_at(before, user_id, now)
+  }
+}
+
+// A class that has been removed counts as canceled.
+fn or_canceled(saved: Class?, was: Class) -> Class { saved else Class { ..was, is_canceled: true } }
+
 fn is_due(news: News, user_id: Str, was: Class, class: Class) -> Bool {
   (had, has) = (signup_of(user_id, was), signup_of(user_id, class))
   is_expected = user_id == was.teacher_id or (had is not none and has is not none)
@@ -37,7 +73,7 @@ fn is_due(news: News, user_id: Str, was: Class, class: Class) -> Bool {
     :part_changed(part) => had?.part == part.other() and has?.part == part
     :removed => had is not none and has is none
     :moved => is_expected and is_moved and not class.is_canceled
-    :canceled => is_expected and class.is_canceled
+    :canceled => is_expected and class.is_canceled and not was.is_canceled
   }
 }
 
