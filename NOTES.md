@@ -1,16 +1,5 @@
 # Notes
 
-## Open questions
-The brief leaves these open. Each says what the app does until the owner decides otherwise.
-
-- **A withdrawal can leave a class more lopsided than its teacher can manage. Which promise gives way?** The limit does. Everyone keeps their place, the class is marked as out of balance, and it admits only dancers who narrow the gap. The same goes if the teacher lowers the limit.
-- **Is "either" a part of its own, for who gets in first?** Yes. Leads, follows and flexible dancers each have a line, so a flexible dancer can get in, to follow, while an earlier lead waits.
-- **When should a flexible dancer's part change?** Whenever that makes the class more even, and not only when the limit forces it.
-- **May a teacher take someone's place away?** Yes, one dancer at a time, since anyone can make an account. The dancer is told, and can sign up again at the back of the line.
-- **Should dancers see each other's names?** Only within a class that they've signed up for. That keeps names from someone who is browsing, but anyone can sign up, look and withdraw.
-- **Who is a teacher?** Whoever an admin makes one.
-- **Should a sign-up be refused if its button said "You'd be in", and they'd now wait?** No. It goes ahead and the page says that they're waiting, since a refusal would cost them their turn.
-
 ## Rules that always hold
 
 ### Getting in
@@ -38,15 +27,19 @@ The brief leaves these open. Each says what the app does until the owner decides
 18. Nobody's place changes by someone else's action without an update for them.
 
 ## Other rules that you'd notice
+- A withdrawal, a removal or a lower limit can leave a class over its imbalance limit. Everyone keeps their place, the class is marked as out of balance, and it admits only dancers who narrow the gap.
+- Leads, follows and flexible dancers each have a line, so a flexible dancer can get in, to follow, while an earlier lead waits.
 - When a place opens, it goes to the earliest sign-up who fits, whichever part they chose. If nobody fits alone, the earliest two who fit together get in.
-- As few flexible dancers change part as possible, and the latest to sign up changes first.
+- A flexible dancer's part changes whenever that makes the class more even, and not only when the limit forces it. As few flexible dancers change part as possible, and the latest to sign up changes first.
 - A waiting dancer who changes what they chose goes to the back of the new line.
 - A dancer who is in keeps their place when they change to either, or from either to the part that they're dancing. That's refused if an earlier sign-up for that part is waiting. For any other change they have to withdraw.
-- A button says what it would lead to as the list stood when it was drawn. A change of choice is refused if the screen was wrong about whether they're in or would be, or about their place in either line.
+- A button says what it would lead to as the list stood when it was drawn. A change of choice is refused if the screen was wrong about whether they're in or would be, or about their place in either line. A sign-up from an out-of-date button goes ahead, and may wait.
 - A class has 2 to 100 places, and up to 50 dancers can wait in each of its three lines. The button for a line that's full says so, and can't be pressed.
 - A class that allows no imbalance needs an even size, since its last place could never be filled.
 - A class can't be made smaller than the number who are in, or be moved into the past.
-- A teacher doesn't sign up for her own class.
+- A teacher is whoever an admin makes one. She doesn't sign up for her own class.
+- A teacher can take a dancer off her class, one at a time. The dancer is told, and can sign up again at the back of the line.
+- Dancers see each other's names only within a class that they've signed up for. Anyone can sign up, look and withdraw.
 - A class's time is shown in its own time zone, which is named if it isn't the reader's. A time that the clocks skip is refused, and one that they repeat means the first.
 - A dancer gets an update when someone else's action lets them in, changes their part or removes them, and when the class is moved or canceled. All but a change of part are emailed too. Their latest 50 are kept, read or not, even if one action gives them more.
 - A change of part replaces that dancer's earlier changes of part for the same class, read or not, and counts as new. It replaces no other kind of update, and stays new if the one that it replaced is then marked as read.
