@@ -1,5 +1,5 @@
 #!/usr/bin/env python3
-"""Fills the largest class and all three of its lines on the built server, and then cancels it."""
+"""Fills the largest class and all three of its lines on the built server, disables a dancer, and cancels it."""
 import json
 import os
 import re
@@ -71,6 +71,12 @@ def fill_and_cancel():
         numbers = teacher.call("class_page/show", id=class_id)["summary"]["numbers"]
         print(f"The class's page took {time.monotonic() - began:.3f} s.")
         assert (numbers["leads"]["dancers"], numbers["follows"]["dancers"], numbers["waiting"]) == expected
+
+    # The first lead's place goes to the first lead in line.
+    leaver_id = teacher.call("register/show", id=class_id)["rows"][0]["dancer_id"]
+    teacher.call("people/set_disabled", id=leaver_id, is_disabled=True)
+    assert dancers[100].call("class_page/show", id=class_id)["summary"]["mine"]["part"] == "lead"
+    del dancers[0]
 
     teacher.call("teaching/cancel", id=class_id, seen=details)
     assert all(dancer.call("updates/list")[0]["news"] == "canceled" for dancer in dancers)
