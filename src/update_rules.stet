@@ -19,8 +19,7 @@ pub fn say_what_happened(before: State, after: State, tx: Tx) -> Bool {
     class = or_canceled(new_class, was)
     people = was.signups.map(it => copy it.dancer_id) + [was.teacher_id]
     people.all(user_id => {
-      due = all_news.filter(news => user_id != tx.user_id and is_due(news, user_id, was, class))
-      due.all(news => {
+      user_id == tx.user_id or news_due(user_id, was, class).all(news => {
         update = Update { class_id, title: class.details.title, news, at: tx.now }
         was_given(before, after, user_id, update)
       })
@@ -43,7 +42,7 @@ pub spec fn reach_everyone(before: State, after: State, actor_id: Str, now: Mome
 }
 
 pub spec fn is_affected(user_id: Str, was: Class, class: Class) -> Bool {
-  any news: News { is_due(news, user_id, was, class) }
+  not news_due(user_id, was, class).is_empty()
 }
 
 pub spec fn has_update_at(db: State, user_id: Text, now: Moment) -> Bool {
@@ -64,17 +63,17 @@ pub spec fn stay_told(before: State, after: State, now: Moment) -> Bool {
 // A class that has been removed counts as canceled.
 fn or_canceled(saved: Class?, was: Class) -> Class { saved else Class { ..was, is_canceled: true } }
 
-fn is_due(news: News, user_id: Str, was: Class, class: Class) -> Bool {
+fn news_due(user_id: Str, was: Class, class: Class) -> List<News> {
   (had, has) = (signup_of(user_id, was), signup_of(user_id, class))
   is_expected = user_id == was.teacher_id or (had is not none and has is not none)
   is_moved = class.starts != was.starts or class.details.venue != was.details.venue
-  match news {
+  all_news.filter(news => match news {
     :admitted(part) => had?.is_waiting() == true and has?.part == part
     :part_changed(part) => had?.part == part.other() and has?.part == part
     :removed => had is not none and has is none
     :moved => is_expected and is_moved and not class.is_canceled
     :canceled => is_expected and class.is_canceled and not was.is_canceled
-  }
+  })
 }
 
 fn signup_of(user_id: Str, class: Class) -> Signup? {
