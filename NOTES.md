@@ -1,6 +1,12 @@
 # Notes
 
+## Open questions
+- Should a course's email mention a change of part that came with its other news? It doesn't, since a change of part isn't emailed. The update has both.
+- When a course's last week was moved to another weekday, should a repeat go back to the usual one? It doesn't: it begins seven days after the week that starts last, even a canceled one.
+- Should editing a course's time or venue spare a week that was given its own? It doesn't: an edited field changes in every open week.
+
 ## Rules that always hold
+Each week of a course is a class with its own list, so every rule about a class holds in it.
 
 ### Getting in
 1. A class never has more dancers in it than its size.
@@ -26,6 +32,12 @@
 17. Nobody becomes a teacher or an admin by accepting an invitation whose admin has since been disabled or demoted.
 18. Nobody's place changes by someone else's action without an update for them.
 
+### Courses
+19. An action on a course happens in all the open weeks that it applies to, or in none.
+20. A dancer has the same choice in every open week of a course that lists them.
+21. Missing a week, or coming back to it, changes no other week, and costs nobody else a place or a turn.
+22. A course keeps the weeks that it was posted with, and none is added.
+
 ## Other rules that you'd notice
 - A withdrawal, a removal or a lower limit can leave a class over its imbalance limit. Everyone keeps their place, the class is marked as out of balance, and it admits only dancers who narrow the gap.
 - Leads, follows and flexible dancers each have a line, so a flexible dancer can get in, to follow, while an earlier lead waits.
@@ -34,18 +46,34 @@
 - A waiting dancer who changes what they chose goes to the back of the new line.
 - A dancer who is in keeps their place when they change to either, or from either to the part that they're dancing. That's refused if an earlier sign-up for that part is waiting. For any other change they have to withdraw.
 - A button says what it would lead to as the list stood when it was drawn. A change of choice is refused if the screen was wrong about whether they're in or would be, or about their place in either line. A sign-up from an out-of-date button goes ahead, and may wait.
+- When places are free but no sign-ups would let a waiting dancer in, they're told that those places would fill before their turn.
 - A class has 2 to 100 places, and up to 50 dancers can wait in each of its three lines. The button for a line that's full says so, and can't be pressed.
 - A class that allows no imbalance needs an even size, since its last place could never be filled.
 - A class can't be made smaller than the number who are in, or be moved into the past.
 - A teacher is whoever an admin makes one. She doesn't sign up for her own class.
 - A teacher can take a dancer off her class, one at a time. The dancer is told, and can sign up again at the back of the line.
+- A class's register shows its date and totals.
 - Dancers see each other's names only within a class that they've signed up for. Anyone can sign up, look and withdraw.
 - A class's time is shown in its own time zone, which is named if it isn't the reader's. A time that the clocks skip is refused, and one that they repeat means the first.
 - A dancer gets an update when someone else's action lets them in, changes their part or removes them, and when the class is moved or canceled. All but a change of part are emailed too. Their latest 50 are kept, read or not, even if one action gives them more.
 - A change of part replaces that dancer's earlier changes of part for the same class, read or not, and counts as new. It replaces no other kind of update, and stays new if the one that it replaced is then marked as read.
 - When someone else moves or cancels a class, its teacher gets an update and an email, on the same terms as its dancers. That goes for one who has been demoted too.
+- A flexible dancer's "You're in" email says that their part may change without another email.
 - An email that can't be sent is tried for three days. It's dropped if it's no longer true, and "You're in" is dropped too once the class has started.
 - Disabling an account works as a removal does, in all of its open classes at once. The disabled dancer gets the updates, but no email. Enabling the account gives no place back. One that an earlier release disabled may still be listed.
 - Disabling or demoting a teacher leaves her own classes as they are, and only an admin can then manage them.
 - An unaccepted invitation to be a teacher or an admin belongs to the admin who last sent it or changed its role. When that admin is disabled or demoted, it ends for good, as if it had been withdrawn. Invitations to be a dancer, those that an earlier release sent, and accepted accounts stay.
 - A class stays under "Coming up" for three hours after it starts. After that, each person's latest 50 are under "Your past classes".
+
+### In a course
+- A course has 2 to 12 weeks, seven days apart, at the same time on its zone's clocks. A week is open until it starts or is canceled. Weeks are shown and numbered in order of their starts, and one can be moved past another, or to the same day.
+- If any week would refuse an action, the message begins with the date of the earliest. A refusal that's about the whole course, such as who may edit it, its zone or an odd size, has no date.
+- A dancer signs up for the course, which adds them to the end of every open week's list. A change of choice, leaving and being removed apply to every open week that lists them. None of those can be done for one week.
+- "I can't come" takes a dancer off one open week, and whoever stands in keeps the place. "I can come after all" adds them to the end of its list, with their current choice.
+- Someone whom no open week lists has left the course, and can only sign up afresh. They're warned before they miss their last week.
+- A dancer sees the names of just the weeks that list them.
+- A change of choice is refused if any week is no longer as its button showed, even because it has started. Other actions pass over a week that has closed since the screen was drawn.
+- A course's title, description, venue, time of day and limits are edited for all its open weeks, and only the edited fields change. Its form and its repeat begin from the course's usual venue and time. One week can only be given another day, time or venue, or be canceled. The zone can't be changed.
+- One action gives a person one update for a course, which counts as one of their 50, and one email at most. Each gives the dates of the weeks, and what happened in them. A week that has moved to another day is given with both dates.
+- Changes of part are replaced, and stale mail is dropped, week by week. An update that loses some weeks keeps its place, and stays read if it was. An update or an email with no week left goes.
+- The timetable shows a course once, at its next open week, and the weeks that remain are its open ones. With none open, it stays under "Coming up" until all its weeks are past, even canceled ones. It's then one of the 50 past classes of anyone whom a week lists, at the last week that wasn't canceled.
