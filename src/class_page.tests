@@ -1,12 +1,12 @@
 import test_tabs { BrowserTab, css, open_tab }
-import server/scenarios { becomes_true, wait }
+import server/scenarios { TestClient, becomes_true, wait }
 import ../share/parts { Part }
 import ./account { join_by_form, joined }
 import ./dance_class { Status }
 import ./fixtures { lindy_hop }
 import ./main { play }
 import ./places { Trade }
-import ./studio { posted }
+import ./studio { Posted, posted }
 import ./timetable { Numbers }
 
 with scenarios, test_tabs
@@ -143,6 +143,29 @@ test "waiting dancers see what would let them in, and it does" {
     expect leads[3].open_tab(class.path()).texts(css(".standing p")) == [
       "There isn't room for a new sign-up to let you in. You need a lead to give up their place.",
     ]
+  })
+}
+
+// Two leads, four follows and a flexible dancer are in, and Hana, Ines and Jo wait. Returns Ines.
+pub fn crowd_with_follows(class: Posted) -> ignorable TestClient {
+  for name in ["Al", "Bo"] { class.add(name, :lead) }
+  class.add("Cy", :either)
+  for name in ["Di", "Eve", "Flo", "Gia", "Hana"] { class.add(name, :follow) }
+  ines = class.add("Ines", :follow)
+  class.add("Jo", :follow)
+  ines
+}
+
+test "a dancer whom no sign-ups would let in is told that the free places would fill first" {
+  (size, expected) = each(
+    (10, "The 3 free places would fill before your turn. You need others to withdraw first."),
+    (8, "The free place would fill before your turn. You need others to withdraw first."),
+  )
+  play(() => {
+    class = posted(size)
+    tab = crowd_with_follows(class).open_tab(class.path())
+    expect tab.is_visible("7 of {size} places taken")
+    expect tab.texts(css(".standing p")) == [expected]
   })
 }
 

@@ -65,8 +65,7 @@ view ClassCard(summary: Summary) {
 
 // Says the one thing about a class that matters most to this user.
 view Badge(summary: Summary) {
-  live free =
-    summary.details.limits.size - summary.numbers.leads.dancers - summary.numbers.follows.dancers
+  live free = wording.free_places(summary)
 
   if summary.status is :canceled {
     <span class="badge danger">"Canceled"</span>

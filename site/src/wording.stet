@@ -3,7 +3,7 @@ import locale
 import ../../share/parts { Choice }
 import ../../src/class_page { Entry }
 import ../../src/forecast { Outcome, Outlook }
-import ../../src/timetable { Numbers }
+import ../../src/timetable { Numbers, Summary }
 
 pub fn counted(count: Int, noun: Str) -> Text { count.with_noun(noun, "{noun}s") }
 
@@ -19,6 +19,19 @@ pub fn in_line(place_in_line: Int?, choice: Choice) -> Text {
 pub fn tally(numbers: Numbers) -> Text {
   sides = "{counted(numbers.leads.dancers, "lead")}, {counted(numbers.follows.dancers, "follow")}"
   if numbers.waiting == 0 { sides } else { "{sides}, {numbers.waiting} waiting" }
+}
+
+pub fn free_places(summary: Summary) -> Int {
+  summary.details.limits.size - summary.numbers.leads.dancers - summary.numbers.follows.dancers
+}
+
+// Why no sign-ups would let a waiting dancer in.
+pub fn no_way_in(free: Int) -> Text {
+  match free {
+    0 => "There isn't room for a new sign-up to let you in."
+    1 => "The free place would fill before your turn."
+    else => "The {free} free places would fill before your turn."
+  }
 }
 
 // What a waiting dancer is waiting for, as in "a follow or a flexible dancer to sign up".

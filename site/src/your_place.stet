@@ -14,7 +14,7 @@ pub view YourPlace(page: ClassPage) {
   <section class="card stack" class.admitted={@own?.standing.part is not none} id="your-place">
     if @own is some(entry) {
       <header class="row">
-        <Standing entry={entry}/>
+        <Standing entry={entry} summary={page.summary}/>
         <WithdrawButton id={page.summary.id} entry={entry}/>
       </header>
       if not page.offers.is_empty() {
@@ -29,7 +29,7 @@ pub view YourPlace(page: ClassPage) {
   </section>
 }
 
-view Standing(entry: Entry) {
+view Standing(entry: Entry, summary: Summary) {
   <div class="standing" role="status">
     if entry.standing.part is some(part) {
       <h2>"You're in, {part.verb()}"</h2>
@@ -40,7 +40,7 @@ view Standing(entry: Entry) {
     } else if entry.outlook is some(outlook) {
       <h2>"You're the {wording.in_line(entry.place_in_line, entry.standing.choice)}"</h2>
       <p>
-        if outlook is not :sign_ups(..) { "There isn't room for a new sign-up to let you in. " }
+        if outlook is not :sign_ups(..) { "{wording.no_way_in(wording.free_places(summary))} " }
         "You need " <strong>{wording.awaited(outlook)}</strong> "."
       </p>
       <small class="muted">"We'll email you if you get in."</small>
