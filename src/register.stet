@@ -4,11 +4,12 @@ import fields
 import server/backend { Now, Tx, User }
 import ./access
 import ./account
-import ./dance_class { Class }
+import ./dance_class { Class, Details }
 import ./promises { removes_only }
 import ./roster
 import ./signup { Standing }
 import ./state { database, State, list_of }
+import ./timetable { Numbers }
 import ./update_rules { reach_everyone, stay_told }
 import ./updates
 
@@ -17,7 +18,13 @@ pub data Row { key dancer_id: Text, number: Int, name: Text, email: Text, standi
 
 pub Row is fields.Fields
 
-pub data Register { title: Text, is_open: Bool, rows: List<Row> }
+pub data Register {
+  details: Details,
+  starts: Moment,
+  is_open: Bool,
+  numbers: Numbers,
+  rows: List<Row>,
+}
 
 export query show(user: User, now: Now, id: Text) -> Register {
   db = database.state()
@@ -34,7 +41,13 @@ export query show(user: User, now: Now, id: Text) -> Register {
     })
   }
 
-  Register { title: class.details.title, is_open: class.status(now) is :open, rows }
+  Register {
+    details: class.details,
+    starts: class.starts,
+    is_open: class.status(now) is :open,
+    numbers: timetable.numbers_of(class.signups),
+    rows,
+  }
 }
 
 // `seen_is_in` keeps a teacher who is clearing the waiting list from taking away a place.

@@ -1,5 +1,6 @@
 import test_tabs { css }
 import server/scenarios { wait }
+import ./class_page { crowd_with_follows }
 import ./main { play }
 import ./studio { posted, teacher }
 
@@ -20,6 +21,16 @@ test "the teacher sees everyone, and a place that she frees goes to the next in 
     tab.click("Yes, remove")
     expect tab.texts(css("tbody tr > :first-child")) == ["Cy", "Bo", "Di"]
     expect tab.texts(css("tbody .badge")) == ["In, leading", "Waiting", "In, following"]
+  })
+}
+
+test "the register gives the class's date and totals" with test_tabs {
+  play(() => {
+    class = posted(size: 10)
+    crowd_with_follows(class)
+    tab = class.tess.open_tab("{class.path()}/register")
+    expect tab.texts(css("hgroup p")) == ["Lindy Hop", "Mar 5, 2027 at 7:30 PM"]
+    expect tab.texts(css("#totals")) == ["3 leads, 4 follows, 3 waiting"]
   })
 }
 

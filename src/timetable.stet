@@ -50,14 +50,18 @@ pub fn summarize(db: State, user: User, now: Moment, id: Str, class: Class) -> S
     schedule: class.schedule(),
     teacher: account.name_of(db, class.teacher_id),
     status: class.status(now),
-    numbers: Numbers {
-      leads: side(class.signups, :lead),
-      follows: side(class.signups, :follow),
-      waiting: signup.waiting(class.signups).total(),
-    },
+    numbers: numbers_of(class.signups),
     room_for: forecast.room_for(class.signups, class.details.limits),
     mine: class.signups.first_where(it => it.dancer_id == user.id)?.standing(),
     is_teaching: access.teaches(user, class),
+  }
+}
+
+pub fn numbers_of(signups: [Signup]) -> Numbers {
+  Numbers {
+    leads: side(signups, :lead),
+    follows: side(signups, :follow),
+    waiting: signup.waiting(signups).total(),
   }
 }
 

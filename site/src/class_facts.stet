@@ -2,6 +2,7 @@
 import icons { Icon }
 import locale
 import time
+import ../../src/dance_class { Details }
 import ../../src/timetable { Summary }
 
 pub view DayTile(day: time.Date) {
@@ -13,19 +14,21 @@ pub view DayTile(day: time.Date) {
 }
 
 pub view ClassFacts(summary: Summary) {
-  live details = summary.details
-  live is_elsewhere = locale.utc_offset(summary.schedule.starts, @details.zone)
-    != locale.utc_offset(summary.schedule.starts)
-
   <ul class="facts">
     <li>
       <Icon name={icons.clock}/>
-      <span>
-        "{locale.date(@details.day)} at {locale.time(@details.time)}"
-        if @is_elsewhere { " ({@details.zone} time)" }
-      </span>
+      <ClassTime details={summary.details} starts={summary.schedule.starts}/>
     </li>
-    <li><Icon name={icons.map_pin}/>{@details.venue}</li>
+    <li><Icon name={icons.map_pin}/>{summary.details.venue}</li>
     <li><Icon name={icons.graduation_cap}/>"With {summary.teacher}"</li>
   </ul>
+}
+
+pub view ClassTime(details: Details, starts: Moment) {
+  live is_elsewhere = locale.utc_offset(starts, details.zone) != locale.utc_offset(starts)
+
+  <span>
+    "{locale.date(details.day)} at {locale.time(details.time)}"
+    if @is_elsewhere { " ({details.zone} time)" }
+  </span>
 }

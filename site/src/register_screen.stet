@@ -3,7 +3,9 @@ import calls
 import extra/data_table { DataTable }
 import widgets/dialog
 import ../../src/register { Row }
+import ./class_facts { ClassTime }
 import ./layout { Shell }
+import ./wording
 
 view RegisterScreen(id: Text) at "/classes/{id}/register" in Shell {
   live shown = await Server.register.show(id)
@@ -19,9 +21,14 @@ view RegisterScreen(id: Text) at "/classes/{id}/register" in Shell {
 
   <title>"Class register"</title>
   <header>
-    <hgroup><h1>"Class register"</h1><p>{@shown.title}</p></hgroup>
+    <hgroup>
+      <h1>"Class register"</h1>
+      <p>{@shown.details.title}</p>
+      <p><ClassTime details={@shown.details} starts={@shown.starts}/></p>
+    </hgroup>
     <a class="button" href="/classes/{id}">"Back to the class"</a>
   </header>
+  <p id="totals"><strong>{wording.tally(@shown.numbers)}</strong></p>
   <DataTable table={@table} label="Dancers" empty="Nobody has signed up yet.">
     view cell(row, field) {
       match field {
