@@ -48,11 +48,13 @@ fn send(mailer: Mailer, site_url: Href, letter: Letter) {
 
   address =
     smtp.Address.parse_international(member.name) else fail jobs.give_up(error.other("bad address"))
+  note = if may_change_part(letter.user_id, news, class) { flexible_note } else { "" }
+  link: Href = "{site_url}/classes/{letter.class_id}"
   message = smtp.Mail {
     sender: smtp.Mailbox { name: "Leads and Follows", address: mailer.sender },
     to: [smtp.Mailbox { name: "", address }],
     subject: news.sentence(class.details.title),
-    text: describe(class.details, "{site_url}/classes/{letter.class_id}"),
+    text: "{describe(class.details)}\n{note}{link}\n",
   }
 
   with mail.Transport = mailer.relay { jobs.require_sent(mail.try_send("", message)) }
@@ -73,7 +75,13 @@ fn as_of_now(letter: Letter, class: Class, now: Moment) -> News? {
   }
 }
 
-fn describe(details: Details, link: Href) -> Text {
+const flexible_note = "You chose either, so your part may change without another email.\n\n"
+
+fn may_change_part(user_id: Str, news: News, class: Class) -> Bool {
+  news is :admitted(_) and class.signups.any(it => it.dancer_id == user_id and it.choice is :either)
+}
+
+fn describe(details: Details) -> Text {
   when = zone.format("%A, %B %-d at %-I:%M %p", details.day.at(details.time))
-  "{details.title}\n{when} ({details.zone} time)\n{details.venue}\n\n{link}\n"
+  "{details.title}\n{when} ({details.zone} time)\n{details.venue}\n"
 }

@@ -1,4 +1,5 @@
 import server/scenarios { Checkpoint, checkpoint, kill, last_as_reply, set_peer, start, wait }
+import ../share/parts { Choice }
 import ./account { address_of, signed_in }
 import ./fixtures { lindy_hop, march, sample_class, signups_from }
 import ./main { play }
@@ -25,6 +26,8 @@ test "a dancer is emailed when they get in or the class is off, but not for a ch
       "Friday, March 5 at 7:30 PM (UTC time)",
       "Corn Hall",
       "",
+      "You chose either, so your part may change without another email.",
+      "",
       "https://app.example{class.path()}",
     ]
 
@@ -33,6 +36,22 @@ test "a dancer is emailed when they get in or the class is off, but not for a ch
     start([])
     wait(1m)
     expect mail_count(since, "Ann") == 2
+  })
+}
+
+test "only a flexible dancer is told that their part may change, and only on getting in"
+    with scenarios {
+  choice = each(Choice.lead, :either)
+  play(() => {
+    class = posted(max_imbalance: 0)
+    class.add("Ann", choice)
+    since = checkpoint()
+    class.add("Bo", :follow)
+    wait(1m)
+    class.tess.send(class.canceling())
+    wait(1m)
+    expect since.outgoing_calls("MAIL ann@example.com").map(it => it.contains("may change"))
+      == [choice == :either, false]
   })
 }
 
