@@ -5,6 +5,7 @@ import server/backend { User }
 import server/members { Member }
 import server/private_rows { Private }
 import ./account
+import ./course { Course }
 import ./dance_class { Class }
 import ./roles { Role }
 import ./roster
@@ -60,6 +61,11 @@ fn check_open(class: Class, now: Moment) {
     :started => fail calls.invalid("This class has already started.")
     :canceled => fail calls.invalid("This class has been canceled.")
   }
+}
+
+// Everyone who is signed in may see every course.
+pub fn course_to_see(db: State, _user: User, id: Str) -> Course {
+  db.courses.get(id) else fail calls.not_found("There's no such course.")
 }
 
 // The names on a class's list, in its order. They say where someone will be on a given evening, so

@@ -27,14 +27,19 @@ pub data Details {
   limits: Limits,
 }
 
-// `starts` is the moment that the details' day, time and zone come to.
+// `starts` is the moment that the details' day, time and zone come to. A week of a course is a
+// class too, and has that course's id.
 pub data Class {
   teacher_id: Text,
   details: Details,
   starts: Moment,
   is_canceled: Bool = false,
   signups: List<Signup> = [],
+  course_id: Text? = none,
 }
+
+// A class, with the id that it's saved under.
+pub data ClassRow { id: Text, class: Class }
 
 pub type Status = open | started | canceled
 

@@ -6,6 +6,8 @@ import server/saved_state
 import server/store
 import ../share/news { News }
 import ./class_rules
+import ./course { Course }
+import ./course_rules
 import ./dance_class { Class }
 import ./roles { Role }
 import ./signup { Signup }
@@ -16,10 +18,15 @@ pub type UserName = Text
   where not it.is_blank() and it.char_count() <= 100, "Enter a name of up to 100 characters."
 
 // `person` has the teacher and each dancer who is listed, with the time that the class starts.
-pub data ClassIndexes { starts: store.Index<Moment>, person: store.Index<(Text, Moment)> }
+pub data ClassIndexes {
+  starts: store.Index<Moment>,
+  person: store.Index<(Text, Moment)>,
+  course: store.Index<Text>,
+}
 
 pub ClassIndexes is store.Indexes<Text, Class> {
   fn add_keys(edit self, _id: Text, class: Class) {
+    if class.course_id is some(course_id) { @course.add(course_id) }
     @starts.add(class.starts)
     @person.add((class.teacher_id, class.starts))
     for entry in class.signups { @person.add((entry.dancer_id, class.starts)) }
@@ -47,6 +54,7 @@ pub type State {
   // The id of the admin who last gave each teacher or admin their role, by user id.
   pub appointed_by: store.Table<Text, Text> = store.Table(),
   pub classes: store.Table<Text, Class, store.InMemory, ClassIndexes> = store.Table(),
+  pub courses: store.Table<Text, Course> = store.Table(),
 
   // The key is the user's id and then the update's, which sorts after earlier ones.
   pub updates: store.Table<(Text, Text), Private<Update>, store.InMemory, UpdateIndexes> =
@@ -84,7 +92,7 @@ pub State is saved_state.Stored {
   // nothing is saved. state.tests breaks each of them on purpose.
   fn rules(before: State, after: State, edit tx: saved_state.Tx) {
     // A new table won't compile until it's listed here. Give it a rule, or write `name: _`.
-    State { names, appointed_by, classes: _, updates: _, last_read } = after
+    State { names, appointed_by, classes: _, courses: _, updates: _, last_read } = after
 
     only_own_name = names.all_changes(before.names, (member_id, _, _) => member_id == tx.user_id)
     tx.guard_rule(
@@ -165,6 +173,18 @@ pub State is saved_state.Stored {
       class_rules.refill_within_limits(before, after),
     )
     proved require kept_refills
+
+    kept_courses = tx.keeps_rule(
+      "only a teacher posts a course, and only she or an admin edits it",
+      course_rules.managed_by_teachers(before, after, tx),
+    )
+    proved require kept_courses
+
+    kept_weeks = tx.keeps_rule(
+      "a course keeps the weeks that it was posted with",
+      course_rules.keep_their_weeks(before, after),
+    )
+    proved require kept_weeks
 
     tx.guard_rule(
       "whoever is affected by someone else's action gets an update that says how",

@@ -1,5 +1,6 @@
 // These tests break each rule on purpose. The mutations never do, so nothing else would notice if a
 // rule were weakened or removed.
+import ./course
 import ./fixtures { lindy_hop, sample_class, signups_from }
 import ./limits { Limits }
 import ./updates
@@ -28,6 +29,10 @@ fn broken_by_change(
 ) -> Text {
   var before = State {}
   before.classes.insert("1", class)
+  broken_from(before, user_id, change)
+}
+
+fn broken_from(before: State, user_id: Str, change: fn(edit State, edit saved_state.Tx)) -> Text {
   var after = copy before
   var tx = saved_state.fake_tx(user_id, Moment.epoch(), role_of(user_id).rank())
   change(edit after, edit tx)
@@ -107,6 +112,32 @@ test "nothing changes once a class has started or been canceled" {
     Class { ..sample_class(), starts: Moment.epoch() },
   )
   expect broken_in(closed, "tess", db => db.classes.put("1", sample_class())).contains("started")
+}
+
+test "only a teacher posts a course, and only she or an admin edits it" {
+  tesss = Course { teacher_id: "tess", usual: course.terms_of(lindy_hop()) }
+  expect broken_by("tess", "", db => db.courses.put("c", tesss)) == ""
+  expect broken_by(each("uma", "ann"), "", db => db.courses.put("c", tesss)).contains("a course")
+
+  var before = State {}
+  before.courses.insert("c", tesss)
+  edited = Course { ..tesss, usual: course.terms_of(lindy_hop(size: 8)) }
+  for user_id in ["tess", "admin", "uma", "ann"] {
+    broken = broken_from(before, user_id, (db, _) => db.courses.put("c", edited))
+    expect broken.contains("a course") == (user_id is "uma" | "ann")
+  }
+}
+
+test "a course keeps the weeks that it was posted with" {
+  tesss = Course { teacher_id: "tess", usual: course.terms_of(lindy_hop()) }
+  week = Class { ..sample_class(), course_id: "c" }
+  var before = State {}
+  expect broken_from(before, "tess", (db, _) => db.classes.put("1", week)).contains("the weeks")
+  before.courses.insert("c", tesss)
+  before.classes.insert("1", week)
+  before.classes.insert("2", sample_class())
+  (id, class) = each(("1", sample_class()), ("2", copy week), ("3", copy week))
+  expect broken_from(before, "tess", (db, _) => db.classes.put(id, class)).contains("the weeks")
 }
 
 test "no dancer can cost another their place" {

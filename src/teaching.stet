@@ -72,15 +72,19 @@ export query find_zones(_: Staff, words: Text) -> List<Text> {
   found
 }
 
-fn check_limits(limits: Limits) {
+pub fn check_limits(limits: Limits) {
   if limits.max_imbalance == 0 and limits.size % 2 == 1 {
     fail calls.invalid("With no imbalance allowed, the number of places has to be even.")
   }
 }
 
-fn future_start(details: Details, now: Moment) -> Moment {
-  clocks = tzdata.load(details.zone)
+pub fn clocks_of(details: Details) -> zone.Zone {
+  tzdata.load(details.zone)
     else fail calls.invalid("Choose a time zone from the list.", field: "zone")
+}
+
+pub fn future_start(details: Details, now: Moment) -> Moment {
+  clocks = clocks_of(details)
   starts = match clocks.to_moment(zone.LocalTime { date: details.day, time: details.time }) {
     :unique(moment) | :ambiguous(moment, _) => moment
     :skipped(..) => fail calls.invalid("The clocks skip that time on that day.", field: "time")

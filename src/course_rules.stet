@@ -1,0 +1,27 @@
+// The rules about saved courses, which `State.rules` applies to every change. Each week also keeps
+// the rules in class_rules.stet.
+import server/saved_state { Tx }
+import ./class_rules { is_in_charge }
+import ./roles { Role }
+import ./state { State }
+
+pub fn managed_by_teachers(before: State, after: State, tx: Tx) -> Bool {
+  after.courses.all_old_rows(before.courses, was => is_in_charge(tx, was.teacher_id))
+    and after.courses.all_new_values(
+      before.courses,
+      course => course.teacher_id,
+      id => id == tx.user_id and tx.role >= Role.teacher.rank(),
+    )
+}
+
+// A class never joins a course or leaves one, and a week is only added along with its course.
+pub fn keep_their_weeks(before: State, after: State) -> Bool {
+  after.classes.all_changes(
+    before.classes,
+    (_, old_class, new_class) => match (old_class, new_class?.course_id) {
+      (some(was), course_id) => course_id == was.course_id
+      (none, some(course_id)) => after.courses.has(course_id) and not before.courses.has(course_id)
+      (none, none) => true
+    },
+  )
+}

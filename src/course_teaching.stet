@@ -1,0 +1,41 @@
+// What a teacher does with a whole course. She moves or cancels one week as she does a class.
+import calls
+import server/backend { Staff, Tx, User }
+import ./access
+import ./course { Course, WeekCount }
+import ./dance_class { Class, Details }
+import ./state { State }
+import ./teaching
+import ./weeks
+
+pub data Plan { first_week: Details, week_count: WeekCount }
+
+// Returns the new course's id.
+export mutation post(_: Staff, edit db: State, edit tx: Tx, plan: Plan) -> Text {
+  first = plan.first_week
+  teaching.check_limits(first.limits)
+  _ = teaching.clocks_of(first)
+  id = tx.new_id()
+  db.courses.insert(id, Course { teacher_id: tx.user_id, usual: course.terms_of(first) })
+  for week in 0..plan.week_count {
+    day = first.day.plus_days(7 * week)
+      else fail calls.invalid("The course would end after the year 9999.", field: "day")
+    details = Details { ..first, day }
+    starts = teaching.future_start(details, tx.now) catch e { fail weeks.dated(e, day) }
+    db.classes.insert(tx.new_id(), Class { teacher_id: tx.user_id, details, starts, course_id: id })
+  }
+
+  id
+}
+
+// What the form for a new course begins from: nothing, or the one to repeat, a week after its last.
+export query to_post(staff: Staff, db: State, repeated_id: Text?) -> Plan? {
+  id = try repeated_id
+  usual = access.course_to_see(db, User.of_staff(staff), id).usual
+  earlier = weeks.of(db, id)
+  last = earlier[earlier.size - 1].class.details
+  Plan {
+    first_week: Details { ..usual.over(last), day: last.day.plus_days(7) else last.day },
+    week_count: earlier.size,
+  }
+}
