@@ -20,6 +20,10 @@ pub fn may_manage(user: User, class: Class) -> Bool {
   is_admin(user) or (may_teach(user) and teaches(user, class))
 }
 
+pub fn may_manage_course(user: User, course: Course) -> Bool {
+  is_admin(user) or (may_teach(user) and course.teacher_id == user.id)
+}
+
 // All that a teacher can do to an account is to withdraw a dancer's invitation.
 pub fn may_change_account(user: User, member: Member) -> Bool {
   if is_admin(user) { member.id != user.id } else { member.invited and member.role < user.role }

@@ -25,6 +25,7 @@ const shared_routes: List<Exception> = [
   // Every dancer may see every class and sign up for it, which can move others on its list.
   :shared_reply("/_calls/timetable/upcoming"),
   :shared("/_calls/class_page/show"),
+  :shared("/_calls/course_page/show"),
   :shared("/_calls/places/*"),
 ]
 

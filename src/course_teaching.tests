@@ -1,6 +1,7 @@
 import time
 import server/scenarios
 import ./account { joined }
+import ./course_page
 import ./fixtures { lindy_hop, march }
 import ./main { play }
 import ./studio { teacher }
@@ -21,7 +22,7 @@ test "a course's weeks keep their time when the clocks change, and a repeat foll
   play(() => {
     tess = teacher()
     id = tess.send(Server.course_teaching.post(Plan { first_week: in_london(16), week_count: 3 }))
-    expect tess.send(Server.timetable.upcoming()).map(it => "{it.schedule.starts}")
+    expect tess.send(Server.course_page.show(id)).weeks.map(it => "{it.summary.schedule.starts}")
       == ["2027-03-16T19:30:00.000Z", "2027-03-23T19:30:00.000Z", "2027-03-30T18:30:00.000Z"]
 
     april_6 = time.Date { year: 2027, month: 4, day: 6 }

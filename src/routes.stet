@@ -4,6 +4,7 @@ import server/http
 import ./account
 import ./account_mail
 import ./class_page
+import ./course_page
 import ./course_teaching
 import ./people
 import ./places
@@ -26,6 +27,7 @@ pub fn config() -> http.Config {
 pub fn add(edit router: backend.Router) {
   account.add_routes(edit router)
   class_page.add_routes(edit router)
+  course_page.add_routes(edit router)
   course_teaching.add_routes(edit router)
   people.add_routes(edit router)
   places.add_routes(edit router)

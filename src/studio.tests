@@ -27,8 +27,15 @@ pub fn posted_by(tess: TestClient, details: Details = lindy_hop()) -> Posted {
   Posted { tess, id: tess.send(Server.teaching.post(details)) }
 }
 
+// The timetable only has one week of a course, so the rest are read from their own pages.
 pub fn Posted.seen_by(self, person: TestClient) -> Summary {
-  person.send(Server.timetable.upcoming()).first_where(it => it.id == @id) else panic("not listed")
+  if person.send(Server.timetable.upcoming()).first_where(it => it.id == @id) is some(listed) {
+    return listed
+  }
+
+  week = @page_for(person).summary
+  if week.course is none { panic("not listed") }
+  week
 }
 
 pub fn Posted.page_for(self, person: TestClient) -> ClassPage {

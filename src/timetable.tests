@@ -1,9 +1,10 @@
 import test_tabs { css, open_tab }
-import server/scenarios { anonymous, wait }
+import server/scenarios { TestClient, anonymous, wait }
 import ./account { join_by_form, joined }
+import ./course_studio { course_by, posted_course }
 import ./fixtures { lindy_hop, march }
 import ./main { play }
-import ./studio { posted }
+import ./studio { posted, posted_by }
 import ./teaching
 
 with scenarios
@@ -79,5 +80,49 @@ test "classes are listed soonest first, and then move to the past of those who w
     expect tab.texts(css("article h2")) == ["Lindy Hop"]
     expect class.tess.send(Server.timetable.past()).map(it => it.details.title)
       == ["Lindy Hop", "Tango"]
+  })
+}
+
+// The title and the day of each card under "Coming up", and then under "Your past classes".
+fn cards(person: TestClient) -> List<Text> {
+  [Server.timetable.upcoming(), Server.timetable.past()].map(
+    call => person.send(call).map(it => "{it.details.title} {it.details.day.day}").join(", ")
+  )
+}
+
+test "a course is shown once, at its next week, and is past once all its weeks are" with test_tabs {
+  play(() => {
+    course = posted_course(week_count: 4)
+    tess = copy course.tess
+    _ = posted_by(tess, Details { ..lindy_hop(), title: "Tango", day: march(9) })
+    expect cards(tess) == ["Lindy Hop 5, Tango 9", ""]
+    for number in [2, 4] { tess.send(course.week(number).canceling()) }
+
+    wait(march(5).at(lindy_hop().time) - Clock.now())
+    expect cards(tess) == ["Tango 9, Lindy Hop 19", ""]
+    tab = tess.open_tab("/")
+    expect tab.texts(css("article:last-of-type .facts li"))
+      == ["Mar 19, 2027 at 7:30 PM", "Corn Hall", "With Tess", "Course with 1 of 4 weeks left"]
+    tab.close()
+
+    wait(336h + 1h)
+    expect cards(tess) == ["Lindy Hop 19", "Tango 9"]
+    wait(24h)
+    expect cards(tess) == ["Lindy Hop 26", "Tango 9"]
+    wait(168h)
+    expect cards(tess) == ["", "Lindy Hop 19, Tango 9"]
+  })
+}
+
+test "a course counts as one of the 50 past classes" {
+  play(() => {
+    tess = posted_course().tess
+    for number in 1..=50 {
+      _ = course_by(tess, Details { ..lindy_hop(), title: "{number}" }, 2)
+    }
+
+    wait(500h)
+    past = tess.send(Server.timetable.past()).map(it => copy it.details.title)
+    expect past == ["Lindy Hop"] + List.filled_by(49, i => "{50 - i}")
   })
 }

@@ -10,4 +10,4 @@
   display: flex; flex-wrap: wrap; gap: 0.15rem 1rem; margin: 0; padding: 0;
   list-style: none; color: var(--muted-foreground);
 }
-.facts li { display: flex; align-items: center; gap: 0.35rem; margin: 0; overflow-wrap: anywhere }
+.facts > :global(li) { display: flex; align-items: center; gap: 0.35rem; margin: 0; overflow-wrap: anywhere }

@@ -13,7 +13,7 @@ pub view DayTile(day: time.Date) {
   </div>
 }
 
-pub view ClassFacts(summary: Summary) {
+pub view ClassFacts(summary: Summary, children: view()) {
   <ul class="facts">
     <li>
       <Icon name={icons.clock}/>
@@ -21,6 +21,7 @@ pub view ClassFacts(summary: Summary) {
     </li>
     <li><Icon name={icons.map_pin}/>{summary.details.venue}</li>
     <li><Icon name={icons.graduation_cap}/>"With {summary.teacher}"</li>
+    children()
   </ul>
 }
 

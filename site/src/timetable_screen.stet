@@ -2,6 +2,7 @@
 import icons { Icon }
 import widgets/tabs
 import ../../src/account
+import ../../src/signup { Standing }
 import ../../src/timetable { Summary }
 import ./class_facts { ClassFacts, DayTile }
 import ./dots { ClassDots, Legend }
@@ -20,7 +21,7 @@ view TimetableScreen(edit show: Listing = :upcoming) at "/" in Shell {
   live past = await Server.timetable.past()
   live listed = match @show {
     :upcoming => @upcoming
-    :yours => @upcoming.filter(it => it.is_teaching or it.mine is not none)
+    :yours => @upcoming.filter(it => it.is_teaching or not own_places(it).is_empty())
     :past => @past
   }
 
@@ -46,15 +47,30 @@ view TimetableScreen(edit show: Listing = :upcoming) at "/" in Shell {
   </tabs.Panel>
 }
 
+// The user's sign-ups in a course's open weeks, or else in the one class that's shown.
+fn own_places(summary: Summary) -> List<Standing> {
+  open_weeks = summary.course?.open_weeks else []
+  (if open_weeks.is_empty() { [summary.mine] } else { open_weeks }).filter_map(it => it)
+}
+
 view ClassCard(summary: Summary) {
+  live link: Href = match summary.course {
+    some(course) => "/courses/{course.id}"
+    none => "/classes/{summary.id}"
+  }
+
   <article class="card class-card">
     <DayTile day={summary.details.day}/>
     <div class="words">
       <div class="row">
-        <h2><a href="/classes/{summary.id}">{summary.details.title}</a></h2>
+        <h2><a href={@link}>{summary.details.title}</a></h2>
         <Badge summary={summary}/>
       </div>
-      <ClassFacts summary={summary}/>
+      <ClassFacts summary={summary}>
+        if summary.course is some(course) {
+          <li><Icon name={icons.calendar_range}/>{wording.weeks_left(course)}</li>
+        }
+      </ClassFacts>
     </div>
     <div class="balance">
       <ClassDots numbers={summary.numbers} size={summary.details.limits.size}/>
@@ -66,11 +82,16 @@ view ClassCard(summary: Summary) {
 // Says the one thing about a class that matters most to this user.
 view Badge(summary: Summary) {
   live free = wording.free_places(summary)
+  live places = own_places(summary)
 
   if summary.status is :canceled {
     <span class="badge danger">"Canceled"</span>
   } else if summary.status is :started {
     <span class="badge">"Closed"</span>
+  } else if summary.course is some(course) and not @places.is_empty() {
+    <span class="badge {if @places.all(it => it.part is not none) { "success" } else { "warning" }}">
+      {wording.standing_in(course)}
+    </span>
   } else if summary.mine?.part is some(part) {
     <span class="badge success">"You're in, {part.verb()}"</span>
   } else if summary.mine is not none {

@@ -3,7 +3,8 @@ import locale
 import ../../share/parts { Choice }
 import ../../src/class_page { Entry }
 import ../../src/forecast { Outcome, Outlook }
-import ../../src/timetable { Numbers, Summary }
+import ../../src/signup { Standing }
+import ../../src/timetable { Numbers, Progress, Summary }
 
 pub fn counted(count: Int, noun: Str) -> Text { count.with_noun(noun, "{noun}s") }
 
@@ -19,6 +20,28 @@ pub fn in_line(place_in_line: Int?, choice: Choice) -> Text {
 pub fn tally(numbers: Numbers) -> Text {
   sides = "{counted(numbers.leads.dancers, "lead")}, {counted(numbers.follows.dancers, "follow")}"
   if numbers.waiting == 0 { sides } else { "{sides}, {numbers.waiting} waiting" }
+}
+
+pub fn weeks_left(course: Progress) -> Text {
+  left = course.open_weeks.size
+  if left == 0 { return "Course of {course.week_count} weeks, none left" }
+  "Course with {left} of {course.week_count} weeks left"
+}
+
+// As in "You're in for 2 weeks, waiting for 1 and missing 1".
+pub fn standing_in(course: Progress) -> Text {
+  counts = [
+    ("in for", course.open_weeks.count(it => it?.part is not none)),
+    ("waiting for", course.open_weeks.count(it => it is some(Standing { part: none, .. }))),
+    ("missing", course.open_weeks.count(it => it is none)),
+  ]
+  var phrases = List<Text>()
+  for (words, count) in counts {
+    if count == 0 { continue }
+    phrases.push("{words} {if phrases.is_empty() { counted(count, "week") } else { "{count}" }}")
+  }
+
+  "You're {locale.list(phrases)}"
 }
 
 pub fn free_places(summary: Summary) -> Int {
