@@ -6,10 +6,11 @@ import server/members { Member }
 import server/private_rows { Private }
 import ./account
 import ./course { Course }
-import ./dance_class { Class }
+import ./dance_class { Class, ClassRow }
 import ./roles { Role }
 import ./roster
 import ./state { State }
+import ./weeks
 
 pub fn may_teach(user: User) -> Bool { user.role >= Role.teacher.rank() }
 pub fn is_admin(user: User) -> Bool { user.role >= Role.admin.rank() }
@@ -70,6 +71,30 @@ fn check_open(class: Class, now: Moment) {
 // Everyone who is signed in may see every course.
 pub fn course_to_see(db: State, _user: User, id: Str) -> Course {
   db.courses.get(id) else fail calls.not_found("There's no such course.")
+}
+
+// A course whose register the user may read, even once it's over.
+pub fn course_to_review(db: State, user: User, id: Str) -> Course {
+  course = course_to_see(db, user, id)
+  if not may_manage_course(user, course) {
+    fail calls.forbidden("That's only for this course's teacher.")
+  }
+
+  course
+}
+
+// The open weeks of a course that the user may edit, cancel or remove a dancer from.
+pub fn weeks_to_manage(db: State, user: User, course_id: Str, now: Moment) -> List<ClassRow> {
+  _ = course_to_review(db, user, course_id)
+  open = open_weeks(db, course_id, now)
+  if not open.all(week => may_manage(user, week.class)) { panic("a course has one teacher") }
+  open
+}
+
+fn open_weeks(db: State, course_id: Str, now: Moment) -> List<ClassRow> {
+  open = weeks.open(db, course_id, now)
+  if open.is_empty() { fail calls.invalid("This course has no open weeks left.") }
+  open
 }
 
 // The names on a class's list, in its order. They say where someone will be on a given evening, so

@@ -1,10 +1,13 @@
 // A course for a scene to play in, and the calls that people make about it.
+import calls { ExportCall, Seen }
 import server/scenarios { TestClient }
+import ../share/news
 import ./course_page { CoursePage }
 import ./course_teaching { Plan }
 import ./dance_class { Details }
 import ./fixtures { lindy_hop }
 import ./studio { Posted, teacher }
+import ./updates
 
 // A course that Tess has posted. `week_ids` are in the order that they were posted.
 pub data PostedCourse { tess: TestClient, id: Text, week_ids: List<Text> }
@@ -30,3 +33,16 @@ pub fn PostedCourse.page_for(self, person: TestClient) -> CoursePage {
 }
 
 pub fn PostedCourse.path(self) -> Text { "/courses/{@id}" }
+
+pub fn PostedCourse.canceling(self) -> ExportCall<()> {
+  shown = Map.of(@page_for(@tess).weeks, it => (copy it.summary.id, copy it.summary.details))
+  Server.course_teaching.cancel(@id, Seen.of(shown))
+}
+
+// What each of a person's updates says, newest first.
+pub fn told(person: TestClient) -> List<Text> {
+  person.send(Server.updates.list()).map(update => match update.course {
+    some(course) => news.sentences(update.title, course.weeks).join(". ")
+    none => update.news.sentence(update.title)
+  })
+}

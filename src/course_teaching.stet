@@ -1,11 +1,12 @@
 // What a teacher does with a whole course. She moves or cancels one week as she does a class.
-import calls
+import calls { Seen }
 import server/backend { Staff, Tx, User }
 import ./access
 import ./course { Course, WeekCount }
 import ./dance_class { Class, Details }
 import ./state { State }
 import ./teaching
+import ./updates
 import ./weeks
 
 pub data Plan { first_week: Details, week_count: WeekCount }
@@ -38,4 +39,24 @@ export query to_post(staff: Staff, db: State, repeated_id: Text?) -> Plan? {
     first_week: Details { ..usual.over(last), day: last.day.plus_days(7) else last.day },
     week_count: earlier.size,
   }
+}
+
+// Cancels every open week.
+export mutation cancel(
+  user: User,
+  edit db: State,
+  edit tx: Tx,
+  id: Text,
+  seen: Seen<Map<Text, Details>>,
+) {
+  var open = access.weeks_to_manage(db, user, id, tx.now)
+  for edit week in open {
+    weeks.seen_of(seen, week.id).check_unchanged(week.class.details, weeks.has_changed) catch e {
+      fail weeks.dated(e, week.class.details.day)
+    }
+
+    week.class.is_canceled = true
+  }
+
+  updates.save_all_and_tell(edit db, edit tx, open)
 }

@@ -2,6 +2,7 @@ import time
 import server/scenarios
 import ./account { joined }
 import ./course_page
+import ./course_studio { posted_course }
 import ./fixtures { lindy_hop, march }
 import ./main { play }
 import ./studio { teacher }
@@ -52,5 +53,26 @@ test "a dancer can't post a course" {
   play(() => {
     posting = Server.course_teaching.post(Plan { first_week: lindy_hop(), week_count: 3 })
     expect joined("Ann").send(posting) fails e and e.kind is :forbidden
+  })
+}
+
+test "canceling a course cancels its open weeks, unless one has changed since it was shown" {
+  play(() => {
+    course = posted_course()
+    (tess, stale) = (copy course.tess, course.canceling())
+    _ = tess.send(course.week(3).editing(Details { ..lindy_hop(4, 0), day: march(20) }))
+    expect tess.send(stale) fails e and e.message.starts_with("March 20: This course has just")
+    expect course.page_for(tess).weeks.all(it => it.summary.status is :open)
+
+    canceling = course.canceling()
+    for other in [joined("Ann"), teacher("Uma")] {
+      expect other.send(canceling) fails e and e.kind is :forbidden
+    }
+
+    scenarios.wait(120h)
+    tess.send(canceling)
+    expect course.page_for(tess).weeks.map(it => it.summary.status)
+      == [:started, :canceled, :canceled]
+    expect tess.send(canceling) fails e and e.message == "This course has no open weeks left."
   })
 }

@@ -1,5 +1,6 @@
 // What the server saves, and the rules that it follows. Rows are held in memory, and each change is
 // synced to a log on disk before the reply is sent.
+import time
 import server/members
 import server/private_rows { Private }
 import server/saved_state
@@ -34,14 +35,22 @@ pub ClassIndexes is store.Indexes<Text, Class> {
 }
 
 // Something that a dancer or a teacher has been told about a class, with its title at the time.
-pub data Update { class_id: Text, title: Text, news: News, at: Moment }
+// An update about a course is saved as one of these for each week and each thing that happened in
+// it, so that a week's can be replaced without looking inside the rest.
+pub data Update { class_id: Text, title: Text, news: News, at: Moment, week: WeekDates? = none }
+
+// The course that a week is in, and the week's day after a change and before it.
+pub data WeekDates { course_id: Text, day: time.Date, former_day: time.Date }
+
+// The user's id, then the update's, which sorts after earlier ones, and then its line's number.
+pub type UpdateKey = (Text, Text, Int)
 
 // `part_changes` has each change of part, by its dancer and class. Any code can search an index, so
 // this holds nothing else from an update.
 pub data UpdateIndexes { part_changes: store.Index<(Text, Text)> }
 
-pub UpdateIndexes is store.Indexes<(Text, Text), Private<Update>> {
-  fn add_keys(edit self, key: (Text, Text), stored: Private<Update>) {
+pub UpdateIndexes is store.Indexes<UpdateKey, Private<Update>> {
+  fn add_keys(edit self, key: UpdateKey, stored: Private<Update>) {
     update = stored.read_for_index(@part_changes)
     if update.news is :part_changed(_) { @part_changes.add((key.0, update.class_id)) }
   }
@@ -55,14 +64,15 @@ pub type State {
   pub appointed_by: store.Table<Text, Text> = store.Table(),
   pub classes: store.Table<Text, Class, store.InMemory, ClassIndexes> = store.Table(),
   pub courses: store.Table<Text, Course> = store.Table(),
-
-  // The key is the user's id and then the update's, which sorts after earlier ones.
-  pub updates: store.Table<(Text, Text), Private<Update>, store.InMemory, UpdateIndexes> =
+  pub updates: store.Table<UpdateKey, Private<Update>, store.InMemory, UpdateIndexes> =
     store.Table(),
   pub last_read: store.Table<Text, Text> = store.Table(),  // an update's id, by user
 }
 
-pub State is store.Tables
+pub State is store.Tables { updates as store.key_version(2, by: as_first_line) }
+
+// Before there were courses, every update had one line.
+fn as_first_line(key: (Text, Text)) -> UpdateKey? { (key.0, key.1, 0) }
 
 // A saved class's list, for a mutation's claims.
 pub spec fn list_of(db: State, class_id: Str) -> [Signup] {

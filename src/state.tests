@@ -268,7 +268,7 @@ test "no update can be left out, go to someone else, or have the wrong class or 
       right = stored.read(private_rows.read_as(key.0)) else panic("it's theirs")
       db.updates.remove(key)
       match slip {
-        "person" => db.updates.put(("uma", key.1), Private("uma", copy right))
+        "person" => db.updates.put(("uma", key.1, key.2), Private("uma", copy right))
         "class" => db.updates.put(key, Private(key.0, Update { ..right, class_id: "2" }))
         "news" => db.updates.put(key, Private(key.0, Update { ..right, news: :admitted(:follow) }))
         else => {}

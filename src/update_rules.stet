@@ -5,7 +5,7 @@ import server/saved_state { Tx }
 import ../share/news { News }
 import ./dance_class { Class }
 import ./signup { Signup }
-import ./state { State, Update }
+import ./state { State, Update, WeekDates }
 
 const all_news: List<News> = [
   :admitted(:lead), :admitted(:follow), :part_changed(:lead), :part_changed(:follow),
@@ -17,10 +17,13 @@ pub fn say_what_happened(before: State, after: State, tx: Tx) -> Bool {
   after.classes.all_changes(before.classes, (class_id, old_class, new_class) => {
     was = old_class else return true
     class = or_canceled(new_class, was)
+    week = class.course_id.map(
+      course_id => WeekDates { course_id, day: class.details.day, former_day: was.details.day }
+    )
     people = was.signups.map(it => copy it.dancer_id) + [was.teacher_id]
     people.all(user_id => {
       user_id == tx.user_id or news_due(user_id, was, class).all(news => {
-        update = Update { class_id, title: class.details.title, news, at: tx.now }
+        update = Update { class_id, title: class.details.title, news, at: tx.now, week }
         was_given(before, after, user_id, update)
       })
     })
@@ -48,7 +51,8 @@ pub spec fn is_affected(user_id: Str, was: Class, class: Class) -> Bool {
 pub spec fn has_update_at(db: State, user_id: Text, now: Moment) -> Bool {
   any id: Text {
     any update: Update {
-      update.at == now and identical(db.updates.row((user_id, id)), some(Private(user_id, update)))
+      update.at == now
+        and identical(db.updates.row((user_id, id, 0)), some(Private(user_id, update)))
     }
   }
 }
@@ -82,12 +86,12 @@ fn signup_of(user_id: Str, class: Class) -> Signup? {
 
 // Only 50 are kept, even if one change gives someone more.
 fn was_given(before: State, after: State, user_id: Str, update: Update) -> Bool {
-  var added = 0
+  var added = Set<Text>()
   for row in after.updates.all().under(user_id).reversed() {
     if before.updates.has(row.key()) { break }
     if row.value() == Private(user_id, update) { return true }
-    added += 1
+    added.add(row.key().1)
   }
 
-  added >= 50
+  added.size >= 50
 }

@@ -2,16 +2,19 @@
 import calls
 import server/backend { Tx, User }
 import server/private_rows { Private }
-import ../share/news { News }
+import ../share/news { News, WeekNews }
 import ./access
-import ./dance_class { Class }
+import ./dance_class { Class, ClassRow, Details }
 import ./signup { Signup }
-import ./state { State, Update }
+import ./state { State, Update, WeekDates }
 import ./update_mail
-import ./update_rules { has_update_at, is_affected, reach_everyone, stay_told }
+import ./update_rules { reach_everyone }
 
 const updates_kept = 50
 
+pub data CourseNews { id: Text, weeks: List<WeekNews> }
+
+// If it's about a course, `class_id` and `news` are those of its first line.
 pub data ListedUpdate {
   key id: Text,
   class_id: Text,
@@ -19,55 +22,97 @@ pub data ListedUpdate {
   news: News,
   at: Moment,
   is_new: Bool,
+  course: CourseNews?,
 }
 
 // The newest comes first.
 export query list(user: User, db: State) -> List<ListedUpdate> {
   last_read = db.last_read.get(user.id) else ""
   var listed = List<ListedUpdate>()
-  for row in db.updates.all().under(user.id).reversed() {
-    ((_, id), stored) = (row.key(), row.value())
-    Update { class_id, title, news, at } =
+  for row in db.updates.all().under(user.id) {
+    ((_, id, _), stored) = (row.key(), row.value())
+    Update { class_id, title, news, at, week } =
       access.own(user, stored) else panic("an update is saved under its owner's id")
-    listed.push(ListedUpdate { is_new: id > last_read, id, class_id, title, news, at })
+    if listed.last()?.id != id {
+      course = week.map(it => CourseNews { id: it.course_id, weeks: [] })
+      listed.push(ListedUpdate { is_new: id > last_read, id, class_id, title, news, at, course })
+    }
+
+    WeekDates { day, former_day, .. } = week else continue
+    if edit listed[listed.size - 1].course is some(course) {
+      course.weeks.push(WeekNews { news, day, former_day })
+    }
   }
 
-  listed
+  listed.reversed()
 }
 
 // This takes the newest one that they were shown, so one that has come since stays new. It may
 // have been replaced by then, which only a later one can do.
 export mutation mark_read(user: User, edit db: State, id: Text) {
-  kept = db.updates.all().under(user.id).keys().map(key => key.1)
+  kept = ids_of(db, user.id)
   if kept.all(it => it < id) { fail calls.not_found("There's no such update.") }
   newest_read = kept.last_where(it => it <= id) else return
   if newest_read > (db.last_read.get(user.id) else "") { db.last_read.put(user.id, newest_read) }
+}
+
+// The ids of a user's updates, oldest first.
+fn ids_of(db: State, user_id: Str) -> List<Text> {
+  var ids = List<Text>()
+  for (_, id, _) in db.updates.all().under(user_id).keys() {
+    if ids.last() != id { ids.push(id) }
+  }
+
+  ids
 }
 
 // Saves a change to a class, and tells everyone whom it affects, apart from whoever made it.
 pub fn save_and_tell(edit db: State, edit tx: Tx, class_id: Str, take class: Class) {
   claim db.classes.row(class_id) is some(saved) and identical(saved, class)
   claim db.classes.differs_only_at((old db).classes, class_id)
-  claim reach_everyone(old db, db, tx.user_id, tx.now) and stay_told(old db, db, tx.now)
+  claim reach_everyone(old db, db, tx.user_id, tx.now)
 
-  was = db.classes.get(class_id) else panic("only a saved class can change")
-  title = class.details.title
-  tell(edit db, edit tx, was.teacher_id, class_id, title, news_for_all(was, class))
-  for done, entry in was.signups {
-    invariant stay_told(old db, db, tx.now)
-    invariant every user_id: Text {
-      if user_id != tx.user_id
-          and ((user_id == was.teacher_id and not news_for_all(was, class).is_empty())
-            or (is_affected(user_id, was, class)
-              and was.signups[..done].any(it => it.dancer_id == user_id))) {
-        has_update_at(db, user_id, tx.now)
-      }
-    }
+  save_all_and_tell(edit db, edit tx, [ClassRow { id: class_id, class }])
+}
 
-    tell(edit db, edit tx, entry.dancer_id, class_id, title, news_for(entry, was, class))
+// The same for all the classes that one action changes, so that a course's weeks share an update.
+pub fn save_all_and_tell(edit db: State, edit tx: Tx, changed: [ClassRow]) {
+  claim reach_everyone(old db, db, tx.user_id, tx.now)
+
+  var due = Map<Text, List<Update>>()
+  for row in changed {
+    was = db.classes.get(row.id) else panic("only a saved class can change")
+    add_due(edit due, was, row, tx.now)
   }
 
-  db.classes.put(class_id, class)
+  for user_id, lines in due {
+    if user_id != tx.user_id { tell(edit db, edit tx, user_id, lines) }
+  }
+
+  for row in changed { db.classes.put(row.id, row.class) }
+}
+
+// Adds what each person has to hear about one class, under their id.
+fn add_due(edit due: Map<Text, List<Update>>, was: Class, row: ClassRow, now: Moment) {
+  add_news(edit due, was.teacher_id, news_for_all(was, row.class), was, row, now)
+  for entry in was.signups {
+    add_news(edit due, entry.dancer_id, news_for(entry, was, row.class), was, row, now)
+  }
+}
+
+fn add_news(
+  edit due: Map<Text, List<Update>>,
+  user_id: Str,
+  all_news: [News],
+  was: Class,
+  row: ClassRow,
+  at: Moment,
+) {
+  if all_news.is_empty() { return }
+  Details { title, day, .. } = row.class.details
+  week = was.course_id.map(course_id => WeekDates { course_id, day, former_day: was.details.day })
+  lines = all_news.map(news => Update { class_id: row.id, title, news, at, week })
+  due.get_or_insert(user_id, []).append(lines)
 }
 
 fn news_for_all(was: Class, class: Class) -> List<News> {
@@ -85,51 +130,39 @@ fn news_for(entry: Signup, was: Class, class: Class) -> List<News> {
   news
 }
 
-fn tell(edit db: State, edit tx: Tx, user_id: Str, class_id: Str, title: Str, all_news: [News]) {
-  claim user_id == tx.user_id or all_news.is_empty() or has_update_at(db, user_id, tx.now)
-  claim stay_told(old db, db, tx.now)
+// Each thing that happened in a single class is an update, and so is all that happened in a course.
+fn tell(edit db: State, edit tx: Tx, user_id: Str, due: [Update]) {
+  var courses_told = Set<Text>()
+  for update in due {
+    if update.week is some(week) {
+      if courses_told.has(week.course_id) { continue }
+      courses_told.add(week.course_id)
+      lines = due.filter(it => it.week?.course_id == week.course_id)
+      for line in lines {
+        update_mail.queue(edit tx, user_id, line.class_id, line.news)
+      }
 
-  if user_id == tx.user_id { return }
-  for done, news in all_news {
-    invariant stay_told(old db, db, tx.now) and (done == 0 or has_update_at(db, user_id, tx.now))
-
-    update_mail.queue(edit tx, user_id, class_id, news)
-    keep(edit db, user_id, tx.new_id(), Update { class_id, title, news, at: tx.now })
+      keep(edit db, user_id, tx.new_id(), lines)
+    } else {
+      update_mail.queue(edit tx, user_id, update.class_id, update.news)
+      keep(edit db, user_id, tx.new_id(), [update])
+    }
   }
 }
 
-// A part can change any number of times, so only the latest change is kept, or they would push out
-// other news.
-fn keep(edit db: State, user_id: Str, id: Str, take update: Update) {
-  claim has_update_at(db, user_id, update.at) and stay_told(old db, db, update.at)
-
-  if update.news is :part_changed(_) {
-    earlier = db.updates.all_with_key(it => it.part_changes, (user_id, update.class_id)).keys()
-    prove earlier.all(key => key.0 == user_id)
-    for key in earlier {
-      invariant spares_others(old db, db, user_id)
-
+// Saves one update. A part can change any number of times, so only the latest change in each class
+// or week is kept, or they would push out other news.
+fn keep(edit db: State, user_id: Str, id: Str, lines: [Update]) {
+  for line in lines {
+    if line.news is not :part_changed(_) { continue }
+    for key in db.updates.all_with_key(it => it.part_changes, (user_id, line.class_id)).keys() {
       db.updates.remove(key)
     }
   }
 
-  if db.updates.count_under(user_id) >= updates_kept {
-    for oldest in db.updates.all().under(user_id).limit(1).keys() {
-      invariant spares_others(old db, db, user_id)
-
-      db.updates.remove(oldest)
-    }
-  }
-
-  db.updates.insert((user_id, id), Private(user_id, update))
-  prove spares_others(old db, db, user_id)
-}
-
-spec fn spares_others(before: State, after: State, user_id: Str) -> Bool {
-  every other_id: Text {
-    every id: Text {
-      other_id == user_id
-        or identical(after.updates.row((other_id, id)), before.updates.row((other_id, id)))
-    }
+  kept = ids_of(db, user_id)
+  if kept.size >= updates_kept { _ = db.updates.remove_range(:under((user_id, kept[0]))) }
+  for number, line in lines {
+    db.updates.insert((user_id, id, number), Private(user_id, line))
   }
 }

@@ -1,5 +1,5 @@
 // Finds a course's weeks, and says which of them refused an action.
-import calls { CallError }
+import calls { CallError, Seen }
 import time
 import ../share/dates
 import ./dance_class { ClassRow }
@@ -19,3 +19,10 @@ pub fn open(db: State, course_id: Str, now: Moment) -> List<ClassRow> {
 pub fn dated(refusal: CallError, day: time.Date) -> CallError {
   CallError { ..refusal, message: "{dates.month_and_day(day)}: {refusal.message}" }
 }
+
+// What a screen showed of one week, out of what it showed of them all, by their ids.
+pub fn seen_of<T: Copy + Owned>(seen: Seen<Map<Text, T>>, week_id: Str) -> Seen<T> {
+  Seen.of(seen.value.get(week_id) else fail calls.invalid(has_changed))
+}
+
+pub const has_changed = "This course has just changed. Take a look first."

@@ -1,7 +1,7 @@
 // What has happened to the user's sign-ups and classes.
 import icons { Icon }
 import widgets/relative_time { RelativeTime }
-import ../../share/news { News }
+import ../../share/news { News, sentences }
 import ../../src/updates
 import ./layout { Shell }
 
@@ -25,7 +25,13 @@ view UpdatesScreen() at "/updates" in Shell {
         <li class.new={row.is_new}>
           <NewsIcon news={row.news}/>
           <div>
-            <a href="/classes/{row.class_id}">{row.news.sentence(row.title)}</a>
+            if row.course is some(course) {
+              for sentence in sentences(row.title, course.weeks) {
+                <a href="/courses/{course.id}">{sentence}</a>
+              }
+            } else {
+              <a href="/classes/{row.class_id}">{row.news.sentence(row.title)}</a>
+            }
             <small class="muted"><RelativeTime at={row.at} is_past={true}/></small>
           </div>
           if row.is_new { <span class="badge primary">"New"</span> }
