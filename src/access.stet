@@ -73,6 +73,17 @@ pub fn course_to_see(db: State, _user: User, id: Str) -> Course {
   db.courses.get(id) else fail calls.not_found("There's no such course.")
 }
 
+// The open weeks of a course in which the user may sign up, change their choice or leave.
+pub fn weeks_to_dance(db: State, user: User, course_id: Str, now: Moment) -> List<ClassRow> {
+  _ = course_to_see(db, user, course_id)
+  open = open_weeks(db, course_id, now)
+  if open.any(week => teaches(user, week.class)) {
+    fail calls.forbidden("You're teaching this course.")
+  }
+
+  open
+}
+
 // A course whose register the user may read, even once it's over.
 pub fn course_to_review(db: State, user: User, id: Str) -> Course {
   course = course_to_see(db, user, id)

@@ -27,6 +27,7 @@ const shared_routes: List<Exception> = [
   :shared("/_calls/class_page/show"),
   :shared("/_calls/course_page/show"),
   :shared("/_calls/places/*"),
+  :shared("/_calls/course_places/*"),
 ]
 
 // This fails if a user can see or change what's another's, or use what's only for staff. It finds

@@ -2,10 +2,15 @@
 import calls { ExportCall, Seen }
 import server/scenarios { TestClient }
 import ../share/news
+import ../share/parts { Choice }
+import ./account { joined }
 import ./course_page { CoursePage }
+import ./course_places
 import ./course_teaching { Plan }
 import ./dance_class { Details }
 import ./fixtures { lindy_hop }
+import ./places { Trade }
+import ./signup { Standing }
 import ./studio { Posted, teacher }
 import ./updates
 
@@ -33,6 +38,57 @@ pub fn PostedCourse.page_for(self, person: TestClient) -> CoursePage {
 }
 
 pub fn PostedCourse.path(self) -> Text { "/courses/{@id}" }
+
+// For each week, "lead", "follow", a place in line such as "2", or "-" if it doesn't list them.
+pub fn PostedCourse.places(self, dancer: TestClient) -> Text {
+  @page_for(dancer).weeks.map(week => match week.place_in_line {
+    some(place) => "{place}"
+    none => Text(week.summary.mine?.part?.name else "-")
+  }).join(" ")
+}
+
+pub fn PostedCourse.signing_up(self, choice: Choice) -> ExportCall<()> {
+  shown = Map.of(@page_for(@tess).weeks, it => (copy it.summary.id, copy it.summary.schedule))
+  Server.course_places.sign_up(@id, Seen.of(shown), choice)
+}
+
+// Has someone join the app and sign up.
+pub fn PostedCourse.add(self, name: Str, choice: Choice) -> ignorable TestClient {
+  dancer = joined(name)
+  dancer.send(@signing_up(choice))
+  dancer
+}
+
+pub fn PostedCourse.leaving(self, dancer: TestClient) -> ExportCall<()> {
+  var shown = Map<Text, Standing>()
+  for week in @page_for(dancer).weeks {
+    if week.summary.mine is some(standing) { shown[week.summary.id] = standing }
+  }
+
+  Server.course_places.leave(@id, Seen.of(shown))
+}
+
+// `after` is the place in line that the dancer expects in each week, or 0 if they'd be in.
+pub fn PostedCourse.changing(
+  self,
+  dancer: TestClient,
+  choice: Choice,
+  after: [Int] = [0; 12],
+) -> ExportCall<()> {
+  var shown = Map<Text, Trade>()
+  for at, week in @page_for(dancer).weeks {
+    if week.summary.status is not :open or week.summary.mine is none { continue }
+    shown[week.summary.id] =
+      Trade { before: week.place_in_line, after: if after[at] > 0 { after[at] } else { none } }
+  }
+
+  Server.course_places.change_choice(@id, Seen.of(shown), choice)
+}
+
+// "I can't come"
+pub fn PostedCourse.miss(self, dancer: TestClient, number: Int) {
+  dancer.send(@week(number).withdrawing(dancer))
+}
 
 pub fn PostedCourse.canceling(self) -> ExportCall<()> {
   shown = Map.of(@page_for(@tess).weeks, it => (copy it.summary.id, copy it.summary.details))

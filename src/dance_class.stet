@@ -47,6 +47,8 @@ pub fn Class.status(self, now: Moment) -> Status {
   if @is_canceled { :canceled } else if now >= @starts { :started } else { :open }
 }
 
+pub fn Class.lists(self, dancer_id: Str) -> Bool { @signups.any(it => it.dancer_id == dancer_id) }
+
 // When and where a class is, which is what a dancer plans their evening by.
 pub data Schedule { starts: Moment, venue: Text }
 

@@ -9,6 +9,7 @@ import ./roster
 import ./signup { Signup, Standing }
 import ./state { State, list_of }
 import ./updates
+import ./weeks
 
 export mutation sign_up(
   user: User,
@@ -26,6 +27,7 @@ export mutation sign_up(
   // A server that refused everyone would keep every rule in `State`.
   claim if (old db).classes.row(id) is some(was)
       and is_open_to(user, was, (old tx).now)
+      and was.course_id is none
       and seen.value == was.schedule()
       and before.all(it => it.dancer_id != user.id)
       and before.count(it => it.is_waiting() and it.choice == choice) < 50 {
@@ -33,7 +35,14 @@ export mutation sign_up(
   }
 
   var class = access.class_to_dance(db, user, id, tx.now)
-  if roster.position_of(class.signups, user.id) is not none {
+  weeks.check_single(class, "Sign up for the whole course, and not for one week.")
+  join(edit class, user.id, seen, choice)
+  updates.save_and_tell(edit db, edit tx, id, class)
+}
+
+// Adds a dancer to the end of one list, or refuses.
+pub fn join(edit class: Class, dancer_id: Str, seen: Seen<Schedule>, choice: Choice) {
+  if roster.position_of(class.signups, dancer_id) is not none {
     fail calls.invalid("You've already signed up for this class.")
   }
 
@@ -41,12 +50,11 @@ export mutation sign_up(
     class.schedule(),
     "This class has just been moved. Check its time and place.",
   )
-  roster.sign_up(edit class.signups, class.details.limits, user.id, choice)
+  roster.sign_up(edit class.signups, class.details.limits, dancer_id, choice)
   check_line(class.signups, choice)
-  updates.save_and_tell(edit db, edit tx, id, class)
 }
 
-// `seen` keeps someone who thinks that they're still waiting from giving up a place.
+// In a week of a course, this is "I can't come".
 export mutation withdraw(user: User, edit db: State, edit tx: Tx, id: Text, seen: Seen<Standing>) {
   spec before = list_of(old db, id)
   claim if succeeds { removes_only(before, list_of(db, id), user.id) }
@@ -57,19 +65,23 @@ export mutation withdraw(user: User, edit db: State, edit tx: Tx, id: Text, seen
   }
 
   var class = access.class_to_dance(db, user, id, tx.now)
-  at = own_position(class.signups, user)
+  give_up(edit class, user.id, seen)
+  updates.save_and_tell(edit db, edit tx, id, class)
+}
+
+// `seen` keeps someone who thinks that they're still waiting from giving up a place.
+pub fn give_up(edit class: Class, dancer_id: Str, seen: Seen<Standing>) {
+  at = own_position(class.signups, dancer_id)
   seen.check_unchanged(
     class.signups[at].standing(),
     "Your place has just changed. Take a look first.",
   )
   roster.withdraw(edit class.signups, class.details.limits, at)
-  updates.save_and_tell(edit db, edit tx, id, class)
 }
 
 // A dancer's place in line before a change of choice and after it. None means that they're in.
 pub data Trade { before: Int? = none, after: Int? = none }
 
-// A place in line can't be had back, so this only makes the trade that the dancer was shown.
 export mutation change_choice(
   user: User,
   edit db: State,
@@ -85,27 +97,33 @@ export mutation change_choice(
   }
 
   var class = access.class_to_dance(db, user, id, tx.now)
-  at = own_position(class.signups, user)
-  if class.signups[at].choice == choice { return }
+  weeks.check_single(class, "Change your choice for the whole course, and not for one week.")
+  if class.signups[own_position(class.signups, user.id)].choice == choice { return }
+  trade(edit class, user.id, seen, choice)
+  updates.save_and_tell(edit db, edit tx, id, class)
+}
+
+// A place in line can't be had back, so this only makes the trade that the dancer was shown.
+pub fn trade(edit class: Class, dancer_id: Str, seen: Seen<Trade>, choice: Choice) {
+  at = own_position(class.signups, dancer_id)
   if roster.obstacle_to_change(class.signups, at, choice) is some(obstacle) {
     fail calls.invalid(explain(obstacle))
   }
 
   before = roster.place_in_line(class.signups, at)
   roster.change_choice(edit class.signups, class.details.limits, at, choice)
-  after = roster.place_in_line(class.signups, own_position(class.signups, user))
+  after = roster.place_in_line(class.signups, own_position(class.signups, dancer_id))
   seen.check_unchanged(Trade { before, after }, "The list has just changed. Take a look first.")
   check_line(class.signups, choice)
-  updates.save_and_tell(edit db, edit tx, id, class)
 }
 
-table explain(obstacle: roster.Obstacle) -> Str {
+pub table explain(obstacle: roster.Obstacle) -> Str {
   :dancing_other_part   => "Your place is for the other part. Withdraw, and then sign up again."
   :earlier_dancer_waits => "Someone who signed up before you is waiting for that part."
 }
 
-fn own_position(signups: [Signup], user: User) -> Size {
-  roster.position_of(signups, user.id)
+fn own_position(signups: [Signup], dancer_id: Str) -> Size {
+  roster.position_of(signups, dancer_id)
     else fail calls.invalid("You aren't signed up for this class.")
 }
 

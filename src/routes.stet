@@ -5,6 +5,7 @@ import ./account
 import ./account_mail
 import ./class_page
 import ./course_page
+import ./course_places
 import ./course_teaching
 import ./people
 import ./places
@@ -28,6 +29,7 @@ pub fn add(edit router: backend.Router) {
   account.add_routes(edit router)
   class_page.add_routes(edit router)
   course_page.add_routes(edit router)
+  course_places.add_routes(edit router)
   course_teaching.add_routes(edit router)
   people.add_routes(edit router)
   places.add_routes(edit router)

@@ -2,7 +2,8 @@
 import calls { CallError, Seen }
 import time
 import ../share/dates
-import ./dance_class { ClassRow }
+import ../share/parts { Choice }
+import ./dance_class { Class, ClassRow }
 import ./state { State }
 
 // In order of their starts.
@@ -13,6 +14,17 @@ pub fn of(db: State, course_id: Str) -> List<ClassRow> {
 
 pub fn open(db: State, course_id: Str, now: Moment) -> List<ClassRow> {
   of(db, course_id).filter(it => it.class.status(now) is :open)
+}
+
+// What a dancer chose, which is the same in each open week. It's none if they aren't in any.
+pub fn choice_in(open_weeks: [ClassRow], dancer_id: Str) -> Choice? {
+  week = try open_weeks.first_where(it => it.class.lists(dancer_id))
+  week.class.signups.first_where(it => it.dancer_id == dancer_id)?.choice
+}
+
+// Refuses an action that can't be done for one week alone.
+pub fn check_single(class: Class, message: Str) {
+  if class.course_id is not none { fail calls.invalid(message) }
 }
 
 // Weeks are tried in order, and a failure saves nothing, so this names the earliest that refuses.
