@@ -68,9 +68,22 @@ export mutation change_choice(
   updates.save_all_and_tell(edit db, edit tx, own)
 }
 
+// "I can come after all", which undoes `places.withdraw` but for the place in line. Unlike the
+// rest, this takes a week's id.
+export mutation come_back(user: User, edit db: State, edit tx: Tx, id: Text, seen: Seen<Schedule>) {
+  var week = access.class_to_dance(db, user, id, tx.now)
+  course_id = copy week.course_id else fail calls.invalid("This class isn't part of a course.")
+  choice = weeks.choice_in(weeks.open(db, course_id, tx.now), user.id)
+    else fail calls.invalid(not_signed_up)
+  places.join(edit week, user.id, seen, choice) catch e { fail weeks.dated(e, week.details.day) }
+  updates.save_and_tell(edit db, edit tx, id, week)
+}
+
+const not_signed_up = "You aren't signed up for this course."
+
 // The open weeks that list the user. If there's none, they've left the course.
 fn own_weeks(db: State, user: User, course_id: Str, now: Moment) -> List<ClassRow> {
   own = access.weeks_to_dance(db, user, course_id, now).filter(it => it.class.lists(user.id))
-  if own.is_empty() { fail calls.invalid("You aren't signed up for this course.") }
+  if own.is_empty() { fail calls.invalid(not_signed_up) }
   own
 }

@@ -29,6 +29,66 @@ test "one press signs up for every open week, and leaving gives up just those" {
   })
 }
 
+test "whoever stands in keeps that week's place, and a dancer who comes back waits behind them" {
+  play(() => {
+    course = posted_course()
+    (ann, cy, bo) = (course.add("Ann", :follow), course.add("Cy", :lead), course.add("Bo", :follow))
+    course.miss(ann, 2)
+    expect course.places(ann) == "follow - follow" and course.places(bo) == "1 follow 1"
+    expect told(bo) == ["You're in Lindy Hop on March 12, following"]
+    ann.send(course.coming_back(2))
+    expect course.places(ann) == "follow 1 follow" and course.places(bo) == "1 follow 1"
+
+    di = course.add("Di", :lead)
+    expect [ann, bo].all(it => course.places(it) == "follow follow follow")
+    expect [cy, di].all(it => course.places(it) == "lead lead lead")
+    expect told(bo) == [
+      "You're in Lindy Hop on March 5 and March 19, following",
+      "You're in Lindy Hop on March 12, following",
+    ]
+    expect told(ann) == [
+      "You're in Lindy Hop on March 12, following",
+      "You're in Lindy Hop on March 5, March 12 and March 19, following",
+    ]
+  })
+}
+
+test "only someone whom an open week lists can come back, and only to an open week" {
+  play(() => {
+    course = posted_course()
+    ann = course.add("Ann", :follow)
+    expect ann.send(course.coming_back(2)) fails e and e.message.contains("already signed up")
+    course.miss(ann, 2)
+    course.tess.send(course.week(2).canceling())
+    expect ann.send(course.coming_back(2)) fails e and e.message.contains("canceled")
+
+    course.miss(ann, 3)
+    wait(120h)
+    for dancer in [ann, joined("Bo")] {
+      expect dancer.send(course.coming_back(3)) fails e
+        and e.message == "You aren't signed up for this course."
+    }
+
+    ann.send(course.signing_up(:lead))
+    expect course.page_for(ann).weeks.map(it => it.summary.mine?.choice)
+      == [some(:follow), none, some(:lead)]
+  })
+}
+
+test "a dancer who comes back just as they change their choice ends up with one choice" {
+  play(() => {
+    course = posted_course()
+    (ann, _) = (course.add("Ann", :follow), course.add("Cy", :lead))
+    course.miss(ann, 2)
+    requests = [course.coming_back(2), course.changing(ann, :either)]
+    replies = simulate(only: [], () => tasks.map_index(2, i => ann.post_call(requests[i])))
+    expect replies[0].status() == 200
+    expect replies[1].status() == 200 or replies[1].contains("March 12: This course has just")
+    choice: Choice = if replies[1].status() == 200 { :either } else { :follow }
+    expect course.page_for(ann).weeks.all(it => it.summary.mine?.choice == choice)
+  })
+}
+
 test "a change of choice is made in every open week that lists the dancer, or in none" {
   play(() => {
     course = posted_course()
@@ -45,6 +105,10 @@ test "a change of choice is made in every open week that lists the dancer, or in
     expect course.places(ann) == "follow - follow"
     expect course.page_for(ann).weeks.filter_map(it => it.summary.mine?.choice)
       == [:either, :either]
+
+    ann.send(course.coming_back(2))
+    expect course.places(ann) == "follow 1 follow"
+    expect course.week(2).standing(ann).choice is :either
   })
 }
 

@@ -3,6 +3,7 @@
 import server/saved_state { Tx }
 import ./class_rules { is_in_charge }
 import ./roles { Role }
+import ./signup { Signup }
 import ./state { State }
 
 pub fn managed_by_teachers(before: State, after: State, tx: Tx) -> Bool {
@@ -24,4 +25,26 @@ pub fn keep_their_weeks(before: State, after: State) -> Bool {
       (none, none) => true
     },
   )
+}
+
+// A dancer who joins a week's list, or changes their choice there, has that choice in every open
+// week that lists them. Nothing else can make their choices differ, since no week opens again.
+pub fn have_one_choice_each(before: State, after: State, now: Moment) -> Bool {
+  after.classes.all_changes(before.classes, (_, old_class, new_class) => {
+    class = new_class else return true
+    course_id = class.course_id else return true
+    class.signups.all(entry => {
+      old_class?.signups.any(it => it.dancer_id == entry.dancer_id and it.choice == entry.choice)
+          == true
+        or is_chosen_throughout(entry, after, course_id, now)
+    })
+  })
+}
+
+fn is_chosen_throughout(entry: Signup, db: State, course_id: Str, now: Moment) -> Bool {
+  db.classes.all_with_key(it => it.course, course_id).values().all(week => {
+    week.is_canceled
+      or now >= week.starts
+      or week.signups.all(it => it.dancer_id != entry.dancer_id or it.choice == entry.choice)
+  })
 }

@@ -90,6 +90,12 @@ pub fn PostedCourse.miss(self, dancer: TestClient, number: Int) {
   dancer.send(@week(number).withdrawing(dancer))
 }
 
+// "I can come after all"
+pub fn PostedCourse.coming_back(self, number: Int) -> ExportCall<()> {
+  week = @week(number)
+  Server.course_places.come_back(week.id, Seen.of(week.seen_by(@tess).schedule))
+}
+
 pub fn PostedCourse.canceling(self) -> ExportCall<()> {
   shown = Map.of(@page_for(@tess).weeks, it => (copy it.summary.id, copy it.summary.details))
   Server.course_teaching.cancel(@id, Seen.of(shown))

@@ -197,6 +197,11 @@ pub State is saved_state.Stored {
     proved require kept_weeks
 
     tx.guard_rule(
+      "a dancer has the same choice in each open week of a course",
+      course_rules.have_one_choice_each(before, after, tx.now),
+    )
+
+    tx.guard_rule(
       "whoever is affected by someone else's action gets an update that says how",
       update_rules.say_what_happened(before, after, tx),
     )

@@ -140,6 +140,18 @@ test "a course keeps the weeks that it was posted with" {
   expect broken_from(before, "tess", (db, _) => db.classes.put(id, class)).contains("the weeks")
 }
 
+test "a dancer has the same choice in each open week of a course" {
+  var before = State {}
+  before.classes.insert("1", Class { ..class_with(each("", "L")), course_id: "c" })
+  is_canceled = each(false, true)
+  before.classes.insert("2", Class { ..class_with("L"), course_id: "c", is_canceled })
+  for list in ["L", "EL"] {
+    week = Class { ..class_with(list), course_id: "c" }
+    broken = broken_from(before, "0", (db, _) => db.classes.put("1", week))
+    expect broken.contains("same choice") == (list == "EL" and not is_canceled)
+  }
+}
+
 test "no dancer can cost another their place" {
   expect broken_by_list(each("1", "tess", "admin"), "L F", "L") == ""
   expect broken_by_list(each("0", "uma"), "L F", each("L", "L f")).contains("their place")
