@@ -4,6 +4,7 @@ import server/http
 import ./account
 import ./account_mail
 import ./class_page
+import ./course_mail
 import ./course_page
 import ./course_places
 import ./course_teaching
@@ -42,6 +43,7 @@ pub fn add(edit router: backend.Router) {
   router.background(() => account_mail.send_codes(database))
   router.background(() => account_mail.send_links(database))
   router.background(() => update_mail.send_queued())
+  router.background(() => course_mail.send_queued())
 }
 
 // Says who sent each request.

@@ -4,6 +4,7 @@ import server/backend { Tx, User }
 import server/private_rows { Private }
 import ../share/news { News, WeekNews }
 import ./access
+import ./course_mail
 import ./dance_class { Class, ClassRow, Details }
 import ./signup { Signup }
 import ./state { State, Update, WeekDates }
@@ -138,10 +139,7 @@ fn tell(edit db: State, edit tx: Tx, user_id: Str, due: [Update]) {
       if courses_told.has(week.course_id) { continue }
       courses_told.add(week.course_id)
       lines = due.filter(it => it.week?.course_id == week.course_id)
-      for line in lines {
-        update_mail.queue(edit tx, user_id, line.class_id, line.news)
-      }
-
+      course_mail.queue(edit tx, user_id, week.course_id, lines)
       keep(edit db, user_id, tx.new_id(), lines)
     } else {
       update_mail.queue(edit tx, user_id, update.class_id, update.news)
