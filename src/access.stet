@@ -61,11 +61,13 @@ pub fn class_to_manage(db: State, user: User, id: Str, now: Moment) -> Class {
 }
 
 fn check_open(class: Class, now: Moment) {
-  match class.status(now) {
-    :open => {}
-    :started => fail calls.invalid("This class has already started.")
-    :canceled => fail calls.invalid("This class has been canceled.")
+  message = match class.status(now) {
+    :open => return
+    :started => "This class has already started."
+    :canceled => "This class has been canceled."
   }
+
+  fail weeks.refused_by(class, calls.invalid(message))
 }
 
 // Everyone who is signed in may see every course.

@@ -20,3 +20,19 @@ pub fn terms_of(details: Details) -> Terms {
 pub fn Terms.over(self, details: Details) -> Details {
   Details { ..details, title: @title, venue: @venue, about: @about, time: @time, limits: @limits }
 }
+
+// A week's details once its course has been edited. It keeps its own of whatever wasn't.
+pub fn edited(week: Details, before: Terms, after: Terms) -> Details {
+  Details {
+    ..week,
+    title: latest(week.title, before.title, after.title),
+    venue: latest(week.venue, before.venue, after.venue),
+    about: latest(week.about, before.about, after.about),
+    time: latest(week.time, before.time, after.time),
+    limits: latest(week.limits, before.limits, after.limits),
+  }
+}
+
+fn latest<T: Equal + Copy>(own: T, before: T, after: T) -> T {
+  if after == before { own } else { after }
+}

@@ -23,7 +23,7 @@ export mutation sign_up(
   var open = access.weeks_to_dance(db, user, id, tx.now)
   for edit week in open {
     places.join(edit week.class, user.id, weeks.seen_of(seen, week.id), choice) catch e {
-      fail weeks.dated(e, week.class.details.day)
+      fail weeks.refused_by(week.class, e)
     }
   }
 
@@ -40,7 +40,7 @@ export mutation leave(
   var own = own_weeks(db, user, id, tx.now)
   for edit week in own {
     places.give_up(edit week.class, user.id, weeks.seen_of(seen, week.id)) catch e {
-      fail weeks.dated(e, week.class.details.day)
+      fail weeks.refused_by(week.class, e)
     }
   }
 
@@ -59,7 +59,7 @@ export mutation change_choice(
   if weeks.choice_in(own, user.id) == choice { return }
   for edit week in own {
     places.trade(edit week.class, user.id, weeks.seen_of(seen, week.id), choice) catch e {
-      fail weeks.dated(e, week.class.details.day)
+      fail weeks.refused_by(week.class, e)
     }
   }
 
@@ -75,7 +75,7 @@ export mutation come_back(user: User, edit db: State, edit tx: Tx, id: Text, see
   course_id = copy week.course_id else fail calls.invalid("This class isn't part of a course.")
   choice = weeks.choice_in(weeks.open(db, course_id, tx.now), user.id)
     else fail calls.invalid(not_signed_up)
-  places.join(edit week, user.id, seen, choice) catch e { fail weeks.dated(e, week.details.day) }
+  places.join(edit week, user.id, seen, choice) catch e { fail weeks.refused_by(week, e) }
   updates.save_and_tell(edit db, edit tx, id, week)
 }
 

@@ -1,9 +1,10 @@
 // A course for a scene to play in, and the calls that people make about it.
-import calls { ExportCall, Seen }
+import calls { Edit, ExportCall, Seen }
 import server/scenarios { TestClient }
 import ../share/news
 import ../share/parts { Choice }
 import ./account { joined }
+import ./course { Terms }
 import ./course_page { CoursePage }
 import ./course_places
 import ./course_teaching { Plan }
@@ -96,6 +97,13 @@ pub fn PostedCourse.coming_back(self, number: Int) -> ExportCall<()> {
   Server.course_places.come_back(week.id, Seen.of(week.seen_by(@tess).schedule))
 }
 
+pub fn PostedCourse.editing(self, make_edit: fn(edit Terms)) -> ExportCall<Terms> {
+  before = @page_for(@tess).usual
+  var after = copy before
+  make_edit(edit after)
+  Server.course_teaching.update(@id, Edit.of(before, after))
+}
+
 pub fn PostedCourse.canceling(self) -> ExportCall<()> {
   shown = Map.of(@page_for(@tess).weeks, it => (copy it.summary.id, copy it.summary.details))
   Server.course_teaching.cancel(@id, Seen.of(shown))
@@ -104,7 +112,7 @@ pub fn PostedCourse.canceling(self) -> ExportCall<()> {
 // What each of a person's updates says, newest first.
 pub fn told(person: TestClient) -> List<Text> {
   person.send(Server.updates.list()).map(update => match update.course {
-    some(course) => news.sentences(update.title, course.weeks).join(". ")
+    some(about) => news.sentences(update.title, about.weeks).join(". ")
     none => update.news.sentence(update.title)
   })
 }

@@ -1,8 +1,8 @@
 // What a teacher does with a whole course. She moves or cancels one week as she does a class.
-import calls { Seen }
-import server/backend { Staff, Tx, User }
+import calls { Edit, Seen }
+import server/backend { Now, Staff, Tx, User }
 import ./access
-import ./course { Course, WeekCount }
+import ./course { Course, Terms, WeekCount }
 import ./dance_class { Class, Details }
 import ./state { State }
 import ./teaching
@@ -41,6 +41,36 @@ export query to_post(staff: Staff, db: State, repeated_id: Text?) -> Plan? {
   }
 }
 
+// What the form for editing a course begins from.
+export query to_edit(user: User, now: Now, db: State, id: Text) -> Terms {
+  _ = access.weeks_to_manage(db, user, id, now)
+  access.course_to_review(db, user, id).usual
+}
+
+// Changes the edited fields in every open week.
+export mutation update(
+  user: User,
+  edit db: State,
+  edit tx: Tx,
+  id: Text,
+  change: Edit<Terms>,
+) -> Terms {
+  saved = access.course_to_review(db, user, id)
+  var open = access.weeks_to_manage(db, user, id, tx.now)
+  usual = change.over(saved.usual)
+  teaching.check_limits(usual.limits)
+  for edit week in open {
+    details = course.edited(week.class.details, saved.usual, usual)
+    teaching.revise(edit week.class, details, tx.now) catch e {
+      fail weeks.refused_by(week.class, e)
+    }
+  }
+
+  db.courses.put(id, Course { ..saved, usual })
+  updates.save_all_and_tell(edit db, edit tx, open)
+  usual
+}
+
 // Cancels every open week.
 export mutation cancel(
   user: User,
@@ -52,7 +82,7 @@ export mutation cancel(
   var open = access.weeks_to_manage(db, user, id, tx.now)
   for edit week in open {
     weeks.seen_of(seen, week.id).check_unchanged(week.class.details, weeks.has_changed) catch e {
-      fail weeks.dated(e, week.class.details.day)
+      fail weeks.refused_by(week.class, e)
     }
 
     week.class.is_canceled = true

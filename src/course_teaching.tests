@@ -1,8 +1,10 @@
 import time
-import server/scenarios
-import ./account { joined }
+import zone
+import server/scenarios { checkpoint, wait }
+import ./account { joined, signed_in }
 import ./course_page
-import ./course_studio { posted_course }
+import ./course_mail { mailed }
+import ./course_studio { course_by, posted_course, told }
 import ./fixtures { lindy_hop, march }
 import ./main { play }
 import ./studio { teacher }
@@ -69,10 +71,109 @@ test "canceling a course cancels its open weeks, unless one has changed since it
       expect other.send(canceling) fails e and e.kind is :forbidden
     }
 
-    scenarios.wait(120h)
+    wait(120h)
     tess.send(canceling)
     expect course.page_for(tess).weeks.map(it => it.summary.status)
       == [:started, :canceled, :canceled]
     expect tess.send(canceling) fails e and e.message == "This course has no open weeks left."
+  })
+}
+
+test "an edit changes only its fields, and each dancer hears once of the weeks that list them" {
+  play(() => {
+    course = posted_course()
+    (tess, ann, cy) = (copy course.tess, course.add("Ann", :follow), course.add("Cy", :lead))
+    course.miss(cy, 3)
+    wait(1m)
+    var since = checkpoint()
+    _ = tess.send(course.week(2).editing(Details { ..lindy_hop(4, 0), day: march(13) }))
+    moved = "Lindy Hop has a new time or place on"
+    for (name, dancer) in [("Ann", ann), ("Cy", cy)] {
+      expect told(dancer)[0] == "{moved} March 13 (instead of March 12)"
+      expect mailed(since, name) == ["{moved} March 13 (instead of March 12)."]
+    }
+
+    since = checkpoint()
+    _ = tess.send(course.editing(it => { it.venue = "Town Hall" }))
+    expect course.page_for(ann).weeks.map(it => it.summary.details)
+      == [5, 13, 19].map(day => Details { ..lindy_hop(4, 0), day: march(day), venue: "Town Hall" })
+    expect told(ann).size == 3 and told(ann)[0] == "{moved} March 5, March 13 and March 19"
+    expect told(cy).size == 2 and told(cy)[0] == "{moved} March 5 and March 13"
+    expect mailed(since, "Ann") == ["{moved} March 5, March 13 and March 19."]
+    expect mailed(since, "Cy") == ["{moved} March 5 and March 13."]
+
+    tess.send(course.week(1).canceling())
+    expect course.places(ann) == "follow follow follow" and course.places(cy) == "lead lead -"
+  })
+}
+
+test "a week keeps its own time and venue until those are edited, and one that has started stays" {
+  play(() => {
+    course = posted_course()
+    (tess, eight) = (copy course.tess, time.TimeOfDay { hour: 20, minute: 0, second: 0, ms: 0 })
+    own = Details { ..lindy_hop(4, 0), day: march(26), time: eight, venue: "Town Hall" }
+    _ = tess.send(course.week(2).editing(own))
+    wait(120h)
+    _ = tess.send(course.editing(it => {
+      (it.title, it.about, it.limits.size) = ("Jive", "Hi", 8)
+    }))
+
+    edited = Details { ..lindy_hop(8, 0), title: "Jive", about: "Hi" }
+    expect course.page_for(tess).weeks.map(it => it.summary.details) == [
+      lindy_hop(4, 0),
+      Details { ..edited, day: march(19) },
+      Details { ..edited, day: march(26), time: eight, venue: "Town Hall" },
+    ]
+    expect tess.send(Server.course_teaching.to_post(course.id))?.first_week
+      == Details { ..edited, day: time.Date { year: 2027, month: 4, day: 2 } }
+
+    _ = tess.send(course.editing(it => { it.time.hour = 18 }))
+    expect course.page_for(tess).weeks.map(it => zone.format("%d %R", it.summary.schedule.starts))
+      == ["05 19:30", "19 18:30", "26 18:30"]
+  })
+}
+
+test "an edit that one week refuses changes no week, and gives the date of the earliest" {
+  play(() => {
+    course = course_by(teacher(), in_london(14))
+    (ann, cy) = (course.add("Ann", :follow), course.add("Cy", :lead))
+    (_, _) = (course.add("Bo", :follow), course.add("Di", :lead))
+    for dancer in [ann, cy] { course.miss(dancer, 1) }
+    (before, heard) = (course.page_for(ann), told(ann))
+    expect course.tess.send(course.editing(it => { it.limits.size = 2 })) fails e
+      and e.message == "March 21: 4 dancers are already in, so it needs at least 4 places."
+    expect course.tess.send(course.editing(it => { it.time.hour = 1 })) fails e
+      and e.message == "March 28: The clocks skip that time on that day."
+    expect course.page_for(ann) == before and told(ann) == heard
+  })
+}
+
+test "one week can't be given its own title, description, zone or limits" {
+  week = Details { ..lindy_hop(4, 0), day: march(12) }
+  details = each(
+    Details { ..week, title: "Jive" },
+    Details { ..week, about: "Bring water." },
+    Details { ..week, zone: "Europe/Berlin" },
+    Details { ..week, limits: lindy_hop(6, 0).limits },
+  )
+  play(() => {
+    course = posted_course()
+    expect course.tess.send(course.week(2).editing(details)) fails e
+      and e.message == "Only the day, time and venue can be changed for one week."
+  })
+}
+
+test "only its teacher or an admin edits a course, and not from a form that's out of date" {
+  play(() => {
+    course = posted_course()
+    editing = course.editing(it => { it.title = "Jive" })
+    for other in [course.add("Ann", :lead), teacher("Uma")] {
+      expect other.send(editing) fails e and e.kind is :forbidden
+      expect other.send(Server.course_teaching.to_edit(course.id)) fails e and e.kind is :forbidden
+    }
+
+    _ = signed_in("admin").send(course.editing(it => { it.venue = "Town Hall" }))
+    expect told(course.tess).size == 1
+    expect course.tess.send(editing) fails e and e.code == "changed_elsewhere"
   })
 }

@@ -65,7 +65,7 @@ export mutation withdraw(user: User, edit db: State, edit tx: Tx, id: Text, seen
   }
 
   var class = access.class_to_dance(db, user, id, tx.now)
-  give_up(edit class, user.id, seen)
+  give_up(edit class, user.id, seen) catch e { fail weeks.refused_by(class, e) }
   updates.save_and_tell(edit db, edit tx, id, class)
 }
 

@@ -12,6 +12,7 @@ import ./promises { only_admits }
 import ./signup { headcount }
 import ./state { State, list_of }
 import ./updates
+import ./weeks
 
 // Returns the new class's id.
 export mutation post(_: Staff, edit db: State, edit tx: Tx, details: Details) -> Text {
@@ -33,7 +34,6 @@ export query to_post(staff: Staff, db: State, repeated_id: Text?) -> Details? {
   Details { ..earlier, day: earlier.day.plus_days(7) else earlier.day }
 }
 
-// Looser limits let waiting dancers in at once. Tighter ones cost nobody their place.
 export mutation update(
   user: User,
   edit db: State,
@@ -45,22 +45,32 @@ export mutation update(
 
   var class = access.class_to_manage(db, user, id, tx.now)
   details = change.over(class.details)
+  Details { day, time, venue, .. } = details
+  if details != (Details { ..class.details, day, time, venue }) {
+    weeks.check_single(class, "Only the day, time and venue can be changed for one week.")
+  }
+
   check_limits(details.limits)
+  revise(edit class, details, tx.now) catch e { fail weeks.refused_by(class, e) }
+  updates.save_and_tell(edit db, edit tx, id, class)
+  details
+}
+
+// Looser limits let waiting dancers in at once. Tighter ones cost nobody their place.
+pub fn revise(edit class: Class, details: Details, now: Moment) {
   taken = headcount(class.signups)
   if details.limits.size < taken {
     fail calls.invalid("{taken} dancers are already in, so it needs at least {taken} places.")
   }
 
-  class.starts = future_start(details, tx.now)
+  class.starts = future_start(details, now)
   class.details = details
   admission.settle(edit class.signups, details.limits)
-  updates.save_and_tell(edit db, edit tx, id, class)
-  details
 }
 
 export mutation cancel(user: User, edit db: State, edit tx: Tx, id: Text, seen: Seen<Details>) {
   class = access.class_to_manage(db, user, id, tx.now)
-  seen.check_unchanged(class.details)
+  seen.check_unchanged(class.details) catch e { fail weeks.refused_by(class, e) }
   updates.save_and_tell(edit db, edit tx, id, Class { ..class, is_canceled: true })
 }
 

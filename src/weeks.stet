@@ -27,7 +27,12 @@ pub fn check_single(class: Class, message: Str) {
   if class.course_id is not none { fail calls.invalid(message) }
 }
 
-// Weeks are tried in order, and a failure saves nothing, so this names the earliest that refuses.
+// A week's refusal begins with its date, and a single class's is left as it is. Weeks are tried in
+// order, so the one that's named is the earliest that would refuse.
+pub fn refused_by(class: Class, take refusal: CallError) -> CallError {
+  if class.course_id is none { refusal } else { dated(refusal, class.details.day) }
+}
+
 pub fn dated(refusal: CallError, day: time.Date) -> CallError {
   CallError { ..refusal, message: "{dates.month_and_day(day)}: {refusal.message}" }
 }
