@@ -7,6 +7,7 @@ import ./account { joined }
 import ./course { Terms }
 import ./course_page { CoursePage }
 import ./course_places
+import ./course_register
 import ./course_teaching { Plan }
 import ./dance_class { Details }
 import ./fixtures { lindy_hop }
@@ -95,6 +96,14 @@ pub fn PostedCourse.miss(self, dancer: TestClient, number: Int) {
 pub fn PostedCourse.coming_back(self, number: Int) -> ExportCall<()> {
   week = @week(number)
   Server.course_places.come_back(week.id, Seen.of(week.seen_by(@tess).schedule))
+}
+
+pub fn PostedCourse.removing(self, name: Str) -> ExportCall<()> {
+  rows = @tess.send(Server.course_register.show(@id)).rows
+  row = rows.first_where(it => it.name == name) else panic("not signed up")
+  var is_in = Map<Text, Bool>()
+  for week_id, standing in row.places { is_in[week_id] = standing.part is not none }
+  Server.course_register.remove(@id, row.dancer_id, Seen.of(is_in))
 }
 
 pub fn PostedCourse.editing(self, make_edit: fn(edit Terms)) -> ExportCall<Terms> {

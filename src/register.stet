@@ -4,14 +4,15 @@ import fields
 import server/backend { Now, Tx, User }
 import ./access
 import ./account
-import ./dance_class { Class, Details }
+import ./dance_class { Class, ClassRow, Details }
 import ./promises { removes_only }
 import ./roster
 import ./signup { Standing }
 import ./state { database, State, list_of }
 import ./timetable { Numbers }
-import ./update_rules { reach_everyone, stay_told }
+import ./update_rules { reach_everyone }
 import ./updates
+import ./weeks
 
 // `number` is 1 for the earliest sign-up on the list.
 pub data Row { key dancer_id: Text, number: Int, name: Text, email: Text, standing: Standing }
@@ -22,6 +23,7 @@ pub data Register {
   details: Details,
   starts: Moment,
   is_open: Bool,
+  course_id: Text?,
   numbers: Numbers,
   rows: List<Row>,
 }
@@ -35,8 +37,7 @@ export query show(user: User, now: Now, id: Text) -> Register {
       dancer_id: entry.dancer_id,
       number: at + 1,
       name: account.name_of(db, entry.dancer_id),
-      email: database.members().get(entry.dancer_id)?.name
-        else panic("an account that has been used is never removed"),
+      email: email_of(entry.dancer_id),
       standing: entry.standing(),
     })
   }
@@ -45,12 +46,17 @@ export query show(user: User, now: Now, id: Text) -> Register {
     details: class.details,
     starts: class.starts,
     is_open: class.status(now) is :open,
+    course_id: class.course_id,
     numbers: timetable.numbers_of(class.signups),
     rows,
   }
 }
 
-// `seen_is_in` keeps a teacher who is clearing the waiting list from taking away a place.
+pub fn email_of(dancer_id: Str) -> Text {
+  database.members().get(dancer_id)?.name
+    else panic("an account that has been used is never removed")
+}
+
 export mutation remove(
   user: User,
   edit db: State,
@@ -64,6 +70,13 @@ export mutation remove(
   }
 
   var class = access.class_to_manage(db, user, id, tx.now)
+  weeks.check_single(class, "Remove them from the whole course, and not from one week.")
+  take_off(edit class, dancer_id, seen_is_in)
+  updates.save_and_tell(edit db, edit tx, id, class)
+}
+
+// `seen_is_in` keeps a teacher who is clearing the waiting list from taking away a place.
+pub fn take_off(edit class: Class, dancer_id: Str, seen_is_in: Seen<Bool>) {
   at = roster.position_of(class.signups, dancer_id)
     else fail calls.invalid("They're no longer signed up for this class.")
   seen_is_in.check_unchanged(
@@ -71,7 +84,6 @@ export mutation remove(
     "Their place has just changed. Take a look first.",
   )
   roster.withdraw(edit class.signups, class.details.limits, at)
-  updates.save_and_tell(edit db, edit tx, id, class)
 }
 
 // Takes a dancer off the list of every open class, just as its teacher would.
@@ -83,31 +95,16 @@ pub fn remove_everywhere(edit db: State, edit tx: Tx, dancer_id: Str) {
 
   claim reach_everyone(old db, db, tx.user_id, tx.now)
 
-  ids = db.classes.keys_in(:all)
-  for done, id in ids {
-    invariant reach_everyone(old db, db, tx.user_id, tx.now)
-    invariant every other: Text {
-      if ids[..done].has(other) {
-        is_taken_off(before.row(other), db.classes.row(other), dancer_id, (old tx).now)
-      } else {
-        identical(db.classes.row(other), before.row(other))
-      }
-    }
-
-    remove_if_open(edit db, edit tx, id, dancer_id)
+  var changed = List<ClassRow>()
+  for id in db.classes.keys_in(:all) {
+    var class = db.classes.get(id) else panic("a class is never removed")
+    if class.status(tx.now) is not :open { continue }
+    at = roster.position_of(class.signups, dancer_id) else continue
+    roster.withdraw(edit class.signups, class.details.limits, at)
+    changed.push(ClassRow { id, class })
   }
-}
 
-fn remove_if_open(edit db: State, edit tx: Tx, id: Str, dancer_id: Str) {
-  claim is_taken_off((old db).classes.row(id), db.classes.row(id), dancer_id, (old tx).now)
-  claim db.classes.differs_only_at((old db).classes, id)
-  claim reach_everyone(old db, db, tx.user_id, tx.now) and stay_told(old db, db, tx.now)
-
-  var class = db.classes.get(id) else panic("a class is never removed")
-  if class.status(tx.now) is not :open { return }
-  at = roster.position_of(class.signups, dancer_id) else return
-  roster.withdraw(edit class.signups, class.details.limits, at)
-  updates.save_and_tell(edit db, edit tx, id, class)
+  updates.save_all_and_tell(edit db, edit tx, changed)
 }
 
 // An open class has lost just this dancer, if it had them, and any other class is as it was.

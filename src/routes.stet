@@ -7,6 +7,7 @@ import ./class_page
 import ./course_mail
 import ./course_page
 import ./course_places
+import ./course_register
 import ./course_teaching
 import ./people
 import ./places
@@ -31,6 +32,7 @@ pub fn add(edit router: backend.Router) {
   class_page.add_routes(edit router)
   course_page.add_routes(edit router)
   course_places.add_routes(edit router)
+  course_register.add_routes(edit router)
   course_teaching.add_routes(edit router)
   people.add_routes(edit router)
   places.add_routes(edit router)
