@@ -21,6 +21,12 @@ h2 { font-size: 1.25rem }
 :is(.card.stack, .class-card, form.card, .words, .standing) > * { margin-block: 0 }
 .card.stack { --gap: 0.8rem }
 
+.facts {
+  display: flex; flex-wrap: wrap; gap: 0.15rem 1rem; margin: 0; padding: 0;
+  list-style: none; color: var(--muted-foreground);
+}
+.facts li { display: flex; align-items: center; gap: 0.35rem; margin: 0; overflow-wrap: anywhere }
+
 .class-form { --column-width: 10rem; max-width: 42rem }
 
 .unread { padding-inline: 0.4rem; border-radius: 1rem; background: var(--primary); color: var(--primary-foreground) }

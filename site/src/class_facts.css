@@ -5,9 +5,3 @@
 }
 .day-tile b { font: 600 1.6rem/1.1 var(--font-heading) }
 .day-tile small { color: inherit; font-size: 0.7rem; letter-spacing: 0.06em; text-transform: uppercase }
-
-.facts {
-  display: flex; flex-wrap: wrap; gap: 0.15rem 1rem; margin: 0; padding: 0;
-  list-style: none; color: var(--muted-foreground);
-}
-.facts > :global(li) { display: flex; align-items: center; gap: 0.35rem; margin: 0; overflow-wrap: anywhere }

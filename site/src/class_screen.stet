@@ -25,7 +25,7 @@ view ClassScreen(id: Text) at "/classes/{id}" in Shell {
       <h1>{@details.title}</h1>
       <ClassFacts summary={@summary}/>
     </div>
-    <button on.click={await copy_link()}><Icon name={icons.link}/>"Copy link"</button>
+    <CopyLinkButton/>
   </header>
   if @page.may_manage { <TeacherTools summary={@summary}/> }
   if not @details.about.is_blank() { <p class="about">{@details.about}</p> }
@@ -41,6 +41,10 @@ view ClassScreen(id: Text) at "/classes/{id}" in Shell {
 }
 
 // A dancer who is waiting can send this to a friend who dances the other part.
+pub view CopyLinkButton() {
+  <button on.click={await copy_link()}><Icon name={icons.link}/>"Copy link"</button>
+}
+
 fn copy_link() {
   if await Clipboard.write("{window.origin}{router.shown_url()}") {
     toasts.show("The link has been copied.", kind: :success)

@@ -1,0 +1,98 @@
+// One course: what it is, where the dancer stands, and how each week is filling.
+import icons { Icon }
+import ../../src/course_page { CoursePage, Week }
+import ../../src/timetable { Summary }
+import ./class_facts { ClassTime, DayTile }
+import ./class_screen { CopyLinkButton }
+import ./dots { ClassDots, Legend }
+import ./layout { Shell }
+import ./wording
+
+view CourseScreen(id: Text) at "/courses/{id}" in Shell {
+  live page = await Server.course_page.show(id)
+  live first = @page.weeks[0].summary
+  live next = @page.weeks.first_where(it => it.summary.status is :open)?.summary
+
+  <title>{@page.usual.title}</title>
+  <header>
+    <DayTile day={@next?.details.day else @first.details.day}/>
+    <div class="words">
+      <h1>{@page.usual.title}</h1>
+      <CourseFacts page={@page}/>
+    </div>
+    <CopyLinkButton/>
+  </header>
+  if not @page.usual.about.is_blank() { <p class="about">{@page.usual.about}</p> }
+  if @next is none { <p class="alert">"This course has no open weeks left."</p> }
+  <section class="card stack" id="weeks">
+    <h2>"Week by week"</h2>
+    <ol class="weeks">
+      for at, week in @page.weeks key week.summary.id {
+        <WeekRow number={at + 1} week={week} usual_venue={@page.usual.venue}/>
+      }
+    </ol>
+    <Legend/>
+  </section>
+}
+
+view CourseFacts(page: CoursePage) {
+  live first = page.weeks[0].summary
+
+  <ul class="facts">
+    if @first.course is some(course) {
+      <li><Icon name={icons.calendar_range}/>{wording.weeks_left(course)}</li>
+    }
+    <li><Icon name={icons.map_pin}/>{page.usual.venue}</li>
+    <li><Icon name={icons.graduation_cap}/>"With {@first.teacher}"</li>
+  </ul>
+}
+
+view WeekRow(number: Int, week: Week, usual_venue: Str) {
+  live summary = week.summary
+  live size = @summary.details.limits.size
+
+  <li class="week" class.closed={@summary.status is not :open}>
+    <div class="when">
+      <a href="/classes/{@summary.id}">
+        "Week {number}: "
+        <ClassTime details={@summary.details} starts={@summary.schedule.starts}/>
+      </a>
+      if @summary.details.venue != usual_venue { <small>"At {@summary.details.venue}"</small> }
+      <div class="row place"><PlaceBadges week={week}/></div>
+    </div>
+    <div class="balance">
+      <ClassDots numbers={@summary.numbers} size={@size}/>
+      <small class="muted">{wording.tally(@summary.numbers)}</small>
+      <small class="muted">
+        "{@size - wording.free_places(@summary)} of {@size} places, "
+        <Balance summary={@summary}/>
+      </small>
+    </div>
+  </li>
+}
+
+view PlaceBadges(week: Week) {
+  live summary = week.summary
+
+  if @summary.status is :canceled { <span class="badge danger">"Canceled"</span> }
+  if @summary.status is :started { <span class="badge">"Closed"</span> }
+  if @summary.status is :canceled { return }
+  if @summary.mine?.part is some(part) {
+    <span class="badge success">"In, {part.verb()}"</span>
+  } else if @summary.mine is some(standing) {
+    <span class="badge warning">{wording.in_line(week.place_in_line, standing.choice)}</span>
+  }
+}
+
+view Balance(summary: Summary) {
+  live extra_leads = summary.numbers.leads.dancers - summary.numbers.follows.dancers
+  live extra = wording.counted(@extra_leads.abs(), if @extra_leads > 0 { "extra lead" } else { "extra follow" })
+
+  if @extra_leads == 0 {
+    "even"
+  } else if @extra_leads.abs() > summary.details.limits.max_imbalance {
+    <span class="warning">"out of balance with {@extra}"</span>
+  } else {
+    {@extra}
+  }
+}
