@@ -1,8 +1,11 @@
 // All that a course's screen shows. It names nobody on a list, which is left to each week's screen.
 import server/backend { Now, User }
+import ../share/parts { Choice }
 import ./access
 import ./course { Terms }
-import ./dance_class { Class }
+import ./dance_class { Class, ClassRow }
+import ./forecast { Outcome }
+import ./places
 import ./roster
 import ./state { State }
 import ./timetable { Summary }
@@ -11,8 +14,18 @@ import ./weeks
 // `place_in_line` is the user's, if they're waiting.
 pub data Week { summary: Summary, place_in_line: Int? }
 
-// The weeks are in order of their starts.
-pub data CoursePage { id: Text, usual: Terms, weeks: List<Week>, may_manage: Bool }
+// What a choice would lead to in each week that it applies to, by the week's id. If one would
+// refuse it, `refusal` says so, and `outcomes` stops there.
+pub data Offer { key choice: Choice, outcomes: Map<Text, Outcome>, refusal: Text? = none }
+
+// The weeks are in order of their starts. `offers` has each choice but the one that the user has.
+pub data CoursePage {
+  id: Text,
+  usual: Terms,
+  weeks: List<Week>,
+  offers: List<Offer>,
+  may_manage: Bool,
+}
 
 export query show(user: User, now: Now, db: State, id: Text) -> CoursePage {
   course = access.course_to_see(db, user, id)
@@ -23,10 +36,28 @@ export query show(user: User, now: Now, db: State, id: Text) -> CoursePage {
       summary: timetable.summarize(db, user, now, week.id, week.class),
       place_in_line: own_place_in_line(user, week.class),
     }),
+    offers: offers_for(user, weeks.open(db, id, now)),
     may_manage: access.may_manage_course(user, course),
   }
 }
 
 fn own_place_in_line(user: User, class: Class) -> Int? {
   roster.place_in_line(class.signups, try roster.position_of(class.signups, user.id))
+}
+
+fn offers_for(user: User, open: [ClassRow]) -> List<Offer> {
+  chosen = weeks.choice_in(open, user.id)
+  affected = open.filter(it => chosen is none or it.class.lists(user.id))
+  Choice.all.filter(it => chosen != it).map(choice => offer_for(user, affected, choice))
+}
+
+fn offer_for(user: User, affected: [ClassRow], choice: Choice) -> Offer {
+  var outcomes = Map<Text, Outcome>()
+  for week in affected {
+    outcomes[week.id] = places.try_out(week.class, user.id, choice) catch e {
+      return Offer { choice, outcomes, refusal: weeks.refused_by(week.class, e).message }
+    }
+  }
+
+  Offer { choice, outcomes }
 }

@@ -51,6 +51,55 @@ test "a course's page gives each week's date, numbers and balance, and the reade
   })
 }
 
+test "each button says which weeks a dancer would be in for, and so it turns out" {
+  play(() => {
+    course = posted_course()
+    (ann, _, bo) = (course.add("Ann", :follow), course.add("Cy", :lead), joined("Bo"))
+    course.miss(ann, 2)
+    tab = bo.open_tab(course.path())
+    expect tab.texts(css("#offer-follow span")) == [
+      "March 5 and March 19: You'd wait, as the 1st follow in line.",
+      "March 12: You'd be in, following.",
+    ]
+    tab.click("Sign up as follow")
+    expect tab.texts(css(".week .badge"))
+      == ["1st follow in line", "In, following", "1st follow in line"]
+    expect tab.texts(css(".standing h2")) == ["You're in for 1 week and waiting for 2"]
+
+    tab.click("Change what you signed up as")
+    expect tab.is_disabled("Change to lead")
+    expect tab.texts(css("#offer-lead"))[0]
+      .starts_with("March 12: Your place is for the other part")
+    expect tab.texts(css("#offer-either span")) == [
+      "March 5 and March 19: You'd wait, as the 1st flexible dancer in line.",
+      "March 12: You'd be in, following.",
+    ]
+    tab.click("Change to either")
+    expect tab.texts(css(".week .badge"))
+      == ["1st flexible dancer in line", "In, following", "1st flexible dancer in line"]
+
+    tab.click("Leave course")
+    tab.click("Stay")
+    expect course.places(bo) == "1 follow 1"
+    tab.click("Leave course")
+    tab.click("Yes, leave")
+    expect course.places(bo) == "- - -" and tab.is_visible("Sign up as lead")
+    expect not course.tess.open_tab(course.path()).is_visible("Sign up as lead")
+  })
+}
+
+test "no button offers a course if one week's line is full" {
+  play(() => {
+    course = posted_course(size: 2)
+    (ann, _) = (course.add("Ann", :follow), course.add("Cy", :lead))
+    for number in 1..=50 { course.add("Follow{number}", :follow) }
+    course.miss(ann, 1)
+    tab = joined("Eve").open_tab(course.path())
+    expect tab.texts(css("#offer-follow")) == ["March 12: The waiting list for that part is full."]
+    expect tab.is_disabled("Sign up as follow") and not tab.is_disabled("Sign up as lead")
+  })
+}
+
 test "a wrong address is explained" {
   play(() => {
     expect joined("Ann").open_tab("/courses/waltz").is_visible("There's no such course.")

@@ -4,6 +4,7 @@ import server/backend { Tx, User }
 import ../share/parts { Choice }
 import ./access
 import ./dance_class { Class, Schedule }
+import ./forecast { Outcome }
 import ./promises { keeps_others, only_admits, removes_only }
 import ./roster
 import ./signup { Signup, Standing }
@@ -106,10 +107,7 @@ export mutation change_choice(
 // A place in line can't be had back, so this only makes the trade that the dancer was shown.
 pub fn trade(edit class: Class, dancer_id: Str, seen: Seen<Trade>, choice: Choice) {
   at = own_position(class.signups, dancer_id)
-  if roster.obstacle_to_change(class.signups, at, choice) is some(obstacle) {
-    fail calls.invalid(explain(obstacle))
-  }
-
+  check_change(class.signups, at, choice)
   before = roster.place_in_line(class.signups, at)
   roster.change_choice(edit class.signups, class.details.limits, at, choice)
   after = roster.place_in_line(class.signups, own_position(class.signups, dancer_id))
@@ -117,7 +115,25 @@ pub fn trade(edit class: Class, dancer_id: Str, seen: Seen<Trade>, choice: Choic
   check_line(class.signups, choice)
 }
 
-pub table explain(obstacle: roster.Obstacle) -> Str {
+// What signing up with a choice, or changing to it, would lead to. It fails as that would.
+pub fn try_out(class: Class, dancer_id: Str, choice: Choice) -> Outcome {
+  if roster.position_of(class.signups, dancer_id) is some(at) {
+    check_change(class.signups, at, choice)
+  }
+
+  outcome = forecast.outcome(class.signups, class.details.limits, dancer_id, choice)
+    else panic("nobody is offered the choice that they have")
+  if outcome.is_line_full { fail calls.invalid(line_is_full) }
+  outcome
+}
+
+fn check_change(signups: [Signup], at: Size, choice: Choice) {
+  if roster.obstacle_to_change(signups, at, choice) is some(obstacle) {
+    fail calls.invalid(explain(obstacle))
+  }
+}
+
+table explain(obstacle: roster.Obstacle) -> Str {
   :dancing_other_part   => "Your place is for the other part. Withdraw, and then sign up again."
   :earlier_dancer_waits => "Someone who signed up before you is waiting for that part."
 }
@@ -127,10 +143,10 @@ fn own_position(signups: [Signup], dancer_id: Str) -> Size {
     else fail calls.invalid("You aren't signed up for this class.")
 }
 
+const line_is_full = "The waiting list for that part is full."
+
 fn check_line(signups: [Signup], choice: Choice) {
-  if roster.is_line_too_long(signups, choice) {
-    fail calls.invalid("The waiting list for that part is full.")
-  }
+  if roster.is_line_too_long(signups, choice) { fail calls.invalid(line_is_full) }
 }
 
 spec fn is_open_to(user: User, class: Class, now: Moment) -> Bool {

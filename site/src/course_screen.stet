@@ -4,6 +4,7 @@ import ../../src/course_page { CoursePage, Week }
 import ../../src/timetable { Summary }
 import ./class_facts { ClassTime, DayTile }
 import ./class_screen { CopyLinkButton }
+import ./course_place { CoursePlace }
 import ./dots { ClassDots, Legend }
 import ./layout { Shell }
 import ./wording
@@ -23,7 +24,11 @@ view CourseScreen(id: Text) at "/courses/{id}" in Shell {
     <CopyLinkButton/>
   </header>
   if not @page.usual.about.is_blank() { <p class="about">{@page.usual.about}</p> }
-  if @next is none { <p class="alert">"This course has no open weeks left."</p> }
+  if @next is none {
+    <p class="alert">"This course has no open weeks left."</p>
+  } else if not @first.is_teaching {
+    <CoursePlace page={@page}/>
+  }
   <section class="card stack" id="weeks">
     <h2>"Week by week"</h2>
     <ol class="weeks">

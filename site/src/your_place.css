@@ -13,6 +13,7 @@
 }
 .offer:enabled:hover { border-color: var(--primary); box-shadow: 0 0 0 1px var(--primary) }
 .offer b { display: flex; align-items: center; gap: 0.5rem; font-weight: 600 }
+.outcomes { display: grid; gap: 0.25rem }
 details .offers { margin-top: 0.6rem }
 details { padding-bottom: 0; border: 0; border-top: 1px solid var(--border) }
 summary { padding-bottom: 0; font-weight: 600 }

@@ -1,6 +1,7 @@
 // The part of a class's screen where a dancer signs up, and sees where they stand.
 import calls
 import widgets/dialog
+import ../../share/parts { Choice }
 import ../../src/class_page { ClassPage, Entry }
 import ../../src/forecast { Outcome }
 import ../../src/places { Trade }
@@ -11,7 +12,7 @@ import ./wording
 pub view YourPlace(page: ClassPage) {
   live own = page.entries.first_where(it => it.is_me)
 
-  <section class="card stack" class.admitted={@own?.standing.part is not none} id="your-place">
+  <PlaceCard is_in={@own?.standing.part is not none}>
     if @own is some(entry) {
       <header class="row">
         <Standing entry={entry} summary={page.summary}/>
@@ -22,12 +23,18 @@ pub view YourPlace(page: ClassPage) {
       }
     } else {
       <h2>"Which part will you dance?"</h2>
-      <div class="offers">
+      <Offers>
         for offer in page.offers { <SignUpButton summary={page.summary} offer={offer}/> }
-      </div>
+      </Offers>
     }
-  </section>
+  </PlaceCard>
 }
+
+pub view PlaceCard(is_in: Bool, children: view()) {
+  <section class="card stack" class.admitted={is_in} id="your-place">children()</section>
+}
+
+pub view Offers(children: view()) { <div class="offers">children()</div> }
 
 view Standing(entry: Entry, summary: Summary) {
   <div class="standing" role="status">
@@ -58,21 +65,27 @@ view SignUpButton(summary: Summary, offer: Outcome) {
   />
 }
 
-// These start folded away, unless one of them would get someone in.
 view Changes(page: ClassPage, own: Entry) {
   live is_waiting = own.standing.part is none
-  live would_help = page.offers.any(it => it.brings_in > 0 or (@is_waiting and it.part is not none))
 
-  <details open={@would_help}>
+  <ChangeOffers
+    is_open={page.offers.any(it => would_help(it, @is_waiting))}
+    warning={if @is_waiting { "You'd give up your place in this line." } else { "You'd keep your place." }}
+  >
+    for offer in page.offers { <ChangeButton id={page.summary.id} own={own} offer={offer}/> }
+  </ChangeOffers>
+}
+
+pub fn would_help(change: Outcome, is_waiting: Bool) -> Bool {
+  change.brings_in > 0 or (is_waiting and change.part is not none)
+}
+
+// These start folded away, unless one of them would get someone in.
+pub view ChangeOffers(is_open: Bool, warning: Str, children: view()) {
+  <details open={is_open}>
     <summary>"Change what you signed up as"</summary>
-    <p class="muted">
-      if @is_waiting { "You'd give up your place in this line." } else { "You'd keep your place." }
-    </p>
-    <div class="offers">
-      for offer in page.offers {
-        <ChangeButton id={page.summary.id} own={own} offer={offer}/>
-      }
-    </div>
+    <p class="muted">{warning}</p>
+    <Offers>children()</Offers>
   </details>
 }
 
@@ -86,21 +99,19 @@ view ChangeButton(id: Text, own: Entry, offer: Outcome) {
   />
 }
 
-view OfferButton(label: Str, offer: Outcome, ...button) {
-  <button
-    class="plain offer"
-    aria-label={label}
-    aria-describedby="offer-{offer.choice.name}"
-    disabled={offer.is_line_full}
-    ...
-  >
-    <b><Dot choice={offer.choice}/>{label}</b>
-    <span
-      id="offer-{offer.choice.name}"
-      class={if offer.part is none { "muted" } else { "success" }}
-    >
+view OfferButton(label: Str, offer: Outcome, on.click) {
+  <ChoiceButton label={label} choice={offer.choice} disabled={offer.is_line_full} on.click={await on.click()}>
+    <span class={if offer.part is none { "muted" } else { "success" }}>
       {wording.what_if(offer)}
     </span>
+  </ChoiceButton>
+}
+
+// Its children say what the choice would lead to.
+pub view ChoiceButton(label: Str, choice: Choice, children: view(), ...button) {
+  <button class="plain offer" aria-label={label} aria-describedby="offer-{choice.name}" ...>
+    <b><Dot choice={choice}/>{label}</b>
+    <span id="offer-{choice.name}" class="outcomes">children()</span>
   </button>
 }
 
