@@ -20,18 +20,21 @@ pub data Entry {
 }
 
 // The entries are in the order that they signed up. `offers` has each choice that's open to the
-// user.
+// user. A week of a course has none, but may have a `comeback`.
 pub data ClassPage {
   summary: Summary,
   entries: List<Entry>,
   offers: List<Outcome>,
+  comeback: Outcome?,
   may_manage: Bool,
 }
 
 export query show(user: User, now: Now, db: State, id: Text) -> ClassPage {
   class = access.class_to_see(db, user, id)
+  summary = timetable.summarize(db, user, now, id, class)
   ClassPage {
-    summary: timetable.summarize(db, user, now, id, class),
+    comeback: comeback(user, summary, class),
+    summary,
     entries: entries_for(user, class, access.names_on_list(db, user, class)),
     offers: offers_for(user, class),
     may_manage: access.may_manage(user, class),
@@ -55,6 +58,15 @@ fn entries_for(user: User, class: Class, names: List<Text>?) -> List<Entry> {
 }
 
 fn offers_for(user: User, class: Class) -> List<Outcome> {
+  if class.course_id is not none { return [] }
   limits = class.details.limits
   Choice.all.filter_map(choice => forecast.outcome(class.signups, limits, user.id, choice))
+}
+
+// What "I can come after all" would lead to. It's none unless the user is missing this open week.
+pub fn comeback(user: User, summary: Summary, week: Class) -> Outcome? {
+  if summary.status is not :open or summary.mine is not none { return none }
+  course = try summary.course
+  choice = try course.open_weeks.filter_map(it => it?.choice).first()
+  forecast.outcome(week.signups, week.details.limits, user.id, choice)
 }

@@ -2,8 +2,9 @@
 import server/backend { Now, User }
 import ../share/parts { Choice }
 import ./access
+import ./class_page
 import ./course { Terms }
-import ./dance_class { Class, ClassRow }
+import ./dance_class { ClassRow }
 import ./forecast { Outcome }
 import ./places
 import ./roster
@@ -12,7 +13,7 @@ import ./timetable { Summary }
 import ./weeks
 
 // `place_in_line` is the user's, if they're waiting.
-pub data Week { summary: Summary, place_in_line: Int? }
+pub data Week { summary: Summary, place_in_line: Int?, comeback: Outcome? }
 
 // What a choice would lead to in each week that it applies to, by the week's id. If one would
 // refuse it, `refusal` says so, and `outcomes` stops there.
@@ -32,17 +33,24 @@ export query show(user: User, now: Now, db: State, id: Text) -> CoursePage {
   CoursePage {
     id,
     usual: course.usual,
-    weeks: weeks.of(db, id).map(week => Week {
-      summary: timetable.summarize(db, user, now, week.id, week.class),
-      place_in_line: own_place_in_line(user, week.class),
-    }),
+    weeks: weeks.of(db, id).map(week => week_for(db, user, now, week)),
     offers: offers_for(user, weeks.open(db, id, now)),
     may_manage: access.may_manage_course(user, course),
   }
 }
 
-fn own_place_in_line(user: User, class: Class) -> Int? {
-  roster.place_in_line(class.signups, try roster.position_of(class.signups, user.id))
+fn week_for(db: State, user: User, now: Moment, week: ClassRow) -> Week {
+  summary = timetable.summarize(db, user, now, week.id, week.class)
+  own = roster.position_of(week.class.signups, user.id)
+  Week {
+    place_in_line: if own is some(at) {
+      roster.place_in_line(week.class.signups, at)
+    } else {
+      none
+    },
+    comeback: class_page.comeback(user, summary, week.class),
+    summary,
+  }
 }
 
 fn offers_for(user: User, open: [ClassRow]) -> List<Offer> {

@@ -1,6 +1,7 @@
 import test_tabs { css }
 import server/scenarios { wait }
 import ./account { joined }
+import ./class_page { lists }
 import ./course_studio { posted_course }
 import ./dance_class { Details }
 import ./fixtures { lindy_hop, march }
@@ -85,6 +86,57 @@ test "each button says which weeks a dancer would be in for, and so it turns out
     tab.click("Yes, leave")
     expect course.places(bo) == "- - -" and tab.is_visible("Sign up as lead")
     expect not course.tess.open_tab(course.path()).is_visible("Sign up as lead")
+  })
+}
+
+test "missing a week warns that the place may go, and coming back says what it would lead to" {
+  is_on_weeks_page = each(false, true)
+  play(() => {
+    course = posted_course()
+    (ann, _, bo) = (course.add("Ann", :follow), course.add("Cy", :lead), course.add("Bo", :follow))
+    tab = ann.open_tab(if is_on_weeks_page { course.week(2).path() } else { course.path() })
+    tab.click("I can't come on March 12")
+    expect tab.screen().contains("Your place that week may go to someone else")
+    tab.click("Stay")
+    expect course.places(ann) == "follow follow follow"
+    tab.click("I can't come on March 12")
+    tab.click("Yes, miss it")
+    expect course.places(ann) == "follow - follow" and course.places(bo) == "1 follow 1"
+    if is_on_weeks_page {
+      expect lists(tab) == ["A lead", "A follow", ""]
+      expect tab.is_visible("You'll see names once you're on this week's list.")
+    } else {
+      expect tab.texts(css(".standing h2")) == ["You're in for 2 weeks and missing 1"]
+      expect tab.texts(css(".week .badge")) == ["In, following", "Not coming", "In, following"]
+    }
+
+    expect tab.texts(css(".comeback small")) == ["You'd wait, as the 1st follow in line."]
+    tab.click("I can come after all on March 12")
+    expect course.places(ann) == "follow 1 follow"
+  })
+}
+
+test "a dancer who misses their last open week is warned, and is then offered a fresh sign-up" {
+  play(() => {
+    course = posted_course()
+    (_, cy) = (course.add("Ann", :follow), course.add("Cy", :lead))
+    course.miss(cy, 3)
+    course.tess.send(course.week(1).canceling())
+    tab = cy.open_tab(course.path())
+    expect not tab.is_visible("I can't come on March 5")
+    tab.click("I can't come on March 12")
+    expect tab.screen().contains("you'll have left the course")
+    tab.click("Yes, miss it")
+    expect tab.count(css(".week button")) == 0
+    expect tab.texts(css("#offer-lead")) == ["March 12 and March 19: You'd be in, leading."]
+    tab.visit("/?show=yours")
+    expect tab.count(css("article")) == 0
+
+    tab.visit(course.week(2).path())
+    expect not tab.is_visible("Sign up as lead")
+    tab.click("Go to the course to sign up")
+    tab.click("Sign up as lead")
+    expect tab.texts(css(".standing h2")) == ["You're in for 2 weeks"]
   })
 }
 

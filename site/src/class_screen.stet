@@ -11,7 +11,7 @@ import ../../src/timetable { Summary }
 import ./class_facts { ClassFacts, DayTile }
 import ./floor { Floor, WaitingList }
 import ./layout { Shell }
-import ./your_place { YourPlace }
+import ./your_place { WeekPlace, YourPlace }
 
 view ClassScreen(id: Text) at "/classes/{id}" in Shell {
   live page = await Server.class_page.show(id)
@@ -23,7 +23,14 @@ view ClassScreen(id: Text) at "/classes/{id}" in Shell {
     <DayTile day={@details.day}/>
     <div class="words">
       <h1>{@details.title}</h1>
-      <ClassFacts summary={@summary}/>
+      <ClassFacts summary={@summary}>
+        if @summary.course is some(course) {
+          <li>
+            <Icon name={icons.calendar_range}/>
+            <a href="/courses/{course.id}">"One of a course of {course.week_count} weeks"</a>
+          </li>
+        }
+      </ClassFacts>
     </div>
     <CopyLinkButton/>
   </header>
@@ -33,7 +40,12 @@ view ClassScreen(id: Text) at "/classes/{id}" in Shell {
   if @summary.status is :started {
     <p class="alert">"This class has started, so its list is closed."</p>
   }
-  if @summary.status is :open and not @summary.is_teaching { <YourPlace page={@page}/> }
+  if @summary.status is :open and not @summary.is_teaching {
+    match @summary.course {
+      some(course) => <WeekPlace page={@page} course_id={course.id}/>
+      none => <YourPlace page={@page}/>
+    }
+  }
   <div class="lists">
     <Floor entries={@page.entries} summary={@summary}/>
     <WaitingList entries={@page.entries} is_open={@summary.status is :open}/>

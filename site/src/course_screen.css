@@ -10,3 +10,4 @@ header { gap: 1rem }
 .closed .when a { color: var(--muted-foreground) }
 .place:empty { display: none }
 .balance { display: grid; flex: 0 1 19rem; gap: 0.1rem }
+.attendance { flex: 0 1 13rem }

@@ -2,6 +2,7 @@
 import icons { Icon }
 import ../../src/course_page { CoursePage, Week }
 import ../../src/timetable { Summary }
+import ./attendance { Attendance }
 import ./class_facts { ClassTime, DayTile }
 import ./class_screen { CopyLinkButton }
 import ./course_place { CoursePlace }
@@ -54,6 +55,7 @@ view CourseFacts(page: CoursePage) {
 
 view WeekRow(number: Int, week: Week, usual_venue: Str) {
   live summary = week.summary
+  live is_on_course = @summary.course?.open_weeks.any(it => it is not none) == true
   live size = @summary.details.limits.size
 
   <li class="week" class.closed={@summary.status is not :open}>
@@ -73,6 +75,9 @@ view WeekRow(number: Int, week: Week, usual_venue: Str) {
         <Balance summary={@summary}/>
       </small>
     </div>
+    if @is_on_course {
+      <div class="attendance"><Attendance week={@summary} comeback={week.comeback}/></div>
+    }
   </li>
 }
 
@@ -86,6 +91,8 @@ view PlaceBadges(week: Week) {
     <span class="badge success">"In, {part.verb()}"</span>
   } else if @summary.mine is some(standing) {
     <span class="badge warning">{wording.in_line(week.place_in_line, standing.choice)}</span>
+  } else if week.comeback is not none {
+    <span class="badge">"Not coming"</span>
   }
 }
 

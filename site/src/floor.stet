@@ -27,7 +27,10 @@ pub view Floor(entries: [Entry], summary: Summary) {
     }
     <BalanceNote extra_leads={@leading.size - @following.size} summary={summary}/>
     if summary.status is :open and entries.any(it => it.name is none) {
-      <small class="muted">"You'll see names once you've signed up."</small>
+      <small class="muted">
+        "You'll see names once "
+        if summary.course is none { "you've signed up." } else { "you're on this week's list." }
+      </small>
     }
   </section>
 }

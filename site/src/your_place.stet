@@ -6,6 +6,7 @@ import ../../src/class_page { ClassPage, Entry }
 import ../../src/forecast { Outcome }
 import ../../src/places { Trade }
 import ../../src/timetable { Summary }
+import ./attendance { Attendance }
 import ./dots { Dot }
 import ./wording
 
@@ -27,6 +28,25 @@ pub view YourPlace(page: ClassPage) {
         for offer in page.offers { <SignUpButton summary={page.summary} offer={offer}/> }
       </Offers>
     }
+  </PlaceCard>
+}
+
+// The same for one week of a course, where all that can be done is to miss it or to come back.
+pub view WeekPlace(page: ClassPage, course_id: Str) {
+  live own = page.entries.first_where(it => it.is_me)
+
+  <PlaceCard is_in={@own?.standing.part is not none}>
+    <header class="row">
+      if @own is some(entry) {
+        <Standing entry={entry} summary={page.summary}/>
+      } else if page.comeback is not none {
+        <div class="standing" role="status"><h2>"You're missing this week"</h2></div>
+      } else {
+        <div class="standing"><h2>"Dancers sign up for the whole course"</h2></div>
+        <a class="button primary" href="/courses/{course_id}">"Go to the course to sign up"</a>
+      }
+      <Attendance week={page.summary} comeback={page.comeback}/>
+    </header>
   </PlaceCard>
 }
 

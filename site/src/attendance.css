@@ -1,0 +1,1 @@
+.comeback { display: grid; justify-items: start; gap: 0.25rem }
