@@ -1,3 +1,4 @@
+import test_tabs { css }
 import time
 import zone
 import server/scenarios { checkpoint, wait }
@@ -175,5 +176,84 @@ test "only its teacher or an admin edits a course, and not from a form that's ou
     _ = signed_in("admin").send(course.editing(it => { it.venue = "Town Hall" }))
     expect told(course.tess).size == 1
     expect course.tess.send(editing) fails e and e.code == "changed_elsewhere"
+  })
+}
+
+test "a teacher posts a course by its form, sees it once on the timetable, and repeats it"
+    with test_tabs {
+  play(() => {
+    tab = teacher().open_tab("/")
+    tab.click("Post a course")
+    for (field, typed) in [
+      ("Title", "Tango"), ("Where", "Old Chapel"), ("Time zone", "Europe/London"),
+      ("First day", "2027-03-21"), ("Starts at", "01:30"), ("Number of weeks", "13"),
+    ] {
+      tab.type(field, typed)
+    }
+
+    tab.click("Post course")
+    expect tab.is_visible("Choose from 2 to 12 weeks.")
+    tab.type("Number of weeks", "3")
+    tab.click("Post course")
+    expect tab.is_visible("March 28: The clocks skip that time on that day.")
+
+    tab.type("First day", "2027-03-16")
+    tab.type("Starts at", "19:30")
+    tab.click("Post course")
+    expect tab.texts(css(".when a")) == [
+      "Week 1: Mar 16, 2027 at 7:30 PM",
+      "Week 2: Mar 23, 2027 at 7:30 PM",
+      "Week 3: Mar 30, 2027 at 7:30 PM (Europe/London time)",
+    ]
+    tab.click("Repeat")
+    expect tab.value("First day") == "2027-04-06" and tab.value("Number of weeks") == "3"
+    tab.visit("/")
+    expect tab.texts(css("article h2")) == ["Tango"]
+  })
+}
+
+test "the server refuses a course of too few weeks, or too many" {
+  play(() => {
+    tess = teacher()
+    first_week = `{"title": "Tango", "venue": "Old Chapel", "about": "", "day": "2027-03-05", `
+      + `"time": "19:30:00", "zone": "UTC", "limits": {"size": 4, "max_imbalance": 0}}`
+    statuses = [1, 2, 12, 13].map(count => {
+      body = "\{\"plan\": \{\"first_week\": {first_week}, \"week_count\": {count}}}"
+      tess.post("/_calls/course_teaching/post", body).status()
+    })
+
+    expect statuses == [400, 200, 200, 400]
+  })
+}
+
+test "a teacher edits and cancels one week from its page, and the rest from the course's"
+    with test_tabs {
+  play(() => {
+    course = posted_course()
+    tab = course.tess.open_tab(course.week(2).path())
+    expect not tab.is_visible("Repeat")
+    tab.click("Edit")
+    expect not tab.is_visible("Title") and not tab.is_visible("Places")
+    tab.type("Day", "2027-03-13")
+    tab.click("Save")
+    tab.click("One of a course of 3 weeks")
+    tab.click("Edit")
+    tab.type("Starts at", "20:00")
+    tab.click("Save")
+    expect tab.texts(css(".when a")) == [
+      "Week 1: Mar 5, 2027 at 8:00 PM",
+      "Week 2: Mar 13, 2027 at 8:00 PM",
+      "Week 3: Mar 19, 2027 at 8:00 PM",
+    ]
+
+    tab.click("Week 1: Mar 5, 2027 at 8:00 PM")
+    tab.click("Cancel week")
+    tab.click("Yes, cancel it")
+    tab.visit(course.path())
+    expect tab.texts(css(".week .badge")) == ["Canceled"]
+    tab.click("Cancel course")
+    tab.click("Yes, cancel them")
+    expect tab.texts(css(".week .badge")) == ["Canceled", "Canceled", "Canceled"]
+    expect tab.is_visible("This course has no open weeks left.") and not tab.is_visible("Edit")
   })
 }

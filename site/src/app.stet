@@ -6,6 +6,7 @@ import ./layout { Layout }
 import ./account_screen
 import ./class_forms
 import ./class_screen
+import ./course_forms
 import ./course_screen
 import ./people_screen
 import ./register_screen

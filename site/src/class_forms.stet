@@ -3,7 +3,9 @@ import editing { Draft }
 import locale
 import router
 import widgets/combobox
-import ../../src/dance_class { Details }
+import ../../src/class_page
+import ../../src/dance_class { About, Details }
+import ../../src/limits { Limits }
 import ../../src/teaching
 import ./layout { Field, Shell }
 
@@ -35,10 +37,13 @@ view NewClassScreen(repeat: Text? = none) at "/new-class" in Shell {
 
 view EditClassScreen(id: Text) at "/classes/{id}/edit" in Shell {
   live saved = await Server.teaching.to_edit(id)
+  live page = await Server.class_page.show(id)
+  live is_week = @page.summary.course is not none
+  live heading = if @is_week { "Edit one week of {@saved.title}" } else { "Edit class" }
   var draft = Draft.of(@saved)
 
-  <title>"Edit class"</title>
-  <h1>"Edit class"</h1>
+  <title>{@heading}</title>
+  <h1>{@heading}</h1>
   <form
     class="card class-form"
     edits={edit @draft}
@@ -48,7 +53,7 @@ view EditClassScreen(id: Text) at "/classes/{id}/edit" in Shell {
       router.push("/classes/{id}")
     }
   >
-    <ClassFields details={edit @draft}/>
+    if @is_week { <WeekFields details={edit @draft}/> } else { <ClassFields details={edit @draft}/> }
     <footer>
       <button class="primary">"Save"</button>
       <button type="button" on.click={router.push("/classes/{id}")}>"Cancel"</button>
@@ -56,25 +61,40 @@ view EditClassScreen(id: Text) at "/classes/{id}/edit" in Shell {
   </form>
 }
 
-view ClassFields(edit details: Draft<Details>) {
+pub view ClassFields(edit details: Draft<Details>, day_label: Str = "Day") {
   <Field label="Title" value={edit @details.title} required placeholder="Lindy Hop for beginners"/>
+  <Field label="Where" value={edit @details.venue} required/>
+  <div class="columns">
+    <Field label={day_label} type="date" value={edit @details.day} required/>
+    <Field label="Starts at" type="time" value={edit @details.time} required/>
+    <ZoneField zone={edit @details.zone}/>
+  </div>
+  <LimitFields limits={edit @details.limits}/>
+  <AboutField about={edit @details.about}/>
+}
+
+// All that can be changed for one week of a course.
+view WeekFields(edit details: Draft<Details>) {
   <Field label="Where" value={edit @details.venue} required/>
   <div class="columns">
     <Field label="Day" type="date" value={edit @details.day} required/>
     <Field label="Starts at" type="time" value={edit @details.time} required/>
-    <ZoneField zone={edit @details.zone}/>
   </div>
+  <p class="muted">"This changes no other week. The time is by the clocks of {@details.zone.text()}."</p>
+}
+
+pub view LimitFields(edit limits: Draft<Limits>) {
   <div class="columns">
-    <Field label="Places" type="number" value={edit @details.limits.size} required/>
+    <Field label="Places" type="number" value={edit @limits.size} required/>
     <Field
       label="Largest imbalance"
       type="number"
-      value={edit @details.limits.max_imbalance}
+      value={edit @limits.max_imbalance}
       required
     />
   </div>
   <p class="muted">
-    match @details.limits.max_imbalance.value() {
+    match @limits.max_imbalance.value() {
       some(0) => "Dancers will get in two at a time, so that everyone has a partner."
       some(
         extra
@@ -82,9 +102,10 @@ view ClassFields(edit details: Draft<Details>) {
       none => "The imbalance is how many more of one part than of the other you can manage."
     }
   </p>
-  <div>
-    <label>"About the class" <textarea rows="3" value={edit @details.about}></textarea></label>
-  </div>
+}
+
+pub view AboutField(edit about: Draft<About>) {
+  <div><label>"About the class" <textarea rows="3" value={edit @about}></textarea></label></div>
 }
 
 view ZoneField(edit zone: Draft<Text>) {

@@ -67,6 +67,7 @@ fn copy_link() {
 
 view TeacherTools(summary: Summary) {
   live decision = calls.deciding_on(summary.details)
+  live noun = if summary.course is none { "class" } else { "week" }
 
   <div class="row">
     <a class="button" href="/classes/{summary.id}/register">
@@ -75,23 +76,25 @@ view TeacherTools(summary: Summary) {
     if summary.status is :open {
       <a class="button" href="/classes/{summary.id}/edit"><Icon name={icons.pencil}/>"Edit"</a>
     }
-    <a class="button" href="/new-class?repeat={summary.id}"><Icon name={icons.repeat}/>"Repeat"</a>
+    if summary.course is none {
+      <a class="button" href="/new-class?repeat={summary.id}"><Icon name={icons.repeat}/>"Repeat"</a>
+    }
     if summary.status is :open {
       <button
         class="ghost"
         on.click={
-          if await confirm_canceling() { await Server.teaching.cancel(summary.id, @decision.seen) }
+          if await confirm_canceling(@noun) { await Server.teaching.cancel(summary.id, @decision.seen) }
         }
       >
-        "Cancel class"
+        "Cancel {@noun}"
       </button>
     }
   </div>
 }
 
-fn confirm_canceling() -> Bool {
+fn confirm_canceling(noun: Str) -> Bool {
   await dialog.confirm(
-    "Cancel this class?",
+    "Cancel this {noun}?",
     detail: "Everyone on its list will be emailed. This can't be undone.",
     accept: "Yes, cancel it",
     decline: "Keep it",

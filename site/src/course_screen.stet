@@ -1,6 +1,9 @@
 // One course: what it is, where the dancer stands, and how each week is filling.
+import calls
 import icons { Icon }
+import widgets/dialog
 import ../../src/course_page { CoursePage, Week }
+import ../../src/course_teaching
 import ../../src/timetable { Summary }
 import ./attendance { Attendance }
 import ./class_facts { ClassTime, DayTile }
@@ -24,6 +27,7 @@ view CourseScreen(id: Text) at "/courses/{id}" in Shell {
     </div>
     <CopyLinkButton/>
   </header>
+  if @page.may_manage { <TeacherTools page={@page}/> }
   if not @page.usual.about.is_blank() { <p class="about">{@page.usual.about}</p> }
   if @next is none {
     <p class="alert">"This course has no open weeks left."</p>
@@ -51,6 +55,39 @@ view CourseFacts(page: CoursePage) {
     <li><Icon name={icons.map_pin}/>{page.usual.venue}</li>
     <li><Icon name={icons.graduation_cap}/>"With {@first.teacher}"</li>
   </ul>
+}
+
+view TeacherTools(page: CoursePage) {
+  live open = page.weeks.filter(it => it.summary.status is :open)
+  live decision =
+    calls.deciding_on(Map.of(@open, it => (copy it.summary.id, copy it.summary.details)))
+
+  <div class="row">
+    if not @open.is_empty() {
+      <a class="button" href="/courses/{page.id}/edit"><Icon name={icons.pencil}/>"Edit"</a>
+    }
+    <a class="button" href="/new-course?repeat={page.id}"><Icon name={icons.repeat}/>"Repeat"</a>
+    if not @open.is_empty() {
+      <button
+        class="ghost"
+        on.click={
+          if await confirm_canceling() { await Server.course_teaching.cancel(page.id, @decision.seen) }
+        }
+      >
+        "Cancel course"
+      </button>
+    }
+  </div>
+}
+
+fn confirm_canceling() -> Bool {
+  await dialog.confirm(
+    "Cancel every open week?",
+    detail: "Everyone on their lists will be emailed. This can't be undone. To cancel just one week, go to its own page.",
+    accept: "Yes, cancel them",
+    decline: "Keep them",
+    is_destructive: true,
+  )
 }
 
 view WeekRow(number: Int, week: Week, usual_venue: Str) {

@@ -35,7 +35,7 @@ pub view Shell(children: view()) in Layout {
     <header>
       <a class="brand" href="/"><Logo/>"Leads & Follows"</a>
       <nav>
-        <a href="/" aria-current={if is_in("") or is_in("classes") { "page" }}>
+        <a href="/" aria-current={if is_in("") or is_in("classes") or is_in("courses") { "page" }}>
           <Icon name={icons.calendar_days}/>"Classes"
         </a>
         <a href="/updates" aria-current={if is_in("updates") { "page" }}>

@@ -29,6 +29,7 @@ view TimetableScreen(edit show: Listing = :upcoming) at "/" in Shell {
   <header>
     <h1>"Classes"</h1>
     if @me.may_teach {
+      <a class="button" href="/new-course"><Icon name={icons.calendar_range}/>"Post a course"</a>
       <a class="button primary" href="/new-class"><Icon name={icons.plus}/>"Post a class"</a>
     }
   </header>
