@@ -3,4 +3,4 @@
 .lists { display: grid; margin-top: 0.5rem; gap: 1.25rem; align-items: start }
 @media (min-width: 52rem) { .lists { grid-template-columns: 6fr 5fr } }
 header { gap: 1rem }
-button { flex: none }
+.copy { flex: none }

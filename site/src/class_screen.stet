@@ -54,7 +54,7 @@ view ClassScreen(id: Text) at "/classes/{id}" in Shell {
 
 // A dancer who is waiting can send this to a friend who dances the other part.
 pub view CopyLinkButton() {
-  <button on.click={await copy_link()}><Icon name={icons.link}/>"Copy link"</button>
+  <button class="copy" on.click={await copy_link()}><Icon name={icons.link}/>"Copy link"</button>
 }
 
 fn copy_link() {

@@ -11,3 +11,11 @@ header { gap: 1rem }
 .place:empty { display: none }
 .balance { display: grid; flex: 0 1 19rem; gap: 0.1rem }
 .attendance { flex: 0 1 13rem }
+
+@media (max-width: 40rem) {
+  .week { gap: 0.3rem 0.5rem }
+  .when { flex-basis: 100% }
+  .balance { flex: 1 1 9rem }
+  .balance :global(.dots), #weeks :global(.legend) { display: none }
+  .attendance { flex: 0 1 auto; max-width: 10.5rem }
+}

@@ -1,5 +1,6 @@
 .class-card { position: relative; display: flex; flex-wrap: wrap; align-items: center; gap: 1rem }
 .words { display: grid; flex: 1 1 12rem; gap: 0.3rem }
+.badge { flex: 0 1 auto; max-width: 100%; height: auto; white-space: normal }
 h2 { font-size: 1.25rem }
 
 /* The title's link covers the whole card. */

@@ -12,6 +12,8 @@
   text-align: start; white-space: normal;
 }
 .offer:enabled:hover { border-color: var(--primary); box-shadow: 0 0 0 1px var(--primary) }
+/* It says why it can't be pressed, so it has to stay readable. */
+.offer:disabled { border-style: dashed; background: none; color: var(--muted-foreground); opacity: 1 }
 .offer b { display: flex; align-items: center; gap: 0.5rem; font-weight: 600 }
 .outcomes { display: grid; gap: 0.25rem }
 details .offers { margin-top: 0.6rem }
