@@ -16,13 +16,13 @@ import ./weeks
 
 pub data Week { key id: Text, day: time.Date, status: Status, numbers: Numbers }
 
-// `places` has a sign-up under the id of each week that lists the dancer. `choice` is their latest.
+// `places` has the dancer's sign-up in each week, if it lists them. `choice` is their latest.
 pub data Row {
   key dancer_id: Text,
   name: Text,
   email: Text,
   choice: Choice,
-  places: Map<Text, Standing>,
+  places: List<Standing?>,
 }
 
 pub Row is fields.Fields
@@ -35,11 +35,11 @@ export query show(user: User, now: Now, id: Text) -> Register {
   title = access.course_to_review(db, user, id).usual.title
   all = weeks.of(db, id)
   var rows = Map<Text, Row>()
-  for week in all {
+  for at, week in all {
     for entry in week.class.signups {
-      if not rows.has(entry.dancer_id) { rows[entry.dancer_id] = new_row(db, entry) }
+      if not rows.has(entry.dancer_id) { rows[entry.dancer_id] = new_row(db, entry, all.size) }
       edit row = rows[entry.dancer_id]
-      row.places[week.id] = entry.standing()
+      row.places[at] = entry.standing()
       if not week.class.is_canceled { row.choice = entry.choice }
     }
   }
@@ -56,13 +56,13 @@ export query show(user: User, now: Now, id: Text) -> Register {
   }
 }
 
-fn new_row(db: State, entry: Signup) -> Row {
+fn new_row(db: State, entry: Signup, week_count: Size) -> Row {
   Row {
     dancer_id: entry.dancer_id,
     name: account.name_of(db, entry.dancer_id),
     email: register.email_of(entry.dancer_id),
     choice: entry.choice,
-    places: Map(),
+    places: List.filled(week_count, none),
   }
 }
 

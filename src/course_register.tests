@@ -1,3 +1,4 @@
+import test_tabs { css }
 import server/scenarios { checkpoint, wait }
 import ./account { signed_in }
 import ./course_mail { mailed }
@@ -9,6 +10,36 @@ import ./people { id_of }
 import ./studio { posted_by, teacher }
 
 with scenarios
+
+test "the register is a grid of dancers by weeks, with each week's totals" with test_tabs {
+  play(() => {
+    course = posted_course()
+    tab = course.tess.open_tab(course.path())
+    tab.click("Course register")
+    expect tab.is_visible("Nobody has signed up yet.")
+    (ann, _, _) = (course.add("Ann", :follow), course.add("Cy", :either), course.add("Bo", :follow))
+    course.miss(ann, 2)
+    course.tess.send(course.week(1).canceling())
+    tab.reload()
+    expect tab.texts(css("thead th"))[1..4] == ["Mar 5", "Mar 12", "Mar 19"]
+    expect tab.texts(css(".who b")) == ["Ann", "Cy", "Bo"]
+    expect tab.texts(css("tbody tr:nth-child(2) .who small")) == ["Either", "cy@example.com"]
+    expect tab.texts(css(".mark")).join(" ") == "follow – follow lead lead lead waits follow waits"
+    expect tab.texts(css(".totals li > *")).join(", ")
+      == [
+        "Mar 5, 1 lead, 1 follow, 1 waiting, Canceled",
+        "Mar 12, 1 lead, 1 follow, 0 waiting",
+        "Mar 19, 1 lead, 1 follow, 1 waiting",
+      ].join(", ")
+
+    tab.click("Remove Ann")
+    tab.click("Yes, remove")
+    expect tab.texts(css(".mark")).join(" ") == "follow – – lead lead lead waits follow follow"
+    expect not tab.is_visible("Remove Ann")
+    tab.click("Mar 12")
+    expect tab.texts(css("#totals")) == ["1 lead, 1 follow"] and not tab.is_visible("Remove Bo")
+  })
+}
 
 type Exit = leaves | is_removed | is_disabled
 

@@ -99,10 +99,13 @@ pub fn PostedCourse.coming_back(self, number: Int) -> ExportCall<()> {
 }
 
 pub fn PostedCourse.removing(self, name: Str) -> ExportCall<()> {
-  rows = @tess.send(Server.course_register.show(@id)).rows
-  row = rows.first_where(it => it.name == name) else panic("not signed up")
+  shown = @tess.send(Server.course_register.show(@id))
+  row = shown.rows.first_where(it => it.name == name) else panic("not signed up")
   var is_in = Map<Text, Bool>()
-  for week_id, standing in row.places { is_in[week_id] = standing.part is not none }
+  for at, week in shown.weeks {
+    if row.places[at] is some(standing) { is_in[week.id] = standing.part is not none }
+  }
+
   Server.course_register.remove(@id, row.dancer_id, Seen.of(is_in))
 }
 

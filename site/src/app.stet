@@ -7,6 +7,7 @@ import ./account_screen
 import ./class_forms
 import ./class_screen
 import ./course_forms
+import ./course_register_screen
 import ./course_screen
 import ./people_screen
 import ./register_screen

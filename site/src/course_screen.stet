@@ -63,6 +63,9 @@ view TeacherTools(page: CoursePage) {
     calls.deciding_on(Map.of(@open, it => (copy it.summary.id, copy it.summary.details)))
 
   <div class="row">
+    <a class="button" href="/courses/{page.id}/register">
+      <Icon name={icons.clipboard_list}/>"Course register"
+    </a>
     if not @open.is_empty() {
       <a class="button" href="/courses/{page.id}/edit"><Icon name={icons.pencil}/>"Edit"</a>
     }

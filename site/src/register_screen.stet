@@ -26,6 +26,9 @@ view RegisterScreen(id: Text) at "/classes/{id}/register" in Shell {
       <p>{@shown.details.title}</p>
       <p><ClassTime details={@shown.details} starts={@shown.starts}/></p>
     </hgroup>
+    if @shown.course_id is some(course_id) {
+      <a class="button" href="/courses/{course_id}/register">"Course register"</a>
+    }
     <a class="button" href="/classes/{id}">"Back to the class"</a>
   </header>
   <p id="totals"><strong>{wording.tally(@shown.numbers)}</strong></p>
