@@ -2,10 +2,13 @@ import calls { Edit, ExportCall, Seen }
 import time
 import server/access_test { Customer, Exception }
 import server/request_search
-import server/scenarios { TestClient, anonymous, wait }
+import server/scenarios { Reply, TestClient, anonymous, wait }
 import server/two_worlds
 import ../share/parts { Choice, Part }
 import ./account { address_of, joined, signed_in }
+import ./course_places
+import ./course_studio { PostedCourse, course_by, posted_course }
+import ./course_teaching { Plan }
 import ./dance_class { Details }
 import ./fixtures { lindy_hop, march }
 import ./main { play }
@@ -34,7 +37,7 @@ const shared_routes: List<Exception> = [
 // each export by itself.
 test "each route keeps users apart" with scenarios {
   set_time_limit(5m)
-  access_test.run(play, set_up_users, shared_routes)
+  access_test.run(play, set_up_with_course, shared_routes)
 }
 
 // Once a set-up has let hours pass, access_test finds no way to change a password, though a person
@@ -97,6 +100,34 @@ test "someone who isn't on a class's list can't tell who is, even once it's over
   }, except: meant_to_tell)
 }
 
+// Bo is on the course, but misses the week that's in question.
+test "someone who isn't on a week's list can't tell who is, even if they're on its course"
+    with scenarios {
+  set_time_limit(20m)
+  two_worlds.run(play, worlds => {
+    course = posted_course(week_count: 2)
+    (ann, amy, uma) = (joined("Ann"), joined("Amy"), teacher("Uma"))
+    bo = course.add("Bo", :follow)
+    course.miss(bo, 1)
+    outsiders = [bo, uma, anonymous()]
+    _ = worlds.secretly_either(
+      owner: course.tess,
+      outsiders: outsiders,
+      () => sign_up_for_first_week(course, ann),
+      () => sign_up_for_first_week(course, amy),
+    )
+
+    // Until it starts, anyone could put themselves on its list, which is meant to show the names.
+    wait(120h)
+    try_the_rest(posted_by(course.tess, Details { ..lindy_hop(), day: march(9) }), outsiders)
+  })
+}
+
+fn sign_up_for_first_week(course: PostedCourse, dancer: TestClient) -> Reply {
+  dancer.send(course.signing_up(:follow))
+  dancer.post_call(course.week(2).withdrawing(dancer))
+}
+
 // Tess moves the class and moves it back, which leaves no trace but Ann's updates.
 test "nobody else can tell what updates a dancer has, or has read" with scenarios {
   set_time_limit(20m)
@@ -131,8 +162,11 @@ test "a visitor can't tell that a class has been posted" with scenarios {
 fn try_the_rest(class: Posted, outsiders: [TestClient]) {
   later = Details { ..lindy_hop(), day: march(20) }
   other = posted_by(class.tess, later)
+  course = course_by(class.tess, later, week_count: 2)
   for outsider in outsiders {
     _ = outsider.post_call(Server.teaching.post(later))
+    _ = outsider.post_call(Server.course_teaching.post(Plan { first_week: later, week_count: 2 }))
+    for call in a_leads_calls(course) { _ = outsider.post_call(call) }
     _ = outsider.post_call(
       Server.teaching.update(class.id, Edit.of(lindy_hop(), lindy_hop(size: 8)))
     )
@@ -142,6 +176,17 @@ fn try_the_rest(class: Posted, outsiders: [TestClient]) {
     for call in dancers_calls(class) + dancers_calls(other) { _ = outsider.post_call(call) }
     _ = outsider.post_call(other.signing_up(:lead))
   }
+}
+
+// The only lead on a course signs up, misses a week, comes back to it and leaves.
+fn a_leads_calls(course: PostedCourse) -> List<ExportCall<()>> {
+  leading = Standing { choice: :lead, part: some(:lead) }
+  [
+    course.signing_up(:lead),
+    Server.places.withdraw(course.week(2).id, Seen.of(leading)),
+    course.coming_back(2),
+    Server.course_places.leave(course.id, Seen.of(course.week_ids.map(id => (copy id, leading)))),
+  ]
 }
 
 // Every change of choice and every withdrawal for a dancer who is in, or first in line.
@@ -162,6 +207,20 @@ fn dancers_calls(class: Posted) -> List<ExportCall<()>> {
 test "no request breaks a rule or gets a 500" (seed: request_search.Seed) with scenarios {
   set_time_limit(5m)
   request_search.run(play, seed, set_up_search)
+}
+
+// Each search notes the routes that only the other's set-up reaches. One set-up for both is slower,
+// and reaches fewer.
+test "no request about a course breaks a rule or gets a 500" (seed: request_search.Seed)
+    with scenarios {
+  set_time_limit(5m)
+  request_search.run(play, seed, set_up_course_search, requests: 400)
+}
+
+fn set_up_course_search(name: Str) -> Customer {
+  (user, admin) = (joined(name), signed_in("admin"))
+  set_up_course(admin, user, name)
+  Customer { people: [user], staff: [admin] }
 }
 
 fn set_up_search(name: Str) -> Customer {
@@ -195,10 +254,40 @@ fn set_up_users(name: Str) -> Customer {
   Customer {
     people: [user],
     staff: [copy admin, copy clerk],  // They may see every user's data.
-    staff_only: ["/_calls/people/*", "/_calls/teaching/*", "/_calls/register/*"],
+    staff_only: [
+      "/_calls/people/*", "/_calls/teaching/*", "/_calls/register/*",
+      "/_calls/course_teaching/*", "/_calls/course_register/*",
+    ],
     refused: [(signed_out, "/_calls/account/me"), (clerk, only_for_admins)],
     leavers: [(leaver, admin.new_call(Server.people.set_disabled(leaver_id, true)))],
   }
+}
+
+fn set_up_with_course(name: Str) -> Customer {
+  customer = set_up_users(name)
+  set_up_course(customer.staff[1], customer.people[0], name)
+  customer
+}
+
+// These are the calls about a course whose arguments access_test can't make up.
+fn set_up_course(clerk: TestClient, user: TestClient, name: Str) {
+  first_week = Details { ..lindy_hop(size: 2, max_imbalance: 0), title: "Jive for {name}" }
+  clerk.send(course_by(clerk, first_week, week_count: 2).canceling())
+  course = course_by(clerk, first_week, week_count: 2)
+  user.send(course.signing_up(:lead))
+  clerk.send(course.removing(name))
+  _ = clerk.send(course.editing(it => { it.about = "Bring water." }))
+  dance_every_way(course, user)
+  user.send(course.signing_up(:lead))
+}
+
+// The dancer ends up off the course. They expect to be the only one who waits.
+fn dance_every_way(course: PostedCourse, dancer: TestClient) {
+  dancer.send(course.signing_up(:lead))
+  course.miss(dancer, 2)
+  dancer.send(course.coming_back(2))
+  dancer.send(course.changing(dancer, :follow, after: [1, 1]))
+  dancer.send(course.leaving(dancer))
 }
 
 fn invite_and_withdraw(admin: TestClient, name: Str) {
@@ -210,7 +299,7 @@ fn invite_and_withdraw(admin: TestClient, name: Str) {
 
 // The same users, who have each been to a class that's now in the past.
 fn set_up_regulars(name: Str) -> Customer {
-  customer = set_up_users(name)
+  customer = set_up_with_course(name)
   soon = Clock.now() + 1h
   class = posted_by(customer.staff[1], Details {
     ..lindy_hop(),

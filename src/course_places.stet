@@ -10,14 +10,14 @@ import ./places { Trade }
 import ./signup { Standing }
 import ./state { State }
 import ./updates
-import ./weeks
+import ./weeks { ByWeek }
 
 export mutation sign_up(
   user: User,
   edit db: State,
   edit tx: Tx,
   id: Text,
-  seen: Seen<Map<Text, Schedule>>,
+  seen: Seen<ByWeek<Schedule>>,
   choice: Choice,
 ) {
   var open = access.weeks_to_dance(db, user, id, tx.now)
@@ -35,7 +35,7 @@ export mutation leave(
   edit db: State,
   edit tx: Tx,
   id: Text,
-  seen: Seen<Map<Text, Standing>>,
+  seen: Seen<ByWeek<Standing>>,
 ) {
   var own = own_weeks(db, user, id, tx.now)
   for edit week in own {
@@ -52,7 +52,7 @@ export mutation change_choice(
   edit db: State,
   edit tx: Tx,
   id: Text,
-  seen: Seen<Map<Text, Trade>>,
+  seen: Seen<ByWeek<Trade>>,
   choice: Choice,
 ) {
   var own = own_weeks(db, user, id, tx.now)

@@ -12,7 +12,7 @@ import ./signup { Signup, Standing }
 import ./state { database, State }
 import ./timetable { Numbers }
 import ./updates
-import ./weeks
+import ./weeks { ByWeek }
 
 pub data Week { key id: Text, day: time.Date, status: Status, numbers: Numbers }
 
@@ -73,7 +73,7 @@ export mutation remove(
   edit tx: Tx,
   id: Text,
   dancer_id: Text,
-  seen_is_in: Seen<Map<Text, Bool>>,
+  seen_is_in: Seen<ByWeek<Bool>>,
 ) {
   var theirs = access.weeks_to_manage(db, user, id, tx.now).filter(it => it.class.lists(dancer_id))
   if theirs.is_empty() {

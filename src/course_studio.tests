@@ -50,7 +50,7 @@ pub fn PostedCourse.places(self, dancer: TestClient) -> Text {
 }
 
 pub fn PostedCourse.signing_up(self, choice: Choice) -> ExportCall<()> {
-  shown = Map.of(@page_for(@tess).weeks, it => (copy it.summary.id, copy it.summary.schedule))
+  shown = @page_for(@tess).weeks.map(it => (copy it.summary.id, copy it.summary.schedule))
   Server.course_places.sign_up(@id, Seen.of(shown), choice)
 }
 
@@ -62,9 +62,9 @@ pub fn PostedCourse.add(self, name: Str, choice: Choice) -> ignorable TestClient
 }
 
 pub fn PostedCourse.leaving(self, dancer: TestClient) -> ExportCall<()> {
-  var shown = Map<Text, Standing>()
+  var shown = List<(Text, Standing)>()
   for week in @page_for(dancer).weeks {
-    if week.summary.mine is some(standing) { shown[week.summary.id] = standing }
+    if week.summary.mine is some(standing) { shown.push((week.summary.id, standing)) }
   }
 
   Server.course_places.leave(@id, Seen.of(shown))
@@ -77,11 +77,11 @@ pub fn PostedCourse.changing(
   choice: Choice,
   after: [Int] = [0; 12],
 ) -> ExportCall<()> {
-  var shown = Map<Text, Trade>()
+  var shown = List<(Text, Trade)>()
   for at, week in @page_for(dancer).weeks {
     if week.summary.status is not :open or week.summary.mine is none { continue }
-    shown[week.summary.id] =
-      Trade { before: week.place_in_line, after: if after[at] > 0 { after[at] } else { none } }
+    trade = Trade { before: week.place_in_line, after: if after[at] > 0 { after[at] } else { none } }
+    shown.push((week.summary.id, trade))
   }
 
   Server.course_places.change_choice(@id, Seen.of(shown), choice)
@@ -101,9 +101,9 @@ pub fn PostedCourse.coming_back(self, number: Int) -> ExportCall<()> {
 pub fn PostedCourse.removing(self, name: Str) -> ExportCall<()> {
   shown = @tess.send(Server.course_register.show(@id))
   row = shown.rows.first_where(it => it.name == name) else panic("not signed up")
-  var is_in = Map<Text, Bool>()
+  var is_in = List<(Text, Bool)>()
   for at, week in shown.weeks {
-    if row.places[at] is some(standing) { is_in[week.id] = standing.part is not none }
+    if row.places[at] is some(standing) { is_in.push((week.id, standing.part is not none)) }
   }
 
   Server.course_register.remove(@id, row.dancer_id, Seen.of(is_in))
@@ -117,7 +117,7 @@ pub fn PostedCourse.editing(self, make_edit: fn(edit Terms)) -> ExportCall<Terms
 }
 
 pub fn PostedCourse.canceling(self) -> ExportCall<()> {
-  shown = Map.of(@page_for(@tess).weeks, it => (copy it.summary.id, copy it.summary.details))
+  shown = @page_for(@tess).weeks.map(it => (copy it.summary.id, copy it.summary.details))
   Server.course_teaching.cancel(@id, Seen.of(shown))
 }
 

@@ -7,7 +7,7 @@ import ./dance_class { Class, Details }
 import ./state { State }
 import ./teaching
 import ./updates
-import ./weeks
+import ./weeks { ByWeek }
 
 pub data Plan { first_week: Details, week_count: WeekCount }
 
@@ -77,7 +77,7 @@ export mutation cancel(
   edit db: State,
   edit tx: Tx,
   id: Text,
-  seen: Seen<Map<Text, Details>>,
+  seen: Seen<ByWeek<Details>>,
 ) {
   var open = access.weeks_to_manage(db, user, id, tx.now)
   for edit week in open {

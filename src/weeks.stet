@@ -37,9 +37,13 @@ pub fn dated(refusal: CallError, day: time.Date) -> CallError {
   CallError { ..refusal, message: "{dates.month_and_day(day)}: {refusal.message}" }
 }
 
-// What a screen showed of one week, out of what it showed of them all, by their ids.
-pub fn seen_of<T: Copy + Owned>(seen: Seen<Map<Text, T>>, week_id: Str) -> Seen<T> {
-  Seen.of(seen.value.get(week_id) else fail calls.invalid(has_changed))
+// Something about each of several weeks, with the week's id.
+pub type ByWeek<T> = List<(Text, T)>
+
+// What a screen showed of one week, out of what it showed of them all.
+pub fn seen_of<T: Copy + Owned>(seen: Seen<ByWeek<T>>, week_id: Str) -> Seen<T> {
+  (_, shown) = seen.value.first_where(it => it.0 == week_id) else fail calls.invalid(has_changed)
+  Seen.of(shown)
 }
 
 pub const has_changed = "This course has just changed. Take a look first."

@@ -65,7 +65,7 @@ table change_warning(is_waiting: Bool) -> Str {
 
 view SignUpButton(id: Text, open: [Week], offer: Offer) {
   live decision =
-    calls.deciding_on(Map.of(open, it => (copy it.summary.id, copy it.summary.schedule)))
+    calls.deciding_on(open.map(it => (copy it.summary.id, copy it.summary.schedule)))
 
   <ChoiceButton
     label="Sign up as {offer.choice.name}"
@@ -78,7 +78,7 @@ view SignUpButton(id: Text, open: [Week], offer: Offer) {
 }
 
 view ChangeButton(id: Text, own: [Week], offer: Offer) {
-  live decision = calls.deciding_on(Map.of(own, week => (copy week.summary.id, Trade {
+  live decision = calls.deciding_on(own.map(week => (copy week.summary.id, Trade {
     before: week.place_in_line,
     after: offer.outcomes.get(week.summary.id)?.place_in_line,
   })))
@@ -118,8 +118,8 @@ view LeaveButton(id: Text, own: [Week]) {
   </button>
 }
 
-fn standings(own: [Week]) -> Map<Text, Standing> {
-  Map.of(own, it => (copy it.summary.id, it.summary.mine else panic("these weeks list them")))
+fn standings(own: [Week]) -> List<(Text, Standing)> {
+  own.map(it => (copy it.summary.id, it.summary.mine else panic("these weeks list them")))
 }
 
 fn confirm_leaving() -> Bool {

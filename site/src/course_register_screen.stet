@@ -76,7 +76,7 @@ view RemoveButton(id: Text, row: Row, weeks: [Week]) {
   live is_in = is_in_by_week(row, weeks)
   live decision = calls.deciding_on(@is_in)
 
-  if @is_in.size == 0 { return }
+  if @is_in.is_empty() { return }
   <button
     class="ghost small"
     aria-label="Remove {row.name}"
@@ -95,11 +95,11 @@ view RemoveButton(id: Text, row: Row, weeks: [Week]) {
 }
 
 // Whether the dancer is in, by the id of each open week that lists them.
-fn is_in_by_week(row: Row, weeks: [Week]) -> Map<Text, Bool> {
-  var is_in = Map<Text, Bool>()
+fn is_in_by_week(row: Row, weeks: [Week]) -> List<(Text, Bool)> {
+  var is_in = List<(Text, Bool)>()
   for at, week in weeks {
     if week.status is :open and row.places[at] is some(place) {
-      is_in[week.id] = place.part is not none
+      is_in.push((week.id, place.part is not none))
     }
   }
 

@@ -60,7 +60,7 @@ view CourseFacts(page: CoursePage) {
 view TeacherTools(page: CoursePage) {
   live open = page.weeks.filter(it => it.summary.status is :open)
   live decision =
-    calls.deciding_on(Map.of(@open, it => (copy it.summary.id, copy it.summary.details)))
+    calls.deciding_on(@open.map(it => (copy it.summary.id, copy it.summary.details)))
 
   <div class="row">
     <a class="button" href="/courses/{page.id}/register">
