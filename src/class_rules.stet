@@ -28,7 +28,8 @@ pub fn only_while_open(before: State, after: State, tx: Tx) -> Bool {
 
 pub fn places_are_kept(before: State, after: State, tx: Tx) -> Bool {
   all_edits(before, after, (was, class) => {
-    is_in_charge(tx, was.teacher_id) or promises.keeps_others(was.signups, class.signups, tx.user_id)
+    is_in_charge(tx, was.teacher_id)
+      or promises.keeps_others(was.signups, class.signups, tx.user_id)
   })
 }
 
@@ -39,8 +40,7 @@ pub fn choices_are_own(before: State, after: State, tx: Tx) -> Bool {
 }
 
 pub fn is_in_charge(tx: Tx, teacher_id: Str) -> Bool {
-  tx.role >= Role.admin.rank()
-    or (tx.role >= Role.teacher.rank() and teacher_id == tx.user_id)
+  tx.role >= Role.admin.rank() or (tx.role >= Role.teacher.rank() and teacher_id == tx.user_id)
 }
 
 // ## What nobody may do

@@ -53,7 +53,11 @@ view EditClassScreen(id: Text) at "/classes/{id}/edit" in Shell {
       router.push("/classes/{id}")
     }
   >
-    if @is_week { <WeekFields details={edit @draft}/> } else { <ClassFields details={edit @draft}/> }
+    if @is_week {
+      <WeekFields details={edit @draft}/>
+    } else {
+      <ClassFields details={edit @draft}/>
+    }
     <footer>
       <button class="primary">"Save"</button>
       <button type="button" on.click={router.push("/classes/{id}")}>"Cancel"</button>
@@ -80,18 +84,15 @@ view WeekFields(edit details: Draft<Details>) {
     <Field label="Day" type="date" value={edit @details.day} required/>
     <Field label="Starts at" type="time" value={edit @details.time} required/>
   </div>
-  <p class="muted">"This changes no other week. The time is by the clocks of {@details.zone.text()}."</p>
+  <p class="muted">
+    "This changes no other week. The time is by the clocks of {@details.zone.text()}."
+  </p>
 }
 
 pub view LimitFields(edit limits: Draft<Limits>) {
   <div class="columns">
     <Field label="Places" type="number" value={edit @limits.size} required/>
-    <Field
-      label="Largest imbalance"
-      type="number"
-      value={edit @limits.max_imbalance}
-      required
-    />
+    <Field label="Largest imbalance" type="number" value={edit @limits.max_imbalance} required/>
   </div>
   <p class="muted">
     match @limits.max_imbalance.value() {

@@ -77,13 +77,17 @@ view TeacherTools(summary: Summary) {
       <a class="button" href="/classes/{summary.id}/edit"><Icon name={icons.pencil}/>"Edit"</a>
     }
     if summary.course is none {
-      <a class="button" href="/new-class?repeat={summary.id}"><Icon name={icons.repeat}/>"Repeat"</a>
+      <a class="button" href="/new-class?repeat={summary.id}">
+        <Icon name={icons.repeat}/>"Repeat"
+      </a>
     }
     if summary.status is :open {
       <button
         class="ghost"
         on.click={
-          if await confirm_canceling(@noun) { await Server.teaching.cancel(summary.id, @decision.seen) }
+          if await confirm_canceling(@noun) {
+            await Server.teaching.cancel(summary.id, @decision.seen)
+          }
         }
       >
         "Cancel {@noun}"

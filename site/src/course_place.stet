@@ -30,7 +30,9 @@ pub view CoursePlace(page: CoursePage) {
       <h2>"Which part will you dance?"</h2>
       <p class="muted">"One press signs you up for every open week."</p>
       <Offers>
-        for offer in page.offers { <SignUpButton id={page.id} open={@open} offer={offer}/> }
+        for offer in page.offers {
+          <SignUpButton id={page.id} open={@open} offer={offer}/>
+        }
       </Offers>
     }
   </PlaceCard>
@@ -39,6 +41,7 @@ pub view CoursePlace(page: CoursePage) {
 view CourseStanding(own: Week, is_waiting: Bool) {
   course = own.summary.course else return
   choice = own.summary.mine?.choice else return
+
   <div class="standing" role="status">
     <h2>{wording.standing_in(course)}</h2>
     <p>
@@ -64,8 +67,7 @@ table change_warning(is_waiting: Bool) -> Str {
 }
 
 view SignUpButton(id: Text, open: [Week], offer: Offer) {
-  live decision =
-    calls.deciding_on(open.map(it => (copy it.summary.id, copy it.summary.schedule)))
+  live decision = calls.deciding_on(open.map(it => (copy it.summary.id, copy it.summary.schedule)))
 
   <ChoiceButton
     label="Sign up as {offer.choice.name}"
@@ -78,10 +80,17 @@ view SignUpButton(id: Text, open: [Week], offer: Offer) {
 }
 
 view ChangeButton(id: Text, own: [Week], offer: Offer) {
-  live decision = calls.deciding_on(own.map(week => (copy week.summary.id, Trade {
-    before: week.place_in_line,
-    after: offer.outcomes.get(week.summary.id)?.place_in_line,
-  })))
+  live decision = calls.deciding_on(
+    own.map(
+      week => (
+        copy week.summary.id,
+        Trade {
+          before: week.place_in_line,
+          after: offer.outcomes.get(week.summary.id)?.place_in_line,
+        },
+      )
+    )
+  )
 
   <ChoiceButton
     label="Change to {offer.choice.name}"
@@ -102,7 +111,9 @@ view Outcomes(offer: Offer, weeks: [Week]) {
 
   for sentence in Set.of(offer.outcomes.values().map(wording.what_if)) {
     alike = weeks.filter(it => wording.what_if(offer.outcomes[it.summary.id]) == sentence)
-    <span class={if offer.outcomes[alike[0].summary.id].part is none { "muted" } else { "success" }}>
+    <span
+      class={if offer.outcomes[alike[0].summary.id].part is none { "muted" } else { "success" }}
+    >
       "{dates.listed(alike.map(it => dates.month_and_day(it.summary.details.day)))}: {sentence}"
     </span>
   }

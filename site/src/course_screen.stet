@@ -59,8 +59,7 @@ view CourseFacts(page: CoursePage) {
 
 view TeacherTools(page: CoursePage) {
   live open = page.weeks.filter(it => it.summary.status is :open)
-  live decision =
-    calls.deciding_on(@open.map(it => (copy it.summary.id, copy it.summary.details)))
+  live decision = calls.deciding_on(@open.map(it => (copy it.summary.id, copy it.summary.details)))
 
   <div class="row">
     <a class="button" href="/courses/{page.id}/register">
@@ -74,7 +73,9 @@ view TeacherTools(page: CoursePage) {
       <button
         class="ghost"
         on.click={
-          if await confirm_canceling() { await Server.course_teaching.cancel(page.id, @decision.seen) }
+          if await confirm_canceling() {
+            await Server.course_teaching.cancel(page.id, @decision.seen)
+          }
         }
       >
         "Cancel course"
@@ -138,7 +139,10 @@ view PlaceBadges(week: Week) {
 
 view Balance(summary: Summary) {
   live extra_leads = summary.numbers.leads.dancers - summary.numbers.follows.dancers
-  live extra = wording.counted(@extra_leads.abs(), if @extra_leads > 0 { "extra lead" } else { "extra follow" })
+  live extra = wording.counted(
+    @extra_leads.abs(),
+    if @extra_leads > 0 { "extra lead" } else { "extra follow" },
+  )
 
   if @extra_leads == 0 {
     "even"

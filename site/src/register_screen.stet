@@ -37,7 +37,9 @@ view RegisterScreen(id: Text) at "/classes/{id}/register" in Shell {
       match field {
         "standing.choice" => "{row.standing.choice.label()}"
         "standing.part" => <PlaceBadge row={row}/>
-        "actions" => if @shown.is_open and @shown.course_id is none { <RemoveButton id={id} row={row}/> }
+        "actions" => if @shown.is_open and @shown.course_id is none {
+          <RemoveButton id={id} row={row}/>
+        }
         else => "{@table.cell_text(row, field)}"
       }
     }

@@ -90,9 +90,13 @@ view Changes(page: ClassPage, own: Entry) {
 
   <ChangeOffers
     is_open={page.offers.any(it => would_help(it, @is_waiting))}
-    warning={if @is_waiting { "You'd give up your place in this line." } else { "You'd keep your place." }}
+    warning={
+      if @is_waiting { "You'd give up your place in this line." } else { "You'd keep your place." }
+    }
   >
-    for offer in page.offers { <ChangeButton id={page.summary.id} own={own} offer={offer}/> }
+    for offer in page.offers {
+      <ChangeButton id={page.summary.id} own={own} offer={offer}/>
+    }
   </ChangeOffers>
 }
 
@@ -120,7 +124,12 @@ view ChangeButton(id: Text, own: Entry, offer: Outcome) {
 }
 
 view OfferButton(label: Str, offer: Outcome, on.click) {
-  <ChoiceButton label={label} choice={offer.choice} disabled={offer.is_line_full} on.click={await on.click()}>
+  <ChoiceButton
+    label={label}
+    choice={offer.choice}
+    disabled={offer.is_line_full}
+    on.click={await on.click()}
+  >
     <span class={if offer.part is none { "muted" } else { "success" }}>
       {wording.what_if(offer)}
     </span>
