@@ -6,6 +6,7 @@ import server/backend { Now, Tx, User }
 import ../share/parts { Choice }
 import ./access
 import ./account
+import ./course_promises { are_changed, changes_just, has_left, is_on, is_open_week }
 import ./dance_class { Status }
 import ./register
 import ./signup { Signup, Standing }
@@ -75,12 +76,30 @@ export mutation remove(
   dancer_id: Text,
   seen_is_in: Seen<ByWeek<Bool>>,
 ) {
+  claim if fails { identical(db, old db) }
+  claim if succeeds {
+    changes_just(
+      old db,
+      db,
+      was => is_open_week(was, id, (old tx).now) and is_on(was, dancer_id),
+      (was, class) => has_left(was, class, dancer_id),
+    )
+  }
+
   var theirs = access.weeks_to_manage(db, user, id, tx.now).filter(it => it.class.lists(dancer_id))
   if theirs.is_empty() {
     fail calls.invalid("They're no longer signed up for this course.")
   }
 
-  for edit week in theirs {
+  spec saved_weeks = theirs
+  for done, edit week in theirs {
+    invariant are_changed(
+      saved_weeks,
+      theirs,
+      done,
+      (was, class) => has_left(was, class, dancer_id),
+    )
+
     register.take_off(edit week.class, dancer_id, weeks.seen_of(seen_is_in, week.id)) catch e {
       fail weeks.refused_by(week.class, e)
     }

@@ -43,10 +43,12 @@ pub fn PostedCourse.path(self) -> Text { "/courses/{@id}" }
 
 // For each week, "lead", "follow", a place in line such as "2", or "-" if it doesn't list them.
 pub fn PostedCourse.places(self, dancer: TestClient) -> Text {
-  @page_for(dancer).weeks.map(week => match week.place_in_line {
-    some(place) => "{place}"
-    none => Text(week.summary.mine?.part?.name else "-")
-  }).join(" ")
+  @page_for(dancer).weeks
+    .map(week => match week.place_in_line {
+      some(place) => "{place}"
+      none => Text(week.summary.mine?.part?.name else "-")
+    })
+    .join(" ")
 }
 
 pub fn PostedCourse.signing_up(self, choice: Choice) -> ExportCall<()> {
@@ -80,7 +82,11 @@ pub fn PostedCourse.changing(
   var shown = List<(Text, Trade)>()
   for at, week in @page_for(dancer).weeks {
     if week.summary.status is not :open or week.summary.mine is none { continue }
-    trade = Trade { before: week.place_in_line, after: if after[at] > 0 { after[at] } else { none } }
+    trade = Trade {
+      before: week.place_in_line,
+      after: if after[at] > 0 { after[at] } else { none },
+    }
+
     shown.push((week.summary.id, trade))
   }
 

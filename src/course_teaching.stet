@@ -3,6 +3,7 @@ import calls { Edit, Seen }
 import server/backend { Now, Staff, Tx, User }
 import ./access
 import ./course { Course, Terms, WeekCount }
+import ./course_promises { are_changed, changes_just, has_just_edits, is_open_week, is_revised }
 import ./dance_class { Class, Details }
 import ./state { State }
 import ./teaching
@@ -55,11 +56,31 @@ export mutation update(
   id: Text,
   change: Edit<Terms>,
 ) -> Terms {
+  claim if fails { identical(db, old db) }
+  claim if succeeds {
+    (old db).courses.row(id) is some(earlier)
+      and changes_just(
+        old db,
+        db,
+        was => is_open_week(was, id, (old tx).now),
+        (was, class) => is_revised(was, class)
+          and has_just_edits(was, class, earlier.usual, result),
+      )
+  }
+
   saved = access.course_to_review(db, user, id)
   var open = access.weeks_to_manage(db, user, id, tx.now)
   usual = change.over(saved.usual)
   teaching.check_limits(usual.limits)
-  for edit week in open {
+  spec saved_weeks = open
+  for done, edit week in open {
+    invariant are_changed(
+      saved_weeks,
+      open,
+      done,
+      (was, class) => is_revised(was, class) and has_just_edits(was, class, saved.usual, usual),
+    )
+
     details = course.edited(week.class.details, saved.usual, usual)
     teaching.revise(edit week.class, details, tx.now) catch e {
       fail weeks.refused_by(week.class, e)
@@ -79,8 +100,24 @@ export mutation cancel(
   id: Text,
   seen: Seen<ByWeek<Details>>,
 ) {
+  claim if fails { identical(db, old db) }
+  claim if succeeds {
+    changes_just(
+      old db,
+      db,
+      was => is_open_week(was, id, (old tx).now),
+      (was, class) => identical(class, Class { ..was, is_canceled: true }),
+    )
+  }
+
   var open = access.weeks_to_manage(db, user, id, tx.now)
-  for edit week in open {
+  spec saved_weeks = open
+  for done, edit week in open {
+    invariant are_changed(saved_weeks, open, done, (was, class) => identical(class, Class {
+      ..was,
+      is_canceled: true,
+    }))
+
     weeks.seen_of(seen, week.id).check_unchanged(week.class.details, weeks.has_changed) catch e {
       fail weeks.refused_by(week.class, e)
     }

@@ -1,5 +1,6 @@
 // A class, as it's saved. A form shows the message that follows each `where`.
 import time
+import ../share/parts { Choice }
 import ./limits { Limits }
 import ./signup { Signup }
 
@@ -48,6 +49,10 @@ pub fn Class.status(self, now: Moment) -> Status {
 }
 
 pub fn Class.lists(self, dancer_id: Str) -> Bool { @signups.any(it => it.dancer_id == dancer_id) }
+
+pub fn Class.choice_of(self, dancer_id: Str) -> Choice? {
+  @signups.first_where(it => it.dancer_id == dancer_id)?.choice
+}
 
 // When and where a class is, which is what a dancer plans their evening by.
 pub data Schedule { starts: Moment, venue: Text }

@@ -3,6 +3,7 @@ import calls { Seen }
 import server/backend { Tx, User }
 import ../share/parts { Choice }
 import ./access
+import ./course_promises { choice_on, has_chosen, has_joined, has_left, is_on }
 import ./dance_class { Class, Schedule }
 import ./forecast { Outcome }
 import ./promises { keeps_others, only_admits, removes_only }
@@ -43,6 +44,13 @@ export mutation sign_up(
 
 // Adds a dancer to the end of one list, or refuses.
 pub fn join(edit class: Class, dancer_id: Str, seen: Seen<Schedule>, choice: Choice) {
+  claim if succeeds { has_joined(old class, class, dancer_id, choice) }
+  claim if not is_on(old class, dancer_id)
+      and seen.value == (old class).schedule()
+      and (old class).signups.count(it => it.is_waiting() and it.choice == choice) < 50 {
+    succeeds
+  }
+
   if roster.position_of(class.signups, dancer_id) is not none {
     fail calls.invalid("You've already signed up for this class.")
   }
@@ -59,6 +67,15 @@ pub fn join(edit class: Class, dancer_id: Str, seen: Seen<Schedule>, choice: Cho
 export mutation withdraw(user: User, edit db: State, edit tx: Tx, id: Text, seen: Seen<Standing>) {
   spec before = list_of(old db, id)
   claim if succeeds { removes_only(before, list_of(db, id), user.id) }
+
+  // Missing a week changes no other, and costs nobody else a place or a turn.
+  claim db.classes.differs_only_at((old db).classes, id)
+  claim if succeeds {
+    (old db).classes.row(id) is some(was)
+      and db.classes.row(id) is some(saved)
+      and has_left(was, saved, user.id)
+  }
+
   claim if (old db).classes.row(id) is some(was)
       and is_open_to(user, was, (old tx).now)
       and before.first_where(it => it.dancer_id == user.id)?.standing() == seen.value {
@@ -72,6 +89,10 @@ export mutation withdraw(user: User, edit db: State, edit tx: Tx, id: Text, seen
 
 // `seen` keeps someone who thinks that they're still waiting from giving up a place.
 pub fn give_up(edit class: Class, dancer_id: Str, seen: Seen<Standing>) {
+  claim if succeeds { has_left(old class, class, dancer_id) }
+  claim succeeds
+    == ((old class).signups.first_where(it => it.dancer_id == dancer_id)?.standing() == seen.value)
+
   at = own_position(class.signups, dancer_id)
   seen.check_unchanged(
     class.signups[at].standing(),
@@ -106,6 +127,10 @@ export mutation change_choice(
 
 // A place in line can't be had back, so this only makes the trade that the dancer was shown.
 pub fn trade(edit class: Class, dancer_id: Str, seen: Seen<Trade>, choice: Choice) {
+  proved require choice_on(class, dancer_id) != choice
+
+  claim if succeeds { has_chosen(old class, class, dancer_id, choice) }
+
   at = own_position(class.signups, dancer_id)
   check_change(class.signups, at, choice)
   before = roster.place_in_line(class.signups, at)

@@ -4,6 +4,7 @@ import fields
 import server/backend { Now, Tx, User }
 import ./access
 import ./account
+import ./course_promises { has_left, is_on }
 import ./dance_class { Class, ClassRow, Details }
 import ./promises { removes_only }
 import ./roster
@@ -77,6 +78,8 @@ export mutation remove(
 
 // `seen_is_in` keeps a teacher who is clearing the waiting list from taking away a place.
 pub fn take_off(edit class: Class, dancer_id: Str, seen_is_in: Seen<Bool>) {
+  claim if succeeds { has_left(old class, class, dancer_id) }
+
   at = roster.position_of(class.signups, dancer_id)
     else fail calls.invalid("They're no longer signed up for this class.")
   seen_is_in.check_unchanged(
@@ -96,7 +99,22 @@ pub fn remove_everywhere(edit db: State, edit tx: Tx, dancer_id: Str) {
   claim reach_everyone(old db, db, tx.user_id, tx.now)
 
   var changed = List<ClassRow>()
-  for id in db.classes.keys_in(:all) {
+  ids = db.classes.keys_in(:all)
+  for done, id in ids {
+    invariant changed.all_distinct(it => it.id)
+    invariant every row in changed {
+      ids[..done].has(row.id)
+        and before.row(row.id) is some(was)
+        and is_open_with(was, dancer_id, tx.now)
+        and has_left(was, row.class, dancer_id)
+    }
+
+    invariant every other in ids[..done] {
+      if before.row(other) is some(was) and is_open_with(was, dancer_id, tx.now) {
+        changed.any(it => it.id == other)
+      }
+    }
+
     var class = db.classes.get(id) else panic("a class is never removed")
     if class.status(tx.now) is not :open { continue }
     at = roster.position_of(class.signups, dancer_id) else continue
@@ -119,4 +137,8 @@ pub spec fn is_taken_off(before: Class?, after: Class?, dancer_id: Str, now: Mom
   } else {
     identical(after, before)
   }
+}
+
+spec fn is_open_with(class: Class, dancer_id: Str, now: Moment) -> Bool {
+  not class.is_canceled and now < class.starts and is_on(class, dancer_id)
 }

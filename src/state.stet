@@ -27,6 +27,10 @@ pub data ClassIndexes {
 
 pub ClassIndexes is store.Indexes<Text, Class> {
   fn add_keys(edit self, _id: Text, class: Class) {
+    claim every id: Text {
+      @course.has(id) == ((old @course).has(id) or class.course_id == id)
+    }
+
     if class.course_id is some(course_id) { @course.add(course_id) }
     @starts.add(class.starts)
     @person.add((class.teacher_id, class.starts))

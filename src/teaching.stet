@@ -6,6 +6,7 @@ import zone
 import server/backend { Now, Staff, Tx, User }
 import ./access
 import ./admission
+import ./course_promises { is_revised }
 import ./dance_class { Class, Details }
 import ./limits { Limits }
 import ./promises { only_admits }
@@ -58,6 +59,10 @@ export mutation update(
 
 // Looser limits let waiting dancers in at once. Tighter ones cost nobody their place.
 pub fn revise(edit class: Class, details: Details, now: Moment) {
+  claim if succeeds {
+    is_revised(old class, class) and identical(class.details, details)
+  }
+
   taken = headcount(class.signups)
   if details.limits.size < taken {
     fail calls.invalid("{taken} dancers are already in, so it needs at least {taken} places.")

@@ -17,9 +17,12 @@ pub fn say_what_happened(before: State, after: State, tx: Tx) -> Bool {
   after.classes.all_changes(before.classes, (class_id, old_class, new_class) => {
     was = old_class else return true
     class = or_canceled(new_class, was)
-    week = class.course_id.map(
-      course_id => WeekDates { course_id, day: class.details.day, former_day: was.details.day }
-    )
+    week = class.course_id.map(course_id => WeekDates {
+      course_id,
+      day: class.details.day,
+      former_day: was.details.day,
+    })
+
     people = was.signups.map(it => copy it.dancer_id) + [was.teacher_id]
     people.all(user_id => {
       user_id == tx.user_id or news_due(user_id, was, class).all(news => {

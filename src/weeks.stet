@@ -3,23 +3,27 @@ import calls { CallError, Seen }
 import time
 import ../share/dates
 import ../share/parts { Choice }
+import ./course_promises { are_all_rows, is_open_week }
 import ./dance_class { Class, ClassRow }
 import ./state { State }
 
 // In order of their starts.
 pub fn of(db: State, course_id: Str) -> List<ClassRow> {
+  claim are_all_rows(result, db, class => class.course_id == course_id)
+
   rows = db.classes.all_with_key(it => it.course, course_id).to_list()
   rows.map(((id, class)) => ClassRow { id, class }).sorted_by(it => it.class.starts)
 }
 
 pub fn open(db: State, course_id: Str, now: Moment) -> List<ClassRow> {
+  claim are_all_rows(result, db, class => is_open_week(class, course_id, now))
+
   of(db, course_id).filter(it => it.class.status(now) is :open)
 }
 
 // What a dancer chose, which is the same in each open week. It's none if they aren't in any.
 pub fn choice_in(open_weeks: [ClassRow], dancer_id: Str) -> Choice? {
-  week = try open_weeks.first_where(it => it.class.lists(dancer_id))
-  week.class.signups.first_where(it => it.dancer_id == dancer_id)?.choice
+  open_weeks.first_where(it => it.class.lists(dancer_id))?.class.choice_of(dancer_id)
 }
 
 // Refuses an action that can't be done for one week alone.
