@@ -6,8 +6,8 @@ import server/backend { Tx, User }
 import ../share/parts { Choice }
 import ./access
 import ./course_promises {
-  are_all_rows, are_changed, changes_just, choice_on, has_chosen, has_joined, has_left, is_on,
-  is_open_week,
+  are_all_rows, are_changed, changes_just, choice_on, has_chosen, has_joined, has_left,
+  has_one_choice_each, is_on, is_open_week,
 }
 import ./dance_class { ClassRow, Schedule }
 import ./places { Trade }
@@ -102,6 +102,8 @@ export mutation change_choice(
     )
   }
 
+  claim if succeeds and has_one_choice_each(old db, tx.now) { has_one_choice_each(db, tx.now) }
+
   var own = own_weeks(db, user, id, tx.now).filter(it => it.class.choice_of(user.id) != choice)
   if own.is_empty() { return }
   spec saved_weeks = own
@@ -121,6 +123,7 @@ export mutation change_choice(
   // They may have been giving up their place in line for the sake of a week that has since closed.
   if seen.value.size != own.size { fail calls.invalid(weeks.has_changed) }
   updates.save_all_and_tell(edit db, edit tx, own)
+  proof course_promises.changing_keeps_one_choice(old db, db, id, user.id, choice, tx.now)
 }
 
 // "I can come after all", which undoes `places.withdraw` but for the place in line. Unlike the

@@ -1,6 +1,8 @@
-// Proves that a class's page doesn't give away the names on its list. Nothing calls this code.
+// Proves that the page of a class or a course doesn't give away the names on a list. Nothing calls
+// this code.
 import server/backend { Now, User }
 import ./class_page
+import ./course_page
 import ./roles { Role }
 import ./state { State, UserName }
 
@@ -33,5 +35,24 @@ pub fn page_hides_names(
   before = reply_to(() => class_page.show(user, now, db, class_id))
   db.names.put(person_id, other_name)
   after = reply_to(() => class_page.show(user, now, db, class_id))
+  proof_only(identical(before, after))
+}
+
+// To anyone at all, a course's page is the same whatever anyone who teaches no class is called.
+pub fn course_page_hides_names(
+  edit db: State,
+  user: User,
+  now: Now,
+  course_id: Text,
+  person_id: Text,
+  other_name: UserName,
+) -> ProofOnly<Bool> fails nothing {
+  proved require every id: Text { db.classes.row(id)?.teacher_id != person_id }
+
+  claim result
+
+  before = reply_to(() => course_page.show(user, now, db, course_id))
+  db.names.put(person_id, other_name)
+  after = reply_to(() => course_page.show(user, now, db, course_id))
   proof_only(identical(before, after))
 }

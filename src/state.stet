@@ -8,6 +8,7 @@ import server/store
 import ../share/news { News }
 import ./class_rules
 import ./course { Course }
+import ./course_promises { has_one_choice_each }
 import ./course_rules
 import ./dance_class { Class }
 import ./roles { Role }
@@ -213,6 +214,11 @@ pub State is saved_state.Stored {
     // If this isn't proved of a new mutation, have it save its class with `updates.save_and_tell`.
     if not tx.skips_proof {
       proved require update_rules.reach_everyone(before, after, tx.user_id, tx.now)
+    }
+
+    // The rule about choices, as it's proved. It starts out true, since a course begins empty.
+    if not tx.skips_proof {
+      proved require has_one_choice_each(after, tx.now) or not has_one_choice_each(before, tx.now)
     }
   }
 
