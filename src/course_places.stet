@@ -13,6 +13,7 @@ import ./dance_class { ClassRow, Schedule }
 import ./places { Trade }
 import ./signup { Standing }
 import ./state { State }
+import ./update_rules { reach_everyone }
 import ./updates
 import ./weeks { ByWeek }
 
@@ -102,6 +103,7 @@ export mutation change_choice(
     )
   }
 
+  claim if succeeds { reach_everyone(old db, db, tx.user_id, tx.now) }
   claim if succeeds and has_one_choice_each(old db, tx.now) { has_one_choice_each(db, tx.now) }
 
   var own = own_weeks(db, user, id, tx.now).filter(it => it.class.choice_of(user.id) != choice)
