@@ -82,6 +82,16 @@ test "an admin can disable another, even the first, but not themselves" with sce
   })
 }
 
+test "a teacher can withdraw a dancer's invitation that an admin has disabled" with scenarios {
+  play(() => {
+    ((tess, _), admin) = (invited("Tess", :teacher), signed_in("admin"))
+    tess.send(Server.people.invite("Cy", "cy@example.com", :dancer))
+    admin.send(Server.people.set_disabled(id_of(admin, "Cy"), true))
+    tess.send(Server.people.withdraw(id_of(tess, "Cy")))
+    expect tess.send(Server.people.list()).map(it => it.name) == ["Admin", "Tess"]
+  })
+}
+
 test "a teacher can't disable or enable a dancer, but can still invite one or remove one"
     with scenarios, test_tabs {
   play(() => {
