@@ -64,6 +64,7 @@ test "only teachers and admins can tell what a dancer's email address is" with s
       () => admin.post_call(Server.people.invite("Ann", "amy@example.com", :dancer)),
     )
     try_the_rest(class, [bo, anonymous()])
+    try_courses(class.tess, [bo, anonymous()])
   })
 }
 
@@ -119,7 +120,7 @@ test "someone who isn't on a week's list can't tell who is, even if they're on i
 
     // Until it starts, anyone could put themselves on its list, which is meant to show the names.
     wait(120h)
-    try_the_rest(posted_by(course.tess, Details { ..lindy_hop(), day: march(9) }), outsiders)
+    try_courses(course.tess, outsiders)
   })
 }
 
@@ -143,6 +144,7 @@ test "nobody else can tell what updates a dancer has, or has read" with scenario
 
     invite_and_withdraw(admin, "Cy")
     try_the_rest(class, [admin, bo, anonymous()])
+    try_courses(class.tess, [bo, anonymous()])
   })
 }
 
@@ -162,11 +164,8 @@ test "a visitor can't tell that a class has been posted" with scenarios {
 fn try_the_rest(class: Posted, outsiders: [TestClient]) {
   later = Details { ..lindy_hop(), day: march(20) }
   other = posted_by(class.tess, later)
-  course = course_by(class.tess, later, week_count: 2)
   for outsider in outsiders {
     _ = outsider.post_call(Server.teaching.post(later))
-    _ = outsider.post_call(Server.course_teaching.post(Plan { first_week: later, week_count: 2 }))
-    for call in a_leads_calls(course) { _ = outsider.post_call(call) }
     _ = outsider.post_call(
       Server.teaching.update(class.id, Edit.of(lindy_hop(), lindy_hop(size: 8)))
     )
@@ -176,6 +175,18 @@ fn try_the_rest(class: Posted, outsiders: [TestClient]) {
     for call in dancers_calls(class) + dancers_calls(other) { _ = outsider.post_call(call) }
     _ = outsider.post_call(other.signing_up(:lead))
   }
+}
+
+// The same for courses. A scene that has both has nearly more replies than a test can hold.
+fn try_courses(tess: TestClient, outsiders: [TestClient]) {
+  later = Details { ..lindy_hop(), day: march(20) }
+  course = course_by(tess, later, week_count: 2)
+  for outsider in outsiders {
+    _ = outsider.post_call(Server.course_teaching.post(Plan { first_week: later, week_count: 2 }))
+    for call in a_leads_calls(course) { _ = outsider.post_call(call) }
+  }
+
+  for outsider in outsiders { _ = outsider.post_call(course.canceling()) }
 }
 
 // The only lead on a course signs up, misses a week, comes back to it and leaves.
@@ -272,13 +283,13 @@ fn set_up_with_course(name: Str) -> Customer {
 // These are the calls about a course whose arguments access_test can't make up.
 fn set_up_course(clerk: TestClient, user: TestClient, name: Str) {
   first_week = Details { ..lindy_hop(size: 2, max_imbalance: 0), title: "Jive for {name}" }
-  clerk.send(course_by(clerk, first_week, week_count: 2).canceling())
   course = course_by(clerk, first_week, week_count: 2)
   user.send(course.signing_up(:lead))
   clerk.send(course.removing(name))
   _ = clerk.send(course.editing(it => { it.about = "Bring water." }))
   dance_every_way(course, user)
   user.send(course.signing_up(:lead))
+  clerk.send(course_by(clerk, first_week, week_count: 2).canceling())
 }
 
 // The dancer ends up off the course. They expect to be the only one who waits.
