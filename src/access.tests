@@ -144,7 +144,8 @@ test "nobody else can tell what updates a dancer has, or has read" with scenario
 
     invite_and_withdraw(admin, "Cy")
     try_the_rest(class, [admin, bo, anonymous()])
-    try_courses(class.tess, [bo, anonymous()])
+    try_courses(class.tess, [bo, anonymous(), admin])
+    _ = admin.post_call(class.removing_first())
   })
 }
 
