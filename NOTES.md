@@ -1,9 +1,7 @@
 # Notes
 
 ## Open questions
-- Should a course's email mention a change of part that came with its other news? It doesn't, since a change of part isn't emailed. The update has both.
-- When a course's last week was moved to another weekday, should a repeat go back to the usual one? It doesn't: it begins seven days after the week that starts last, even a canceled one.
-- Should editing a course's time or venue spare a week that was given its own? It doesn't: an edited field changes in every open week.
+- Should a switch of part be allowed to make a class less even, within its imbalance limit? The ticket has a dancer cross alone up to that limit, but rule 7 keeps a class as even as it can be, and the ticket doesn't lift it. So rule 7 is kept, and nobody crosses alone if that widens the gap at all. With 2 leads, 2 follows and a limit of 2, a dancer trades, or is refused if there's nobody to trade with. The two only differ where the limit is 2 or more, as it is by default.
 
 ## Rules that always hold
 Each week of a course is a class with its own list, so every rule about a class holds in it.
@@ -38,13 +36,22 @@ Each week of a course is a class with its own list, so every rule about a class 
 21. Missing a week, or coming back to it, changes no other week, and costs nobody else a place or a turn.
 22. A course keeps the weeks that it was posted with, and none is added.
 
+### Switching part
+23. A switch lets nobody in, costs nobody a place or a turn, and changes nobody's choice.
+24. A switch changes the part of one other dancer at most, and changes no other week.
+25. Nobody can switch for someone else.
+
 ## Other rules that you'd notice
 - A withdrawal, a removal or a lower limit can leave a class over its imbalance limit. Everyone keeps their place, the class is marked as out of balance, and it admits only dancers who narrow the gap.
 - Leads, follows and flexible dancers each have a line, so a flexible dancer can get in, to follow, while an earlier lead waits.
 - When a place opens, it goes to the earliest sign-up who fits, whichever part they chose. If nobody fits alone, the earliest two who fit together get in.
 - A flexible dancer's part changes whenever that makes the class more even, and not only when the limit forces it. As few flexible dancers change part as possible, and the latest to sign up changes first.
+- A flexible dancer who is in can switch part in an open class, with "Lead instead" or "Follow instead". They stay flexible, so later changes to the list can still change their part.
+- They cross over alone if that doesn't widen the gap between leads and follows. Otherwise they trade with the flexible dancer who is in, has the part that they want and signed up last, who gets an update. If there's none, the switch is refused.
+- The button for a switch says whether someone would trade, or is disabled and says why. It says "out of balance" if crossing would go past the imbalance limit, and otherwise "less even".
+- A switch from an out-of-date button goes by the list as it is then, so it may trade where the button said that nobody would. Asking for the part that they already have changes nothing.
 - A waiting dancer who changes what they chose goes to the back of the new line.
-- A dancer who is in keeps their place when they change to either, or from either to the part that they're dancing. That's refused if an earlier sign-up for that part is waiting. For any other change they have to withdraw.
+- A dancer who is in keeps their place when they change to either, or from either to the part that they're dancing. That's refused if an earlier sign-up for that part is waiting. For any other change they have to withdraw, or in a course to leave it, and sign up again.
 - A button says what it would lead to as the list stood when it was drawn. A change of choice is refused if the screen was wrong about whether they're in or would be, or about their place in either line. A sign-up from an out-of-date button goes ahead, and may wait.
 - When places are free but no sign-ups would let a waiting dancer in, they're told that those places would fill before their turn.
 - A class has 2 to 100 places, and up to 50 dancers can wait in each of its three lines. The button for a line that's full says so, and can't be pressed.
@@ -70,10 +77,12 @@ Each week of a course is a class with its own list, so every rule about a class 
 - If any week would refuse an action, the message begins with the date of the earliest. A refusal that's about the whole course, such as who may edit it, its zone or an odd size, has no date.
 - A dancer signs up for the course, which adds them to the end of every open week's list. A change of choice, leaving and being removed apply to every open week that lists them. None of those can be done for one week.
 - "I can't come" takes a dancer off one open week, and whoever stands in keeps the place. "I can come after all" adds them to the end of its list, with their current choice.
+- A switch of part is made on a week's page, for that week alone.
 - Someone whom no open week lists has left the course, and can only sign up afresh. They're warned before they miss their last week.
 - A dancer sees the names of just the weeks that list them.
 - A change of choice is refused if any week is no longer as its button showed, even because it has started. Other actions pass over a week that has closed since the screen was drawn.
-- A course's title, description, venue, time of day and limits are edited for all its open weeks, and only the edited fields change. Its form and its repeat begin from the course's usual venue and time. One week can only be given another day, time or venue, or be canceled. The zone can't be changed.
-- One action gives a person one update for a course, which counts as one of their 50, and one email at most. Each gives the dates of the weeks, and what happened in them. A week that has moved to another day is given with both dates.
+- A course's title, description, venue, time of day and limits are edited for all its open weeks, and only the edited fields change, even in a week that was given its own time or venue. Its form and its repeat begin from the course's usual venue and time. One week can only be given another day, time or venue, or be canceled. The zone can't be changed.
+- A repeat begins seven days after the week that starts last, even one that was moved or canceled.
+- One action gives a person one update for a course, which counts as one of their 50, and one email at most. Each gives the dates of the weeks, and what happened in them. A week that has moved to another day is given with both dates. The email leaves out a change of part, even one that came with other news.
 - Changes of part are replaced, and stale mail is dropped, week by week. An update that loses some weeks keeps its place, and stays read if it was. An update or an email with no week left goes.
 - The timetable shows a course once, at its next open week, and the weeks that remain are its open ones. With none open, it stays under "Coming up" until all its weeks are past, even canceled ones. It's then one of the 50 past classes of anyone whom a week lists, at the last week that wasn't canceled.
