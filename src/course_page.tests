@@ -89,6 +89,18 @@ test "each button says which weeks a dancer would be in for, and so it turns out
   })
 }
 
+test "a follow who can't change to lead is told to leave the course, and not to withdraw" {
+  play(() => {
+    course = posted_course(size: 10, max_imbalance: 1)
+    ann = course.add("Ann", :follow)
+    tab = ann.open_tab(course.path())
+    tab.click("Change what you signed up as")
+    refusal = "March 5: Your place is for the other part. Leave the course, and then sign up again."
+    expect tab.is_disabled("Change to lead") and tab.texts(css("#offer-lead")) == [refusal]
+    expect ann.send(course.changing(ann, :lead)) fails e and e.message == refusal
+  })
+}
+
 test "missing a week warns that the place may go, and coming back says what it would lead to" {
   is_on_weeks_page = each(false, true)
   play(() => {

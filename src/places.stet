@@ -132,7 +132,7 @@ pub fn trade(edit class: Class, dancer_id: Str, seen: Seen<Trade>, choice: Choic
   claim if succeeds { has_chosen(old class, class, dancer_id, choice) }
 
   at = own_position(class.signups, dancer_id)
-  check_change(class.signups, at, choice)
+  check_change(class, at, choice)
   before = roster.place_in_line(class.signups, at)
   roster.change_choice(edit class.signups, class.details.limits, at, choice)
   after = roster.place_in_line(class.signups, own_position(class.signups, dancer_id))
@@ -142,9 +142,7 @@ pub fn trade(edit class: Class, dancer_id: Str, seen: Seen<Trade>, choice: Choic
 
 // What signing up with a choice, or changing to it, would lead to. It fails as that would.
 pub fn try_out(class: Class, dancer_id: Str, choice: Choice) -> Outcome {
-  if roster.position_of(class.signups, dancer_id) is some(at) {
-    check_change(class.signups, at, choice)
-  }
+  if roster.position_of(class.signups, dancer_id) is some(at) { check_change(class, at, choice) }
 
   outcome = forecast.outcome(class.signups, class.details.limits, dancer_id, choice)
     else panic("nobody is offered the choice that they have")
@@ -152,15 +150,18 @@ pub fn try_out(class: Class, dancer_id: Str, choice: Choice) -> Outcome {
   outcome
 }
 
-fn check_change(signups: [Signup], at: Size, choice: Choice) {
-  if roster.obstacle_to_change(signups, at, choice) is some(obstacle) {
-    fail calls.invalid(explain(obstacle))
+fn check_change(class: Class, at: Size, choice: Choice) {
+  if roster.obstacle_to_change(class.signups, at, choice) is some(obstacle) {
+    fail calls.invalid(explain(obstacle, is_week: class.course_id is not none))
   }
 }
 
-table explain(obstacle: roster.Obstacle) -> Str {
-  :dancing_other_part   => "Your place is for the other part. Withdraw, and then sign up again."
-  :earlier_dancer_waits => "Someone who signed up before you is waiting for that part."
+fn explain(obstacle: roster.Obstacle, is_week: Bool) -> Text {
+  way_out = if is_week { "Leave the course" } else { "Withdraw" }
+  match obstacle {
+    :dancing_other_part => "Your place is for the other part. {way_out}, and then sign up again."
+    :earlier_dancer_waits => "Someone who signed up before you is waiting for that part."
+  }
 }
 
 fn own_position(signups: [Signup], dancer_id: Str) -> Size {

@@ -61,7 +61,8 @@ test "a dancer can't use a change of choice to get past the line" {
   play(() => {
     class = posted()
     (ann, bo, cy) = (class.add("Ann", :lead), class.add("Bo", :follow), joined("Cy"))
-    expect bo.send(class.changing(:lead)) fails e and e.message.contains("for the other part")
+    expect bo.send(class.changing(:lead)) fails e
+      and e.message == "Your place is for the other part. Withdraw, and then sign up again."
     expect cy.send(class.changing(:lead)) fails e and e.message.contains("aren't signed up")
     expect class.parts([ann, bo]) == ["lead", "follow"]
   })
