@@ -1,6 +1,6 @@
-// Who gets in, written from NOTES.md as plainly as possible. It calls none of the code that it's
-// compared with, so that one slip can't change both.
-import ../share/parts { Choice }
+// Who gets in, and what a switch of part does, written from NOTES.md as plainly as possible. It
+// calls none of the code that it's compared with, so that one slip can't change both.
+import ../share/parts { Choice, Part }
 import ./limits { Limits }
 
 pub data Dancer { name: Text, choice: Choice, is_in: Bool = false }
@@ -42,4 +42,32 @@ fn best_gap(choices: [Choice]) -> Int {
   }
 
   best
+}
+
+// The parts of those who are in, by name, once one has asked for `wanted`. It's none if that's
+// refused.
+pub fn after_switch(
+  list: [Dancer],
+  parts: Map<Text, Part>,
+  limits: Limits,
+  name: Str,
+  wanted: Part,
+) -> Map<Text, Part>? {
+  flexible = list.filter(it => it.is_in and it.choice == :either).map(it => copy it.name)
+  if not flexible.has(name) { return none }
+  if parts[name] == wanted { return parts }
+
+  var after = copy parts
+  after[name] = wanted
+  widens_past_limit = gap(after) > gap(parts) and gap(after) > limits.max_imbalance
+  is_most_even = gap(after) == best_gap(list.filter(it => it.is_in).map(it => it.choice))
+  if not widens_past_limit and is_most_even { return after }
+
+  partner = try flexible.last_where(it => parts[it] == wanted)
+  after[partner] = parts[name]
+  after
+}
+
+fn gap(parts: Map<Text, Part>) -> Int {
+  (parts.values().count(it => it == :lead) - parts.values().count(it => it == :follow)).abs()
 }

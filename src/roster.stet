@@ -1,4 +1,4 @@
-// The three things that can happen to a class's list. Each ends by settling it.
+// The four things that can happen to a class's list. All but a switch of part end by settling it.
 import ../share/parts { Choice, Part }
 import ./admission
 import ./limits { Limits }
@@ -134,4 +134,26 @@ pub fn change_choice(edit signups: List<Signup>, limits: Limits, at: Size, choic
   spec unsettled = signups
   admission.settle(edit signups, limits)
   proof promises.admitting_is_harmless(before, unsettled, signups)
+}
+
+// How a flexible dancer gets the other part. `trade` has the position of the one who takes theirs.
+pub type Switch = alone | trade(Size)
+
+// It's none if there's no way. A class has to stay as even as it can be, so nobody crosses alone if
+// that widens the gap, even within the imbalance limit.
+pub fn way_to_switch(signups: [Signup], to: Part) -> Switch? {
+  if dancing(signups, to.other()) > dancing(signups, to) { return :alone }
+  :trade(try signups.find_last_where(it => it.choice == :either and it.part == to))
+}
+
+// The same dancers are in afterward, and the gap is no wider, so there's nothing to settle.
+pub fn switch_part(edit signups: List<Signup>, at: Size, to: Part) {
+  require at < signups.size and signups[at].choice == :either and signups[at].part == to.other()
+  require way_to_switch(signups, to) is not none
+
+  if way_to_switch(signups, to) is some(:trade(partner)) {
+    signups[partner] = Signup { ..signups[partner], part: to.other() }
+  }
+
+  signups[at] = Signup { ..signups[at], part: to }
 }
