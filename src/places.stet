@@ -1,14 +1,14 @@
 // What a dancer does about their own place in a class.
 import calls { Seen }
 import server/backend { Tx, User }
-import ../share/parts { Choice }
+import ../share/parts { Choice, Part }
 import ./access
 import ./course_promises { choice_on, has_chosen, has_joined, has_left, is_on }
 import ./dance_class { Class, Schedule }
 import ./forecast { Outcome }
 import ./promises { keeps_others, only_admits, removes_only }
 import ./roster
-import ./signup { Signup, Standing }
+import ./signup { Signup, Standing, imbalance }
 import ./state { State, list_of }
 import ./updates
 import ./weeks
@@ -162,6 +162,34 @@ fn explain(obstacle: roster.Obstacle, is_week: Bool) -> Text {
     :dancing_other_part => "Your place is for the other part. {way_out}, and then sign up again."
     :earlier_dancer_waits => "Someone who signed up before you is waiting for that part."
   }
+}
+
+// "Lead instead" or "Follow instead". In a course, it's for one week alone.
+export mutation switch_part(user: User, edit db: State, edit tx: Tx, id: Text, to: Part) {
+  var class = access.class_to_dance(db, user, id, tx.now)
+  at = check_switch(class, user.id, to) catch e { fail weeks.refused_by(class, e) }
+  if class.signups[at].part == to { return }
+  roster.switch_part(edit class.signups, at, to)
+  updates.save_and_tell(edit db, edit tx, id, class)
+}
+
+// Returns the dancer's position if they have that part already or can get it, and otherwise refuses.
+fn check_switch(class: Class, dancer_id: Str, to: Part) -> Size {
+  at = own_position(class.signups, dancer_id)
+  part = class.signups[at].flexible_part()
+    else fail calls.invalid("Only a dancer who chose either, and is in, can switch part.")
+  if part != to and roster.way_to_switch(class.signups, to) is none {
+    fail calls.invalid(why_no_switch(class))
+  }
+
+  at
+}
+
+// A dancer who can't cross alone would widen the gap by two.
+pub fn why_no_switch(class: Class) -> Text {
+  is_past_limit = imbalance(class.signups) + 2 > class.details.limits.max_imbalance
+  harm = if is_past_limit { "out of balance" } else { "less even" }
+  "The class would be {harm}, and no flexible dancer can trade with you."
 }
 
 fn own_position(signups: [Signup], dancer_id: Str) -> Size {

@@ -143,12 +143,12 @@ pub type Switch = alone | trade(Size)
 // that widens the gap, even within the imbalance limit.
 pub fn way_to_switch(signups: [Signup], to: Part) -> Switch? {
   if dancing(signups, to.other()) > dancing(signups, to) { return :alone }
-  :trade(try signups.find_last_where(it => it.choice == :either and it.part == to))
+  :trade(try signups.find_last_where(it => it.flexible_part() == to))
 }
 
 // The same dancers are in afterward, and the gap is no wider, so there's nothing to settle.
 pub fn switch_part(edit signups: List<Signup>, at: Size, to: Part) {
-  require at < signups.size and signups[at].choice == :either and signups[at].part == to.other()
+  require at < signups.size and signups[at].flexible_part() == to.other()
   require way_to_switch(signups, to) is not none
 
   if way_to_switch(signups, to) is some(:trade(partner)) {

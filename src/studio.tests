@@ -1,7 +1,7 @@
 // A class for a scene to play in, and the calls that people make about it.
 import calls { Edit, ExportCall, Seen }
 import server/scenarios { TestClient }
-import ../share/parts { Choice }
+import ../share/parts { Choice, Part }
 import ./account { joined }
 import ./class_page { ClassPage }
 import ./dance_class { Details }
@@ -69,6 +69,8 @@ pub fn pressing(page: ClassPage, offer: Outcome) -> ExportCall<()> {
   trade = Trade { before: own.place_in_line, after: offer.place_in_line }
   Server.places.change_choice(page.summary.id, Seen.of(trade), offer.choice)
 }
+
+pub fn Posted.switching(self, to: Part) -> ExportCall<()> { Server.places.switch_part(@id, to) }
 
 pub fn Posted.editing(self, details: Details) -> ExportCall<Details> {
   Server.teaching.update(@id, Edit.of(@seen_by(@tess).details, details))

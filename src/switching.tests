@@ -1,0 +1,158 @@
+// A flexible dancer switches part.
+import tasks
+import server/scenarios { TestClient, anonymous, checkpoint, kill, start, wait }
+import ./account { address_of, signed_in }
+import ./course_studio { posted_course, told }
+import ./main { play }
+import ./register { Row }
+import ./studio { Posted, posted }
+import ./updates
+
+with scenarios
+
+const out_of_balance =
+  "The class would be out of balance, and no flexible dancer can trade with you."
+
+const not_flexible = "Only a dancer who chose either, and is in, can switch part."
+
+fn rows_of(class: Posted) -> List<Row> { class.tess.send(Server.register.show(class.id)).rows }
+
+// Di and Fay lead, and Eli and Gus follow.
+fn four_flexible(class: Posted) -> List<TestClient> {
+  ["Di", "Eli", "Fay", "Gus"].map(name => class.add(name, :either))
+}
+
+test "a dancer crosses alone and back again, stays flexible, and nobody is told" {
+  play(() => {
+    class = posted(size: 10, max_imbalance: 1)
+    dancers = [class.add("Ann", :follow), class.add("Cy", :lead), class.add("Di", :either)]
+    (di, before, heard) = (dancers[2], rows_of(class), dancers.map(it => told(it)))
+    expect class.parts(dancers) == ["follow", "lead", "lead"]
+    di.send(class.switching(:follow))
+    expect class.parts(dancers) == ["follow", "lead", "follow"]
+    expect class.standing(di).choice is :either
+    di.send(class.switching(:lead))
+    expect rows_of(class) == before and dancers.map(it => told(it)) == heard
+  })
+}
+
+test "a dancer trades with the last flexible one, who gets an update and no email" {
+  play(() => {
+    class = posted(size: 4, max_imbalance: 0)
+    dancers = four_flexible(class) + [class.add("Bo", :follow)]
+    expect class.parts(dancers) == ["lead", "follow", "lead", "follow", "waiting"]
+    wait(1m)
+    (heard, since) = (dancers.map(it => told(it)), checkpoint())
+    dancers[0].send(class.switching(:follow))
+    kill()
+    start([])
+    wait(1m)
+    expect class.parts(dancers) == ["follow", "follow", "lead", "lead", "waiting"]
+    expect told(dancers[3]) == ["You're now leading in Lindy Hop"] and heard[3].is_empty()
+    expect [0, 1, 2, 4].all(at => told(dancers[at]) == heard[at])
+    expect since.outgoing_calls("MAIL {address_of("Gus")}").is_empty()
+
+    (before, updates) = (rows_of(class), dancers.map(it => it.send(Server.updates.list())))
+    dancers[0].send(class.switching(:follow))
+    expect rows_of(class) == before
+    expect dancers.map(it => it.send(Server.updates.list())) == updates
+  })
+}
+
+test "a switch that can't be made is refused in plain words, and changes nothing" {
+  play(() => {
+    class = posted(size: 4, max_imbalance: 0)
+    (cy, di, eli) = (class.add("Cy", :lead), class.add("Di", :either), class.add("Eli", :either))
+    expect class.parts([cy, di, eli]) == ["lead", "follow", "waiting"]
+    before = rows_of(class)
+    expect di.send(class.switching(:lead)) fails e and e.message == out_of_balance
+    for call in [class.switching(:lead), class.switching(:follow)] {
+      for dancer in [cy, eli] {
+        expect dancer.send(call) fails e and e.message == not_flexible
+      }
+
+      expect signed_in("admin").send(call) fails e and e.message.contains("aren't signed up")
+      expect class.tess.send(call) fails e and e.message == "You're teaching this class."
+      expect anonymous().send(call) fails e and e.kind is :signed_out
+    }
+
+    expect rows_of(class) == before
+  })
+}
+
+test "a dancer can cross in a class that's out of balance, until it's canceled or starts" {
+  is_canceled = each(true, false)
+  play(() => {
+    class = posted(size: 4, max_imbalance: 0)
+    (ann, bo) = (class.add("Ann", :follow), class.add("Bo", :follow))
+    (cy, di) = (class.add("Cy", :lead), class.add("Di", :either))
+    bo.send(class.withdrawing(bo))
+    expect class.parts([ann, cy, di]) == ["follow", "lead", "lead"]
+    di.send(class.switching(:follow))
+    expect class.parts([ann, cy, di]) == ["follow", "lead", "follow"]
+
+    before = rows_of(class)
+    if is_canceled { class.tess.send(class.canceling()) } else { wait(120h) }
+    expect di.send(class.switching(:lead)) fails e
+      and e.message.contains(if is_canceled { "has been canceled" } else { "has already started" })
+    expect rows_of(class) == before
+  })
+}
+
+// The ticket would let Di cross alone here, but rule 7 in NOTES.md outranks it.
+test "a switch never makes a class less even, though its imbalance limit has room" {
+  play(() => {
+    class = posted(size: 10, max_imbalance: 2)
+    (ann, di) = (class.add("Ann", :follow), class.add("Di", :either))
+    expect di.send(class.switching(:follow)) fails e
+      and e.message == "The class would be less even, and no flexible dancer can trade with you."
+    (cy, eli) = (class.add("Cy", :lead), class.add("Eli", :either))
+    expect class.parts([ann, cy, di, eli]) == ["follow", "lead", "lead", "follow"]
+    di.send(class.switching(:follow))
+    expect class.parts([ann, cy, di, eli]) == ["follow", "lead", "follow", "lead"]
+  })
+}
+
+test "in a course a switch is for one week, and a later sign-up can still change that part" {
+  play(() => {
+    course = posted_course(size: 10, max_imbalance: 1)
+    (ann, _, di) = (course.add("Ann", :follow), course.add("Cy", :lead), course.add("Di", :either))
+    di.send(course.week(2).switching(:follow))
+    expect course.places(di) == "lead follow lead" and told(di).is_empty()
+    expect ann.send(course.week(2).switching(:lead)) fails e
+      and e.message == "March 12: {not_flexible}"
+
+    course.add("Bo", :follow)
+    expect course.places(di) == "lead lead lead"
+    expect told(di) == ["You're now leading in Lindy Hop on March 12"]
+  })
+}
+
+test "two leads ask to follow at once, and the second trades with whoever is then last" {
+  play(() => {
+    class = posted(size: 4, max_imbalance: 0)
+    dancers = four_flexible(class)
+    switching = class.switching(:follow)
+    replies = simulate(only: [], () => tasks.map_index(2, i => dancers[2 * i].post_call(switching)))
+    expect replies.all(reply => reply.status() == 200)
+
+    // If Fay is first, she becomes the last flexible follow, so Di then trades with her.
+    expect class.parts(dancers).join(" ") is "follow lead follow lead" | "follow follow lead lead"
+  })
+}
+
+test "a dancer asks to trade just as the only one who could withdraws, and one is refused" {
+  play(() => {
+    class = posted(size: 2, max_imbalance: 0)
+    dancers = [class.add("Di", :either), class.add("Eli", :either), class.add("Bo", :follow)]
+    requests = [class.switching(:follow), class.withdrawing(dancers[1])]
+    replies = simulate(only: [], () => tasks.map_index(2, i => dancers[i].post_call(requests[i])))
+    if replies[0].status() == 200 {
+      expect replies[1].contains("has just changed")
+      expect class.parts(dancers) == ["follow", "lead", "waiting"]
+    } else {
+      expect replies[0].contains(out_of_balance) and replies[1].status() == 200
+      expect class.parts([dancers[0], dancers[2]]) == ["lead", "follow"]
+    }
+  })
+}
