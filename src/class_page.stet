@@ -1,8 +1,9 @@
 // All that one class's screen shows.
 import server/backend { Now, User }
-import ../share/parts { Choice }
+import ../share/parts { Choice, Part }
 import ./access
 import ./forecast { Outcome, Outlook }
+import ./places
 import ./roster
 import ./signup { Standing }
 import ./state { State }
@@ -19,6 +20,10 @@ pub data Entry {
   outlook: Outlook?,
 }
 
+// What a switch of part would lead to. It doesn't say who would trade.
+pub type SwitchOutcome = alone | trade | refused(why: Text)
+pub data SwitchOffer { to: Part, outcome: SwitchOutcome }
+
 // The entries are in the order that they signed up. `offers` has each choice that's open to the
 // user. A week of a course has none, but may have a `comeback`.
 pub data ClassPage {
@@ -26,6 +31,7 @@ pub data ClassPage {
   entries: List<Entry>,
   offers: List<Outcome>,
   comeback: Outcome?,
+  switch: SwitchOffer?,
   may_manage: Bool,
 }
 
@@ -37,6 +43,7 @@ export query show(user: User, now: Now, db: State, id: Text) -> ClassPage {
     summary,
     entries: entries_for(user, class, access.names_on_list(db, user, class)),
     offers: offers_for(user, class),
+    switch: switch_for(user, class, now),
     may_manage: access.may_manage(user, class),
   }
 }
@@ -61,6 +68,20 @@ fn offers_for(user: User, class: Class) -> List<Outcome> {
   if class.course_id is not none { return [] }
   limits = class.details.limits
   Choice.all.filter_map(choice => forecast.outcome(class.signups, limits, user.id, choice))
+}
+
+// It's none unless the class is open, and the user chose either and is in.
+fn switch_for(user: User, class: Class, now: Moment) -> SwitchOffer? {
+  if class.status(now) is not :open { return none }
+  own = try roster.position_of(class.signups, user.id)
+  to = try class.signups[own].flexible_part()?.other()
+  outcome: SwitchOutcome = match roster.way_to_switch(class.signups, to) {
+    some(:alone) => :alone
+    some(:trade(_)) => :trade
+    none => :refused(places.why_no_switch(class))
+  }
+
+  SwitchOffer { to, outcome }
 }
 
 // What "I can come after all" would lead to. It's none unless the user is missing this open week.

@@ -173,7 +173,7 @@ export mutation switch_part(user: User, edit db: State, edit tx: Tx, id: Text, t
   updates.save_and_tell(edit db, edit tx, id, class)
 }
 
-// Returns the dancer's position if they have that part already or can get it, and otherwise refuses.
+// Returns the dancer's position, or refuses unless they have that part or can get it.
 fn check_switch(class: Class, dancer_id: Str, to: Part) -> Size {
   at = own_position(class.signups, dancer_id)
   part = class.signups[at].flexible_part()

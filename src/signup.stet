@@ -10,7 +10,9 @@ pub fn Signup.is_in(self) -> Bool { @part is not none }
 pub fn Signup.is_waiting(self) -> Bool { @part is none }
 
 // The part that they could switch from. It's none unless they chose either, and are in.
-pub fn Signup.flexible_part(self) -> Part? { if @choice is :either { @part } else { none } }
+pub fn Signup.flexible_part(self) -> Part? {
+  if @choice is :either { @part } else { none }
+}
 
 // A sign-up with nothing to say whose it is.
 pub data Standing { choice: Choice, part: Part? }

@@ -1,14 +1,17 @@
 // A flexible dancer switches part.
 import tasks
+import test_tabs { BrowserTab, css }
 import server/scenarios { TestClient, anonymous, checkpoint, kill, start, wait }
+import ../share/parts { Choice }
 import ./account { address_of, signed_in }
+import ./class_page { lists }
 import ./course_studio { posted_course, told }
 import ./main { play }
 import ./register { Row }
 import ./studio { Posted, posted }
 import ./updates
 
-with scenarios
+with scenarios, test_tabs
 
 const out_of_balance =
   "The class would be out of balance, and no flexible dancer can trade with you."
@@ -21,6 +24,8 @@ fn rows_of(class: Posted) -> List<Row> { class.tess.send(Server.register.show(cl
 fn four_flexible(class: Posted) -> List<TestClient> {
   ["Di", "Eli", "Fay", "Gus"].map(name => class.add(name, :either))
 }
+
+// ## On the server
 
 test "a dancer crosses alone and back again, stays flexible, and nobody is told" {
   play(() => {
@@ -154,5 +159,107 @@ test "a dancer asks to trade just as the only one who could withdraws, and one i
       expect replies[0].contains(out_of_balance) and replies[1].status() == 200
       expect class.parts([dancers[0], dancers[2]]) == ["lead", "follow"]
     }
+  })
+}
+
+// ## On the page
+
+const nobody_trades = "Nobody would trade parts with you."
+const someone_trades = "Another flexible dancer would trade parts with you."
+
+fn outcome_on(tab: BrowserTab) -> Text { tab.texts(css("#switch-outcome")).join(" ") }
+
+fn has_no_switch(tab: BrowserTab) -> Bool {
+  tab.is_visible("On the floor") and not tab.screen().contains(" instead")
+}
+
+test "the button says that nobody would trade, and then offers the way back" {
+  play(() => {
+    class = posted(size: 10, max_imbalance: 1)
+    class.add("Ann", :follow)
+    class.add("Cy", :lead)
+    tab = class.add("Di", :either).open_tab(class.path())
+    expect outcome_on(tab) == nobody_trades and not tab.is_visible("Lead instead")
+    tab.click("Follow instead")
+    expect lists(tab) == ["Cy", "Ann, You", ""] and tab.is_visible("You're in, following")
+    expect outcome_on(tab) == nobody_trades and not tab.is_visible("Follow instead")
+    tab.click("Lead instead")
+    expect lists(tab) == ["Cy, You", "Ann", ""]
+  })
+}
+
+test "the button says that someone would trade, and a tab that's out of date doesn't undo it" {
+  play(() => {
+    class = posted(size: 4, max_imbalance: 0)
+    dancers = four_flexible(class) + [class.add("Bo", :follow)]
+    (tab, stale) = (dancers[0].open_tab(class.path()), dancers[0].open_tab(class.path()))
+    expect outcome_on(tab) == someone_trades
+    stale.set_network(:late_request(5s))
+    stale.click("Follow instead")
+    tab.click("Follow instead")
+    expect lists(tab) == ["Fay, Gus", "You, Eli", "Bo"]
+
+    wait(40s)
+    expect lists(stale) == ["Fay, Gus", "You, Eli", "Bo"] and stale.is_visible("Lead instead")
+    expect told(dancers[3]) == ["You're now leading in Lindy Hop"]
+  })
+}
+
+test "a press that arrives late goes by the list as it is then" {
+  newcomer = each(Choice.either, :follow)
+  play(() => {
+    class = posted(size: 4, max_imbalance: 1)
+    tab = class.add("Di", :either).open_tab(class.path())
+    expect outcome_on(tab) == nobody_trades
+    tab.set_network(:late_request(5s))
+    tab.click("Follow instead")
+    class.add("Eli", newcomer)
+    wait(40s)
+    if newcomer is :either {
+      expect lists(tab) == ["Eli", "You", ""] and outcome_on(tab) == someone_trades
+    } else {
+      expect lists(tab) == ["You", "Eli", ""] and outcome_on(tab) == out_of_balance
+    }
+  })
+}
+
+test "a switch that can't be made is disabled, and leads and waiting dancers have no button" {
+  play(() => {
+    class = posted(size: 4, max_imbalance: 0)
+    (cy, di, eli) = (class.add("Cy", :lead), class.add("Di", :either), class.add("Eli", :either))
+    tab = di.open_tab(class.path())
+    expect tab.is_disabled("Lead instead") and outcome_on(tab) == out_of_balance
+    for other in [cy, eli, class.tess, signed_in("admin")] {
+      expect has_no_switch(other.open_tab(class.path()))
+    }
+  })
+}
+
+test "the button goes when the class is canceled or starts" {
+  is_canceled = each(true, false)
+  play(() => {
+    class = posted()
+    di = class.add("Di", :either)
+    expect not has_no_switch(di.open_tab(class.path()))
+    if is_canceled { class.tess.send(class.canceling()) } else { wait(120h) }
+    expect has_no_switch(di.open_tab(class.path())) and class.page_for(di).switch is none
+  })
+}
+
+test "in a course, the button is on each week's page that has the dancer in" {
+  play(() => {
+    course = posted_course(size: 10, max_imbalance: 1)
+    (_, _, di) = (course.add("Ann", :follow), course.add("Cy", :lead), course.add("Di", :either))
+    tab = di.open_tab(course.week(2).path())
+    tab.click("Follow instead")
+    expect lists(tab) == ["Cy", "Ann, You", ""]
+    tab.visit(course.path())
+    expect tab.texts(css(".week .badge")) == ["In, leading", "In, following", "In, leading"]
+    expect not tab.screen().contains(" instead")
+    tab.visit(course.week(3).path())
+    expect tab.is_visible("Follow instead") and outcome_on(tab) == nobody_trades
+    course.miss(di, 3)
+    tab.reload()
+    expect has_no_switch(tab)
   })
 }

@@ -2,7 +2,7 @@
 import calls
 import widgets/dialog
 import ../../share/parts { Choice }
-import ../../src/class_page { ClassPage, Entry }
+import ../../src/class_page { ClassPage, Entry, SwitchOffer }
 import ../../src/forecast { Outcome }
 import ../../src/places { Trade }
 import ../../src/timetable { Summary }
@@ -19,6 +19,7 @@ pub view YourPlace(page: ClassPage) {
         <Standing entry={entry} summary={page.summary}/>
         <WithdrawButton id={page.summary.id} entry={entry}/>
       </header>
+      if page.switch is some(offer) { <SwitchButton id={page.summary.id} offer={offer}/> }
       if not page.offers.is_empty() {
         <Changes page={page} own={entry}/>
       }
@@ -31,7 +32,7 @@ pub view YourPlace(page: ClassPage) {
   </PlaceCard>
 }
 
-// The same for one week of a course, where all that can be done is to miss it or to come back.
+// The same for one week of a course, where a dancer can only miss it, come back or switch part.
 pub view WeekPlace(page: ClassPage, course_id: Str) {
   live own = page.entries.first_where(it => it.is_me)
 
@@ -47,6 +48,7 @@ pub view WeekPlace(page: ClassPage, course_id: Str) {
       }
       <Attendance week={page.summary} comeback={page.comeback}/>
     </header>
+    if page.switch is some(offer) { <SwitchButton id={page.summary.id} offer={offer}/> }
   </PlaceCard>
 }
 
@@ -83,6 +85,28 @@ view SignUpButton(summary: Summary, offer: Outcome) {
     offer={offer}
     on.click={await Server.places.sign_up(summary.id, @decision.seen, offer.choice)}
   />
+}
+
+view SwitchButton(id: Text, offer: SwitchOffer) {
+  <div class="row">
+    <button
+      aria-describedby="switch-outcome"
+      disabled={offer.outcome is :refused(_)}
+      on.click={await Server.places.switch_part(id, offer.to)}
+    >
+      match offer.to {
+        :lead => "Lead instead"
+        :follow => "Follow instead"
+      }
+    </button>
+    <small id="switch-outcome" class="muted">
+      match offer.outcome {
+        :alone => "Nobody would trade parts with you."
+        :trade => "Another flexible dancer would trade parts with you."
+        :refused(why) => "{why}"
+      }
+    </small>
+  </div>
 }
 
 view Changes(page: ClassPage, own: Entry) {
