@@ -14,6 +14,7 @@ import ./main { play }
 import ./model { Dancer }
 import ./people { id_of }
 import ./register
+import ./studio { parts_in }
 import ./updates
 
 type Person = ann | bo | cy | di | ed
@@ -24,6 +25,7 @@ type Which = Int where 0 <= it <= 2
 type Action =
   | press(Person, Choice)  // to sign up, or to change their choice
   | toggle(Person, Which)  // "I can't come", or "I can come after all"
+  | switch(Person, Which)  // to the part that they don't have
   | leave(Person)
   | remove(Person)
   | disable(Person)  // and then enable them, so that they can go on
@@ -36,7 +38,8 @@ type Action =
 
 type Actions = List<Action> where it.size <= 12
 
-// `parts` are the server's, since the model leaves open which flexible dancer takes which.
+// `parts` are the server's, since the model leaves open which flexible dancer takes which, except
+// in a switch.
 data Week {
   id: Text,
   day: time.Date,
@@ -78,6 +81,17 @@ test "each week's list, each button, and each dancer's updates and mail agree wi
   })
 }
 
+// Few generated terms have a trade, and the update that it gives has to replace just its week's.
+test "trades in two weeks agree with the model" with scenarios {
+  set_time_limit(120s)
+  play(() => {
+    var term = Term(2, 0)
+    for person in Person.all { term.check(:press(person, :either)) }
+    for which in [0, 1, 0] { term.check(:switch(:ann, which)) }
+    expect term.course.places(term.clients[0]) == "lead follow lead"
+  })
+}
+
 fn Term.new(couples: Couples, slack: Slack) -> Term {
   course = posted_course(couples * 2, slack)
   Term {
@@ -102,10 +116,8 @@ fn Term.check(edit self, action: Action) {
       is_in: row.standing.part is not none,
     })
 
-    week.parts = Map()
-    for row in rows {
-      if row.standing.part is some(part) { week.parts[row.name] = part }
-    }
+    if action is :switch(..) { expect week.parts == parts_in(rows) }
+    week.parts = parts_in(rows)
   }
 
   for at, person in Person.all {
@@ -127,6 +139,7 @@ fn Term.act(edit self, action: Action) {
   match action {
     :press(person, choice) => @press(person, choice)
     :toggle(person, which) => @toggle(person, which)
+    :switch(person, which) => @switch(person, which)
     :leave(person) => if @choice_of(person) is not none {
       @clients[Int(person)].send(@course.leaving(@clients[Int(person)]))
       @take_off(person)
@@ -256,6 +269,19 @@ fn Term.toggle(edit self, person: Person, which: Which) {
   }
 }
 
+fn Term.switch(edit self, person: Person, which: Which) {
+  (client, week) = (copy @clients[Int(person)], copy @weeks[which])
+  to = week.parts.get(person.name)?.other() else Part.lead
+  call = @course.week(which + 1).switching(to)
+  if week.is_open
+      and model.after_switch(week.list, week.parts, @limits, person.name, to) is some(parts) {
+    client.send(call)
+    @weeks[which].parts = parts
+  } else {
+    expect client.send(call) fails e and e.message.starts_with(date_of(week))
+  }
+}
+
 fn Term.take_off(edit self, person: Person) {
   for edit week in @weeks {
     if week.is_open { week.list.retain(it => it.name != person.name) }
@@ -275,7 +301,8 @@ fn date_of(week: Week) -> Text { "{zone.format("%B %-d", week.day.at(lindy_hop()
 // ## What's told
 
 fn news_due(person: Person, action: Action, before: [Week], after: [Week]) -> Told {
-  if action is :press(actor, _) | :toggle(actor, _) | :leave(actor) and actor == person {
+  if action is :press(actor, _) | :toggle(actor, _) | :switch(actor, _) | :leave(actor)
+      and actor == person {
     return []
   }
 

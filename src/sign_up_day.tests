@@ -12,7 +12,7 @@ import ./main { play }
 import ./model { Dancer }
 import ./people { id_of }
 import ./register { Row }
-import ./studio { Posted, posted, pressing }
+import ./studio { Posted, parts_in, posted, pressing }
 import ./updates
 
 type Person = ann | bo | cy | di | ed | flo
@@ -21,6 +21,7 @@ type Slack = Int where 0 <= it <= 2
 
 type Action =
   | press(Person, Choice)  // to sign up, or to change their choice
+  | switch(Person, Part)
   | withdraw(Person)
   | remove(Person)
   | disable(Person)  // and then enable them, so that they can go on
@@ -43,6 +44,26 @@ test "each button does what it says, and the server agrees with the model" (
     var day = Day(couples, slack)
     for at, choice in first_choices { day.check(:press(Person.all[at], choice)) }
     for action in later { day.check(action) }
+  })
+}
+
+// Few generated actions meet a flexible dancer who is in, so here three or more chose either.
+test "each switch of part does what its button says, and agrees with the model" (
+  couples: Couples,
+  slack: Slack,
+  other_choices: [Choice; 3],
+  meanwhile: Action,
+  wanted: [Part; 6],
+) with scenarios {
+  set_time_limit(120s)
+  play(() => {
+    var day = Day(couples, slack)
+    for at, person in Person.all {
+      day.act(:press(person, if at % 2 == 0 { :either } else { other_choices[at / 2] }))
+    }
+
+    day.act(meanwhile)
+    for at, to in wanted { day.check(:switch(Person.all[at], to)) }
   })
 }
 
@@ -93,6 +114,7 @@ fn Day.check(edit self, action: Action) {
 fn Day.act(edit self, action: Action) {
   match action {
     :press(person, choice) => @press(person, choice)
+    :switch(person, to) => @switch(person, to)
     :withdraw(person) => if @position_of(person) is some(at) {
       client = @clients[Int(person)]
       client.send(@class.withdrawing(client))
@@ -175,6 +197,30 @@ fn Day.press(edit self, person: Person, choice: Choice) {
   }
 }
 
+// The call is sent whether or not the page has a button for it.
+fn Day.switch(self, person: Person, to: Part) {
+  (client, before) = (copy @clients[Int(person)], parts_in(@rows()))
+  offer = @class.page_for(client).switch
+  expected = model.after_switch(@list, before, @limits, person.name, to)
+  if expected is none {
+    expect client.send(@class.switching(to)) fails e and e.kind is :invalid
+  } else {
+    client.send(@class.switching(to))
+  }
+
+  after = parts_in(@rows())
+  expect after == (expected else before)
+  is_flexible = @list.any(it => it.name == person.name and it.choice == :either)
+  expect offer?.to == if is_flexible { before.get(person.name)?.other() } else { none }
+  if offer is some(button) and button.to == to {
+    expect after.count((name, part) => before[name] != part) == match button.outcome {
+      :refused(_) => 0
+      :alone => 1
+      :trade => 2
+    }
+  }
+}
+
 fn Day.check_late_change(self, person: Person, drawn: ClassPage, choice: Choice) {
   offer = drawn.offers.first_where(it => it.choice == choice) else return
   (client, before) = (copy @clients[Int(person)], @rows())
@@ -205,7 +251,7 @@ fn Day.may_choose(self, person: Person, choice: Choice, rows: [Row]) -> Bool {
 fn news_due(person: Person, action: Action, before: [Row], after: [Row]) -> List<News> {
   is_taken_off = action == :remove(person) or action == :disable(person)
   if is_taken_off and before.any(it => it.name == person.name) { return [:removed] }
-  if action is :press(presser, _) and presser == person { return [] }
+  if action is :press(actor, _) | :switch(actor, _) and actor == person { return [] }
   match (part_of(person, before), part_of(person, after)) {
     (none, some(part)) => [:admitted(part)]
     (some(was), some(part)) if was != part => [:part_changed(part)]

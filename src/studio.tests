@@ -9,7 +9,7 @@ import ./fixtures { lindy_hop }
 import ./forecast { Outcome }
 import ./people { invited }
 import ./places { Trade }
-import ./register
+import ./register { Row }
 import ./signup { Standing }
 import ./teaching
 import ./timetable { Summary }
@@ -93,3 +93,13 @@ pub fn Posted.add(self, name: Str, choice: Choice) -> ignorable TestClient {
 }
 
 pub fn Posted.path(self) -> Text { "/classes/{@id}" }
+
+// The parts of those who are in, by name.
+pub fn parts_in(rows: [Row]) -> Map<Text, Part> {
+  var parts = Map<Text, Part>()
+  for row in rows {
+    if row.standing.part is some(part) { parts[row.name] = part }
+  }
+
+  parts
+}
