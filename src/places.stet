@@ -6,10 +6,13 @@ import ./access
 import ./course_promises { choice_on, has_chosen, has_joined, has_left, is_on }
 import ./dance_class { Class, Schedule }
 import ./forecast { Outcome }
-import ./promises { keeps_others, only_admits, removes_only }
+import ./promises {
+  has_switched, is_harmless_switch, keeps_others, may_switch, only_admits, removes_only,
+}
 import ./roster
 import ./signup { Signup, Standing, imbalance }
 import ./state { State, list_of }
+import ./update_rules { reach_everyone }
 import ./updates
 import ./weeks
 
@@ -166,6 +169,29 @@ fn explain(obstacle: roster.Obstacle, is_week: Bool) -> Text {
 
 // "Lead instead" or "Follow instead". In a course, it's for one week alone.
 export mutation switch_part(user: User, edit db: State, edit tx: Tx, id: Text, to: Part) {
+  spec before = list_of(old db, id)
+  spec own = before.find_where(it => it.dancer_id == user.id)
+  claim succeeds
+    == ((old db).classes.row(id) is some(was)
+      and is_open_to(user, was, (old tx).now)
+      and may_switch(before, user.id, to))
+  claim if fails or (own is some(at) and before[at].part == to) { identical(db, old db) }
+  claim if succeeds and own is some(at) and before[at].part != to {
+    has_switched(before, list_of(db, id), at, to)
+  }
+
+  // It changes no other week, and nothing of this one but its dancers' parts.
+  claim db.classes.differs_only_at((old db).classes, id)
+  claim if succeeds {
+    (old db).classes.row(id) is some(was)
+      and db.classes.row(id) is some(saved)
+      and identical(saved, Class { ..was, signups: saved.signups })
+      and is_harmless_switch(was.signups, saved.signups, user.id)
+      and promises.stays_settled(was.signups, saved.signups, was.details.limits)
+  }
+
+  claim if succeeds { reach_everyone(old db, db, tx.user_id, tx.now) }
+
   var class = access.class_to_dance(db, user, id, tx.now)
   at = check_switch(class, user.id, to) catch e { fail weeks.refused_by(class, e) }
   if class.signups[at].part == to { return }

@@ -1,8 +1,9 @@
 // What the app promises about a class's list. The claims and `State.rules` are written in these
 // words. The code that changes a list never calls them, so that one slip can't change both.
+import ../share/parts { Part }
 import ./limits { Limits }
 import ./mix { Mix }
-import ./signup { Signup, admitted, headcount, imbalance, waiting }
+import ./signup { Signup, admitted, dancing, headcount, imbalance, waiting }
 
 // Among dancers who chose the same part, nobody is in while an earlier sign-up waits.
 pub fn is_in_order(signups: [Signup]) -> Bool {
@@ -127,6 +128,61 @@ pub spec fn is_fair_removal(
         and refilled_within(before, after, limits)))
 }
 
+// Nobody has got in, lost a place or a turn, or has another choice, and the gap is no wider. Apart
+// from one dancer, at most one has another part.
+pub spec fn is_harmless_switch(before: [Signup], after: [Signup], dancer_id: Str) -> Bool {
+  only_admits(before, after)
+    and only_admits(after, before)
+    and imbalance(after) <= imbalance(before)
+    and any partner: Int {
+      every at in 0..before.size {
+        at == partner or before[at].dancer_id == dancer_id or after[at] == before[at]
+      }
+    }
+}
+
+// The dancer at `own` has crossed to this part. Unless that leaves the gap no wider by itself, the
+// last flexible dancer who had the part has taken theirs. Everyone else is as they were.
+pub spec fn has_switched(before: [Signup], after: [Signup], own: Int, to: Part) -> Bool {
+  after.size == before.size and every at in 0..before.size {
+    is_partner = not may_cross_alone(before, to)
+      and is_flexible_as(before[at], to)
+      and every later in at + 1..before.size { not is_flexible_as(before[later], to) }
+    part = if at == own {
+      some(to)
+    } else if is_partner {
+      before[own].part
+    } else {
+      before[at].part
+    }
+
+    after[at].part == part
+  }
+}
+
+// A list that was as even as can be still is, and one that left nobody out still doesn't.
+pub spec fn stays_settled(before: [Signup], after: [Signup], limits: Limits) -> Bool {
+  (is_most_even(after) or not is_most_even(before))
+    and (no_small_group_fits(after, limits) or not no_small_group_fits(before, limits))
+}
+
+// This dancer chose either and is in, and has the part already, may cross alone or can trade.
+pub spec fn may_switch(signups: [Signup], dancer_id: Str, to: Part) -> Bool {
+  signups.first_where(it => it.dancer_id == dancer_id) is some(own)
+    and own.choice == :either
+    and own.is_in()
+    and (may_cross_alone(signups, to) or signups.any(it => is_flexible_as(it, to)))
+}
+
+spec fn may_cross_alone(signups: [Signup], to: Part) -> Bool {
+  joining = dancing(signups, to) + 1
+  (joining - (headcount(signups) - joining)).abs() <= imbalance(signups)
+}
+
+spec fn is_flexible_as(entry: Signup, part: Part) -> Bool {
+  entry.choice == :either and entry.part == part
+}
+
 // No group of the dancers who are waiting could be let in, however large or small.
 pub spec fn nobody_else_fits(signups: [Signup], limits: Limits) -> Bool {
   every group: Mix { not could_get_in(group, signups, limits) }
@@ -135,6 +191,9 @@ pub spec fn nobody_else_fits(signups: [Signup], limits: Limits) -> Bool {
 // `nobody_else_fits`, in a form that's quick enough to check at every change.
 pub fn no_small_group_fits(signups: [Signup], limits: Limits) -> Bool {
   claim if is_most_even(signups) { result == nobody_else_fits(signups, limits) }
+  claim result == every group: Mix {
+    group.leads + group.follows + group.flexible > 2 or not could_get_in(group, signups, limits)
+  }
 
   every leads in 0..=2 {
     every follows in 0..=2 - leads {
@@ -253,4 +312,14 @@ pub proof fn leaving_is_harmless(before: [Signup], at: Size, after: [Signup]) {
   claim keeps_turns(before, after) and sends_nobody_back(before, after)
   claim switches_only_flexible(before, after)
   claim has_no_repeats(after) and after.all(it => it.dancer_id != before[at].dancer_id)
+}
+
+// Who could get in depends on what dancers chose and on the gap, and not on who has which part.
+pub proof fn parts_dont_unsettle(before: [Signup], after: [Signup], limits: Limits) {
+  require admitted(after) == admitted(before) and waiting(after) == waiting(before)
+  require headcount(after) == headcount(before) and imbalance(after) <= imbalance(before)
+
+  claim stays_settled(before, after, limits)
+
+  signup.sides_add_up(after)
 }

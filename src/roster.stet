@@ -6,7 +6,7 @@ import ./promises {
   grew_within, has_no_repeats, is_in_order, is_settled, keeps_others, keeps_turns, only_admits,
   refilled_within, sends_nobody_back, switches_only_flexible,
 }
-import ./signup { Signup, dancing }
+import ./signup { Signup, dancing, headcount }
 
 pub fn position_of(signups: [Signup], dancer_id: Str) -> Size? {
   signups.find_where(it => it.dancer_id == dancer_id)
@@ -150,10 +150,20 @@ pub fn way_to_switch(signups: [Signup], to: Part) -> Switch? {
 pub fn switch_part(edit signups: List<Signup>, at: Size, to: Part) {
   require at < signups.size and signups[at].flexible_part() == to.other()
   require way_to_switch(signups, to) is not none
+  spec before = old signups
+  claim promises.has_switched(before, signups, at, to)
+  claim promises.is_harmless_switch(before, signups, before[at].dancer_id)
+  claim headcount(signups) == headcount(before)
+  claim every limits: Limits { promises.stays_settled(before, signups, limits) }
+  claim if has_no_repeats(before) { keeps_turns(before, signups) }
+  claim if has_no_repeats(before) { switches_only_flexible(before, signups) }
 
   if way_to_switch(signups, to) is some(:trade(partner)) {
     signups[partner] = Signup { ..signups[partner], part: to.other() }
   }
 
   signups[at] = Signup { ..signups[at], part: to }
+  prove every limits: Limits { promises.stays_settled(before, signups, limits) } by {
+    promises.parts_dont_unsettle(before, signups, limits)
+  }
 }
