@@ -201,7 +201,8 @@ fn a_leads_calls(course: PostedCourse) -> List<ExportCall<()>> {
   ]
 }
 
-// Every change of choice and every withdrawal for a dancer who is in, or first in line.
+// Every change of choice and every withdrawal for a dancer who is in, or first in line, and a
+// switch of part.
 fn dancers_calls(class: Posted) -> List<ExportCall<()>> {
   parts: [Part?] = [none, some(:lead), some(:follow)]
   in_line: [Int?] = [none, some(1)]
@@ -213,7 +214,7 @@ fn dancers_calls(class: Posted) -> List<ExportCall<()>> {
       part,
     })))
   )
-  changes + withdrawals
+  changes + [class.switching(:follow)] + withdrawals
 }
 
 test "no request breaks a rule or gets a 500" (seed: request_search.Seed) with scenarios {
@@ -237,7 +238,11 @@ fn set_up_course_search(name: Str) -> Customer {
 
 fn set_up_search(name: Str) -> Customer {
   invite_and_withdraw(signed_in("admin"), "guest-{name}")
-  set_up_users(name)
+  customer = set_up_users(name)
+  (user, class) = (customer.people[0], posted_by(customer.staff[1]))
+  user.send(class.signing_up(:either))
+  user.send(class.switching(:follow))
+  customer
 }
 
 // List what a lower role may use after `except`, so that a route that's added later is refused too.

@@ -1,5 +1,6 @@
 #!/usr/bin/env python3
-"""Fills the largest class and all three of its lines on the built server, disables a dancer, and cancels it.
+"""Fills the largest class and all three of its lines on the built server, disables a dancer,
+switches another's part, and cancels it.
 
 It then does the same with the longest course."""
 import json
@@ -73,6 +74,14 @@ def totals(numbers):
     return numbers["leads"]["dancers"], numbers["follows"]["dancers"], numbers["waiting"]
 
 
+def check_trade(class_id, dancer, partner):
+    assert timed(dancer, "class_page/show", id=class_id)["switch"] == {"to": "follow", "outcome": "trade"}
+    timed(dancer, "places/switch_part", id=class_id, to="follow")
+    for person, part in (dancer, "follow"), (partner, "lead"):
+        summary = person.call("class_page/show", id=class_id)["summary"]
+        assert summary["mine"]["part"] == part and totals(summary["numbers"])[:2] == (50, 50)
+
+
 def fill_and_cancel(teacher, dancers):
     class_id = teacher.call("teaching/post", details=DETAILS)
     schedule = teacher.call("class_page/show", id=class_id)["summary"]["schedule"]
@@ -86,6 +95,10 @@ def fill_and_cancel(teacher, dancers):
     teacher.call("people/set_disabled", id=leaver_id, is_disabled=True)
     assert dancers[100].call("class_page/show", id=class_id)["summary"]["mine"]["part"] == "lead"
     del dancers[0]
+
+    # A lead turns flexible, and trades with the last flexible dancer who is in.
+    dancers[0].call("places/change_choice", id=class_id, seen={}, choice="either")
+    check_trade(class_id, dancers[0], dancers[98])
 
     teacher.call("teaching/cancel", id=class_id, seen=DETAILS)
     assert all(dancer.call("updates/list")[0]["news"] == "canceled" for dancer in dancers)
@@ -121,6 +134,7 @@ def fill_and_cancel_course(teacher, dancers):
     assert all(mine["part"] == "lead" for dancer in dancers[100:103] for _, mine in shown(dancer, "mine"))
     trades = [[week_id, {}] for week_id, _ in schedules]
     timed(dancers[3], "course_places/change_choice", id=course_id, seen=trades, choice="either")
+    check_trade(schedules[1][0], dancers[3], dancers[99])
 
     # This fills everyone's updates, each with twelve weeks.
     usual = teacher.call("course_teaching/to_edit", id=course_id)
