@@ -1,7 +1,7 @@
 # Notes
 
 ## Open questions
-- Should a switch of part be allowed to make a class less even, within its imbalance limit? The ticket has a dancer cross alone up to that limit, but rule 7 keeps a class as even as it can be, and the ticket doesn't lift it. So rule 7 is kept, and nobody crosses alone if that widens the gap at all. With 2 leads, 2 follows and a limit of 2, a dancer trades, or is refused if there's nobody to trade with. The two only differ where the limit is 2 or more, as it is by default.
+None.
 
 ## Rules that always hold
 Each week of a course is a class with its own list, so every rule about a class holds in it.
@@ -47,7 +47,7 @@ Each week of a course is a class with its own list, so every rule about a class 
 - When a place opens, it goes to the earliest sign-up who fits, whichever part they chose. If nobody fits alone, the earliest two who fit together get in.
 - A flexible dancer's part changes whenever that makes the class more even, and not only when the limit forces it. As few flexible dancers change part as possible, and the latest to sign up changes first.
 - A flexible dancer who is in can switch part in an open class, with "Lead instead" or "Follow instead". They stay flexible, so later changes to the list can still change their part.
-- They cross over alone if that doesn't widen the gap between leads and follows. Otherwise they trade with the flexible dancer who is in, has the part that they want and signed up last, who gets an update. If there's none, the switch is refused.
+- A switch never makes a class less even, whatever its imbalance limit. They cross over alone if that doesn't widen the gap between leads and follows. Otherwise they trade with the flexible dancer who is in, has the part that they want and signed up last, who gets an update. If there's none, the switch is refused.
 - The button for a switch says whether someone would trade, or is disabled and says why. It says "out of balance" if crossing would go past the imbalance limit, and otherwise "less even".
 - A switch from an out-of-date button goes by the list as it is then, so it may trade where the button said that nobody would. Asking for the part that they already have changes nothing.
 - A waiting dancer who changes what they chose goes to the back of the new line.

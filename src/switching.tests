@@ -104,7 +104,6 @@ test "a dancer can cross in a class that's out of balance, until it's canceled o
   })
 }
 
-// The ticket would let Di cross alone here, but rule 7 in NOTES.md outranks it.
 test "a switch never makes a class less even, though its imbalance limit has room" {
   play(() => {
     class = posted(size: 10, max_imbalance: 2)
