@@ -262,3 +262,55 @@ test "in a course, the button is on each week's page that has the dancer in" {
     expect has_no_switch(tab)
   })
 }
+
+// ## In place of withdrawing
+
+const other_part = "Your place is for the other part."
+
+test "a course points a flexible dancer to each week's switch, and she then changes and stays in" {
+  play(() => {
+    course = posted_course()
+    dancers = ["Di", "Eli", "Fay", "Gus"].map(name => course.add(name, :either))
+    (di, _, _) = (dancers[0], course.add("Ann", :follow), course.add("Cy", :lead))
+    expect dancers[1].send(course.changing(dancers[1], :lead)) fails e
+      and e.message == "March 5: {other_part} Press \"Lead instead\" on that week's page first."
+
+    tab = di.open_tab(course.path())
+    for at, date in ["March 5", "March 12", "March 19"] {
+      refusal = "{date}: {other_part} Press \"Follow instead\" on that week's page first."
+      tab.click("Change what you signed up as")
+      expect tab.is_disabled("Change to follow") and tab.texts(css("#offer-follow")) == [refusal]
+      expect di.send(course.changing(di, :follow)) fails e and e.message == refusal
+      tab.visit(course.week(at + 1).path())
+      tab.click("Follow instead")
+      tab.visit(course.path())
+    }
+
+    tab.click("Change what you signed up as")
+    tab.click("Change to follow")
+    expect course.places(di) == "follow follow follow"
+    expect tab.is_visible("You signed up as a follow.")
+  })
+}
+
+test "a single class points a flexible dancer to the switch too" {
+  play(() => {
+    class = posted(size: 4, max_imbalance: 0)
+    dancers = four_flexible(class) + [class.add("Ann", :follow), class.add("Cy", :lead)]
+    expect dancers[0].send(class.changing(:follow)) fails e
+      and e.message == "{other_part} Press \"Follow instead\" first."
+    expect dancers[1].send(class.changing(:lead)) fails e
+      and e.message == "{other_part} Press \"Lead instead\" first."
+  })
+}
+
+test "a dancer who can't switch is told to leave the course, whatever they chose" {
+  play(() => {
+    course = posted_course()
+    (ann, di) = (course.add("Ann", :follow), course.add("Di", :either))
+    for (dancer, choice) in [(di, Choice.follow), (ann, Choice.lead)] {
+      expect course.page_for(dancer).offers.first_where(it => it.choice == choice)?.refusal
+        == "March 5: {other_part} Leave the course, and then sign up again."
+    }
+  })
+}
