@@ -218,6 +218,11 @@ fn Term.press(edit self, person: Person, choice: Choice) {
     expect client.send(call) fails e
       and e.message.starts_with(date_of(week))
       and offer.refusal == e.message
+    if week.parts.get(person.name)?.other().name == choice.name {
+      advice = model.way_to_other_part(week.list, week.parts, @limits, person.name, is_week: true)
+      expect offer.refusal == "{date_of(week)}Your place is for the other part. {advice}"
+    }
+
     return
   }
 

@@ -68,6 +68,23 @@ pub fn after_switch(
   after
 }
 
+// What a dancer who is in has to be told if they choose the part that they aren't dancing.
+pub fn way_to_other_part(
+  list: [Dancer],
+  parts: Map<Text, Part>,
+  limits: Limits,
+  name: Str,
+  is_week: Bool,
+) -> Text {
+  wanted = parts[name].other()
+  if after_switch(list, parts, limits, name, wanted) is none {
+    return "{if is_week { "Leave the course" } else { "Withdraw" }}, and then sign up again."
+  }
+
+  button = if wanted == :lead { "Lead instead" } else { "Follow instead" }
+  "Press \"{button}\" {if is_week { "on that week's page first" } else { "first" }}."
+}
+
 fn gap(parts: Map<Text, Part>) -> Int {
   (parts.values().count(it => it == :lead) - parts.values().count(it => it == :follow)).abs()
 }

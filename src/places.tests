@@ -2,7 +2,9 @@
 import tasks
 import server/scenarios { anonymous, kill, start, wait }
 import ./account { joined }
+import ./fixtures { each_small_class, sample_class }
 import ./main { play }
+import ./model { Dancer }
 import ./studio { posted }
 
 with scenarios
@@ -65,6 +67,22 @@ test "a dancer can't use a change of choice to get past the line" {
       and e.message == "Your place is for the other part. Withdraw, and then sign up again."
     expect cy.send(class.changing(:lead)) fails e and e.message.contains("aren't signed up")
     expect class.parts([ann, bo]) == ["lead", "follow"]
+  })
+}
+
+test "in thousands of small classes, nobody is told to give up a place if they could switch" {
+  set_time_limit(120s)
+  is_week = each(false, true)
+  each_small_class((signups, limits) => {
+    var class = Class { ..sample_class(), signups, course_id: if is_week { "c" } else { none } }
+    class.details.limits = limits
+    list = signups.map(it => Dancer { name: it.dancer_id, choice: it.choice, is_in: it.is_in() })
+    parts = roster.parts_of(signups)
+    for name, part in parts {
+      advice = model.way_to_other_part(list, parts, limits, name, is_week)
+      expect try_out(class, name, if part == :lead { :follow } else { :lead }) fails e
+        and e.message == "Your place is for the other part. {advice}"
+    }
   })
 }
 

@@ -85,6 +85,6 @@ test "each switch in thousands of small classes agrees with the model, and leave
   })
 }
 
-fn parts_of(signups: [Signup]) -> Map<Text, Part> {
+pub fn parts_of(signups: [Signup]) -> Map<Text, Part> {
   Map.of(signups.filter(it => it.is_in()), it => (copy it.dancer_id, it.part else never))
 }

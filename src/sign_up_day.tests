@@ -163,6 +163,12 @@ fn Day.press(edit self, person: Person, choice: Choice) {
     // The page has no such button, but anyone can send the call. It mustn't change anything.
     if @class.standing(client).choice == choice {
       client.send(@class.changing(choice))
+    } else if part_of(person, before)?.other().name == choice.name {
+      advice =
+        model.way_to_other_part(@list, parts_in(before), @limits, person.name, is_week: false)
+      expect client.send(@class.changing(choice)) fails e
+        and e.kind is :invalid
+        and e.message == "Your place is for the other part. {advice}"
     } else {
       expect client.send(@class.changing(choice)) fails e and e.kind is :invalid
     }
