@@ -40,6 +40,7 @@ Each week of a course is a class with its own list, so every rule about a class 
 23. A switch lets nobody in, costs nobody a place or a turn, and changes nobody's choice.
 24. A switch changes the part of one other dancer at most, and changes no other week.
 25. Nobody can switch for someone else.
+26. A dancer is never told to withdraw or leave because of a class or week where they could switch to the part that they want.
 
 ## Other rules that you'd notice
 - A withdrawal, a removal or a lower limit can leave a class over its imbalance limit. Everyone keeps their place, the class is marked as out of balance, and it admits only dancers who narrow the gap.
@@ -51,7 +52,7 @@ Each week of a course is a class with its own list, so every rule about a class 
 - The button for a switch says whether someone would trade, or is disabled and says why. It says "out of balance" if crossing would go past the imbalance limit, and otherwise "less even".
 - A switch from an out-of-date button goes by the list as it is then, so it may trade where the button said that nobody would. Asking for the part that they already have changes nothing.
 - A waiting dancer who changes what they chose goes to the back of the new line.
-- A dancer who is in keeps their place when they change to either, or from either to the part that they're dancing. That's refused if an earlier sign-up for that part is waiting. For any other change they have to withdraw, or in a course to leave it, and sign up again.
+- A dancer who is in keeps their place when they change to either, or from either to the part that they're dancing. That's refused if an earlier sign-up for that part is waiting. A change to the other part is refused too. If they can switch in the class or week that refuses, they're pointed to that button. Otherwise they're told to withdraw, or in a course to leave it, and sign up again.
 - A button says what it would lead to as the list stood when it was drawn. A change of choice is refused if the screen was wrong about whether they're in or would be, or about their place in either line. A sign-up from an out-of-date button goes ahead, and may wait.
 - When places are free but no sign-ups would let a waiting dancer in, they're told that those places would fill before their turn.
 - A class has 2 to 100 places, and up to 50 dancers can wait in each of its three lines. The button for a line that's full says so, and can't be pressed.

@@ -23,6 +23,12 @@ pub table Part.verb(self) -> Str {
   :follow => "following"
 }
 
+// The button that switches a flexible dancer to this part.
+pub table Part.switch_label(self) -> Str {
+  :lead   => "Lead instead"
+  :follow => "Follow instead"
+}
+
 pub table Choice.label(self) -> Str {
   :lead   => "Lead"
   :follow => "Follow"

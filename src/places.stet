@@ -154,17 +154,22 @@ pub fn try_out(class: Class, dancer_id: Str, choice: Choice) -> Outcome {
 }
 
 fn check_change(class: Class, at: Size, choice: Choice) {
-  if roster.obstacle_to_change(class.signups, at, choice) is some(obstacle) {
-    fail calls.invalid(explain(obstacle, is_week: class.course_id is not none))
-  }
+  obstacle = roster.obstacle_to_change(class.signups, at, choice) else return
+  fail calls.invalid(match obstacle {
+    :dancing_other_part => "Your place is for the other part. {way_to_other_part(class, at)}"
+    :earlier_dancer_waits => "Someone who signed up before you is waiting for that part."
+  })
 }
 
-fn explain(obstacle: roster.Obstacle, is_week: Bool) -> Text {
-  way_out = if is_week { "Leave the course" } else { "Withdraw" }
-  match obstacle {
-    :dancing_other_part => "Your place is for the other part. {way_out}, and then sign up again."
-    :earlier_dancer_waits => "Someone who signed up before you is waiting for that part."
+// Signing up again can cost a dancer their place, so it's only advised if they can't switch.
+fn way_to_other_part(class: Class, at: Size) -> Text {
+  is_week = class.course_id is not none
+  if class.signups[at].flexible_part()?.other() is some(to)
+      and roster.way_to_switch(class.signups, to) is not none {
+    return "Press \"{to.switch_label()}\"{if is_week { " on that week's page" } else { "" }} first."
   }
+
+  "{if is_week { "Leave the course" } else { "Withdraw" }}, and then sign up again."
 }
 
 // "Lead instead" or "Follow instead". In a course, it's for one week alone.

@@ -94,10 +94,7 @@ view SwitchButton(id: Text, offer: SwitchOffer) {
       disabled={offer.outcome is :refused(_)}
       on.click={await Server.places.switch_part(id, offer.to)}
     >
-      match offer.to {
-        :lead => "Lead instead"
-        :follow => "Follow instead"
-      }
+      {offer.to.switch_label()}
     </button>
     <small id="switch-outcome" class="muted">
       match offer.outcome {
