@@ -187,7 +187,7 @@ test "a teacher hears just what her dancers do of an admin's changes, even throu
   })
 }
 
-fn subjects(since: Checkpoint, name: Str) -> List<Text> {
+pub fn subjects(since: Checkpoint, name: Str) -> List<Text> {
   since.outgoing_calls("MAIL {address_of(name)}").map(it => it.header("subject")).sorted()
 }
 
