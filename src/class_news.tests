@@ -1,11 +1,14 @@
 // News of a single class says which class it means.
 import test_tabs { css }
 import server/scenarios { TestClient, checkpoint, wait }
+import ../share/news { News }
+import ./account { joined, signed_in }
 import ./dance_class { Details }
 import ./fixtures { lindy_hop, march }
 import ./main { play }
-import ./studio { posted_by, teacher }
+import ./studio { posted, posted_by, teacher }
 import ./update_mail { subjects }
+import ./updates
 
 with scenarios, test_tabs
 
@@ -38,5 +41,69 @@ test "each update and its email's subject give the class's date, and a move give
     ]
     expect on_screen(ann) == expected
     expect subjects(since, "Ann") == expected.sorted()
+  })
+}
+
+type Day = Int where 4 <= it <= 6
+
+// Bo comes back for the other part, which changes Ann's. Or an admin edits the class.
+type Step = swap | move(Day) | new_venue
+type Steps = List<Step> where it.size <= 4
+type Ending = canceled | ann_removed
+
+fn in_words(news: News, day: Day, former_day: Day) -> Text {
+  on_day = "on March {day}"
+  match news {
+    :admitted(part) => "You're in Lindy Hop {on_day}, {part.verb()}"
+    :part_changed(part) => "You're now {part.verb()} in Lindy Hop {on_day}"
+    :removed => "You've been taken off the list for Lindy Hop {on_day}"
+    :moved if day == former_day => "Lindy Hop has a new time or place {on_day}"
+    :moved => "Lindy Hop has a new time or place {on_day} (instead of March {former_day})"
+    :canceled => "Lindy Hop is canceled {on_day}"
+  }
+}
+
+// Other tests check which news each person gets. This one checks how it's worded.
+test "whatever a dancer or a teacher hears has the class's date at the time, and keeps it" (
+  steps: Steps,
+  ending: Ending,
+) {
+  set_time_limit(120s)
+  play(() => {
+    (class, admin) = (posted(max_imbalance: 0), signed_in("admin"))
+    (ann, bo) = (class.add("Ann", :either), joined("Bo"))
+    var words_by_id = Map<Text, Text>()
+    for number in 0..=steps.size + 1 {
+      (was, since) = (class.seen_by(ann).details, checkpoint())
+      if number == 0 {
+        bo.send(class.signing_up(:lead))
+      } else if number > steps.size {
+        admin.send(if ending is :canceled { class.canceling() } else { class.removing_first() })
+      } else {
+        match steps[number - 1] {
+          :swap => {
+            bo_led = class.standing(bo).choice is :lead
+            bo.send(class.withdrawing(bo))
+            bo.send(class.signing_up(if bo_led { :follow } else { :lead }))
+          }
+          :move(day) => _ = admin.send(class.editing(Details { ..was, day: march(day) }))
+          :new_venue => _ = admin.send(class.editing(Details { ..was, venue: "Room {number}" }))
+        }
+      }
+
+      wait(1m)
+      day = class.seen_by(ann).details.day.day
+      for (name, person) in [("Ann", ann), ("Tess", class.tess)] {
+        listed = person.send(Server.updates.list())
+        fresh = listed.filter(it => not words_by_id.has(it.id))
+        for update in fresh {
+          words_by_id[update.id] = in_words(update.news, day, was.day.day)
+        }
+
+        expect on_screen(person) == listed.map(it => words_by_id[it.id])
+        mailed = fresh.filter(it => it.news is not :part_changed(_))
+        expect subjects(since, name) == mailed.map(it => words_by_id[it.id]).sorted()
+      }
+    }
   })
 }
