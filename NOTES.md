@@ -64,6 +64,7 @@ Each week of a course is a class with its own list, so every rule about a class 
 - Dancers see each other's names only within a class that they've signed up for. Anyone can sign up, look and withdraw.
 - A class's time is shown in its own time zone, which is named if it isn't the reader's. A time that the clocks skip is refused, and one that they repeat means the first.
 - A dancer gets an update when someone else's action lets them in, changes their part or removes them, and when the class is moved or canceled. All but a change of part are emailed too. Their latest 50 are kept, read or not, even if one action gives them more.
+- An update about a single class, and its email's subject, give its date in the words that a week of a course has. A move to another day gives both dates. An update keeps the date that the class had then, and one that an earlier release saved has none.
 - A change of part replaces that dancer's earlier changes of part for the same class, read or not, and counts as new. It replaces no other kind of update, and stays new if the one that it replaced is then marked as read.
 - When someone else moves or cancels a class, its teacher gets an update and an email, on the same terms as its dancers. That goes for one who has been demoted too.
 - A flexible dancer's "You're in" email says that their part may change without another email.

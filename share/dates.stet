@@ -1,4 +1,4 @@
-// How the weeks of a course are named in messages, updates and mail.
+// How classes and the weeks of a course are dated in messages, updates and mail.
 import time
 import zone
 

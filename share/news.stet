@@ -5,6 +5,7 @@ import ./parts { Part }
 
 pub type News = admitted(Part) | part_changed(Part) | removed | moved | canceled
 
+// With no date, which is how an update reads if an earlier release saved it without one.
 pub fn News.sentence(self, title: Str) -> Text {
   match self {
     :admitted(part) => "You're in {title}, {part.verb()}"
@@ -15,8 +16,16 @@ pub fn News.sentence(self, title: Str) -> Text {
   }
 }
 
-// What happened in one week of a course. `former_day` is its day unless it was moved to another.
-pub data WeekNews { news: News, day: time.Date, former_day: time.Date }
+// What happened in a class, or in one week of a course. `former_day` is its day unless it was moved
+// to another.
+pub data DatedNews { news: News, day: time.Date, former_day: time.Date }
+
+pub fn DatedNews.sentence(self, title: Str) -> Text { @news.sentence_about(title, "on {@date()}") }
+
+fn DatedNews.date(self) -> Text {
+  (day, former_day) = (dates.month_and_day(@day), dates.month_and_day(@former_day))
+  if @news is :moved and @former_day != @day { "{day} (instead of {former_day})" } else { day }
+}
 
 // `when` says which weeks, as in "on March 5" or "for 3 weeks".
 pub fn News.sentence_about(self, title: Str, when: Str) -> Text {
@@ -28,15 +37,10 @@ pub fn News.sentence_about(self, title: Str, when: Str) -> Text {
 }
 
 // One sentence for each thing that happened, with the dates of the weeks that it happened in.
-pub fn sentences(title: Str, weeks: [WeekNews]) -> List<Text> {
+pub fn sentences(title: Str, weeks: [DatedNews]) -> List<Text> {
   var dates_by_news = Map<News, List<Text>>()
   for week in weeks.sorted_by(it => it.day) {
-    var date = dates.month_and_day(week.day)
-    if week.news is :moved and week.former_day != week.day {
-      date.add(" (instead of {dates.month_and_day(week.former_day)})")
-    }
-
-    dates_by_news.get_or_insert(week.news, []).push(date)
+    dates_by_news.get_or_insert(week.news, []).push(week.date())
   }
 
   dates_by_news.map((news, named) => news.sentence_about(title, "on {dates.listed(named)}"))

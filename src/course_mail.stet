@@ -5,13 +5,14 @@ import time
 import server/jobs
 import server/saved_state { Tx }
 import ../share/dates
-import ../share/news { WeekNews, sentences }
+import ../share/news { DatedNews, sentences }
 import ./dance_class { Details }
 import ./mail_settings { Mailer }
 import ./state { database, Update }
 import ./update_mail { Letter }
 
-// What would be a letter by itself if the week were a single class.
+// What would be a letter by itself if the week were a single class. A letter that an earlier
+// release saved has its `former_day` only here.
 data Line { letter: Letter, former_day: time.Date }
 
 data CourseLetter { user_id: Text, course_id: Text, lines: List<Line> }
@@ -27,8 +28,8 @@ CourseLetters is jobs.Queue {
 
 pub fn queue(edit tx: Tx, user_id: Str, course_id: Str, updates: [Update]) {
   lines = updates.filter(it => update_mail.is_mailed(tx, user_id, it.news)).map(it => Line {
-    letter: Letter { user_id, class_id: it.class_id, news: it.news },
-    former_day: it.week?.former_day else panic("an update about a course has its week's dates"),
+    letter: Letter(user_id, it),
+    former_day: it.dates?.former_day else panic("an update about a course has its week's dates"),
   })
 
   if lines.is_empty() { return }
@@ -42,7 +43,7 @@ pub fn send_queued() {
 }
 
 // A line that's still true, with its week as that is now.
-data Current { week: WeekNews, details: Details, starts: Moment, may_change_part: Bool }
+data Current { week: DatedNews, details: Details, starts: Moment, may_change_part: Bool }
 
 // If this fails, it's called again later.
 fn send(mailer: Mailer, site_url: Href, letter: CourseLetter) {
@@ -65,7 +66,7 @@ fn as_of_now(line: Line) -> Current? {
   class = database.state().classes.get(line.letter.class_id) else panic("a class is never removed")
   news = try update_mail.as_of_now(line.letter, class, Clock.now())
   Current {
-    week: WeekNews { news, day: class.details.day, former_day: line.former_day },
+    week: DatedNews { news, day: class.details.day, former_day: line.former_day },
     details: class.details,
     starts: class.starts,
     may_change_part: update_mail.may_change_part(line.letter.user_id, news, class),
@@ -73,7 +74,7 @@ fn as_of_now(line: Line) -> Current? {
 }
 
 // Twelve dates wouldn't fit, so those are left to the text.
-fn subject(title: Str, weeks: [WeekNews]) -> Text {
+fn subject(title: Str, weeks: [DatedNews]) -> Text {
   first = weeks[0]
   if weeks.any(it => it.news != first.news) { return "News about your weeks of {title}" }
   when = if weeks.size == 1 {

@@ -86,7 +86,7 @@ test "disabling a dancer gives one update for each course, and one for each sing
     admin.send(Server.people.set_disabled(id_of(admin, "Ann"), true))
     expect told(bo) == [
       "You're in Jive on March 5 and March 12, following",
-      "You're in Tango, following",
+      "You're in Tango on March 5, following",
       "You're in Lindy Hop on March 5, March 12 and March 19, following",
     ]
   })

@@ -131,6 +131,6 @@ pub fn PostedCourse.canceling(self) -> ExportCall<()> {
 pub fn told(person: TestClient) -> List<Text> {
   person.send(Server.updates.list()).map(update => match update.course {
     some(about) => news.sentences(update.title, about.weeks).join(". ")
-    none => update.news.sentence(update.title)
+    none => update.dated?.sentence(update.title) else panic("every new update has a date")
   })
 }

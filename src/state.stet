@@ -41,11 +41,14 @@ pub ClassIndexes is store.Indexes<Text, Class> {
 
 // Something that a dancer or a teacher has been told about a class, with its title at the time.
 // An update about a course is saved as one of these for each week and each thing that happened in
-// it, so that a week's can be replaced without looking inside the rest.
-pub data Update { class_id: Text, title: Text, news: News, at: Moment, week: WeekDates? = none }
+// it, so that a week's can be replaced without looking inside the rest. An earlier release saved no
+// `dates` for a single class.
+pub data Update { class_id: Text, title: Text, news: News, at: Moment, dates: Dates? = none }
 
-// The course that a week is in, and the week's day after a change and before it.
-pub data WeekDates { course_id: Text, day: time.Date, former_day: time.Date }
+pub Update is store.Row { dates as "week" }
+
+// A class's day after a change and before it, and its course if it's a week of one.
+pub data Dates { course_id: Text?, day: time.Date, former_day: time.Date }
 
 // The user's id, then the update's, which sorts after earlier ones, and then its line's number.
 pub type UpdateKey = (Text, Text, Int)

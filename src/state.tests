@@ -262,7 +262,7 @@ test "a teacher can't take one dancer off and let another in, and tell neither" 
   expect broken_by_saving("tess", was, class) == ""
 }
 
-test "no update can be left out, go to someone else, or have the wrong class or news" {
+test "no update can be left out, go to someone else, or have the wrong class, news or date" {
   (was, class, updates_due) = each(
     (class_with("L l"), Class { ..sample_class(), signups: signups_from("L L")[1..] }, 2),
     (class_with("L EL F"), class_with("L EF"), 2),
@@ -271,7 +271,7 @@ test "no update can be left out, go to someone else, or have the wrong class or 
     (class_with("L l"), Class { ..class_with("L l"), is_canceled: true }, 3),
   )
   expect broken_by_saving("admin", was, class) == ""
-  slip = each("left out", "person", "class", "news")
+  slip = each("left out", "person", "class", "news", "date")
   for spoiled in 0..updates_due {
     broken = broken_by_change(was, "admin", (db, tx) => {
       updates.save_and_tell(edit db, edit tx, "1", class)
@@ -283,6 +283,7 @@ test "no update can be left out, go to someone else, or have the wrong class or 
         "person" => db.updates.put(("uma", key.1, key.2), Private("uma", copy right))
         "class" => db.updates.put(key, Private(key.0, Update { ..right, class_id: "2" }))
         "news" => db.updates.put(key, Private(key.0, Update { ..right, news: :admitted(:follow) }))
+        "date" => db.updates.put(key, Private(key.0, Update { ..right, dates: none }))
         else => {}
       }
     })

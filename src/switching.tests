@@ -53,7 +53,8 @@ test "a dancer trades with the last flexible one, who gets an update and no emai
     start([])
     wait(1m)
     expect class.parts(dancers) == ["follow", "follow", "lead", "lead", "waiting"]
-    expect told(dancers[3]) == ["You're now leading in Lindy Hop"] and heard[3].is_empty()
+    expect told(dancers[3]) == ["You're now leading in Lindy Hop on March 5"]
+      and heard[3].is_empty()
     expect [0, 1, 2, 4].all(at => told(dancers[at]) == heard[at])
     expect since.outgoing_calls("MAIL {address_of("Gus")}").is_empty()
 
@@ -200,7 +201,7 @@ test "the button says that someone would trade, and a tab that's out of date doe
 
     wait(40s)
     expect lists(stale) == ["Fay, Gus", "You, Eli", "Bo"] and stale.is_visible("Lead instead")
-    expect told(dancers[3]) == ["You're now leading in Lindy Hop"]
+    expect told(dancers[3]) == ["You're now leading in Lindy Hop on March 5"]
   })
 }
 

@@ -2,20 +2,27 @@
 import error
 import json { Json }
 import smtp
+import time
 import zone
 import server/jobs
 import server/mail
 import server/saved_state { Tx }
-import ../share/news { News }
+import ../share/news { DatedNews, News }
 import ./dance_class { Class, Details }
 import ./mail_settings { Mailer }
-import ./state { database }
+import ./state { database, Update }
 
-pub data Letter { user_id: Text, class_id: Text, news: News }
+// `former_day` is the class's day before the change, which an earlier release didn't save.
+pub data Letter { user_id: Text, class_id: Text, news: News, former_day: time.Date? = none }
 
 pub Letter is Json {
   is_saved = true
   user_id as "dancer_id"
+}
+
+pub fn Letter.new(user_id: Str, update: Update) -> Letter {
+  Update { class_id, news, dates, .. } = update
+  Letter { user_id, class_id, news, former_day: dates?.former_day }
 }
 
 data Letters {}
@@ -31,9 +38,9 @@ pub fn is_mailed(tx: Tx, user_id: Str, news: News) -> Bool {
   news is not :part_changed(_) and tx.members.get(user_id)?.disabled != true
 }
 
-pub fn queue(edit tx: Tx, user_id: Str, class_id: Str, news: News) {
-  if not is_mailed(tx, user_id, news) { return }
-  Letters {}.add(edit tx, class_id, Letter { user_id, class_id, news })
+pub fn queue(edit tx: Tx, user_id: Str, update: Update) {
+  if not is_mailed(tx, user_id, update.news) { return }
+  Letters {}.add(edit tx, update.class_id, Letter(user_id, update))
 }
 
 // Runs until the server stops. `account_mail.send_links` logs what's wrong with the settings.
@@ -48,9 +55,10 @@ fn send(mailer: Mailer, site_url: Href, letter: Letter) {
   news = as_of_now(letter, class, Clock.now()) else return
   note = if may_change_part(letter.user_id, news, class) { flexible_note } else { "" }
   link: Href = "{site_url}/classes/{letter.class_id}"
-  Details { title, venue, .. } = class.details
+  Details { title, venue, day, .. } = class.details
   text = "{title}\n{day_and_time(class.details)}\n{venue}\n\n{note}{link}\n"
-  deliver(mailer, letter.user_id, news.sentence(title), text)
+  subject = DatedNews { news, day, former_day: letter.former_day else day }.sentence(title)
+  deliver(mailer, letter.user_id, subject, text)
 }
 
 pub fn deliver(mailer: Mailer, user_id: Str, subject: Str, text: Str) {

@@ -136,22 +136,32 @@ test "after an outage, each dancer's mail says just what has become of their cla
 
     for (name, dancer) in [("Ann", ann), ("Bo", bo)] {
       mails = since.outgoing_calls("MAIL {address_of(name)}")
-      due = news_due(class.page_for(dancer).summary, was_moved: moves != [5, 5])
-      expect Set.of(mails.map(it => it.header("subject")))
-        == Set.of(due.map(it => it.sentence("Lindy Hop")))
+      expect subjects(since, name) == subjects_due(class.page_for(dancer).summary, moves).sorted()
       expect mails.all(it => it.contains("March {moves[1]} at"))
     }
   })
 }
 
-fn news_due(summary: Summary, was_moved: Bool) -> List<News> {
-  if summary.mine is none { return [:removed] }
-  if summary.status is :canceled { return [:canceled] }
+fn subjects_due(summary: Summary, moves: [Weekday; 2]) -> List<Text> {
+  on_day = "on March {moves[1]}"
+  if summary.mine is none {
+    return ["You've been taken off the list for Lindy Hop {on_day}"]
+  }
 
-  var due = List<News>()
-  if was_moved { due.push(:moved) }
+  if summary.status is :canceled { return ["Lindy Hop is canceled {on_day}"] }
+
+  var due = List<Text>()
+  for (former_day, day) in [(5, Int(moves[0])), (Int(moves[0]), Int(moves[1]))] {
+    if day == former_day { continue }
+    instead = if former_day == moves[1] { "" } else { " (instead of March {former_day})" }
+    due.push("Lindy Hop has a new time or place {on_day}{instead}")
+  }
+
   took_anns_place = summary.numbers.waiting == 0
-  if took_anns_place and summary.status is :open { due.push(:admitted(:lead)) }
+  if took_anns_place and summary.status is :open {
+    due.push("You're in Lindy Hop {on_day}, leading")
+  }
+
   due
 }
 
@@ -203,4 +213,9 @@ test "a letter that was held up only says what's still so" {
   expect as_of_now(Letter { ..youre_in, user_id: "gone", news: :removed }, class, now)
     == some(:removed)
   expect as_of_now(Letter { ..youre_in, user_id: "3", news: :moved }, class, now) == some(:moved)
+}
+
+test "a letter that an earlier release saved is still read" {
+  expect json.decode_saved<Letter>(`{"dancer_id":"0","class_id":"1","news":"moved"}`)
+    == Letter { user_id: "0", class_id: "1", news: :moved }
 }

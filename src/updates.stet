@@ -2,25 +2,27 @@
 import calls
 import server/backend { Tx, User }
 import server/private_rows { Private }
-import ../share/news { News, WeekNews }
+import ../share/news { News, DatedNews }
 import ./access
 import ./course_mail
 import ./dance_class { Class, ClassRow, Details }
 import ./signup { Signup }
-import ./state { State, Update, UpdateKey, WeekDates }
+import ./state { State, Update, UpdateKey, Dates }
 import ./update_mail
 import ./update_rules { has_update_at, is_affected, reach_everyone, stay_told }
 
 const updates_kept = 50
 
-pub data CourseNews { id: Text, weeks: List<WeekNews> }
+pub data CourseNews { id: Text, weeks: List<DatedNews> }
 
-// If it's about a course, `class_id` and `news` are those of its first line.
+// If it's about a course, `class_id`, `news` and `dated` are those of its first line. `dated` is
+// none if it was saved without a date.
 pub data ListedUpdate {
   key id: Text,
   class_id: Text,
   title: Text,
   news: News,
+  dated: DatedNews?,
   at: Moment,
   is_new: Bool,
   course: CourseNews?,
@@ -32,17 +34,17 @@ export query list(user: User, db: State) -> List<ListedUpdate> {
   var listed = List<ListedUpdate>()
   for row in db.updates.all().under(user.id) {
     ((_, id, _), stored) = (row.key(), row.value())
-    Update { class_id, title, news, at, week } =
+    Update { class_id, title, news, at, dates } =
       access.own(user, stored) else panic("an update is saved under its owner's id")
+    dated = dates.map(it => DatedNews { news, day: it.day, former_day: it.former_day })
     if listed.last()?.id != id {
-      course = week.map(it => CourseNews { id: it.course_id, weeks: [] })
-      listed.push(ListedUpdate { is_new: id > last_read, id, class_id, title, news, at, course })
+      is_new = id > last_read
+      course = dates?.course_id.map(course_id => CourseNews { id: course_id, weeks: [] })
+      listed.push(ListedUpdate { id, class_id, title, news, dated, at, is_new, course })
     }
 
-    WeekDates { day, former_day, .. } = week else continue
-    if edit listed[listed.size - 1].course is some(course) {
-      course.weeks.push(WeekNews { news, day, former_day })
-    }
+    week = dated else continue
+    if edit listed[listed.size - 1].course is some(course) { course.weeks.push(week) }
   }
 
   listed.reversed()
@@ -167,8 +169,8 @@ fn add_news(
 
   if all_news.is_empty() { return }
   Details { title, day, .. } = row.class.details
-  week = was.course_id.map(course_id => WeekDates { course_id, day, former_day: was.details.day })
-  lines = all_news.map(news => Update { class_id: row.id, title, news, at, week })
+  dates = Dates { course_id: was.course_id, day, former_day: was.details.day }
+  lines = all_news.map(news => Update { class_id: row.id, title, news, at, dates })
   due.get_or_insert(user_id, []).append(lines)
 }
 
@@ -199,14 +201,14 @@ fn tell(edit db: State, edit tx: Tx, user_id: Str, due: [Update]) {
     invariant stay_told(old db, db, tx.now)
     invariant if done == 0 { courses_told.size == 0 } else { has_update_at(db, user_id, tx.now) }
 
-    if update.week is some(week) {
-      if courses_told.has(week.course_id) { continue }
-      courses_told.add(week.course_id)
-      lines = due.filter(it => it.week?.course_id == week.course_id)
-      course_mail.queue(edit tx, user_id, week.course_id, lines)
+    if update.dates?.course_id is some(course_id) {
+      if courses_told.has(course_id) { continue }
+      courses_told.add(course_id)
+      lines = due.filter(it => it.dates?.course_id == course_id)
+      course_mail.queue(edit tx, user_id, course_id, lines)
       keep(edit db, user_id, tx.new_id(), lines)
     } else {
-      update_mail.queue(edit tx, user_id, update.class_id, update.news)
+      update_mail.queue(edit tx, user_id, update)
       keep(edit db, user_id, tx.new_id(), [update])
     }
   }

@@ -26,10 +26,10 @@ test "a dancer hears what others' actions did to them, newest first" with test_t
 
     tab = ann.open_tab("/updates")
     expect tab.texts(css(".updates a")) == [
-      "Lindy Hop has been canceled",
-      "Lindy Hop has a new time or place",
-      "You're now following in Lindy Hop",
-      "You're in Lindy Hop, leading",
+      "Lindy Hop is canceled on March 5",
+      "Lindy Hop has a new time or place on March 5",
+      "You're now following in Lindy Hop on March 5",
+      "You're in Lindy Hop on March 5, leading",
     ]
     expect tab.texts(css("nav .badge")) == ["4"]
     tab.click("Mark all as read")
@@ -94,9 +94,11 @@ test "updates can be marked as read just as the newest is replaced, and its repl
     bo.send(class.withdrawing(bo))
     bo.send(class.signing_up(:follow))
     wait(40s)
-    expect tab.texts(css(".updates a"))
-      == ["You're now leading in Lindy Hop", "Lindy Hop has a new time or place"]
-    expect tab.texts(css(".updates .new a")) == ["You're now leading in Lindy Hop"]
+    expect tab.texts(css(".updates a")) == [
+      "You're now leading in Lindy Hop on March 6",
+      "Lindy Hop has a new time or place on March 6 (instead of March 5)",
+    ]
+    expect tab.texts(css(".updates .new a")) == ["You're now leading in Lindy Hop on March 6"]
   })
 }
 

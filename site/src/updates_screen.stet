@@ -30,7 +30,9 @@ view UpdatesScreen() at "/updates" in Shell {
                 <a href="/courses/{course.id}">{sentence}</a>
               }
             } else {
-              <a href="/classes/{row.class_id}">{row.news.sentence(row.title)}</a>
+              <a href="/classes/{row.class_id}">
+                {row.dated?.sentence(row.title) else row.news.sentence(row.title)}
+              </a>
             }
             <small class="muted"><RelativeTime at={row.at} is_past={true}/></small>
           </div>
