@@ -1,0 +1,70 @@
+// A class or a week is canceled while the news of its move is still unsent.
+import server/scenarios { Checkpoint, checkpoint, kill, set_peer, start, wait }
+import ./course_mail { mailed }
+import ./course_studio { posted_course }
+import ./dance_class { Details }
+import ./fixtures { lindy_hop, march }
+import ./main { play }
+import ./studio { Posted, posted_by, teacher }
+import ./update_mail { subjects }
+
+with scenarios
+
+// A class or a week on March 12, which Ann is in. Mail is down.
+fn in_an_outage(is_week: Bool) -> Posted {
+  class = if is_week {
+    course = posted_course(max_imbalance: 1)
+    course.add("Ann", :lead)
+    course.week(2)
+  } else {
+    single = posted_by(teacher(), Details { ..lindy_hop(), day: march(12) })
+    single.add("Ann", :lead)
+    single
+  }
+
+  set_peer("smtp", :down)
+  class
+}
+
+type Day = Int where 12 <= it <= 14
+type Revision = day(Day) | venue
+
+fn revise(class: Posted, revision: Revision) {
+  was = class.seen_by(class.tess).details
+  _ = class.tess.send(class.editing(match revision {
+    :day(day) => Details { ..was, day: march(day) }
+    :venue => Details { ..was, venue: "{was.venue} 2" }
+  }))
+}
+
+// Returns the moment that mail came back.
+fn end_outage() -> Checkpoint {
+  wait(1h)
+  kill()
+  start([])
+  since = checkpoint()
+  set_peer("smtp", :ok)
+  wait(30m)
+  since
+}
+
+test "the email about a move to another day still goes, and one about a new venue doesn't" {
+  is_week = each(true, false)
+  (revision, expected) = each(
+    (
+      Revision.day(13),
+      "Lindy Hop is canceled on March 13; Lindy Hop is canceled on March 13 (moved from March 12)",
+    ),
+    (Revision.venue, "Lindy Hop is canceled on March 12"),
+  )
+  play(() => {
+    class = in_an_outage(is_week)
+    revise(class, revision)
+    class.tess.send(class.canceling())
+    since = end_outage()
+    expect subjects(since, "Ann").join("; ") == expected
+    if is_week {
+      expect mailed(since, "Ann").map(it => it.replace(".", "")).sorted().join("; ") == expected
+    }
+  })
+}
