@@ -68,3 +68,31 @@ test "the email about a move to another day still goes, and one about a new venu
     }
   })
 }
+
+test "whatever came before a cancellation, Ann is emailed each day that it was moved from" (
+  revisions: [Revision; 3],
+) {
+  set_time_limit(120s)
+  is_week = each(true, false)
+  play(() => {
+    class = in_an_outage(is_week)
+    var day = 12, days_left = List<Int>()
+    for revision in revisions {
+      revise(class, revision)
+      if revision is :day(next) and next != day {
+        days_left.push(day)
+        day = next
+      }
+    }
+
+    class.tess.send(class.canceling())
+    sent = subjects(end_outage(), "Ann")
+
+    // She last heard that it's on March 12, and mustn't turn up then.
+    expect sent.any(it => it.contains("is canceled") and it.contains("March 12"))
+
+    canceled = "Lindy Hop is canceled on March {day}"
+    moves = days_left.filter(it => it != day).map(it => "{canceled} (moved from March {it})")
+    expect sent == (moves + [canceled]).sorted()
+  })
+}
