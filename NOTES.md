@@ -40,7 +40,10 @@ Each week of a course is a class with its own list, so every rule about a class 
 23. A switch lets nobody in, costs nobody a place or a turn, and changes nobody's choice.
 24. A switch changes the part of one other dancer at most, and changes no other week.
 25. Nobody can switch for someone else.
+
+### Not misleading a dancer
 26. A dancer is never told to withdraw or leave because of a class or week where they could switch to the part that they want.
+27. A cancellation never keeps a dancer from being emailed the day that their class was moved from.
 
 ## Other rules that you'd notice
 - A withdrawal, a removal or a lower limit can leave a class over its imbalance limit. Everyone keeps their place, the class is marked as out of balance, and it admits only dancers who narrow the gap.
@@ -69,6 +72,7 @@ Each week of a course is a class with its own list, so every rule about a class 
 - When someone else moves or cancels a class, its teacher gets an update and an email, on the same terms as its dancers. That goes for one who has been demoted too.
 - A flexible dancer's "You're in" email says that their part may change without another email.
 - An email that can't be sent is tried for three days. It's dropped if it's no longer true, and "You're in" is dropped too once the class has started.
+- If a class or week is canceled while an email about its move to another day is unsent, that goes as "… is canceled on March 13 (moved from March 12)", and the cancellation's own email goes too. The move's is dropped if the class is back on the day that it was moved from, or only its time or venue changed. So is one about a single class that an earlier release queued, which didn't save the day.
 - Disabling an account works as a removal does, in all of its open classes at once. The disabled dancer gets the updates, but no email. Enabling the account gives no place back. One that an earlier release disabled may still be listed.
 - Disabling or demoting a teacher leaves her own classes as they are, and only an admin can then manage them.
 - An unaccepted invitation to be a teacher or an admin belongs to the admin who last sent it or changed its role. When that admin is disabled or demoted, it ends for good, as if it had been withdrawn. Invitations to be a dancer, those that an earlier release sent, and accepted accounts stay.

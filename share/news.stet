@@ -24,7 +24,12 @@ pub fn DatedNews.sentence(self, title: Str) -> Text { @news.sentence_about(title
 
 fn DatedNews.date(self) -> Text {
   (day, former_day) = (dates.month_and_day(@day), dates.month_and_day(@former_day))
-  if @news is :moved and @former_day != @day { "{day} (instead of {former_day})" } else { day }
+  match @news {
+    _ if @former_day == @day => day
+    :moved => "{day} (instead of {former_day})"
+    :canceled => "{day} (moved from {former_day})"
+    else => day
+  }
 }
 
 // `when` says which weeks, as in "on March 5" or "for 3 weeks".

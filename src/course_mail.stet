@@ -6,7 +6,7 @@ import server/jobs
 import server/saved_state { Tx }
 import ../share/dates
 import ../share/news { DatedNews, sentences }
-import ./dance_class { Details }
+import ./dance_class { Class, Details }
 import ./mail_settings { Mailer }
 import ./state { database, Update }
 import ./update_mail { Letter }
@@ -47,7 +47,8 @@ data Current { week: DatedNews, details: Details, starts: Moment, may_change_par
 
 // If this fails, it's called again later.
 fn send(mailer: Mailer, site_url: Href, letter: CourseLetter) {
-  current = letter.lines.filter_map(line => as_of_now(line)).sorted_by(it => it.starts)
+  current =
+    letter.lines.filter_map(line => as_of_now(line, week_of(line))).sorted_by(it => it.starts)
 
   // A week that has closed keeps the title that it had, so this goes by the latest.
   title = current.last()?.details.title else return
@@ -62,14 +63,18 @@ fn send(mailer: Mailer, site_url: Href, letter: CourseLetter) {
   update_mail.deliver(mailer, letter.user_id, subject(title, weeks), "{text}\n{note}{link}\n")
 }
 
-fn as_of_now(line: Line) -> Current? {
-  class = database.state().classes.get(line.letter.class_id) else panic("a class is never removed")
-  news = try update_mail.as_of_now(line.letter, class, Clock.now())
+fn week_of(line: Line) -> Class {
+  database.state().classes.get(line.letter.class_id) else panic("a class is never removed")
+}
+
+fn as_of_now(line: Line, class: Class) -> Current? {
+  letter = Letter { ..line.letter, former_day: line.former_day }
+  news = try update_mail.as_of_now(letter, class, Clock.now())
   Current {
     week: DatedNews { news, day: class.details.day, former_day: line.former_day },
     details: class.details,
     starts: class.starts,
-    may_change_part: update_mail.may_change_part(line.letter.user_id, news, class),
+    may_change_part: update_mail.may_change_part(letter.user_id, news, class),
   }
 }
 
@@ -77,6 +82,7 @@ fn as_of_now(line: Line) -> Current? {
 fn subject(title: Str, weeks: [DatedNews]) -> Text {
   first = weeks[0]
   if weeks.any(it => it.news != first.news) { return "News about your weeks of {title}" }
+  if weeks.size == 1 and first.news is :canceled { return first.sentence(title) }
   when = if weeks.size == 1 {
     "on {dates.month_and_day(first.day)}"
   } else {

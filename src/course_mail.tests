@@ -1,7 +1,7 @@
 import server/scenarios { Checkpoint, checkpoint, kill, last_as_reply, set_peer, start, wait }
 import ./account { address_of }
 import ./course_studio { posted_course }
-import ./fixtures { lindy_hop, march }
+import ./fixtures { lindy_hop, march, sample_class }
 import ./main { play }
 
 with scenarios
@@ -75,4 +75,14 @@ test "an email that was held up drops each week that's stale, and goes if none i
     ]
     expect mailed(since, "Cy") == ["Lindy Hop is canceled on March 19."]
   })
+}
+
+test "a move that an earlier release queued still goes once its week is canceled" {
+  letter = json.decode_saved<CourseLetter>(
+    `{"user_id":"tess","course_id":"c","lines":[{"letter":`
+      + `{"dancer_id":"tess","class_id":"1","news":"moved"},"former_day":"2027-03-04"}]}`
+  )
+  week = Class { ..sample_class(), is_canceled: true }
+  expect as_of_now(letter.lines[0], week)?.week.sentence("Jive")
+    == "Jive is canceled on March 5 (moved from March 4)"
 }

@@ -10,10 +10,17 @@ import server/saved_state { Tx }
 import ../share/news { DatedNews, News }
 import ./dance_class { Class, Details }
 import ./mail_settings { Mailer }
-import ./state { database, Update }
+import ./state { database, Dates, Update }
 
-// `former_day` is the class's day before the change, which an earlier release didn't save.
-pub data Letter { user_id: Text, class_id: Text, news: News, former_day: time.Date? = none }
+// `former_day` is the class's day before the change, and `kept_day` says that the change left it on
+// that day. An earlier release saved neither.
+pub data Letter {
+  user_id: Text,
+  class_id: Text,
+  news: News,
+  former_day: time.Date? = none,
+  kept_day: Bool = false,
+}
 
 pub Letter is Json {
   is_saved = true
@@ -21,8 +28,14 @@ pub Letter is Json {
 }
 
 pub fn Letter.new(user_id: Str, update: Update) -> Letter {
-  Update { class_id, news, dates, .. } = update
-  Letter { user_id, class_id, news, former_day: dates?.former_day }
+  Dates { day, former_day, .. } = update.dates else panic("a new update has its dates")
+  Letter {
+    user_id,
+    class_id: update.class_id,
+    news: update.news,
+    former_day,
+    kept_day: day == former_day,
+  }
 }
 
 data Letters {}
@@ -81,16 +94,32 @@ pub fn deliver(mailer: Mailer, user_id: Str, subject: Str, text: Str) {
 // A letter can be held up, and "You're in" mustn't reach someone who no longer is, or come too late
 // to use. The rest still go once a class has started, since they may expect it on a later day.
 pub fn as_of_now(letter: Letter, class: Class, now: Moment) -> News? {
+  // A cancellation keeps nobody from hearing of a move from another day.
+  claim if letter.news is :moved
+      and not letter.kept_day
+      and letter.former_day is some(former_day)
+      and former_day != class.details.day
+      and (class.lists(letter.user_id) or letter.user_id == class.teacher_id) {
+    result == some(if class.is_canceled { News.canceled } else { News.moved })
+  }
+
   entry = class.signups.first_where(it => it.dancer_id == letter.user_id)
   match letter.news {
     :removed => if entry is none { :removed } else { none }
     :canceled => :canceled
-    _ if class.is_canceled => none
     _ if entry is none and letter.user_id != class.teacher_id => none
+    :moved if class.is_canceled and names_another_day(letter, class) => :canceled
+    _ if class.is_canceled => none
     :moved => :moved
     _ if now >= class.starts => none
     :admitted(_) | :part_changed(_) => :admitted(try entry?.part)
   }
+}
+
+// Its reader may still expect the class on that day, which a cancellation's own letter doesn't
+// name.
+fn names_another_day(letter: Letter, class: Class) -> Bool {
+  not letter.kept_day and letter.former_day is some(day) and day != class.details.day
 }
 
 pub const flexible_note = "You chose either, so your part may change without another email.\n\n"

@@ -148,13 +148,16 @@ fn subjects_due(summary: Summary, moves: [Weekday; 2]) -> List<Text> {
     return ["You've been taken off the list for Lindy Hop {on_day}"]
   }
 
-  if summary.status is :canceled { return ["Lindy Hop is canceled {on_day}"] }
-
-  var due = List<Text>()
+  is_canceled = summary.status is :canceled
+  var due: List<Text> = if is_canceled { ["Lindy Hop is canceled {on_day}"] } else { [] }
   for (former_day, day) in [(5, Int(moves[0])), (Int(moves[0]), Int(moves[1]))] {
     if day == former_day { continue }
-    instead = if former_day == moves[1] { "" } else { " (instead of March {former_day})" }
-    due.push("Lindy Hop has a new time or place {on_day}{instead}")
+    due.push(match (is_canceled, former_day == moves[1]) {
+      (false, true) => "Lindy Hop has a new time or place {on_day}"
+      (false, false) => "Lindy Hop has a new time or place {on_day} (instead of March {former_day})"
+      (true, false) => "Lindy Hop is canceled {on_day} (moved from March {former_day})"
+      (true, true) => continue
+    })
   }
 
   took_anns_place = summary.numbers.waiting == 0
@@ -213,6 +216,22 @@ test "a letter that was held up only says what's still so" {
   expect as_of_now(Letter { ..youre_in, user_id: "gone", news: :removed }, class, now)
     == some(:removed)
   expect as_of_now(Letter { ..youre_in, user_id: "3", news: :moved }, class, now) == some(:moved)
+}
+
+test "once a class is canceled, news of a move only goes to those who would have had it" {
+  class = Class { ..sample_class(), signups: signups_from("L l"), is_canceled: true }
+  now = each(class.starts - 1m, class.starts + 24h)
+  moved = Letter {
+    user_id: each("0", "1", "tess"),
+    class_id: "1",
+    news: :moved,
+    former_day: march(9),
+  }
+
+  expect as_of_now(moved, class, now) == some(:canceled)
+  expect as_of_now(Letter { ..moved, user_id: "gone" }, class, now) is none
+  expect as_of_now(Letter { ..moved, news: :admitted(:lead) }, class, now) is none
+  expect as_of_now(Letter { ..moved, former_day: none }, class, now) is none
 }
 
 test "a letter that an earlier release saved is still read" {
