@@ -6,6 +6,8 @@ import ../share/parts { Choice }
 import ./account { address_of, signed_in }
 import ./class_page { lists }
 import ./course_studio { posted_course, told }
+import ./dance_class { Details }
+import ./fixtures { lindy_hop }
 import ./main { play }
 import ./register { Row }
 import ./studio { Posted, posted }
@@ -313,5 +315,61 @@ test "a dancer who can't switch is told to leave the course, whatever they chose
       expect course.page_for(dancer).offers.first_where(it => it.choice == choice)?.refusal
         == "March 5: {other_part} Leave the course, and then sign up again."
     }
+  })
+}
+
+// ## A dancer's own updates
+
+test "a switch removes the update that gave the other part, and an old tab can still mark it read" {
+  play(() => {
+    class = posted(size: 4, max_imbalance: 1)
+    (di, gus) = (class.add("Di", :either), class.add("Gus", :either))
+    di.send(class.switching(:follow))
+    (tab, stale) = (gus.open_tab(class.path()), gus.open_tab("/updates"))
+    expect stale.texts(css(".updates .new a")) == ["You're now leading in Lindy Hop on March 5"]
+    marking = Server.updates.mark_read(gus.send(Server.updates.list())[0].id)
+    stale.set_network(:late_request(5s))
+    stale.click("Mark all as read")
+    tab.click("Follow instead")
+    expect class.parts([di, gus]) == ["lead", "follow"]
+    expect told(gus).is_empty() and told(di) == ["You're now leading in Lindy Hop on March 5"]
+
+    expect gus.send(marking) succeeds
+    wait(40s)
+    expect stale.texts(css("main p, [role=alert]")).filter(it => not it.is_blank())
+      == ["You'll hear here if you get in, your part changes, or a class is moved or canceled."]
+  })
+}
+
+test "a switch takes just its week out of an update, which stays new or read" {
+  is_read = each(false, true)
+  play(() => {
+    course = posted_course(size: 10, max_imbalance: 1)
+    (di, _, _) = (course.add("Di", :either), course.add("Cy", :lead), course.add("Ann", :follow))
+    expect told(di) == ["You're now following in Lindy Hop on March 5, March 12 and March 19"]
+    if is_read {
+      di.send(Server.updates.mark_read(di.send(Server.updates.list())[0].id))
+    }
+
+    di.open_tab(course.week(2).path()).click("Lead instead")
+    expect told(di) == ["You're now following in Lindy Hop on March 5 and March 19"]
+    expect di.send(Server.updates.list()).map(it => it.is_new) == [not is_read]
+  })
+}
+
+test "a switch that's refused, or asks for the part that they have, removes no update" {
+  play(() => {
+    class = posted(size: 4, max_imbalance: 1)
+    (di, _) = (class.add("Di", :either), class.add("Cy", :lead))
+    _ = class.tess.send(class.editing(Details { ..lindy_hop(4, 1), venue: "Town Hall" }))
+    heard = di.send(Server.updates.list())
+    expect heard.map(it => it.news) == [:moved, :part_changed(:follow)]
+    expect di.send(class.switching(:lead)) fails e and e.message == out_of_balance
+    di.send(class.switching(:follow))
+    expect di.send(Server.updates.list()) == heard
+
+    class.add("Ann", :follow)
+    di.send(class.switching(:lead))
+    expect di.send(Server.updates.list()) == heard[..1]
   })
 }
