@@ -89,6 +89,9 @@ test "trades in two weeks agree with the model" with scenarios {
     for person in Person.all { term.check(:press(person, :either)) }
     for which in [0, 1, 0] { term.check(:switch(:ann, which)) }
     expect term.course.places(term.clients[0]) == "lead follow lead"
+
+    // Di was traded in the second week, and now switches back.
+    term.check(:switch(:di, 1))
   })
 }
 
@@ -282,6 +285,7 @@ fn Term.switch(edit self, person: Person, which: Which) {
       and model.after_switch(week.list, week.parts, @limits, person.name, to) is some(parts) {
     client.send(call)
     @weeks[which].parts = parts
+    drop_part_changes(edit @told[Int(person)], [week.id])
   } else {
     expect client.send(call) fails e and e.message.starts_with(date_of(week))
   }
@@ -333,11 +337,15 @@ fn news_due(person: Person, action: Action, before: [Week], after: [Week]) -> To
 
 fn add_update(edit told: List<Told>, due: Told) {
   switched = due.filter(it => it.news is :part_changed(_)).map(it => copy it.week_id)
+  drop_part_changes(edit told, switched)
+  if not due.is_empty() { told.insert(0, due) }
+}
+
+fn drop_part_changes(edit told: List<Told>, week_ids: [Text]) {
   for edit update in told {
-    update.retain(it => it.news is not :part_changed(_) or not switched.has(it.week_id))
+    update.retain(it => it.news is not :part_changed(_) or not week_ids.has(it.week_id))
   }
 
-  told.insert(0, due)
   told.retain(update => not update.is_empty())
 }
 

@@ -12,7 +12,7 @@ import ./promises {
 import ./roster
 import ./signup { Signup, Standing, imbalance }
 import ./state { State, list_of }
-import ./update_rules { reach_everyone }
+import ./update_rules { has_no_part_change, reach_everyone }
 import ./updates
 import ./weeks
 
@@ -183,6 +183,11 @@ export mutation switch_part(user: User, edit db: State, edit tx: Tx, id: Text, t
   claim if fails or (own is some(at) and before[at].part == to) { identical(db, old db) }
   claim if succeeds and own is some(at) and before[at].part != to {
     has_switched(before, list_of(db, id), at, to)
+  }
+
+  // No update is left that could tell them that they have another part.
+  claim if succeeds and own is some(at) and before[at].part != to {
+    has_no_part_change(db, user.id, id)
   }
 
   // It changes no other week, and nothing of this one but its dancers' parts.

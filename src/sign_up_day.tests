@@ -106,7 +106,11 @@ fn Day.check(edit self, action: Action) {
 
   for at, person in Person.all {
     due = news_due(person, action, before, after)
-    kept = heard[at].filter(it => not (due is [:part_changed(_)] and it is :part_changed(_)))
+    has_switched = action is :switch(actor, _)
+      and actor == person
+      and part_of(person, before) != part_of(person, after)
+    is_superseded = has_switched or due is [:part_changed(_)]
+    kept = heard[at].filter(it => not (is_superseded and it is :part_changed(_)))
     expect @news_of(person) == due + kept
   }
 }

@@ -5,7 +5,7 @@ import server/saved_state { Tx }
 import ../share/news { News }
 import ./dance_class { Class }
 import ./signup { Signup }
-import ./state { State, Update, Dates }
+import ./state { State, Update, Dates, UpdateKey }
 
 const all_news: List<News> = [
   :admitted(:lead), :admitted(:follow), :part_changed(:lead), :part_changed(:follow),
@@ -64,6 +64,17 @@ pub spec fn has_update_at(db: State, user_id: Text, now: Moment) -> Bool {
 pub spec fn stay_told(before: State, after: State, now: Moment) -> Bool {
   every user_id: Text {
     has_update_at(after, user_id, now) or not has_update_at(before, user_id, now)
+  }
+}
+
+// None of this dancer's updates gives a change of part in this class or week.
+pub spec fn has_no_part_change(db: State, user_id: Text, class_id: Text) -> Bool {
+  every key: UpdateKey {
+    every update: Update {
+      if key.0 == user_id and identical(db.updates.row(key), some(Private(user_id, update))) {
+        update.class_id != class_id or update.news is not :part_changed(_)
+      }
+    }
   }
 }
 

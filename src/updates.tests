@@ -104,20 +104,21 @@ test "updates can be marked as read just as the newest is replaced, and its repl
 
 type Which = Int where 0 <= it <= 1
 
-// Bo swaps parts in one of two classes, or Tess moves it. Di draws her screen, or presses its
-// button.
-type Step = swap(Which) | move(Which) | draw | mark_read
+// Bo swaps parts in one of two classes, Di switches hers, or Tess moves it. Di draws her screen, or
+// presses its button.
+type Step = swap(Which) | switch(Which) | move(Which) | draw | mark_read
 type Steps = List<Step> where it.size <= 12
 
 data Expected { class_id: Text, news: News, is_new: Bool = true, was_shown: Bool = false }
 
 fn expect_first(edit model: List<Expected>, class_id: Str, news: News) {
-  if news is :part_changed(_) {
-    model.retain(it => it.class_id != class_id or it.news is not :part_changed(_))
-  }
-
+  if news is :part_changed(_) { drop_part_changes(edit model, class_id) }
   model.insert(0, Expected { class_id, news })
   model.truncate(50)
+}
+
+fn drop_part_changes(edit model: List<Expected>, class_id: Str) {
+  model.retain(it => it.class_id != class_id or it.news is not :part_changed(_))
 }
 
 test "a dancer's updates, and which of them are new, agree with a plain list" (
@@ -144,6 +145,14 @@ test "a dancer's updates, and which of them are new, agree with a plain list" (
           bo.send(class.withdrawing(bo))
           bo.send(class.signing_up(if bo_led { :follow } else { :lead }))
           expect_first(edit model, class.id, :part_changed(if bo_led { :lead } else { :follow }))
+        }
+        :switch(which) => {
+          class = classes[which]
+          bo_led = class.standing(bo).choice is :lead
+          bo.send(class.withdrawing(bo))
+          di.send(class.switching(if bo_led { :lead } else { :follow }))
+          bo.send(class.signing_up(if bo_led { :follow } else { :lead }))
+          drop_part_changes(edit model, class.id)
         }
         :move(which) => {
           class = classes[which]
