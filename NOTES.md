@@ -44,6 +44,7 @@ Each week of a course is a class with its own list, so every rule about a class 
 ### Not misleading a dancer
 26. A dancer is never told to withdraw or leave because of a class or week where they could switch to the part that they want.
 27. A cancellation never keeps a dancer from being emailed the day that their class was moved from.
+28. Once a dancer has switched, none of their earlier changes of part for that class or week is left among their updates.
 
 ## Other rules that you'd notice
 - A withdrawal, a removal or a lower limit can leave a class over its imbalance limit. Everyone keeps their place, the class is marked as out of balance, and it admits only dancers who narrow the gap.
@@ -69,6 +70,7 @@ Each week of a course is a class with its own list, so every rule about a class 
 - A dancer gets an update when someone else's action lets them in, changes their part or removes them, and when the class is moved or canceled. All but a change of part are emailed too. Their latest 50 are kept, read or not, even if one action gives them more.
 - An update about a single class, and its email's subject, give its date in the words that a week of a course has. A move to another day gives both dates. An update keeps the date that the class had then, and one that an earlier release saved has none.
 - A change of part replaces that dancer's earlier changes of part for the same class, read or not, and counts as new. It replaces no other kind of update, and stays new if the one that it replaced is then marked as read.
+- A dancer's own switch removes their changes of part for that class or week, read or not, and gives them no new update. One that's refused, or asks for the part that they have, removes nothing. "Mark all as read" still works from a screen that shows one that has gone.
 - When someone else moves or cancels a class, its teacher gets an update and an email, on the same terms as its dancers. That goes for one who has been demoted too.
 - A flexible dancer's "You're in" email says that their part may change without another email.
 - An email that can't be sent is tried for three days. It's dropped if it's no longer true, and "You're in" is dropped too once the class has started.

@@ -207,6 +207,7 @@ export mutation switch_part(user: User, edit db: State, edit tx: Tx, id: Text, t
   if class.signups[at].part == to { return }
   roster.switch_part(edit class.signups, at, to)
   updates.save_and_tell(edit db, edit tx, id, class)
+  updates.drop_part_changes(edit db, user.id, id)
 }
 
 // Returns the dancer's position, or refuses unless they have that part or can get it.

@@ -1,5 +1,4 @@
 // Tells dancers and teachers what others' actions have done to their sign-ups and classes.
-import calls
 import server/backend { Tx, User }
 import server/private_rows { Private }
 import ../share/news { News, DatedNews }
@@ -9,7 +8,7 @@ import ./dance_class { Class, ClassRow, Details }
 import ./signup { Signup }
 import ./state { State, Update, UpdateKey, Dates }
 import ./update_mail
-import ./update_rules { has_update_at, is_affected, reach_everyone, stay_told }
+import ./update_rules { has_no_part_change, has_update_at, is_affected, reach_everyone, stay_told }
 
 const updates_kept = 50
 
@@ -51,11 +50,9 @@ export query list(user: User, db: State) -> List<ListedUpdate> {
 }
 
 // This takes the newest one that they were shown, so one that has come since stays new. It may
-// have been replaced by then, which only a later one can do.
+// have been replaced by then, or removed by their own switch of part.
 export mutation mark_read(user: User, edit db: State, id: Text) {
-  kept = ids_of(db, user.id)
-  if kept.all(it => it < id) { fail calls.not_found("There's no such update.") }
-  newest_read = kept.last_where(it => it <= id) else return
+  newest_read = ids_of(db, user.id).last_where(it => it <= id) else return
   if newest_read > (db.last_read.get(user.id) else "") { db.last_read.put(user.id, newest_read) }
 }
 
@@ -224,14 +221,7 @@ fn keep(edit db: State, user_id: Str, id: Str, lines: [Update]) {
   for line in lines {
     invariant spares_others(old db, db, user_id)
 
-    if line.news is not :part_changed(_) { continue }
-    earlier = db.updates.all_with_key(it => it.part_changes, (user_id, line.class_id)).keys()
-    prove earlier.all(key => key.0 == user_id)
-    for key in earlier {
-      invariant spares_others(old db, db, user_id)
-
-      db.updates.remove(key)
-    }
+    if line.news is :part_changed(_) { drop_part_changes(edit db, user_id, line.class_id) }
   }
 
   kept = ids_of(db, user_id)
@@ -242,6 +232,19 @@ fn keep(edit db: State, user_id: Str, id: Str, lines: [Update]) {
       or identical(db.updates.row((user_id, id, 0)), some(Private(user_id, lines[0])))
 
     db.updates.insert((user_id, id, number), Private(user_id, line))
+  }
+}
+
+// Removes a dancer's changes of part in one class or week, read or not.
+pub fn drop_part_changes(edit db: State, user_id: Str, class_id: Str) {
+  claim has_no_part_change(db, user_id, class_id) and spares_others(old db, db, user_id)
+
+  earlier = db.updates.all_with_key(it => it.part_changes, (user_id, class_id)).keys()
+  prove earlier.all(key => key.0 == user_id)
+  for key in earlier {
+    invariant spares_others(old db, db, user_id)
+
+    db.updates.remove(key)
   }
 }
 

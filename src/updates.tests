@@ -60,10 +60,22 @@ test "an update that comes after the screen was drawn stays new, and only the la
 
     marking = Server.updates.mark_read(ann.send(Server.updates.list())[0].id)
     class.tess.send(class.canceling())
-    expect class.tess.send(marking) fails e and e.kind is :not_found
+    class.tess.send(marking)
+    expect ann.send(Server.updates.list()).all(it => it.is_new)
     ann.send(marking)
     listed = ann.send(Server.updates.list())
     expect listed.size == 50 and listed.filter(it => it.is_new).map(it => it.news) == [:canceled]
+  })
+}
+
+test "an id that's later than all of a dancer's updates can't mark a future one as read" {
+  play(() => {
+    class = posted()
+    ann = class.add("Ann", :lead)
+    _ = class.tess.send(class.editing(Details { ..lindy_hop(), venue: "Town Hall" }))
+    ann.send(Server.updates.mark_read("zzz"))
+    class.tess.send(class.canceling())
+    expect ann.send(Server.updates.list()).map(it => it.is_new) == [true, false]
   })
 }
 
@@ -112,12 +124,12 @@ type Steps = List<Step> where it.size <= 12
 data Expected { class_id: Text, news: News, is_new: Bool = true, was_shown: Bool = false }
 
 fn expect_first(edit model: List<Expected>, class_id: Str, news: News) {
-  if news is :part_changed(_) { drop_part_changes(edit model, class_id) }
+  if news is :part_changed(_) { expect_no_part_change(edit model, class_id) }
   model.insert(0, Expected { class_id, news })
   model.truncate(50)
 }
 
-fn drop_part_changes(edit model: List<Expected>, class_id: Str) {
+fn expect_no_part_change(edit model: List<Expected>, class_id: Str) {
   model.retain(it => it.class_id != class_id or it.news is not :part_changed(_))
 }
 
@@ -152,7 +164,7 @@ test "a dancer's updates, and which of them are new, agree with a plain list" (
           bo.send(class.withdrawing(bo))
           di.send(class.switching(if bo_led { :lead } else { :follow }))
           bo.send(class.signing_up(if bo_led { :follow } else { :lead }))
-          drop_part_changes(edit model, class.id)
+          expect_no_part_change(edit model, class.id)
         }
         :move(which) => {
           class = classes[which]
