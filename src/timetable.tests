@@ -126,3 +126,24 @@ test "a course counts as one of the 50 past classes" {
     expect past == ["Lindy Hop"] + List.filled_by(49, i => "{50 - i}")
   })
 }
+
+// The badge of each card under "Yours".
+fn yours(person: TestClient) -> List<Text> {
+  tab = person.open_tab("/?show=yours")
+  badges = tab.texts(css("article .badge"))
+  tab.close()
+  badges
+}
+
+test "a canceled course is under Yours for a dancer who was missing its next week" with test_tabs {
+  has_begun = each(false, true)
+  play(() => {
+    course = posted_course(size: 4, max_imbalance: 1)
+    (ann, bo, cy) = (course.add("Ann", :follow), course.add("Bo", :follow), course.add("Cy", :lead))
+    if has_begun { wait(120h) }
+    course.miss(ann, if has_begun { 2 } else { 1 })
+    bo.send(course.leaving(bo))
+    course.tess.send(course.canceling())
+    expect yours(ann) == ["Canceled"] and yours(cy) == ["Canceled"] and yours(bo).is_empty()
+  })
+}
