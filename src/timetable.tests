@@ -1,6 +1,6 @@
 import test_tabs { css, open_tab }
 import server/scenarios { TestClient, anonymous, wait }
-import ./account { join_by_form, joined }
+import ./account { join_by_form, joined, signed_in }
 import ./course_studio { course_by, posted_course }
 import ./fixtures { lindy_hop, march }
 import ./main { play }
@@ -145,5 +145,36 @@ test "a canceled course is under Yours for a dancer who was missing its next wee
     bo.send(course.leaving(bo))
     course.tess.send(course.canceling())
     expect yours(ann) == ["Canceled"] and yours(cy) == ["Canceled"] and yours(bo).is_empty()
+  })
+}
+
+// Each number from 0 to 7 stands for a set of a course's three weeks.
+fn weeks_in(set: Int) -> List<Int> { [1, 2, 3].filter(week => (set >> (week - 1)) % 2 == 1) }
+
+fn start_of(week: Int) -> Moment { march(7 * week - 2).at(lindy_hop().time) }
+
+test "Yours goes by a course's open weeks, or with none by those that aren't past" with test_tabs {
+  set_time_limit(180s)
+  canceled = weeks_in(each(0..8))
+  play(() => {
+    course = posted_course(size: 2)
+    for set in 0..8 {
+      dancer = course.add("Dancer{set}", :either)
+      for week in 1..=3 {
+        if not weeks_in(set).has(week) { course.miss(dancer, week) }
+      }
+    }
+
+    for week in canceled { course.tess.send(course.week(week).canceling()) }
+
+    // It's looked at before the course, during each week, and just after each is past.
+    for now in [Clock.now()] + [1, 2, 3].flat_map(it => [start_of(it) + 2h, start_of(it) + 4h]) {
+      wait(now - Clock.now())
+      open = [1, 2, 3].filter(it => now < start_of(it) and not canceled.has(it))
+      counted = if open.is_empty() { [1, 2, 3].filter(it => now < start_of(it) + 3h) } else { open }
+      for set in 0..8 {
+        expect yours(signed_in("Dancer{set}")).size == Int(weeks_in(set).any(it => counted.has(it)))
+      }
+    }
   })
 }
