@@ -94,3 +94,4 @@ Each week of a course is a class with its own list, so every rule about a class 
 - One action gives a person one update for a course, which counts as one of their 50, and one email at most. Each gives the dates of the weeks, and what happened in them. A week that has moved to another day is given with both dates. The email leaves out a change of part, even one that came with other news.
 - Changes of part are replaced, and stale mail is dropped, week by week. An update that loses some weeks keeps its place, and stays read if it was. An update or an email with no week left goes.
 - The timetable shows a course once, at its next open week, and the weeks that remain are its open ones. With none open, it stays under "Coming up" until all its weeks are past, even canceled ones. It's then one of the 50 past classes of anyone whom a week lists, at the last week that wasn't canceled.
+- A course is under "Yours" for its teacher, and for anyone whom an open week lists. Once it has no open week, it's there for anyone who is listed in a week that isn't yet past.

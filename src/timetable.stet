@@ -15,7 +15,8 @@ pub data Side { dancers: Int, flexible: Int }
 pub data Numbers { leads: Side, follows: Side, waiting: Int }
 
 // The course that a week belongs to. `open_weeks` has the user's sign-up in each, if it lists them.
-pub data Progress { id: Text, week_count: Int, open_weeks: List<Standing?> }
+// It's theirs if one does, or with none open, if a week that isn't yet past does.
+pub data Progress { id: Text, week_count: Int, open_weeks: List<Standing?>, is_mine: Bool }
 
 // What everyone who is signed in may know about a class, and their own sign-up.
 pub data Summary {
@@ -104,11 +105,14 @@ pub fn summarize(db: State, user: User, now: Moment, id: Str, class: Class) -> S
 
 fn progress(db: State, user: User, now: Moment, course_id: Str) -> Progress {
   classes = weeks.of(db, course_id).map(it => copy it.class)
-  Progress {
-    id: course_id,
-    week_count: classes.size,
-    open_weeks: classes.filter(it => it.status(now) is :open).map(it => own_standing(user, it)),
+  open_weeks = classes.filter(it => it.status(now) is :open).map(it => own_standing(user, it))
+  is_mine = if open_weeks.is_empty() {
+    classes.any(it => not is_past(it, now) and it.lists(user.id))
+  } else {
+    open_weeks.any(it => it is not none)
   }
+
+  Progress { id: course_id, week_count: classes.size, open_weeks, is_mine }
 }
 
 fn own_standing(user: User, class: Class) -> Standing? {

@@ -2,7 +2,6 @@
 import icons { Icon }
 import widgets/tabs
 import ../../src/account
-import ../../src/signup { Standing }
 import ../../src/timetable { Summary }
 import ./class_facts { ClassFacts, DayTile }
 import ./dots { ClassDots, Legend }
@@ -21,7 +20,7 @@ view TimetableScreen(edit show: Listing = :upcoming) at "/" in Shell {
   live past = await Server.timetable.past()
   live listed = match @show {
     :upcoming => @upcoming
-    :yours => @upcoming.filter(it => it.is_teaching or not own_places(it).is_empty())
+    :yours => @upcoming.filter(is_yours)
     :past => @past
   }
 
@@ -48,10 +47,8 @@ view TimetableScreen(edit show: Listing = :upcoming) at "/" in Shell {
   </tabs.Panel>
 }
 
-// The user's sign-ups in a course's open weeks, or else in the one class that's shown.
-fn own_places(summary: Summary) -> List<Standing> {
-  open_weeks = summary.course?.open_weeks else []
-  (if open_weeks.is_empty() { [summary.mine] } else { open_weeks }).filter_map(it => it)
+fn is_yours(summary: Summary) -> Bool {
+  summary.is_teaching or (summary.course?.is_mine else (summary.mine is not none))
 }
 
 view ClassCard(summary: Summary) {
@@ -83,7 +80,7 @@ view ClassCard(summary: Summary) {
 // Says the one thing about a class that matters most to this user.
 view Badge(summary: Summary) {
   live free = wording.free_places(summary)
-  live places = own_places(summary)
+  live places = (summary.course?.open_weeks else []).filter_map(it => it)
 
   if summary.status is :canceled {
     <span class="badge danger">"Canceled"</span>
