@@ -187,7 +187,7 @@ export mutation switch_part(user: User, edit db: State, edit tx: Tx, id: Text, t
 
   // No update is left that could tell them that they have another part.
   claim if succeeds and own is some(at) and before[at].part != to {
-    has_no_part_change(db, user.id, id)
+    has_no_part_change(db, tx.user_id, id)
   }
 
   // It changes no other week, and nothing of this one but its dancers' parts.
@@ -207,7 +207,7 @@ export mutation switch_part(user: User, edit db: State, edit tx: Tx, id: Text, t
   if class.signups[at].part == to { return }
   roster.switch_part(edit class.signups, at, to)
   updates.save_and_tell(edit db, edit tx, id, class)
-  updates.drop_part_changes(edit db, user.id, id)
+  updates.drop_part_changes(edit db, tx.user_id, id)
 }
 
 // Returns the dancer's position, or refuses unless they have that part or can get it.
