@@ -107,3 +107,14 @@ test "whatever a dancer or a teacher hears has the class's date at the time, and
     }
   })
 }
+
+test "an update that an earlier release saved with no date keeps its words" {
+  all: [News] = [:admitted(:lead), :part_changed(:follow), :removed, :moved, :canceled]
+  expect all.map(it => it.sentence("Salsa")) == [
+    "You're in Salsa, leading",
+    "You're now following in Salsa",
+    "You've been taken off the list for Salsa",
+    "Salsa has a new time or place",
+    "Salsa has been canceled",
+  ]
+}

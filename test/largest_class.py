@@ -81,6 +81,12 @@ def check_trade(class_id, dancer, partner):
         summary = person.call("class_page/show", id=class_id)["summary"]
         assert summary["mine"]["part"] == part and totals(summary["numbers"])[:2] == (50, 50)
 
+    # The partner trades back, which removes the update about the first trade.
+    told = partner.call("updates/list")[0]
+    timed(partner, "places/switch_part", id=class_id, to="follow")
+    assert told not in partner.call("updates/list")
+    timed(partner, "updates/mark_read", id=told["id"])
+
 
 def fill_and_cancel(teacher, dancers):
     class_id = teacher.call("teaching/post", details=DETAILS)
@@ -134,6 +140,8 @@ def fill_and_cancel_course(teacher, dancers):
     assert all(mine["part"] == "lead" for dancer in dancers[100:103] for _, mine in shown(dancer, "mine"))
     trades = [[week_id, {}] for week_id, _ in schedules]
     timed(dancers[3], "course_places/change_choice", id=course_id, seen=trades, choice="either")
+    offers = timed(dancers[3], "course_page/show", id=course_id)["offers"]
+    assert any('Press "Follow instead"' in offer.get("refusal", "") for offer in offers)
     check_trade(schedules[1][0], dancers[3], dancers[99])
 
     # This fills everyone's updates, each with twelve weeks.
@@ -145,6 +153,7 @@ def fill_and_cancel_course(teacher, dancers):
 
     timed(teacher, "course_teaching/cancel", id=course_id, seen=shown(teacher, "details"))
     timed(dancers[3], "updates/list")
+    assert timed(dancers[3], "timetable/upcoming")[-1]["course"]["is_mine"]
     for dancer in dancers[3:]:
         updates = dancer.call("updates/list")
         assert len(updates) == 50
