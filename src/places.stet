@@ -154,17 +154,22 @@ pub fn try_out(class: Class, dancer_id: Str, choice: Choice) -> Outcome {
 }
 
 fn check_change(class: Class, at: Size, choice: Choice) {
-  obstacle = roster.obstacle_to_change(class.signups, at, choice) else return
-  fail calls.invalid(match obstacle {
-    :dancing_other_part => "Your place is for the other part. {way_to_other_part(class, at)}"
+  if roster.obstacle_to_change(class.signups, at, choice) is some(obstacle) {
+    fail calls.invalid(explain(obstacle, class, class.signups[at]))
+  }
+}
+
+fn explain(obstacle: roster.Obstacle, class: Class, own: Signup) -> Text {
+  match obstacle {
+    :dancing_other_part => "Your place is for the other part. {way_to_other_part(class, own)}"
     :earlier_dancer_waits => "Someone who signed up before you is waiting for that part."
-  })
+  }
 }
 
 // Signing up again can cost a dancer their place, so it's only advised if they can't switch.
-fn way_to_other_part(class: Class, at: Size) -> Text {
+fn way_to_other_part(class: Class, own: Signup) -> Text {
   is_week = class.course_id is not none
-  if class.signups[at].flexible_part()?.other() is some(to)
+  if own.flexible_part()?.other() is some(to)
       and roster.way_to_switch(class.signups, to) is not none {
     return "Press \"{to.switch_label()}\"{if is_week { " on that week's page" } else { "" }} first."
   }
@@ -185,7 +190,7 @@ export mutation switch_part(user: User, edit db: State, edit tx: Tx, id: Text, t
     has_switched(before, list_of(db, id), at, to)
   }
 
-  // No update is left that could tell them that they have another part.
+  // None of their earlier changes of part is left to mislead them.
   claim if succeeds and own is some(at) and before[at].part != to {
     has_no_part_change(db, tx.user_id, id)
   }

@@ -15,7 +15,7 @@ pub data Side { dancers: Int, flexible: Int }
 pub data Numbers { leads: Side, follows: Side, waiting: Int }
 
 // The course that a week belongs to. `open_weeks` has the user's sign-up in each, if it lists them.
-// It's theirs if one does, or with none open, if a week that isn't yet past does.
+// `is_mine` says that one does, or with none open, that a week which isn't yet past does.
 pub data Progress { id: Text, week_count: Int, open_weeks: List<Standing?>, is_mine: Bool }
 
 // What everyone who is signed in may know about a class, and their own sign-up.

@@ -5,7 +5,7 @@ import server/saved_state { Tx }
 import ../share/news { News }
 import ./dance_class { Class }
 import ./signup { Signup }
-import ./state { State, Update, Dates, UpdateKey }
+import ./state { Dates, State, Update, UpdateKey }
 
 const all_news: List<News> = [
   :admitted(:lead), :admitted(:follow), :part_changed(:lead), :part_changed(:follow),

@@ -1,12 +1,12 @@
 // Tells dancers and teachers what others' actions have done to their sign-ups and classes.
 import server/backend { Tx, User }
 import server/private_rows { Private }
-import ../share/news { News, DatedNews }
+import ../share/news { DatedNews, News }
 import ./access
 import ./course_mail
 import ./dance_class { Class, ClassRow, Details }
 import ./signup { Signup }
-import ./state { State, Update, UpdateKey, Dates }
+import ./state { Dates, State, Update, UpdateKey }
 import ./update_mail
 import ./update_rules { has_no_part_change, has_update_at, is_affected, reach_everyone, stay_told }
 
