@@ -1,7 +1,8 @@
 # Notes
 
 ## Open questions
-None.
+- Should a dancer's other actions remove their earlier changes of part, as a switch does? Di is told "You're now following", withdraws, and signs up to lead. That update stays, since the ticket names only a switch.
+- Should a held-up email about a removal give the day that the class was moved from? While mail is down, Tess moves March 5 to March 11, and removes Ann. The move's email is dropped, since Ann isn't listed, so she only hears that she's off the list on March 11.
 
 ## Rules that always hold
 Each week of a course is a class with its own list, so every rule about a class holds in it.
@@ -91,7 +92,7 @@ Each week of a course is a class with its own list, so every rule about a class 
 - A change of choice is refused if any week is no longer as its button showed, even because it has started. Other actions pass over a week that has closed since the screen was drawn.
 - A course's title, description, venue, time of day and limits are edited for all its open weeks, and only the edited fields change, even in a week that was given its own time or venue. Its form and its repeat begin from the course's usual venue and time. One week can only be given another day, time or venue, or be canceled. The zone can't be changed.
 - A repeat begins seven days after the week that starts last, even one that was moved or canceled.
-- One action gives a person one update for a course, which counts as one of their 50, and one email at most. Each gives the dates of the weeks, and what happened in them. A week that has moved to another day is given with both dates. The email leaves out a change of part, even one that came with other news.
+- One action gives a person one update for a course, which counts as one of their 50, and one email at most. Each gives the dates of the weeks, and what happened in them. A week that has moved to another day is given with both dates, though the email's subject has only the new one. The email leaves out a change of part, even one that came with other news.
 - Changes of part are replaced, and stale mail is dropped, week by week. An update that loses some weeks keeps its place, and stays read if it was. An update or an email with no week left goes.
 - The timetable shows a course once, at its next open week, and the weeks that remain are its open ones. With none open, it stays under "Coming up" until all its weeks are past, even canceled ones. It's then one of the 50 past classes of anyone whom a week lists, at the last week that wasn't canceled.
 - A course is under "Yours" for its teacher, and for anyone whom an open week lists. Once it has no open week, it's there for anyone who is listed in a week that isn't yet past.
