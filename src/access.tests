@@ -11,6 +11,7 @@ import ./course_studio { PostedCourse, course_by, posted_course }
 import ./course_teaching { Plan }
 import ./dance_class { Details }
 import ./fixtures { lindy_hop, march }
+import ./inbox { updates_of }
 import ./main { play }
 import ./people { id_of, invited }
 import ./places { Trade }
@@ -139,7 +140,7 @@ test "nobody else can tell what updates a dancer has, or has read" with scenario
     _ = worlds.secretly(owner: ann, outsiders: [admin, bo, anonymous()], () => {
       _ = class.tess.send(class.editing(Details { ..lindy_hop(), venue: "Town Hall" }))
       _ = class.tess.send(class.editing(lindy_hop()))
-      ann.post_call(Server.updates.mark_read(ann.send(Server.updates.list())[0].id))
+      ann.post_call(Server.updates.mark_read(updates_of(ann)[0].id))
     })
 
     invite_and_withdraw(admin, "Cy")

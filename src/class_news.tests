@@ -5,19 +5,11 @@ import ../share/news { News }
 import ./account { joined, signed_in }
 import ./dance_class { Details }
 import ./fixtures { lindy_hop, march }
+import ./inbox { subjects, told_on_screen, updates_of }
 import ./main { play }
 import ./studio { posted, posted_by, teacher }
-import ./update_mail { subjects }
-import ./updates
 
 with scenarios, test_tabs
-
-fn on_screen(person: TestClient) -> List<Text> {
-  tab = person.open_tab("/updates")
-  shown = tab.texts(css(".updates a"))
-  tab.close()
-  shown
-}
 
 test "each update and its email's subject give the class's date, and a move gives both" {
   play(() => {
@@ -39,7 +31,7 @@ test "each update and its email's subject give the class's date, and a move give
       "Salsa has a new time or place on March 5",
       "You're in Salsa on March 5, following",
     ]
-    expect on_screen(ann) == expected
+    expect told_on_screen(ann) == expected
     expect subjects(since, "Ann") == expected.sorted()
   })
 }
@@ -94,13 +86,13 @@ test "whatever a dancer or a teacher hears has the class's date at the time, and
       wait(1m)
       day = class.seen_by(ann).details.day.day
       for (name, person) in [("Ann", ann), ("Tess", class.tess)] {
-        listed = person.send(Server.updates.list())
+        listed = updates_of(person)
         fresh = listed.filter(it => not words_by_id.has(it.id))
         for update in fresh {
           words_by_id[update.id] = in_words(update.news, day, was.day.day)
         }
 
-        expect on_screen(person) == listed.map(it => words_by_id[it.id])
+        expect told_on_screen(person) == listed.map(it => words_by_id[it.id])
         mailed = fresh.filter(it => it.news is not :part_changed(_))
         expect subjects(since, name) == mailed.map(it => words_by_id[it.id]).sorted()
       }

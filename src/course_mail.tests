@@ -1,19 +1,10 @@
 import server/scenarios { Checkpoint, checkpoint, kill, last_as_reply, set_peer, start, wait }
-import ./account { address_of }
 import ./course_studio { posted_course }
 import ./fixtures { lindy_hop, march, sample_class }
+import ./inbox { first_paragraphs, mail_outage, mails }
 import ./main { play }
 
 with scenarios
-
-// Gives the mail time to go, and returns the first paragraph of each that they've been sent.
-pub fn mailed(since: Checkpoint, name: Str) -> List<Text> {
-  wait(1m)
-  since.outgoing_calls("MAIL {address_of(name)}").map(mail => {
-    lines = mail.body.lines()
-    lines[..lines.find("") else lines.size].join(" ")
-  })
-}
 
 test "one email gives the date, time and place of every week" {
   play(() => {
@@ -21,8 +12,9 @@ test "one email gives the date, time and place of every week" {
     course.add("Ann", :either)
     since = checkpoint()
     course.add("Cy", :lead)
-    expect mailed(since, "Ann").size == 1
-    mail = last_as_reply(since.outgoing_calls("MAIL ann@example.com"))
+    wait(1m)
+    expect mails(since, "Ann").size == 1
+    mail = last_as_reply(mails(since, "Ann"))
     expect mail.header("subject") == "You're in Lindy Hop for 3 weeks, following"
     expect mail.body.lines() == [
       "You're in Lindy Hop on March 5, March 12 and March 19, following.",
@@ -45,7 +37,8 @@ test "changes of part aren't emailed" {
     since = checkpoint()
     (cy, _) = (course.add("Cy", :lead), course.add("Ann", :follow))
     course.miss(cy, 2)
-    expect mailed(since, "Di").is_empty()
+    wait(1m)
+    expect mails(since, "Di").is_empty()
   })
 }
 
@@ -55,25 +48,24 @@ test "an email that was held up drops each week that's stale, and goes if none i
     (ann, bo, cy) =
       (course.add("Ann", :follow), course.add("Bo", :follow), course.add("Cy", :follow))
     wait(96h)
-    set_peer("smtp", :down)
-    _ = course.tess.send(course.week(5).editing(Details { ..lindy_hop(4, 0), day: march(31) }))
-    bo.send(course.changing(bo, :lead))
-    course.miss(ann, 2)
-    course.tess.send(course.week(3).canceling())
-    cy.send(course.leaving(cy))
-    kill()
-    start([])
+    since = mail_outage(() => {
+      _ = course.tess.send(course.week(5).editing(Details { ..lindy_hop(4, 0), day: march(31) }))
+      bo.send(course.changing(bo, :lead))
+      course.miss(ann, 2)
+      course.tess.send(course.week(3).canceling())
+      cy.send(course.leaving(cy))
+      kill()
+      start([])
 
-    wait(24h)
-    since = checkpoint()
-    set_peer("smtp", :ok)
-    wait(30m)
-    expect mailed(since, "Ann").sorted() == [
+      wait(24h)
+    })
+
+    expect first_paragraphs(since, "Ann") == [
       "Lindy Hop has a new time or place on March 31 (instead of April 2).",
       "Lindy Hop is canceled on March 19.",
       "You're in Lindy Hop on March 26 and March 31, following.",
     ]
-    expect mailed(since, "Cy") == ["Lindy Hop is canceled on March 19."]
+    expect first_paragraphs(since, "Cy") == ["Lindy Hop is canceled on March 19."]
   })
 }
 

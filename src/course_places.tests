@@ -2,9 +2,10 @@
 import tasks
 import server/scenarios { anonymous, wait }
 import ./account { joined }
-import ./course_studio { posted_course, told }
+import ./course_studio { posted_course }
 import ./dance_class { Details }
 import ./fixtures { lindy_hop, march }
+import ./inbox { told }
 import ./main { play }
 
 with scenarios

@@ -1,10 +1,10 @@
 import test_tabs { css }
 import server/scenarios { checkpoint, wait }
 import ./account { signed_in }
-import ./course_mail { mailed }
-import ./course_studio { course_by, posted_course, told }
+import ./course_studio { course_by, posted_course }
 import ./dance_class { Details }
 import ./fixtures { lindy_hop }
+import ./inbox { first_paragraphs, told }
 import ./main { play }
 import ./people { id_of }
 import ./studio { posted_by, teacher }
@@ -64,12 +64,14 @@ test "the lists come out the same whether a dancer leaves, is removed or is disa
       }
     }
 
+    wait(1m)
     expect [ann, bo, eve].map(it => course.places(it)) == ["follow - -", "1 follow follow", "- 1 1"]
     youre_in = "You're in Lindy Hop on March 12 and March 19, following"
-    expect told(bo) == [youre_in] and mailed(since, "Bo") == ["{youre_in}."]
+    expect told(bo) == [youre_in] and first_paragraphs(since, "Bo") == ["{youre_in}."]
     taken_off = "You've been taken off the list for Lindy Hop on March 12 and March 19"
     expect told(ann) == if exit is :leaves { heard } else { [taken_off] + heard }
-    expect mailed(since, "Ann").join("") == if exit is :is_removed { "{taken_off}." } else { "" }
+    expect first_paragraphs(since, "Ann").join("")
+      == if exit is :is_removed { "{taken_off}." } else { "" }
   })
 }
 

@@ -1,7 +1,6 @@
 // A course for a scene to play in, and the calls that people make about it.
 import calls { Edit, ExportCall, Seen }
 import server/scenarios { TestClient }
-import ../share/news
 import ../share/parts { Choice }
 import ./account { joined }
 import ./course { Terms }
@@ -14,7 +13,6 @@ import ./fixtures { lindy_hop }
 import ./places { Trade }
 import ./signup { Standing }
 import ./studio { Posted, teacher }
-import ./updates
 
 // A course that Tess has posted. `week_ids` are in the order that they were posted.
 pub data PostedCourse { tess: TestClient, id: Text, week_ids: List<Text> }
@@ -125,12 +123,4 @@ pub fn PostedCourse.editing(self, make_edit: fn(edit Terms)) -> ExportCall<Terms
 pub fn PostedCourse.canceling(self) -> ExportCall<()> {
   shown = @page_for(@tess).weeks.map(it => (copy it.summary.id, copy it.summary.details))
   Server.course_teaching.cancel(@id, Seen.of(shown))
-}
-
-// What each of a person's updates says, newest first.
-pub fn told(person: TestClient) -> List<Text> {
-  person.send(Server.updates.list()).map(update => match update.course {
-    some(about) => news.sentences(update.title, about.weeks).join(". ")
-    none => update.dated?.sentence(update.title) else panic("every new update has a date")
-  })
 }

@@ -4,9 +4,9 @@ import zone
 import server/scenarios { checkpoint, wait }
 import ./account { joined, signed_in }
 import ./course_page
-import ./course_mail { mailed }
-import ./course_studio { course_by, posted_course, told }
+import ./course_studio { course_by, posted_course }
 import ./fixtures { lindy_hop, march }
+import ./inbox { first_paragraphs, told }
 import ./main { play }
 import ./studio { teacher }
 import ./timetable
@@ -88,20 +88,22 @@ test "an edit changes only its fields, and each dancer hears once of the weeks t
     wait(1m)
     var since = checkpoint()
     _ = tess.send(course.week(2).editing(Details { ..lindy_hop(4, 0), day: march(13) }))
+    wait(1m)
     moved = "Lindy Hop has a new time or place on"
     for (name, dancer) in [("Ann", ann), ("Cy", cy)] {
       expect told(dancer)[0] == "{moved} March 13 (instead of March 12)"
-      expect mailed(since, name) == ["{moved} March 13 (instead of March 12)."]
+      expect first_paragraphs(since, name) == ["{moved} March 13 (instead of March 12)."]
     }
 
     since = checkpoint()
     _ = tess.send(course.editing(it => { it.venue = "Town Hall" }))
+    wait(1m)
     expect course.page_for(ann).weeks.map(it => it.summary.details)
       == [5, 13, 19].map(day => Details { ..lindy_hop(4, 0), day: march(day), venue: "Town Hall" })
     expect told(ann).size == 3 and told(ann)[0] == "{moved} March 5, March 13 and March 19"
     expect told(cy).size == 2 and told(cy)[0] == "{moved} March 5 and March 13"
-    expect mailed(since, "Ann") == ["{moved} March 5, March 13 and March 19."]
-    expect mailed(since, "Cy") == ["{moved} March 5 and March 13."]
+    expect first_paragraphs(since, "Ann") == ["{moved} March 5, March 13 and March 19."]
+    expect first_paragraphs(since, "Cy") == ["{moved} March 5 and March 13."]
 
     tess.send(course.week(1).canceling())
     expect course.places(ann) == "follow follow follow" and course.places(cy) == "lead lead -"

@@ -9,13 +9,13 @@ import ./account { address_of, joined, signed_in }
 import ./course_studio { PostedCourse, posted_course }
 import ./dance_class { Details }
 import ./fixtures { lindy_hop, march }
+import ./inbox { mails, updates_of }
 import ./limits { Limits }
 import ./main { play }
 import ./model { Dancer }
 import ./people { id_of }
 import ./register
 import ./studio { parts_in }
-import ./updates
 
 type Person = ann | bo | cy | di | ed
 type Couples = Int where 1 <= it <= 2
@@ -126,12 +126,12 @@ fn Term.check(edit self, action: Action) {
   for at, person in Person.all {
     due = news_due(person, action, before, @weeks)
     add_update(edit @told[at], due)
-    listed = @clients[at].send(Server.updates.list()).map(it => it.course?.weeks else never)
+    listed = updates_of(@clients[at]).map(it => it.course?.weeks else never)
     expect listed.map(lines => lines.map(it => in_words(it.day, it.news)).sorted())
       == @told[at].map(lines => lines.map(it => in_words(it.day, it.news)).sorted())
 
     is_mailed = due.any(it => it.news is not :part_changed(_)) and action != :disable(person)
-    expect since.outgoing_calls("MAIL {address_of(person.name)}").size == Int(is_mailed)
+    expect mails(since, person.name).size == Int(is_mailed)
   }
 }
 

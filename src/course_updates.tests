@@ -2,9 +2,10 @@
 import test_tabs { css }
 import server/scenarios
 import ./account { signed_in }
-import ./course_studio { course_by, posted_course, told }
+import ./course_studio { course_by, posted_course }
 import ./dance_class { Details }
 import ./fixtures { lindy_hop, march }
+import ./inbox { told, updates_of }
 import ./main { play }
 import ./updates
 
@@ -36,13 +37,13 @@ test "changes of part are replaced week by week, and an update with no week left
     course = posted_course(size: 10, max_imbalance: 1)
     (di, cy, _) = (course.add("Di", :either), course.add("Cy", :lead), course.add("Ann", :follow))
     expect told(di) == ["You're now following in Lindy Hop on March 5, March 12 and March 19"]
-    di.send(Server.updates.mark_read(di.send(Server.updates.list())[0].id))
+    di.send(Server.updates.mark_read(updates_of(di)[0].id))
     course.miss(cy, 2)
     expect told(di) == [
       "You're now leading in Lindy Hop on March 12",
       "You're now following in Lindy Hop on March 5 and March 19",
     ]
-    expect di.send(Server.updates.list()).map(it => it.is_new) == [true, false]
+    expect updates_of(di).map(it => it.is_new) == [true, false]
 
     cy.send(course.leaving(cy))
     expect told(di) == [

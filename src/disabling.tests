@@ -7,12 +7,11 @@ import ../share/parts { Choice }
 import ./account { joined, signed_in }
 import ./dance_class { Details, Status }
 import ./fixtures { lindy_hop, march, sample_class }
+import ./inbox { mail_outage, mails, news_of }
 import ./main { play }
 import ./people { id_of }
 import ./register
 import ./studio { Posted, posted, posted_by, teacher }
-import ./update_mail { mail_count }
-import ./updates { news_of }
 import ./places
 import ./timetable
 
@@ -59,7 +58,7 @@ test "a disabled dancer's place goes to the next in line or stays empty, unless 
     expect second.parts([di]) == ["lead"]
     expect di.open_tab(second.path()).texts(css("#floor .alert"))[0].contains("is 1 follow short")
     expect names_on(third) == ["Ann", "Ed"]
-    expect ["Ann", "Bo", "Cy", "Di"].map(name => mail_count(since, name)) == [0, 1, 0, 0]
+    expect ["Ann", "Bo", "Cy", "Di"].map(name => mails(since, name).size) == [0, 1, 0, 0]
   })
 }
 
@@ -67,15 +66,13 @@ test "a disabled dancer gets no email, even if she's enabled before it could hav
   play(() => {
     (class, admin) = (posted(), signed_in("admin"))
     for name in ["Ann", "Bo"] { class.add(name, :lead) }
-    set_peer("smtp", :down)
-    for is_disabled in [true, false] {
-      admin.send(Server.people.set_disabled(id_of(admin, "Ann"), is_disabled))
-    }
+    since = mail_outage(() => {
+      for is_disabled in [true, false] {
+        admin.send(Server.people.set_disabled(id_of(admin, "Ann"), is_disabled))
+      }
+    })
 
-    since = checkpoint()
-    set_peer("smtp", :ok)
-    wait(30m)
-    expect mail_count(since, "Ann") == 0 and mail_count(since, "Bo") == 1
+    expect mails(since, "Ann").size == 0 and mails(since, "Bo").size == 1
   })
 }
 

@@ -1,18 +1,17 @@
 // A class or a week is canceled while the news of its move is still unsent.
 import server/scenarios { Checkpoint, checkpoint, kill, set_peer, start, wait }
-import ./course_mail { mailed }
 import ./course_studio { posted_course }
 import ./dance_class { Details }
 import ./fixtures { lindy_hop, march }
+import ./inbox { first_paragraphs, mail_outage, subjects }
 import ./main { play }
 import ./studio { Posted, posted_by, teacher }
-import ./update_mail { subjects }
 
 with scenarios
 
-// A class or a week on March 12, which Ann is in. Mail is down.
-fn in_an_outage(is_week: Bool) -> Posted {
-  class = if is_week {
+// A class or a week on March 12, which Ann is in.
+fn on_march_12(is_week: Bool) -> Posted {
+  if is_week {
     course = posted_course(max_imbalance: 1)
     course.add("Ann", :lead)
     course.week(2)
@@ -21,9 +20,6 @@ fn in_an_outage(is_week: Bool) -> Posted {
     single.add("Ann", :lead)
     single
   }
-
-  set_peer("smtp", :down)
-  class
 }
 
 type Day = Int where 12 <= it <= 14
@@ -37,15 +33,15 @@ fn revise(class: Posted, revision: Revision) {
   }))
 }
 
-// Returns the moment that mail came back.
-fn end_outage() -> Checkpoint {
-  wait(1h)
-  kill()
-  start([])
-  since = checkpoint()
-  set_peer("smtp", :ok)
-  wait(30m)
-  since
+// All of this happens while mail is down, and the server restarts before it's back.
+fn revise_and_cancel(class: Posted, revisions: [Revision]) -> Checkpoint {
+  mail_outage(() => {
+    for revision in revisions { revise(class, revision) }
+    class.tess.send(class.canceling())
+    wait(1h)
+    kill()
+    start([])
+  })
 }
 
 test "the email about a move to another day still goes, and one about a new venue doesn't" {
@@ -58,13 +54,11 @@ test "the email about a move to another day still goes, and one about a new venu
     (Revision.venue, "Lindy Hop is canceled on March 12"),
   )
   play(() => {
-    class = in_an_outage(is_week)
-    revise(class, revision)
-    class.tess.send(class.canceling())
-    since = end_outage()
+    since = revise_and_cancel(on_march_12(is_week), [revision])
     expect subjects(since, "Ann").join("; ") == expected
     if is_week {
-      expect mailed(since, "Ann").map(it => it.replace(".", "")).sorted().join("; ") == expected
+      expect first_paragraphs(since, "Ann").map(it => it.replace(".", "")).sorted().join("; ")
+        == expected
     }
   })
 }
@@ -75,18 +69,14 @@ test "whatever came before a cancellation, Ann is emailed each day that it was m
   set_time_limit(120s)
   is_week = each(true, false)
   play(() => {
-    class = in_an_outage(is_week)
+    sent = subjects(revise_and_cancel(on_march_12(is_week), revisions), "Ann")
     var day = 12, days_left = List<Int>()
     for revision in revisions {
-      revise(class, revision)
       if revision is :day(next) and next != day {
         days_left.push(day)
         day = next
       }
     }
-
-    class.tess.send(class.canceling())
-    sent = subjects(end_outage(), "Ann")
 
     // She last heard that it's on March 12, and mustn't turn up then.
     expect sent.any(it => it.contains("is canceled") and it.contains("March 12"))

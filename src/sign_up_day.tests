@@ -7,13 +7,13 @@ import ../share/parts { Choice, Part }
 import ./account { joined, signed_in }
 import ./class_page { ClassPage }
 import ./fixtures { lindy_hop }
+import ./inbox { news_of }
 import ./limits { Limits }
 import ./main { play }
 import ./model { Dancer }
 import ./people { id_of }
 import ./register { Row }
 import ./studio { Posted, parts_in, posted, pressing }
-import ./updates
 
 type Person = ann | bo | cy | di | ed | flo
 type Couples = Int where 1 <= it <= 3
@@ -94,7 +94,7 @@ fn Day.new(couples: Couples, slack: Slack) -> Day {
 }
 
 fn Day.check(edit self, action: Action) {
-  (before, heard) = (@rows(), Person.all.map(person => @news_of(person)))
+  (before, heard) = (@rows(), @clients.map(it => news_of(it)))
   @act(action)
 
   after = @rows()
@@ -111,7 +111,7 @@ fn Day.check(edit self, action: Action) {
       and part_of(person, before) != part_of(person, after)
     is_superseded = has_switched or due is [:part_changed(_)]
     kept = heard[at].filter(it => not (is_superseded and it is :part_changed(_)))
-    expect @news_of(person) == due + kept
+    expect news_of(@clients[at]) == due + kept
   }
 }
 
@@ -272,10 +272,6 @@ fn news_due(person: Person, action: Action, before: [Row], after: [Row]) -> List
 fn Day.position_of(self, person: Person) -> Size? { @list.find_where(it => it.name == person.name) }
 
 fn Day.rows(self) -> List<Row> { @class.tess.send(Server.register.show(@class.id)).rows }
-
-fn Day.news_of(self, person: Person) -> List<News> {
-  @clients[Int(person)].send(Server.updates.list()).map(it => it.news)
-}
 
 fn part_of(person: Person, rows: [Row]) -> Part? {
   rows.first_where(it => it.name == person.name)?.standing.part

@@ -5,9 +5,10 @@ import server/scenarios { TestClient, anonymous, checkpoint, kill, start, wait }
 import ../share/parts { Choice }
 import ./account { address_of, signed_in }
 import ./class_page { lists }
-import ./course_studio { posted_course, told }
+import ./course_studio { posted_course }
 import ./dance_class { Details }
 import ./fixtures { lindy_hop }
+import ./inbox { mails, told, updates_of }
 import ./main { play }
 import ./register { Row }
 import ./studio { Posted, posted }
@@ -58,12 +59,12 @@ test "a dancer trades with the last flexible one, who gets an update and no emai
     expect told(dancers[3]) == ["You're now leading in Lindy Hop on March 5"]
       and heard[3].is_empty()
     expect [0, 1, 2, 4].all(at => told(dancers[at]) == heard[at])
-    expect since.outgoing_calls("MAIL {address_of("Gus")}").is_empty()
+    expect mails(since, "Gus").is_empty()
 
-    (before, updates) = (rows_of(class), dancers.map(it => it.send(Server.updates.list())))
+    (before, updates) = (rows_of(class), dancers.map(it => updates_of(it)))
     dancers[0].send(class.switching(:follow))
     expect rows_of(class) == before
-    expect dancers.map(it => it.send(Server.updates.list())) == updates
+    expect dancers.map(it => updates_of(it)) == updates
   })
 }
 
@@ -327,7 +328,7 @@ test "a switch removes the update that gave the other part, and an old tab can s
     di.send(class.switching(:follow))
     (tab, stale) = (gus.open_tab(class.path()), gus.open_tab("/updates"))
     expect stale.texts(css(".updates .new a")) == ["You're now leading in Lindy Hop on March 5"]
-    marking = Server.updates.mark_read(gus.send(Server.updates.list())[0].id)
+    marking = Server.updates.mark_read(updates_of(gus)[0].id)
     stale.set_network(:late_request(5s))
     stale.click("Mark all as read")
     tab.click("Follow instead")
@@ -347,13 +348,11 @@ test "a switch takes just its week out of an update, which stays new or read" {
     course = posted_course(size: 10, max_imbalance: 1)
     (di, _, _) = (course.add("Di", :either), course.add("Cy", :lead), course.add("Ann", :follow))
     expect told(di) == ["You're now following in Lindy Hop on March 5, March 12 and March 19"]
-    if is_read {
-      di.send(Server.updates.mark_read(di.send(Server.updates.list())[0].id))
-    }
+    if is_read { di.send(Server.updates.mark_read(updates_of(di)[0].id)) }
 
     di.open_tab(course.week(2).path()).click("Lead instead")
     expect told(di) == ["You're now following in Lindy Hop on March 5 and March 19"]
-    expect di.send(Server.updates.list()).map(it => it.is_new) == [not is_read]
+    expect updates_of(di).map(it => it.is_new) == [not is_read]
   })
 }
 
@@ -362,14 +361,14 @@ test "a switch that's refused, or asks for the part that they have, removes no u
     class = posted(size: 4, max_imbalance: 1)
     (di, _) = (class.add("Di", :either), class.add("Cy", :lead))
     _ = class.tess.send(class.editing(Details { ..lindy_hop(4, 1), venue: "Town Hall" }))
-    heard = di.send(Server.updates.list())
+    heard = updates_of(di)
     expect heard.map(it => it.news) == [:moved, :part_changed(:follow)]
     expect di.send(class.switching(:lead)) fails e and e.message == out_of_balance
     di.send(class.switching(:follow))
-    expect di.send(Server.updates.list()) == heard
+    expect updates_of(di) == heard
 
     class.add("Ann", :follow)
     di.send(class.switching(:lead))
-    expect di.send(Server.updates.list()) == heard[..1]
+    expect updates_of(di) == heard[..1]
   })
 }

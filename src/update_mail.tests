@@ -2,14 +2,10 @@ import server/scenarios { Checkpoint, checkpoint, kill, last_as_reply, set_peer,
 import ../share/parts { Choice }
 import ./account { address_of, signed_in }
 import ./fixtures { lindy_hop, march, sample_class, signups_from }
+import ./inbox { mail_outage, mails, news_of, subjects }
 import ./main { play }
 import ./studio { posted, posted_by }
 import ./timetable { Summary }
-import ./updates { news_of }
-
-pub fn mail_count(since: Checkpoint, name: Str) -> Int {
-  since.outgoing_calls("MAIL {address_of(name)}").size
-}
 
 test "a dancer is emailed when they get in or the class is off, but not for a change of part"
     with scenarios {
@@ -20,8 +16,8 @@ test "a dancer is emailed when they get in or the class is off, but not for a ch
     class.add("Bo", :follow)
     for name in ["Cy", "Di"] { class.add(name, :lead) }
     wait(1m)
-    expect mail_count(since, "Ann") == 1
-    expect last_as_reply(since.outgoing_calls("MAIL ann@example.com")).body.lines() == [
+    expect mails(since, "Ann").size == 1
+    expect last_as_reply(mails(since, "Ann")).body.lines() == [
       "Lindy Hop",
       "Friday, March 5 at 7:30 PM (UTC time)",
       "Corn Hall",
@@ -35,7 +31,7 @@ test "a dancer is emailed when they get in or the class is off, but not for a ch
     kill()
     start([])
     wait(1m)
-    expect mail_count(since, "Ann") == 2
+    expect mails(since, "Ann").size == 2
   })
 }
 
@@ -50,8 +46,7 @@ test "only a flexible dancer is told that their part may change, and only on get
     wait(1m)
     class.tess.send(class.canceling())
     wait(1m)
-    expect since.outgoing_calls("MAIL ann@example.com").map(it => it.contains("may change"))
-      == [choice == :either, false]
+    expect mails(since, "Ann").map(it => it.contains("may change")) == [choice == :either, false]
   })
 }
 
@@ -63,12 +58,12 @@ test "a dancer is emailed when the class is moved, and when they're removed" wit
     since = checkpoint()
     _ = class.tess.send(class.editing(Details { ..lindy_hop(), day: march(6) }))
     wait(1m)
-    expect mail_count(since, "Ann") == 1 and mail_count(since, "Bo") == 1
-    expect last_as_reply(since.outgoing_calls("MAIL bo@example.com")).contains("Saturday, March 6")
+    expect mails(since, "Ann").size == 1 and mails(since, "Bo").size == 1
+    expect last_as_reply(mails(since, "Bo")).contains("Saturday, March 6")
 
     class.tess.send(class.removing_first())
     wait(1m)
-    expect mail_count(since, "Ann") == 2 and mail_count(since, "Bo") == 1
+    expect mails(since, "Ann").size == 2 and mails(since, "Bo").size == 1
   })
 }
 
@@ -79,18 +74,18 @@ test "a teacher is told when an admin moves or cancels her class, but not when s
     since = checkpoint()
     _ = admin.send(class.editing(Details { ..lindy_hop(), day: march(6) }))
     wait(1m)
-    expect news_of(class.tess) == [:moved] and mail_count(since, "Tess") == 1
-    expect last_as_reply(since.outgoing_calls("MAIL tess@example.com")).contains("March 6")
+    expect news_of(class.tess) == [:moved] and mails(since, "Tess").size == 1
+    expect last_as_reply(mails(since, "Tess")).contains("March 6")
     admin.send(class.canceling())
     wait(1m)
-    expect news_of(class.tess) == [:canceled, :moved] and mail_count(since, "Tess") == 2
+    expect news_of(class.tess) == [:canceled, :moved] and mails(since, "Tess").size == 2
 
     other = posted_by(class.tess)
     _ = class.tess.send(other.editing(Details { ..lindy_hop(), day: march(6) }))
     wait(1m)
     class.tess.send(other.canceling())
     wait(1m)
-    expect news_of(class.tess) == [:canceled, :moved] and mail_count(since, "Tess") == 2
+    expect news_of(class.tess) == [:canceled, :moved] and mails(since, "Tess").size == 2
   })
 }
 
@@ -99,14 +94,13 @@ test "a dancer hears that Friday's class was moved to Tuesday, even if mail is d
   play(() => {
     class = posted()
     class.add("Ann", :lead)
-    set_peer("smtp", :down)
-    _ = class.tess.send(class.editing(Details { ..lindy_hop(), day: march(2) }))
-    wait(48h)
-    since = checkpoint()
-    set_peer("smtp", :ok)
-    wait(30m)
-    expect mail_count(since, "Ann") == 1
-    expect last_as_reply(since.outgoing_calls("MAIL ann@example.com")).contains("Tuesday, March 2")
+    since = mail_outage(() => {
+      _ = class.tess.send(class.editing(Details { ..lindy_hop(), day: march(2) }))
+      wait(48h)
+    })
+
+    expect mails(since, "Ann").size == 1
+    expect last_as_reply(mails(since, "Ann")).contains("Tuesday, March 2")
   })
 }
 
@@ -122,22 +116,19 @@ test "after an outage, each dancer's mail says just what has become of their cla
   play(() => {
     class = posted()
     (ann, bo) = (class.add("Ann", :lead), class.add("Bo", :lead))
-    set_peer("smtp", :down, optional: true)
-    for day in moves {
-      _ = class.tess.send(class.editing(Details { ..lindy_hop(), day: march(day) }))
-    }
+    since = mail_outage(may_be_quiet: true, () => {
+      for day in moves {
+        _ = class.tess.send(class.editing(Details { ..lindy_hop(), day: march(day) }))
+      }
 
-    if ending is :canceled { class.tess.send(class.canceling()) }
-    if ending is :ann_removed { class.tess.send(class.removing_first()) }
-    wait(if is_long { 60h } else { 1h })
-    since = checkpoint()
-    set_peer("smtp", :ok, optional: true)
-    wait(30m)
+      if ending is :canceled { class.tess.send(class.canceling()) }
+      if ending is :ann_removed { class.tess.send(class.removing_first()) }
+      wait(if is_long { 60h } else { 1h })
+    })
 
     for (name, dancer) in [("Ann", ann), ("Bo", bo)] {
-      mails = since.outgoing_calls("MAIL {address_of(name)}")
       expect subjects(since, name) == subjects_due(class.page_for(dancer).summary, moves).sorted()
-      expect mails.all(it => it.contains("March {moves[1]} at"))
+      expect mails(since, name).all(it => it.contains("March {moves[1]} at"))
     }
   })
 }
@@ -180,28 +171,23 @@ test "a teacher hears just what her dancers do of an admin's changes, even throu
   play(() => {
     (class, admin) = (posted(), signed_in("admin"))
     ann = class.add("Ann", :lead)
-    set_peer("smtp", :down, optional: true)
-    for revision in revisions {
-      _ = admin.send(class.editing(match revision {
-        :day(day) => Details { ..lindy_hop(), day: march(day) }
-        :venue => Details { ..lindy_hop(), venue: "Town Hall" }
-        :about => Details { ..lindy_hop(), about: "Bring water." }
-        :size => lindy_hop(size: 8)
-      }))
-    }
+    since = mail_outage(may_be_quiet: true, () => {
+      for revision in revisions {
+        _ = admin.send(class.editing(match revision {
+          :day(day) => Details { ..lindy_hop(), day: march(day) }
+          :venue => Details { ..lindy_hop(), venue: "Town Hall" }
+          :about => Details { ..lindy_hop(), about: "Bring water." }
+          :size => lindy_hop(size: 8)
+        }))
+      }
 
-    if is_canceled { admin.send(class.canceling()) }
-    wait(if is_long { 60h } else { 1h })
-    since = checkpoint()
-    set_peer("smtp", :ok, optional: true)
-    wait(30m)
+      if is_canceled { admin.send(class.canceling()) }
+      wait(if is_long { 60h } else { 1h })
+    })
+
     expect news_of(class.tess) == news_of(ann)
     expect subjects(since, "Tess") == subjects(since, "Ann")
   })
-}
-
-pub fn subjects(since: Checkpoint, name: Str) -> List<Text> {
-  since.outgoing_calls("MAIL {address_of(name)}").map(it => it.header("subject")).sorted()
 }
 
 test "a letter that was held up only says what's still so" {

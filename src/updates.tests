@@ -3,15 +3,12 @@ import server/scenarios { TestClient, wait }
 import ./account { joined }
 import ./dance_class { Details }
 import ./fixtures { lindy_hop, march }
+import ./inbox { news_of, updates_of }
 import ./main { play }
 import ./places { Trade }
 import ./studio { posted, posted_by }
 
 with scenarios
-
-pub fn news_of(dancer: TestClient) -> List<News> {
-  dancer.send(Server.updates.list()).map(it => it.news)
-}
 
 test "a dancer hears what others' actions did to them, newest first" with test_tabs {
   play(() => {
@@ -58,12 +55,12 @@ test "an update that comes after the screen was drawn stays new, and only the la
       _ = class.tess.send(class.editing(Details { ..lindy_hop(), venue: "Room {room}" }))
     }
 
-    marking = Server.updates.mark_read(ann.send(Server.updates.list())[0].id)
+    marking = Server.updates.mark_read(updates_of(ann)[0].id)
     class.tess.send(class.canceling())
     class.tess.send(marking)
-    expect ann.send(Server.updates.list()).all(it => it.is_new)
+    expect updates_of(ann).all(it => it.is_new)
     ann.send(marking)
-    listed = ann.send(Server.updates.list())
+    listed = updates_of(ann)
     expect listed.size == 50 and listed.filter(it => it.is_new).map(it => it.news) == [:canceled]
   })
 }
@@ -75,7 +72,7 @@ test "an id that's later than all of a dancer's updates can't mark a future one 
     _ = class.tess.send(class.editing(Details { ..lindy_hop(), venue: "Town Hall" }))
     ann.send(Server.updates.mark_read("zzz"))
     class.tess.send(class.canceling())
-    expect ann.send(Server.updates.list()).map(it => it.is_new) == [true, false]
+    expect updates_of(ann).map(it => it.is_new) == [true, false]
   })
 }
 
@@ -172,7 +169,7 @@ test "a dancer's updates, and which of them are new, agree with a plain list" (
           expect_first(edit model, class.id, :moved)
         }
         :draw => {
-          newest_shown = di.send(Server.updates.list()).first()?.id
+          newest_shown = updates_of(di).first()?.id
           for edit update in model { update.was_shown = true }
         }
         :mark_read => if newest_shown is some(id) {
@@ -181,7 +178,7 @@ test "a dancer's updates, and which of them are new, agree with a plain list" (
         }
       }
 
-      expect di.send(Server.updates.list()).map(it => (it.class_id, it.news, it.is_new))
+      expect updates_of(di).map(it => (it.class_id, it.news, it.is_new))
         == model.map(it => (it.class_id, it.news, it.is_new))
     }
   })
