@@ -39,7 +39,7 @@ test "each update and its email's subject give the class's date, and a move give
 type Day = Int where 4 <= it <= 6
 
 // Bo comes back for the other part, which changes Ann's. Or an admin edits the class.
-type Step = swap | move(Day) | new_venue
+type Step = rejoin | move(Day) | new_venue
 type Steps = List<Step> where it.size <= 4
 type Ending = canceled | ann_removed
 
@@ -73,11 +73,7 @@ test "whatever a dancer or a teacher hears has the class's date at the time, and
         admin.send(if ending is :canceled { class.canceling() } else { class.removing_first() })
       } else {
         match steps[number - 1] {
-          :swap => {
-            bo_led = class.standing(bo).choice is :lead
-            bo.send(class.withdrawing(bo))
-            bo.send(class.signing_up(if bo_led { :follow } else { :lead }))
-          }
+          :rejoin => _ = class.rejoin_in_other_part(bo)
           :move(day) => _ = admin.send(class.editing(Details { ..was, day: march(day) }))
           :new_venue => _ = admin.send(class.editing(Details { ..was, venue: "Room {number}" }))
         }

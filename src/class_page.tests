@@ -6,17 +6,10 @@ import ./dance_class { Status }
 import ./fixtures { lindy_hop }
 import ./main { play }
 import ./places { Trade }
-import ./studio { Posted, posted }
+import ./studio { Posted, crowd_with_follows, lists, posted }
 import ./timetable { Numbers }
 
 with scenarios, test_tabs
-
-// The names of the leads, the follows and those who are waiting.
-pub fn lists(tab: BrowserTab) -> List<Text> {
-  [css(".leads .name"), css(".follows .name"), css("#waiting .name")].map(
-    it => tab.texts(it).join(", ")
-  )
-}
 
 test "a dancer signs up and sees who else is there, until they withdraw" {
   play(() => {
@@ -144,16 +137,6 @@ test "waiting dancers see what would let them in, and it does" {
       "There isn't room for a new sign-up to let you in. You need a lead to give up their place.",
     ]
   })
-}
-
-// Two leads, four follows and a flexible dancer are in, and Hana, Ines and Jo wait. Returns Ines.
-pub fn crowd_with_follows(class: Posted) -> ignorable TestClient {
-  for name in ["Al", "Bo"] { class.add(name, :lead) }
-  class.add("Cy", :either)
-  for name in ["Di", "Eve", "Flo", "Gia", "Hana"] { class.add(name, :follow) }
-  ines = class.add("Ines", :follow)
-  class.add("Jo", :follow)
-  ines
 }
 
 test "a dancer whom no sign-ups would let in is told that the free places would fill first" {

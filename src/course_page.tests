@@ -1,11 +1,11 @@
 import test_tabs { css }
 import server/scenarios { wait }
 import ./account { joined }
-import ./class_page { lists }
 import ./course_studio { posted_course }
 import ./dance_class { Details }
 import ./fixtures { lindy_hop, march }
 import ./main { play }
+import ./studio { lists }
 
 with scenarios, test_tabs
 

@@ -110,9 +110,9 @@ fn Term.check(edit self, action: Action) {
   (before, since) = (copy @weeks, checkpoint())
   @act(action)
   wait(1m)
-  for edit week in @weeks {
+  for at, edit week in @weeks {
     if week.is_open { model.let_in(edit week.list, @limits) }
-    rows = @course.tess.send(Server.register.show(week.id)).rows
+    rows = @course.week(at + 1).rows()
     expect week.list == rows.map(row => Dancer {
       name: row.name,
       choice: row.standing.choice,

@@ -17,10 +17,6 @@ import ./timetable
 
 with scenarios
 
-fn names_on(class: Posted) -> List<Text> {
-  signed_in("admin").send(Server.register.show(class.id)).rows.map(it => copy it.name)
-}
-
 test "a disabled dancer isn't given a place, and starts afresh once she's enabled" {
   play(() => {
     (class, admin) = (posted(size: 4, max_imbalance: 0), signed_in("admin"))
@@ -29,11 +25,11 @@ test "a disabled dancer isn't given a place, and starts afresh once she's enable
     admin.send(Server.people.set_disabled(id_of(admin, "Ann"), true))
     cy = class.add("Cy", :lead)
     expect class.parts([bo, cy]) == ["follow", "lead"]
-    expect names_on(class) == ["Bo", "Cy"]
+    expect class.names() == ["Bo", "Cy"]
 
     admin.send(Server.people.set_disabled(id_of(admin, "Ann"), false))
     ann = signed_in("Ann")
-    expect names_on(class) == ["Bo", "Cy"] and news_of(ann) == [:removed]
+    expect class.names() == ["Bo", "Cy"] and news_of(ann) == [:removed]
     ann.send(class.signing_up(:follow))
     expect class.page_for(ann).entries.map(it => it.place_in_line) == [none, none, some(1)]
   })
@@ -57,7 +53,7 @@ test "a disabled dancer's place goes to the next in line or stays empty, unless 
     expect first.parts([cy, bo]) == ["lead", "follow"] and news_of(bo) == [:admitted(:follow)]
     expect second.parts([di]) == ["lead"]
     expect di.open_tab(second.path()).texts(css("#floor .alert"))[0].contains("is 1 follow short")
-    expect names_on(third) == ["Ann", "Ed"]
+    expect third.names() == ["Ann", "Ed"]
     expect ["Ann", "Bo", "Cy", "Di"].map(name => mails(since, name).size) == [0, 1, 0, 0]
   })
 }
@@ -91,10 +87,10 @@ test "People says that a place isn't given back, and asks before it disables any
     tab.click("Change ann@example.com")
     tab.click("Disable")
     tab.click("Yes, disable")
-    expect tab.is_visible("Disabled") and names_on(class).is_empty()
+    expect tab.is_visible("Disabled") and class.names().is_empty()
     tab.click("Change ann@example.com")
     tab.click("Enable")
-    expect not tab.is_visible("Disabled") and names_on(class).is_empty()
+    expect not tab.is_visible("Disabled") and class.names().is_empty()
   })
 }
 
@@ -133,7 +129,7 @@ test "a dancer who signs up just as she's disabled isn't left on the list" {
     requests = [class.signing_up(:lead), disabling, class.signing_up(:lead)]
     replies = simulate(only: [], () => tasks.map_index(3, i => callers[i].post_call(requests[i])))
     expect replies.map(it => it.status()) is [200 | 401, 200, 200]
-    expect names_on(class) == ["Bo"] and class.parts(callers[2..]) == ["lead"]
+    expect class.names() == ["Bo"] and class.parts(callers[2..]) == ["lead"]
   })
 }
 

@@ -57,6 +57,11 @@ fn word_for(entry: Signup) -> Text {
   word
 }
 
+// The parts of those who are in, by id.
+pub fn parts_of(signups: [Signup]) -> Map<Text, Part> {
+  Map.of(signups.filter(it => it.is_in()), it => (copy it.dancer_id, it.part else never))
+}
+
 // Every sketch of up to `longest` dancers who are waiting.
 fn queues(longest: Int) -> List<Text> {
   if longest == 0 { return [""] }

@@ -2,7 +2,7 @@
 import tasks
 import server/scenarios { anonymous, kill, start, wait }
 import ./account { joined }
-import ./fixtures { each_small_class, sample_class }
+import ./fixtures { each_small_class, parts_of, sample_class }
 import ./main { play }
 import ./model { Dancer }
 import ./studio { posted }
@@ -77,7 +77,7 @@ test "in thousands of small classes, nobody is told to give up a place if they c
     var class = Class { ..sample_class(), signups, course_id: if is_week { "c" } else { none } }
     class.details.limits = limits
     list = signups.map(it => Dancer { name: it.dancer_id, choice: it.choice, is_in: it.is_in() })
-    parts = roster.parts_of(signups)
+    parts = parts_of(signups)
     for name, part in parts {
       advice = model.way_to_other_part(list, parts, limits, name, is_week)
       expect try_out(class, name, if part == :lead { :follow } else { :lead }) fails e

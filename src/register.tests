@@ -1,8 +1,7 @@
 import test_tabs { css }
 import server/scenarios { wait }
-import ./class_page { crowd_with_follows }
 import ./main { play }
-import ./studio { posted, teacher }
+import ./studio { crowd_with_follows, posted, teacher }
 
 with scenarios
 
@@ -38,7 +37,7 @@ test "a removal is refused if it's someone else's class, the place has changed o
   play(() => {
     class = posted(max_imbalance: 0)
     ann = class.add("Ann", :lead)
-    ann_id = class.tess.send(Server.register.show(class.id)).rows[0].dancer_id
+    ann_id = class.rows()[0].dancer_id
     removing = Server.register.remove(class.id, ann_id, Seen.of(true))
     for other in [class.add("Bo", :follow), teacher("Uma")] {
       expect other.send(Server.register.show(class.id)) fails e and e.kind is :forbidden

@@ -1,4 +1,4 @@
-import ./fixtures { each_small_class, sketch, signups_from }
+import ./fixtures { each_small_class, parts_of, signups_from, sketch }
 import ./model { Dancer }
 
 const strict = Limits { size: 6, max_imbalance: 0 }
@@ -83,8 +83,4 @@ test "each switch in thousands of small classes agrees with the model, and leave
       expect settled == after
     }
   })
-}
-
-pub fn parts_of(signups: [Signup]) -> Map<Text, Part> {
-  Map.of(signups.filter(it => it.is_in()), it => (copy it.dancer_id, it.part else never))
 }

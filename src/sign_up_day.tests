@@ -94,10 +94,10 @@ fn Day.new(couples: Couples, slack: Slack) -> Day {
 }
 
 fn Day.check(edit self, action: Action) {
-  (before, heard) = (@rows(), @clients.map(it => news_of(it)))
+  (before, heard) = (@class.rows(), @clients.map(it => news_of(it)))
   @act(action)
 
-  after = @rows()
+  after = @class.rows()
   expect after.map(row => Dancer {
     name: row.name,
     choice: row.standing.choice,
@@ -126,7 +126,7 @@ fn Day.act(edit self, action: Action) {
     }
     :remove(person) => if @position_of(person) is some(at) {
       @class.tess.send(
-        Server.register.remove(@class.id, @rows()[at].dancer_id, Seen.of(@list[at].is_in))
+        Server.register.remove(@class.id, @class.rows()[at].dancer_id, Seen.of(@list[at].is_in))
       )
       _ = @list.remove(at)
     }
@@ -159,7 +159,7 @@ fn Day.act(edit self, action: Action) {
 }
 
 fn Day.press(edit self, person: Person, choice: Choice) {
-  (client, before) = (copy @clients[Int(person)], @rows())
+  (client, before) = (copy @clients[Int(person)], @class.rows())
   page = @class.page_for(client)
   expect page.offers.map(it => it.choice)
     == Choice.all.filter(it => @may_choose(person, it, before))
@@ -192,7 +192,7 @@ fn Day.press(edit self, person: Person, choice: Choice) {
     @list.push(Dancer { name: person.name, choice })
   }
 
-  after = @rows()
+  after = @class.rows()
   expect part_of(person, after) == offer.part
   expect offer.brings_in == Person.all.count(
     other => other != person
@@ -209,7 +209,7 @@ fn Day.press(edit self, person: Person, choice: Choice) {
 
 // The call is sent whether or not the page has a button for it.
 fn Day.switch(self, person: Person, to: Part) {
-  (client, before) = (copy @clients[Int(person)], parts_in(@rows()))
+  (client, before) = (copy @clients[Int(person)], parts_in(@class.rows()))
   offer = @class.page_for(client).switch
   expected = model.after_switch(@list, before, @limits, person.name, to)
   if expected is none {
@@ -218,7 +218,7 @@ fn Day.switch(self, person: Person, to: Part) {
     client.send(@class.switching(to))
   }
 
-  after = parts_in(@rows())
+  after = parts_in(@class.rows())
   expect after == (expected else before)
   is_flexible = @list.any(it => it.name == person.name and it.choice == :either)
   expect offer?.to == if is_flexible { before.get(person.name)?.other() } else { none }
@@ -233,13 +233,13 @@ fn Day.switch(self, person: Person, to: Part) {
 
 fn Day.check_late_change(self, person: Person, drawn: ClassPage, choice: Choice) {
   offer = drawn.offers.first_where(it => it.choice == choice) else return
-  (client, before) = (copy @clients[Int(person)], @rows())
+  (client, before) = (copy @clients[Int(person)], @class.rows())
   is_still_true = trade_on(@class.page_for(client), choice) == trade_on(drawn, choice)
   _ = client.post_call(pressing(drawn, offer))
   if is_still_true {
     expect @class.standing(client).choice == choice
   } else {
-    expect @rows() == before
+    expect @class.rows() == before
   }
 }
 
@@ -270,8 +270,6 @@ fn news_due(person: Person, action: Action, before: [Row], after: [Row]) -> List
 }
 
 fn Day.position_of(self, person: Person) -> Size? { @list.find_where(it => it.name == person.name) }
-
-fn Day.rows(self) -> List<Row> { @class.tess.send(Server.register.show(@class.id)).rows }
 
 fn part_of(person: Person, rows: [Row]) -> Part? {
   rows.first_where(it => it.name == person.name)?.standing.part

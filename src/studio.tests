@@ -1,5 +1,6 @@
 // A class for a scene to play in, and the calls that people make about it.
 import calls { Edit, ExportCall, Seen }
+import test_tabs { BrowserTab, css }
 import server/scenarios { TestClient }
 import ../share/parts { Choice, Part }
 import ./account { joined }
@@ -51,6 +52,11 @@ pub fn Posted.parts(self, dancers: [TestClient]) -> List<Text> {
   dancers.map(dancer => Text(@standing(dancer).part?.name else "waiting"))
 }
 
+// The register, in the order that they signed up.
+pub fn Posted.rows(self) -> List<Row> { @tess.send(Server.register.show(@id)).rows }
+
+pub fn Posted.names(self) -> List<Text> { @rows().map(it => copy it.name) }
+
 pub fn Posted.signing_up(self, choice: Choice) -> ExportCall<()> {
   Server.places.sign_up(@id, Seen.of(@seen_by(@tess).schedule), choice)
 }
@@ -81,7 +87,7 @@ pub fn Posted.canceling(self) -> ExportCall<()> {
 }
 
 pub fn Posted.removing_first(self) -> ExportCall<()> {
-  first = copy @tess.send(Server.register.show(@id)).rows[0]
+  first = copy @rows()[0]
   Server.register.remove(@id, first.dancer_id, Seen.of(first.standing.part is not none))
 }
 
@@ -90,6 +96,27 @@ pub fn Posted.add(self, name: Str, choice: Choice) -> ignorable TestClient {
   dancer = joined(name)
   dancer.send(@signing_up(choice))
   dancer
+}
+
+// A lead withdraws and signs up to follow, or a follow to lead. Returns the part that they gave up.
+pub fn Posted.rejoin_in_other_part(self, dancer: TestClient, meanwhile: fn(Part) = do_nothing) -> ignorable Part {
+  given_up: Part = if @standing(dancer).choice is :lead { :lead } else { :follow }
+  dancer.send(@withdrawing(dancer))
+  meanwhile(given_up)
+  dancer.send(@signing_up(if given_up is :lead { :follow } else { :lead }))
+  given_up
+}
+
+pub fn do_nothing(_: Part) {}
+
+// Two leads, four follows and a flexible dancer are in, and Hana, Ines and Jo wait. Returns Ines.
+pub fn crowd_with_follows(class: Posted) -> ignorable TestClient {
+  for name in ["Al", "Bo"] { class.add(name, :lead) }
+  class.add("Cy", :either)
+  for name in ["Di", "Eve", "Flo", "Gia", "Hana"] { class.add(name, :follow) }
+  ines = class.add("Ines", :follow)
+  class.add("Jo", :follow)
+  ines
 }
 
 pub fn Posted.path(self) -> Text { "/classes/{@id}" }
@@ -102,4 +129,11 @@ pub fn parts_in(rows: [Row]) -> Map<Text, Part> {
   }
 
   parts
+}
+
+// The names of the leads, the follows and those who are waiting, on a class's screen.
+pub fn lists(tab: BrowserTab) -> List<Text> {
+  [css(".leads .name"), css(".follows .name"), css("#waiting .name")].map(
+    it => tab.texts(it).join(", ")
+  )
 }

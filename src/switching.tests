@@ -4,14 +4,13 @@ import test_tabs { BrowserTab, css }
 import server/scenarios { TestClient, anonymous, checkpoint, kill, start, wait }
 import ../share/parts { Choice }
 import ./account { address_of, signed_in }
-import ./class_page { lists }
 import ./course_studio { posted_course }
 import ./dance_class { Details }
 import ./fixtures { lindy_hop }
 import ./inbox { mails, told, updates_of }
 import ./main { play }
 import ./register { Row }
-import ./studio { Posted, posted }
+import ./studio { Posted, lists, posted }
 import ./updates
 
 with scenarios, test_tabs
@@ -20,8 +19,6 @@ const out_of_balance =
   "The class would be out of balance, and no flexible dancer can trade with you."
 
 const not_flexible = "Only a dancer who chose either, and is in, can switch part."
-
-fn rows_of(class: Posted) -> List<Row> { class.tess.send(Server.register.show(class.id)).rows }
 
 // Di and Fay lead, and Eli and Gus follow.
 fn four_flexible(class: Posted) -> List<TestClient> {
@@ -34,13 +31,13 @@ test "a dancer crosses alone and back again, stays flexible, and nobody is told"
   play(() => {
     class = posted(size: 10, max_imbalance: 1)
     dancers = [class.add("Ann", :follow), class.add("Cy", :lead), class.add("Di", :either)]
-    (di, before, heard) = (dancers[2], rows_of(class), dancers.map(it => told(it)))
+    (di, before, heard) = (dancers[2], class.rows(), dancers.map(it => told(it)))
     expect class.parts(dancers) == ["follow", "lead", "lead"]
     di.send(class.switching(:follow))
     expect class.parts(dancers) == ["follow", "lead", "follow"]
     expect class.standing(di).choice is :either
     di.send(class.switching(:lead))
-    expect rows_of(class) == before and dancers.map(it => told(it)) == heard
+    expect class.rows() == before and dancers.map(it => told(it)) == heard
   })
 }
 
@@ -61,9 +58,9 @@ test "a dancer trades with the last flexible one, who gets an update and no emai
     expect [0, 1, 2, 4].all(at => told(dancers[at]) == heard[at])
     expect mails(since, "Gus").is_empty()
 
-    (before, updates) = (rows_of(class), dancers.map(it => updates_of(it)))
+    (before, updates) = (class.rows(), dancers.map(it => updates_of(it)))
     dancers[0].send(class.switching(:follow))
-    expect rows_of(class) == before
+    expect class.rows() == before
     expect dancers.map(it => updates_of(it)) == updates
   })
 }
@@ -73,7 +70,7 @@ test "a switch that can't be made is refused in plain words, and changes nothing
     class = posted(size: 4, max_imbalance: 0)
     (cy, di, eli) = (class.add("Cy", :lead), class.add("Di", :either), class.add("Eli", :either))
     expect class.parts([cy, di, eli]) == ["lead", "follow", "waiting"]
-    before = rows_of(class)
+    before = class.rows()
     expect di.send(class.switching(:lead)) fails e and e.message == out_of_balance
     for call in [class.switching(:lead), class.switching(:follow)] {
       for dancer in [cy, eli] {
@@ -85,7 +82,7 @@ test "a switch that can't be made is refused in plain words, and changes nothing
       expect anonymous().send(call) fails e and e.kind is :signed_out
     }
 
-    expect rows_of(class) == before
+    expect class.rows() == before
   })
 }
 
@@ -100,11 +97,11 @@ test "a dancer can cross in a class that's out of balance, until it's canceled o
     di.send(class.switching(:follow))
     expect class.parts([ann, cy, di]) == ["follow", "lead", "follow"]
 
-    before = rows_of(class)
+    before = class.rows()
     if is_canceled { class.tess.send(class.canceling()) } else { wait(120h) }
     expect di.send(class.switching(:lead)) fails e
       and e.message.contains(if is_canceled { "has been canceled" } else { "has already started" })
-    expect rows_of(class) == before
+    expect class.rows() == before
   })
 }
 

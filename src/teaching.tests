@@ -2,13 +2,13 @@ import test_tabs { BrowserTab, css }
 import time
 import server/scenarios { wait }
 import ./account { joined, signed_in }
-import ./class_page { lists }
 import ./fixtures { lindy_hop, march }
 import ./main { play }
 import ./people { invited }
 import ./register
-import ./studio { Posted, posted, teacher }
+import ./studio { Posted, lists, posted, teacher }
 import ./timetable
+import ./class_page
 
 with scenarios
 

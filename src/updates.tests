@@ -81,11 +81,7 @@ test "sixty changes of part don't push out the news of a move" {
     class = posted(size: 10, max_imbalance: 2)
     (di, bo) = (class.add("Di", :either), class.add("Bo", :lead))
     _ = class.tess.send(class.editing(Details { ..lindy_hop(10, 2), day: march(6) }))
-    for turn in 1..=60 {
-      bo.send(class.withdrawing(bo))
-      bo.send(class.signing_up(if turn % 2 == 1 { :follow } else { :lead }))
-    }
-
+    for _ in 0..60 { class.rejoin_in_other_part(bo) }
     expect news_of(di) == [:part_changed(:follow), :moved]
   })
 }
@@ -100,8 +96,7 @@ test "updates can be marked as read just as the newest is replaced, and its repl
     tab = di.open_tab("/updates")
     tab.set_network(:late_request(5s))
     tab.click("Mark all as read")
-    bo.send(class.withdrawing(bo))
-    bo.send(class.signing_up(:follow))
+    class.rejoin_in_other_part(bo)
     wait(40s)
     expect tab.texts(css(".updates a")) == [
       "You're now leading in Lindy Hop on March 6",
@@ -113,9 +108,9 @@ test "updates can be marked as read just as the newest is replaced, and its repl
 
 type Which = Int where 0 <= it <= 1
 
-// Bo swaps parts in one of two classes, Di switches hers, or Tess moves it. Di draws her screen, or
-// presses its button.
-type Step = swap(Which) | switch(Which) | move(Which) | draw | mark_read
+// Bo rejoins one of two classes in the other part, Di switches hers, or Tess moves it. Di draws her
+// screen, or presses its button.
+type Step = rejoin(Which) | switch(Which) | move(Which) | draw | mark_read
 type Steps = List<Step> where it.size <= 12
 
 data Expected { class_id: Text, news: News, is_new: Bool = true, was_shown: Bool = false }
@@ -146,21 +141,16 @@ test "a dancer's updates, and which of them are new, agree with a plain list" (
 
     var model = List<Expected>(), newest_shown: Text? = none
     filling = List.filled(if is_nearly_full { 48 } else { 0 }, Step.move(0))
-    for number, step in filling + before + [:swap(0), :draw] + after[..] + [:mark_read] {
+    for number, step in filling + before + [:rejoin(0), :draw] + after[..] + [:mark_read] {
       match step {
-        :swap(which) => {
+        :rejoin(which) => {
           class = classes[which]
-          bo_led = class.standing(bo).choice is :lead
-          bo.send(class.withdrawing(bo))
-          bo.send(class.signing_up(if bo_led { :follow } else { :lead }))
-          expect_first(edit model, class.id, :part_changed(if bo_led { :lead } else { :follow }))
+          given_up = class.rejoin_in_other_part(bo)
+          expect_first(edit model, class.id, :part_changed(given_up))
         }
         :switch(which) => {
           class = classes[which]
-          bo_led = class.standing(bo).choice is :lead
-          bo.send(class.withdrawing(bo))
-          di.send(class.switching(if bo_led { :lead } else { :follow }))
-          bo.send(class.signing_up(if bo_led { :follow } else { :lead }))
+          class.rejoin_in_other_part(bo, meanwhile: given_up => di.send(class.switching(given_up)))
           expect_no_part_change(edit model, class.id)
         }
         :move(which) => {
