@@ -1,12 +1,12 @@
-import test_tabs { BrowserTab, css, open_tab }
-import server/scenarios { TestClient, becomes_true, wait }
+import test_tabs { css, open_tab }
+import server/scenarios { becomes_true, wait }
 import ../share/parts { Part }
 import ./account { join_by_form, joined }
 import ./dance_class { Status }
 import ./fixtures { lindy_hop }
 import ./main { play }
 import ./places { Trade }
-import ./studio { Posted, crowd_with_follows, lists, posted }
+import ./studio { crowd_with_follows, lists, posted }
 import ./timetable { Numbers }
 
 with scenarios, test_tabs

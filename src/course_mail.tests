@@ -1,4 +1,4 @@
-import server/scenarios { Checkpoint, checkpoint, kill, last_as_reply, set_peer, start, wait }
+import server/scenarios { checkpoint, kill, last_as_reply, start, wait }
 import ./course_studio { posted_course }
 import ./fixtures { lindy_hop, march, sample_class }
 import ./inbox { first_paragraphs, mail_outage, mails }

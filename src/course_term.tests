@@ -5,7 +5,7 @@ import zone
 import server/scenarios { TestClient, checkpoint, kill, start, wait }
 import ../share/news { News }
 import ../share/parts { Choice, Part }
-import ./account { address_of, joined, signed_in }
+import ./account { joined, signed_in }
 import ./course_studio { PostedCourse, posted_course }
 import ./dance_class { Details }
 import ./fixtures { lindy_hop, march }

@@ -2,7 +2,7 @@
 import calls { Seen }
 import tasks
 import test_tabs { css }
-import server/scenarios { TestClient, checkpoint, set_peer, wait }
+import server/scenarios { TestClient, checkpoint, wait }
 import ../share/parts { Choice }
 import ./account { joined, signed_in }
 import ./dance_class { Details, Status }

@@ -3,13 +3,13 @@ import tasks
 import test_tabs { BrowserTab, css }
 import server/scenarios { TestClient, anonymous, checkpoint, kill, start, wait }
 import ../share/parts { Choice }
-import ./account { address_of, signed_in }
+import ./account { signed_in }
 import ./course_studio { posted_course }
 import ./dance_class { Details }
 import ./fixtures { lindy_hop }
 import ./inbox { mails, told, updates_of }
 import ./main { play }
-import ./register { Row }
+import ./register
 import ./studio { Posted, lists, posted }
 import ./updates
 

@@ -1,14 +1,22 @@
-import server/scenarios { Checkpoint, checkpoint, kill, last_as_reply, set_peer, start, wait }
+// What an email about a class says, and whether it goes. course_mail.tests has what a course adds.
+import test_tabs
+import server/scenarios { Checkpoint, checkpoint, kill, last_as_reply, start, wait }
 import ../share/parts { Choice }
-import ./account { address_of, signed_in }
+import ./account { joined, signed_in }
+import ./course_studio { posted_course }
 import ./fixtures { lindy_hop, march, sample_class, signups_from }
-import ./inbox { mail_outage, mails, news_of, subjects }
+import ./inbox {
+  first_paragraphs, mail_outage, mails, news_of, subjects, told_on_screen, updates_of,
+}
 import ./main { play }
-import ./studio { posted, posted_by }
+import ./studio { Posted, posted, posted_by, teacher }
 import ./timetable { Summary }
 
-test "a dancer is emailed when they get in or the class is off, but not for a change of part"
-    with scenarios {
+with scenarios
+
+// ## Who is emailed
+
+test "a dancer is emailed when they get in or the class is off, but not for a change of part" {
   play(() => {
     class = posted(max_imbalance: 0)
     class.add("Ann", :either)
@@ -35,8 +43,7 @@ test "a dancer is emailed when they get in or the class is off, but not for a ch
   })
 }
 
-test "only a flexible dancer is told that their part may change, and only on getting in"
-    with scenarios {
+test "only a flexible dancer is told that their part may change, and only on getting in" {
   choice = each(Choice.lead, :either)
   play(() => {
     class = posted(max_imbalance: 0)
@@ -50,7 +57,7 @@ test "only a flexible dancer is told that their part may change, and only on get
   })
 }
 
-test "a dancer is emailed when the class is moved, and when they're removed" with scenarios {
+test "a dancer is emailed when the class is moved, and when they're removed" {
   play(() => {
     class = posted()
     class.add("Ann", :lead)
@@ -67,8 +74,7 @@ test "a dancer is emailed when the class is moved, and when they're removed" wit
   })
 }
 
-test "a teacher is told when an admin moves or cancels her class, but not when she does"
-    with scenarios {
+test "a teacher is told when an admin moves or cancels her class, but not when she does" {
   play(() => {
     (class, admin) = (posted(), signed_in("admin"))
     since = checkpoint()
@@ -89,8 +95,97 @@ test "a teacher is told when an admin moves or cancels her class, but not when s
   })
 }
 
-test "a dancer hears that Friday's class was moved to Tuesday, even if mail is down till Wednesday"
-    with scenarios {
+// ## Which class it means
+
+test "each update and its email's subject give the class's date, and a move gives both"
+    with test_tabs {
+  play(() => {
+    salsa = Details { ..lindy_hop(4, 0), title: "Salsa" }
+    class = posted_by(teacher(), salsa)
+    (ann, since) = (class.add("Ann", :follow), checkpoint())
+    class.add("Cy", :lead)
+    for day in [5, 11] {
+      wait(1m)
+      _ = class.tess.send(class.editing(Details { ..salsa, venue: "Town Hall", day: march(day) }))
+    }
+
+    wait(1m)
+    class.tess.send(class.canceling())
+    wait(1m)
+    expected: List<Text> = [
+      "Salsa is canceled on March 11",
+      "Salsa has a new time or place on March 11 (instead of March 5)",
+      "Salsa has a new time or place on March 5",
+      "You're in Salsa on March 5, following",
+    ]
+    expect told_on_screen(ann) == expected
+    expect subjects(since, "Ann") == expected.sorted()
+  })
+}
+
+type NearbyDay = Int where 4 <= it <= 6
+
+// Bo comes back for the other part, which changes Ann's. Or an admin edits the class.
+type Step = rejoin | move(NearbyDay) | new_venue
+type Steps = List<Step> where it.size <= 4
+type LastStep = canceled | ann_removed
+
+fn in_words(news: News, day: NearbyDay, former_day: NearbyDay) -> Text {
+  on_day = "on March {day}"
+  match news {
+    :admitted(part) => "You're in Lindy Hop {on_day}, {part.verb()}"
+    :part_changed(part) => "You're now {part.verb()} in Lindy Hop {on_day}"
+    :removed => "You've been taken off the list for Lindy Hop {on_day}"
+    :moved if day == former_day => "Lindy Hop has a new time or place {on_day}"
+    :moved => "Lindy Hop has a new time or place {on_day} (instead of March {former_day})"
+    :canceled => "Lindy Hop is canceled {on_day}"
+  }
+}
+
+// Other tests check which news each person gets. This one checks how it's worded.
+test "whatever a dancer or a teacher hears has the class's date at the time, and keeps it" (
+  steps: Steps,
+  last_step: LastStep,
+) with test_tabs {
+  set_time_limit(120s)
+  play(() => {
+    (class, admin) = (posted(max_imbalance: 0), signed_in("admin"))
+    (ann, bo) = (class.add("Ann", :either), joined("Bo"))
+    var words_by_id = Map<Text, Text>()
+    for number in 0..=steps.size + 1 {
+      (was, since) = (class.seen_by(ann).details, checkpoint())
+      if number == 0 {
+        bo.send(class.signing_up(:lead))
+      } else if number > steps.size {
+        admin.send(if last_step is :canceled { class.canceling() } else { class.removing_first() })
+      } else {
+        match steps[number - 1] {
+          :rejoin => _ = class.rejoin_in_other_part(bo)
+          :move(day) => _ = admin.send(class.editing(Details { ..was, day: march(day) }))
+          :new_venue => _ = admin.send(class.editing(Details { ..was, venue: "Room {number}" }))
+        }
+      }
+
+      wait(1m)
+      day = class.seen_by(ann).details.day.day
+      for (name, person) in [("Ann", ann), ("Tess", class.tess)] {
+        listed = updates_of(person)
+        fresh = listed.filter(it => not words_by_id.has(it.id))
+        for update in fresh {
+          words_by_id[update.id] = in_words(update.news, day, was.day.day)
+        }
+
+        expect told_on_screen(person) == listed.map(it => words_by_id[it.id])
+        mailed = fresh.filter(it => it.news is not :part_changed(_))
+        expect subjects(since, name) == mailed.map(it => words_by_id[it.id]).sorted()
+      }
+    }
+  })
+}
+
+// ## After an outage
+
+test "a dancer hears that Friday's class was moved to Tuesday, even if mail is down till Wednesday" {
   play(() => {
     class = posted()
     class.add("Ann", :lead)
@@ -112,7 +207,7 @@ test "after an outage, each dancer's mail says just what has become of their cla
   moves: [Weekday; 2],
   ending: Ending,
   is_long: Bool,
-) with scenarios {
+) {
   play(() => {
     class = posted()
     (ann, bo) = (class.add("Ann", :lead), class.add("Bo", :lead))
@@ -166,7 +261,7 @@ test "a teacher hears just what her dancers do of an admin's changes, even throu
   revisions: [Revision; 2],
   is_canceled: Bool,
   is_long: Bool,
-) with scenarios {
+) {
   set_time_limit(120s)
   play(() => {
     (class, admin) = (posted(), signed_in("admin"))
@@ -189,6 +284,88 @@ test "a teacher hears just what her dancers do of an admin's changes, even throu
     expect subjects(since, "Tess") == subjects(since, "Ann")
   })
 }
+
+// ## A class or a week that's canceled while the news of its move is unsent
+
+// A class or a week on March 12, which Ann is in.
+fn on_march_12(is_week: Bool) -> Posted {
+  if is_week {
+    course = posted_course(max_imbalance: 1)
+    course.add("Ann", :lead)
+    course.week(2)
+  } else {
+    single = posted_by(teacher(), Details { ..lindy_hop(), day: march(12) })
+    single.add("Ann", :lead)
+    single
+  }
+}
+
+type LaterDay = Int where 12 <= it <= 14
+type Move = day(LaterDay) | venue
+
+fn make_move(class: Posted, move: Move) {
+  was = class.seen_by(class.tess).details
+  _ = class.tess.send(class.editing(match move {
+    :day(day) => Details { ..was, day: march(day) }
+    :venue => Details { ..was, venue: "{was.venue} 2" }
+  }))
+}
+
+// All of this happens while mail is down, and the server restarts before it's back.
+fn move_and_cancel(class: Posted, moves: [Move]) -> Checkpoint {
+  mail_outage(() => {
+    for move in moves { make_move(class, move) }
+    class.tess.send(class.canceling())
+    wait(1h)
+    kill()
+    start([])
+  })
+}
+
+test "the email about a move to another day still goes, and one about a new venue doesn't" {
+  is_week = each(true, false)
+  (move, expected) = each(
+    (
+      Move.day(13),
+      "Lindy Hop is canceled on March 13; Lindy Hop is canceled on March 13 (moved from March 12)",
+    ),
+    (Move.venue, "Lindy Hop is canceled on March 12"),
+  )
+  play(() => {
+    since = move_and_cancel(on_march_12(is_week), [move])
+    expect subjects(since, "Ann").join("; ") == expected
+    if is_week {
+      expect first_paragraphs(since, "Ann").map(it => it.replace(".", "")).sorted().join("; ")
+        == expected
+    }
+  })
+}
+
+test "whatever came before a cancellation, Ann is emailed each day that it was moved from" (
+  moves: [Move; 3],
+) {
+  set_time_limit(120s)
+  is_week = each(true, false)
+  play(() => {
+    sent = subjects(move_and_cancel(on_march_12(is_week), moves), "Ann")
+    var day = 12, days_left = List<Int>()
+    for move in moves {
+      if move is :day(next) and next != day {
+        days_left.push(day)
+        day = next
+      }
+    }
+
+    // She last heard that it's on March 12, and mustn't turn up then.
+    expect sent.any(it => it.contains("is canceled") and it.contains("March 12"))
+
+    canceled = "Lindy Hop is canceled on March {day}"
+    of_moves = days_left.filter(it => it != day).map(it => "{canceled} (moved from March {it})")
+    expect sent == (of_moves + [canceled]).sorted()
+  })
+}
+
+// ## One letter at a time
 
 test "a letter that was held up only says what's still so" {
   class = Class { ..sample_class(), signups: signups_from("EF L L l") }

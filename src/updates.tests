@@ -1,5 +1,5 @@
 import test_tabs { css }
-import server/scenarios { TestClient, wait }
+import server/scenarios { wait }
 import ./account { joined }
 import ./dance_class { Details }
 import ./fixtures { lindy_hop, march }
@@ -104,6 +104,17 @@ test "updates can be marked as read just as the newest is replaced, and its repl
     ]
     expect tab.texts(css(".updates .new a")) == ["You're now leading in Lindy Hop on March 6"]
   })
+}
+
+test "an update that an earlier release saved with no date keeps its words" {
+  all: [News] = [:admitted(:lead), :part_changed(:follow), :removed, :moved, :canceled]
+  expect all.map(it => it.sentence("Salsa")) == [
+    "You're in Salsa, leading",
+    "You're now following in Salsa",
+    "You've been taken off the list for Salsa",
+    "Salsa has a new time or place",
+    "Salsa has been canceled",
+  ]
 }
 
 type Which = Int where 0 <= it <= 1
