@@ -1,7 +1,7 @@
 import server/scenarios { checkpoint, kill, last_as_reply, start, wait }
 import ./course_studio { posted_course }
 import ./fixtures { lindy_hop, march, sample_class }
-import ./inbox { first_paragraphs, mail_outage, mails }
+import ./inbox { first_paragraphs, mail_outage, mails, subjects }
 import ./main { play }
 
 with scenarios
@@ -27,6 +27,36 @@ test "one email gives the date, time and place of every week" {
       "",
       "https://app.example{course.path()}",
     ]
+  })
+}
+
+test "an edit that moves a course and lets a dancer in is one email, with a line for each" {
+  play(() => {
+    course = posted_course(size: 2)
+    (_, _, _) = (course.add("Ann", :follow), course.add("Cy", :lead), course.add("Bo", :follow))
+    course.add("Di", :lead)
+    wait(1m)
+    since = checkpoint()
+    _ = course.tess.send(course.editing(it => { (it.venue, it.limits.size) = ("Town Hall", 4) }))
+    wait(1m)
+    expect subjects(since, "Bo") == ["News about your weeks of Lindy Hop"]
+    expect last_as_reply(mails(since, "Bo")).body.lines()[..2] == [
+      "Lindy Hop has a new time or place on March 5, March 12 and March 19.",
+      "You're in Lindy Hop on March 5, March 12 and March 19, following.",
+    ]
+    expect subjects(since, "Ann") == ["Lindy Hop has a new time or place for 3 weeks"]
+  })
+}
+
+test "the subject for one week's move has only its new day, and the text has both" {
+  play(() => {
+    course = posted_course(max_imbalance: 1)
+    (_, since) = (course.add("Ann", :follow), checkpoint())
+    _ = course.tess.send(course.week(2).editing(Details { ..lindy_hop(4, 1), day: march(13) }))
+    wait(1m)
+    moved = "Lindy Hop has a new time or place on March 13"
+    expect subjects(since, "Ann") == [moved]
+    expect first_paragraphs(since, "Ann") == ["{moved} (instead of March 12)."]
   })
 }
 
@@ -66,6 +96,28 @@ test "an email that was held up drops each week that's stale, and goes if none i
       "You're in Lindy Hop on March 26 and March 31, following.",
     ]
     expect first_paragraphs(since, "Cy") == ["Lindy Hop is canceled on March 19."]
+  })
+}
+
+test "a week's held-up move goes beside the email that cancels the whole course" {
+  play(() => {
+    course = posted_course(size: 2)
+    (_, _, _) = (course.add("Ann", :follow), course.add("Cy", :lead), course.add("Bo", :follow))
+    wait(1m)
+    since = mail_outage(() => {
+      _ = course.tess.send(course.week(2).editing(Details { ..lindy_hop(2, 0), day: march(13) }))
+      course.tess.send(course.canceling())
+    })
+
+    moved = "Lindy Hop is canceled on March 13 (moved from March 12)"
+    expect mails(since, "Ann").map(it => (it.header("subject"), copy it.body.lines()[0])).sorted()
+      == [
+        (
+          "Lindy Hop is canceled for 3 weeks",
+          "Lindy Hop is canceled on March 5, March 13 and March 19.",
+        ),
+        (moved, "{moved}."),
+      ]
   })
 }
 

@@ -89,6 +89,26 @@ test "each button says which weeks a dancer would be in for, and so it turns out
   })
 }
 
+test "a course's page tells a waiting dancer what to expect, and what a change would cost" {
+  play(() => {
+    course = posted_course(size: 2)
+    (ann, _, bo) = (course.add("Ann", :follow), course.add("Cy", :lead), course.add("Bo", :follow))
+    tab = bo.open_tab(course.path())
+    expect tab.is_visible("You're waiting for 3 weeks")
+    expect tab.is_visible(
+      "We'll email you if you get in. Open a week to see what would let you in."
+    )
+    for (dancer, warning) in [
+      (bo, "In each week that you're waiting for, you'd give up your place in line."),
+      (ann, "You'd keep your places."),
+    ] {
+      own = dancer.open_tab(course.path())
+      own.click("Change what you signed up as")
+      expect own.is_visible(warning)
+    }
+  })
+}
+
 test "a follow who can't change to lead is told to leave the course, and not to withdraw" {
   play(() => {
     course = posted_course(size: 10, max_imbalance: 1)
@@ -125,6 +145,37 @@ test "missing a week warns that the place may go, and coming back says what it w
     expect tab.texts(css(".comeback small")) == ["You'd wait, as the 1st follow in line."]
     tab.click("I can come after all on March 12")
     expect course.places(ann) == "follow 1 follow"
+  })
+}
+
+test "a waiting dancer is warned before missing a week, whose page says who isn't on its list" {
+  play(() => {
+    course = posted_course(size: 2)
+    (ann, _, bo) = (course.add("Ann", :follow), course.add("Cy", :lead), course.add("Bo", :follow))
+    tab = bo.open_tab(course.path())
+    tab.click("I can't come on March 12")
+    expect tab.is_visible(
+      "You'll lose your place in line for that week. "
+        + "If you can come after all, you'll go to the end of its list."
+    )
+    tab.click("Stay")
+    expect course.places(bo) == "1 1 1"
+
+    course.miss(ann, 2)
+    week = course.week(2).path()
+    expect ann.open_tab(week).is_visible("You're missing this week")
+    expect joined("Eve").open_tab(week).is_visible("Dancers sign up for the whole course")
+  })
+}
+
+test "a course that's still under Yours has no room for attendance once no week is open" {
+  play(() => {
+    course = posted_course()
+    ann = course.add("Ann", :follow)
+    expect ann.open_tab(course.path()).count(css(".attendance")) == 3
+    course.tess.send(course.canceling())
+    expect ann.open_tab("/?show=yours").count(css("article")) == 1
+    expect ann.open_tab(course.path()).count(css(".attendance")) == 0
   })
 }
 

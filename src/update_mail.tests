@@ -6,7 +6,7 @@ import ./account { joined, signed_in }
 import ./course_studio { posted_course }
 import ./fixtures { lindy_hop, march, sample_class, signups_from }
 import ./inbox {
-  first_paragraphs, mail_outage, mails, news_of, subjects, told_on_screen, updates_of,
+  first_paragraphs, mail_outage, mails, news_of, subjects, told, told_on_screen, updates_of,
 }
 import ./main { play }
 import ./studio { Posted, posted, posted_by, teacher }
@@ -92,6 +92,21 @@ test "a teacher is told when an admin moves or cancels her class, but not when s
     class.tess.send(other.canceling())
     wait(1m)
     expect news_of(class.tess) == [:canceled, :moved] and mails(since, "Tess").size == 2
+  })
+}
+
+test "an edit that moves a class and lets a dancer in is two updates and two emails" {
+  play(() => {
+    class = posted(size: 2, max_imbalance: 0)
+    (_, _, bo) = (class.add("Ann", :follow), class.add("Cy", :lead), class.add("Bo", :follow))
+    (_, since) = (class.add("Di", :lead), checkpoint())
+    _ = class.tess.send(class.editing(Details { ..lindy_hop(4, 0), day: march(11) }))
+    wait(1m)
+    expect told(bo) == [
+      "You're in Lindy Hop on March 11, following",
+      "Lindy Hop has a new time or place on March 11 (instead of March 5)",
+    ]
+    expect subjects(since, "Bo") == told(bo).sorted()
   })
 }
 
@@ -196,6 +211,42 @@ test "a dancer hears that Friday's class was moved to Tuesday, even if mail is d
 
     expect mails(since, "Ann").size == 1
     expect last_as_reply(mails(since, "Ann")).contains("Tuesday, March 2")
+  })
+}
+
+test "a dancer who is removed while a move's email is held up is only emailed the new day" {
+  play(() => {
+    class = posted(size: 2, max_imbalance: 0)
+    (ann, _, _) = (class.add("Ann", :follow), class.add("Cy", :lead), class.add("Bo", :follow))
+    wait(1m)
+    since = mail_outage(() => {
+      _ = class.tess.send(class.editing(Details { ..lindy_hop(2, 0), day: march(11) }))
+      class.tess.send(class.removing_first())
+    })
+
+    taken_off = "You've been taken off the list for Lindy Hop on March 11"
+    expect subjects(since, "Ann") == [taken_off]
+    expect told(ann)[..2]
+      == [taken_off, "Lindy Hop has a new time or place on March 11 (instead of March 5)"]
+  })
+}
+
+test "a held-up email about a new venue gives both days, if the class has been moved since" {
+  play(() => {
+    class = posted()
+    class.add("Ann", :lead)
+    since = mail_outage(() => {
+      for day in [5, 11] {
+        _ = class.tess.send(class.editing(Details {
+          ..lindy_hop(),
+          venue: "Loft",
+          day: march(day),
+        }))
+      }
+    })
+
+    moved = "Lindy Hop has a new time or place on March 11 (instead of March 5)"
+    expect subjects(since, "Ann") == [moved, moved]
   })
 }
 

@@ -3,7 +3,7 @@ import server/scenarios { wait }
 import ./account { joined }
 import ./dance_class { Details }
 import ./fixtures { lindy_hop, march }
-import ./inbox { news_of, updates_of }
+import ./inbox { news_of, told, updates_of }
 import ./main { play }
 import ./places { Trade }
 import ./studio { posted, posted_by }
@@ -44,6 +44,29 @@ test "nobody hears of their own action, or of one that leaves them as they were"
     expect news_of(ann) == [:removed]
       and news_of(bo) == [:admitted(:lead)]
       and news_of(cy).is_empty()
+  })
+}
+
+test "an update keeps the title that the class had then" {
+  play(() => {
+    class = posted(size: 2, max_imbalance: 0)
+    (ann, _, _) = (class.add("Ann", :follow), class.add("Cy", :lead), class.add("Bo", :follow))
+    _ = class.tess.send(class.editing(Details { ..lindy_hop(2, 0), title: "Salsa" }))
+    class.tess.send(class.canceling())
+    expect told(ann)
+      == ["Salsa is canceled on March 5", "You're in Lindy Hop on March 5, following"]
+  })
+}
+
+test "a change of part stays among a dancer's updates when she withdraws and signs up again" {
+  play(() => {
+    class = posted(size: 4)
+    (di, cy) = (class.add("Di", :either), class.add("Cy", :lead))
+    expect told(di) == ["You're now following in Lindy Hop on March 5"]
+    for dancer in [di, cy] { dancer.send(class.withdrawing(dancer)) }
+    di.send(class.signing_up(:lead))
+    expect class.parts([di]) == ["lead"]
+    expect told(di) == ["You're now following in Lindy Hop on March 5"]
   })
 }
 
