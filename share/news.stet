@@ -5,22 +5,11 @@ import ./parts { Part }
 
 pub type News = admitted(Part) | part_changed(Part) | removed | moved | canceled
 
-// With no date, which is how an update reads if an earlier release saved it without one.
-pub fn News.sentence(self, title: Str) -> Text {
-  match self {
-    :admitted(part) => "You're in {title}, {part.verb()}"
-    :part_changed(part) => "You're now {part.verb()} in {title}"
-    :removed => "You've been taken off the list for {title}"
-    :moved => "{title} has a new time or place"
-    :canceled => "{title} has been canceled"
-  }
-}
-
 // What happened in a class, or in one week of a course. `former_day` is its day unless it was moved
 // to another.
 pub data DatedNews { news: News, day: time.Date, former_day: time.Date }
 
-pub fn DatedNews.sentence(self, title: Str) -> Text { @news.sentence_about(title, "on {@date()}") }
+pub fn DatedNews.sentence(self, title: Str) -> Text { @news.sentence(title, "on {@date()}") }
 
 fn DatedNews.date(self) -> Text {
   (day, former_day) = (dates.month_and_day(@day), dates.month_and_day(@former_day))
@@ -33,11 +22,13 @@ fn DatedNews.date(self) -> Text {
 }
 
 // `when` says which weeks, as in "on March 5" or "for 3 weeks".
-pub fn News.sentence_about(self, title: Str, when: Str) -> Text {
+pub fn News.sentence(self, title: Str, when: Str) -> Text {
   match self {
     :admitted(part) => "You're in {title} {when}, {part.verb()}"
+    :part_changed(part) => "You're now {part.verb()} in {title} {when}"
+    :removed => "You've been taken off the list for {title} {when}"
+    :moved => "{title} has a new time or place {when}"
     :canceled => "{title} is canceled {when}"
-    else => "{@sentence(title)} {when}"
   }
 }
 
@@ -48,5 +39,34 @@ pub fn sentences(title: Str, weeks: [DatedNews]) -> List<Text> {
     dates_by_news.get_or_insert(week.news, []).push(week.date())
   }
 
-  dates_by_news.map((news, named) => news.sentence_about(title, "on {dates.listed(named)}"))
+  dates_by_news.map((news, named) => news.sentence(title, "on {dates.listed(named)}"))
+}
+
+// All that one update says. It has one line for a single class, and for a course it has one for
+// each week and each thing that happened in it. Only an earlier release saved any `undated`.
+pub type Report = dated(List<DatedNews>) | undated(News)
+
+pub fn Report.first_news(self) -> News {
+  match self {
+    :dated(lines) => lines[0].news
+    :undated(news) => news
+  }
+}
+
+pub fn Report.sentences(self, title: Str) -> List<Text> {
+  match self {
+    :dated(lines) => sentences(title, lines)
+    :undated(news) => [undated_sentence(news, title)]
+  }
+}
+
+// These are the words that such an update had when it was saved.
+fn undated_sentence(news: News, title: Str) -> Text {
+  match news {
+    :admitted(part) => "You're in {title}, {part.verb()}"
+    :part_changed(part) => "You're now {part.verb()} in {title}"
+    :removed => "You've been taken off the list for {title}"
+    :moved => "{title} has a new time or place"
+    :canceled => "{title} has been canceled"
+  }
 }

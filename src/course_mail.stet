@@ -89,5 +89,5 @@ fn subject(title: Str, weeks: [DatedNews]) -> Text {
     "for {weeks.size} weeks"
   }
 
-  first.news.sentence_about(title, when)
+  first.news.sentence(title, when)
 }

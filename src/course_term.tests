@@ -14,7 +14,6 @@ import ./limits { Limits }
 import ./main { play }
 import ./model { Dancer }
 import ./people { id_of }
-import ./register
 import ./studio { parts_in }
 
 type Person = ann | bo | cy | di | ed
@@ -126,7 +125,11 @@ fn Term.check(edit self, action: Action) {
   for at, person in Person.all {
     due = news_due(person, action, before, @weeks)
     add_update(edit @told[at], due)
-    listed = updates_of(@clients[at]).map(it => it.course?.weeks else never)
+    listed = updates_of(@clients[at]).map(it => match (it.topic, it.report) {
+      (:course(id), :dated(lines)) if id == @course.id => copy lines
+      else => panic("every update is about the course, and has dates")
+    })
+
     expect listed.map(lines => lines.map(it => in_words(it.day, it.news)).sorted())
       == @told[at].map(lines => lines.map(it => in_words(it.day, it.news)).sorted())
 
@@ -349,4 +352,4 @@ fn drop_part_changes(edit told: List<Told>, week_ids: [Text]) {
   told.retain(update => not update.is_empty())
 }
 
-fn in_words(day: time.Date, news: News) -> Text { "{day}: {news.sentence("it")}" }
+fn in_words(day: time.Date, news: News) -> Text { news.sentence("it", "on {day}") }

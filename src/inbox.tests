@@ -9,14 +9,15 @@ import ./updates { ListedUpdate }
 
 pub fn updates_of(person: TestClient) -> List<ListedUpdate> { person.send(Server.updates.list()) }
 
-pub fn news_of(person: TestClient) -> List<News> { updates_of(person).map(it => it.news) }
+pub fn news_of(person: TestClient) -> List<News> {
+  updates_of(person).map(it => it.report.first_news())
+}
 
 // What each one says.
 pub fn told(person: TestClient) -> List<Text> {
-  updates_of(person).map(update => match update.course {
-    some(about) => news.sentences(update.title, about.weeks).join(". ")
-    none => update.dated?.sentence(update.title) else panic("every new update has a date")
-  })
+  listed = updates_of(person)
+  expect listed.all(it => it.report is :dated(_))
+  listed.map(it => it.report.sentences(it.title).join(". "))
 }
 
 // The same sentences, as a browser shows them.

@@ -99,7 +99,11 @@ pub fn Posted.add(self, name: Str, choice: Choice) -> ignorable TestClient {
 }
 
 // A lead withdraws and signs up to follow, or a follow to lead. Returns the part that they gave up.
-pub fn Posted.rejoin_in_other_part(self, dancer: TestClient, meanwhile: fn(Part) = do_nothing) -> ignorable Part {
+pub fn Posted.rejoin_in_other_part(
+  self,
+  dancer: TestClient,
+  meanwhile: fn(Part) = do_nothing,
+) -> ignorable Part {
   given_up: Part = if @standing(dancer).choice is :lead { :lead } else { :follow }
   dancer.send(@withdrawing(dancer))
   meanwhile(given_up)

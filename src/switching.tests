@@ -7,9 +7,8 @@ import ./account { signed_in }
 import ./course_studio { posted_course }
 import ./dance_class { Details }
 import ./fixtures { lindy_hop }
-import ./inbox { mails, told, updates_of }
+import ./inbox { mails, news_of, told, updates_of }
 import ./main { play }
-import ./register
 import ./studio { Posted, lists, posted }
 import ./updates
 
@@ -359,7 +358,7 @@ test "a switch that's refused, or asks for the part that they have, removes no u
     (di, _) = (class.add("Di", :either), class.add("Cy", :lead))
     _ = class.tess.send(class.editing(Details { ..lindy_hop(4, 1), venue: "Town Hall" }))
     heard = updates_of(di)
-    expect heard.map(it => it.news) == [:moved, :part_changed(:follow)]
+    expect news_of(di) == [:moved, :part_changed(:follow)]
     expect di.send(class.switching(:lead)) fails e and e.message == out_of_balance
     di.send(class.switching(:follow))
     expect updates_of(di) == heard

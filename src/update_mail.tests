@@ -187,11 +187,11 @@ test "whatever a dancer or a teacher hears has the class's date at the time, and
         listed = updates_of(person)
         fresh = listed.filter(it => not words_by_id.has(it.id))
         for update in fresh {
-          words_by_id[update.id] = in_words(update.news, day, was.day.day)
+          words_by_id[update.id] = in_words(update.report.first_news(), day, was.day.day)
         }
 
         expect told_on_screen(person) == listed.map(it => words_by_id[it.id])
-        mailed = fresh.filter(it => it.news is not :part_changed(_))
+        mailed = fresh.filter(it => it.report.first_news() is not :part_changed(_))
         expect subjects(since, name) == mailed.map(it => words_by_id[it.id]).sorted()
       }
     }

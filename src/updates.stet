@@ -1,7 +1,7 @@
 // Tells dancers and teachers what others' actions have done to their sign-ups and classes.
 import server/backend { Tx, User }
 import server/private_rows { Private }
-import ../share/news { DatedNews, News }
+import ../share/news { DatedNews, News, Report }
 import ./access
 import ./course_mail
 import ./dance_class { Class, ClassRow, Details }
@@ -12,19 +12,16 @@ import ./update_rules { has_no_part_change, has_update_at, is_affected, reach_ev
 
 const updates_kept = 50
 
-pub data CourseNews { id: Text, weeks: List<DatedNews> }
+// The id of the single class or the course that an update is about.
+pub type Topic = class(Text) | course(Text)
 
-// If it's about a course, `class_id`, `news` and `dated` are those of its first line. `dated` is
-// none if it was saved without a date.
 pub data ListedUpdate {
   key id: Text,
-  class_id: Text,
+  topic: Topic,
   title: Text,
-  news: News,
-  dated: DatedNews?,
+  report: Report,
   at: Moment,
   is_new: Bool,
-  course: CourseNews?,
 }
 
 // The newest comes first.
@@ -35,15 +32,20 @@ export query list(user: User, db: State) -> List<ListedUpdate> {
     ((_, id, _), stored) = (row.key(), row.value())
     Update { class_id, title, news, at, dates } =
       access.own(user, stored) else panic("an update is saved under its owner's id")
-    dated = dates.map(it => DatedNews { news, day: it.day, former_day: it.former_day })
     if listed.last()?.id != id {
-      is_new = id > last_read
-      course = dates?.course_id.map(course_id => CourseNews { id: course_id, weeks: [] })
-      listed.push(ListedUpdate { id, class_id, title, news, dated, at, is_new, course })
+      topic: Topic = if dates?.course_id is some(course_id) {
+        :course(course_id)
+      } else {
+        :class(class_id)
+      }
+
+      report: Report = if dates is none { :undated(news) } else { :dated([]) }
+      listed.push(ListedUpdate { id, topic, title, report, at, is_new: id > last_read })
     }
 
-    week = dated else continue
-    if edit listed[listed.size - 1].course is some(course) { course.weeks.push(week) }
+    if dates is some(it) and edit listed[listed.size - 1].report is :dated(lines) {
+      lines.push(DatedNews { news, day: it.day, former_day: it.former_day })
+    }
   }
 
   listed.reversed()

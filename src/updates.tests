@@ -28,6 +28,7 @@ test "a dancer hears what others' actions did to them, newest first" with test_t
       "You're now following in Lindy Hop on March 5",
       "You're in Lindy Hop on March 5, leading",
     ]
+    expect tab.attribute(css(".updates li:first-child a"), "href") == class.path()
     expect tab.texts(css("nav .badge")) == ["4"]
     tab.click("Mark all as read")
     expect tab.count(css(".badge")) == 0
@@ -84,7 +85,8 @@ test "an update that comes after the screen was drawn stays new, and only the la
     expect updates_of(ann).all(it => it.is_new)
     ann.send(marking)
     listed = updates_of(ann)
-    expect listed.size == 50 and listed.filter(it => it.is_new).map(it => it.news) == [:canceled]
+    expect listed.size == 50
+      and listed.filter(it => it.is_new).map(it => it.report.first_news()) == [:canceled]
   })
 }
 
@@ -131,7 +133,7 @@ test "updates can be marked as read just as the newest is replaced, and its repl
 
 test "an update that an earlier release saved with no date keeps its words" {
   all: [News] = [:admitted(:lead), :part_changed(:follow), :removed, :moved, :canceled]
-  expect all.map(it => it.sentence("Salsa")) == [
+  expect all.flat_map(it => Report.undated(it).sentences("Salsa")) == [
     "You're in Salsa, leading",
     "You're now following in Salsa",
     "You've been taken off the list for Salsa",
@@ -202,8 +204,8 @@ test "a dancer's updates, and which of them are new, agree with a plain list" (
         }
       }
 
-      expect updates_of(di).map(it => (it.class_id, it.news, it.is_new))
-        == model.map(it => (it.class_id, it.news, it.is_new))
+      expect updates_of(di).map(it => (it.topic, it.report.first_news(), it.is_new))
+        == model.map(it => (Topic.class(it.class_id), it.news, it.is_new))
     }
   })
 }

@@ -74,6 +74,10 @@ def totals(numbers):
     return numbers["leads"]["dancers"], numbers["follows"]["dancers"], numbers["waiting"]
 
 
+def news_in(update):
+    return [line["news"] for line in update["report"]["dated"]]
+
+
 def check_trade(class_id, dancer, partner):
     assert timed(dancer, "class_page/show", id=class_id)["switch"] == {"to": "follow", "outcome": "trade"}
     timed(dancer, "places/switch_part", id=class_id, to="follow")
@@ -107,7 +111,7 @@ def fill_and_cancel(teacher, dancers):
     check_trade(class_id, dancers[0], dancers[98])
 
     teacher.call("teaching/cancel", id=class_id, seen=DETAILS)
-    assert all(dancer.call("updates/list")[0]["news"] == "canceled" for dancer in dancers)
+    assert all(news_in(dancer.call("updates/list")[0]) == ["canceled"] for dancer in dancers)
 
 
 def fill_and_cancel_course(teacher, dancers):
@@ -157,7 +161,7 @@ def fill_and_cancel_course(teacher, dancers):
     for dancer in dancers[3:]:
         updates = dancer.call("updates/list")
         assert len(updates) == 50
-        assert [week["news"] for week in updates[0]["course"]["weeks"]] == ["canceled"] * 12
+        assert news_in(updates[0]) == ["canceled"] * 12
 
 
 settings = {"ADMIN_EMAIL": "admin@example.com", "ADMIN_PASSWORD": PASSWORD, "SMTP": "log"}

@@ -1,8 +1,8 @@
 // What has happened to the user's sign-ups and classes.
 import icons { Icon }
 import widgets/relative_time { RelativeTime }
-import ../../share/news { News, sentences }
-import ../../src/updates
+import ../../share/news { News }
+import ../../src/updates { Topic }
 import ./layout { Shell }
 
 view UpdatesScreen() at "/updates" in Shell {
@@ -23,16 +23,10 @@ view UpdatesScreen() at "/updates" in Shell {
     <ul class="card updates">
       for row in @listed {
         <li class.new={row.is_new}>
-          <NewsIcon news={row.news}/>
+          <NewsIcon news={row.report.first_news()}/>
           <div>
-            if row.course is some(course) {
-              for sentence in sentences(row.title, course.weeks) {
-                <a href="/courses/{course.id}">{sentence}</a>
-              }
-            } else {
-              <a href="/classes/{row.class_id}">
-                {row.dated?.sentence(row.title) else row.news.sentence(row.title)}
-              </a>
+            for sentence in row.report.sentences(row.title) {
+              <a href={link_to(row.topic)}>{sentence}</a>
             }
             <small class="muted"><RelativeTime at={row.at} is_past={true}/></small>
           </div>
@@ -40,6 +34,13 @@ view UpdatesScreen() at "/updates" in Shell {
         </li>
       }
     </ul>
+  }
+}
+
+fn link_to(topic: Topic) -> Href {
+  match topic {
+    :class(id) => "/classes/{id}"
+    :course(id) => "/courses/{id}"
   }
 }
 
