@@ -5,16 +5,18 @@ import ./parts { Part }
 
 pub type News = admitted(Part) | part_changed(Part) | removed | moved | canceled
 
-// What happened in a class, or in one week of a course. `former_day` is its day unless it was moved
-// to another.
-pub data DatedNews { news: News, day: time.Date, former_day: time.Date }
+// A class's day after a change, and before it. They differ only if it was moved to another day.
+pub data Days { day: time.Date, former_day: time.Date }
+
+// What happened in a class, or in one week of a course.
+pub data DatedNews { news: News, days: Days }
 
 pub fn DatedNews.sentence(self, title: Str) -> Text { @news.sentence(title, "on {@date()}") }
 
 fn DatedNews.date(self) -> Text {
-  (day, former_day) = (dates.month_and_day(@day), dates.month_and_day(@former_day))
+  (day, former_day) = (dates.month_and_day(@days.day), dates.month_and_day(@days.former_day))
   match @news {
-    _ if @former_day == @day => day
+    _ if @days.former_day == @days.day => day
     :moved => "{day} (instead of {former_day})"
     :canceled => "{day} (moved from {former_day})"
     else => day
@@ -35,7 +37,7 @@ pub fn News.sentence(self, title: Str, when: Str) -> Text {
 // One sentence for each thing that happened, with the dates of the weeks that it happened in.
 pub fn sentences(title: Str, weeks: [DatedNews]) -> List<Text> {
   var dates_by_news = Map<News, List<Text>>()
-  for week in weeks.sorted_by(it => it.day) {
+  for week in weeks.sorted_by(it => it.days.day) {
     dates_by_news.get_or_insert(week.news, []).push(week.date())
   }
 

@@ -5,7 +5,7 @@ import time
 import server/jobs
 import server/saved_state { Tx }
 import ../share/dates
-import ../share/news { DatedNews, sentences }
+import ../share/news { DatedNews, Days, sentences }
 import ./dance_class { Class, Details }
 import ./mail_settings { Mailer }
 import ./state { database, Update }
@@ -29,7 +29,7 @@ CourseLetters is jobs.Queue {
 pub fn queue(edit tx: Tx, user_id: Str, course_id: Str, updates: [Update]) {
   lines = updates.filter(it => update_mail.is_mailed(tx, user_id, it.news)).map(it => Line {
     letter: Letter(user_id, it),
-    former_day: it.dates?.former_day else panic("an update about a course has its week's dates"),
+    former_day: it.days?.former_day else panic("an update about a course has its week's dates"),
   })
 
   if lines.is_empty() { return }
@@ -71,7 +71,7 @@ fn as_of_now(line: Line, class: Class) -> Current? {
   letter = Letter { ..line.letter, former_day: line.former_day }
   news = try update_mail.as_of_now(letter, class, Clock.now())
   Current {
-    week: DatedNews { news, day: class.details.day, former_day: line.former_day },
+    week: DatedNews { news, days: Days { day: class.details.day, former_day: line.former_day } },
     details: class.details,
     starts: class.starts,
     may_change_part: update_mail.may_change_part(letter.user_id, news, class),
@@ -84,7 +84,7 @@ fn subject(title: Str, weeks: [DatedNews]) -> Text {
   if weeks.any(it => it.news != first.news) { return "News about your weeks of {title}" }
   if weeks.size == 1 and first.news is :canceled { return first.sentence(title) }
   when = if weeks.size == 1 {
-    "on {dates.month_and_day(first.day)}"
+    "on {dates.month_and_day(first.days.day)}"
   } else {
     "for {weeks.size} weeks"
   }

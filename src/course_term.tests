@@ -130,7 +130,7 @@ fn Term.check(edit self, action: Action) {
       else => panic("every update is about the course, and has dates")
     })
 
-    expect listed.map(lines => lines.map(it => in_words(it.day, it.news)).sorted())
+    expect listed.map(lines => lines.map(it => in_words(it.days.day, it.news)).sorted())
       == @told[at].map(lines => lines.map(it => in_words(it.day, it.news)).sorted())
 
     is_mailed = due.any(it => it.news is not :part_changed(_)) and action != :disable(person)

@@ -1,16 +1,16 @@
 // What the server saves, and the rules that it follows. Rows are held in memory, and each change is
 // synced to a log on disk before the reply is sent.
-import time
 import server/members
 import server/private_rows { Private }
 import server/saved_state
 import server/store
-import ../share/news { News }
+import ../share/news { Days, News }
 import ./class_rules
 import ./course { Course }
 import ./course_promises { has_one_choice_each }
 import ./course_rules
 import ./dance_class { Class }
+import ./earlier_releases { UpdateV1, as_first_line }
 import ./roles { Role }
 import ./signup { Signup }
 import ./update_rules
@@ -41,14 +41,21 @@ pub ClassIndexes is store.Indexes<Text, Class> {
 
 // Something that a dancer or a teacher has been told about a class, with its title at the time.
 // An update about a course is saved as one of these for each week and each thing that happened in
-// it, so that a week's can be replaced without looking inside the rest. An earlier release saved no
-// `dates` for a single class.
-pub data Update { class_id: Text, title: Text, news: News, at: Moment, dates: Dates? = none }
+// it, so that a week's can be replaced without looking inside the rest. `days` is none only if
+// an earlier release saved it.
+pub data Update {
+  class_id: Text,
+  course_id: Text?,
+  title: Text,
+  news: News,
+  days: Days?,
+  at: Moment,
+}
 
-pub Update is store.Row { dates as "week" }
-
-// A class's day after a change and before it, and its course if it's a week of one.
-pub data Dates { course_id: Text?, day: time.Date, former_day: time.Date }
+pub Update is store.Row {
+  version = 2
+  fn upgrade(take old: UpdateV1) -> Update { old.upgraded() }
+}
 
 // The user's id, then the update's, which sorts after earlier ones, and then its line's number.
 pub type UpdateKey = (Text, Text, Int)
@@ -78,9 +85,6 @@ pub type State {
 }
 
 pub State is store.Tables { updates as store.key_version(2, by: as_first_line) }
-
-// Before there were courses, every update had one line.
-fn as_first_line(key: (Text, Text)) -> UpdateKey? { (key.0, key.1, 0) }
 
 // A saved class's list, for a mutation's claims.
 pub spec fn list_of(db: State, class_id: Str) -> [Signup] {

@@ -283,7 +283,7 @@ test "no update can be left out, go to someone else, or have the wrong class, ne
         "person" => db.updates.put(("uma", key.1, key.2), Private("uma", copy right))
         "class" => db.updates.put(key, Private(key.0, Update { ..right, class_id: "2" }))
         "news" => db.updates.put(key, Private(key.0, Update { ..right, news: :admitted(:follow) }))
-        "date" => db.updates.put(key, Private(key.0, Update { ..right, dates: none }))
+        "date" => db.updates.put(key, Private(key.0, Update { ..right, days: none }))
         else => {}
       }
     })

@@ -7,10 +7,10 @@ import zone
 import server/jobs
 import server/mail
 import server/saved_state { Tx }
-import ../share/news { DatedNews, News }
+import ../share/news { DatedNews, Days, News }
 import ./dance_class { Class, Details }
 import ./mail_settings { Mailer }
-import ./state { database, Dates, Update }
+import ./state { database, Update }
 
 // `former_day` is the class's day before the change, and `kept_day` says that the change left it on
 // that day. An earlier release saved neither.
@@ -28,7 +28,7 @@ pub Letter is Json {
 }
 
 pub fn Letter.new(user_id: Str, update: Update) -> Letter {
-  Dates { day, former_day, .. } = update.dates else panic("a new update has its dates")
+  Days { day, former_day } = update.days else panic("a new update has its days")
   Letter {
     user_id,
     class_id: update.class_id,
@@ -70,7 +70,8 @@ fn send(mailer: Mailer, site_url: Href, letter: Letter) {
   link: Href = "{site_url}/classes/{letter.class_id}"
   Details { title, venue, day, .. } = class.details
   text = "{title}\n{day_and_time(class.details)}\n{venue}\n\n{note}{link}\n"
-  subject = DatedNews { news, day, former_day: letter.former_day else day }.sentence(title)
+  subject =
+    DatedNews { news, days: Days { day, former_day: letter.former_day else day } }.sentence(title)
   deliver(mailer, letter.user_id, subject, text)
 }
 

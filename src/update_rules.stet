@@ -2,10 +2,10 @@
 // no code with updates.stet, so that one slip can't change both.
 import server/private_rows { Private }
 import server/saved_state { Tx }
-import ../share/news { News }
+import ../share/news { Days, News }
 import ./dance_class { Class }
 import ./signup { Signup }
-import ./state { Dates, State, Update, UpdateKey }
+import ./state { State, Update, UpdateKey }
 
 const all_news: List<News> = [
   :admitted(:lead), :admitted(:follow), :part_changed(:lead), :part_changed(:follow),
@@ -17,16 +17,12 @@ pub fn say_what_happened(before: State, after: State, tx: Tx) -> Bool {
   after.classes.all_changes(before.classes, (class_id, old_class, new_class) => {
     was = old_class else return true
     class = or_canceled(new_class, was)
-    dates = Dates {
-      course_id: class.course_id,
-      day: class.details.day,
-      former_day: was.details.day,
-    }
-
+    (course_id, title) = (class.course_id, class.details.title)
+    days = Days { day: class.details.day, former_day: was.details.day }
     people = was.signups.map(it => copy it.dancer_id) + [was.teacher_id]
     people.all(user_id => {
       user_id == tx.user_id or news_due(user_id, was, class).all(news => {
-        update = Update { class_id, title: class.details.title, news, at: tx.now, dates }
+        update = Update { class_id, course_id, title, news, days, at: tx.now }
         was_given(before, after, user_id, update)
       })
     })

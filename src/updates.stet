@@ -1,12 +1,12 @@
 // Tells dancers and teachers what others' actions have done to their sign-ups and classes.
 import server/backend { Tx, User }
 import server/private_rows { Private }
-import ../share/news { DatedNews, News, Report }
+import ../share/news { DatedNews, Days, News, Report }
 import ./access
 import ./course_mail
 import ./dance_class { Class, ClassRow, Details }
 import ./signup { Signup }
-import ./state { Dates, State, Update, UpdateKey }
+import ./state { State, Update, UpdateKey }
 import ./update_mail
 import ./update_rules { has_no_part_change, has_update_at, is_affected, reach_everyone, stay_told }
 
@@ -30,21 +30,16 @@ export query list(user: User, db: State) -> List<ListedUpdate> {
   var listed = List<ListedUpdate>()
   for row in db.updates.all().under(user.id) {
     ((_, id, _), stored) = (row.key(), row.value())
-    Update { class_id, title, news, at, dates } =
+    Update { class_id, course_id, title, news, days, at } =
       access.own(user, stored) else panic("an update is saved under its owner's id")
     if listed.last()?.id != id {
-      topic: Topic = if dates?.course_id is some(course_id) {
-        :course(course_id)
-      } else {
-        :class(class_id)
-      }
-
-      report: Report = if dates is none { :undated(news) } else { :dated([]) }
+      topic = course_id.map(it => Topic.course(it)) else Topic.class(class_id)
+      report: Report = if days is none { :undated(news) } else { :dated([]) }
       listed.push(ListedUpdate { id, topic, title, report, at, is_new: id > last_read })
     }
 
-    if dates is some(it) and edit listed[listed.size - 1].report is :dated(lines) {
-      lines.push(DatedNews { news, day: it.day, former_day: it.former_day })
+    if days is some(known) and edit listed[listed.size - 1].report is :dated(lines) {
+      lines.push(DatedNews { news, days: known })
     }
   }
 
@@ -168,8 +163,16 @@ fn add_news(
 
   if all_news.is_empty() { return }
   Details { title, day, .. } = row.class.details
-  dates = Dates { course_id: was.course_id, day, former_day: was.details.day }
-  lines = all_news.map(news => Update { class_id: row.id, title, news, at, dates })
+  days = Days { day, former_day: was.details.day }
+  lines = all_news.map(news => Update {
+    class_id: row.id,
+    course_id: was.course_id,
+    title,
+    news,
+    days,
+    at,
+  })
+
   due.get_or_insert(user_id, []).append(lines)
 }
 
@@ -200,10 +203,10 @@ fn tell(edit db: State, edit tx: Tx, user_id: Str, due: [Update]) {
     invariant stay_told(old db, db, tx.now)
     invariant if done == 0 { courses_told.size == 0 } else { has_update_at(db, user_id, tx.now) }
 
-    if update.dates?.course_id is some(course_id) {
+    if update.course_id is some(course_id) {
       if courses_told.has(course_id) { continue }
       courses_told.add(course_id)
-      lines = due.filter(it => it.dates?.course_id == course_id)
+      lines = due.filter(it => it.course_id == course_id)
       course_mail.queue(edit tx, user_id, course_id, lines)
       keep(edit db, user_id, tx.new_id(), lines)
     } else {

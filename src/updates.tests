@@ -131,17 +131,6 @@ test "updates can be marked as read just as the newest is replaced, and its repl
   })
 }
 
-test "an update that an earlier release saved with no date keeps its words" {
-  all: [News] = [:admitted(:lead), :part_changed(:follow), :removed, :moved, :canceled]
-  expect all.flat_map(it => Report.undated(it).sentences("Salsa")) == [
-    "You're in Salsa, leading",
-    "You're now following in Salsa",
-    "You've been taken off the list for Salsa",
-    "Salsa has a new time or place",
-    "Salsa has been canceled",
-  ]
-}
-
 type Which = Int where 0 <= it <= 1
 
 // Bo rejoins one of two classes in the other part, Di switches hers, or Tess moves it. Di draws her
