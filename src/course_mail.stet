@@ -1,23 +1,24 @@
 // Emails all that one action did to someone's weeks of a course. What's said of each week follows
 // the rules for a class, in update_mail.stet.
 import json { Json }
-import time
 import server/jobs
 import server/saved_state { Tx }
 import ../share/dates
-import ../share/news { DatedNews, Days, sentences }
+import ../share/news { DatedNews, sentences }
 import ./dance_class { Class, Details }
+import ./earlier_releases { CourseLetterV1 }
 import ./mail_settings { Mailer }
 import ./state { database, Update }
 import ./update_mail { Letter }
 
-// What would be a letter by itself if the week were a single class. A letter that an earlier
-// release saved has its `former_day` only here.
-data Line { letter: Letter, former_day: time.Date }
+// Each line is what would be a letter by itself, if its week were a single class.
+pub data CourseLetter { user_id: Text, course_id: Text, lines: List<Letter> }
 
-data CourseLetter { user_id: Text, course_id: Text, lines: List<Line> }
-
-CourseLetter is Json { is_saved = true }
+pub CourseLetter is Json {
+  is_saved = true
+  version = 2
+  fn upgrade(take old: CourseLetterV1) -> CourseLetter { old.upgraded() }
+}
 
 data CourseLetters {}
 
@@ -27,11 +28,8 @@ CourseLetters is jobs.Queue {
 }
 
 pub fn queue(edit tx: Tx, user_id: Str, course_id: Str, updates: [Update]) {
-  lines = updates.filter(it => update_mail.is_mailed(tx, user_id, it.news)).map(it => Line {
-    letter: Letter(user_id, it),
-    former_day: it.days?.former_day else panic("an update about a course has its week's dates"),
-  })
-
+  mailed = updates.filter(it => update_mail.is_mailed(tx, user_id, it.news))
+  lines = mailed.map(it => Letter(user_id, it))
   if lines.is_empty() { return }
   CourseLetters {}.add(edit tx, course_id, CourseLetter { user_id, course_id, lines })
 }
@@ -63,31 +61,29 @@ fn send(mailer: Mailer, site_url: Href, letter: CourseLetter) {
   update_mail.deliver(mailer, letter.user_id, subject(title, weeks), "{text}\n{note}{link}\n")
 }
 
-fn week_of(line: Line) -> Class {
-  database.state().classes.get(line.letter.class_id) else panic("a class is never removed")
+fn week_of(line: Letter) -> Class {
+  database.state().classes.get(line.class_id) else panic("a class is never removed")
 }
 
-fn as_of_now(line: Line, class: Class) -> Current? {
-  letter = Letter { ..line.letter, former_day: line.former_day }
-  news = try update_mail.as_of_now(letter, class, Clock.now())
+fn as_of_now(line: Letter, class: Class) -> Current? {
+  news = try update_mail.as_of_now(line, class, Clock.now())
   Current {
-    week: DatedNews { news, days: Days { day: class.details.day, former_day: line.former_day } },
+    week: DatedNews { news, days: line.days(class) },
     details: class.details,
     starts: class.starts,
-    may_change_part: update_mail.may_change_part(letter.user_id, news, class),
+    may_change_part: update_mail.may_change_part(line.user_id, news, class),
   }
 }
 
-// Twelve dates wouldn't fit, so those are left to the text.
+// A subject is short, so it leaves the other dates to the text.
 fn subject(title: Str, weeks: [DatedNews]) -> Text {
-  first = weeks[0]
-  if weeks.any(it => it.news != first.news) { return "News about your weeks of {title}" }
-  if weeks.size == 1 and first.news is :canceled { return first.sentence(title) }
-  when = if weeks.size == 1 {
-    "on {dates.month_and_day(first.days.day)}"
-  } else {
-    "for {weeks.size} weeks"
+  news = weeks[0].news
+  match weeks {
+    // The news of a move may be going as a cancellation, to someone who only knows the day that the
+    // week left. They'd take a subject without that day to be about another week.
+    [week] if news is :canceled => week.sentence(title)
+    [week] => news.sentence(title, "on {dates.month_and_day(week.days.day)}")
+    _ if weeks.all(it => it.news == news) => news.sentence(title, "for {weeks.size} weeks")
+    else => "News about your weeks of {title}"
   }
-
-  first.news.sentence(title, when)
 }

@@ -9,22 +9,21 @@ import server/mail
 import server/saved_state { Tx }
 import ../share/news { DatedNews, Days, News }
 import ./dance_class { Class, Details }
+import ./earlier_releases { LetterV1 }
 import ./mail_settings { Mailer }
 import ./state { database, Update }
 
-// `former_day` is the class's day before the change, and `kept_day` says that the change left it on
-// that day. An earlier release saved neither.
-pub data Letter {
-  user_id: Text,
-  class_id: Text,
-  news: News,
-  former_day: time.Date? = none,
-  kept_day: Bool = false,
-}
+// A class's day before a change, which the change either kept or left. A letter needs no more,
+// since it gives the day that the class has when it's sent.
+pub type FormerDay = kept(time.Date) | left(time.Date)
+
+// `former_day` is none only if an earlier release queued it.
+pub data Letter { user_id: Text, class_id: Text, news: News, former_day: FormerDay? }
 
 pub Letter is Json {
   is_saved = true
-  user_id as "dancer_id"
+  version = 2
+  fn upgrade(take old: LetterV1) -> Letter { old.upgraded() }
 }
 
 pub fn Letter.new(user_id: Str, update: Update) -> Letter {
@@ -33,8 +32,16 @@ pub fn Letter.new(user_id: Str, update: Update) -> Letter {
     user_id,
     class_id: update.class_id,
     news: update.news,
-    former_day,
-    kept_day: day == former_day,
+    former_day: if day == former_day { :kept(former_day) } else { :left(former_day) },
+  }
+}
+
+// The days to give if it's sent while the class is like this.
+pub fn Letter.days(self, class: Class) -> Days {
+  day = class.details.day
+  match @former_day {
+    some(:kept(former_day) | :left(former_day)) => Days { day, former_day }
+    none => Days { day, former_day: day }
   }
 }
 
@@ -68,10 +75,9 @@ fn send(mailer: Mailer, site_url: Href, letter: Letter) {
   news = as_of_now(letter, class, Clock.now()) else return
   note = if may_change_part(letter.user_id, news, class) { flexible_note } else { "" }
   link: Href = "{site_url}/classes/{letter.class_id}"
-  Details { title, venue, day, .. } = class.details
+  Details { title, venue, .. } = class.details
   text = "{title}\n{day_and_time(class.details)}\n{venue}\n\n{note}{link}\n"
-  subject =
-    DatedNews { news, days: Days { day, former_day: letter.former_day else day } }.sentence(title)
+  subject = DatedNews { news, days: letter.days(class) }.sentence(title)
   deliver(mailer, letter.user_id, subject, text)
 }
 
@@ -97,8 +103,7 @@ pub fn deliver(mailer: Mailer, user_id: Str, subject: Str, text: Str) {
 pub fn as_of_now(letter: Letter, class: Class, now: Moment) -> News? {
   // A cancellation keeps nobody from hearing of a move from another day.
   claim if letter.news is :moved
-      and not letter.kept_day
-      and letter.former_day is some(former_day)
+      and letter.former_day is some(:left(former_day))
       and former_day != class.details.day
       and (class.lists(letter.user_id) or letter.user_id == class.teacher_id) {
     result == some(if class.is_canceled { News.canceled } else { News.moved })
@@ -120,7 +125,7 @@ pub fn as_of_now(letter: Letter, class: Class, now: Moment) -> News? {
 // Its reader may still expect the class on that day, which a cancellation's own letter doesn't
 // name.
 fn names_another_day(letter: Letter, class: Class) -> Bool {
-  not letter.kept_day and letter.former_day is some(day) and day != class.details.day
+  letter.former_day is some(:left(day)) and day != class.details.day
 }
 
 pub const flexible_note = "You chose either, so your part may change without another email.\n\n"

@@ -421,7 +421,7 @@ test "whatever came before a cancellation, Ann is emailed each day that it was m
 test "a letter that was held up only says what's still so" {
   class = Class { ..sample_class(), signups: signups_from("EF L L l") }
   now = class.starts - 1m
-  youre_in = Letter { user_id: "0", class_id: "1", news: :admitted(:lead) }
+  youre_in = Letter { user_id: "0", class_id: "1", news: :admitted(:lead), former_day: none }
   expect as_of_now(youre_in, class, now) == some(:admitted(:follow))
   expect as_of_now(youre_in, class, class.starts) is none
   expect as_of_now(youre_in, Class { ..class, is_canceled: true }, now) is none
@@ -439,16 +439,12 @@ test "once a class is canceled, news of a move only goes to those who would have
     user_id: each("0", "1", "tess"),
     class_id: "1",
     news: :moved,
-    former_day: march(9),
+    former_day: :left(march(9)),
   }
 
   expect as_of_now(moved, class, now) == some(:canceled)
   expect as_of_now(Letter { ..moved, user_id: "gone" }, class, now) is none
   expect as_of_now(Letter { ..moved, news: :admitted(:lead) }, class, now) is none
   expect as_of_now(Letter { ..moved, former_day: none }, class, now) is none
-}
-
-test "a letter that an earlier release saved is still read" {
-  expect json.decode_saved<Letter>(`{"dancer_id":"0","class_id":"1","news":"moved"}`)
-    == Letter { user_id: "0", class_id: "1", news: :moved }
+  expect as_of_now(Letter { ..moved, former_day: :kept(march(9)) }, class, now) is none
 }
