@@ -13,8 +13,8 @@ import ./dance_class { ClassRow, Schedule }
 import ./places { Trade }
 import ./signup { Standing }
 import ./state { State }
+import ./telling
 import ./update_rules { reach_everyone }
-import ./updates
 import ./weeks { ByWeek }
 
 export mutation sign_up(
@@ -50,7 +50,7 @@ export mutation sign_up(
     }
   }
 
-  updates.save_all_and_tell(edit db, edit tx, open)
+  telling.save_all_and_tell(edit db, edit tx, open)
 }
 
 export mutation leave(
@@ -80,7 +80,7 @@ export mutation leave(
     }
   }
 
-  updates.save_all_and_tell(edit db, edit tx, own)
+  telling.save_all_and_tell(edit db, edit tx, own)
 }
 
 export mutation change_choice(
@@ -124,7 +124,7 @@ export mutation change_choice(
 
   // They may have been giving up their place in line for the sake of a week that has since closed.
   if seen.value.size != own.size { fail calls.invalid(weeks.has_changed) }
-  updates.save_all_and_tell(edit db, edit tx, own)
+  telling.save_all_and_tell(edit db, edit tx, own)
   proof course_promises.changing_keeps_one_choice(old db, db, id, user.id, choice, tx.now)
 }
 
@@ -150,7 +150,7 @@ export mutation come_back(user: User, edit db: State, edit tx: Tx, id: Text, see
   choice = weeks.choice_in(weeks.open(db, course_id, tx.now), user.id)
     else fail calls.invalid(not_signed_up)
   places.join(edit week, user.id, seen, choice) catch e { fail weeks.refused_by(week, e) }
-  updates.save_and_tell(edit db, edit tx, id, week)
+  telling.save_and_tell(edit db, edit tx, id, week)
 }
 
 const not_signed_up = "You aren't signed up for this course."

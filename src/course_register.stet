@@ -11,8 +11,8 @@ import ./dance_class { Status }
 import ./register
 import ./signup { Signup, Standing }
 import ./state { database, State }
+import ./telling
 import ./timetable { Numbers }
-import ./updates
 import ./weeks { ByWeek }
 
 pub data Week { key id: Text, day: time.Date, status: Status, numbers: Numbers }
@@ -105,5 +105,5 @@ export mutation remove(
     }
   }
 
-  updates.save_all_and_tell(edit db, edit tx, theirs)
+  telling.save_all_and_tell(edit db, edit tx, theirs)
 }

@@ -7,7 +7,7 @@ import ./course_promises { are_changed, changes_just, has_just_edits, is_open_we
 import ./dance_class { Class, Details }
 import ./state { State }
 import ./teaching
-import ./updates
+import ./telling
 import ./weeks { ByWeek }
 
 pub data Plan { first_week: Details, week_count: WeekCount }
@@ -88,7 +88,7 @@ export mutation update(
   }
 
   db.courses.put(id, Course { ..saved, usual })
-  updates.save_all_and_tell(edit db, edit tx, open)
+  telling.save_all_and_tell(edit db, edit tx, open)
   usual
 }
 
@@ -125,5 +125,5 @@ export mutation cancel(
     week.class.is_canceled = true
   }
 
-  updates.save_all_and_tell(edit db, edit tx, open)
+  telling.save_all_and_tell(edit db, edit tx, open)
 }

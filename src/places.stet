@@ -6,14 +6,15 @@ import ./access
 import ./course_promises { choice_on, has_chosen, has_joined, has_left, is_on }
 import ./dance_class { Class, Schedule }
 import ./forecast { Outcome }
+import ./kept_updates
 import ./promises {
   has_switched, is_harmless_switch, keeps_others, may_switch, only_admits, removes_only,
 }
 import ./roster
 import ./signup { Signup, Standing, imbalance }
 import ./state { State, list_of }
+import ./telling
 import ./update_rules { has_no_part_change, reach_everyone }
-import ./updates
 import ./weeks
 
 export mutation sign_up(
@@ -42,7 +43,7 @@ export mutation sign_up(
   var class = access.class_to_dance(db, user, id, tx.now)
   weeks.check_single(class, "Sign up for the whole course, and not for one week.")
   join(edit class, user.id, seen, choice)
-  updates.save_and_tell(edit db, edit tx, id, class)
+  telling.save_and_tell(edit db, edit tx, id, class)
 }
 
 // Adds a dancer to the end of one list, or refuses.
@@ -87,7 +88,7 @@ export mutation withdraw(user: User, edit db: State, edit tx: Tx, id: Text, seen
 
   var class = access.class_to_dance(db, user, id, tx.now)
   give_up(edit class, user.id, seen) catch e { fail weeks.refused_by(class, e) }
-  updates.save_and_tell(edit db, edit tx, id, class)
+  telling.save_and_tell(edit db, edit tx, id, class)
 }
 
 // `seen` keeps someone who thinks that they're still waiting from giving up a place.
@@ -125,7 +126,7 @@ export mutation change_choice(
   weeks.check_single(class, "Change your choice for the whole course, and not for one week.")
   if class.signups[own_position(class.signups, user.id)].choice == choice { return }
   trade(edit class, user.id, seen, choice)
-  updates.save_and_tell(edit db, edit tx, id, class)
+  telling.save_and_tell(edit db, edit tx, id, class)
 }
 
 // A place in line can't be had back, so this only makes the trade that the dancer was shown.
@@ -211,8 +212,8 @@ export mutation switch_part(user: User, edit db: State, edit tx: Tx, id: Text, t
   at = check_switch(class, user.id, to) catch e { fail weeks.refused_by(class, e) }
   if class.signups[at].part == to { return }
   roster.switch_part(edit class.signups, at, to)
-  updates.save_and_tell(edit db, edit tx, id, class)
-  updates.drop_part_changes(edit db, tx.user_id, id)
+  telling.save_and_tell(edit db, edit tx, id, class)
+  kept_updates.drop_part_changes(edit db, tx.user_id, id)
 }
 
 // Returns the dancer's position, or refuses unless they have that part or can get it.

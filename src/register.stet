@@ -10,9 +10,9 @@ import ./promises { removes_only }
 import ./roster
 import ./signup { Standing }
 import ./state { database, State, list_of }
+import ./telling
 import ./timetable { Numbers }
 import ./update_rules { reach_everyone }
-import ./updates
 import ./weeks
 
 // `number` is 1 for the earliest sign-up on the list.
@@ -73,7 +73,7 @@ export mutation remove(
   var class = access.class_to_manage(db, user, id, tx.now)
   weeks.check_single(class, "Remove them from the whole course, and not from one week.")
   take_off(edit class, dancer_id, seen_is_in)
-  updates.save_and_tell(edit db, edit tx, id, class)
+  telling.save_and_tell(edit db, edit tx, id, class)
 }
 
 // `seen_is_in` keeps a teacher who is clearing the waiting list from taking away a place.
@@ -122,7 +122,7 @@ pub fn remove_everywhere(edit db: State, edit tx: Tx, dancer_id: Str) {
     changed.push(ClassRow { id, class })
   }
 
-  updates.save_all_and_tell(edit db, edit tx, changed)
+  telling.save_all_and_tell(edit db, edit tx, changed)
 }
 
 // An open class has lost just this dancer, if it had them, and any other class is as it was.

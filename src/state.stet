@@ -218,7 +218,7 @@ pub State is saved_state.Stored {
       update_rules.say_what_happened(before, after, tx),
     )
 
-    // If this isn't proved of a new mutation, have it save its class with `updates.save_and_tell`.
+    // If this isn't proved of a new mutation, have it save its class with `telling.save_and_tell`.
     if not tx.skips_proof {
       proved require update_rules.reach_everyone(before, after, tx.user_id, tx.now)
     }

@@ -3,7 +3,7 @@
 import ./course
 import ./fixtures { lindy_hop, sample_class, signups_from }
 import ./limits { Limits }
-import ./updates
+import ./telling
 
 // Returns the rule that this edit breaks, or "". Tess is a teacher, and has one class with these
 // sign-ups.
@@ -17,7 +17,7 @@ fn broken_in(class: Class, user_id: Str, make_edit: fn(edit State)) -> Text {
 
 // Saves `class` in place of `was`, as a mutation should.
 fn broken_by_saving(user_id: Str, was: Class, class: Class) -> Text {
-  broken_by_change(was, user_id, (db, tx) => updates.save_and_tell(edit db, edit tx, "1", class))
+  broken_by_change(was, user_id, (db, tx) => telling.save_and_tell(edit db, edit tx, "1", class))
 }
 
 fn class_with(signups: Str) -> Class { Class { ..sample_class(), signups: signups_from(signups) } }
@@ -274,7 +274,7 @@ test "no update can be left out, go to someone else, or have the wrong class, ne
   slip = each("left out", "person", "class", "news", "date")
   for spoiled in 0..updates_due {
     broken = broken_by_change(was, "admin", (db, tx) => {
-      updates.save_and_tell(edit db, edit tx, "1", class)
+      telling.save_and_tell(edit db, edit tx, "1", class)
       expect db.updates.size() == updates_due
       (key, stored) = copy db.updates.all().to_list()[spoiled]
       right = stored.read(private_rows.read_as(key.0)) else panic("it's theirs")

@@ -12,7 +12,7 @@ import ./limits { Limits }
 import ./promises { only_admits }
 import ./signup { headcount }
 import ./state { State, list_of }
-import ./updates
+import ./telling
 import ./weeks
 
 // Returns the new class's id.
@@ -53,7 +53,7 @@ export mutation update(
 
   check_limits(details.limits)
   revise(edit class, details, tx.now) catch e { fail weeks.refused_by(class, e) }
-  updates.save_and_tell(edit db, edit tx, id, class)
+  telling.save_and_tell(edit db, edit tx, id, class)
   details
 }
 
@@ -76,7 +76,7 @@ pub fn revise(edit class: Class, details: Details, now: Moment) {
 export mutation cancel(user: User, edit db: State, edit tx: Tx, id: Text, seen: Seen<Details>) {
   class = access.class_to_manage(db, user, id, tx.now)
   seen.check_unchanged(class.details) catch e { fail weeks.refused_by(class, e) }
-  updates.save_and_tell(edit db, edit tx, id, Class { ..class, is_canceled: true })
+  telling.save_and_tell(edit db, edit tx, id, Class { ..class, is_canceled: true })
 }
 
 // The first few time zones whose names have these words.

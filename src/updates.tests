@@ -1,5 +1,6 @@
 import test_tabs { css }
 import server/scenarios { wait }
+import ../share/news { News }
 import ./account { joined }
 import ./dance_class { Details }
 import ./fixtures { lindy_hop, march }
