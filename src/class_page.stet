@@ -2,12 +2,12 @@
 import server/backend { Now, User }
 import ../share/parts { Choice, Part }
 import ./access
+import ./class_summary { Summary }
 import ./forecast { Outcome, Outlook }
 import ./places
 import ./roster
 import ./signup { Standing }
 import ./state { State }
-import ./timetable { Summary }
 import ./dance_class { Class }
 
 // A dancer on the list. `name` is none if the user may not see it, and the last two are none once
@@ -37,7 +37,7 @@ pub data ClassPage {
 
 export query show(user: User, now: Now, db: State, id: Text) -> ClassPage {
   class = access.class_to_see(db, user, id)
-  summary = timetable.summarize(db, user, now, id, class)
+  summary = class_summary.of(db, user, now, id, class)
   ClassPage {
     comeback: comeback(user, summary, class),
     summary,

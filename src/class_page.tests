@@ -2,12 +2,12 @@ import test_tabs { css, open_tab }
 import server/scenarios { becomes_true, wait }
 import ../share/parts { Part }
 import ./account { join_by_form, joined }
+import ./class_summary { Numbers }
 import ./dance_class { Status }
 import ./fixtures { lindy_hop }
 import ./main { play }
 import ./places { Trade }
 import ./studio { crowd_with_follows, lists, posted }
-import ./timetable { Numbers }
 
 with scenarios, test_tabs
 

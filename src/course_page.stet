@@ -3,13 +3,13 @@ import server/backend { Now, User }
 import ../share/parts { Choice }
 import ./access
 import ./class_page
+import ./class_summary { Summary }
 import ./course { Terms }
 import ./dance_class { ClassRow }
 import ./forecast { Outcome }
 import ./places
 import ./roster
 import ./state { State }
-import ./timetable { Summary }
 import ./weeks
 
 // `place_in_line` is the user's, if they're waiting.
@@ -40,7 +40,7 @@ export query show(user: User, now: Now, db: State, id: Text) -> CoursePage {
 }
 
 fn week_for(db: State, user: User, now: Moment, week: ClassRow) -> Week {
-  summary = timetable.summarize(db, user, now, week.id, week.class)
+  summary = class_summary.of(db, user, now, week.id, week.class)
   own = roster.position_of(week.class.signups, user.id)
   Week {
     place_in_line: if own is some(at) {

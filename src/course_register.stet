@@ -6,13 +6,13 @@ import server/backend { Now, Tx, User }
 import ../share/parts { Choice }
 import ./access
 import ./account
+import ./class_summary { Numbers }
 import ./course_promises { are_changed, changes_just, has_left, is_on, is_open_week }
 import ./dance_class { Status }
 import ./register
 import ./signup { Signup, Standing }
 import ./state { database, State }
 import ./telling
-import ./timetable { Numbers }
 import ./weeks { ByWeek }
 
 pub data Week { key id: Text, day: time.Date, status: Status, numbers: Numbers }
@@ -51,7 +51,7 @@ export query show(user: User, now: Now, id: Text) -> Register {
       id: week.id,
       day: week.class.details.day,
       status: week.class.status(now),
-      numbers: timetable.numbers_of(week.class.signups),
+      numbers: class_summary.numbers_of(week.class.signups),
     }),
     rows: rows.values(),
   }

@@ -48,6 +48,11 @@ pub fn Class.status(self, now: Moment) -> Status {
   if @is_canceled { :canceled } else if now >= @starts { :started } else { :open }
 }
 
+// A class stays on the timetable while it's being taught, so that its list is at hand.
+pub const time_in_class = 3h
+
+pub fn Class.is_past(self, now: Moment) -> Bool { @starts < now - time_in_class }
+
 pub fn Class.lists(self, dancer_id: Str) -> Bool { @signups.any(it => it.dancer_id == dancer_id) }
 
 pub fn Class.choice_of(self, dancer_id: Str) -> Choice? {

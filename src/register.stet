@@ -4,6 +4,7 @@ import fields
 import server/backend { Now, Tx, User }
 import ./access
 import ./account
+import ./class_summary { Numbers }
 import ./course_promises { has_left, is_on }
 import ./dance_class { Class, ClassRow, Details }
 import ./promises { removes_only }
@@ -11,7 +12,6 @@ import ./roster
 import ./signup { Standing }
 import ./state { database, State, list_of }
 import ./telling
-import ./timetable { Numbers }
 import ./update_rules { reach_everyone }
 import ./weeks
 
@@ -48,7 +48,7 @@ export query show(user: User, now: Now, id: Text) -> Register {
     starts: class.starts,
     is_open: class.status(now) is :open,
     course_id: class.course_id,
-    numbers: timetable.numbers_of(class.signups),
+    numbers: class_summary.numbers_of(class.signups),
     rows,
   }
 }

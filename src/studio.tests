@@ -5,6 +5,7 @@ import server/scenarios { TestClient }
 import ../share/parts { Choice, Part }
 import ./account { joined }
 import ./class_page { ClassPage }
+import ./class_summary { Summary }
 import ./dance_class { Details }
 import ./fixtures { lindy_hop }
 import ./forecast { Outcome }
@@ -13,7 +14,7 @@ import ./places { Trade }
 import ./register { Row }
 import ./signup { Standing }
 import ./teaching
-import ./timetable { Summary }
+import ./timetable
 
 pub fn teacher(name: Str = "Tess") -> TestClient { invited(name, :teacher).0 }
 

@@ -2,6 +2,7 @@ import test_tabs { css, open_tab }
 import server/scenarios { TestClient, anonymous, wait }
 import ./account { join_by_form, joined, signed_in }
 import ./course_studio { course_by, posted_course }
+import ./dance_class { Details }
 import ./fixtures { lindy_hop, march }
 import ./main { play }
 import ./studio { posted, posted_by }

@@ -3,6 +3,7 @@ import test_tabs
 import server/scenarios { Checkpoint, checkpoint, kill, last_as_reply, start, wait }
 import ../share/parts { Choice }
 import ./account { joined, signed_in }
+import ./class_summary { Summary }
 import ./course_studio { posted_course }
 import ./fixtures { lindy_hop, march, sample_class, signups_from }
 import ./inbox {
@@ -10,7 +11,6 @@ import ./inbox {
 }
 import ./main { play }
 import ./studio { Posted, posted, posted_by, teacher }
-import ./timetable { Summary }
 
 with scenarios
 

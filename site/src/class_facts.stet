@@ -2,8 +2,8 @@
 import icons { Icon }
 import locale
 import time
+import ../../src/class_summary { Summary }
 import ../../src/dance_class { Details }
-import ../../src/timetable { Summary }
 
 pub view DayTile(day: time.Date) {
   <div class="day-tile" aria-hidden="true">

@@ -6,8 +6,8 @@ import router
 import widgets/dialog
 import widgets/toasts
 import ../../src/class_page
+import ../../src/class_summary { Summary }
 import ../../src/teaching
-import ../../src/timetable { Summary }
 import ./class_facts { ClassFacts, DayTile }
 import ./floor { Floor, WaitingList }
 import ./layout { Shell }

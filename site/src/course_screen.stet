@@ -2,9 +2,9 @@
 import calls
 import icons { Icon }
 import widgets/dialog
+import ../../src/class_summary { Summary }
 import ../../src/course_page { CoursePage, Week }
 import ../../src/course_teaching
-import ../../src/timetable { Summary }
 import ./attendance { Attendance }
 import ./class_facts { ClassTime, DayTile }
 import ./class_screen { CopyLinkButton }

@@ -1,6 +1,6 @@
 // Dancers drawn as dots, in one color for leads and another for follows.
 import ../../share/parts { Choice }
-import ../../src/timetable { Numbers, Side }
+import ../../src/class_summary { Numbers, Side }
 
 pub view Dot(choice: Choice) { <span class="dot {choice.name}" aria-hidden="true"></span> }
 

@@ -1,7 +1,7 @@
 // Who is in a class, drawn as two lines that face each other, and who is waiting.
 import ../../share/parts { Choice, Part }
 import ../../src/class_page { Entry }
-import ../../src/timetable { Summary }
+import ../../src/class_summary { Summary }
 import ./dots { Dot }
 import ./wording
 

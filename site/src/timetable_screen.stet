@@ -2,7 +2,8 @@
 import icons { Icon }
 import widgets/tabs
 import ../../src/account
-import ../../src/timetable { Summary }
+import ../../src/class_summary { Summary }
+import ../../src/timetable
 import ./class_facts { ClassFacts, DayTile }
 import ./dots { ClassDots, Legend }
 import ./layout { Shell }

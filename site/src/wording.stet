@@ -2,9 +2,9 @@
 import locale
 import ../../share/parts { Choice }
 import ../../src/class_page { Entry }
+import ../../src/class_summary { Numbers, Progress, Summary }
 import ../../src/forecast { Outcome, Outlook }
 import ../../src/signup { Standing }
-import ../../src/timetable { Numbers, Progress, Summary }
 
 pub fn counted(count: Int, noun: Str) -> Text { count.with_noun(noun, "{noun}s") }
 

@@ -3,9 +3,9 @@ import calls
 import widgets/dialog
 import ../../share/parts { Choice }
 import ../../src/class_page { ClassPage, Entry, SwitchOffer }
+import ../../src/class_summary { Summary }
 import ../../src/forecast { Outcome }
 import ../../src/places { Trade }
-import ../../src/timetable { Summary }
 import ./attendance { Attendance }
 import ./dots { Dot }
 import ./wording
