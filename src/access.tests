@@ -5,6 +5,7 @@ import server/request_search
 import server/scenarios { Reply, TestClient, anonymous, wait }
 import server/two_worlds
 import ../share/parts { Choice, Part }
+import ../share/standing { Standing }
 import ./account { address_of, joined, signed_in }
 import ./course_places
 import ./course_studio { PostedCourse, course_by, posted_course }
@@ -16,7 +17,6 @@ import ./main { play }
 import ./people { id_of, invited }
 import ./places { Trade }
 import ./register
-import ./signup { Standing }
 import ./studio { Posted, posted, posted_by, teacher }
 import ./teaching
 import ./timetable

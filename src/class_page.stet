@@ -1,12 +1,12 @@
 // All that one class's screen shows.
 import server/backend { Now, User }
 import ../share/parts { Choice, Part }
+import ../share/standing { Standing }
 import ./access
 import ./class_summary { Summary }
 import ./forecast { Outcome, Outlook }
 import ./places
 import ./roster
-import ./signup { Standing }
 import ./state { State }
 import ./dance_class { Class }
 

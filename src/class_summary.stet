@@ -1,11 +1,12 @@
 // What the timetable, and the pages of a class and a course, all say about a class.
 import server/backend { User }
 import ../share/parts { Choice, Part }
+import ../share/standing { Standing, is_on_course }
 import ./access
 import ./account
 import ./dance_class { Class, Details, Schedule, Status }
 import ./forecast
-import ./signup { Signup, Standing }
+import ./signup { Signup }
 import ./state { State }
 import ./weeks
 
@@ -15,7 +16,8 @@ pub data Side { dancers: Int, flexible: Int }
 pub data Numbers { leads: Side, follows: Side, waiting: Int }
 
 // The course that a week belongs to. `open_weeks` has the user's sign-up in each, if it lists them.
-// `is_mine` says that one does, or with none open, that a week which isn't yet past does.
+// `is_mine` puts it under "Yours", as it is for anyone who `is_on_course`. With no open week nobody
+// is, so it then stays for those whom a week lists, until that week is past.
 pub data Progress { id: Text, week_count: Int, open_weeks: List<Standing?>, is_mine: Bool }
 
 // What everyone who is signed in may know about a class, and their own sign-up.
@@ -53,7 +55,7 @@ fn progress(db: State, user: User, now: Moment, course_id: Str) -> Progress {
   is_mine = if open_weeks.is_empty() {
     classes.any(it => not it.is_past(now) and it.lists(user.id))
   } else {
-    open_weeks.any(it => it is not none)
+    is_on_course(open_weeks)
   }
 
   Progress { id: course_id, week_count: classes.size, open_weeks, is_mine }

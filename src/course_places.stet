@@ -4,6 +4,7 @@
 import calls { Seen }
 import server/backend { Tx, User }
 import ../share/parts { Choice }
+import ../share/standing { Standing }
 import ./access
 import ./course_promises {
   are_all_rows, are_changed, changes_just, choice_on, has_chosen, has_joined, has_left,
@@ -11,7 +12,6 @@ import ./course_promises {
 }
 import ./dance_class { ClassRow, Schedule }
 import ./places { Trade }
-import ./signup { Standing }
 import ./state { State }
 import ./telling
 import ./update_rules { reach_everyone }

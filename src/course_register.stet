@@ -4,13 +4,14 @@ import fields
 import time
 import server/backend { Now, Tx, User }
 import ../share/parts { Choice }
+import ../share/standing { Standing }
 import ./access
 import ./account
 import ./class_summary { Numbers }
 import ./course_promises { are_changed, changes_just, has_left, is_on, is_open_week }
 import ./dance_class { Status }
 import ./register
-import ./signup { Signup, Standing }
+import ./signup { Signup }
 import ./state { database, State }
 import ./telling
 import ./weeks { ByWeek }

@@ -2,6 +2,7 @@
 import calls { Edit, ExportCall, Seen }
 import server/scenarios { TestClient }
 import ../share/parts { Choice }
+import ../share/standing { Standing }
 import ./account { joined }
 import ./course { Terms }
 import ./course_page { CoursePage }
@@ -11,7 +12,6 @@ import ./course_teaching { Plan }
 import ./dance_class { Details }
 import ./fixtures { lindy_hop }
 import ./places { Trade }
-import ./signup { Standing }
 import ./studio { Posted, teacher }
 
 // A course that Tess has posted. `week_ids` are in the order that they were posted.

@@ -2,6 +2,7 @@
 import calls { Seen }
 import server/backend { Tx, User }
 import ../share/parts { Choice, Part }
+import ../share/standing { Standing }
 import ./access
 import ./course_promises { choice_on, has_chosen, has_joined, has_left, is_on }
 import ./dance_class { Class, Schedule }
@@ -11,7 +12,7 @@ import ./promises {
   has_switched, is_harmless_switch, keeps_others, may_switch, only_admits, removes_only,
 }
 import ./roster
-import ./signup { Signup, Standing, imbalance }
+import ./signup { Signup, imbalance }
 import ./state { State, list_of }
 import ./telling
 import ./update_rules { has_no_part_change, reach_everyone }

@@ -2,6 +2,7 @@
 import calls { Seen }
 import fields
 import server/backend { Now, Tx, User }
+import ../share/standing { Standing }
 import ./access
 import ./account
 import ./class_summary { Numbers }
@@ -9,7 +10,6 @@ import ./course_promises { has_left, is_on }
 import ./dance_class { Class, ClassRow, Details }
 import ./promises { removes_only }
 import ./roster
-import ./signup { Standing }
 import ./state { database, State, list_of }
 import ./telling
 import ./update_rules { reach_everyone }

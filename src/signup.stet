@@ -1,5 +1,6 @@
 // One dancer's entry on a class's list. A list is kept in the order that they signed up.
 import ../share/parts { Choice, Part }
+import ../share/standing { Standing }
 import ./mix { Mix }
 
 // `part` is what they dance once they're in, and none while they wait.
@@ -13,9 +14,6 @@ pub fn Signup.is_waiting(self) -> Bool { @part is none }
 pub fn Signup.flexible_part(self) -> Part? {
   if @choice is :either { @part } else { none }
 }
-
-// A sign-up with nothing to say whose it is.
-pub data Standing { choice: Choice, part: Part? }
 
 pub fn Signup.standing(self) -> Standing { Standing { choice: @choice, part: @part } }
 

@@ -3,6 +3,7 @@ import calls { Edit, ExportCall, Seen }
 import test_tabs { BrowserTab, css }
 import server/scenarios { TestClient }
 import ../share/parts { Choice, Part }
+import ../share/standing { Standing }
 import ./account { joined }
 import ./class_page { ClassPage }
 import ./class_summary { Summary }
@@ -12,7 +13,6 @@ import ./forecast { Outcome }
 import ./people { invited }
 import ./places { Trade }
 import ./register { Row }
-import ./signup { Standing }
 import ./teaching
 import ./timetable
 

@@ -115,6 +115,18 @@ test "a course is shown once, at its next week, and is past once all its weeks a
   })
 }
 
+test "a course's badge warns just those who wait for one of its weeks" with test_tabs {
+  play(() => {
+    course = posted_course(size: 2)
+    (ann, _, bo) = (course.add("Ann", :follow), course.add("Cy", :lead), course.add("Bo", :follow))
+    course.miss(ann, 2)
+    expect ann.open_tab("/").texts(css(".badge.success")) == ["You're in for 2 weeks and missing 1"]
+    expect bo.open_tab("/").texts(css(".badge.warning"))
+      == ["You're in for 1 week and waiting for 2"]
+    expect joined("Eve").open_tab("/").texts(css(".badge")) == ["Full"]
+  })
+}
+
 test "a course counts as one of the 50 past classes" {
   play(() => {
     tess = posted_course().tess

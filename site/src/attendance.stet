@@ -2,11 +2,11 @@
 import calls
 import widgets/dialog
 import ../../share/dates
+import ../../share/standing { Standing }
 import ../../src/class_summary { Summary }
 import ../../src/course_places
 import ../../src/forecast { Outcome }
 import ../../src/places
-import ../../src/signup { Standing }
 import ./wording
 
 // Draws whichever of them applies to the user, if either does.

@@ -2,10 +2,10 @@
 import calls
 import widgets/dialog
 import ../../share/dates
+import ../../share/standing { Standing }
 import ../../src/course_page { CoursePage, Offer, Week }
 import ../../src/course_places
 import ../../src/places { Trade }
-import ../../src/signup { Standing }
 import ./wording
 import ./your_place { ChangeOffers, ChoiceButton, Offers, PlaceCard, would_help }
 

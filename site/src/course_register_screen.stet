@@ -3,8 +3,8 @@ import calls
 import locale
 import extra/data_table { DataTable }
 import widgets/dialog
+import ../../share/standing { Standing }
 import ../../src/course_register { Row, Week }
-import ../../src/signup { Standing }
 import ./layout { Shell }
 import ./wording
 

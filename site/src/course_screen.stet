@@ -2,6 +2,7 @@
 import calls
 import icons { Icon }
 import widgets/dialog
+import ../../share/standing { is_on_course }
 import ../../src/class_summary { Summary }
 import ../../src/course_page { CoursePage, Week }
 import ../../src/course_teaching
@@ -96,7 +97,6 @@ fn confirm_canceling() -> Bool {
 
 view WeekRow(number: Int, week: Week, usual_venue: Str) {
   live summary = week.summary
-  live is_on_course = @summary.course?.open_weeks.any(it => it is not none) == true
   live size = @summary.details.limits.size
 
   <li class="week" class.closed={@summary.status is not :open}>
@@ -116,7 +116,7 @@ view WeekRow(number: Int, week: Week, usual_venue: Str) {
         <Balance summary={@summary}/>
       </small>
     </div>
-    if @is_on_course {
+    if @summary.course is some(course) and is_on_course(course.open_weeks) {
       <div class="attendance"><Attendance week={@summary} comeback={week.comeback}/></div>
     }
   </li>

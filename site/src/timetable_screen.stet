@@ -1,6 +1,7 @@
 // The first screen, which lists the classes.
 import icons { Icon }
 import widgets/tabs
+import ../../share/standing { is_on_course }
 import ../../src/account
 import ../../src/class_summary { Summary }
 import ../../src/timetable
@@ -81,14 +82,14 @@ view ClassCard(summary: Summary) {
 // Says the one thing about a class that matters most to this user.
 view Badge(summary: Summary) {
   live free = wording.free_places(summary)
-  live places = (summary.course?.open_weeks else []).filter_map(it => it)
 
   if summary.status is :canceled {
     <span class="badge danger">"Canceled"</span>
   } else if summary.status is :started {
     <span class="badge">"Closed"</span>
-  } else if summary.course is some(course) and not @places.is_empty() {
-    <span class="badge {if @places.all(it => it.part is not none) { "success" } else { "warning" }}">
+  } else if summary.course is some(course) and is_on_course(course.open_weeks) {
+    is_waiting = course.open_weeks.any(it => it is some(own) and own.part is none)
+    <span class="badge {if is_waiting { "warning" } else { "success" }}">
       {wording.standing_in(course)}
     </span>
   } else if summary.mine?.part is some(part) {

@@ -1,10 +1,10 @@
 // The sentences that the screens build from a class's numbers.
 import locale
 import ../../share/parts { Choice }
+import ../../share/standing { Standing }
 import ../../src/class_page { Entry }
 import ../../src/class_summary { Numbers, Progress, Summary }
 import ../../src/forecast { Outcome, Outlook }
-import ../../src/signup { Standing }
 
 pub fn counted(count: Int, noun: Str) -> Text { count.with_noun(noun, "{noun}s") }
 
