@@ -15,7 +15,7 @@ import ./fixtures { lindy_hop, march }
 import ./inbox { updates_of }
 import ./main { play }
 import ./people { id_of, invited }
-import ./places { Trade }
+import ./places { PlacesInLine }
 import ./register
 import ./studio { Posted, posted, posted_by, teacher }
 import ./teaching
@@ -207,8 +207,8 @@ fn a_leads_calls(course: PostedCourse) -> List<ExportCall<()>> {
 fn dancers_calls(class: Posted) -> List<ExportCall<()>> {
   parts: [Part?] = [none, some(:lead), some(:follow)]
   in_line: [Int?] = [none, some(1)]
-  trades = in_line.flat_map(before => in_line.map(after => Trade { before, after }))
-  changes = Choice.all.flat_map(choice => trades.map(trade => class.changing(choice, trade)))
+  shown = in_line.flat_map(before => in_line.map(after => PlacesInLine { before, after }))
+  changes = Choice.all.flat_map(choice => shown.map(it => class.changing(choice, it)))
   withdrawals = Choice.all.flat_map(
     choice => parts.map(part => Server.places.withdraw(class.id, Seen.of(Standing {
       choice,

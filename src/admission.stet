@@ -143,7 +143,7 @@ fn even_out(edit signups: List<Signup>) {
   claim only_parts_differ(old signups, signups)
   claim imbalance(signups) == admitted(signups).least_imbalance()
 
-  while switch_one(edit signups) {
+  while reassign_one(edit signups) {
     invariant only_parts_differ(old signups, signups)
   }
 
@@ -159,7 +159,7 @@ spec fn only_parts_differ(before: [Signup], after: [Signup]) -> Bool {
 
 // Moves the latest flexible dancer on the larger side to the smaller. Returns false if there's
 // none, or if that wouldn't make the class more even.
-fn switch_one(edit signups: List<Signup>) -> Bool {
+fn reassign_one(edit signups: List<Signup>) -> Bool {
   if imbalance(signups) < 2 { return false }
   part = scarcer_part(signups)
   at = signups.find_last_where(it => it.choice == :either and it.part == part.other())

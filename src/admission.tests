@@ -48,10 +48,10 @@ test "a class that's over its limit keeps everyone, and admits only those who na
 // way to share out the flexible dancers as evenly.
 test "as few dancers change part as possible" (drawn: List<Signup>, limits: Limits) {
   before = drawn.sorted_by(it => it.is_waiting())  // Nobody is in ahead of their turn.
-  var after = copy before, switches = 0
+  var after = copy before, reassigned = 0
   settle(edit after, limits)
   for at, was in before {
-    if was.is_in() and was.part != after[at].part { switches += 1 }
+    if was.is_in() and was.part != after[at].part { reassigned += 1 }
   }
 
   Mix { leads, follows, flexible } = admitted(after)
@@ -60,7 +60,7 @@ test "as few dancers change part as possible" (drawn: List<Signup>, limits: Limi
   for leading in 0..=flexible {
     following = flexible - leading
     if (leads + leading - follows - following).abs() == imbalance(after) {
-      expect switches <= max(0, led - leading) + max(0, followed - following)
+      expect reassigned <= max(0, led - leading) + max(0, followed - following)
     }
   }
 }

@@ -6,7 +6,7 @@ import ./class_summary { Numbers }
 import ./dance_class { Status }
 import ./fixtures { lindy_hop }
 import ./main { play }
-import ./places { Trade }
+import ./places { PlacesInLine }
 import ./studio { crowd_with_follows, lists, posted }
 
 with scenarios, test_tabs
@@ -111,7 +111,7 @@ test "no button offers a place in a line that's full" {
     wait(15s)
     expect tab.texts(css("#offer-lead")) == ["The waiting list for that part is full."]
     expect tab.is_disabled(button)
-    expect bo.send(class.changing(:lead, Trade { before: 1, after: 51 })) fails e
+    expect bo.send(class.changing(:lead, PlacesInLine { before: 1, after: 51 })) fails e
       and e.message.contains("is full")
   })
 }

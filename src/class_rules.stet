@@ -53,9 +53,10 @@ pub fn nobody_is_sent_back(before: State, after: State) -> Bool {
   })
 }
 
-pub fn only_flexible_switch(before: State, after: State) -> Bool {
+pub fn fixed_parts_are_kept(before: State, after: State) -> Bool {
   all_edits(before, after, (was, class) => {
-    promises.switches_only_flexible(was.signups, class.signups) or not has_no_repeats(was.signups)
+    promises.only_flexible_change_part(was.signups, class.signups)
+      or not has_no_repeats(was.signups)
   })
 }
 

@@ -11,7 +11,7 @@ import ./course_promises {
   has_one_choice_each, is_on, is_open_week,
 }
 import ./dance_class { ClassRow, Schedule }
-import ./places { Trade }
+import ./places { PlacesInLine }
 import ./state { State }
 import ./telling
 import ./update_rules { reach_everyone }
@@ -88,7 +88,7 @@ export mutation change_choice(
   edit db: State,
   edit tx: Tx,
   id: Text,
-  seen: Seen<ByWeek<Trade>>,
+  seen: Seen<ByWeek<PlacesInLine>>,
   choice: Choice,
 ) {
   claim if fails { identical(db, old db) }
@@ -117,7 +117,7 @@ export mutation change_choice(
       (was, class) => has_chosen(was, class, user.id, choice),
     )
 
-    places.trade(edit week.class, user.id, weeks.seen_of(seen, week.id), choice) catch e {
+    places.choose_again(edit week.class, user.id, weeks.seen_of(seen, week.id), choice) catch e {
       fail weeks.refused_by(week.class, e)
     }
   }

@@ -131,7 +131,7 @@ test "nobody signs up, or changes their choice, for one week" {
     course = posted_course()
     (ann, bo, week) = (course.add("Ann", :follow), joined("Bo"), course.week(2))
     expect bo.send(week.signing_up(:lead)) fails e and e.message.contains("whole course")
-    expect ann.send(week.changing(:either, Trade { before: 1, after: 1 })) fails e
+    expect ann.send(week.changing(:either, PlacesInLine { before: 1, after: 1 })) fails e
       and e.message.contains("whole course")
   })
 }

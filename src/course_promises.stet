@@ -58,7 +58,7 @@ pub spec fn is_fair_list(was: Class, class: Class) -> Bool {
       or (has_no_repeats(after)
         and promises.keeps_turns(before, after)
         and promises.sends_nobody_back(before, after)
-        and promises.switches_only_flexible(before, after)
+        and promises.only_flexible_change_part(before, after)
         and promises.refilled_within(before, after, limits)))
 }
 

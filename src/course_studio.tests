@@ -11,7 +11,7 @@ import ./course_register
 import ./course_teaching { Plan }
 import ./dance_class { Details }
 import ./fixtures { lindy_hop }
-import ./places { Trade }
+import ./places { PlacesInLine }
 import ./studio { Posted, teacher }
 
 // A course that Tess has posted. `week_ids` are in the order that they were posted.
@@ -77,15 +77,15 @@ pub fn PostedCourse.changing(
   choice: Choice,
   after: [Int] = [0; 12],
 ) -> ExportCall<()> {
-  var shown = List<(Text, Trade)>()
+  var shown = List<(Text, PlacesInLine)>()
   for at, week in @page_for(dancer).weeks {
     if week.summary.status is not :open or week.summary.mine is none { continue }
-    trade = Trade {
+    in_line = PlacesInLine {
       before: week.place_in_line,
       after: if after[at] > 0 { after[at] } else { none },
     }
 
-    shown.push((week.summary.id, trade))
+    shown.push((week.summary.id, in_line))
   }
 
   Server.course_places.change_choice(@id, Seen.of(shown), choice)

@@ -339,8 +339,8 @@ fn news_due(person: Person, action: Action, before: [Week], after: [Week]) -> To
 }
 
 fn add_update(edit told: List<Told>, due: Told) {
-  switched = due.filter(it => it.news is :part_changed(_)).map(it => copy it.week_id)
-  drop_part_changes(edit told, switched)
+  changed = due.filter(it => it.news is :part_changed(_)).map(it => copy it.week_id)
+  drop_part_changes(edit told, changed)
   if not due.is_empty() { told.insert(0, due) }
 }
 

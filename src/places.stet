@@ -107,14 +107,14 @@ pub fn give_up(edit class: Class, dancer_id: Str, seen: Seen<Standing>) {
 }
 
 // A dancer's place in line before a change of choice and after it. None means that they're in.
-pub data Trade { before: Int? = none, after: Int? = none }
+pub data PlacesInLine { before: Int? = none, after: Int? = none }
 
 export mutation change_choice(
   user: User,
   edit db: State,
   edit tx: Tx,
   id: Text,
-  seen: Seen<Trade>,
+  seen: Seen<PlacesInLine>,
   choice: Choice,
 ) {
   // `State.rules` doesn't hold an admin to this, since they may remove dancers.
@@ -126,12 +126,12 @@ export mutation change_choice(
   var class = access.class_to_dance(db, user, id, tx.now)
   weeks.check_single(class, "Change your choice for the whole course, and not for one week.")
   if class.signups[own_position(class.signups, user.id)].choice == choice { return }
-  trade(edit class, user.id, seen, choice)
+  choose_again(edit class, user.id, seen, choice)
   telling.save_and_tell(edit db, edit tx, id, class)
 }
 
-// A place in line can't be had back, so this only makes the trade that the dancer was shown.
-pub fn trade(edit class: Class, dancer_id: Str, seen: Seen<Trade>, choice: Choice) {
+// A place in line can't be had back, so this refuses unless it turns out as the dancer was shown.
+pub fn choose_again(edit class: Class, dancer_id: Str, seen: Seen<PlacesInLine>, choice: Choice) {
   proved require choice_on(class, dancer_id) != choice
 
   claim if succeeds { has_chosen(old class, class, dancer_id, choice) }
@@ -141,7 +141,10 @@ pub fn trade(edit class: Class, dancer_id: Str, seen: Seen<Trade>, choice: Choic
   before = roster.place_in_line(class.signups, at)
   roster.change_choice(edit class.signups, class.details.limits, at, choice)
   after = roster.place_in_line(class.signups, own_position(class.signups, dancer_id))
-  seen.check_unchanged(Trade { before, after }, "The list has just changed. Take a look first.")
+  seen.check_unchanged(
+    PlacesInLine { before, after },
+    "The list has just changed. Take a look first.",
+  )
   check_line(class.signups, choice)
 }
 

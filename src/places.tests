@@ -90,10 +90,10 @@ test "of two who change part for the last place, the second keeps their place in
   play(() => {
     class = posted(size: 2)
     leads = ["Ann", "Bo", "Cy", "Di"].map(name => class.add(name, :lead))
-    leads[3].send(class.changing(:follow, Trade { before: 3 }))
-    expect leads[1].send(class.changing(:either, Trade { before: 1 })) fails e
+    leads[3].send(class.changing(:follow, PlacesInLine { before: 3 }))
+    expect leads[1].send(class.changing(:either, PlacesInLine { before: 1 })) fails e
       and e.message.contains("just changed")
-    leads[1].send(class.changing(:lead, Trade { before: 1, after: 1 }))
+    leads[1].send(class.changing(:lead, PlacesInLine { before: 1, after: 1 }))
     leads[0].send(class.withdrawing(leads[0]))
     expect class.parts(leads[1..]) == ["lead", "waiting", "follow"]
   })

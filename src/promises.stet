@@ -47,7 +47,7 @@ pub fn sends_nobody_back(before: [Signup], after: [Signup]) -> Bool {
 }
 
 // Whoever was in and now has another part has chosen either.
-pub fn switches_only_flexible(before: [Signup], after: [Signup]) -> Bool {
+pub fn only_flexible_change_part(before: [Signup], after: [Signup]) -> Bool {
   before.all(was => {
     after.all(now => {
       now.dancer_id != was.dancer_id
@@ -124,7 +124,7 @@ pub spec fn is_fair_removal(
         and has_no_repeats(after)
         and keeps_turns(before, after)
         and sends_nobody_back(before, after)
-        and switches_only_flexible(before, after)
+        and only_flexible_change_part(before, after)
         and refilled_within(before, after, limits)))
 }
 
@@ -267,15 +267,15 @@ pub proof fn nobody_is_overtaken(before: [Signup], after: [Signup], waits: Int, 
   }
 }
 
-// Letting dancers in changes nobody's turn, lists nobody twice, sends nobody back and switches only
-// flexible dancers.
+// Letting dancers in changes nobody's turn, lists nobody twice, sends nobody back and changes the
+// parts of only flexible dancers.
 pub proof fn admitting_is_harmless(before: [Signup], unsettled: [Signup], after: [Signup]) {
   require only_admits(unsettled, after)
 
   claim if keeps_turns(before, unsettled) { keeps_turns(before, after) }
   claim if has_no_repeats(unsettled) { has_no_repeats(after) }
   claim if sends_nobody_back(before, unsettled) { sends_nobody_back(before, after) }
-  claim if switches_only_flexible(before, unsettled) { switches_only_flexible(before, after) }
+  claim if only_flexible_change_part(before, unsettled) { only_flexible_change_part(before, after) }
 
   // A turn goes by a dancer's id and choice, and admitting changes neither.
   prove every at in 0..after.size { turn_of(after[at], before) == turn_of(unsettled[at], before) }
@@ -310,7 +310,7 @@ pub proof fn leaving_is_harmless(before: [Signup], at: Size, after: [Signup]) {
   require only_admits(before[..at] + before[at + 1..], after)
 
   claim keeps_turns(before, after) and sends_nobody_back(before, after)
-  claim switches_only_flexible(before, after)
+  claim only_flexible_change_part(before, after)
   claim has_no_repeats(after) and after.all(it => it.dancer_id != before[at].dancer_id)
 }
 

@@ -4,7 +4,7 @@ import ./admission
 import ./limits { Limits }
 import ./promises {
   grew_within, has_no_repeats, is_in_order, is_settled, keeps_others, keeps_turns, only_admits,
-  refilled_within, sends_nobody_back, switches_only_flexible,
+  only_flexible_change_part, refilled_within, sends_nobody_back,
 }
 import ./signup { Signup, dancing, headcount }
 
@@ -62,7 +62,7 @@ pub fn withdraw(edit signups: List<Signup>, limits: Limits, at: Size) {
   claim if is_in_order(old signups) { is_in_order(signups) }
   claim if has_no_repeats(old signups) { keeps_turns(old signups, signups) }
   claim if has_no_repeats(old signups) { sends_nobody_back(old signups, signups) }
-  claim if has_no_repeats(old signups) { switches_only_flexible(old signups, signups) }
+  claim if has_no_repeats(old signups) { only_flexible_change_part(old signups, signups) }
   claim if has_no_repeats(old signups) {
     has_no_repeats(signups) and signups.all(it => it.dancer_id != (old signups)[at].dancer_id)
   }
@@ -113,7 +113,7 @@ pub fn change_choice(edit signups: List<Signup>, limits: Limits, at: Size, choic
   }
 
   claim if has_no_repeats(before) and choice != before[at].choice { keeps_turns(before, signups) }
-  claim if has_no_repeats(before) { switches_only_flexible(before, signups) }
+  claim if has_no_repeats(before) { only_flexible_change_part(before, signups) }
   claim is_settled(signups, limits)
 
   entry = Signup { ..signups[at], choice }
@@ -126,7 +126,7 @@ pub fn change_choice(edit signups: List<Signup>, limits: Limits, at: Size, choic
 
   prove every part: Part { dancing(signups, part) == dancing(before, part) }
   prove if has_no_repeats(before) and choice != before[at].choice { keeps_turns(before, signups) }
-  prove if has_no_repeats(before) { switches_only_flexible(before, signups) }
+  prove if has_no_repeats(before) { only_flexible_change_part(before, signups) }
   prove if has_no_repeats(before) {
     has_no_repeats(signups) and sends_nobody_back(before, signups)
   }
@@ -156,7 +156,7 @@ pub fn switch_part(edit signups: List<Signup>, at: Size, to: Part) {
   claim headcount(signups) == headcount(before)
   claim every limits: Limits { promises.stays_settled(before, signups, limits) }
   claim if has_no_repeats(before) { keeps_turns(before, signups) }
-  claim if has_no_repeats(before) { switches_only_flexible(before, signups) }
+  claim if has_no_repeats(before) { only_flexible_change_part(before, signups) }
 
   if way_to_switch(signups, to) is some(:trade(partner)) {
     signups[partner] = Signup { ..signups[partner], part: to.other() }

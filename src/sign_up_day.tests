@@ -68,7 +68,7 @@ test "each switch of part does what its button says, and agrees with the model" 
 }
 
 // Everyone's page is drawn first, so each press puts the later ones further out of date.
-test "an old button for a change of choice makes the trade that it showed, or none" (
+test "an old button for a change of choice does what it showed, or nothing" (
   couples: Couples,
   slack: Slack,
   first_choices: [Choice; 6],
@@ -234,7 +234,7 @@ fn Day.switch(self, person: Person, to: Part) {
 fn Day.check_late_change(self, person: Person, drawn: ClassPage, choice: Choice) {
   offer = drawn.offers.first_where(it => it.choice == choice) else return
   (client, before) = (copy @clients[Int(person)], @class.rows())
-  is_still_true = trade_on(@class.page_for(client), choice) == trade_on(drawn, choice)
+  is_still_true = places_in_line(@class.page_for(client), choice) == places_in_line(drawn, choice)
   _ = client.post_call(pressing(drawn, offer))
   if is_still_true {
     expect @class.standing(client).choice == choice
@@ -244,7 +244,7 @@ fn Day.check_late_change(self, person: Person, drawn: ClassPage, choice: Choice)
 }
 
 // The place in line that a dancer would give up, and the one that they'd get. None means in.
-fn trade_on(page: ClassPage, choice: Choice) -> (Int?, Int?)? {
+fn places_in_line(page: ClassPage, choice: Choice) -> (Int?, Int?)? {
   own = try page.entries.first_where(it => it.is_me)
   offer = try page.offers.first_where(it => it.choice == choice)
   (own.place_in_line, offer.place_in_line)

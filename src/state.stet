@@ -168,7 +168,7 @@ pub State is saved_state.Stored {
 
     kept_parts = tx.keeps_rule(
       "only a dancer who chose either can have their part changed",
-      class_rules.only_flexible_switch(before, after),
+      class_rules.fixed_parts_are_kept(before, after),
     )
     proved require kept_parts
 

@@ -11,7 +11,7 @@ import ./dance_class { Details }
 import ./fixtures { lindy_hop }
 import ./forecast { Outcome }
 import ./people { invited }
-import ./places { Trade }
+import ./places { PlacesInLine }
 import ./register { Row }
 import ./teaching
 import ./timetable
@@ -66,15 +66,19 @@ pub fn Posted.withdrawing(self, dancer: TestClient) -> ExportCall<()> {
   Server.places.withdraw(@id, Seen.of(@standing(dancer)))
 }
 
-pub fn Posted.changing(self, choice: Choice, trade: Trade = Trade {}) -> ExportCall<()> {
-  Server.places.change_choice(@id, Seen.of(trade), choice)
+pub fn Posted.changing(
+  self,
+  choice: Choice,
+  in_line: PlacesInLine = PlacesInLine {},
+) -> ExportCall<()> {
+  Server.places.change_choice(@id, Seen.of(in_line), choice)
 }
 
 // What a "Change to" button sends, on a page that may be out of date by then.
 pub fn pressing(page: ClassPage, offer: Outcome) -> ExportCall<()> {
   own = page.entries.first_where(it => it.is_me) else panic("not signed up")
-  trade = Trade { before: own.place_in_line, after: offer.place_in_line }
-  Server.places.change_choice(page.summary.id, Seen.of(trade), offer.choice)
+  in_line = PlacesInLine { before: own.place_in_line, after: offer.place_in_line }
+  Server.places.change_choice(page.summary.id, Seen.of(in_line), offer.choice)
 }
 
 pub fn Posted.switching(self, to: Part) -> ExportCall<()> { Server.places.switch_part(@id, to) }

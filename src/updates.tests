@@ -6,7 +6,7 @@ import ./dance_class { Details }
 import ./fixtures { lindy_hop, march }
 import ./inbox { news_of, told, updates_of }
 import ./main { play }
-import ./places { Trade }
+import ./places { PlacesInLine }
 import ./studio { posted, posted_by }
 
 with scenarios
@@ -42,7 +42,7 @@ test "nobody hears of their own action, or of one that leaves them as they were"
     (ann, bo, cy) = (class.add("Ann", :lead), class.add("Bo", :lead), class.add("Cy", :lead))
     _ = class.tess.send(class.editing(Details { ..lindy_hop(), about: "Bring water." }))
     class.tess.send(class.removing_first())
-    cy.send(class.changing(:either, Trade { before: 1 }))
+    cy.send(class.changing(:either, PlacesInLine { before: 1 }))
     expect news_of(ann) == [:removed]
       and news_of(bo) == [:admitted(:lead)]
       and news_of(cy).is_empty()

@@ -142,8 +142,8 @@ def fill_and_cancel_course(teacher, dancers):
     timed(teacher, "course_register/remove", id=course_id, dancer_id=rows[1]["dancer_id"], seen_is_in=is_in)
     timed(teacher, "people/set_disabled", id=rows[2]["dancer_id"], is_disabled=True)
     assert all(mine["part"] == "lead" for dancer in dancers[100:103] for _, mine in shown(dancer, "mine"))
-    trades = [[week_id, {}] for week_id, _ in schedules]
-    timed(dancers[3], "course_places/change_choice", id=course_id, seen=trades, choice="either")
+    places_in_line = [[week_id, {}] for week_id, _ in schedules]
+    timed(dancers[3], "course_places/change_choice", id=course_id, seen=places_in_line, choice="either")
     offers = timed(dancers[3], "course_page/show", id=course_id)["offers"]
     assert any('Press "Follow instead"' in offer.get("refusal", "") for offer in offers)
     check_trade(schedules[1][0], dancers[3], dancers[99])

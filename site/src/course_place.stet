@@ -5,7 +5,7 @@ import ../../share/dates
 import ../../share/standing { Standing }
 import ../../src/course_page { CoursePage, Offer, Week }
 import ../../src/course_places
-import ../../src/places { Trade }
+import ../../src/places { PlacesInLine }
 import ./wording
 import ./your_place { ChangeOffers, ChoiceButton, Offers, PlaceCard, would_help }
 
@@ -84,7 +84,7 @@ view ChangeButton(id: Text, own: [Week], offer: Offer) {
     own.map(
       week => (
         copy week.summary.id,
-        Trade {
+        PlacesInLine {
           before: week.place_in_line,
           after: offer.outcomes.get(week.summary.id)?.place_in_line,
         },

@@ -5,7 +5,7 @@ import ../../share/parts { Choice }
 import ../../src/class_page { ClassPage, Entry, SwitchOffer }
 import ../../src/class_summary { Summary }
 import ../../src/forecast { Outcome }
-import ../../src/places { Trade }
+import ../../src/places { PlacesInLine }
 import ./attendance { Attendance }
 import ./dots { Dot }
 import ./wording
@@ -135,7 +135,8 @@ pub view ChangeOffers(is_open: Bool, warning: Str, children: view()) {
 }
 
 view ChangeButton(id: Text, own: Entry, offer: Outcome) {
-  live decision = calls.deciding_on(Trade { before: own.place_in_line, after: offer.place_in_line })
+  live decision =
+    calls.deciding_on(PlacesInLine { before: own.place_in_line, after: offer.place_in_line })
 
   <OfferButton
     label="Change to {offer.choice.name}"
