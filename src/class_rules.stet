@@ -1,5 +1,6 @@
 // The rules about saved classes. `State.rules` and `State.invariants` apply them to every change.
 import server/saved_state { Tx }
+import ./class_promises { is_open }
 import ./dance_class { Class }
 import ./promises { has_no_repeats, is_in_order }
 import ./roles { Role }
@@ -23,7 +24,7 @@ pub fn edited_by_teachers(before: State, after: State, tx: Tx) -> Bool {
 }
 
 pub fn only_while_open(before: State, after: State, tx: Tx) -> Bool {
-  after.classes.all_old_rows(before.classes, was => not was.is_canceled and tx.now < was.starts)
+  after.classes.all_old_rows(before.classes, was => is_open(was, tx.now))
 }
 
 pub fn places_are_kept(before: State, after: State, tx: Tx) -> Bool {

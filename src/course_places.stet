@@ -6,10 +6,8 @@ import server/backend { Tx, User }
 import ../share/parts { Choice }
 import ../share/standing { Standing }
 import ./access
-import ./course_promises {
-  are_all_rows, are_changed, changes_just, choice_on, has_chosen, has_joined, has_left,
-  has_one_choice_each, is_on, is_open_week,
-}
+import ./class_promises { changes_just, choice_on, has_chosen, has_joined, has_left, is_on }
+import ./course_promises { are_all_rows, are_changed, has_one_choice_each, is_open_week }
 import ./dance_class { ClassRow, Schedule }
 import ./places { PlacesInLine }
 import ./state { State }

@@ -1,13 +1,14 @@
-// What the app promises about an action on a course. Like promises.stet, this is only for claims.
+// What the app promises about a whole course, beyond what class_promises.stet says of each week.
+// This is only for claims.
 import ../share/parts { Choice }
+import ./class_promises { changes_just, choice_on, has_chosen, is_on, is_open }
 import ./course { Terms }
 import ./dance_class { Class, ClassRow }
-import ./promises { has_no_repeats, is_in_order, is_settled, keeps_others, only_admits }
-import ./signup { Signup, headcount }
+import ./promises { has_no_repeats }
 import ./state { State }
 
 pub spec fn is_open_week(class: Class, course_id: Str, now: Moment) -> Bool {
-  class.course_id == course_id and not class.is_canceled and now < class.starts
+  class.course_id == course_id and is_open(class, now)
 }
 
 // These are saved classes, each once, and they're all of those that are `wanted`.
@@ -17,80 +18,6 @@ pub spec fn are_all_rows(rows: [ClassRow], db: State, wanted: fn(Class) -> Bool)
     and every id: Text {
       if db.classes.row(id) is some(class) and wanted(class) { rows.any(it => it.id == id) }
     }
-}
-
-// Each class that an action `applies` to has changed as it should, and no other has changed at all.
-pub spec fn changes_just(
-  before: State,
-  after: State,
-  applies: fn(Class) -> Bool,
-  is_right: fn(Class, Class) -> Bool,
-) -> Bool {
-  every id: Text {
-    if before.classes.row(id) is some(was) and applies(was) {
-      after.classes.row(id) is some(class) and is_right(was, class)
-    } else {
-      identical(after.classes.row(id), before.classes.row(id))
-    }
-  }
-}
-
-pub spec fn is_on(class: Class, dancer_id: Str) -> Bool {
-  class.signups.any(it => it.dancer_id == dancer_id)
-}
-
-// Only the list has changed, and nobody on it has lost a place or a turn, apart from one dancer.
-pub spec fn costs_others_nothing(was: Class, class: Class, dancer_id: Str) -> Bool {
-  identical(class, Class { ..was, signups: class.signups })
-    and keeps_others(was.signups, class.signups, dancer_id)
-    and promises.adds_no_others(was.signups, class.signups, dancer_id)
-    and is_fair_list(was, class)
-}
-
-// The list has changed only as any list may. One that was already wrong is excused.
-pub spec fn is_fair_list(was: Class, class: Class) -> Bool {
-  (before, after, limits) = (was.signups, class.signups, class.details.limits)
-  promises.grew_within(before, after, limits)
-    and is_settled(after, limits)
-    and (headcount(after) <= limits.size or headcount(before) > was.details.limits.size)
-    and (is_in_order(after) or not is_in_order(before))
-    and (not has_no_repeats(before)
-      or (has_no_repeats(after)
-        and promises.keeps_turns(before, after)
-        and promises.sends_nobody_back(before, after)
-        and promises.only_flexible_change_part(before, after)
-        and promises.refilled_within(before, after, limits)))
-}
-
-// The dancer, who wasn't listed, is now at the end of the list with this choice.
-pub spec fn has_joined(was: Class, class: Class, dancer_id: Text, choice: Choice) -> Bool {
-  not is_on(was, dancer_id)
-    and only_admits(was.signups + [Signup { dancer_id, choice }], class.signups)
-    and costs_others_nothing(was, class, dancer_id)
-}
-
-pub spec fn has_left(was: Class, class: Class, dancer_id: Str) -> Bool {
-  promises.is_fair_removal(was.signups, class.signups, was.details.limits, dancer_id)
-    and class.signups.all(
-      now => was.signups.any(it => it.dancer_id == now.dancer_id and it.choice == now.choice)
-    )
-    and costs_others_nothing(was, class, dancer_id)
-}
-
-pub spec fn choice_on(class: Class, dancer_id: Str) -> Choice? {
-  class.signups.first_where(it => it.dancer_id == dancer_id)?.choice
-}
-
-pub spec fn has_chosen(was: Class, class: Class, dancer_id: Str, choice: Choice) -> Bool {
-  class.signups.any(it => it.dancer_id == dancer_id and it.choice == choice)
-    and costs_others_nothing(was, class, dancer_id)
-}
-
-// Its details have changed, which may have let dancers in, but has cost nobody anything.
-pub spec fn is_revised(was: Class, class: Class) -> Bool {
-  identical(was, Class { ..class, details: was.details, starts: was.starts, signups: was.signups })
-    and only_admits(was.signups, class.signups)
-    and is_fair_list(was, class)
 }
 
 // A week has each of its course's fields that was edited, and keeps its own of the rest.

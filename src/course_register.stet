@@ -7,8 +7,9 @@ import ../share/parts { Choice }
 import ../share/standing { Standing }
 import ./access
 import ./account
+import ./class_promises { changes_just, has_left, is_on }
 import ./class_summary { Numbers }
-import ./course_promises { are_changed, changes_just, has_left, is_on, is_open_week }
+import ./course_promises { are_changed, is_open_week }
 import ./dance_class { Status }
 import ./register
 import ./signup { Signup }

@@ -1,6 +1,7 @@
 // The rules about saved courses, which `State.rules` applies to every change. Each week also keeps
 // the rules in class_rules.stet.
 import server/saved_state { Tx }
+import ./class_promises { is_open }
 import ./class_rules { is_in_charge }
 import ./roles { Role }
 import ./signup { Signup }
@@ -43,8 +44,7 @@ pub fn have_one_choice_each(before: State, after: State, now: Moment) -> Bool {
 
 fn is_chosen_throughout(entry: Signup, db: State, course_id: Str, now: Moment) -> Bool {
   db.classes.all_with_key(it => it.course, course_id).values().all(week => {
-    week.is_canceled
-      or now >= week.starts
+    not is_open(week, now)
       or week.signups.all(it => it.dancer_id != entry.dancer_id or it.choice == entry.choice)
   })
 }

@@ -2,8 +2,9 @@
 import calls { Edit, Seen }
 import server/backend { Now, Staff, Tx, User }
 import ./access
+import ./class_promises { changes_just, is_revised }
 import ./course { Course, Terms, WeekCount }
-import ./course_promises { are_changed, changes_just, has_just_edits, is_open_week, is_revised }
+import ./course_promises { are_changed, has_just_edits, is_open_week }
 import ./dance_class { Class, Details }
 import ./state { State }
 import ./teaching

@@ -4,7 +4,7 @@ import server/backend { Tx, User }
 import ../share/parts { Choice, Part }
 import ../share/standing { Standing }
 import ./access
-import ./course_promises { choice_on, has_chosen, has_joined, has_left, is_on }
+import ./class_promises { choice_on, has_chosen, has_joined, has_left, is_on, is_open_to }
 import ./dance_class { Class, Schedule }
 import ./forecast { Outcome }
 import ./kept_updates
@@ -33,7 +33,7 @@ export mutation sign_up(
 
   // A server that refused everyone would keep every rule in `State`.
   claim if (old db).classes.row(id) is some(was)
-      and is_open_to(user, was, (old tx).now)
+      and is_open_to(was, user.id, (old tx).now)
       and was.course_id is none
       and seen.value == was.schedule()
       and before.all(it => it.dancer_id != user.id)
@@ -82,7 +82,7 @@ export mutation withdraw(user: User, edit db: State, edit tx: Tx, id: Text, seen
   }
 
   claim if (old db).classes.row(id) is some(was)
-      and is_open_to(user, was, (old tx).now)
+      and is_open_to(was, user.id, (old tx).now)
       and before.first_where(it => it.dancer_id == user.id)?.standing() == seen.value {
     succeeds
   }
@@ -188,7 +188,7 @@ export mutation switch_part(user: User, edit db: State, edit tx: Tx, id: Text, t
   spec own = before.find_where(it => it.dancer_id == user.id)
   claim succeeds
     == ((old db).classes.row(id) is some(was)
-      and is_open_to(user, was, (old tx).now)
+      and is_open_to(was, user.id, (old tx).now)
       and may_switch(before, user.id, to))
   claim if fails or (own is some(at) and before[at].part == to) { identical(db, old db) }
   claim if succeeds and own is some(at) and before[at].part != to {
@@ -248,8 +248,4 @@ const line_is_full = "The waiting list for that part is full."
 
 fn check_line(signups: [Signup], choice: Choice) {
   if roster.is_line_too_long(signups, choice) { fail calls.invalid(line_is_full) }
-}
-
-spec fn is_open_to(user: User, class: Class, now: Moment) -> Bool {
-  not class.is_canceled and now < class.starts and class.teacher_id != user.id
 }

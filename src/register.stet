@@ -5,8 +5,8 @@ import server/backend { Now, Tx, User }
 import ../share/standing { Standing }
 import ./access
 import ./account
+import ./class_promises { has_left, is_on, is_open }
 import ./class_summary { Numbers }
-import ./course_promises { has_left, is_on }
 import ./dance_class { Class, ClassRow, Details }
 import ./promises { removes_only }
 import ./roster
@@ -105,12 +105,13 @@ pub fn remove_everywhere(edit db: State, edit tx: Tx, dancer_id: Str) {
     invariant every row in changed {
       ids[..done].has(row.id)
         and before.row(row.id) is some(was)
-        and is_open_with(was, dancer_id, tx.now)
+        and is_open(was, tx.now)
+        and is_on(was, dancer_id)
         and has_left(was, row.class, dancer_id)
     }
 
     invariant every other in ids[..done] {
-      if before.row(other) is some(was) and is_open_with(was, dancer_id, tx.now) {
+      if before.row(other) is some(was) and is_open(was, tx.now) and is_on(was, dancer_id) {
         changed.any(it => it.id == other)
       }
     }
@@ -127,18 +128,11 @@ pub fn remove_everywhere(edit db: State, edit tx: Tx, dancer_id: Str) {
 
 // An open class has lost just this dancer, if it had them, and any other class is as it was.
 pub spec fn is_taken_off(before: Class?, after: Class?, dancer_id: Str, now: Moment) -> Bool {
-  if before is some(was)
-      and not was.is_canceled
-      and now < was.starts
-      and was.signups.any(it => it.dancer_id == dancer_id) {
+  if before is some(was) and is_open(was, now) and is_on(was, dancer_id) {
     after is some(class)
       and identical(class, Class { ..was, signups: class.signups })
       and promises.is_fair_removal(was.signups, class.signups, was.details.limits, dancer_id)
   } else {
     identical(after, before)
   }
-}
-
-spec fn is_open_with(class: Class, dancer_id: Str, now: Moment) -> Bool {
-  not class.is_canceled and now < class.starts and is_on(class, dancer_id)
 }

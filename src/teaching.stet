@@ -6,7 +6,7 @@ import zone
 import server/backend { Now, Staff, Tx, User }
 import ./access
 import ./admission
-import ./course_promises { is_revised }
+import ./class_promises { is_revised }
 import ./dance_class { Class, Details }
 import ./limits { Limits }
 import ./promises { only_admits }
