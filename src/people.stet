@@ -12,7 +12,8 @@ import ./access
 import ./account
 import ./account { UserName }
 import ./account_mail
-import ./register
+import ./class_promises { changes_just, has_left, is_on, is_open }
+import ./disabling
 import ./roles
 import ./roles { Role }
 import ./state { database, State }
@@ -95,14 +96,12 @@ export mutation set_disabled(
   is_disabled: Bool,
 ) {
   claim if succeeds and is_disabled {
-    every class_id: Text {
-      register.is_taken_off(
-        (old db).classes.row(class_id),
-        db.classes.row(class_id),
-        id,
-        (old tx).now,
-      )
-    }
+    changes_just(
+      old db,
+      db,
+      was => is_open(was, (old tx).now) and is_on(was, id),
+      (was, class) => has_left(was, class, id),
+    )
   }
 
   claim if succeeds { staff.role >= Role.admin.rank() }
@@ -111,7 +110,7 @@ export mutation set_disabled(
   if is_disabled {
     members.disable(edit tx, id, members.as_staff(staff), database)
     end_invitations_from(staff, edit db, edit tx, id)
-    register.remove_everywhere(edit db, edit tx, id)
+    disabling.remove_everywhere(edit db, edit tx, id)
   } else {
     members.enable(edit tx, id, members.as_staff(staff), database)
   }

@@ -5,14 +5,13 @@ import server/backend { Now, Tx, User }
 import ../share/standing { Standing }
 import ./access
 import ./account
-import ./class_promises { has_left, is_on, is_open }
+import ./class_promises { has_left, is_open }
 import ./class_summary { Numbers }
-import ./dance_class { Class, ClassRow, Details }
+import ./dance_class { Class, Details }
 import ./promises { removes_only }
 import ./roster
 import ./state { database, State, list_of }
 import ./telling
-import ./update_rules { reach_everyone }
 import ./weeks
 
 // `number` is 1 for the earliest sign-up on the list.
@@ -87,52 +86,4 @@ pub fn take_off(edit class: Class, dancer_id: Str, seen_is_in: Seen<Bool>) {
     "Their place has just changed. Take a look first.",
   )
   roster.withdraw(edit class.signups, class.details.limits, at)
-}
-
-// Takes a dancer off the list of every open class, just as its teacher would.
-pub fn remove_everywhere(edit db: State, edit tx: Tx, dancer_id: Str) {
-  spec before = (old db).classes
-  claim every id: Text {
-    is_taken_off(before.row(id), db.classes.row(id), dancer_id, (old tx).now)
-  }
-
-  claim reach_everyone(old db, db, tx.user_id, tx.now)
-
-  var changed = List<ClassRow>()
-  ids = db.classes.keys_in(:all)
-  for done, id in ids {
-    invariant changed.all_distinct(it => it.id)
-    invariant every row in changed {
-      ids[..done].has(row.id)
-        and before.row(row.id) is some(was)
-        and is_open(was, tx.now)
-        and is_on(was, dancer_id)
-        and has_left(was, row.class, dancer_id)
-    }
-
-    invariant every other in ids[..done] {
-      if before.row(other) is some(was) and is_open(was, tx.now) and is_on(was, dancer_id) {
-        changed.any(it => it.id == other)
-      }
-    }
-
-    var class = db.classes.get(id) else panic("a class is never removed")
-    if class.status(tx.now) is not :open { continue }
-    at = roster.position_of(class.signups, dancer_id) else continue
-    roster.withdraw(edit class.signups, class.details.limits, at)
-    changed.push(ClassRow { id, class })
-  }
-
-  telling.save_all_and_tell(edit db, edit tx, changed)
-}
-
-// An open class has lost just this dancer, if it had them, and any other class is as it was.
-pub spec fn is_taken_off(before: Class?, after: Class?, dancer_id: Str, now: Moment) -> Bool {
-  if before is some(was) and is_open(was, now) and is_on(was, dancer_id) {
-    after is some(class)
-      and identical(class, Class { ..was, signups: class.signups })
-      and promises.is_fair_removal(was.signups, class.signups, was.details.limits, dancer_id)
-  } else {
-    identical(after, before)
-  }
 }
