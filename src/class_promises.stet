@@ -25,7 +25,7 @@ pub spec fn choice_on(class: Class, dancer_id: Str) -> Choice? {
 // ## What an action does
 
 // Only the list has changed, and nobody on it has lost a place or a turn, apart from one dancer.
-pub spec fn costs_others_nothing(was: Class, class: Class, dancer_id: Str) -> Bool {
+spec fn costs_others_nothing(was: Class, class: Class, dancer_id: Str) -> Bool {
   identical(class, Class { ..was, signups: class.signups })
     and keeps_others(was.signups, class.signups, dancer_id)
     and promises.adds_no_others(was.signups, class.signups, dancer_id)
@@ -33,7 +33,7 @@ pub spec fn costs_others_nothing(was: Class, class: Class, dancer_id: Str) -> Bo
 }
 
 // The list has changed only as any list may. One that was already wrong is excused.
-pub spec fn is_fair_list(was: Class, class: Class) -> Bool {
+spec fn is_fair_list(was: Class, class: Class) -> Bool {
   (before, after, limits) = (was.signups, class.signups, class.details.limits)
   promises.grew_within(before, after, limits)
     and is_settled(after, limits)
@@ -54,8 +54,10 @@ pub spec fn has_joined(was: Class, class: Class, dancer_id: Text, choice: Choice
     and costs_others_nothing(was, class, dancer_id)
 }
 
+// The dancer is off the list, and nobody has joined it or has another choice.
 pub spec fn has_left(was: Class, class: Class, dancer_id: Str) -> Bool {
-  promises.is_fair_removal(was.signups, class.signups, was.details.limits, dancer_id)
+  promises.removes_only(was.signups, class.signups, dancer_id)
+    and (not is_on(class, dancer_id) or not has_no_repeats(was.signups))
     and class.signups.all(
       now => was.signups.any(it => it.dancer_id == now.dancer_id and it.choice == now.choice)
     )

@@ -30,7 +30,7 @@ pub fn keep_their_weeks(before: State, after: State) -> Bool {
 
 // A dancer who joins a week's list, or changes their choice there, has that choice in every open
 // week that lists them. Nothing else can make their choices differ, since no week opens again.
-pub fn have_one_choice_each(before: State, after: State, now: Moment) -> Bool {
+pub fn new_choices_match_other_weeks(before: State, after: State, now: Moment) -> Bool {
   after.classes.all_changes(before.classes, (_, old_class, new_class) => {
     class = new_class else return true
     course_id = class.course_id else return true

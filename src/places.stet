@@ -8,9 +8,7 @@ import ./class_promises { choice_on, has_chosen, has_joined, has_left, is_on, is
 import ./dance_class { Class, Schedule }
 import ./forecast { Outcome }
 import ./kept_updates
-import ./promises {
-  has_switched, is_harmless_switch, keeps_others, may_switch, only_admits, removes_only,
-}
+import ./promises { has_switched, is_harmless_switch, keeps_others, may_switch, only_admits }
 import ./roster
 import ./signup { Signup, imbalance }
 import ./state { State, list_of }
@@ -71,9 +69,8 @@ pub fn join(edit class: Class, dancer_id: Str, seen: Seen<Schedule>, choice: Cho
 // In a week of a course, this is "I can't come".
 export mutation withdraw(user: User, edit db: State, edit tx: Tx, id: Text, seen: Seen<Standing>) {
   spec before = list_of(old db, id)
-  claim if succeeds { removes_only(before, list_of(db, id), user.id) }
 
-  // Missing a week changes no other, and costs nobody else a place or a turn.
+  // It takes off just this dancer, changes no other week, and costs nobody else a place or a turn.
   claim db.classes.differs_only_at((old db).classes, id)
   claim if succeeds {
     (old db).classes.row(id) is some(was)

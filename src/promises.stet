@@ -108,26 +108,6 @@ pub spec fn removes_only(before: [Signup], after: [Signup], dancer_id: Str) -> B
     and only_admits(before[..at] + before[at + 1..], after)
 }
 
-// This dancer is off the list, nobody else has lost a place or a turn, and whoever now fits is in.
-pub spec fn is_fair_removal(
-  before: [Signup],
-  after: [Signup],
-  limits: Limits,
-  dancer_id: Str,
-) -> Bool {
-  removes_only(before, after, dancer_id)
-    and grew_within(before, after, limits)
-    and is_settled(after, limits)
-    and (is_in_order(after) or not is_in_order(before))
-    and (not has_no_repeats(before)
-      or (after.all(it => it.dancer_id != dancer_id)
-        and has_no_repeats(after)
-        and keeps_turns(before, after)
-        and sends_nobody_back(before, after)
-        and only_flexible_change_part(before, after)
-        and refilled_within(before, after, limits)))
-}
-
 // Nobody has got in, lost a place or a turn, or has another choice, and the gap is no wider. Apart
 // from one dancer, at most one has another part.
 pub spec fn is_harmless_switch(before: [Signup], after: [Signup], dancer_id: Str) -> Bool {

@@ -210,13 +210,17 @@ pub State is saved_state.Stored {
 
     tx.guard_rule(
       "a dancer has the same choice in each open week of a course",
-      course_rules.have_one_choice_each(before, after, tx.now),
+      course_rules.new_choices_match_other_weeks(before, after, tx.now),
     )
 
     tx.guard_rule(
       "whoever is affected by someone else's action gets an update that says how",
       update_rules.say_what_happened(before, after, tx),
     )
+
+    // The last two rules are checked as they run, and the lines below prove them in other words.
+    // `skips_proof` leaves out the tests that break a rule on purpose, as `keeps_rule` does by
+    // itself. It would also leave out a mutation that called `tx.skip_proof()`, but none does.
 
     // If this isn't proved of a new mutation, have it save its class with `telling.save_and_tell`.
     if not tx.skips_proof {
