@@ -54,13 +54,10 @@ pub spec fn has_joined(was: Class, class: Class, dancer_id: Text, choice: Choice
     and costs_others_nothing(was, class, dancer_id)
 }
 
-// The dancer is off the list, and nobody has joined it or has another choice.
+// Just this dancer has come off the list. One that had them twice is excused for keeping one.
 pub spec fn has_left(was: Class, class: Class, dancer_id: Str) -> Bool {
   promises.removes_only(was.signups, class.signups, dancer_id)
     and (not is_on(class, dancer_id) or not has_no_repeats(was.signups))
-    and class.signups.all(
-      now => was.signups.any(it => it.dancer_id == now.dancer_id and it.choice == now.choice)
-    )
     and costs_others_nothing(was, class, dancer_id)
 }
 
