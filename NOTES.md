@@ -20,7 +20,7 @@ There are no open questions. Each week of a course is a class with its own list,
 11. The names on a class's list are seen only by the dancers on that list, its teacher and admins.
 12. A person's updates are seen by nobody else.
 13. A **teacher** can also post classes. Only an admin, or its teacher while she still is one, can edit or cancel a class, or remove a dancer from it.
-14. Only teachers and admins see email addresses, invite dancers and withdraw those invitations. Only an **admin** gives out roles, and disables or enables an account.
+14. Only teachers and admins see email addresses, set someone else's name, invite dancers and withdraw those invitations. Only an **admin** gives out roles, and disables or enables an account.
 15. Disabling an account takes it off every open class's list, and costs nobody else a place or a turn.
 16. An unaccepted invitation to be a teacher or an admin ends for good when the admin who last sent it, or changed its role, is disabled or demoted.
 
@@ -54,7 +54,7 @@ There are no open questions. Each week of a course is a class with its own list,
 - A dancer who is in keeps their place when they change to either, or from either to the part that they're dancing. That's refused if an earlier sign-up for that choice is waiting, and so is a change to the other part.
 - A dancer who switches crosses over alone if that doesn't widen the gap. Otherwise they trade with the flexible dancer who is in, has the part that they want and signed up last. If there's none, the switch is refused. Later changes to the list can still change their part.
 - The button for a switch says whether someone would trade, or is disabled and says why. It says "out of balance" if crossing would go past the imbalance limit, and otherwise "less even".
-- A button says what it would lead to as the list stood when it was drawn. A change of choice is refused if the screen was wrong about whether they're in or would be, or about their place in either line. A sign-up or a switch goes by the list as it is then, so a sign-up may wait, and a switch may trade or find that they have that part already.
+- A button says what it would lead to as the list stood when it was drawn. A change of choice is refused if the screen was wrong about whether they're in or would be, or about their place in either line. So is a withdrawal or a removal if the place has changed, and a sign-up if the class has been moved. Otherwise a sign-up or a switch goes by the list as it is then, so a sign-up may wait, and a switch may trade or find that they have that part already.
 
 ### Teaching
 - A teacher doesn't sign up for her own class. Its register shows its date and totals.
