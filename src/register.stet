@@ -5,7 +5,7 @@ import server/backend { Now, Tx, User }
 import ../share/standing { Standing }
 import ./access
 import ./account
-import ./class_promises { has_left, is_open }
+import ./class_promises { has_left }
 import ./class_summary { Numbers }
 import ./dance_class { Class, Details }
 import ./promises { removes_only }

@@ -1,5 +1,5 @@
 // Who has to be told of a change to a class. `State.rules` applies this to every change. It shares
-// no code with updates.stet, so that one slip can't change both.
+// no code with telling.stet, so that one slip can't change both.
 import server/private_rows { Private }
 import server/saved_state { Tx }
 import ../share/news { Days, News }
